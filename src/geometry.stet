@@ -1,0 +1,89 @@
+// Flat shapes, and the gap between a body and an obstacle. Lengths are in metres.
+import vectors { Vec2 }
+
+// x runs east and y runs north. It's F32 so that a vector holds twice as many lanes.
+pub type Point = Vec2<F32>
+
+pub fn point(x: F32, y: F32) -> Point { Vec2 { x, y } }
+
+// A body as seen from above. `heading` is a unit vector along its length.
+pub data Rectangle { centre: Point, heading: Point, half_length: F32, half_width: F32 }
+
+// A straight piece of an obstacle, which covers everything within `radius` of its line. A post is a
+// segment with no length. `direction` is a unit vector.
+pub data Segment { middle: Point, direction: Point, half_length: F32, radius: F32 }
+
+pub fn Segment.between(start: Point, end: Point) -> Segment {
+  span = end - start
+  Segment {
+    middle: (start + end) / 2.0,
+    // A segment with no length may point any way.
+    direction: span.to_f64().normalize()?.to_f32() else point(1.0, 0.0),
+    half_length: span.length() / 2.0,
+    radius: 0.0,
+  }
+}
+
+pub fn Segment.post(centre: Point, radius: F32) -> Segment {
+  Segment { ..Segment.between(centre, centre), radius }
+}
+
+// Returns the point that's `ahead` along a heading from `origin`, and `left` across it.
+pub fn offset(origin: Point, heading: Point, ahead: F32, left: F32) -> Point {
+  point(
+    origin.x + (heading.x * ahead - heading.y * left),
+    origin.y + (heading.y * ahead + heading.x * left),
+  )
+}
+
+// Splits a vector into its parts along a heading (x) and to the left of it (y).
+pub fn relative_to(heading: Point, vector: Point) -> Point {
+  point(vector.x * heading.x + vector.y * heading.y, vector.y * heading.x - vector.x * heading.y)
+}
+
+// Returns the corners in order around the rectangle, starting at the front left.
+pub fn Rectangle.corners(self) -> [Point; 4] {
+  [
+    offset(@centre, @heading, @half_length, @half_width),
+    offset(@centre, @heading, -@half_length, @half_width),
+    offset(@centre, @heading, -@half_length, -@half_width),
+    offset(@centre, @heading, @half_length, -@half_width),
+  ]
+}
+
+// Returns the squared distance to a point that's given in the rectangle's own frame.
+fn Rectangle.squared_distance(self, local: Point) -> F32 {
+  ahead = max(local.x.abs() - @half_length, 0.0)
+  aside = max(local.y.abs() - @half_width, 0.0)
+  ahead * ahead + aside * aside
+}
+
+// Returns the distance between a body and a segment. If they overlap, it's negative, and says how
+// far they'd have to move to part.
+pub fn clearance(body: Rectangle, segment: Segment) -> F32 {
+  middle = relative_to(body.heading, segment.middle - body.centre)
+  direction = relative_to(body.heading, segment.direction)
+  half = direction * segment.half_length
+
+  // They're apart just when there's a gap along the body, across it, or across the segment.
+  line_offset = middle.x * direction.y - middle.y * direction.x
+  gap_ahead = middle.x.abs() - body.half_length - half.x.abs()
+  gap_aside = middle.y.abs() - body.half_width - half.y.abs()
+  gap_to_line =
+    line_offset.abs() - (body.half_length * direction.y.abs() + body.half_width * direction.x.abs())
+  widest_gap = max(max(gap_ahead, gap_aside), gap_to_line)
+  if widest_gap <= 0.0 { return widest_gap - segment.radius }
+
+  // The nearest points are a corner and the segment's side, or else one of the segment's ends.
+  corner = point(
+    body.half_length.copysign(line_offset * direction.y),
+    -body.half_width.copysign(line_offset * direction.x),
+  )
+  corner_along = (corner.x - middle.x) * direction.x + (corner.y - middle.y) * direction.y
+  if gap_to_line > 0.0 and corner_along.abs() <= segment.half_length {
+    return gap_to_line - segment.radius
+  }
+
+  squared = min(body.squared_distance(middle + half), body.squared_distance(middle - half))
+  squared.sqrt() - segment.radius
+}
