@@ -1,0 +1,67 @@
+import ./samples { Kind, tanker }
+
+// The truck's rear axle is at the origin, and it faces east.
+fn start(vehicle: Vehicle) -> Pose {
+  truck = vehicle.bodies[0]
+  lined_up(vehicle, point(truck.centre_ahead + truck.half_length, 0.0), point(1.0, 0.0))
+}
+
+fn driven(vehicle: Vehicle, steering: Steering, metres: Int) -> Pose {
+  var pose = start(vehicle)
+  arc = Arc.of(vehicle.bodies[0], steering)
+  for _ in 0..metres * 20 { pose = advance(vehicle, pose, arc) }
+  pose
+}
+
+test "straight ahead, every body moves the same distance" {
+  vehicle = tanker(each(Kind.all))
+  for i in 0..vehicle.bodies.size {
+    moved = driven(vehicle, 0, 10)[i].axle - start(vehicle)[i].axle
+    expect moved.x.is_near(10.0, 0.001) and moved.y == 0.0
+  }
+}
+
+test "on a circle, each trailer cuts inside by the amount that Pythagoras gives" {
+  vehicle = tanker(each(Kind.all))
+  steering = each(220, -150)
+  var radius = F64(vehicle.bodies[0].wheelbase) / (F64(steering) / 10.0).to_radians().tan()
+  centre = point(0.0, F32(radius))
+  pose = driven(vehicle, steering, 300)
+  for i, body in vehicle.bodies {
+    if i > 0 {
+      radius = (radius.powi(2) + F64(body.hitch_behind.powi(2) - body.wheelbase.powi(2))).sqrt()
+    }
+
+    expect F64((pose[i].axle - centre).length()).is_near(radius.abs(), 0.002)
+    expect pose[i].heading.length().is_near(1.0, 1e-6)
+  }
+}
+
+test "a trailer that starts at an angle straightens along a tractrix" {
+  vehicle = tanker(:semi)
+  var pose = start(vehicle)
+  heading = point(F32(1.0).cos(), F32(1.0).sin())
+  pose[1] = Frame { axle: point(0.5, 0.0) - heading * 7.2, heading }
+  for _ in 0..200 { pose = advance(vehicle, pose, Arc.of(vehicle.bodies[0], 0)) }
+  expected = 2.0 * (F32(0.5).tan() * F32(-10.0 / 7.2).exp()).atan()
+  expect pose[1].heading.y.atan2(pose[1].heading.x).is_near(expected, 1e-4)
+}
+
+test "a semi-trailer jackknifes if full lock is held" {
+  vehicle = tanker(:semi)
+  steering = each(400, -400)
+  expect not is_jackknifed(vehicle, driven(vehicle, steering, 5))
+  expect is_jackknifed(vehicle, driven(vehicle, steering, 20))
+}
+
+test "the hose reaches from its outlet, and no further than its length" {
+  // This outlet is on the truck's left side, 2.6 m back from a front that's 6.7 m ahead.
+  vehicle = tanker(:drawbar)
+  expect hose_reaches(vehicle, start(vehicle), point(4.1, 7.24))
+  expect not hose_reaches(vehicle, start(vehicle), point(4.1, 7.26))
+  expect not hose_reaches(vehicle, start(vehicle), point(4.1, -4.76))
+
+  // This one is 0.3 m from the back of the trailer.
+  semi = tanker(:semi)
+  expect (hose_outlet(semi, start(semi)) - point(-8.8, 0.0)).length() < 0.001
+}
