@@ -1,0 +1,155 @@
+// A drawing of the farm: its track, what stands beside it, and where the tanker starts and stops.
+import vectors { Vec2 }
+import ./geometry { Point, Segment }
+import ./statements { Mistake, Statement }
+
+// How far from the start a drawing may reach, in metres. Up to here an F32 is good to 0.1 mm.
+const max_distance = 2000.0
+
+// An edge bounds the track, and a building is a closed outline.
+pub type Kind = edge | fence | building | post
+
+// A position in a farm's `names`. All the shapes that have one name are one obstacle.
+pub type Obstacle = u32
+
+// A building's last point repeats its first.
+pub data Shape { kind: Kind, obstacle: Obstacle, points: List<Point>, radius: F32 = 0.0 }
+
+pub data Barrier { segment: Segment, obstacle: Obstacle }
+
+// Points are measured from the start, so that a drawing may use map grid coordinates.
+pub data Farm {
+  start: Vec2<F64>,  // in the drawing's own coordinates
+  start_heading: Point,
+  collection_point: Point,
+  names: List<Text>,
+  shapes: List<Shape>,
+  barriers: List<Barrier>,
+}
+
+// Returns a point in the drawing's own coordinates, as it's shown to the user.
+pub fn Farm.describe(self, place: Point) -> Text {
+  drawn = @start + place.to_f64()
+
+  // Adding 0 turns a -0 into 0.
+  "{(drawn.x.round_to(1) + 0.0).to_fixed(1)},{(drawn.y.round_to(1) + 0.0).to_fixed(1)}"
+}
+
+// Counts how often the shape's lines cross a ray that runs east from a place.
+fn Shape.crossings(self, place: Point) -> Int {
+  var count = 0
+  for i in 1..@points.size {
+    (a, b) = (@points[i - 1], @points[i])
+    if (a.y > place.y) == (b.y > place.y) { continue }
+    if a.x + (b.x - a.x) * (place.y - a.y) / (b.y - a.y) > place.x { count += 1 }
+  }
+
+  count
+}
+
+// Says whether a place is between the track's edges, and in no building.
+pub fn Farm.is_on_track(self, place: Point) -> Bool {
+  edge_crossings =
+    @shapes.sum(shape => if shape.kind is :edge { shape.crossings(place) } else { 0 })
+  edge_crossings % 2 == 1
+    and not @shapes.any(shape => shape.kind is :building and shape.crossings(place) % 2 == 1)
+}
+
+fn Shape.segments(self) -> List<Segment> {
+  if @kind is :post { return [Segment.post(@points[0], @radius)] }
+  List.filled_by(@points.size - 1, i => Segment.between(@points[i], @points[i + 1]))
+}
+
+fn measured_from(start: Vec2<F64>, statement: Statement) -> List<Point> {
+  statement.points.map(drawn => {
+    if (drawn - start).length() > max_distance {
+      fail statement.mistake("a point is over {max_distance} m from the start")
+    }
+
+    (drawn - start).to_f32()
+  })
+}
+
+fn parse_shape(statement: Statement, kind: Kind, start: Vec2<F64>, obstacle: Obstacle) -> Shape {
+  var points = measured_from(start, statement)
+  if kind is :post {
+    statement.allow_only(["radius"])
+    if points.size != 1 { fail statement.mistake("post takes one point") }
+    return Shape { kind, obstacle, points, radius: F32(statement.number("radius", 0.0, 100.0)) }
+  }
+
+  statement.allow_only([])
+  fewest = if kind is :building { 3 } else { 2 }
+  if points.size < fewest {
+    fail statement.mistake("{kind.name} needs at least {fewest} points")
+  }
+
+  if kind is :building { points.push(points[0]) }
+  Shape { kind, obstacle, points }
+}
+
+// The edges must join up into closed loops, or a path could leave the track through a gap. They may
+// come in any order and run either way, so it's enough that their ends pair up.
+fn check_edges_close(all: [Statement]) {
+  var loose_ends = Map<Text, Int>()
+  for statement in all {
+    if statement.kind != "edge" { continue }
+    for end in [statement.points[0], statement.points[statement.points.size - 1]] {
+      place = "{end.x + 0.0},{end.y + 0.0}"
+      if loose_ends.swap_remove(place) is none { loose_ends[place] = statement.line_number }
+    }
+  }
+
+  for place, line_number in loose_ends {
+    fail Mistake { line_number, message: "the track is open: no other edge ends at {place}" }
+  }
+}
+
+// Returns the one statement of a kind that marks a single point.
+fn marker(all: [Statement], kind: Str, labels: [Str]) -> Statement {
+  found = all.filter(statement => statement.kind == kind)
+  if found.get(1) is some(second) { fail second.mistake("there's already a {kind} line") }
+  only = found.first() else fail Mistake { message: "there's no {kind} line" }
+  if only.points.size != 1 { fail only.mistake("{kind} takes one point") }
+  only.allow_only(labels)
+  only
+}
+
+pub fn parse(text: Str) -> Farm {
+  all = statements.parse(text)
+  start_line = marker(all, "start", ["bearing"])
+  start = start_line.points[0]
+  bearing = start_line.number("bearing", 0.0, 360.0).to_radians()
+  collection_point = measured_from(start, marker(all, "collect", []))[0]
+
+  var obstacles = Map<Text, Obstacle>(), shapes = List<Shape>()
+  for statement in all {
+    if statement.kind is "start" | "collect" { continue }
+    kind = Kind.from_name(statement.kind)
+      else fail statement.mistake("expected start, collect, edge, fence, building or post")
+    name = if statement.name.is_empty() {
+      "{kind.name} on line {statement.line_number}"
+    } else {
+      statement.name
+    }
+
+    obstacle = obstacles.get_or_insert(name, u32(obstacles.size))
+    shapes.push(parse_shape(statement, kind, start, obstacle))
+  }
+
+  if not shapes.any(shape => shape.kind is :edge) {
+    fail Mistake { message: "there's no edge line" }
+  }
+
+  check_edges_close(all)
+  Farm {
+    start,
+    start_heading: Vec2 { x: F32(bearing.sin()), y: F32(bearing.cos()) },
+    collection_point,
+    names: obstacles.keys(),
+    barriers: shapes.flat_map(shape => {
+      shape.segments().map(segment => Barrier { segment, obstacle: shape.obstacle })
+    }),
+    shapes,
+  }
+}

@@ -1,0 +1,61 @@
+import ./geometry { point }
+
+const hillside: Str = embed "../examples/hillside.farm"
+
+const markers = "start: 0,0 bearing 90\ncollect: 5,0\n"
+const square = "edge: -9,-9 9,-9 9,9 -9,9 -9,-9\n"
+
+test "a drawing with every kind of shape" {
+  farm = parse(hillside)
+  expect farm.names.size == 12 and farm.barriers.size == 36
+  expect farm.collection_point == point(65.0, 55.0)
+  expect farm.start_heading.x == 1.0 and farm.start_heading.y.is_near(0.0, 1e-9)
+  expect farm.is_on_track(point(0.0, 0.0))
+  expect not farm.is_on_track(point(0.0, 4.0))    // in a paddock
+  expect not farm.is_on_track(point(53.0, 52.0))  // in the silo
+}
+
+test "map grid coordinates lose no precision" {
+  farm = parse("""
+    start: 1800000,5800000 bearing 0
+    collect: 1800000.125,5800010.25
+    edge: 1799990,5799990 1800010,5799990 1800000,5800020 1799990,5799990
+    """)
+  expect farm.collection_point == point(0.125, 10.25)
+  expect farm.describe(point(-1.0, 2.26)) == "1799999.0,5800002.3"
+}
+
+test "shapes with one name are one obstacle, and one with no name is known by its line" {
+  farm = parse(markers + square + "post gate: 1,1 radius 0\nfence gate: 1,1 2,2")
+  expect farm.names == ["edge on line 3", "gate"]
+  expect farm.barriers.map(barrier => barrier.obstacle) == [0, 0, 0, 0, 1, 1]
+  expect farm.describe(point(-0.01, 0.0)) == "0.0,0.0"
+}
+
+test "a second loop of edges makes an island" {
+  farm = parse(markers + square + "edge: 2,2 6,2 6,6\nedge: 2,2 2,6 6,6")
+  expect farm.is_on_track(point(1.0, 4.0)) and not farm.is_on_track(point(4.0, 4.0))
+}
+
+fn complaint(text: Str) -> Text {
+  _ = parse(text) catch mistake { return "{mistake.line_number else 0}: {mistake.message}" }
+  "none"
+}
+
+test complaint {
+  markers + square                            => "none"
+  square                                      => "0: there's no start line"
+  "start: 0,0 bearing 0"                      => "0: there's no collect line"
+  "start: bearing 0"                          => "1: start takes one point"
+  "start: 0,0 bearing -1"                     => "1: bearing must be from 0 to 360"
+  markers                                     => "0: there's no edge line"
+  markers + markers                           => "3: there's already a start line"
+  markers + "edge: 0,0 1,1\nedge: 1,1 -0,0.5" => "3: the track is open: no other edge ends at 0,0"
+  markers + "edge: 0,0"                       => "3: edge needs at least 2 points"
+  markers + "building: 0,0 1,1"               => "3: building needs at least 3 points"
+  markers + "post: radius 1"                  => "3: post takes one point"
+  markers + "fence: 0,0 1,1 radius 1"         => "3: fence doesn't take radius"
+  markers + "fence: 0,0 2000.1,0"             => "3: a point is over 2000 m from the start"
+  markers + "fence: 0,0 1e308,1e308"          => "3: a point is over 2000 m from the start"
+  markers + "hedge: 0,0 1,1"                  => "3: expected start, collect, edge, fence, building or post"
+}
