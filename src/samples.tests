@@ -1,4 +1,6 @@
-// Vehicles that several modules' tests use.
+// Vehicles and farms that several modules' tests use.
+import ./course { Course }
+import ./farm
 import ./vehicle { Vehicle }
 
 pub const semi_text: Str = embed "../examples/semi.vehicle"
@@ -16,4 +18,10 @@ pub fn tanker(kind: Kind) -> Vehicle {
     :semi => semi_text
     :drawbar => drawbar_text
   })
+}
+
+// The tanker starts at the origin, facing east, in the middle of a field that's 100 m square.
+pub fn field(kind: Kind, drawing: Str) -> Course {
+  text = "start: 0,0 bearing 90\n{drawing}\nedge hedge: -50,-50 50,-50 50,50 -50,50 -50,-50"
+  Course.new(tanker(kind), farm.parse(text), 1.0)
 }

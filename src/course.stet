@@ -1,0 +1,55 @@
+// A tanker on a farm, and what can come of driving it for one leg of a steering plan.
+import ./farm { Farm, Obstacle }
+import ./geometry { clearance, point }
+import ./motion { Arc, Pose, lined_up, outline }
+import ./statements { Mistake }
+import ./vehicle { Steering, Vehicle }
+
+// A steering plan holds the wheels at one angle for each leg, which is 2 m long.
+pub const leg_steps = 40
+
+pub type Course {
+  pub readonly vehicle: Vehicle,
+  pub readonly farm: Farm,
+  pub readonly start: Pose,
+
+  // A leg reports any larger clearance as this one, so obstacles further off can be skipped.
+  pub readonly ample_clearance: F32,
+  arcs: List<Arc>,  // from full right lock to full left
+}
+
+// The first time that a body touches an obstacle. If several are touched in one step, it's the one
+// that was named first in the drawing. Steps count from 1.
+pub data Strike { step: Int, obstacle: Obstacle }
+
+pub type Ending = drives_on | arrived | jackknifed
+
+// A leg goes on through a strike, so that we can learn how much room was missing. It stops early
+// when the hose reaches or a trailer jackknifes.
+pub data Leg { end_pose: Pose, ending: Ending, tightest: F32, strike: Strike? }
+
+// Fails unless the whole tanker starts on the track, and clear of everything.
+pub fn Course.new(take vehicle: Vehicle, take farm: Farm, ample_clearance: F32) -> Course {
+  start = lined_up(vehicle, point(0.0, 0.0), farm.start_heading)
+  for i, body in vehicle.bodies {
+    rectangle = outline(body, start[i])
+    if farm.barriers.first_where(b => clearance(rectangle, b.segment) <= 0.0) is some(barrier) {
+      fail Mistake {
+        message: "at the start, the {body.name} touches {farm.names[barrier.obstacle]}",
+      }
+    }
+
+    if not farm.is_on_track(rectangle.centre) {
+      fail Mistake { message: "at the start, the {body.name} is off the track" }
+    }
+  }
+
+  arcs = List.filled_by(2 * vehicle.lock + 1, i => Arc.of(vehicle.bodies[0], i - vehicle.lock))
+  Course { vehicle, farm, start, ample_clearance, arcs }
+}
+
+pub fn Course.arc(self, steering: Steering) -> Arc {
+  require steering.abs() <= @vehicle.lock
+
+  @arcs[steering + @vehicle.lock]
+}

@@ -1,0 +1,43 @@
+import ./samples { field }
+
+fn first_leg(drawing: Str) -> Leg {
+  course = field(:rigid, drawing)
+  drive_leg(course, course.start, 0)
+}
+
+test "a clear leg goes 2 m, and reports its tightest clearance up to an ample one" {
+  leg = first_leg("collect: 40,0\npost: 1,1.75 radius 0.1")
+  expect leg.ending == :drives_on and leg.strike is none
+  expect leg.end_pose[0].axle.x.is_near(-3.0, 1e-4) and leg.tightest.is_near(0.4, 1e-4)
+  expect first_leg("collect: 40,0").tightest == 1.0
+}
+
+test "the earliest strike is blamed, and the leg goes on to find the deepest" {
+  leg = first_leg("collect: 40,0\npost far: 1.02,0.75 radius 0\npost near: 0.52,1.2 radius 0")
+  expect leg.strike == Strike { step: 11, obstacle: 1 }
+  expect leg.tightest.is_near(-0.5, 1e-4)
+}
+
+test "of two obstacles that are struck in one step, the first in the drawing is blamed" {
+  leg = first_leg("collect: 40,0\npost a: 0.54,1 radius 0\npost b: 0.51,-1 radius 0")
+  expect leg.strike == Strike { step: 11, obstacle: 0 }
+}
+
+test "a leg stops as soon as the hose reaches, short of what lies beyond" {
+  leg = first_leg("collect: 3.98,0\nfence: 1.5,-5 1.5,5")
+  expect leg.ending == :arrived and leg.strike is none and leg.tightest.is_near(0.5, 1e-4)
+}
+
+test "the trailer flattens a post that the truck has cleared" {
+  for (kind, is_struck) in [(samples.Kind.rigid, false), (samples.Kind.semi, true)] {
+    course = field(kind, "collect: -40,0\npost gatepost: 0.5,7 radius 0.1")
+    var pose = course.start, strikes = 0
+    for _ in 0..12 {
+      leg = drive_leg(course, pose, 250)
+      pose = leg.end_pose
+      if leg.strike is not none { strikes += 1 }
+    }
+
+    expect (strikes > 0) == is_struck
+  }
+}
