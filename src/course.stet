@@ -2,6 +2,7 @@
 import ./farm { Farm, Obstacle }
 import ./geometry { clearance, point }
 import ./motion { Arc, Pose, lined_up, outline }
+import ./nearby { Index }
 import ./statements { Mistake }
 import ./vehicle { Steering, Vehicle }
 
@@ -11,6 +12,7 @@ pub const leg_steps = 40
 pub type Course {
   pub readonly vehicle: Vehicle,
   pub readonly farm: Farm,
+  pub readonly index: Index,
   pub readonly start: Pose,
 
   // A leg reports any larger clearance as this one, so obstacles further off can be skipped.
@@ -45,7 +47,7 @@ pub fn Course.new(take vehicle: Vehicle, take farm: Farm, ample_clearance: F32) 
   }
 
   arcs = List.filled_by(2 * vehicle.lock + 1, i => Arc.of(vehicle.bodies[0], i - vehicle.lock))
-  Course { vehicle, farm, start, ample_clearance, arcs }
+  Course { vehicle, index: Index.new(farm.barriers), farm, start, ample_clearance, arcs }
 }
 
 pub fn Course.arc(self, steering: Steering) -> Arc {

@@ -76,8 +76,8 @@ pub fn clearance(body: Rectangle, segment: Segment) -> F32 {
 
   // The nearest points are a corner and the segment's side, or else one of the segment's ends.
   corner = point(
-    body.half_length.copysign(line_offset * direction.y),
-    -body.half_width.copysign(line_offset * direction.x),
+    if line_offset * direction.y < 0.0 { -body.half_length } else { body.half_length },
+    if line_offset * direction.x < 0.0 { body.half_width } else { -body.half_width },
   )
   corner_along = (corner.x - middle.x) * direction.x + (corner.y - middle.y) * direction.y
   if gap_to_line > 0.0 and corner_along.abs() <= segment.half_length {

@@ -33,9 +33,11 @@ fn Bounds.overlaps(self, other: Bounds) -> Bool {
     and other.low.y <= @high.y
 }
 
-// A node is followed by its descendants, and `skip_to` is the first node after those. Only a leaf
+// A node is followed by its descendants, so passing over `span` nodes skips them all. Only a leaf
 // has barriers of its own, from `first` up to `end`.
-type Node { bounds: Bounds, first: Size, end: Size, skip_to: Size }
+type Node { bounds: Bounds, first: Size, end: Size, span: Span }
+
+type Span = Size where it > 0
 
 pub type Index { barriers: List<Barrier>, nodes: List<Node> = [] }
 
@@ -53,7 +55,7 @@ fn Index.add_tree(edit self, first: Size, end: Size) {
   }
 
   at = @nodes.size
-  @nodes.push(Node { bounds, first, end, skip_to: at + 1 })
+  @nodes.push(Node { bounds, first, end, span: 1 })
   if end - first <= leaf_size { return }
 
   extent = bounds.high - bounds.low
@@ -62,7 +64,7 @@ fn Index.add_tree(edit self, first: Size, end: Size) {
   half = (first + end) / 2
   @add_tree(first, half)
   @add_tree(half, end)
-  @nodes[at] = Node { bounds, first, end: first, skip_to: @nodes.size }
+  @nodes[at] = Node { bounds, first, end: first, span: @nodes.size - at }
 }
 
 // Visits once each barrier that reaches into the region, and perhaps some others close by.
@@ -71,7 +73,7 @@ pub inline fn Index.each_near(self, region: Bounds, visit: fn(Barrier)) {
   while at < @nodes.size {
     node = @nodes[at]
     if not node.bounds.overlaps(region) {
-      at = node.skip_to
+      at += node.span
       continue
     }
 

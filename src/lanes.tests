@@ -1,0 +1,67 @@
+import random
+import ./course { Ending }
+import ./plain
+import ./samples { Kind, field }
+
+fn any_place(edit rng: random.Rng) -> Text {
+  "{F64(rng.between(5, 140)) / 10.0},{F64(rng.between(-80, 80)) / 10.0}"
+}
+
+// A clutter in front of the tanker. Names repeat, and places are on a coarse grid, to make ties.
+fn any_drawing(edit rng: random.Rng) -> Text {
+  var drawing = "collect: {any_place(edit rng)}\n"
+  for _ in 0..rng.between(1, 8) {
+    name = "thing {rng.below(5)}"
+    drawing += if rng.chance(0.5) {
+      "post {name}: {any_place(edit rng)} radius 0.{rng.below(4)}\n"
+    } else {
+      "fence {name}: {any_place(edit rng)} {any_place(edit rng)}\n"
+    }
+  }
+
+  drawing
+}
+
+fn spread(lock: Steering) -> [Steering; lane_count] {
+  var steerings: [Steering; lane_count] = [0; lane_count]
+  for k in 0..lane_count - 1 { steerings[k] = lock * (k - 7) / 7 }
+  steerings[lane_count - 1] = 1
+  steerings
+}
+
+// Compares every lane with the plain version, leg after leg, going on from the lane that `choose`
+// names. Returns all the legs.
+fn compare(course: Course, count: Int, choose: fn() -> Int) -> List<Leg> {
+  var scratch = Scratch.new(), pose = course.start, all = List<Leg>()
+  steerings = spread(course.vehicle.lock)
+  for _ in 0..count {
+    legs = drive_legs(course, pose, steerings, edit scratch)
+    for k, leg in legs { expect leg == plain.drive_leg(course, pose, steerings[k]) }
+    all.extend(legs)
+    pose = legs[choose()].end_pose
+  }
+
+  all
+}
+
+test "every lane matches the plain version on a cluttered farm" (kind: Kind, seed: u32) {
+  var rng = random.new(seed)
+  _ = compare(field(kind, any_drawing(edit rng)), 6, () => rng.below(lane_count))
+}
+
+test "lanes match through strikes, arrivals and jackknifes" {
+  course = field(
+    each(Kind.semi, :drawbar),
+    "collect: 7,0\npost a: 1,2 radius 0.2\nfence b: 2,-9 2,-2\npost c: -6,3 radius 0",
+  )
+  legs = compare(course, 12, () => 14) + compare(course, 9, () => 7)  // full lock, and straight
+  for ending in Ending.all { expect legs.any(leg => leg.ending == ending) }
+  expect legs.any(leg => leg.strike is none) and legs.any(leg => leg.strike is not none)
+}
+
+test "a tie goes to the first obstacle in the drawing, whichever is looked at first" {
+  (first, second) = each((1, -1), (-1, 1))
+  posts = "post a: 0.52,{first} radius 0\npost b: 0.52,{second} radius 0"
+  legs = compare(field(:rigid, "collect: 40,0\n{posts}"), 1, () => 7)
+  expect legs[7].strike == Strike { step: 11, obstacle: 0 }
+}
