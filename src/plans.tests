@@ -1,0 +1,51 @@
+import ./route { Route }
+import ./samples { field }
+
+fn straight_on(branch: Branch) -> Fork { Fork { branch, steerings: [0; lane_count] } }
+
+fn children(edit tree: Tree, course: Course, forks: [Fork]) -> List<Branch> {
+  var kept = List<Branch>()
+  tree.grow(course, forks, child => kept.push(child))
+  kept
+}
+
+test "a branch's plan, driven the plain way, ends where the branch does" (seed: u32) {
+  course = field(:drawbar, "collect: -40,0\npost: 6,2.5 radius 0.1")
+  var rng = random.new(seed)
+  var tree = Tree.new(course, true)
+  var branches: List<Branch> = [Branch.root(course)]
+  for _ in 0..3 {
+    forks = rng.sample(branches, 2)
+      .map(branch => Fork { branch, steerings: spread(edit rng, [], -100, 100) })
+    branches = children(edit tree, course, forks)
+  }
+
+  for branch in branches {
+    route = Route.drive(course, tree.plan(branch))
+    expect route.end() == branch.pose and min(route.tightest.metres, 1.0) == branch.tightest
+  }
+}
+
+test "only a path's first strike is counted" {
+  course = field(:rigid, "collect: 40,0\npost a: 3,1.2 radius 0\npost b: 5,-1.2 radius 0")
+  var tree = Tree.new(course, false), branch = Branch.root(course)
+  for _ in 0..4 {
+    branch = children(edit tree, course, [straight_on(branch)])[0]
+  }
+
+  expect tree.tally == Tally { plans: 64, first_strikes: [16, 0, 0] }
+  expect not branch.is_clean()
+}
+
+test "no plan is driven on through a fence" {
+  course = field(:rigid, "collect: 40,0\nfence: 1.5,-9 1.5,9")
+  var tree = Tree.new(course, false)
+  nosed_in = children(edit tree, course, [straight_on(Branch.root(course))])
+  expect children(edit tree, course, [straight_on(nosed_in[0])]).is_empty()
+}
+
+test "the lanes' angles stay in their range" (seed: u32, a: Steering, b: Steering) {
+  var rng = random.new(seed)
+  steerings = spread(edit rng, [a], min(a, b), max(a, b))
+  expect steerings[0] == a and steerings.all(steering => min(a, b) <= steering <= max(a, b))
+}

@@ -1,0 +1,36 @@
+import ./samples { field }
+import ./vehicle
+
+fn straight(legs: Size) -> Plan { List.filled_by(legs, _ => 0) }
+
+test "a clear run to within the hose's reach passes" {
+  course = field(:rigid, "collect: 7.98,0\npost stump: 2,3 radius 0.25")
+  route = Route.drive(course, straight(3))
+  expect route.verdict == :passes and route.poses.size == 101
+  expect route.tightest.metres.is_near(1.5, 1e-4) and route.tightest.barrier.obstacle == 0
+}
+
+test "a plan that ends too soon falls short" {
+  expect Route.drive(field(:rigid, "collect: 7.98,0"), straight(2)).verdict == :falls_short
+}
+
+test "a tanker that starts within reach passes without moving" {
+  route = Route.drive(field(:rigid, "collect: 1,0"), [])
+  expect route.verdict == :passes and route.poses.size == 1
+}
+
+test "a graze by the trailer alone is a strike" {
+  // The truck is 2.5 m wide, and the trailer 2.55 m.
+  route = Route.drive(field(:semi, "collect: 1,0\npost: 1,1.26 radius 0"), straight(5))
+  expect route.verdict == :strikes and route.tightest.body == 1
+  expect route.tightest.metres.is_near(-0.015, 1e-4)
+}
+
+test "a plan that jackknifes doesn't pass, though it's clear and the hose reaches" {
+  course = field(:semi, "collect: 3,3")
+  plan: Plan = [400] + straight(9)
+  expect Route.drive(course, plan).verdict == :passes
+
+  stiff = vehicle.parse(samples.semi_text.replace("fold 80", "fold 10"))
+  expect Route.drive(Course.new(stiff, course.farm, 1.0), plan).verdict == :falls_short
+}
