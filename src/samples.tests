@@ -25,3 +25,24 @@ pub fn field(kind: Kind, drawing: Str) -> Course {
   text = "start: 0,0 bearing 90\n{drawing}\nedge hedge: -50,-50 50,-50 50,50 -50,50 -50,-50"
   Course.new(tanker(kind), farm.parse(text), 1.0)
 }
+
+// A lane that's 3.4 m wide runs east, past whatever the drawing adds, until the hose reaches 8 m
+// on.
+pub fn lane_text(drawing: Str) -> Text {
+  """
+    start: 0,0 bearing 90
+    collect: 11,0
+    {drawing}
+    edge north verge: -21,1.7 14,1.7
+    edge south verge: 14,1.7 14,-1.7 -21,-1.7 -21,1.7
+    """
+}
+
+pub fn lane(drawing: Str) -> Course {
+  Course.new(tanker(:rigid), farm.parse(lane_text(drawing)), 1.0)
+}
+
+// Two posts that stand this far apart across the lane, 10 cm north of its middle.
+pub fn gate(width: F64) -> Text {
+  "post north post: 4,{0.1 + width / 2.0} radius 0\npost south post: 4,{0.1 - width / 2.0} radius 0"
+}

@@ -1,0 +1,152 @@
+// The first stage of the search, which looks all over the track for a way to the collection point.
+//
+// It sorts plans into grades by their tightest clearance, and follows the best grade first, so it
+// only tries a narrow way once the roomy ones have run out. The lowest grades overlap obstacles.
+import random
+import ./course { Course, leg_steps }
+import ./geometry { relative_to }
+import ./motion { hose_outlet, step_length }
+import ./plans { Branch, Fork, Tree, spread }
+import ./vehicle { max_bodies }
+
+const grade_count = 20
+
+// How many plans are extended at a time. More would keep the cores busier, but waste more work.
+const forks_per_round = 256
+
+// How much the way that's left counts, against the way that's been driven.
+const eagerness = 1.5
+
+type Grade = Int where 0 <= it < grade_count
+
+// Poses in one cell are alike, so only the first plan to reach it in each grade is followed.
+type Cell { is_in_open: Bool, position: [i16; 2], heading: [i16; 2], folds: [i16; max_bodies - 1] }
+
+type Waiting { priority: F32, branch: Branch }
+
+type Frontier {
+  fineness: F32,
+  grade: Grade = grade_count - 1,  // the one that's being followed
+  queue: Heap<Waiting> = Heap(),
+  lower_grades: List<List<Branch>> = List.filled(grade_count, []),
+  best_grades: Map<Cell, i8> = Map(),
+  arrival: Branch? = none,
+  nearest: Branch,  // to the collection point, of the plans that touch nothing
+}
+
+fn is_sooner(a: Waiting, b: Waiting) -> Bool { a.priority < b.priority }
+
+// Only an ample clearance gets the top grade, and each of the others covers an equal range.
+fn grade_of(course: Course, branch: Branch) -> Grade {
+  shortfall = course.ample_clearance - branch.tightest
+  range = course.ample_clearance + course.deepest_overlap()
+  steps_down = (shortfall / range * F32(grade_count - 1)).ceil()
+  grade_count - 1 - steps_down.to_int_clamped(0, grade_count - 1)
+}
+
+pub fn distance_left(course: Course, branch: Branch) -> F32 {
+  (hose_outlet(course.vehicle, branch.pose) - course.farm.collection_point).length()
+}
+
+// At a fineness of 1, a cell near an obstacle spans 0.5 m, about 7 degrees of the truck's heading
+// and 12 of each fold. In the open it's twice that.
+fn cell_of(course: Course, branch: Branch, fineness: F32) -> Cell {
+  scale = if branch.is_in_open { fineness } else { 2.0 * fineness }
+  truck = branch.pose[0]
+  var folds = [i16(0); max_bodies - 1]
+  for i in 1..course.vehicle.bodies.size {
+    folds[i - 1] =
+      slot(relative_to(branch.pose[i - 1].heading, branch.pose[i].heading).y * 2.5 * scale)
+  }
+
+  Cell {
+    is_in_open: branch.is_in_open,
+    position: [slot(truck.axle.x * scale), slot(truck.axle.y * scale)],
+    heading: [slot(truck.heading.x * 4.0 * scale), slot(truck.heading.y * 4.0 * scale)],
+    folds,
+  }
+}
+
+fn slot(value: F32) -> i16 {
+  i16(value.round_half_even().to_int() else panic("a pose is always finite"))
+}
+
+fn Frontier.enqueue(edit self, course: Course, branch: Branch) {
+  driven = F32(branch.legs * leg_steps) * step_length
+  @queue.push(
+    Waiting { priority: driven + eagerness * distance_left(course, branch), branch },
+    is_sooner,
+  )
+}
+
+fn Frontier.add(edit self, course: Course, branch: Branch) {
+  if branch.ending is :arrived {
+    if @arrival is some(best) and best.tightest >= branch.tightest { return }
+    @arrival = branch
+    return
+  }
+
+  if branch.is_clean() and distance_left(course, branch) < distance_left(course, @nearest) {
+    @nearest = branch
+  }
+
+  grade = min(grade_of(course, branch), @grade)
+  edit best_grade = @best_grades.get_or_insert(cell_of(course, branch, @fineness), -1)
+  if best_grade >= grade { return }
+  best_grade = i8(grade)
+  if grade == @grade { @enqueue(course, branch) } else { @lower_grades[grade].push(branch) }
+}
+
+// Starts on a grade, with those of its plans that no better one has overtaken meanwhile.
+fn Frontier.open(edit self, course: Course, grade: Grade) {
+  @grade = grade
+  for branch in replace(edit @lower_grades[grade], []) {
+    if @best_grades.get(cell_of(course, branch, @fineness)) == i8(grade) {
+      @enqueue(course, branch)
+    }
+  }
+}
+
+fn Frontier.is_done(self, course: Course) -> Bool {
+  @arrival is some(best) and grade_of(course, best) >= @grade
+}
+
+fn Frontier.next_forks(edit self, course: Course, edit rng: random.Rng) -> List<Fork> {
+  lock = course.vehicle.lock
+  var forks = List<Fork>()
+  while forks.size < forks_per_round and @queue.pop(is_sooner) is some(waiting) {
+    forks.push(Fork {
+      branch: waiting.branch,
+      steerings: spread(edit rng, [0, lock, -lock], -lock, lock),
+    })
+  }
+
+  forks
+}
+
+// Returns the roomiest plan that was found to arrive, or else the clean one that came nearest. It
+// moves on from a grade after extending about `budget` plans in it.
+pub fn explore(
+  course: Course,
+  fineness: F32,
+  budget: Int,
+  edit tree: Tree,
+  edit rng: random.Rng,
+) -> Branch {
+  root = Branch.root(course)
+  var frontier = Frontier { fineness, nearest: root }
+  frontier.add(course, root)
+  for grade in reverse 0..grade_count {
+    frontier.open(course, grade)
+    var spent = 0
+    while spent < budget and not frontier.queue.is_empty() and not frontier.is_done(course) {
+      forks = frontier.next_forks(course, edit rng)
+      spent += forks.size
+      tree.grow(course, forks, child => frontier.add(course, child))
+    }
+
+    if frontier.is_done(course) { break }
+  }
+
+  frontier.arrival else frontier.nearest
+}
