@@ -34,6 +34,10 @@ type Link { parent: Size, steering: Steering }
 
 pub type Tree { links: List<Link> = [], is_cross_checked: Bool, pub readonly tally: Tally }
 
+pub fn Tally.new(course: Course) -> Tally {
+  Tally { first_strikes: List.filled(course.farm.names.size, 0) }
+}
+
 pub fn Tally.add(edit self, other: Tally) {
   @plans += other.plans
   for obstacle, count in other.first_strikes { @first_strikes[obstacle] += count }
@@ -41,7 +45,7 @@ pub fn Tally.add(edit self, other: Tally) {
 
 // With `is_cross_checked`, every leg is driven again by the plain version, which has to agree.
 pub fn Tree.new(course: Course, is_cross_checked: Bool) -> Tree {
-  Tree { is_cross_checked, tally: Tally { first_strikes: List.filled(course.farm.names.size, 0) } }
+  Tree { is_cross_checked, tally: Tally.new(course) }
 }
 
 // The plan with no legs.

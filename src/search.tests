@@ -1,0 +1,30 @@
+import ./samples { field, gate, lane }
+
+const quick = Settings { budget: 200, cells: 2 }
+
+test "the best path splits a gate's spare room evenly, or what it lacks" {
+  set_time_limit(120s)
+  width = each(2.9, 2.54, 2.46, 2.1)
+  best = search(lane(gate(width)), quick).best
+  expect F64(best.tightest.metres).is_near((width - 2.5) / 2.0, 0.005)
+  expect best.verdict == if width > 2.5 { :passes } else { :strikes }
+}
+
+test "a second attempt tries more plans, and does no worse" {
+  set_time_limit(120s)
+  course = lane(gate(2.7))
+  (once, twice) = (search(course, quick), search(course, Settings { ..quick, attempts: 2 }))
+  expect twice.tally.plans > once.tally.plans
+  expect twice.best.tightest.metres >= once.best.tightest.metres - 0.001
+}
+
+test "a blocked lane is blamed on what blocks it" {
+  found = search(lane("fence shut gate: 1,-2 1,2"), Settings { ..quick, is_cross_checked: true })
+  expect found.best.verdict == :falls_short and found.best.plan.is_empty()
+  expect found.tally.first_strikes.find_max_by(count => count) == 0
+}
+
+test "a tanker that's already there passes at once" {
+  found = search(field(:semi, "collect: -14,3"), quick)
+  expect found.best.verdict == :passes and found.tally.plans == 0
+}
