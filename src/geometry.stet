@@ -87,3 +87,16 @@ pub fn clearance(body: Rectangle, segment: Segment) -> F32 {
   squared = min(body.squared_distance(middle + half), body.squared_distance(middle - half))
   squared.sqrt() - segment.radius
 }
+
+pub fn Segment.nearest_to(self, place: Point) -> Point {
+  @middle + @direction * (place - @middle).dot(@direction).clamp(-@half_length, @half_length)
+}
+
+// Returns the point on the segment's line that a body comes nearest to, or runs furthest over.
+pub fn contact(body: Rectangle, segment: Segment) -> Point {
+  half = segment.direction * segment.half_length
+  var candidates = body.corners().map(corner => segment.nearest_to(corner))
+  candidates.extend([segment.middle - half, segment.middle + half, segment.nearest_to(body.centre)])
+  candidates.min_by(place => clearance(body, Segment.post(place, 0.0)))
+    else panic("there are seven")
+}

@@ -42,3 +42,8 @@ test "clearance agrees with textbook geometry" (centre: Spot, start: Spot, end: 
     expect F64(max(found, 0.0)).is_near(expected, 1e-4)
   }
 }
+
+expect contact(body, Segment.between(point(7.0, 5.0), point(7.0, 9.0))) == point(7.0, 5.0)
+
+expect (contact(body, Segment.between(point(4.0, 3.0), point(6.0, 1.0))) - point(5.0, 2.0)).length()
+  < 1e-5

@@ -1,0 +1,90 @@
+// Puts a search's findings into words.
+import ./course { Course, leg_steps }
+import ./geometry { contact }
+import ./motion { hose_outlet, outline, step_length }
+import ./plans { Tally }
+import ./route { Route, Verdict }
+
+const most_struck_count = 5
+
+const passing_headline = "PASS: this path keeps clear all the way, and stops within hose reach."
+const caveat = "That isn't proof that none exists: the search tries many plans, but not every one."
+
+pub fn headline(verdict: Verdict) -> Text {
+  claim result.starts_with("PASS") == (verdict is :passes)
+  claim verdict is :passes or result.contains("isn't proof that none exists")
+
+  if verdict is :passes { passing_headline } else { "No passing path was found.\n" + caveat }
+}
+
+// Rounds down to a centimetre, so that the room is never overstated.
+pub fn room(metres: F32) -> Text {
+  if 0.0 < metres < 0.01 { return "under 0.01 m" }
+  "{((F64(metres) * 100.0).floor() / 100.0 + 0.0).to_fixed(2)} m"
+}
+
+fn driven(steps: Int) -> Text { "{(F64(steps) * step_length).to_fixed(1)} m" }
+
+fn degrees(tenths: Int) -> Text { (F64(tenths) / 10.0).to_fixed(1) }
+
+pub fn tightest_line(course: Course, route: Route) -> Text {
+  gap = route.tightest
+  body = course.vehicle.bodies[gap.body]
+  place = contact(outline(body, route.poses[gap.step][gap.body]), gap.barrier.segment)
+  name = course.farm.names[gap.barrier.obstacle]
+  location = "at {course.farm.describe(place)}"
+  if gap.metres > 0.0 {
+    "Tightest clearance: {room(gap.metres)}, between the {body.name} and {name} {location}."
+  } else {
+    "Tightest clearance: none, as the {body.name} runs into {name} {location}."
+  }
+}
+
+// Says which path is shown, and how well it does.
+pub fn summary(course: Course, route: Route) -> Text {
+  length = driven(route.poses.size - 1)
+  sharpest = degrees(route.plan.map(steering => steering.abs()).max() else 0)
+  to_go = (hose_outlet(course.vehicle, route.end()) - course.farm.collection_point).length()
+  which = match route.verdict {
+    :passes => "The best path is {length} long."
+    :strikes => "The path that needs the least widening is {length} long."
+    :falls_short => "No plan got there, even by running {room(course.deepest_overlap())} over obstacles.\nThe clear path that came nearest is {length} long."
+  }
+
+  """
+    {headline(route.verdict)}
+
+    {which}
+    It steers up to {sharpest} degrees, of the {degrees(course.vehicle.lock)} allowed.
+    It stops with the outlet {to_go.to_fixed(2)} m from the collection point, for a {course.vehicle.hose.length} m hose.
+    {tightest_line(course, route)}
+
+    """
+}
+
+// Ties are listed in the drawing's order.
+pub fn most_struck(names: [Text], tally: Tally) -> Text {
+  total = tally.first_strikes.sum()
+  tried = "Of {tally.plans.with_commas()} steering plans tried"
+  if total == 0 { return "{tried}, none struck anything.\n" }
+
+  var text = "{tried}, {total.with_commas()} drove from a clear path into an obstacle:\n"
+  ranked = List.filled_by(names.size, i => (tally.first_strikes[i], i)).sorted_by(pair => -pair.0)
+  for (count, obstacle) in ranked.first_items(most_struck_count) {
+    if count == 0 { break }
+    share = (100.0 * F64(count) / F64(total)).to_fixed(1)
+    text += "{share.pad_start(7)}%  {count.with_commas().pad_start(10)}  {names[obstacle]}\n"
+  }
+
+  text
+}
+
+pub fn steering_plan(route: Route) -> Text {
+  var text = "Steering plan, in degrees with left positive:\n"
+  for leg, steering in route.plan {
+    (from, to) = (leg * leg_steps, min((leg + 1) * leg_steps, route.poses.size - 1))
+    text += "{driven(from).pad_start(10)} to {driven(to).pad_start(8)}  {degrees(steering).pad_start(5)}\n"
+  }
+
+  text
+}

@@ -1,0 +1,59 @@
+import ./samples { field }
+
+test room {
+  0.259  => "0.25 m"
+  0.004  => "under 0.01 m"
+  0.0    => "0.00 m"
+  -0.251 => "-0.26 m"
+}
+
+test "a passing path's summary" {
+  course = field(:rigid, "collect: 7.98,0\npost stump: 2,2 radius 0.245")
+  expect summary(course, Route.drive(course, [0, 0, 0])) == """
+    PASS: this path keeps clear all the way, and stops within hose reach.
+
+    The best path is 5.0 m long.
+    It steers up to 0.0 degrees, of the 40.0 allowed.
+    It stops with the outlet 2.98 m from the collection point, for a 3 m hose.
+    Tightest clearance: 0.50 m, between the truck and stump at 2.0,2.0.
+
+    """
+}
+
+test "a path that strikes or falls short is never called a pass, or a proof" {
+  course = field(:rigid, "collect: 7.98,0\npost stump: 4.5,1 radius 0")
+  struck = summary(course, Route.drive(course, [0, 0, 0]))
+  short = summary(course, Route.drive(course, [-15]))
+  for text in [struck, short] {
+    expect text.starts_with("No passing path was found.\nThat isn't proof that none exists")
+  }
+
+  expect struck.contains("Tightest clearance: none, as the truck runs into stump at 4.5,1.0.")
+  expect short.contains("came nearest is 2.0 m long.\nIt steers up to 1.5 degrees")
+}
+
+test "the five obstacles that were struck most are listed, most first" {
+  names: List<Text> = ["a", "b", "c", "d", "e", "f"]
+  expect most_struck(names, Tally { plans: 9000, first_strikes: [1, 1500, 200, 200, 2, 97] }) == """
+    Of 9,000 steering plans tried, 2,000 drove from a clear path into an obstacle:
+       75.0%       1,500  b
+       10.0%         200  c
+       10.0%         200  d
+        4.8%          97  f
+        0.1%           2  e
+
+    """
+  expect most_struck(names[..2], Tally { plans: 16, first_strikes: [0, 3] }).lines().size == 2
+  expect most_struck(names[..1], Tally { plans: 16, first_strikes: [0] })
+    == "Of 16 steering plans tried, none struck anything.\n"
+}
+
+test "the plan's last leg ends where the tanker stops" {
+  course = field(:rigid, "collect: 5.98,0")
+  expect steering_plan(Route.drive(course, [1, -2])) == """
+    Steering plan, in degrees with left positive:
+         0.0 m to    2.0 m    0.1
+         2.0 m to    3.0 m   -0.2
+
+    """
+}
