@@ -10,14 +10,18 @@ import ./report
 import ./search { Effort, Settings }
 import ./statements { Mistake }
 import ./vehicle
+import ./widening
+
+type Margin = F32 where 0.0 <= it <= 10.0, "must be from 0 to 10"
 
 // Drives a milk tanker through a farm entrance, and shows where the track needs widening.
 data Options {
   vehicle: cli.File,
   farm: cli.File,
-  effort: Effort = 1,  // make N searches, each closer and slower than the last
-  plan: Bool,          // list the best path's steering
-  cross_check: Bool,   // check every lane against the plain version, which is slow
+  margin: Margin = 0.25,  // the metres to spare that a place needs
+  effort: Effort = 1,     // make N searches, each closer and slower than the last
+  plan: Bool,             // list the best path's steering
+  cross_check: Bool,      // check every lane against the plain version, which is slow
 }
 
 Options is cli.Cli { vehicle as "VEHICLE", farm as "FARM" }
@@ -37,7 +41,10 @@ fn read_text(file: cli.File) -> Text {
 fn read_course(options: Options) -> Course {
   (vehicle_text, farm_text) = (read_text(options.vehicle), read_text(options.farm))
   tanker = vehicle.parse(vehicle_text) catch e { fail mistake_in(options.vehicle, e) }
-  Course.new(tanker, farm.parse(farm_text), 1.0) catch e { fail mistake_in(options.farm, e) }
+
+  // The search stops looking for more room once it has a metre, or a larger margin.
+  ample = max(1.0, options.margin)
+  Course.new(tanker, farm.parse(farm_text), ample) catch e { fail mistake_in(options.farm, e) }
 }
 
 // Returns whether a passing path was found.
@@ -46,10 +53,16 @@ fn run(options: Options) -> Bool {
   settings = Settings { attempts: options.effort, is_cross_checked: options.cross_check }
   found = search.search(course, settings)
 
-  var sections: List<Text> = [
-    report.summary(course, found.best),
-    report.most_struck(course.farm.names, found.tally),
-  ]
+  // Widening wouldn't help a path that doesn't get there.
+  gets_there = found.best.verdict is not :falls_short
+  pinches = if gets_there { widening.pinches(course, found.best, options.margin) } else { [] }
+
+  var sections: List<Text> = [report.summary(course, found.best)]
+  if gets_there {
+    sections.push(report.where_to_widen(course, pinches, options.margin))
+  }
+
+  sections.push(report.most_struck(course.farm.names, found.tally))
   if options.plan { sections.push(report.steering_plan(found.best)) }
   io.write_stdout(sections.join("\n")) catch e {
     fail Failure.write_failed("the report is incomplete: {e}")

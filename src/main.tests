@@ -39,6 +39,17 @@ test "finding no path exits with 1, and isn't presented as proof" with scenarios
   })
 }
 
+test "the margin decides what needs widening, and not what passes" with scenarios {
+  with_tool(() => {
+    expect run_command("truck clear").stdout.contains("has 0.25 m to spare everywhere")
+    ran = run_command("truck clear --margin 0.6")
+    expect ran.exit_code == 0 and ran.stdout.contains("north verge at")
+    expect run_command("truck tight").stdout.contains("a at 1.0,1.2, by 0.3")
+    expect not run_command("truck shut").stdout.contains("to spare")
+    expect run_command("truck clear --margin {each("-1", "nan", "11")}").exit_code == 2
+  })
+}
+
 test "a mistake in the input exits with 2, and says where it is" with scenarios {
   with_tool(() => {
     expect run_command("truck x") == refusal(`"x": no such file or folder`)

@@ -4,6 +4,7 @@ import ./geometry { contact }
 import ./motion { hose_outlet, outline, step_length }
 import ./plans { Tally }
 import ./route { Route, Verdict }
+import ./widening { Pinch }
 
 const most_struck_count = 5
 
@@ -46,8 +47,8 @@ pub fn summary(course: Course, route: Route) -> Text {
   sharpest = degrees(route.plan.map(steering => steering.abs()).max() else 0)
   to_go = (hose_outlet(course.vehicle, route.end()) - course.farm.collection_point).length()
   which = match route.verdict {
-    :passes => "The best path is {length} long."
-    :strikes => "The path that needs the least widening is {length} long."
+    :passes => "The best path found is {length} long."
+    :strikes => "The path found that runs least far over obstacles is {length} long."
     :falls_short => "No plan got there, even by running {room(course.deepest_overlap())} over obstacles.\nThe clear path that came nearest is {length} long."
   }
 
@@ -60,6 +61,26 @@ pub fn summary(course: Course, route: Route) -> Text {
     {tightest_line(course, route)}
 
     """
+}
+
+// How far a place has to move back. It's rounded up to a centimetre, and past a mere touch.
+pub fn widening(pinch: Pinch, margin: F32) -> Text {
+  "{(((F64(margin - pinch.worst.gap) * 100.0).floor() + 1.0) / 100.0).to_fixed(2)} m"
+}
+
+pub fn where_to_widen(course: Course, pinches: [Pinch], margin: F32) -> Text {
+  if pinches.is_empty() { return "This path has {margin} m to spare everywhere.\n" }
+
+  var text = "To give this path {margin} m to spare, move these back:\n"
+  for i, pinch in pinches {
+    name = course.farm.names[pinch.obstacle]
+    stretch = if pinch.length() < 1.0 { "" } else { ", along about {pinch.length().to_fixed(0)} m" }
+    struck = if pinch.worst.gap <= 0.0 { " (struck)" } else { "" }
+    place = course.farm.describe(pinch.worst.at)
+    text += "{"{i + 1}".pad_start(4)}. {name} at {place}, by {widening(pinch, margin)}{stretch}{struck}\n"
+  }
+
+  text
 }
 
 // Ties are listed in the drawing's order.

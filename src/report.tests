@@ -1,4 +1,5 @@
 import ./samples { field }
+import ./widening { pinches }
 
 test room {
   0.259  => "0.25 m"
@@ -12,7 +13,7 @@ test "a passing path's summary" {
   expect summary(course, Route.drive(course, [0, 0, 0])) == """
     PASS: this path keeps clear all the way, and stops within hose reach.
 
-    The best path is 5.0 m long.
+    The best path found is 5.0 m long.
     It steers up to 0.0 degrees, of the 40.0 allowed.
     It stops with the outlet 2.98 m from the collection point, for a 3 m hose.
     Tightest clearance: 0.50 m, between the truck and stump at 2.0,2.0.
@@ -30,6 +31,19 @@ test "a path that strikes or falls short is never called a pass, or a proof" {
 
   expect struck.contains("Tightest clearance: none, as the truck runs into stump at 4.5,1.0.")
   expect short.contains("came nearest is 2.0 m long.\nIt steers up to 1.5 degrees")
+}
+
+test "each place to widen has an amount, which is rounded up" {
+  course =
+    field(:rigid, "collect: 8.98,0\npost stump: 5,1.149 radius 0\nfence rail: 1,-1.395 4,-1.395")
+  route = Route.drive(course, [0, 0, 0])
+  expect where_to_widen(course, pinches(course, route, 0.25), 0.25) == """
+    To give this path 0.25 m to spare, move these back:
+       1. stump at 5.0,1.1, by 0.36 m (struck)
+       2. rail at 1.0,-1.4, by 0.11 m, along about 3 m
+
+    """
+  expect where_to_widen(course, [], 0.25) == "This path has 0.25 m to spare everywhere.\n"
 }
 
 test "the five obstacles that were struck most are listed, most first" {
