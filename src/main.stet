@@ -8,6 +8,7 @@ import ./course { Course }
 import ./farm
 import ./report
 import ./search { Effort, Settings }
+import ./sketch
 import ./statements { Mistake }
 import ./vehicle
 import ./widening
@@ -57,7 +58,10 @@ fn run(options: Options) -> Bool {
   gets_there = found.best.verdict is not :falls_short
   pinches = if gets_there { widening.pinches(course, found.best, options.margin) } else { [] }
 
-  var sections: List<Text> = [report.summary(course, found.best)]
+  var sections: List<Text> = [
+    sketch.draw(course, found.best, pinches),
+    report.summary(course, found.best),
+  ]
   if gets_there {
     sections.push(report.where_to_widen(course, pinches, options.margin))
   }

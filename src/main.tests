@@ -26,7 +26,7 @@ fn refusal(message: Str) -> CommandResult {
 test "a passing path exits with 0" with scenarios {
   with_tool(() => {
     ran = run_command("truck clear --plan --cross-check")
-    expect ran.exit_code == 0 and ran.stderr == "" and ran.stdout.starts_with("PASS")
+    expect ran.exit_code == 0 and ran.stderr == "" and ran.stdout.contains("\nPASS")
     expect ran.stdout.contains("Tightest clearance: 0.4") and ran.stdout.contains("Steering plan")
   })
 }
@@ -35,7 +35,7 @@ test "finding no path exits with 1, and isn't presented as proof" with scenarios
   with_tool(() => {
     ran = run_command("truck {each("tight", "shut")} --effort 2")
     expect ran.exit_code == 1 and ran.stderr == ""
-    expect ran.stdout.starts_with("No passing path was found.\nThat isn't proof that none exists")
+    expect ran.stdout.contains("\nNo passing path was found.\nThat isn't proof that none exists")
   })
 }
 
