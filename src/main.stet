@@ -7,11 +7,12 @@ import system
 import ./course { Course }
 import ./farm
 import ./report
-import ./search { Effort, Settings }
+import ./search { Effort, Findings, Settings }
 import ./sketch
 import ./statements { Mistake }
+import ./svg
 import ./vehicle
-import ./widening
+import ./widening { Pinch }
 
 type Margin = F32 where 0.0 <= it <= 10.0, "must be from 0 to 10"
 
@@ -19,6 +20,7 @@ type Margin = F32 where 0.0 <= it <= 10.0, "must be from 0 to 10"
 data Options {
   vehicle: cli.File,
   farm: cli.File,
+  svg: cli.File?,         // also draw the path to scale in this file
   margin: Margin = 0.25,  // the metres to spare that a place needs
   effort: Effort = 1,     // make N searches, each closer and slower than the last
   plan: Bool,             // list the best path's steering
@@ -48,31 +50,49 @@ fn read_course(options: Options) -> Course {
   Course.new(tanker, farm.parse(farm_text), ample) catch e { fail mistake_in(options.farm, e) }
 }
 
+fn check_is_no_input(picture: cli.File, options: Options) {
+  for input in [options.vehicle, options.farm] {
+    is_input = io.is_same_file(picture.path(), input.path()) catch e {
+      fail Failure.bad_input("{e}")
+    }
+
+    if is_input {
+      fail Failure.bad_input("--svg would overwrite {input.text()}")
+    }
+  }
+}
+
 // Returns whether a passing path was found.
 fn run(options: Options) -> Bool {
   course = read_course(options)
+  if options.svg is some(file) { check_is_no_input(file, options) }
   settings = Settings { attempts: options.effort, is_cross_checked: options.cross_check }
-  found = search.search(course, settings)
+  Findings { best, tally } = search.search(course, settings)
 
   // Widening wouldn't help a path that doesn't get there.
-  gets_there = found.best.verdict is not :falls_short
-  pinches = if gets_there { widening.pinches(course, found.best, options.margin) } else { [] }
+  var findings = report.summary(course, best), pinches = List<Pinch>()
+  if best.verdict is not :falls_short {
+    pinches = widening.pinches(course, best, options.margin)
+    findings += "\n" + report.where_to_widen(course, pinches, options.margin)
+  }
 
   var sections: List<Text> = [
-    sketch.draw(course, found.best, pinches),
-    report.summary(course, found.best),
+    sketch.draw(course, best, pinches),
+    findings,
+    report.most_struck(course.farm.names, tally),
   ]
-  if gets_there {
-    sections.push(report.where_to_widen(course, pinches, options.margin))
+  if options.plan { sections.push(report.steering_plan(best)) }
+
+  {
+    io.write_stdout(sections.join("\n"))
+    if options.svg is some(file) {
+      io.save(file.path(), svg.draw(course, best, pinches, findings))
+    }
+  } catch e {
+    fail Failure.write_failed("the output is incomplete: {e}")
   }
 
-  sections.push(report.most_struck(course.farm.names, found.tally))
-  if options.plan { sections.push(report.steering_plan(found.best)) }
-  io.write_stdout(sections.join("\n")) catch e {
-    fail Failure.write_failed("the report is incomplete: {e}")
-  }
-
-  found.best.verdict is :passes
+  best.verdict is :passes
 }
 
 // Prints the message on standard error, with any control characters escaped, and returns the code.

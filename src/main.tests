@@ -1,5 +1,5 @@
 // These tests run the real main on a simulated machine. The scripts in test/ try real farms.
-import server/scenarios { CommandResult, run_command, start_command }
+import server/scenarios { CommandResult, read_file, run_command, start_command }
 import ./samples { lane_text, rigid_text }
 
 // The hose reaches after one leg, which keeps the search short.
@@ -47,6 +47,16 @@ test "the margin decides what needs widening, and not what passes" with scenario
     expect run_command("truck tight").stdout.contains("a at 1.0,1.2, by 0.3")
     expect not run_command("truck shut").stdout.contains("to spare")
     expect run_command("truck clear --margin {each("-1", "nan", "11")}").exit_code == 2
+  })
+}
+
+test "the picture carries the verdict, and never replaces an input" with scenarios {
+  with_tool(() => {
+    expect run_command("truck tight --svg path.svg").exit_code == 1
+    expect read_file("path.svg") is some(picture) and picture.contains("proof that none exists")
+    expect run_command("truck clear --svg ./clear") == refusal("--svg would overwrite clear")
+    expect read_file("clear") == short_lane("")
+    expect run_command("truck clear --svg missing/path.svg").exit_code == 3
   })
 }
 
