@@ -2,10 +2,11 @@
 // one more leg, so only that leg has to be driven.
 import random
 import ./course { Course, Ending, Leg }
-import ./lanes { Scratch, lane_count }
+import ./lanes { Scratch }
 import ./motion { Pose, hose_reaches }
 import ./plain
 import ./route { Plan, tightest_in }
+import ./rows { lane_count }
 import ./vehicle { Steering }
 
 // Enough forks to pay for clearing a Scratch.
