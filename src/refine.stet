@@ -100,8 +100,10 @@ fn improve(
     forks = branches.map(branch => fork_near(course, branch, guide, band, edit rng))
     var kept = Map<Cell, Branch>()
     tree.grow(course, forks, child => {
+      // A plan's score only falls as it goes on, so one that's behind now can never win.
+      if not is_better(course, child, winner) { return }
       if child.ending is :arrived {
-        if is_better(course, child, winner) { winner = child }
+        winner = child
       } else if cell_of(course, child.pose, guide.end_pose, band, cells) is some(cell) {
         edit holder = kept.get_or_insert(cell, child)
         if outranks(child, holder, enough) { holder = child }

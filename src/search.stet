@@ -40,6 +40,7 @@ pub fn search(course: Course, settings: Settings) -> Findings {
     if is_preferred(course, found, best) { (best, plan) = (found, tree.plan(found)) }
   }
 
+  // allow(slow-guard): this checks the steering lock, once for the whole search
   replayed = Route.drive(course, plan)
   if replayed.end() != best.pose
       or min(replayed.tightest.metres, course.ample_clearance) != best.tightest {
