@@ -8,14 +8,21 @@ import ./plans { Branch, Fork, Tree, spread }
 import ./route { Plan }
 import ./vehicle { Steering }
 
-// How far each pass may stray from the best plan, in metres.
-const band_widths: [F32] = [2.0, 1.0, 1.0, 1.0, 0.5, 0.5, 0.25, 0.25, 0.12, 0.12, 0.06, 0.03, 0.015]
+// Each band is how far one pass may stray from the best plan, in metres. `strain_per_metre` is what
+// more room at the tightest place is worth.
+type Aim { bands: List<F32>, strain_per_metre: F32 }
+
+// A centimetre can decide whether a path passes, so at first little else counts.
+const most_room = Aim {
+  bands: [2.0, 1.0, 1.0, 1.0, 0.5, 0.5, 0.25, 0.25, 0.12, 0.12, 0.06, 0.03, 0.015],
+  strain_per_metre: 20_000.0,
+}
+
+// If it strikes all the same, a centimetre at a gate isn't worth digging out a whole verge.
+const least_digging = Aim { bands: [0.5, 0.25, 0.25, 0.12, 0.06], strain_per_metre: 1000.0 }
 
 // A plan may turn off the best one's heading by enough to leave the band in this many metres.
 const drift_length = 4.0
-
-// A millimetre more at the tightest place is worth one unit of strain.
-const strain_per_metre = 1000.0
 
 // A plan may arrive this many legs later than the best one.
 const spare_legs = 2
@@ -27,17 +34,25 @@ type Guide { steering: Steering, end_pose: Pose }
 type Cell = [i16; 3]
 
 // Clearance beyond `enough` earns nothing.
-fn score(branch: Branch, enough: F32) -> F32 {
-  strain_per_metre * min(branch.tightest, enough) - branch.strain
+type Ranking { strain_per_metre: F32, enough: F32 }
+
+fn Ranking.score(self, branch: Branch) -> F32 {
+  @strain_per_metre * min(branch.tightest, @enough) - branch.strain
 }
 
 // A plan that touches nothing beats any plan that does.
-fn outranks(a: Branch, b: Branch, enough: F32) -> Bool {
-  if a.is_clean() != b.is_clean() { a.is_clean() } else { score(a, enough) > score(b, enough) }
+fn Ranking.prefers(self, a: Branch, b: Branch) -> Bool {
+  if a.is_clean() != b.is_clean() { a.is_clean() } else { @score(a) > @score(b) }
 }
 
+fn Aim.ranking(self, course: Course) -> Ranking {
+  Ranking { strain_per_metre: @strain_per_metre, enough: course.ample_clearance }
+}
+
+// Compares two refined plans.
 pub fn is_better(course: Course, a: Branch, b: Branch) -> Bool {
-  outranks(a, b, course.ample_clearance)
+  ranking = if a.is_clean() { most_room.ranking(course) } else { least_digging.ranking(course) }
+  ranking.prefers(a, b)
 }
 
 fn guides(course: Course, plan: Plan) -> List<Guide> {
@@ -88,25 +103,26 @@ fn fork_near(
 fn improve(
   course: Course,
   best: Branch,
+  ranking: Ranking,
   band: F32,
   cells: Int,
   edit tree: Tree,
   edit rng: random.Rng,
 ) -> Branch {
   // Before the tightest place, room beyond what this pass could win there isn't worth a swerve.
-  enough = best.tightest + band
+  on_the_way = Ranking { ..ranking, enough: best.tightest + band }
   var winner = best, branches: List<Branch> = [Branch.root(course)]
   for guide in guides(course, tree.plan(best)) {
     forks = branches.map(branch => fork_near(course, branch, guide, band, edit rng))
     var kept = Map<Cell, Branch>()
     tree.grow(course, forks, child => {
       // A plan's score only falls as it goes on, so one that's behind now can never win.
-      if not is_better(course, child, winner) { return }
+      if not ranking.prefers(child, winner) { return }
       if child.ending is :arrived {
         winner = child
       } else if cell_of(course, child.pose, guide.end_pose, band, cells) is some(cell) {
         edit holder = kept.get_or_insert(cell, child)
-        if outranks(child, holder, enough) { holder = child }
+        if on_the_way.prefers(child, holder) { holder = child }
       }
     })
 
@@ -116,7 +132,7 @@ fn improve(
   winner
 }
 
-// Returns a plan that arrives, and is at least as good as `found`. The band is cut into `cells`
+// Returns the best plan that it finds near `found`. The band is cut into `cells`
 // cells on each side of the best plan.
 pub fn refine(
   course: Course,
@@ -128,12 +144,19 @@ pub fn refine(
   require found.ending is :arrived
 
   claim result.ending is :arrived
+
+  // A plan that passes is never traded for one that doesn't.
   claim if found.is_clean() { result.is_clean() }
 
   if found.legs == 0 { return found }
   var best = found
-  for band in band_widths {
-    best = improve(course, best, band, cells, edit tree, edit rng)
+  for band in most_room.bands {
+    best = improve(course, best, most_room.ranking(course), band, cells, edit tree, edit rng)
+  }
+
+  if best.is_clean() { return best }
+  for band in least_digging.bands {
+    best = improve(course, best, least_digging.ranking(course), band, cells, edit tree, edit rng)
   }
 
   best

@@ -48,7 +48,7 @@ pub fn summary(course: Course, route: Route) -> Text {
   to_go = (hose_outlet(course.vehicle, route.end()) - course.farm.collection_point).length()
   which = match route.verdict {
     :passes => "The best path found is {length} long."
-    :strikes => "The path found that runs least far over obstacles is {length} long."
+    :strikes => "The best path found runs over obstacles, and is {length} long."
     :falls_short => "No plan got there, even by running {room(course.deepest_overlap())} over obstacles.\nThe clear path that came nearest is {length} long."
   }
 
