@@ -57,9 +57,12 @@ pub fn Course.arc(self, steering: Steering) -> Arc {
 }
 
 // How far a body may run into an obstacle while we look for where to widen. It's under half of any
-// body's width, since at that depth a body could slip through to the far side of a fence.
+// body's width or length, since at that depth a body could slip through to the far side of a fence.
 pub fn Course.deepest_overlap(self) -> F32 {
-  var half_width = @vehicle.bodies[0].half_width
-  for body in @vehicle.bodies { half_width = min(half_width, body.half_width) }
-  0.8 * half_width
+  var to_middle = F32.infinity()
+  for body in @vehicle.bodies {
+    to_middle = min(to_middle, min(body.half_width, body.half_length))
+  }
+
+  0.8 * to_middle
 }

@@ -43,19 +43,20 @@ fn complaint(text: Str) -> Text {
 }
 
 test complaint {
-  markers + square                            => "none"
-  square                                      => "0: there's no start line"
-  "start: 0,0 bearing 0"                      => "0: there's no collect line"
-  "start: bearing 0"                          => "1: start takes one point"
-  "start: 0,0 bearing -1"                     => "1: bearing must be from 0 to 360"
-  markers                                     => "0: there's no edge line"
-  markers + markers                           => "3: there's already a start line"
-  markers + "edge: 0,0 1,1\nedge: 1,1 -0,0.5" => "3: the track is open: no other edge ends at 0,0"
-  markers + "edge: 0,0"                       => "3: edge needs at least 2 points"
-  markers + "building: 0,0 1,1"               => "3: building needs at least 3 points"
-  markers + "post: radius 1"                  => "3: post takes one point"
-  markers + "fence: 0,0 1,1 radius 1"         => "3: fence doesn't take radius"
-  markers + "fence: 0,0 2000.1,0"             => "3: a point is over 2000 m from the start"
-  markers + "fence: 0,0 1e308,1e308"          => "3: a point is over 2000 m from the start"
-  markers + "hedge: 0,0 1,1"                  => "3: expected start, collect, edge, fence, building or post"
+  markers + square                              => "none"
+  square                                        => "0: there's no start line"
+  "start: 0,0 bearing 0"                        => "0: there's no collect line"
+  "start: bearing 0"                            => "1: start takes one point"
+  "start: 0,0 bearing -1"                       => "1: bearing must be from 0 to 360"
+  markers                                       => "0: there's no edge line"
+  markers + markers                             => "3: there's already a start line"
+  markers + "edge: 0,0 1,1\nedge: 1,1 -0,0.5"   => "3: the track is open: no other edge ends at 0,0"
+  markers + "edge: 0,0"                         => "3: edge needs at least 2 points"
+  markers + "building: 0,0 1,1"                 => "3: building needs at least 3 points"
+  markers + "post: radius 1"                    => "3: post takes one point"
+  markers + "fence: 0,0 1,1 radius 1"           => "3: fence doesn't take radius"
+  markers + "fence: 0,0 2000.1,0"               => "3: a point is over 2000 m from the start"
+  markers + "fence: 0,0 1e308,1e308"            => "3: a point is over 2000 m from the start"
+  "start: -1e308,0 bearing 0\ncollect: 1e308,0" => "2: a point is over 2000 m from the start"
+  markers + "hedge: 0,0 1,1"                    => "3: expected start, collect, edge, fence, building or post"
 }

@@ -1,7 +1,10 @@
 import random
 import ./course { Ending }
+import ./farm
+import ./geometry
+import ./motion { lined_up }
 import ./plain
-import ./samples { Kind, field }
+import ./samples { Kind, field, tanker }
 
 fn any_place(edit rng: random.Rng) -> Text {
   "{F64(rng.between(5, 140)) / 10.0},{F64(rng.between(-80, 80)) / 10.0}"
@@ -64,4 +67,28 @@ test "a tie goes to the first obstacle in the drawing, whichever is looked at fi
   posts = "post a: 0.52,{first} radius 0\npost b: 0.52,{second} radius 0"
   legs = compare(field(:rigid, "collect: 40,0\n{posts}"), 1, () => 7)
   expect legs[7].strike == Strike { step: 11, obstacle: 0 }
+}
+
+// Here rounding is at its worst, and many barriers are within a hair of being the nearest.
+test "lanes match as they graze a finely drawn curve 2 km from the start" (kind: Kind, seed: u32) {
+  var rng = random.new(seed)
+  angle = rng.float() * 6.3
+  (bumper, heading) = (point(1400.0, 1400.0), point(F32(angle.cos()), F32(angle.sin())))
+  aside = 1.27 + 0.03 * rng.float32_pair().0
+  curve = List.filled_by(40, i => {
+    ahead = 0.25 * F32(i) - 6.0
+    place = geometry.offset(bumper, heading, ahead, aside - 0.002 * max(ahead, 0.0).powi(3))
+    "{place.x},{place.y}"
+  })
+
+  drawing = "edge: -30,-9 9,-9 9,9 -30,9 -30,-9\nfence a: {curve[..26].join(" ")}\nfence b: {curve[25..].join(" ")}"
+  course =
+    Course.new(tanker(kind), farm.parse("start: 0,0 bearing 90\ncollect: 0,0\n{drawing}"), 1.0)
+
+  var scratch = Scratch.new(), steerings = spread(course.vehicle.lock)
+  for edit steering in steerings { steering = rng.between(-15, 15) }
+  pose = lined_up(course.vehicle, bumper, heading)
+  for k, leg in drive_legs(course, pose, steerings, edit scratch) {
+    expect leg == plain.drive_leg(course, pose, steerings[k])
+  }
 }

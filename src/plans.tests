@@ -44,6 +44,14 @@ test "no plan is driven on through a fence" {
   expect children(edit tree, course, [straight_on(nosed_in[0])]).is_empty()
 }
 
+test "nor is a truck that's shorter than it's wide" {
+  stubby =
+    vehicle.parse("truck: wheelbase 1 front 0 rear 0 width 5 lock 9\nhose: length 1 back 0 left 0")
+  course = Course.new(stubby, field(:rigid, "collect: 40,0\nfence: 0.5,-9 0.5,9").farm, 1.0)
+  var tree = Tree.new(course, false)
+  expect children(edit tree, course, [straight_on(Branch.root(course))]).is_empty()
+}
+
 test "the lanes' angles stay in their range" (seed: u32, a: Steering, b: Steering) {
   var rng = random.new(seed)
   steerings = spread(edit rng, [a], min(a, b), max(a, b))

@@ -33,6 +33,8 @@ fn parse_body(statement: Statement) -> Body {
     fail statement.mistake("the body's front must be ahead of its rear axle")
   }
 
+  if nose - tail < 1.0 { fail statement.mistake("the body must be at least 1 m long") }
+
   Body {
     name: if statement.name.is_empty() { statement.kind } else { statement.name },
     wheelbase: F32(wheelbase),

@@ -46,6 +46,7 @@ test complaint {
   truck.replace("2.5", "2500")               => "width must be from 1 to 5"
   truck.replace("front 1.5", "front -4")     => "the body's front must be ahead of its rear axle"
   truck.replace("lock", "fold")              => "truck doesn't take fold"
+  truck.replace("front 1.5", "front -3.6")   => "the body must be at least 1 m long"
   "truck: 1,2"                               => "a vehicle file has no points"
   "tractor:"                                 => "expected truck, trailer or hose"
 }
