@@ -1,0 +1,177 @@
+#!/usr/bin/env python3
+"""Checks the built program's reports against a simulation that shares nothing with it.
+
+The plan that the program prints is driven again here, by integrating the bodies' angles, and its
+clearance is measured from corners and sides.
+"""
+import math
+import os
+import re
+import subprocess
+from pathlib import Path
+
+EXAMPLES = Path(__file__).resolve().parent.parent / "examples"
+STEP = 0.05
+SUBSTEPS = 20
+TOLERANCE = 0.003  # metres that the two simulations may differ by
+
+
+def statements(text):
+    for line in text.splitlines():
+        head, _, values = line.partition("#")[0].partition(":")
+        if head.strip():
+            points = [complex(*map(float, word.split(","))) for word in values.split() if "," in word]
+            words = [word for word in values.split() if "," not in word]
+            yield head.split()[0], points, dict(zip(words[::2], map(float, words[1::2])))
+
+
+def read_vehicle(text):
+    bodies = []
+    for kind, _, numbers in statements(text):
+        if kind == "hose":
+            hose = dict(numbers, body=len(bodies) - 1)
+        else:
+            bodies.append(dict(numbers, nose=numbers["wheelbase"] + numbers["front"]))
+    return bodies, hose
+
+
+def read_farm(text):
+    lines = []
+    for kind, points, numbers in statements(text):
+        if kind == "start":
+            start, angle = points[0], math.radians(90 - numbers["bearing"])
+        elif kind == "collect":
+            target = points[0]
+        else:
+            points += points[:1] if kind in ("building", "post") else []
+            lines += [(a, b, numbers.get("radius", 0)) for a, b in zip(points, points[1:])]
+    return start, angle, target, lines
+
+
+def unit(angle):
+    return complex(math.cos(angle), math.sin(angle))
+
+
+def frames(bodies, axle, angles):
+    """Returns each body's rear axle and heading."""
+    placed = [(axle, unit(angles[0]))]
+    for body, angle in zip(bodies[1:], angles[1:]):
+        coupling = placed[-1][0] - body["hitch"] * placed[-1][1]
+        placed.append((coupling - body["wheelbase"] * unit(angle), unit(angle)))
+    return placed
+
+
+def drive(bodies, start, angle, steerings):
+    """Yields the bodies' frames at the start, and after a step at each steering angle."""
+    axle, angles, length = start - bodies[0]["nose"] * unit(angle), [angle] * len(bodies), STEP / SUBSTEPS
+    yield frames(bodies, axle, angles)
+    for steering in steerings:
+        for _ in range(SUBSTEPS):
+            speed, turns = length, [length * math.tan(math.radians(steering)) / bodies[0]["wheelbase"]]
+            for i, body in enumerate(bodies[1:], 1):
+                fold = angles[i - 1] - angles[i]
+                assert abs(math.degrees(fold)) <= body["fold"] + 0.05, "it jackknifes"
+                coupling = complex(speed, -body["hitch"] * turns[-1]) * unit(fold)
+                speed = coupling.real
+                turns.append(coupling.imag / body["wheelbase"])
+            axle += length * unit(angles[0] + turns[0] / 2)
+            angles = [angle + turn for angle, turn in zip(angles, turns)]
+        yield frames(bodies, axle, angles)
+
+
+def to_line(place, a, b):
+    share = 0 if a == b else min(1, max(0, ((place - a) / (b - a)).real))
+    return abs(place - a - share * (b - a))
+
+
+def side(place, a, b):
+    return ((b - a).conjugate() * (place - a)).imag
+
+
+def distance(body, frame, a, b):
+    half = body["width"] / 2
+    offsets = [(body["nose"], half), (-body["rear"], half), (-body["rear"], -half), (body["nose"], -half)]
+    corners = [frame[0] + frame[1] * complex(*offset) for offset in offsets]
+    sides = list(zip(corners, corners[1:] + corners[:1]))
+    is_inside = all(side(a, c, d) > 0 for c, d in sides)
+    if is_inside or any(side(a, c, d) * side(b, c, d) < 0 > side(c, a, b) * side(d, a, b) for c, d in sides):
+        return 0
+    return min(min(to_line(c, a, b), to_line(a, c, d), to_line(b, c, d)) for c, d in sides)
+
+
+def check(vehicle_name, farm_text, should_pass):
+    """Runs the program, checks its report, and returns the report."""
+    vehicle = EXAMPLES / f"{vehicle_name}.vehicle"
+    Path("farm").write_text(farm_text)
+    ran = subprocess.run([os.environ["PROGRAM"], vehicle, "farm", "--plan"], capture_output=True, text=True)
+    assert ran.returncode == (0 if should_pass else 1), ran.stdout + ran.stderr
+
+    bodies, hose = read_vehicle(vehicle.read_text())
+    start, angle, target, lines = read_farm(farm_text)
+    plan = [float(degrees) for degrees in re.findall(r" m to +\S+ m +(\S+)\n", ran.stdout)]
+    assert max(map(abs, plan)) <= bodies[0]["lock"]
+
+    # The length is printed to 0.1 m, so the stop is found again here, and compared with it.
+    tightest = math.inf
+    for steps, pose in enumerate(drive(bodies, start, angle, [s for s in plan for _ in range(40)])):
+        for body, frame in zip(bodies, pose):
+            near = [line for line in lines if to_line(frame[0], *line[:2]) < 12]
+            tightest = min([tightest] + [distance(body, frame, a, b) - radius for a, b, radius in near])
+        axle, heading = pose[hose["body"]]
+        outlet = axle + heading * complex(bodies[hose["body"]]["nose"] - hose["back"], hose["left"])
+        if abs(outlet - target) <= hose["length"] + TOLERANCE:
+            break
+    else:
+        raise AssertionError("the hose never reaches")
+    assert abs(steps * STEP - float(re.search(r"(\S+) m long", ran.stdout)[1])) <= 0.2
+
+    if should_pass:
+        reported = float(re.search(r"Tightest clearance: (\S+) m", ran.stdout)[1])
+        assert tightest > 0 and reported - TOLERANCE <= tightest < reported + 0.01 + TOLERANCE, tightest
+    else:
+        assert tightest <= 0 and "isn't proof that none exists" in ran.stdout
+    return ran.stdout
+
+
+def is_within(body, frame, place, spare):
+    local = (place - frame[0]) / frame[1]
+    return -body["rear"] - spare < local.real < body["nose"] + spare and abs(local.imag) < body["width"] / 2 + spare
+
+
+def corridor(vehicle_name, plan, spare):
+    """Draws posts as close as `spare` to where a known plan goes, so that a path has to exist."""
+    bodies, hose = read_vehicle((EXAMPLES / f"{vehicle_name}.vehicle").read_text())
+    poses = list(drive(bodies, 0j, 0, [s for s in plan for _ in range(40)]))
+    drawing = ["start: 0,0 bearing 90", "edge: -60,-90 90,-90 90,90 -60,90 -60,-90"]
+    for left in (1j, -1j):
+        for i in range(0, len(poses), 20):
+            (axle, heading), near = poses[i][0], poses[max(0, i - 200):i + 400:2]
+            place = axle + heading * left * 1.25
+            while any(is_within(*pair, place, spare) for pose in near for pair in zip(bodies, pose)):
+                place += heading * left * 0.02
+            drawing.append(f"post: {place.real},{place.imag} radius 0")
+    axle, heading = poses[-1][hose["body"]]
+    target = axle + heading * (bodies[hose["body"]]["nose"] - hose["back"] + 4)
+    return "\n".join(drawing + [f"collect: {target.real},{target.imag}"])
+
+
+hillside = (EXAMPLES / "hillside.farm").read_text()
+old_gate = (EXAMPLES / "old-gate.farm").read_text()
+check("semi", hillside, should_pass=True)
+check("drawbar", hillside, should_pass=True)
+check("semi", old_gate, should_pass=True)
+
+# Moving the gateposts and the dairy back as the report says lets the longer tanker through.
+report = check("drawbar", old_gate, should_pass=False)
+by = {name: float(metres) for name, metres in re.findall(r"\d\. (.+) at \S+ by (\S+) m.*struck", report)}
+assert set(by) == {"west gatepost", "east gatepost", "dairy"}, report
+widened = (
+    old_gate.replace("-1.9,4", f"{-1.9 - by['west gatepost']},4")
+    .replace(" 1.9,4", f" {1.9 + by['east gatepost']},4")
+    .replace("4,15 9,15", f"4,{15 + by['dairy']} 9,{15 + by['dairy']}")
+)
+check("drawbar", widened, should_pass=True)
+
+# The search finds its way along an S-bend that has only about 6 cm to spare on each side.
+for name in ("semi", "drawbar"):
+    check(name, corridor(name, [0, 0] + [28] * 5 + [0] * 3 + [-33] * 5 + [0] * 7, 0.06), should_pass=True)
