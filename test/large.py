@@ -1,0 +1,52 @@
+#!/usr/bin/env python3
+"""Runs the built program on drawings that are as large as it allows.
+
+An argument sets the metres between the winding track's points, which is 5 by default.
+"""
+import math
+import os
+import subprocess
+import sys
+import time
+from pathlib import Path
+
+VEHICLE = Path(__file__).resolve().parent.parent / "examples" / "drawbar.vehicle"
+
+
+def run(title, drawing, exit_code):
+    Path("farm").write_text("start: 0,0 bearing 90\n" + drawing)
+    began = time.monotonic()
+    command = [os.environ["PROGRAM"], VEHICLE, "farm", "--svg", "farm.svg"]
+    ran = subprocess.run(command, capture_output=True, text=True)
+    assert ran.returncode == exit_code, ran.stdout + ran.stderr
+    print(f"{title}: {time.monotonic() - began:.0f} s")
+    return ran.stdout
+
+
+def winding_track(spacing):
+    """It's 4.4 m wide, and over 2 km long."""
+    left, right = [], []
+    for i in range(int(2000 / spacing)):
+        x = i * spacing - 25
+        phase = max(x, 0) / 25
+        across = complex(-0.6 * math.sin(phase), 1)
+        for side, sign in ((left, 2.2), (right, -2.2)):
+            place = complex(x, 15 - 15 * math.cos(phase)) + sign * across / abs(across)
+            side.append(f"{place.real:.3f},{place.imag:.3f}")
+    return f"""
+        collect: {left[-1]}
+        edge left: {" ".join(left)}
+        edge right: {" ".join([left[0]] + right + [left[-1]])}
+        """
+
+
+spacing = float(sys.argv[1]) if len(sys.argv) > 1 else 5
+assert "0.25 m to spare everywhere" in run("a winding track", winding_track(spacing), 0)
+
+# The search has to give up by itself, long before it has covered the field.
+report = run("a walled point in a huge field", """
+    collect: 1000,1000
+    edge: -1400,-1400 1400,-1400 1400,1400 -1400,1400 -1400,-1400
+    building: 980,980 1020,980 1020,1020 980,1020
+    """, 1)
+assert "isn't proof that none exists" in report
