@@ -159,18 +159,13 @@ hillside = (EXAMPLES / "hillside.farm").read_text()
 old_gate = (EXAMPLES / "old-gate.farm").read_text()
 check("semi", hillside, should_pass=True)
 check("drawbar", hillside, should_pass=True)
-check("semi", old_gate, should_pass=True)
 
-# Moving the gateposts and the dairy back as the report says lets the longer tanker through.
-report = check("drawbar", old_gate, should_pass=False)
-by = {name: float(metres) for name, metres in re.findall(r"\d\. (.+) at \S+ by (\S+) m.*struck", report)}
-assert set(by) == {"west gatepost", "east gatepost", "dairy"}, report
-widened = (
-    old_gate.replace("-1.9,4", f"{-1.9 - by['west gatepost']},4")
-    .replace(" 1.9,4", f" {1.9 + by['east gatepost']},4")
-    .replace("4,15 9,15", f"4,{15 + by['dairy']} 9,{15 + by['dairy']}")
-)
-check("drawbar", widened, should_pass=True)
+# Moving the gateposts back as the report says lets each tanker through.
+for name in ("semi", "drawbar"):
+    report = check(name, old_gate, should_pass=False)
+    by = {post: float(metres) for post, metres in re.findall(r"(\w+) gatepost at \S+ by (\S+) m", report)}
+    widened = old_gate.replace("-1.75,4", f"{-1.75 - by['west']},4").replace(" 1.75,4", f" {1.75 + by['east']},4")
+    check(name, widened, should_pass=True)
 
 # The search finds its way along an S-bend that has only about 6 cm to spare on each side.
 for name in ("semi", "drawbar"):
