@@ -2,11 +2,13 @@
 
 ## Open questions about the spec
 - **May the tanker reverse, and must it get out again?** The spec names neither. A path goes
-  forwards only, and ends at the collection point.
+  forwards only, and ends at the first step where the hose reaches. If the outlet is on the truck,
+  the trailer may then still be in a gateway.
 - **May a body overhang the edge of the track?** The spec says that every body stays clear, so it
   may not. Where overhang is fine, draw the edge further out.
 - **Is hose reach measured around obstacles?** It's taken as a straight line from the outlet, since
-  a hose can go over a fence or through a hatch.
+  a hose can go over a fence or through a hatch. So a path can pass by stopping behind the dairy,
+  and the picture draws the hose to show that.
 - **Does the steering limit cover how fast the wheels turn?** It's taken as an angle only. The
   driver may set the wheels afresh every 2 m.
 
@@ -17,3 +19,22 @@
 4. The tightest clearance that I'm told is the smallest gap anywhere along the path that's drawn.
 5. The obstacle that's blamed for a failed path is the one that a plain version strikes first.
 6. When no path is found, I'm never told that none exists.
+
+## Other rules
+- Touching counts as a strike. The margin decides what's listed for widening, and not what passes.
+- Clearance is measured at each 5 cm step of the truck's rear axle, and not between steps.
+- The best path is the one found with the most room at its tightest place, even by a longer way.
+  Room beyond 1 m, or beyond a larger margin, earns nothing. It may give up millimetres there for
+  more room elsewhere, or for smoother steering.
+- If no path passes, the one that's shown may run over obstacles by up to 40% of the smallest body's
+  width or length. If even that doesn't get there, it's the clear path that came nearest, and no
+  widening is listed.
+- The widening is for the path that's shown. Another path might need less, or need it elsewhere.
+- Clearances are rounded down to a centimetre, and widening up.
+- A failed path is counted once, for the first obstacle that it strikes. If it strikes two in one
+  step, the one that was named first in the drawing is blamed. The five most struck are listed.
+- A tanker that starts off the track, or touching something, is a mistake in the drawing.
+- A dimension that no road vehicle could have is refused, with the range that's allowed. The lock is
+  rounded down to a tenth of a degree.
+- The same files and options always give the same report.
+- `--svg` never replaces one of the input files.
