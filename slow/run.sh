@@ -11,4 +11,5 @@ for vehicle in semi drawbar; do
 done
 
 "$PROGRAM" "$project/examples/semi.vehicle" "$project/examples/hillside.farm" --effort 10 > out
+"$project/slow/round.py" round "$PROGRAM"
 echo passed
