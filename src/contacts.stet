@@ -1,222 +1,116 @@
 // Finds each lane's tightest clearance and first strike in a leg, with the plain version's answers.
 //
-// Most barriers can't affect either, so it works inwards. One rectangle around all the lanes picks
-// out the barriers nearby. An outline around each lane's stretch of a few steps then says how close
-// each of those could be, and a stretch is only measured step by step if it could change an answer.
+// Most barriers can't affect either, so it works inwards. A body's passage through the whole leg
+// picks out the barriers nearby. Its passage through each stretch of a few steps then says how
+// close each of those could be, and a stretch is only measured step by step if it could change an
+// answer.
 import ./course { Course, leg_steps }
 import ./farm { Barrier, Obstacle }
-import ./geometry { Rectangle, Segment, clearance, offset, point }
-import ./nearby { Bounds }
-import ./rows { Frames, Row, StepRow, Trail, lane_count, never_step, row_of }
-import ./vehicle { Body, max_bodies }
+import ./geometry { Segment }
+import ./passage { Passage, Passages }
+import ./rigs { Rig }
+import ./rows {
+  Frames, Lane, Row, StepRow, Trail, greater, lane_count, lanes_below, lesser, never_step, row_of,
+}
+import ./vehicle { Body, Vehicle, max_bodies }
 
 const stretch_steps = 8
 const stretch_count = leg_steps / stretch_steps
 expect stretch_count * stretch_steps == leg_steps
 
-// Barriers are skipped by distances that are rounded differently, so those get this much to spare.
-// It's over 10 times the rounding of a coordinate at the edge of the largest drawing.
-const rounding_allowance = 0.002
-
 // What each lane has met so far.
 pub data Contacts { tightest: Row, strike_step: StepRow, obstacle: [Obstacle; lane_count] }
 
-// A barrier that one body may come near in one stretch, but in each lane no nearer than `bound`.
-pub type Suspect {
-  bound: Row,
-  barrier: Barrier,
-  body: Size,
-  first_step: Size,
-  is_measured: Bool = false,
-}
+// A barrier that one body may come near, but in each lane no nearer than `bound`.
+type Suspect { bound: Row, barrier: Size, body: Size, is_sampled: Bool = false }
 
 // The suspect with the lowest bound in each lane.
 type Likeliest { bound: Row, suspect: [u32; lane_count] }
 
-// One lane's rectangle.
-type Outline { x: F32, y: F32, heading_x: F32, heading_y: F32, half_length: F32, half_width: F32 }
-
-// An outline for each lane.
-type Outlines { centres: Frames, half_length: Row, half_width: Row }
-
-// A segment in an outline's own frame, and the gaps between them on the axes that could part them.
-type View {
-  middle: (F32, F32),
-  direction: (F32, F32),
-  line_offset: F32,
-  gap_to_line: F32,
-  widest_gap: F32,
+// Working space, which is too large to clear for each leg.
+pub type Finder {
+  pub readonly whole: Passages = [Passage {}; max_bodies],
+  stretches: [Passages; stretch_count] = [[Passage {}; max_bodies]; stretch_count],
+  suspects: List<Suspect> = [],
 }
 
-type Lane = Int where 0 <= it < lane_count
+pub fn Finder.new() -> Finder { Finder {} }
 
-// These are one instruction each, where min and max also have to look for NaNs.
-inline fn lesser(a: F32, b: F32) -> F32 {
-  if a < b { a } else { b }
-}
-
-inline fn greater(a: F32, b: F32) -> F32 {
-  if a > b { a } else { b }
-}
-
-inline fn Outline.around(body: Body, now: Frames, k: Lane) -> Outline {
-  Outline {
-    x: now.x[k] + now.heading_x[k] * body.centre_ahead,
-    y: now.y[k] + now.heading_y[k] * body.centre_ahead,
-    heading_x: now.heading_x[k],
-    heading_y: now.heading_y[k],
-    half_length: body.half_length,
-    half_width: body.half_width,
-  }
-}
-
-inline fn Outlines.lane(self, k: Lane) -> Outline {
-  Outline {
-    x: @centres.x[k],
-    y: @centres.y[k],
-    heading_x: @centres.heading_x[k],
-    heading_y: @centres.heading_y[k],
-    half_length: @half_length[k],
-    half_width: @half_width[k],
-  }
-}
-
-// Splits a vector into its parts along the outline and to the left of it.
-inline fn Outline.split(self, x: F32, y: F32) -> (F32, F32) {
-  (x * @heading_x + y * @heading_y, y * @heading_x - x * @heading_y)
-}
-
-inline fn Outline.view(self, segment: Segment) -> View {
-  (mx, my) = @split(segment.middle.x - @x, segment.middle.y - @y)
-  (ux, uy) = @split(segment.direction.x, segment.direction.y)
-  line_offset = mx * uy - my * ux
-  gap_ahead = mx.abs() - @half_length - (ux * segment.half_length).abs()
-  gap_aside = my.abs() - @half_width - (uy * segment.half_length).abs()
-  gap_to_line = line_offset.abs() - (@half_length * uy.abs() + @half_width * ux.abs())
-  widest_gap = greater(greater(gap_ahead, gap_aside), gap_to_line)
-  View { middle: (mx, my), direction: (ux, uy), line_offset, gap_to_line, widest_gap }
-}
-
-inline fn Outline.squared_distance(self, x: F32, y: F32) -> F32 {
-  (ahead, aside) = (greater(x.abs() - @half_length, 0.0), greater(y.abs() - @half_width, 0.0))
+inline fn squared_distance(body: Body, x: F32, y: F32) -> F32 {
+  (ahead, aside) =
+    (greater(x.abs() - body.half_length, 0.0), greater(y.abs() - body.half_width, 0.0))
   ahead * ahead + aside * aside
 }
 
-// This has no branches. geometry's `clearance` explains the method.
-inline fn Outline.clearance(self, segment: Segment) -> F32 {
-  view = @view(segment)
-  ((mx, my), (ux, uy)) = (view.middle, view.direction)
-  corner_x = if view.line_offset * uy < 0.0 { -@half_length } else { @half_length }
-  corner_y = if view.line_offset * ux < 0.0 { @half_width } else { -@half_width }
-  corner_along = (corner_x - mx) * ux + (corner_y - my) * uy
-  faces_corner = (view.gap_to_line > 0.0) & (corner_along.abs() <= segment.half_length)
-
+// geometry's `clearance` for one lane, with no branches. It rounds just as that one does.
+pub inline fn clearance(body: Body, now: Frames, k: Lane, segment: Segment) -> F32 {
+  (hx, hy) = (now.heading_x[k], now.heading_y[k])
+  x = segment.middle.x - (now.x[k] + hx * body.centre_ahead)
+  y = segment.middle.y - (now.y[k] + hy * body.centre_ahead)
+  (mx, my) = (x * hx + y * hy, y * hx - x * hy)
+  ux = segment.direction.x * hx + segment.direction.y * hy
+  uy = segment.direction.y * hx - segment.direction.x * hy
   (half_x, half_y) = (ux * segment.half_length, uy * segment.half_length)
-  to_end = @squared_distance(mx + half_x, my + half_y)
-  to_start = @squared_distance(mx - half_x, my - half_y)
-  to_nearer_end = lesser(to_end, to_start).sqrt()
 
-  distance = if faces_corner { view.gap_to_line } else { to_nearer_end }
-  (if view.widest_gap <= 0.0 { view.widest_gap } else { distance }) - segment.radius
+  line_offset = mx * uy - my * ux
+  gap_ahead = mx.abs() - body.half_length - half_x.abs()
+  gap_aside = my.abs() - body.half_width - half_y.abs()
+  gap_to_line = line_offset.abs() - (body.half_length * uy.abs() + body.half_width * ux.abs())
+  widest_gap = greater(greater(gap_ahead, gap_aside), gap_to_line)
+
+  corner_x = if line_offset * uy < 0.0 { -body.half_length } else { body.half_length }
+  corner_y = if line_offset * ux < 0.0 { body.half_width } else { -body.half_width }
+  corner_along = (corner_x - mx) * ux + (corner_y - my) * uy
+  faces_corner = (gap_to_line > 0.0) & (corner_along.abs() <= segment.half_length)
+
+  to_end = squared_distance(body, mx + half_x, my + half_y)
+  to_start = squared_distance(body, mx - half_x, my - half_y)
+  distance = if faces_corner { gap_to_line } else { lesser(to_end, to_start).sqrt() }
+  (if widest_gap <= 0.0 { widest_gap } else { distance }) - segment.radius
 }
 
-// Returns, for each lane, an outline that holds the body at every step of a stretch.
-inline fn enclose(body: Body, stretch: [Frames]) -> Outlines {
-  middle = stretch[stretch.size / 2]
-  var outlines = Outlines { centres: middle, half_length: row_of(0.0), half_width: row_of(0.0) }
-  for k in 0..lane_count {
-    outline = Outline.around(body, middle, k)
-    (outlines.centres.x[k], outlines.centres.y[k]) = (outline.x, outline.y)
-  }
-
-  for now in stretch {
-    for k in 0..lane_count {
-      (outer, inner) = (outlines.lane(k), Outline.around(body, now, k))
-      (ahead, aside) = outer.split(inner.x - outer.x, inner.y - outer.y)
-      sine = outer.split(inner.heading_x, inner.heading_y).1.abs()
-      outlines.half_length[k] =
-        greater(outer.half_length, ahead.abs() + sine * body.half_width + body.half_length)
-      outlines.half_width[k] =
-        greater(outer.half_width, aside.abs() + sine * body.half_length + body.half_width)
-    }
-  }
-
-  outlines
-}
-
-// Returns a rectangle that holds every lane of all the outlines.
-inline fn envelope(stretches: [Outlines]) -> Rectangle {
-  axes = stretches[0].lane(0)
-  var front = row_of(-F32.infinity()), left = row_of(-F32.infinity())
-  var back = row_of(F32.infinity()), right = row_of(F32.infinity())
-  for outlines in stretches {
-    for k in 0..lane_count {
-      outline = outlines.lane(k)
-      (ahead, aside) = axes.split(outline.x - axes.x, outline.y - axes.y)
-      (cosine, sine) = axes.split(outline.heading_x, outline.heading_y)
-      reach_ahead = cosine.abs() * outline.half_length + sine.abs() * outline.half_width
-      reach_aside = sine.abs() * outline.half_length + cosine.abs() * outline.half_width
-      front[k] = greater(front[k], ahead + reach_ahead)
-      back[k] = lesser(back[k], ahead - reach_ahead)
-      left[k] = greater(left[k], aside + reach_aside)
-      right[k] = lesser(right[k], aside - reach_aside)
-    }
-  }
-
-  var low = point(back[0], right[0]), high = point(front[0], left[0])
-  for k in 1..lane_count {
-    low = point(lesser(low.x, back[k]), lesser(low.y, right[k]))
-    high = point(greater(high.x, front[k]), greater(high.y, left[k]))
-  }
-
-  (heading, middle, half) =
-    (point(axes.heading_x, axes.heading_y), (low + high) / 2.0, (high - low) / 2.0)
-  centre = offset(point(axes.x, axes.y), heading, middle.x, middle.y)
-  Rectangle { centre, heading, half_length: half.x, half_width: half.y }
-}
-
-inline fn is_any_below(row: Row, limits: Row) -> Bool {
-  var found: u32 = 0
-  for k in 0..lane_count {
-    found |= if row[k] < limits[k] { u32(1) << k } else { 0 }
-  }
-
-  found != 0
-}
-
-// Adds the barriers that one body may come within an ample clearance of.
-simd fn add_suspects(
-  course: Course,
-  body: Size,
-  trail: [Frames],
-  edit suspects: List<Suspect>,
-  edit likeliest: Likeliest,
-) {
-  var stretches = [Outlines {
-    centres: trail[0],
-    half_length: row_of(0.0),
-    half_width: row_of(0.0),
-  }; stretch_count]
-
-  for i, edit outlines in stretches {
-    outlines =
-      enclose(course.vehicle.bodies[body], trail[i * stretch_steps..(i + 1) * stretch_steps])
-  }
-
-  swept = envelope(stretches)
-  reach = course.ample_clearance + rounding_allowance
-  course.index.each_near(Bounds.of_rectangle(swept).grown(reach), barrier => {
-    if clearance(swept, barrier.segment) >= reach { return }
-    for i, outlines in stretches {
-      var bound = row_of(0.0)
-      for k in 0..lane_count {
-        bound[k] = outlines.lane(k).view(barrier.segment).widest_gap
-          - (barrier.segment.radius + rounding_allowance)
+// Works out the bodies' passages along a trail. Call it before `find`.
+pub simd fn Finder.trace(edit self, vehicle: Vehicle, rig: Rig, trail: Trail) {
+  var all_swerves = [row_of(0.0); max_bodies]
+  for i, edit passages in @stretches {
+    (first, last) = (i * stretch_steps, min((i + 1) * stretch_steps, leg_steps - 1))
+    var swerves = [row_of(0.0); max_bodies]
+    for body in 1..vehicle.bodies.size {
+      var sum = row_of(0.0)
+      for at in first..last {
+        for k in 0..lane_count {
+          turn = trail[at + 1][body].lane(k).heading - trail[at][body].lane(k).heading
+          sum[k] += turn.x.mul_add(turn.x, turn.y * turn.y)
+        }
       }
 
-      if not is_any_below(bound, row_of(course.ample_clearance)) { continue }
-      position = u32(suspects.size)
-      suspects.push(Suspect { bound, barrier, body, first_step: i * stretch_steps })
+      swerves[body] = sum
+      for k in 0..lane_count { all_swerves[body][k] += sum[k] }
+    }
+
+    passage.trace(
+      vehicle,
+      rig,
+      trail[first],
+      trail[last],
+      swerves,
+      F32(last - first),
+      edit passages,
+    )
+  }
+
+  last = leg_steps - 1
+  passage.trace(vehicle, rig, trail[0], trail[last], all_swerves, F32(last), edit @whole)
+}
+
+// Adds the barriers that a body could come nearer to than some lane's limit.
+inline fn Finder.add_suspects(edit self, course: Course, limits: Row, edit likeliest: Likeliest) {
+  for i, body in course.vehicle.bodies {
+    @whole[i].each_near(body, course.blocks, limits, -course.deepest_overlap, barrier => {
+      bound = @whole[i].bounds(body, course.blocks.barriers[barrier].segment)
+      if lanes_below(bound, limits) == 0 { return }
+      position = u32(@suspects.size)
+      @suspects.push(Suspect { bound, barrier, body: i })
       for k in 0..lane_count {
         likeliest.suspect[k] = if bound[k] < likeliest.bound[k] {
           position
@@ -226,38 +120,38 @@ simd fn add_suspects(
 
         likeliest.bound[k] = lesser(bound[k], likeliest.bound[k])
       }
-    }
-  })
+    })
+  }
 }
 
-// Says whether a suspect could be some lane's tightest clearance, or its first strike.
-inline fn Contacts.could_change(self, suspect: Suspect) -> Bool {
+// Returns how near a barrier has to come, from this step on, to be each lane's tightest clearance
+// or its first strike.
+inline fn Contacts.limits(self, first_step: u32, floor: F32) -> Row {
   var limits = row_of(0.0)
-  first_step = u32(suspect.first_step)
   for k in 0..lane_count {
-    limits[k] = if first_step <= @strike_step[k] {
-      greater(@tightest[k], 0.0)
-    } else {
-      @tightest[k]
-    }
+    limits[k] = greater(@tightest[k], if first_step <= @strike_step[k] { 0.0 } else { floor })
   }
 
-  is_any_below(suspect.bound, limits)
+  limits
 }
 
-// Takes the body past the suspect, in each lane as far as that lane's last step.
+// Takes the body past the barrier for these steps, in each lane as far as that lane's last step.
 inline fn Contacts.measure(
   edit self,
+  course: Course,
   suspect: Suspect,
-  body: Body,
-  trail: [Frames],
+  trail: Trail,
   last_step: StepRow,
+  from: Size,
+  to: Size,
 ) {
+  body = course.vehicle.bodies[suspect.body]
+  Barrier { segment, obstacle } = course.blocks.barriers[suspect.barrier]
   var tightest = @tightest, struck = [never_step; lane_count]
-  for at in suspect.first_step..suspect.first_step + stretch_steps {
-    (step, now) = (u32(at), trail[at])
+  for at in from..to {
+    (step, now) = (u32(at), trail[at][suspect.body])
     for k in 0..lane_count {
-      measured = Outline.around(body, now, k).clearance(suspect.barrier.segment)
+      measured = clearance(body, now, k, segment)
       gap = if step <= last_step[k] { measured } else { F32.infinity() }
       tightest[k] = lesser(tightest[k], gap)
       struck[k] = min(struck[k], if gap <= 0.0 { step } else { never_step })
@@ -265,7 +159,6 @@ inline fn Contacts.measure(
   }
 
   @tightest = tightest
-  obstacle = suspect.barrier.obstacle
   for k in 0..lane_count {
     wins_tie = (struck[k] == @strike_step[k]) & (obstacle < @obstacle[k])
     @obstacle[k] = if (struck[k] < @strike_step[k]) | wins_tie { obstacle } else { @obstacle[k] }
@@ -273,35 +166,44 @@ inline fn Contacts.measure(
   }
 }
 
-// `suspects` is only working space.
-pub simd fn find(
+// A lane reports any larger clearance as its ceiling, so a low one saves work.
+pub simd fn Finder.find(
+  edit self,
   course: Course,
-  trails: [Trail; max_bodies],
+  trail: Trail,
   last_step: StepRow,
-  edit suspects: List<Suspect>,
+  ceilings: Row,
 ) -> Contacts {
-  bodies = course.vehicle.bodies
-  var likeliest = Likeliest { bound: row_of(F32.infinity()), suspect: [0; lane_count] }
-  suspects.clear()
-  for body in 0..bodies.size {
-    add_suspects(course, body, trails[body], edit suspects, edit likeliest)
-  }
-
+  floor = -course.deepest_overlap
   var contacts = Contacts {
-    tightest: row_of(course.ample_clearance),
+    tightest: ceilings,
     strike_step: [never_step; lane_count],
     obstacle: [0; lane_count],
   }
 
-  if suspects.is_empty() { return contacts }
+  var likeliest = Likeliest { bound: row_of(F32.infinity()), suspect: [0; lane_count] }
+  @suspects.clear()
+  @add_suspects(course, contacts.limits(0, floor), edit likeliest)
+  if @suspects.is_empty() { return contacts }
 
-  // Each lane's likeliest suspect goes first, since it rules out most of the others.
-  for turn in 0..lane_count + suspects.size {
-    edit suspect =
-      suspects[if turn < lane_count { Int(likeliest.suspect[turn]) } else { turn - lane_count }]
-    if not suspect.is_measured and contacts.could_change(suspect) {
-      contacts.measure(suspect, bodies[suspect.body], trails[suspect.body], last_step)
-      suspect.is_measured = true
+  // A gap is usually least at one end of the leg, so these rule out most of what's left.
+  for position in likeliest.suspect {
+    edit suspect = @suspects[position]
+    if suspect.is_sampled { continue }
+    suspect.is_sampled = true
+    contacts.measure(course, suspect, trail, last_step, 0, 1)
+    contacts.measure(course, suspect, trail, last_step, leg_steps - 1, leg_steps)
+  }
+
+  for suspect in @suspects {
+    if lanes_below(suspect.bound, contacts.limits(0, floor)) == 0 { continue }
+    body = course.vehicle.bodies[suspect.body]
+    segment = course.blocks.barriers[suspect.barrier].segment
+    for i, bound in passage.bounds_in_turn(@stretches, suspect.body, body, segment) {
+      first = i * stretch_steps
+      if lanes_below(bound, contacts.limits(u32(first), floor)) != 0 {
+        contacts.measure(course, suspect, trail, last_step, first, first + stretch_steps)
+      }
     }
   }
 

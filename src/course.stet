@@ -1,4 +1,5 @@
 // A tanker on a farm, and what can come of driving it for one leg of a steering plan.
+import ./blocks { Blocks }
 import ./farm { Farm, Obstacle }
 import ./geometry { clearance, point }
 import ./motion { Arc, Pose, lined_up, outline }
@@ -13,10 +14,16 @@ pub type Course {
   pub readonly vehicle: Vehicle,
   pub readonly farm: Farm,
   pub readonly index: Index,
+  pub readonly blocks: Blocks,
   pub readonly start: Pose,
 
   // A leg reports any larger clearance as this one, so obstacles further off can be skipped.
   pub readonly ample_clearance: F32,
+
+  // How far a body may run into an obstacle while we look for where to widen. It's under half of
+  // any body's width or length, since at that depth a body could slip through to the far side of a
+  // fence.
+  pub readonly deepest_overlap: F32,
   arcs: List<Arc>,  // from full right lock to full left
 }
 
@@ -47,7 +54,16 @@ pub fn Course.new(take vehicle: Vehicle, take farm: Farm, ample_clearance: F32) 
   }
 
   arcs = List.filled_by(2 * vehicle.lock + 1, i => Arc.of(vehicle.bodies[0], i - vehicle.lock))
-  Course { vehicle, index: Index.new(farm.barriers), farm, start, ample_clearance, arcs }
+  Course {
+    deepest_overlap: deepest_overlap(vehicle),
+    vehicle,
+    index: Index.new(farm.barriers),
+    blocks: Blocks.new(farm.barriers),
+    farm,
+    start,
+    ample_clearance,
+    arcs,
+  }
 }
 
 pub fn Course.arc(self, steering: Steering) -> Arc {
@@ -56,11 +72,9 @@ pub fn Course.arc(self, steering: Steering) -> Arc {
   @arcs[steering + @vehicle.lock]
 }
 
-// How far a body may run into an obstacle while we look for where to widen. It's under half of any
-// body's width or length, since at that depth a body could slip through to the far side of a fence.
-pub fn Course.deepest_overlap(self) -> F32 {
+fn deepest_overlap(vehicle: Vehicle) -> F32 {
   var to_middle = F32.infinity()
-  for body in @vehicle.bodies {
+  for body in vehicle.bodies {
     to_middle = min(to_middle, min(body.half_width, body.half_length))
   }
 

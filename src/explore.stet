@@ -39,7 +39,7 @@ fn is_sooner(a: Waiting, b: Waiting) -> Bool { a.priority < b.priority }
 // Only an ample clearance gets the top grade, and each of the others covers an equal range.
 fn grade_of(course: Course, branch: Branch) -> Grade {
   shortfall = course.ample_clearance - branch.tightest
-  range = course.ample_clearance + course.deepest_overlap()
+  range = course.ample_clearance + course.deepest_overlap
   steps_down = (shortfall / range * F32(grade_count - 1)).ceil()
   grade_count - 1 - steps_down.to_int_clamped(0, grade_count - 1)
 }

@@ -2,79 +2,52 @@
 //
 // Every formula rounds just as the plain version's does, so the answers are the same to the last
 // bit. Reordering a sum in only one of the two would break that.
-import ./contacts { Suspect }
+import ./contacts { Contacts, Finder }
 import ./course { Course, Leg, Strike, leg_steps }
-import ./geometry { point }
-import ./motion { Frame, Pose }
-import ./rows { Frames, StepRow, Trail, lane_count, never_step, row_of }
-import ./vehicle { Body, Steering, max_bodies }
+import ./motion { Pose }
+import ./passage { could_arrive, could_fold }
+import ./rigs { Rig, batch_size, record_leg }
+import ./rows { Lane, Row, StepRow, Trail, blank_frames, lane_count, never_step }
+import ./vehicle { Steering, max_bodies }
+
+// A leg to drive. It reports any larger clearance as `ceiling`.
+pub data Trial { from: Pose, steering: Steering, ceiling: F32 }
 
 // Working space, which is too large to clear for each leg.
-pub type Scratch { trails: [Trail; max_bodies], suspects: List<Suspect> = [] }
-
-pub fn Scratch.new() -> Scratch {
-  blank = Frames.all(Frame { axle: point(0.0, 0.0), heading: point(0.0, 0.0) })
-  Scratch { trails: [[blank; leg_steps]; max_bodies] }
+pub type Driver {
+  rigs: [Rig; batch_size] = [Rig.new(); batch_size],
+  trails: [Trail; batch_size] = [[[blank_frames; max_bodies]; leg_steps]; batch_size],
+  ceilings: [Row; batch_size] = [[0.0; lane_count]; batch_size],
+  finder: Finder = Finder.new(),
 }
 
-simd fn steer(course: Course, from: Frame, steerings: [Steering; lane_count], edit trail: Trail) {
-  var ahead = row_of(0.0), left = row_of(0.0), cosine = row_of(0.0), sine = row_of(0.0)
-  for k, steering in steerings {
-    arc = course.arc(steering)
-    (ahead[k], left[k], cosine[k], sine[k]) = (arc.ahead, arc.left, arc.turn_cosine, arc.turn_sine)
-  }
+pub fn Driver.new() -> Driver { Driver {} }
 
-  var now = Frames.all(from)
-  for step in 0..leg_steps {
-    for k in 0..lane_count {
-      (hx, hy) = (now.heading_x[k], now.heading_y[k])
-      now.x[k] += hx * ahead[k] - hy * left[k]
-      now.y[k] += hy * ahead[k] + hx * left[k]
-      (turned_x, turned_y) = (hx * cosine[k] - hy * sine[k], hy * cosine[k] + hx * sine[k])
-      correction = 1.5 - 0.5 * (turned_x * turned_x + turned_y * turned_y)
-      now.heading_x[k] = turned_x * correction
-      now.heading_y[k] = turned_y * correction
+// How each lane's leg went. The steps are the first at which each thing happens.
+type Outcomes { contacts: Contacts, fold_step: StepRow, arrival_step: StepRow, last_step: StepRow }
+
+inline fn fold_steps(course: Course, trail: Trail) -> StepRow {
+  var folded = [never_step; lane_count]
+  for i in 1..course.vehicle.bodies.size {
+    limit = course.vehicle.bodies[i].fold_cosine
+    for step in 0..leg_steps {
+      (tower, towed) = (trail[step][i - 1], trail[step][i])
+      for k in 0..lane_count {
+        cosine = tower.heading_x[k] * towed.heading_x[k] + tower.heading_y[k] * towed.heading_y[k]
+        folded[k] = min(folded[k], if cosine < limit { u32(step) } else { never_step })
+      }
     }
-
-    trail[step] = now
-  }
-}
-
-// Also lowers each lane's `fold_step` to the first at which this trailer is jackknifed.
-simd fn tow(trailer: Body, from: Frame, towers: Trail, edit trail: Trail, edit fold_step: StepRow) {
-  var now = Frames.all(from), folded = fold_step
-  for step in 0..leg_steps {
-    tower = towers[step]
-    for k in 0..lane_count {
-      coupling_x = tower.x[k] - tower.heading_x[k] * trailer.hitch_behind
-      coupling_y = tower.y[k] - tower.heading_y[k] * trailer.hitch_behind
-      (pull_x, pull_y) = (coupling_x - now.x[k], coupling_y - now.y[k])
-      travel = pull_x * now.heading_x[k] + pull_y * now.heading_y[k] - trailer.wheelbase
-      aim_x = pull_x - now.heading_x[k] * (0.5 * travel)
-      aim_y = pull_y - now.heading_y[k] * (0.5 * travel)
-      scale = 1.0 / (aim_x * aim_x + aim_y * aim_y).sqrt()
-      (hx, hy) = (aim_x * scale, aim_y * scale)
-      now.x[k] = coupling_x - hx * trailer.wheelbase
-      now.y[k] = coupling_y - hy * trailer.wheelbase
-      now.heading_x[k] = hx
-      now.heading_y[k] = hy
-      is_folded = tower.heading_x[k] * hx + tower.heading_y[k] * hy < trailer.fold_cosine
-      folded[k] = min(folded[k], if is_folded { u32(step) } else { never_step })
-    }
-
-    trail[step] = now
   }
 
-  fold_step = folded
+  folded
 }
 
-// Returns the first step at which the hose reaches in each lane.
-simd fn arrival_steps(course: Course, trail: Trail) -> StepRow {
+inline fn arrival_steps(course: Course, trail: Trail) -> StepRow {
   hose = course.vehicle.hose
   target = course.farm.collection_point
   var arrived = [never_step; lane_count]
   for step in 0..leg_steps {
-    now = trail[step]
+    now = trail[step][hose.body]
     for k in 0..lane_count {
       (hx, hy) = (now.heading_x[k], now.heading_y[k])
       gap_x = now.x[k] + (hx * hose.ahead - hy * hose.left) - target.x
@@ -87,45 +60,70 @@ simd fn arrival_steps(course: Course, trail: Trail) -> StepRow {
   arrived
 }
 
-// Drives one leg from a pose, with a different steering angle in each lane.
-pub fn drive_legs(
-  course: Course,
-  from: Pose,
-  steerings: [Steering; lane_count],
-  edit scratch: Scratch,
-) -> [Leg; lane_count] {
-  bodies = course.vehicle.bodies
-  var fold_step = [never_step; lane_count]
-  steer(course, from[0], steerings, edit scratch.trails[0])
-  for i in 1..bodies.size {
-    tow(bodies[i], from[i], scratch.trails[i - 1], edit scratch.trails[i], edit fold_step)
+simd fn Driver.outcomes(edit self, course: Course, rig: Size) -> Outcomes {
+  trail = @trails[rig]
+  @finder.trace(course.vehicle, @rigs[rig], trail)
+  var fold_step = [never_step; lane_count], arrival_step = [never_step; lane_count]
+  if could_fold(course.vehicle, @finder.whole) != 0 { fold_step = fold_steps(course, trail) }
+  if could_arrive(course.vehicle, @finder.whole, course.farm.collection_point) != 0 {
+    arrival_step = arrival_steps(course, trail)
   }
 
-  arrival_step = arrival_steps(course, scratch.trails[course.vehicle.hose.body])
   var last_step = [never_step - 1; lane_count]
   for k in 0..lane_count {
     last_step[k] = min(last_step[k], min(fold_step[k], arrival_step[k]))
   }
 
-  met = contacts.find(course, scratch.trails, last_step, edit scratch.suspects)
+  contacts = @finder.find(course, trail, last_step, @ceilings[rig])
+  Outcomes { contacts, fold_step, arrival_step, last_step }
+}
 
-  var legs = [Leg { end_pose: from, ending: :drives_on, tightest: 0.0, strike: none }; lane_count]
-  for k, edit leg in legs {
-    for i in 0..bodies.size {
-      end = scratch.trails[i][last_step[k]]
-      leg.end_pose[i] = Frame {
-        axle: point(end.x[k], end.y[k]),
-        heading: point(end.heading_x[k], end.heading_y[k]),
+inline fn Outcomes.leg(self, trail: Trail, k: Lane, from: Pose, body_count: Size) -> Leg {
+  var leg = Leg {
+    end_pose: from,
+    ending: :drives_on,
+    tightest: @contacts.tightest[k],
+    strike: none,
+  }
+
+  for i in 0..body_count { leg.end_pose[i] = trail[@last_step[k]][i].lane(k) }
+  if @arrival_step[k] == @last_step[k] { leg.ending = :arrived }
+  if @fold_step[k] == @last_step[k] { leg.ending = :jackknifed }
+  if @contacts.strike_step[k] != never_step {
+    leg.strike = Strike { step: Int(@contacts.strike_step[k]) + 1, obstacle: @contacts.obstacle[k] }
+  }
+
+  leg
+}
+
+// Drives `count` trials, and passes on each one's position and leg, in order. It's quickest if each
+// run of sixteen start close together.
+pub inline fn Driver.drive(
+  edit self,
+  course: Course,
+  count: Size,
+  trial_at: fn(Size) -> Trial,
+  finish: fn(Size, Leg),
+) {
+  for first in 0..count by batch_size * lane_count {
+    rig_count = min((count - first).ceil_div(lane_count), batch_size)
+    for i in 0..rig_count {
+      for k in 0..lane_count {
+        // Spare lanes repeat the last trial.
+        trial = trial_at(min(first + i * lane_count + k, count - 1))
+        @rigs[i].place(k, trial.from)
+        @rigs[i].steer(k, course.arc(trial.steering))
+        @ceilings[i][k] = trial.ceiling
       }
     }
 
-    if arrival_step[k] == last_step[k] { leg.ending = :arrived }
-    if fold_step[k] == last_step[k] { leg.ending = :jackknifed }
-    leg.tightest = met.tightest[k]
-    if met.strike_step[k] != never_step {
-      leg.strike = Strike { step: Int(met.strike_step[k]) + 1, obstacle: met.obstacle[k] }
+    record_leg(course.vehicle, edit @rigs[..rig_count], edit @trails)
+    for i in 0..rig_count {
+      outcomes = @outcomes(course, i)
+      for k in 0..min(lane_count, count - first - i * lane_count) {
+        at = first + i * lane_count + k
+        finish(at, outcomes.leg(@trails[i], k, trial_at(at).from, course.vehicle.bodies.size))
+      }
     }
   }
-
-  legs
 }

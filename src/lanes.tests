@@ -1,7 +1,7 @@
 import random
 import ./course { Ending }
 import ./farm
-import ./geometry
+import ./geometry { point }
 import ./motion { lined_up }
 import ./plain
 import ./samples { Kind, field, tanker }
@@ -32,13 +32,24 @@ fn spread(lock: Steering) -> [Steering; lane_count] {
   steerings
 }
 
+fn drive_legs(course: Course, from: Pose, steerings: [Steering], edit driver: Driver) -> List<Leg> {
+  var legs = List<Leg>()
+  driver.drive(
+    course,
+    steerings.size,
+    k => Trial { from, steering: steerings[k], ceiling: course.ample_clearance },
+    (_, leg) => legs.push(leg),
+  )
+  legs
+}
+
 // Compares every lane with the plain version, leg after leg, going on from the lane that `choose`
 // names. Returns all the legs.
 fn compare(course: Course, count: Int, choose: fn() -> Int) -> List<Leg> {
-  var scratch = Scratch.new(), pose = course.start, all = List<Leg>()
+  var driver = Driver.new(), pose = course.start, all = List<Leg>()
   steerings = spread(course.vehicle.lock)
   for _ in 0..count {
-    legs = drive_legs(course, pose, steerings, edit scratch)
+    legs = drive_legs(course, pose, steerings, edit driver)
     for k, leg in legs { expect leg == plain.drive_leg(course, pose, steerings[k]) }
     all.extend(legs)
     pose = legs[choose()].end_pose
@@ -85,10 +96,35 @@ test "lanes match as they graze a finely drawn curve 2 km from the start" (kind:
   course =
     Course.new(tanker(kind), farm.parse("start: 0,0 bearing 90\ncollect: 0,0\n{drawing}"), 1.0)
 
-  var scratch = Scratch.new(), steerings = spread(course.vehicle.lock)
+  var driver = Driver.new(), steerings = spread(course.vehicle.lock)
   for edit steering in steerings { steering = rng.between(-15, 15) }
   pose = lined_up(course.vehicle, bumper, heading)
-  for k, leg in drive_legs(course, pose, steerings, edit scratch) {
+  for k, leg in drive_legs(course, pose, steerings, edit driver) {
     expect leg == plain.drive_leg(course, pose, steerings[k])
   }
+}
+
+test "lanes match for any vehicle, when each has its own start and ceiling" (seed: u32) {
+  var rng = random.new(seed)
+  vehicle = samples.any_tanker(edit rng)
+  drawing =
+    "start: 0,0 bearing 90\nedge: -99,-99 99,-99 99,99 -99,99 -99,-99\n{any_drawing(edit rng)}"
+
+  // A trailer that's hitched far ahead may start on an obstacle, which the program refuses.
+  course = Course.new(vehicle, farm.parse(drawing), 1.0) catch _ { return }
+
+  // Each trial goes on from an earlier one, and the last rig is part full.
+  var trials = List<Trial>(), expected = List<Leg>()
+  for i in 0..lane_count + 5 {
+    from = if i == 0 { course.start } else { expected[rng.between(i / 2, i - 1)].end_pose }
+    steering = rng.between(-vehicle.lock, vehicle.lock) / rng.between(1, 9)
+    ceiling = F32(rng.between(-10, 10)) / 10.0
+    leg = plain.drive_leg(course, from, steering)
+    trials.push(Trial { from, steering, ceiling })
+    expected.push(Leg { ..leg, tightest: min(leg.tightest, ceiling) })
+  }
+
+  var driver = Driver.new(), legs = List<Leg>()
+  driver.drive(course, trials.size, i => trials[i], (_, leg) => legs.push(leg))
+  expect legs == expected
 }

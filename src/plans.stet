@@ -2,15 +2,14 @@
 // one more leg, so only that leg has to be driven.
 import random
 import ./course { Course, Ending, Leg }
-import ./lanes { Scratch }
+import ./lanes { Driver, Trial }
 import ./motion { Pose, hose_reaches }
 import ./plain
 import ./route { Plan, tightest_in }
-import ./rows { lane_count }
+import ./rows { Lane, lane_count }
 import ./vehicle { Steering }
 
-// Enough forks to pay for clearing a Scratch.
-const forks_per_job = 32
+const job_count = 8
 
 // One plan, and where it has got to.
 pub data Branch {
@@ -33,7 +32,14 @@ pub data Tally { plans: Int = 0, first_strikes: List<Int> }
 
 type Link { parent: Size, steering: Steering }
 
-pub type Tree { links: List<Link> = [], is_cross_checked: Bool, pub readonly tally: Tally }
+type Job { driver: Driver = Driver.new(), legs: List<Leg> = [] }
+
+pub type Tree {
+  links: List<Link> = [],
+  jobs: List<Job> = List.filled_by(job_count, _ => Job {}),
+  is_cross_checked: Bool,
+  pub readonly tally: Tally,
+}
 
 pub fn Tally.new(course: Course) -> Tally {
   Tally { first_strikes: List.filled(course.farm.names.size, 0) }
@@ -88,56 +94,68 @@ pub fn spread(
   steerings
 }
 
-fn cross_check(course: Course, fork: Fork, legs: [Leg; lane_count]) {
-  for k, leg in legs {
-    if leg != plain.drive_leg(course, fork.branch.pose, fork.steerings[k]) {
-      panic("a vector lane disagrees with the plain version")
-    }
+inline fn Fork.trial(self, course: Course, k: Lane) -> Trial {
+  Trial { from: @branch.pose, steering: @steerings[k], ceiling: course.ample_clearance }
+}
+
+fn cross_check(course: Course, trial: Trial, leg: Leg) {
+  if leg != plain.drive_leg(course, trial.from, trial.steering) {
+    panic("a vector lane disagrees with the plain version")
   }
 }
 
-// Drives every fork, on all cores.
-fn drive_all(course: Course, forks: [Fork], is_cross_checked: Bool) -> List<[Leg; lane_count]> {
-  blank = Leg { end_pose: course.start, ending: :drives_on, tightest: 0.0, strike: none }
-  var driven = List.filled(forks.size, [blank; lane_count])
-  driven.parallel_chunks(forks_per_job, (first, edit job) => {
-    var scratch = Scratch.new()
-    for i, edit legs in job {
-      fork = forks[first + i]
-      legs = lanes.drive_legs(course, fork.branch.pose, fork.steerings, edit scratch)
-      if is_cross_checked { cross_check(course, fork, legs) }
-    }
-  })
+// Drives every lane of every fork, on all cores.
+fn Tree.drive_all(edit self, course: Course, forks: [Fork]) {
+  is_cross_checked = @is_cross_checked
+  @jobs.parallel_each((i, edit job) => {
+    own = forks[forks.size * i / job_count..forks.size * (i + 1) / job_count]
+    job.legs.clear()
+    job.driver.drive(
+      course,
+      own.size * lane_count,
+      n => own[n / lane_count].trial(course, n % lane_count),
+      (n, leg) => {
+        if is_cross_checked {
+          cross_check(course, own[n / lane_count].trial(course, n % lane_count), leg)
+        }
 
-  driven
+        job.legs.push(leg)
+      },
+    )
+  })
 }
 
 // Extends each fork's plan in every lane, and passes on the new plans that are worth keeping: those
 // that haven't jackknifed, or run deeper into an obstacle than widening could mend.
 pub inline fn Tree.grow(edit self, course: Course, forks: [Fork], keep: fn(Branch)) {
-  deepest = course.deepest_overlap()
-  for i, legs in drive_all(course, forks, @is_cross_checked) {
-    Fork { branch, steerings } = forks[i]
-    parent = @links.size
-    @links.push(Link { parent: branch.parent, steering: branch.steering })
-    @tally.plans += lane_count
+  deepest = course.deepest_overlap
+  @drive_all(course, forks)
+  var next: Size = 0
+  for job in @jobs {
+    for legs in job.legs.chunks(lane_count) {
+      Fork { branch, steerings } = forks[next]
+      next += 1
+      parent = @links.size
+      @links.push(Link { parent: branch.parent, steering: branch.steering })
+      @tally.plans += lane_count
 
-    for k, leg in legs {
-      if branch.is_clean() and leg.strike is some(strike) {
-        @tally.first_strikes[strike.obstacle] += 1
+      for k, leg in legs {
+        if branch.is_clean() and leg.strike is some(strike) {
+          @tally.first_strikes[strike.obstacle] += 1
+        }
+
+        if leg.ending is :jackknifed or leg.tightest < -deepest { continue }
+        keep(Branch {
+          pose: leg.end_pose,
+          ending: leg.ending,
+          legs: branch.legs + 1,
+          tightest: min(branch.tightest, leg.tightest),
+          strain: branch.strain + leg_strain(course, leg, steerings[k] - branch.steering),
+          is_in_open: leg.tightest >= course.ample_clearance,
+          steering: steerings[k],
+          parent,
+        })
       }
-
-      if leg.ending is :jackknifed or leg.tightest < -deepest { continue }
-      keep(Branch {
-        pose: leg.end_pose,
-        ending: leg.ending,
-        legs: branch.legs + 1,
-        tightest: min(branch.tightest, leg.tightest),
-        strain: branch.strain + leg_strain(course, leg, steerings[k] - branch.steering),
-        is_in_open: leg.tightest >= course.ample_clearance,
-        steering: steerings[k],
-        parent,
-      })
     }
   }
 }

@@ -49,7 +49,7 @@ pub fn summary(course: Course, route: Route) -> Text {
   which = match route.verdict {
     :passes => "The best path found is {length} long."
     :strikes => "The best path found runs over obstacles, and is {length} long."
-    :falls_short => "No plan got there, even by running {room(course.deepest_overlap())} over obstacles.\nThe clear path that came nearest is {length} long."
+    :falls_short => "No plan got there, even by running {room(course.deepest_overlap)} over obstacles.\nThe clear path that came nearest is {length} long."
   }
 
   """

@@ -1,20 +1,30 @@
 // The types of the vector code. A row holds one number for each lane, and fits one vector.
+import masks
 import ./course { leg_steps }
+import ./geometry { point }
 import ./motion { Frame }
+import ./vehicle { max_bodies }
 
 pub const lane_count = 16
 
 // Later than any step of a leg.
 pub const never_step: u32 = leg_steps
 
+pub type Lane = Int where 0 <= it < lane_count
 pub type Row = [F32; lane_count]
 pub type StepRow = [u32; lane_count]  // Steps count from 0 here.
+
+// Bit k stands for lane k.
+pub type Lanes = u16
 
 // One body's frame in each lane.
 pub data Frames { x: Row, y: Row, heading_x: Row, heading_y: Row }
 
-// One body's frames after each step of a leg.
-pub type Trail = [Frames; leg_steps]
+// A pose in each lane.
+pub type Poses = [Frames; max_bodies]
+
+// The poses after each step of a leg.
+pub type Trail = [Poses; leg_steps]
 
 pub inline fn row_of(value: F32) -> Row { [value; lane_count] }
 
@@ -24,5 +34,46 @@ pub inline fn Frames.all(frame: Frame) -> Frames {
     y: row_of(frame.axle.y),
     heading_x: row_of(frame.heading.x),
     heading_y: row_of(frame.heading.y),
+  }
+}
+
+pub const blank_frames = Frames.all(Frame { axle: point(0.0, 0.0), heading: point(0.0, 0.0) })
+
+pub inline fn Frames.lane(self, k: Lane) -> Frame {
+  Frame { axle: point(@x[k], @y[k]), heading: point(@heading_x[k], @heading_y[k]) }
+}
+
+pub inline fn Frames.set(edit self, k: Lane, frame: Frame) {
+  @x[k] = frame.axle.x
+  @y[k] = frame.axle.y
+  @heading_x[k] = frame.heading.x
+  @heading_y[k] = frame.heading.y
+}
+
+// These are one instruction each, where min and max also have to look for NaNs.
+pub inline fn lesser(a: F32, b: F32) -> F32 {
+  if a < b { a } else { b }
+}
+
+pub inline fn greater(a: F32, b: F32) -> F32 {
+  if a > b { a } else { b }
+}
+
+// No number in the row may be negative, since they're compared by their bits.
+pub inline fn greatest(row: Row) -> F32 {
+  var bits: u32 = 0
+  for k in 0..lane_count { bits = max(bits, row[k].bits()) }
+  F32.from_bits(bits)
+}
+
+pub inline fn lanes_below(row: Row, limits: Row) -> Lanes {
+  masks.bitmask_x16(k => row[k] < limits[k])
+}
+
+pub inline fn each_lane(lanes: Lanes, visit: fn(Lane)) {
+  var rest = lanes
+  while rest != 0 {
+    visit(rest.trailing_zeros())
+    rest &= rest - 1
   }
 }

@@ -1,4 +1,5 @@
 // Vehicles and farms that several modules' tests use.
+import random
 import ./course { Course }
 import ./farm
 import ./vehicle { Vehicle }
@@ -45,4 +46,27 @@ pub fn lane(drawing: Str) -> Course {
 // Two posts that stand this far apart across the lane, 10 cm north of its middle.
 pub fn gate(width: F64) -> Text {
   "post north post: 4,{0.1 + width / 2.0} radius 0\npost south post: 4,{0.1 - width / 2.0} radius 0"
+}
+
+// Any vehicle that's allowed, with each dimension often at an end of its range.
+pub fn any_tanker(edit rng: random.Rng) -> Vehicle {
+  count = rng.between(1, 3)
+  (carrier, lock) = (rng.below(count), any_size(edit rng, 1, 60))
+  var text = ""
+  for i in 0..count {
+    (wheelbase, width) = (any_size(edit rng, 1, 20), any_size(edit rng, 1, 5))
+    (front, rear) = (any_size(edit rng, 0, 4), any_size(edit rng, 0, 6))
+    (hitch, fold) = (any_size(edit rng, -10, 10), any_size(edit rng, 1, 90))
+    text += if i == 0 { "truck: lock {lock}" } else { "trailer: hitch {hitch} fold {fold}" }
+    text += " wheelbase {wheelbase} front {front} rear {rear} width {width}\n"
+    if i == carrier {
+      text += "hose: length {any_size(edit rng, 1, 6)} back 0.5 left 0.5\n"
+    }
+  }
+
+  vehicle.parse(text)
+}
+
+fn any_size(edit rng: random.Rng, low: Int, high: Int) -> F64 {
+  F64((rng.between(12 * low - 2 * high, 12 * high - 2 * low)).clamp(10 * low, 10 * high)) / 10.0
 }
