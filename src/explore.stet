@@ -38,7 +38,7 @@ fn is_sooner(a: Waiting, b: Waiting) -> Bool { a.priority < b.priority }
 
 // Only an ample clearance gets the top grade, and each of the others covers an equal range.
 fn grade_of(course: Course, branch: Branch) -> Grade {
-  shortfall = course.ample_clearance - branch.tightest
+  shortfall = course.ample_clearance - branch.standing.tightest
   range = course.ample_clearance + course.deepest_overlap
   steps_down = (shortfall / range * F32(grade_count - 1)).ceil()
   grade_count - 1 - steps_down.to_int_clamped(0, grade_count - 1)
@@ -72,7 +72,7 @@ fn slot(value: F32) -> i16 {
 }
 
 fn Frontier.enqueue(edit self, course: Course, branch: Branch) {
-  driven = F32(branch.legs * leg_steps) * step_length
+  driven = F32(Int(branch.legs) * leg_steps) * step_length
   @queue.push(
     Waiting { priority: driven + eagerness * distance_left(course, branch), branch },
     is_sooner,
@@ -81,12 +81,13 @@ fn Frontier.enqueue(edit self, course: Course, branch: Branch) {
 
 fn Frontier.add(edit self, course: Course, branch: Branch) {
   if branch.ending is :arrived {
-    if @arrival is some(best) and best.tightest >= branch.tightest { return }
+    if @arrival is some(best) and best.standing.tightest >= branch.standing.tightest { return }
     @arrival = branch
     return
   }
 
-  if branch.is_clean() and distance_left(course, branch) < distance_left(course, @nearest) {
+  if branch.standing.is_clean()
+      and distance_left(course, branch) < distance_left(course, @nearest) {
     @nearest = branch
   }
 

@@ -1,12 +1,15 @@
 // The steering plans that a search has tried. They form a tree, since each is an earlier plan with
 // one more leg, so only that leg has to be driven.
+import masks
 import random
 import ./course { Course, Ending, Leg }
+import ./farm { Obstacle }
+import ./ranking { Standing }
 import ./lanes { Driver, Trial }
 import ./motion { Pose, hose_reaches }
 import ./plain
 import ./route { Plan, tightest_in }
-import ./rows { Lane, lane_count }
+import ./rows { Lane, Lanes, lane_count }
 import ./vehicle { Steering }
 
 const job_count = 8
@@ -14,14 +17,18 @@ const job_count = 8
 // One plan, and where it has got to.
 pub data Branch {
   pose: Pose,
+  standing: Standing,
+  legs: u32 = 0,
+  parent: u32 = 0,    // its plan before its last leg, in the tree's links
+  steering: i16 = 0,  // in that leg
   ending: Ending = :drives_on,
-  legs: Size = 0,
-  tightest: F32,             // over the whole plan, up to an ample clearance
-  strain: F32 = 0.0,         // grows with close shaves and with work at the wheel
-  is_in_open: Bool = false,  // whether its last leg had ample clearance
-  steering: Steering = 0,    // in its last leg
-  parent: Size = 0,          // its plan before that leg, in the tree's links
+  is_in_open: Bool = false,  // whether that leg had ample clearance
 }
+
+// The first lane's angle, and the range that the others are spread over.
+pub data Spread { first: Steering, low: Steering, width: Width }
+
+type Width = Int where 1 <= it <= 1201
 
 // A plan to extend, and the steering to try next in each lane.
 pub data Fork { branch: Branch, steerings: [Steering; lane_count] }
@@ -30,15 +37,15 @@ pub data Fork { branch: Branch, steerings: [Steering; lane_count] }
 // lacks, but only its first strike is counted.
 pub data Tally { plans: Int = 0, first_strikes: List<Int> }
 
-type Link { parent: Size, steering: Steering }
+type Link { parent: u32, steering: i16 }
 
 type Job { driver: Driver = Driver.new(), legs: List<Leg> = [] }
 
 pub type Tree {
   links: List<Link> = [],
   jobs: List<Job> = List.filled_by(job_count, _ => Job {}),
-  is_cross_checked: Bool,
-  pub readonly tally: Tally,
+  pub readonly is_cross_checked: Bool,
+  pub tally: Tally,
 }
 
 pub fn Tally.new(course: Course) -> Tally {
@@ -48,6 +55,10 @@ pub fn Tally.new(course: Course) -> Tally {
 pub fn Tally.add(edit self, other: Tally) {
   @plans += other.plans
   for obstacle, count in other.first_strikes { @first_strikes[obstacle] += count }
+}
+
+pub fn Tally.add_strikes(edit self, struck: [Obstacle]) {
+  for obstacle in struck { @first_strikes[obstacle] += 1 }
 }
 
 // With `is_cross_checked`, every leg is driven again by the plain version, which has to agree.
@@ -61,17 +72,49 @@ pub fn Branch.root(course: Course) -> Branch {
   Branch {
     pose: course.start,
     ending: if is_there { :arrived } else { :drives_on },
-    tightest: min(tightest_in(course, course.start, 0).metres, course.ample_clearance),
+    standing: Standing {
+      tightest: min(tightest_in(course, course.start, 0).metres, course.ample_clearance),
+    },
   }
 }
 
-pub fn Branch.is_clean(self) -> Bool { @tightest > 0.0 }
+// Adds a leg, unless the plan isn't worth keeping: it has jackknifed, or run deeper into an
+// obstacle than widening could mend.
+pub inline fn Branch.extended(
+  self,
+  course: Course,
+  steering: Steering,
+  leg: Leg,
+  parent: u32,
+) -> Branch? {
+  if leg.ending is :jackknifed or leg.tightest < -course.deepest_overlap { return none }
+  Branch {
+    pose: leg.end_pose,
+    standing: @standing.after(course, leg.tightest, F32(steering - @steering)),
+    legs: @legs + 1,
+    parent,
+    steering: i16(steering),
+    ending: leg.ending,
+    is_in_open: leg.tightest >= course.ample_clearance,
+  }
+}
 
-// The fourth power makes one close shave cost more than a long stretch that's merely narrow.
-fn leg_strain(course: Course, leg: Leg, wheel_turn: Int) -> F32 {
-  crowding = 1.0 - leg.tightest / course.ample_clearance
-  effort = F32(wheel_turn) / F32(course.vehicle.lock)
-  20.0 * (crowding * crowding) * (crowding * crowding) + effort * effort
+// A jitter is below the width, and shifts all the lanes but the first.
+pub inline fn Spread.steering(self, jitter: u16, k: Lane) -> i32 {
+  steps = (u32(max(k, 1) - 1) * u32(@width) + u32(jitter)) / (lane_count - 1)
+  if k == 0 { i32(@first) } else { i32(@low) + i32(steps) }
+}
+
+pub inline fn Spread.steerings(self, jitter: u16) -> [Steering; lane_count] {
+  var steerings: [Steering; lane_count] = [0; lane_count]
+  for k in 0..lane_count { steerings[k] = @steering(jitter, k) }
+  steerings
+}
+
+// Returns the lanes that have the same angle as an earlier one.
+pub inline fn Spread.repeats(self, jitter: u16) -> Lanes {
+  steerings = @steerings(jitter)
+  masks.bitmask_x16(k => k > 0 and (steerings[k] == @first or steerings[k] == steerings[k - 1]))
 }
 
 // Fills the lanes with `first`, and then with angles that are spread from `low` to `high`.
@@ -125,36 +168,31 @@ fn Tree.drive_all(edit self, course: Course, forks: [Fork]) {
   })
 }
 
-// Extends each fork's plan in every lane, and passes on the new plans that are worth keeping: those
-// that haven't jackknifed, or run deeper into an obstacle than widening could mend.
+pub fn Tree.link_count(self) -> Size { @links.size }
+
+// Records a plan that's being extended, so that its children can refer to it.
+pub inline fn Tree.link(edit self, branch: Branch) {
+  @links.push(Link { parent: branch.parent, steering: branch.steering })
+}
+
+// Extends each fork's plan in every lane, and passes on the new plans that are worth keeping.
 pub inline fn Tree.grow(edit self, course: Course, forks: [Fork], keep: fn(Branch)) {
-  deepest = course.deepest_overlap
   @drive_all(course, forks)
+  first_link = @links.size
+  for fork in forks { @link(fork.branch) }
   var next: Size = 0
   for job in @jobs {
     for legs in job.legs.chunks(lane_count) {
       Fork { branch, steerings } = forks[next]
+      parent = u32(first_link + next)
       next += 1
-      parent = @links.size
-      @links.push(Link { parent: branch.parent, steering: branch.steering })
       @tally.plans += lane_count
-
       for k, leg in legs {
-        if branch.is_clean() and leg.strike is some(strike) {
+        if branch.standing.is_clean() and leg.strike is some(strike) {
           @tally.first_strikes[strike.obstacle] += 1
         }
 
-        if leg.ending is :jackknifed or leg.tightest < -deepest { continue }
-        keep(Branch {
-          pose: leg.end_pose,
-          ending: leg.ending,
-          legs: branch.legs + 1,
-          tightest: min(branch.tightest, leg.tightest),
-          strain: branch.strain + leg_strain(course, leg, steerings[k] - branch.steering),
-          is_in_open: leg.tightest >= course.ample_clearance,
-          steering: steerings[k],
-          parent,
-        })
+        if branch.extended(course, steerings[k], leg, parent) is some(child) { keep(child) }
       }
     }
   }

@@ -22,7 +22,8 @@ test "a branch's plan, driven the plain way, ends where the branch does" (seed: 
 
   for branch in branches {
     route = Route.drive(course, tree.plan(branch))
-    expect route.end() == branch.pose and min(route.tightest.metres, 1.0) == branch.tightest
+    expect route.end() == branch.pose
+      and min(route.tightest.metres, 1.0) == branch.standing.tightest
   }
 }
 
@@ -34,7 +35,7 @@ test "only a path's first strike is counted" {
   }
 
   expect tree.tally == Tally { plans: 64, first_strikes: [16, 0, 0] }
-  expect not branch.is_clean()
+  expect not branch.standing.is_clean()
 }
 
 test "no plan is driven on through a fence" {

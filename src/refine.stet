@@ -2,9 +2,11 @@
 // band that narrows with each pass.
 import random
 import ./course { Course, leg_steps }
-import ./geometry { relative_to }
+import ./layers { Cells, Layer, drift_length }
 import ./motion { Pose, advance, step_length }
-import ./plans { Branch, Fork, Tree, spread }
+import ./plans { Branch, Spread, Tree }
+import ./ranking { Ranking }
+import ./sieve { Sieve }
 import ./route { Plan }
 import ./vehicle { Steering }
 
@@ -21,29 +23,11 @@ const most_room = Aim {
 // If it strikes all the same, a centimetre at a gate isn't worth digging out a whole verge.
 const least_digging = Aim { bands: [0.5, 0.25, 0.25, 0.12, 0.06], strain_per_metre: 1000.0 }
 
-// A plan may turn off the best one's heading by enough to leave the band in this many metres.
-const drift_length = 4.0
-
 // A plan may arrive this many legs later than the best one.
 const spare_legs = 2
 
 // What the best plan does in one leg.
 type Guide { steering: Steering, end_pose: Pose }
-
-// How far a plan is off the guide: the truck's axle, its heading, and the last body's axle.
-type Cell = [i16; 3]
-
-// Clearance beyond `enough` earns nothing.
-type Ranking { strain_per_metre: F32, enough: F32 }
-
-fn Ranking.score(self, branch: Branch) -> F32 {
-  @strain_per_metre * min(branch.tightest, @enough) - branch.strain
-}
-
-// A plan that touches nothing beats any plan that does.
-fn Ranking.prefers(self, a: Branch, b: Branch) -> Bool {
-  if a.is_clean() != b.is_clean() { a.is_clean() } else { @score(a) > @score(b) }
-}
 
 fn Aim.ranking(self, course: Course) -> Ranking {
   Ranking { strain_per_metre: @strain_per_metre, enough: course.ample_clearance }
@@ -51,8 +35,13 @@ fn Aim.ranking(self, course: Course) -> Ranking {
 
 // Compares two refined plans.
 pub fn is_better(course: Course, a: Branch, b: Branch) -> Bool {
-  ranking = if a.is_clean() { most_room.ranking(course) } else { least_digging.ranking(course) }
-  ranking.prefers(a, b)
+  ranking = if a.standing.is_clean() {
+    most_room.ranking(course)
+  } else {
+    least_digging.ranking(course)
+  }
+
+  ranking.prefers(a.standing, b.standing)
 }
 
 fn guides(course: Course, plan: Plan) -> List<Guide> {
@@ -66,36 +55,14 @@ fn guides(course: Course, plan: Plan) -> List<Guide> {
   all
 }
 
-// Returns none if the pose has left the band.
-fn cell_of(course: Course, pose: Pose, guide: Pose, band: F32, cells: Int) -> Cell? {
-  last = course.vehicle.bodies.size - 1
-  aside = relative_to(guide[0].heading, pose[0].axle - guide[0].axle).y
-  drift = relative_to(guide[0].heading, pose[0].heading).y * drift_length
-  last_aside = relative_to(guide[last].heading, pose[last].axle - guide[last].axle).y
-  scale = F32(cells) / band
-  [
-    try slot(aside * scale, cells),
-    try slot(drift * scale, cells),
-    try slot(last_aside * scale, cells),
-  ]
-}
-
-fn slot(value: F32, cells: Int) -> i16? { i16(try value.round_half_even().to_int(-cells, cells)) }
-
 // Tries the guide's angle, and others near enough to it that the leg could end inside the band.
-fn fork_near(
-  course: Course,
-  branch: Branch,
-  guide: Guide,
-  band: F32,
-  edit rng: random.Rng,
-) -> Fork {
+fn spread_near(course: Course, guide: Guide, band: F32) -> Spread {
   lock = course.vehicle.lock
   curvature = band / drift_length / (leg_steps * step_length)
   tenths = (curvature * course.vehicle.bodies[0].wheelbase).atan().to_degrees() * 10.0
   leeway = tenths.ceil().to_int(0, 900) else panic("an arctangent is under 90 degrees")
   (low, high) = (max(guide.steering - leeway, -lock), min(guide.steering + leeway, lock))
-  Fork { branch, steerings: spread(edit rng, [guide.steering], low, high) }
+  Spread { first: guide.steering, low, width: high - low + 1 }
 }
 
 // Goes along the band a leg at a time, and keeps the best plan in each cell. Returns the best plan
@@ -105,28 +72,33 @@ fn improve(
   best: Branch,
   ranking: Ranking,
   band: F32,
-  cells: Int,
+  cells: Cells,
   edit tree: Tree,
+  edit sieve: Sieve,
   edit rng: random.Rng,
 ) -> Branch {
   // Before the tightest place, room beyond what this pass could win there isn't worth a swerve.
-  on_the_way = Ranking { ..ranking, enough: best.tightest + band }
+  on_the_way = Ranking { ..ranking, enough: best.standing.tightest + band }
   var winner = best, branches: List<Branch> = [Branch.root(course)]
+  var kept = List<Branch>(), jitters = List<u16>()
   for guide in guides(course, tree.plan(best)) {
-    forks = branches.map(branch => fork_near(course, branch, guide, band, edit rng))
-    var kept = Map<Cell, Branch>()
-    tree.grow(course, forks, child => {
-      // A plan's score only falls as it goes on, so one that's behind now can never win.
-      if not ranking.prefers(child, winner) { return }
-      if child.ending is :arrived {
-        winner = child
-      } else if cell_of(course, child.pose, guide.end_pose, band, cells) is some(cell) {
-        edit holder = kept.get_or_insert(cell, child)
-        if on_the_way.prefers(child, holder) { holder = child }
-      }
-    })
+    if branches.is_empty() { break }
+    spread = spread_near(course, guide, band)
+    jitters.clear()
+    for _ in branches { jitters.push(u16(rng.below(spread.width))) }
+    layer = Layer {
+      branches,
+      jitters,
+      spread,
+      guide: guide.end_pose,
+      band,
+      cells,
+      ranking,
+      on_the_way,
+    }
 
-    branches = kept.values()
+    sieve.grow(course, layer, edit winner, edit tree, edit kept)
+    swap(edit branches, edit kept)
   }
 
   winner
@@ -137,7 +109,7 @@ fn improve(
 pub fn refine(
   course: Course,
   found: Branch,
-  cells: Int,
+  cells: Cells,
   edit tree: Tree,
   edit rng: random.Rng,
 ) -> Branch {
@@ -146,17 +118,27 @@ pub fn refine(
   claim result.ending is :arrived
 
   // A plan that passes is never traded for one that doesn't.
-  claim if found.is_clean() { result.is_clean() }
+  claim if found.standing.is_clean() { result.standing.is_clean() }
 
   if found.legs == 0 { return found }
-  var best = found
+  var best = found, sieve = Sieve.new()
   for band in most_room.bands {
-    best = improve(course, best, most_room.ranking(course), band, cells, edit tree, edit rng)
+    best =
+      improve(course, best, most_room.ranking(course), band, cells, edit tree, edit sieve, edit rng)
   }
 
-  if best.is_clean() { return best }
+  if best.standing.is_clean() { return best }
   for band in least_digging.bands {
-    best = improve(course, best, least_digging.ranking(course), band, cells, edit tree, edit rng)
+    best = improve(
+      course,
+      best,
+      least_digging.ranking(course),
+      band,
+      cells,
+      edit tree,
+      edit sieve,
+      edit rng,
+    )
   }
 
   best

@@ -146,3 +146,12 @@ pub simd fn record_leg(vehicle: Vehicle, edit rigs: [Rig], edit trails: [rows.Tr
     })
   }
 }
+
+// Drives each rig for a whole leg, and keeps only its poses after the first step.
+pub simd fn skim_leg(vehicle: Vehicle, edit rigs: [Rig], edit firsts: [Poses]) {
+  step(vehicle.bodies, edit rigs, (i, rig) => { firsts[i] = rig.poses })
+  for edit rig in rigs { rig.swerves = [row_of(0.0); max_bodies] }
+  for _ in 1..leg_steps {
+    step(vehicle.bodies, edit rigs, (_, _) => {})
+  }
+}

@@ -43,7 +43,7 @@ pub fn search(course: Course, settings: Settings) -> Findings {
   // allow(slow-guard): this checks the steering lock, once for the whole search
   replayed = Route.drive(course, plan)
   if replayed.end() != best.pose
-      or min(replayed.tightest.metres, course.ample_clearance) != best.tightest {
+      or min(replayed.tightest.metres, course.ample_clearance) != best.standing.tightest {
     panic("the best plan's lanes disagree with the plain version")
   }
 

@@ -1,0 +1,195 @@
+// The second half of the sieve. A judge has some of a layer's cells, and measures exactly just
+// those candidates that could still be a cell's best child, or its first.
+import ./course { Course, Leg }
+import ./farm { Obstacle }
+import ./lanes { Driver, Trial }
+import ./layers { Layer }
+import ./plans { Branch }
+import ./ranking { Standing }
+import ./rows { lane_count }
+import ./screens { Candidate, Child, Screen }
+
+// With this few candidates left, it's quicker to measure them all than to go on choosing.
+const few = 2 * lane_count
+
+// A position in a judge's candidates, which are in the layer's order. `nobody` is after them all.
+type Position = u32
+const nobody: Position = (1 << 31) - 1
+
+// Orders children as `on_the_way` does, with a tie going to the earlier one. 0 is below every rank.
+type Rank = u64
+
+type Cell {
+  best: Rank = 0,             // of the children that are measured, and fit to hold it
+  first: Position = nobody,   // of those that are known to be fit
+  holder: u32 = 0,            // where the best is in `kept`
+  top: Rank = 0,              // of this round's candidates, at their ceilings
+  unsure: Position = nobody,  // the earliest of them that could come before `first`
+}
+
+// The child that holds a cell, and the first that was fit to.
+pub data Holder { branch: Branch, first: Child }
+
+pub type Judge {
+  pub readonly kept: List<Holder> = [],
+  pub readonly struck: List<Obstacle> = [],
+  candidates: List<Candidate> = [],
+  open: List<Position> = [],
+  picks: List<Position> = [],
+  cells: List<Cell> = [],
+  first_cell: Size = 0,
+}
+
+pub fn Judge.new() -> Judge { Judge {} }
+
+inline fn rank(is_clean: Bool, score: F32, position: Position) -> Rank {
+  // Adding 0 turns a -0 into 0. With these bits flipped, floats are in the order of their bits.
+  bits = (score + 0.0).bits()
+  ordered = bits ^ (if bits >> 31 == 1 { 0xffff_ffff } else { 0x8000_0000 })
+  (u64(is_clean) << 63) | (u64(ordered) << 31) | u64(nobody - position)
+}
+
+inline fn position_of(rank: Rank) -> Position { nobody - u32(rank & u64(nobody)) }
+
+inline fn Judge.offer(edit self, position: Position) {
+  candidate = @candidates[position]
+  edit cell = @cells[candidate.cell - @first_cell]
+  cell.top = max(cell.top, rank(candidate.is_clean, candidate.score, position))
+  cell.first = min(cell.first, if candidate.status is :surely_fit { position } else { nobody })
+  cell.unsure = min(cell.unsure, position)
+}
+
+// Says whether measuring a candidate could change its cell.
+inline fn Judge.is_open(self, position: Position) -> Bool {
+  candidate = @candidates[position]
+  cell = @cells[candidate.cell - @first_cell]
+  (candidate.status is not :measured)
+    & ((rank(candidate.is_clean, candidate.score, position) > cell.best) | (position < cell.first))
+}
+
+// Picks each cell's likeliest best child, and its likeliest first.
+fn Judge.pick(edit self) {
+  @picks.clear()
+  for edit cell in @cells {
+    if cell.top == 0 { continue }
+    top = position_of(cell.top)
+    if cell.top > cell.best { @picks.push(top) }
+    if cell.unsure < cell.first and (cell.unsure != top or cell.top <= cell.best) {
+      @picks.push(cell.unsure)
+    }
+
+    (cell.top, cell.unsure) = (0, nobody)
+  }
+}
+
+inline fn trial_of(layer: Layer, child: Child, ceiling: F32) -> Trial {
+  parent = child / lane_count
+  Trial {
+    from: layer.branches[parent].pose,
+    steering: layer.spread.steering(layer.jitters[parent], child % lane_count),
+    ceiling,
+  }
+}
+
+inline fn Judge.admit(
+  edit self,
+  course: Course,
+  layer: Layer,
+  winner: Standing,
+  position: Position,
+  leg: Leg,
+) {
+  edit candidate = @candidates[position]
+  candidate.status = :measured
+  parent = candidate.child / lane_count
+  steering = layer.spread.steering(layer.jitters[parent], candidate.child % lane_count)
+  branch = layer.branches[parent].extended(course, steering, leg, parent) else return
+  if not layer.ranking.prefers(branch.standing, winner) { return }
+
+  edit cell = @cells[candidate.cell - @first_cell]
+  cell.first = min(cell.first, position)
+  ranked = rank(branch.standing.is_clean(), layer.on_the_way.score(branch.standing), position)
+  if cell.best == 0 {
+    cell.holder = u32(@kept.size)
+    @kept.push(Holder { branch, first: 0 })
+  } else if ranked > cell.best {
+    @kept[cell.holder].branch = branch
+  }
+
+  cell.best = max(cell.best, ranked)
+}
+
+// Measures the picks, and fills the lanes after them with children whose strikes are in doubt.
+fn Judge.measure(
+  edit self,
+  course: Course,
+  layer: Layer,
+  winner: Standing,
+  may_strike: [Child],
+  edit driver: Driver,
+) {
+  picks = replace(edit @picks, [])
+  asked = picks.map(position => @candidates[position])
+  driver.drive(
+    course,
+    picks.size + may_strike.size,
+    n => if n < picks.size {
+      trial_of(layer, asked[n].child, asked[n].ceiling)
+    } else {
+      trial_of(layer, may_strike[n - picks.size], -course.deepest_overlap)
+    },
+    (n, leg) => if n < picks.size {
+      @admit(course, layer, winner, picks[n], leg)
+    } else if leg.strike is some(strike) {
+      @struck.push(strike.obstacle)
+    },
+  )
+  @picks = picks
+}
+
+// What one judge of a layer is told. Its cells run from `first_cell` up to `end_cell`.
+pub data Docket { number: Size, first_cell: Size, end_cell: Size, may_strike: [Child] }
+
+// Finds the holders of its cells. Each one's `parent` is a position in the layer's branches.
+pub fn Judge.run(
+  edit self,
+  course: Course,
+  layer: Layer,
+  winner: Standing,
+  screens: [Screen],
+  docket: Docket,
+  edit driver: Driver,
+) {
+  @kept.clear()
+  @struck.clear()
+  @candidates.clear()
+  for screen in screens { @candidates.extend(screen.candidates[docket.number]) }
+  @first_cell = docket.first_cell
+  @cells.clear()
+  @cells.grow_by(docket.end_cell - docket.first_cell, Cell {})
+
+  count = u32(@candidates.size)
+  for position in 0..count { @offer(position) }
+  @pick()
+  @measure(course, layer, winner, docket.may_strike, edit driver)
+
+  @open.clear()
+  for position in 0..count {
+    if @is_open(position) { @open.push(position) }
+  }
+
+  while @open.size > few {
+    for i in 0..@open.size { @offer(@open[i]) }
+    @pick()
+    @measure(course, layer, winner, [], edit driver)
+    var open = replace(edit @open, [])
+    open.retain(position => @is_open(position))
+    @open = open
+  }
+
+  swap(edit @picks, edit @open)
+  @measure(course, layer, winner, [], edit driver)
+  for cell in @cells {
+    if cell.best != 0 { @kept[cell.holder].first = @candidates[cell.first].child }
+  }
+}

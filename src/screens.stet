@@ -1,0 +1,306 @@
+// The first half of the sieve. It drives every child of a layer, but only puts bounds on its
+// clearance: from above by measuring a few likely barriers, and from below by the bodies' passages.
+import masks
+import ./contacts { clearance }
+import ./course { Course, leg_steps }
+import ./farm { Obstacle }
+import ./geometry { Segment }
+import ./layers { Layer }
+import ./passage { Passage, Passages, could_arrive, could_fold }
+import ./ranking { Standing, touch_strain }
+import ./rigs { Rig, batch_size, skim_leg }
+import ./rows {
+  Lanes, Poses, Row, blank_frames, each_lane, greater, lane_count, lanes_below, lesser, row_of,
+}
+import ./vehicle { max_bodies }
+
+// The least clearance that shows a leg to be clean.
+const hair = 1e-6
+
+// A child's number in its layer, which is 16 times its parent's, plus its lane.
+pub type Child = u32
+
+// A child is fit to hold a cell if it's worth keeping, and beats the winner.
+pub type Status = unsure | surely_fit | measured
+
+// A child that could hold its cell. It does no better than `ceiling`, `score` and `is_clean` say.
+pub data Candidate {
+  child: Child,
+  ceiling: F32,
+  score: F32,
+  cell: u16,
+  is_clean: Bool,
+  status: Status,
+}
+
+// A barrier that's likely to be the nearest one to a body.
+type Witness { body: Size, segment: Segment }
+
+// The witnesses for the first and last steps of a leg. Any would do, but good ones save work.
+pub type Witnesses { first: List<Witness> = [], last: List<Witness> = [] }
+
+pub fn Witnesses.new() -> Witnesses { Witnesses {} }
+
+pub type Screen {
+  pub readonly candidates: List<List<Candidate>>,  // for each judge
+  pub readonly struck: List<Obstacle> = [],        // by children that were clean till now
+  pub readonly may_strike: List<Child> = [],       // such children whose strikes are in doubt
+  pub readonly may_arrive: Bool = false,           // if so, the rest is incomplete
+  rigs: [Rig; batch_size] = [Rig.new(); batch_size],
+  firsts: [Poses; batch_size] = [[blank_frames; max_bodies]; batch_size],
+  passages: Passages = [Passage {}; max_bodies],
+}
+
+pub fn Screen.new(judge_count: Size) -> Screen {
+  Screen { candidates: List.filled(judge_count, []) }
+}
+
+inline fn Screen.trace(edit self, course: Course, i: Size) {
+  rig = @rigs[i]
+  passage.trace(
+    course.vehicle,
+    rig,
+    @firsts[i],
+    rig.poses,
+    rig.swerves,
+    F32(leg_steps - 1),
+    edit @passages,
+  )
+}
+
+// The nearest barrier so far in each lane, as its position times `max_bodies`, plus the body.
+type Nearest { gap: Row, pair: [u32; lane_count] = [0; lane_count] }
+
+inline fn Nearest.measure(edit self, course: Course, poses: Poses, body: Size, barrier: Size) {
+  (outline, segment) = (course.vehicle.bodies[body], course.blocks.barriers[barrier].segment)
+  pair = u32(barrier * max_bodies + body)
+  for k in 0..lane_count {
+    gap = clearance(outline, poses[body], k, segment)
+    @pair[k] = if gap < @gap[k] { pair } else { @pair[k] }
+    @gap[k] = lesser(gap, @gap[k])
+  }
+}
+
+inline fn Nearest.list(self, course: Course, edit witnesses: List<Witness>) {
+  witnesses.clear()
+  var rest = lanes_below(@gap, row_of(course.ample_clearance))
+  while rest != 0 {
+    pair = @pair[rest.trailing_zeros()]
+    rest &= masks.bitmask_x16(k => @pair[k] != pair)
+    segment = course.blocks.barriers[pair / max_bodies].segment
+    witnesses.push(Witness { body: pair % max_bodies, segment })
+  }
+}
+
+// Drives sixteen children from all over the layer, and takes the barriers that are nearest to
+// those.
+pub simd fn Screen.find_witnesses(
+  edit self,
+  course: Course,
+  layer: Layer,
+  edit witnesses: Witnesses,
+) {
+  for k in 0..lane_count {
+    parent = layer.branches.size * k / lane_count
+    @rigs[0].place(k, layer.branches[parent].pose)
+    @rigs[0].steer(k, course.arc(layer.spread.steering(layer.jitters[parent], k * 7 % lane_count)))
+  }
+
+  skim_leg(course.vehicle, edit @rigs[..1], edit @firsts)
+  @trace(course, 0)
+  ample = row_of(course.ample_clearance)
+  var first = Nearest { gap: ample }, last = Nearest { gap: ample }
+  for i, body in course.vehicle.bodies {
+    @passages[i].each_near(body, course.blocks, ample, -course.deepest_overlap, barrier => {
+      first.measure(course, @firsts[0], i, barrier)
+      last.measure(course, @rigs[0].poses, i, barrier)
+    })
+  }
+
+  first.list(course, edit witnesses.first)
+  last.list(course, edit witnesses.last)
+}
+
+inline fn lower_to_witnesses(
+  edit ceilings: Row,
+  course: Course,
+  witnesses: [Witness],
+  poses: Poses,
+) {
+  for witness in witnesses {
+    body = course.vehicle.bodies[witness.body]
+    for k in 0..lane_count {
+      ceilings[k] = lesser(ceilings[k], clearance(body, poses[witness.body], k, witness.segment))
+    }
+  }
+}
+
+// Returns the lanes that end in the band, and each lane's cell.
+inline fn cells_of(course: Course, layer: Layer, poses: Poses) -> (Lanes, [i32; lane_count]) {
+  last = course.vehicle.bodies.size - 1
+  (reach, across) = (F32(layer.cells), F32(2 * layer.cells + 1))
+  var furthest = row_of(0.0), cells = [i32(0); lane_count]
+  for k in 0..lane_count {
+    offsets = layer.offsets(poses[0].lane(k), poses[last].lane(k), layer.guide[last])
+    aside = offsets.0.round_half_even()
+    drift = offsets.1.round_half_even()
+    last_aside = offsets.2.round_half_even()
+    furthest[k] = greater(greater(aside.abs(), drift.abs()), last_aside.abs())
+    cell = ((aside + reach) * across + (drift + reach)) * across + (last_aside + reach)
+    cells[k] = i32(cell.to_int_clamped(0, 65_535))
+  }
+
+  (lanes_below(furthest, row_of(reach + 0.5)), cells)
+}
+
+// Guesses at a clearance that would be enough for any child of this parent to beat the winner.
+// There's no need to look at barriers that are further off than that.
+inline fn enough_to_win(course: Course, layer: Layer, parent: Standing, winner: Standing) -> F32 {
+  if parent.is_clean() and not winner.is_clean() { return hair }
+
+  ample = course.ample_clearance
+  per_metre = layer.ranking.strain_per_metre
+  turn = F32(layer.spread.width) / F32(course.vehicle.lock)
+  lead =
+    0.95 * greater(layer.ranking.score(parent) - layer.ranking.score(winner) - turn * turn, 0.0)
+
+  // The lead has to pay for this leg's strain, and for any room that's lost at the tightest place.
+  strain_only = ample * (1.0 - (lead / touch_strain).sqrt().sqrt())
+  crowding = 1.0 - (parent.tightest - lead / per_metre) / ample
+  spare = greater(lead - touch_strain * (crowding * crowding) * (crowding * crowding), 0.0)
+  least = if parent.is_clean() { hair } else { -course.deepest_overlap }
+  greater(greater(strain_only, parent.tightest - spare / per_metre), least)
+}
+
+// Lower bounds on each lane's clearance, and the range of the obstacles that it could touch.
+type Floors {
+  gap: Row,
+  lowest: [Obstacle; lane_count] = [u32.max_value(); lane_count],
+  highest: [Obstacle; lane_count] = [0; lane_count],
+}
+
+// No bound is above its lane's limit.
+inline fn floors(course: Course, passages: Passages, limits: Row) -> Floors {
+  var found = Floors { gap: limits }
+  for i, body in course.vehicle.bodies {
+    passages[i].each_near(body, course.blocks, limits, -course.deepest_overlap, position => {
+      barrier = course.blocks.barriers[position]
+      bounds = passages[i].bounds(body, barrier.segment)
+      for k in 0..lane_count {
+        found.gap[k] = lesser(found.gap[k], bounds[k])
+        could_touch = bounds[k] <= 0.0
+        found.lowest[k] = if could_touch {
+          min(found.lowest[k], barrier.obstacle)
+        } else {
+          found.lowest[k]
+        }
+
+        found.highest[k] = if could_touch {
+          max(found.highest[k], barrier.obstacle)
+        } else {
+          found.highest[k]
+        }
+      }
+    })
+  }
+
+  found
+}
+
+// What every screen of a layer is told.
+pub data Brief { layer: read Layer, winner: Standing, witnesses: read Witnesses, judge_of: [u8] }
+
+// Sorts the children of one parent, which rig `i` has just driven.
+inline fn Screen.sort(edit self, course: Course, brief: Brief, i: Size, parent: Size) {
+  layer = brief.layer
+  @trace(course, i)
+  if could_arrive(course.vehicle, @passages, course.farm.collection_point) != 0 {
+    @may_arrive = true
+    return
+  }
+
+  var ceilings = row_of(course.ample_clearance)
+  lower_to_witnesses(edit ceilings, course, brief.witnesses.first, @firsts[i])
+  lower_to_witnesses(edit ceilings, course, brief.witnesses.last, @rigs[i].poses)
+
+  (standing, floor) = (layer.branches[parent].standing, -course.deepest_overlap)
+  (jitter, old_steering) = (layer.jitters[parent], F32(layer.branches[parent].steering))
+  var turns = row_of(0.0), scores = row_of(0.0), tightest = row_of(0.0)
+  for k in 0..lane_count {
+    turns[k] = F32(layer.spread.steering(jitter, k)) - old_steering
+  }
+
+  for k in 0..lane_count {
+    best = standing.after(course, ceilings[k], turns[k])
+    (scores[k], tightest[k]) = (layer.on_the_way.score(best), best.tightest)
+  }
+
+  could_win = masks.bitmask_x16(k => {
+    (ceilings[k] >= floor)
+      & layer.ranking.prefers(standing.after(course, ceilings[k], turns[k]), brief.winner)
+  })
+
+  (in_band, cells) = cells_of(course, layer, @rigs[i].poses)
+  hopeful = in_band & could_win & ~layer.spread.repeats(jitter)
+  if hopeful == 0 and not standing.is_clean() { return }
+
+  // The others matter only if they strike.
+  (enough, least) = (
+    enough_to_win(course, layer, standing, brief.winner),
+    if standing.is_clean() { hair } else { floor },
+  )
+  var limits = row_of(0.0)
+  for k in 0..lane_count {
+    limits[k] = if (u32(hopeful) >> k) & 1 == 1 { enough } else { least }
+  }
+
+  found = floors(course, @passages, limits)
+  folding = could_fold(course.vehicle, @passages)
+  fit = ~folding & masks.bitmask_x16(k => {
+    (found.gap[k] >= floor)
+      & layer.ranking.prefers(standing.after(course, found.gap[k], turns[k]), brief.winner)
+  })
+
+  first_child = u32(parent * lane_count)
+  each_lane(hopeful, k => {
+    @candidates[brief.judge_of[cells[k]]].push(Candidate {
+      child: first_child + u32(k),
+      ceiling: ceilings[k],
+      score: scores[k],
+      cell: u16(cells[k]),
+      is_clean: tightest[k] > 0.0,
+      status: if (fit >> k) & 1 == 1 { :surely_fit } else { :unsure },
+    })
+  })
+
+  if not standing.is_clean() { return }
+  each_lane(lanes_below(found.gap, row_of(hair)), k => {
+    if ceilings[k] <= 0.0 and found.lowest[k] == found.highest[k] and (folding >> k) & 1 == 0 {
+      @struck.push(found.lowest[k])
+    } else {
+      @may_strike.push(first_child + u32(k))
+    }
+  })
+}
+
+// Screens the children of the parents from `from` up to `to`.
+pub simd fn Screen.run(edit self, course: Course, brief: Brief, from: Size, to: Size) {
+  layer = brief.layer
+  for edit list in @candidates { list.clear() }
+  @struck.clear()
+  @may_strike.clear()
+  @may_arrive = false
+  for first in from..to by batch_size {
+    count = min(batch_size, to - first)
+    for i in 0..count {
+      @rigs[i].place_all(layer.branches[first + i].pose)
+      for k, steering in layer.spread.steerings(layer.jitters[first + i]) {
+        @rigs[i].steer(k, course.arc(steering))
+      }
+    }
+
+    skim_leg(course.vehicle, edit @rigs[..count], edit @firsts)
+    for i in 0..count { @sort(course, brief, i, first + i) }
+    if @may_arrive { return }
+  }
+}

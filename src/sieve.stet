@@ -1,0 +1,174 @@
+// Finds the children that `Layer.grow` would keep, but measures only about one child in ten
+// exactly.
+//
+// Screens share out the parents, and put bounds on each child's clearance. Judges then share out
+// the cells, and measure the children whose bounds leave them a chance. How the work is shared
+// doesn't change the result.
+import ./course { Course }
+import ./judges { Docket, Judge }
+import ./lanes { Driver }
+import ./layers { Layer }
+import ./plans { Branch, Tally, Tree }
+import ./ranking { Standing }
+import ./rigs { batch_size }
+import ./rows { Lanes, lane_count }
+import ./screens { Brief, Child, Screen, Witnesses }
+
+const screen_count = 8
+const judge_count = 4
+
+type Bench { judge: Judge = Judge.new(), driver: Driver = Driver.new() }
+
+// Working space, which lasts from layer to layer.
+pub type Sieve {
+  screens: List<Screen> = List.filled_by(screen_count, _ => Screen.new(judge_count)),
+  benches: List<Bench> = List.filled_by(judge_count, _ => Bench {}),
+  witnesses: Witnesses = Witnesses.new(),
+  first_cells: List<Size> = [],  // for each judge, and then the number of cells
+  judge_of: List<u8> = [],       // for each cell
+  may_strike: List<Child> = [],
+  firsts: List<(Lanes, u16)> = [],
+}
+
+pub fn Sieve.new() -> Sieve { Sieve {} }
+
+// Gives the judges about equal shares of the cells that were held after the last layer.
+fn Sieve.share_cells(edit self, cell_count: Size) {
+  if @judge_of.size != cell_count {
+    @first_cells = List.filled_by(judge_count + 1, i => cell_count * i / judge_count)
+    @judge_of = List.filled(cell_count, 0)
+  } else {
+    total = @benches.sum(bench => bench.judge.kept.size)
+    if total == 0 { return }
+    shares = copy @first_cells
+    var j: Size = 0, before = 0
+    for i in 1..judge_count {
+      wanted = total * i / judge_count
+      while before + @benches[j].judge.kept.size <= wanted {
+        before += @benches[j].judge.kept.size
+        j += 1
+      }
+
+      @first_cells[i] =
+        shares[j] + (shares[j + 1] - shares[j]) * (wanted - before) / @benches[j].judge.kept.size
+    }
+  }
+
+  for i in 0..judge_count { @judge_of[@first_cells[i]..@first_cells[i + 1]].fill(u8(i)) }
+}
+
+// Puts the judges' holders in the order that their cells were reached.
+fn Sieve.gather(edit self, layer: Layer, first_link: Size, edit kept: List<Branch>) {
+  // For each parent, its children that were first in a cell, and how many such came before them.
+  @firsts.clear()
+  @firsts.grow_by(layer.branches.size, (0, 0))
+  for bench in @benches {
+    for holder in bench.judge.kept {
+      @firsts[holder.first / lane_count].0 |= u16(1) << (holder.first % lane_count)
+    }
+  }
+
+  var count: u16 = 0
+  for edit first in @firsts {
+    first.1 = count
+    count += u16(first.0.count_ones())
+  }
+
+  kept.truncate(count)
+  kept.grow_to(count, layer.branches[0])
+  for bench in @benches {
+    for holder in bench.judge.kept {
+      (lanes, before) = @firsts[holder.first / lane_count]
+      earlier = lanes & ((u16(1) << (holder.first % lane_count)) - 1)
+      kept[before + earlier.count_ones()] = Branch {
+        ..holder.branch,
+        parent: u32(first_link + holder.branch.parent),
+      }
+    }
+  }
+}
+
+// Puts the children that `Layer.grow` would keep in `kept`, and tallies them all. The layer's
+// branches are to have the links from `first_link` on. If a child could arrive, the winner may
+// change part way through the layer, so this changes neither and returns false.
+fn Sieve.sift(
+  edit self,
+  course: Course,
+  layer: Layer,
+  winner: Standing,
+  first_link: Size,
+  edit tally: Tally,
+  edit kept: List<Branch>,
+) -> Bool {
+  require not layer.branches.is_empty()
+
+  @share_cells((2 * layer.cells + 1).pow(3))
+  @screens[0].find_witnesses(course, layer, edit @witnesses)
+  brief = Brief { layer, winner, witnesses: @witnesses, judge_of: @judge_of }
+  (parent_count, batches) = (layer.branches.size, layer.branches.size.ceil_div(batch_size))
+  @screens.parallel_each((i, edit screen) => {
+    (from, to) = (batches * i / screen_count, batches * (i + 1) / screen_count)
+    screen.run(course, brief, from * batch_size, min(to * batch_size, parent_count))
+  })
+
+  if @screens.any(screen => screen.may_arrive) { return false }
+  @may_strike.clear()
+  for screen in @screens { @may_strike.extend(screen.may_strike) }
+
+  (screens, first_cells, may_strike) = (@screens[..], @first_cells[..], @may_strike[..])
+  @benches.parallel_each((i, edit bench) => {
+    share = may_strike[may_strike.size * i / judge_count..may_strike.size * (i + 1) / judge_count]
+    docket = Docket {
+      number: i,
+      first_cell: first_cells[i],
+      end_cell: first_cells[i + 1],
+      may_strike: share,
+    }
+
+    bench.judge.run(course, layer, winner, screens, docket, edit bench.driver)
+  })
+
+  tally.plans += parent_count * lane_count
+  for screen in @screens { tally.add_strikes(screen.struck) }
+  for bench in @benches { tally.add_strikes(bench.judge.struck) }
+  @gather(layer, first_link, edit kept)
+  true
+}
+
+// Grows the layer both ways, and panics if they differ. Returns whether the sieve could be used.
+fn Sieve.cross_check(
+  edit self,
+  course: Course,
+  layer: Layer,
+  edit winner: Branch,
+  edit tree: Tree,
+  edit kept: List<Branch>,
+) -> Bool {
+  var tally = copy tree.tally, sifted = List<Branch>()
+  is_sifted = @sift(course, layer, winner.standing, tree.link_count(), edit tally, edit sifted)
+  old_winner = winner
+  kept = layer.grow(course, edit winner, edit tree)
+  if is_sifted and (sifted != kept or tally != tree.tally or winner != old_winner) {
+    panic("the sieve disagrees with the plain version")
+  }
+
+  is_sifted
+}
+
+// Does just what `Layer.grow` does, and puts its result in `kept`.
+pub fn Sieve.grow(
+  edit self,
+  course: Course,
+  layer: Layer,
+  edit winner: Branch,
+  edit tree: Tree,
+  edit kept: List<Branch>,
+) {
+  if tree.is_cross_checked {
+    _ = @cross_check(course, layer, edit winner, edit tree, edit kept)
+  } else if @sift(course, layer, winner.standing, tree.link_count(), edit tree.tally, edit kept) {
+    for branch in layer.branches { tree.link(branch) }
+  } else {
+    kept = layer.grow(course, edit winner, edit tree)
+  }
+}

@@ -1,0 +1,72 @@
+import random
+import ./course { leg_steps }
+import ./farm
+import ./motion { advance }
+import ./plans { Spread }
+import ./ranking { Ranking }
+import ./samples { Kind, any_tanker, tanker }
+import ./vehicle { Vehicle }
+
+// Rough verges, which close in on the tanker from 1 m ahead of it, and may pinch it.
+fn any_lane(vehicle: Vehicle, edit rng: random.Rng) -> Text {
+  var drawing = "start: 0,0 bearing 90\nedge: -99,-99 99,-99 99,99 -99,99 -99,-99\n"
+  for side in [1.0, -1.0] {
+    aside = F64(vehicle.bodies[0].half_width) + F64(rng.between(-1, 12)) / 10.0
+    points = List.filled_by(7, i => "{i + 1},{side * (aside + F64(rng.below(4)) / 30.0)}")
+    drawing += "fence verge {side}: {points.join(" ")}\n"
+    drawing += "post: {rng.between(1, 6)},{side * aside} radius 0.{rng.below(2)}\n"
+  }
+
+  "{drawing}collect: {if rng.chance(0.2) { rng.between(0, 9) } else { 90 }},0"
+}
+
+// Goes along a band, and grows each layer both ways. Returns how many the sieve could be used for.
+fn compare(course: Course, band: F32, winner_standing: Standing, edit rng: random.Rng) -> Int {
+  lock = course.vehicle.lock
+  var sieve = Sieve.new(), tree = Tree.new(course, false), guide = course.start, sifted = 0
+  var branches: List<Branch> = [Branch.root(course)], kept = List<Branch>()
+  var winner = Branch { ..branches[0], standing: winner_standing }
+  ranking = Ranking {
+    strain_per_metre: if rng.chance(0.5) { 20_000.0 } else { 1000.0 },
+    enough: 1.0,
+  }
+
+  on_the_way = Ranking { ..ranking, enough: winner_standing.tightest + band }
+  for _ in 0..3 {
+    if branches.is_empty() { break }
+    first = rng.between(-lock, lock) / 10
+    for _ in 0..leg_steps { guide = advance(course.vehicle, guide, course.arc(first)) }
+    leeway = (band * 300.0).to_int_clamped(1, lock - first.abs())
+    spread = Spread { first, low: first - leeway, width: 2 * leeway + 1 }
+    jitters = branches.map(_ => u16(rng.below(spread.width)))
+    layer = Layer { branches, jitters, spread, guide, band, cells: 1, ranking, on_the_way }
+    sifted += Int(sieve.cross_check(course, layer, edit winner, edit tree, edit kept))
+    swap(edit branches, edit kept)
+  }
+
+  sifted
+}
+
+fn compare_in_any_lane(vehicle: Vehicle, edit rng: random.Rng) {
+  // A trailer that's hitched far ahead may start on a verge, which the program refuses.
+  course = Course.new(vehicle, farm.parse(any_lane(vehicle, edit rng)), 1.0) catch _ { return }
+  winner = Standing { tightest: F32(rng.between(-4, 6)) / 10.0, strain: F32(rng.below(9).pow(2)) }
+  _ = compare(course, 2.0 / F32(1 << rng.below(8)), winner, edit rng)
+}
+
+test "the sieve keeps what the plain version does, in a rough lane" (kind: Kind, seed: u32) {
+  var rng = random.new(seed)
+  compare_in_any_lane(tanker(kind), edit rng)
+}
+
+test "it does so for any vehicle" (seed: u32) {
+  var rng = random.new(seed)
+  compare_in_any_lane(any_tanker(edit rng), edit rng)
+}
+
+test "it's used for each layer until a child could arrive" {
+  (target, layers) = each((40, 3), (8, 2), (4, 0))
+  var rng = random.new(1)
+  course = samples.field(:rigid, "collect: {target},0\nfence: -9,1.9 19,1.9")
+  expect compare(course, 0.25, Standing { tightest: -0.5, strain: 999.0 }, edit rng) == layers
+}
