@@ -1,3 +1,4 @@
+import random
 import ./samples { field }
 import ./vehicle
 
@@ -33,4 +34,38 @@ test "a plan that jackknifes doesn't pass, though it's clear and the hose reache
 
   stiff = vehicle.parse(samples.semi_text.replace("fold 80", "fold 10"))
   expect Route.drive(Course.new(stiff, course.farm, 1.0), plan).verdict == :falls_short
+}
+
+// The plain version measures every barrier at every step.
+fn plain_tightest_along(course: Course, poses: [Pose]) -> Gap {
+  var tightest = tightest_in(course, poses[0], 0)
+  for step, pose in poses {
+    gap = tightest_in(course, pose, step)
+    if gap.metres < tightest.metres { tightest = gap }
+  }
+
+  tightest
+}
+
+// The posts are on a grid, so a straight path has ties.
+test "the index finds the plain version's tightest gap" (kind: samples.Kind, seed: u32) {
+  var rng = random.new(seed), drawing = "collect: -40,0\n"
+  for _ in 0..rng.below(12) {
+    drawing += "post: {rng.between(1, 20)},{rng.between(-9, 9)} radius 0.{rng.below(3)}\n"
+  }
+
+  course = field(kind, drawing)
+  sharpest = rng.below(3) * 100
+  plan: Plan = List.filled_by(rng.below(15), _ => rng.between(-sharpest, sharpest))
+  route = Route.drive(course, plan)
+  expect route.tightest == plain_tightest_along(course, route.poses)
+}
+
+test "a touch at any one step stops a pass" {
+  // Only the truck's front reaches the post, and only at the last step.
+  steps = each(1, 255, 256, 257, 300)
+  front = F64(steps) * 0.05
+  course = field(:rigid, "collect: {front + 2.98},0\npost: {front - 0.02},0 radius 0")
+  route = Route.drive(course, straight(8))
+  expect route.verdict == :strikes and route.tightest.step == steps
 }
