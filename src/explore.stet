@@ -7,7 +7,7 @@ import ./course { Course, leg_steps }
 import ./geometry { relative_to }
 import ./motion { hose_outlet, step_length }
 import ./plans { Branch, Fork, Tree, spread }
-import ./vehicle { max_bodies }
+import ./visited { Cell, Grades }
 
 const grade_count = 20
 
@@ -19,17 +19,17 @@ const eagerness = 1.5
 
 type Grade = Int where 0 <= it < grade_count
 
-// Poses in one cell are alike, so only the first plan to reach it in each grade is followed.
-type Cell { is_in_open: Bool, position: [i16; 2], heading: [i16; 2], folds: [i16; max_bodies - 1] }
+// The highest effort's is just over 2.
+type Fineness = F32 where 0.0 < it <= 3.0
 
 type Waiting { priority: F32, branch: Branch }
 
 type Frontier {
-  fineness: F32,
+  fineness: Fineness,
   grade: Grade = grade_count - 1,  // the one that's being followed
   queue: Heap<Waiting> = Heap(),
   lower_grades: List<List<Branch>> = List.filled(grade_count, []),
-  best_grades: Map<Cell, i8> = Map(),
+  best_grades: Grades = Grades.new(),
   arrival: Branch? = none,
   nearest: Branch,  // to the collection point, of the plans that touch nothing
 }
@@ -48,27 +48,29 @@ pub fn distance_left(course: Course, branch: Branch) -> F32 {
   (hose_outlet(course.vehicle, branch.pose) - course.farm.collection_point).length()
 }
 
-// At a fineness of 1, a cell near an obstacle spans 0.5 m, about 7 degrees of the truck's heading
-// and 12 of each fold. In the open it's twice that.
-fn cell_of(course: Course, branch: Branch, fineness: F32) -> Cell {
+// Poses in one cell are alike, so only the first plan to reach it in each grade is followed. At a
+// fineness of 1, a cell near an obstacle spans 0.5 m, about 7 degrees of the truck's heading and 12
+// of each fold. In the open it's twice that.
+inline fn cell_of(course: Course, branch: Branch, fineness: Fineness) -> Cell {
   scale = if branch.is_in_open { fineness } else { 2.0 * fineness }
   truck = branch.pose[0]
-  var folds = [i16(0); max_bodies - 1]
+  var cell = u64(branch.is_in_open)
+  cell = with_slot(with_slot(cell, truck.axle.x * scale, 16), truck.axle.y * scale, 16)
+  cell =
+    with_slot(with_slot(cell, truck.heading.x * 4.0 * scale, 6), truck.heading.y * 4.0 * scale, 6)
   for i in 1..course.vehicle.bodies.size {
-    folds[i - 1] =
-      slot(relative_to(branch.pose[i - 1].heading, branch.pose[i].heading).y * 2.5 * scale)
+    fold = relative_to(branch.pose[i - 1].heading, branch.pose[i].heading).y
+    cell = with_slot(cell, fold * 2.5 * scale, 6)
   }
 
-  Cell {
-    is_in_open: branch.is_in_open,
-    position: [slot(truck.axle.x * scale), slot(truck.axle.y * scale)],
-    heading: [slot(truck.heading.x * 4.0 * scale), slot(truck.heading.y * 4.0 * scale)],
-    folds,
-  }
+  cell
 }
 
-fn slot(value: F32) -> i16 {
-  i16(value.round_half_even().to_int() else panic("a pose is always finite"))
+// Adds the nearest whole number to a cell, in this many more bits.
+inline fn with_slot(cell: u64, value: F32, bits: Int) -> u64 {
+  half = 1 << (bits - 1)
+  slot = value.round_half_even().to_int(-half, half - 1) else panic("a pose stays on the drawing")
+  (cell << bits) | u64(slot + half)
 }
 
 fn Frontier.enqueue(edit self, course: Course, branch: Branch) {
@@ -79,6 +81,18 @@ fn Frontier.enqueue(edit self, course: Course, branch: Branch) {
   )
 }
 
+inline fn Frontier.is_nearer(self, course: Course, branch: Branch) -> Bool {
+  branch.standing.is_clean() and distance_left(course, branch) < distance_left(course, @nearest)
+}
+
+// Says whether `add` could have a use for a plan, now or after adding others. Most have none, and
+// this lets every core weed them out.
+inline fn Frontier.wants(self, course: Course, branch: Branch) -> Bool {
+  branch.ending is :arrived
+    or @is_nearer(course, branch)
+    or @best_grades.get(cell_of(course, branch, @fineness)) < min(grade_of(course, branch), @grade)
+}
+
 fn Frontier.add(edit self, course: Course, branch: Branch) {
   if branch.ending is :arrived {
     if @arrival is some(best) and best.standing.tightest >= branch.standing.tightest { return }
@@ -86,15 +100,9 @@ fn Frontier.add(edit self, course: Course, branch: Branch) {
     return
   }
 
-  if branch.standing.is_clean()
-      and distance_left(course, branch) < distance_left(course, @nearest) {
-    @nearest = branch
-  }
-
+  if @is_nearer(course, branch) { @nearest = branch }
   grade = min(grade_of(course, branch), @grade)
-  edit best_grade = @best_grades.get_or_insert(cell_of(course, branch, @fineness), -1)
-  if best_grade >= grade { return }
-  best_grade = i8(grade)
+  if not @best_grades.raise(cell_of(course, branch, @fineness), grade) { return }
   if grade == @grade { @enqueue(course, branch) } else { @lower_grades[grade].push(branch) }
 }
 
@@ -102,9 +110,7 @@ fn Frontier.add(edit self, course: Course, branch: Branch) {
 fn Frontier.open(edit self, course: Course, grade: Grade) {
   @grade = grade
   for branch in replace(edit @lower_grades[grade], []) {
-    if @best_grades.get(cell_of(course, branch, @fineness)) == i8(grade) {
-      @enqueue(course, branch)
-    }
+    if @best_grades.get(cell_of(course, branch, @fineness)) == grade { @enqueue(course, branch) }
   }
 }
 
@@ -129,7 +135,7 @@ fn Frontier.next_forks(edit self, course: Course, edit rng: random.Rng) -> List<
 // moves on from a grade after extending about `budget` plans in it.
 pub fn explore(
   course: Course,
-  fineness: F32,
+  fineness: Fineness,
   budget: Int,
   edit tree: Tree,
   edit rng: random.Rng,
@@ -143,7 +149,8 @@ pub fn explore(
     while spent < budget and not frontier.queue.is_empty() and not frontier.is_done(course) {
       forks = frontier.next_forks(course, edit rng)
       spent += forks.size
-      tree.grow(course, forks, child => frontier.add(course, child))
+      tree.grow(course, forks, child => frontier.wants(course, child))
+      tree.each_child(child => frontier.add(course, child))
     }
 
     if frontier.is_done(course) { break }

@@ -56,8 +56,10 @@ pub fn Layer.grow(self, course: Course, edit winner: Branch, edit tree: Tree) ->
   })
 
   var kept = Map<Cell, Branch>()
-  tree.grow(course, forks, child => {
-    // A plan's score only falls as it goes on, so one that's behind now can never win.
+
+  // A plan's score only falls as it goes on, so one that's behind now can never win.
+  tree.grow(course, forks, child => @ranking.prefers(child.standing, winner.standing))
+  tree.each_child(child => {
     if not @ranking.prefers(child.standing, winner.standing) { return }
     if child.ending is :arrived {
       winner = child

@@ -39,7 +39,7 @@ pub data Tally { plans: Int = 0, first_strikes: List<Int> }
 
 type Link { parent: u32, steering: i16 }
 
-type Job { driver: Driver = Driver.new(), legs: List<Leg> = [] }
+type Job { driver: Driver = Driver.new(), children: List<Branch> = [], struck: List<Obstacle> = [] }
 
 pub type Tree {
   links: List<Link> = [],
@@ -147,27 +147,6 @@ fn cross_check(course: Course, trial: Trial, leg: Leg) {
   }
 }
 
-// Drives every lane of every fork, on all cores.
-fn Tree.drive_all(edit self, course: Course, forks: [Fork]) {
-  is_cross_checked = @is_cross_checked
-  @jobs.parallel_each((i, edit job) => {
-    own = forks[forks.size * i / job_count..forks.size * (i + 1) / job_count]
-    job.legs.clear()
-    job.driver.drive(
-      course,
-      own.size * lane_count,
-      n => own[n / lane_count].trial(course, n % lane_count),
-      (n, leg) => {
-        if is_cross_checked {
-          cross_check(course, own[n / lane_count].trial(course, n % lane_count), leg)
-        }
-
-        job.legs.push(leg)
-      },
-    )
-  })
-}
-
 pub fn Tree.link_count(self) -> Size { @links.size }
 
 // Records a plan that's being extended, so that its children can refer to it.
@@ -175,26 +154,49 @@ pub inline fn Tree.link(edit self, branch: Branch) {
   @links.push(Link { parent: branch.parent, steering: branch.steering })
 }
 
-// Extends each fork's plan in every lane, and passes on the new plans that are worth keeping.
-pub inline fn Tree.grow(edit self, course: Course, forks: [Fork], keep: fn(Branch)) {
-  @drive_all(course, forks)
-  first_link = @links.size
-  for fork in forks { @link(fork.branch) }
-  var next: Size = 0
-  for job in @jobs {
-    for legs in job.legs.chunks(lane_count) {
-      Fork { branch, steerings } = forks[next]
-      parent = u32(first_link + next)
-      next += 1
-      @tally.plans += lane_count
-      for k, leg in legs {
-        if branch.standing.is_clean() and leg.strike is some(strike) {
-          @tally.first_strikes[strike.obstacle] += 1
+// Extends each fork's plan in every lane, on all cores. Of the new plans that are worth keeping,
+// those that are wanted are kept for `each_child`.
+pub inline fn Tree.grow(
+  edit self,
+  course: Course,
+  forks: [Fork],
+  is_wanted: pure fn(Branch) -> Bool,
+) {
+  (first_link, is_cross_checked) = (@links.size, @is_cross_checked)
+  @jobs.parallel_each((i, edit job) => {
+    first = forks.size * i / job_count
+    own = forks[first..forks.size * (i + 1) / job_count]
+    job.children.clear()
+    job.struck.clear()
+    job.driver.drive(
+      course,
+      own.size * lane_count,
+      n => own[n / lane_count].trial(course, n % lane_count),
+      (n, leg) => {
+        fork = own[n / lane_count]
+        if is_cross_checked { cross_check(course, fork.trial(course, n % lane_count), leg) }
+        if fork.branch.standing.is_clean() and leg.strike is some(strike) {
+          job.struck.push(strike.obstacle)
         }
 
-        if branch.extended(course, steerings[k], leg, parent) is some(child) { keep(child) }
-      }
-    }
+        parent = u32(first_link + first + n / lane_count)
+        if fork.branch.extended(course, fork.steerings[n % lane_count], leg, parent) is some(child)
+            and is_wanted(child) {
+          job.children.push(child)
+        }
+      },
+    )
+  })
+
+  for fork in forks { @link(fork.branch) }
+  @tally.plans += forks.size * lane_count
+  for job in @jobs { @tally.add_strikes(job.struck) }
+}
+
+// Visits the plans that `grow` kept, in the order of its forks and their lanes.
+pub inline fn Tree.each_child(self, visit: fn(Branch)) {
+  for job in @jobs {
+    for child in job.children { visit(child) }
   }
 }
 

@@ -5,7 +5,8 @@ fn straight_on(branch: Branch) -> Fork { Fork { branch, steerings: [0; lane_coun
 
 fn children(edit tree: Tree, course: Course, forks: [Fork]) -> List<Branch> {
   var kept = List<Branch>()
-  tree.grow(course, forks, child => kept.push(child))
+  tree.grow(course, forks, _ => true)
+  tree.each_child(child => kept.push(child))
   kept
 }
 

@@ -4,7 +4,7 @@
 // multiply-add stands in only where the product is a halving, which doesn't round.
 import ./course { leg_steps }
 import ./motion { Arc, Pose }
-import ./rows { Frames, Lane, Poses, Row, blank_frames, lane_count, row_of }
+import ./rows { Lane, Poses, Row, blank_frames, lane_count, row_of }
 import ./vehicle { Body, Vehicle, max_bodies }
 
 // Each step of a trailer waits for a square root and a division. With this many rigs taking turns,
@@ -35,7 +35,7 @@ pub fn Rig.new() -> Rig {
 }
 
 pub inline fn Rig.place_all(edit self, pose: Pose) {
-  for i in 0..max_bodies { @poses[i] = Frames.all(pose[i]) }
+  for k in 0..lane_count { @place(k, pose) }
 }
 
 pub inline fn Rig.place(edit self, k: Lane, pose: Pose) {

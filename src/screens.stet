@@ -14,6 +14,8 @@ import ./rows {
 }
 import ./vehicle { max_bodies }
 
+pub const judge_count = 4
+
 // The least clearance that shows a leg to be clean.
 const hair = 1e-6
 
@@ -42,18 +44,16 @@ pub type Witnesses { first: List<Witness> = [], last: List<Witness> = [] }
 pub fn Witnesses.new() -> Witnesses { Witnesses {} }
 
 pub type Screen {
-  pub readonly candidates: List<List<Candidate>>,  // for each judge
-  pub readonly struck: List<Obstacle> = [],        // by children that were clean till now
-  pub readonly may_strike: List<Child> = [],       // such children whose strikes are in doubt
-  pub readonly may_arrive: Bool = false,           // if so, the rest is incomplete
+  pub readonly candidates: [List<Candidate>; judge_count],  // for each judge
+  pub readonly struck: List<Obstacle> = [],  // by children that were clean till now
+  pub readonly may_strike: List<Child> = [],  // such children whose strikes are in doubt
+  pub readonly may_arrive: Bool = false,  // if so, the rest is incomplete
   rigs: [Rig; batch_size] = [Rig.new(); batch_size],
   firsts: [Poses; batch_size] = [[blank_frames; max_bodies]; batch_size],
   passages: Passages = [Passage {}; max_bodies],
 }
 
-pub fn Screen.new(judge_count: Size) -> Screen {
-  Screen { candidates: List.filled(judge_count, []) }
-}
+pub fn Screen.new() -> Screen { Screen { candidates: [[], [], [], []] } }
 
 inline fn Screen.trace(edit self, course: Course, i: Size) {
   rig = @rigs[i]

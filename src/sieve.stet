@@ -12,16 +12,15 @@ import ./plans { Branch, Tally, Tree }
 import ./ranking { Standing }
 import ./rigs { batch_size }
 import ./rows { Lanes, lane_count }
-import ./screens { Brief, Child, Screen, Witnesses }
+import ./screens { Brief, Child, Screen, Witnesses, judge_count }
 
 const screen_count = 8
-const judge_count = 4
 
 type Bench { judge: Judge = Judge.new(), driver: Driver = Driver.new() }
 
 // Working space, which lasts from layer to layer.
 pub type Sieve {
-  screens: List<Screen> = List.filled_by(screen_count, _ => Screen.new(judge_count)),
+  screens: List<Screen> = List.filled_by(screen_count, _ => Screen.new()),
   benches: List<Bench> = List.filled_by(judge_count, _ => Bench {}),
   witnesses: Witnesses = Witnesses.new(),
   first_cells: List<Size> = [],  // for each judge, and then the number of cells
