@@ -1,10 +1,11 @@
 // Looks for the best steering plan. It tries very many, but never all of them.
+import parallel
 import random
 import ./course { Course }
 import ./explore { distance_left, explore }
 import ./plans { Branch, Tally, Tree }
 import ./refine { is_better, refine }
-import ./route { Route }
+import ./route { Plan, Route }
 
 pub type Effort = Int where 1 <= it <= 10
 
@@ -26,18 +27,32 @@ fn is_preferred(course: Course, a: Branch, b: Branch) -> Bool {
   }
 }
 
+type Attempt { found: Branch, plan: Plan, tally: Tally }
+
+fn attempt(course: Course, settings: Settings, number: Int) -> Attempt {
+  var tree = Tree.new(course, settings.is_cross_checked), rng = random.new(number)
+  var found = explore(course, F32(number).cbrt(), settings.budget * number, edit tree, edit rng)
+  if found.ending is :arrived {
+    found = refine(course, found, settings.cells + number / 2, edit tree, edit rng)
+  }
+
+  Attempt { found, plan: tree.plan(found), tally: tree.tally }
+}
+
 // The findings depend only on the arguments, and not on the processor or its number of cores.
 pub fn search(course: Course, settings: Settings) -> Findings {
-  var best = Branch.root(course), plan = route.Plan(), tally = Tally.new(course)
-  for attempt in 1..=settings.attempts {
-    var tree = Tree.new(course, settings.is_cross_checked), rng = random.new(attempt)
-    var found = explore(course, F32(attempt).cbrt(), settings.budget * attempt, edit tree, edit rng)
-    if found.ending is :arrived {
-      found = refine(course, found, settings.cells + attempt / 2, edit tree, edit rng)
-    }
+  var best = Branch.root(course), plan = Plan(), tally = Tally.new(course)
 
-    tally.add(tree.tally)
-    if is_preferred(course, found, best) { (best, plan) = (found, tree.plan(found)) }
+  // Attempts keep the cores busier side by side, but a lone one's loops run best at the top level.
+  attempts: List<Attempt> = if settings.attempts == 1 {
+    [attempt(course, settings, 1)]
+  } else {
+    parallel.filled_by(settings.attempts, i => attempt(course, settings, i + 1))
+  }
+
+  for made in attempts {
+    tally.add(made.tally)
+    if is_preferred(course, made.found, best) { (best, plan) = (made.found, made.plan) }
   }
 
   // allow(slow-guard): this checks the steering lock, once for the whole search
