@@ -30,14 +30,23 @@ type Cell {
 // The child that holds a cell, and the first that was fit to.
 pub data Holder { branch: Branch, first: Child }
 
-pub type Judge {
-  pub readonly kept: List<Holder> = [],
-  pub readonly struck: List<Obstacle> = [],
+// A child to measure. If only its strike is wanted, its position is `nobody`.
+type Pick { child: Child, ceiling: F32, position: Position }
+
+// A judge's candidates, and what's known of its cells.
+type Ledger {
   candidates: List<Candidate> = [],
-  open: List<Position> = [],
-  picks: List<Position> = [],
   cells: List<Cell> = [],
   first_cell: Size = 0,
+  kept: List<Holder> = [],
+}
+
+pub type Judge {
+  pub readonly struck: List<Obstacle> = [],
+  ledger: Ledger = Ledger {},
+  open: List<Position> = [],
+  picks: List<Pick> = [],
+  driver: Driver = Driver.new(),
 }
 
 pub fn Judge.new() -> Judge { Judge {} }
@@ -51,7 +60,7 @@ inline fn rank(is_clean: Bool, score: F32, position: Position) -> Rank {
 
 inline fn position_of(rank: Rank) -> Position { nobody - u32(rank & u64(nobody)) }
 
-inline fn Judge.offer(edit self, position: Position) {
+inline fn Ledger.offer(edit self, position: Position) {
   candidate = @candidates[position]
   edit cell = @cells[candidate.cell - @first_cell]
   cell.top = max(cell.top, rank(candidate.is_clean, candidate.score, position))
@@ -60,38 +69,38 @@ inline fn Judge.offer(edit self, position: Position) {
 }
 
 // Says whether measuring a candidate could change its cell.
-inline fn Judge.is_open(self, position: Position) -> Bool {
+inline fn Ledger.is_open(self, position: Position) -> Bool {
   candidate = @candidates[position]
   cell = @cells[candidate.cell - @first_cell]
   (candidate.status is not :measured)
     & ((rank(candidate.is_clean, candidate.score, position) > cell.best) | (position < cell.first))
 }
 
-// Picks each cell's likeliest best child, and its likeliest first.
-fn Judge.pick(edit self) {
-  @picks.clear()
-  for edit cell in @cells {
-    if cell.top == 0 { continue }
-    top = position_of(cell.top)
-    if cell.top > cell.best { @picks.push(top) }
-    if cell.unsure < cell.first and (cell.unsure != top or cell.top <= cell.best) {
-      @picks.push(cell.unsure)
-    }
+inline fn Ledger.pick(self, position: Position) -> Pick {
+  Pick { child: @candidates[position].child, ceiling: @candidates[position].ceiling, position }
+}
 
-    (cell.top, cell.unsure) = (0, nobody)
+// Picks each cell's likeliest best child, and its likeliest first, from those that were offered.
+fn Ledger.pick_likeliest(edit self, edit picks: List<Pick>) {
+  for i in 0..@cells.size {
+    Cell { best, first, top, unsure, .. } = @cells[i]
+    if top == 0 { continue }
+    if top > best { picks.push(@pick(position_of(top))) }
+    if unsure < first and (unsure != position_of(top) or top <= best) { picks.push(@pick(unsure)) }
+    (@cells[i].top, @cells[i].unsure) = (0, nobody)
   }
 }
 
-inline fn trial_of(layer: Layer, child: Child, ceiling: F32) -> Trial {
-  parent = child / lane_count
+inline fn Pick.trial(self, layer: Layer) -> Trial {
+  parent = @child / lane_count
   Trial {
     from: layer.branches[parent].pose,
-    steering: layer.spread.steering(layer.jitters[parent], child % lane_count),
-    ceiling,
+    steering: layer.spread.steering(layer.jitters[parent], @child % lane_count),
+    ceiling: @ceiling,
   }
 }
 
-inline fn Judge.admit(
+inline fn Ledger.admit(
   edit self,
   course: Course,
   layer: Layer,
@@ -119,36 +128,41 @@ inline fn Judge.admit(
   cell.best = max(cell.best, ranked)
 }
 
-// Measures the picks, and fills the lanes after them with children whose strikes are in doubt.
-fn Judge.measure(
-  edit self,
-  course: Course,
-  layer: Layer,
-  winner: Standing,
-  may_strike: [Child],
-  edit driver: Driver,
-) {
-  picks = replace(edit @picks, [])
-  asked = picks.map(position => @candidates[position])
-  driver.drive(
+// Measures the picks, and clears them.
+fn Judge.measure(edit self, course: Course, layer: Layer, winner: Standing) {
+  @driver.drive(
     course,
-    picks.size + may_strike.size,
-    n => if n < picks.size {
-      trial_of(layer, asked[n].child, asked[n].ceiling)
-    } else {
-      trial_of(layer, may_strike[n - picks.size], -course.deepest_overlap)
-    },
-    (n, leg) => if n < picks.size {
-      @admit(course, layer, winner, picks[n], leg)
-    } else if leg.strike is some(strike) {
-      @struck.push(strike.obstacle)
+    @picks.size,
+    n => @picks[n].trial(layer),
+    (n, leg) => {
+      if @picks[n].position != nobody {
+        @ledger.admit(course, layer, winner, @picks[n].position, leg)
+      } else if leg.strike is some(strike) {
+        @struck.push(strike.obstacle)
+      }
     },
   )
-  @picks = picks
+
+  @picks.clear()
 }
 
 // What one judge of a layer is told. Its cells run from `first_cell` up to `end_cell`.
 pub data Docket { number: Size, first_cell: Size, end_cell: Size, may_strike: [Child] }
+
+fn Ledger.begin(edit self, screens: [Screen], docket: Docket) {
+  @kept.clear()
+  @candidates.clear()
+  for screen in screens { @candidates.extend(screen.candidates[docket.number]) }
+  @first_cell = docket.first_cell
+  @cells.clear()
+  @cells.grow_by(docket.end_cell - docket.first_cell, Cell {})
+}
+
+fn Ledger.note_firsts(edit self) {
+  for cell in @cells {
+    if cell.best != 0 { @kept[cell.holder].first = @candidates[cell.first].child }
+  }
+}
 
 // Finds the holders of its cells. Each one's `parent` is a position in the layer's branches.
 pub fn Judge.run(
@@ -158,38 +172,32 @@ pub fn Judge.run(
   winner: Standing,
   screens: [Screen],
   docket: Docket,
-  edit driver: Driver,
 ) {
-  @kept.clear()
   @struck.clear()
-  @candidates.clear()
-  for screen in screens { @candidates.extend(screen.candidates[docket.number]) }
-  @first_cell = docket.first_cell
-  @cells.clear()
-  @cells.grow_by(docket.end_cell - docket.first_cell, Cell {})
+  @ledger.begin(screens, docket)
+  count = u32(@ledger.candidates.size)
+  for position in 0..count { @ledger.offer(position) }
+  @ledger.pick_likeliest(edit @picks)
+  for child in docket.may_strike {
+    @picks.push(Pick { child, ceiling: -course.deepest_overlap, position: nobody })
+  }
 
-  count = u32(@candidates.size)
-  for position in 0..count { @offer(position) }
-  @pick()
-  @measure(course, layer, winner, docket.may_strike, edit driver)
-
+  @measure(course, layer, winner)
   @open.clear()
   for position in 0..count {
-    if @is_open(position) { @open.push(position) }
+    if @ledger.is_open(position) { @open.push(position) }
   }
 
   while @open.size > few {
-    for i in 0..@open.size { @offer(@open[i]) }
-    @pick()
-    @measure(course, layer, winner, [], edit driver)
-    var open = replace(edit @open, [])
-    open.retain(position => @is_open(position))
-    @open = open
+    for position in @open { @ledger.offer(position) }
+    @ledger.pick_likeliest(edit @picks)
+    @measure(course, layer, winner)
+    @open.retain(position => @ledger.is_open(position))
   }
 
-  swap(edit @picks, edit @open)
-  @measure(course, layer, winner, [], edit driver)
-  for cell in @cells {
-    if cell.best != 0 { @kept[cell.holder].first = @candidates[cell.first].child }
-  }
+  for position in @open { @picks.push(@ledger.pick(position)) }
+  @measure(course, layer, winner)
+  @ledger.note_firsts()
 }
+
+pub fn Judge.kept(self) -> [Holder] { @ledger.kept }

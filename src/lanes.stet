@@ -6,18 +6,22 @@ import ./contacts { Contacts, Finder }
 import ./course { Course, Leg, Strike, leg_steps }
 import ./motion { Pose }
 import ./passage { could_arrive, could_fold }
-import ./rigs { Rig, batch_size, record_leg }
+import ./rigs { Rig, record_leg }
 import ./rows { Lane, Row, StepRow, Trail, blank_frames, lane_count, never_step }
 import ./vehicle { Steering, max_bodies }
+
+// Two rigs nearly keep the divider busy, and their trails nearly fit the fastest cache.
+const batch_size = 2
 
 // A leg to drive. It reports any larger clearance as `ceiling`.
 pub data Trial { from: Pose, steering: Steering, ceiling: F32 }
 
-// Working space, which is too large to clear for each leg.
+// Working space, which is too large to clear for each leg. A list of rows keeps each in one cache
+// line.
 pub type Driver {
-  rigs: [Rig; batch_size] = [Rig.new(); batch_size],
-  trails: [Trail; batch_size] = [[[blank_frames; max_bodies]; leg_steps]; batch_size],
-  ceilings: [Row; batch_size] = [[0.0; lane_count]; batch_size],
+  rigs: List<Rig> = List.filled(batch_size, Rig.new()),
+  trails: List<Trail> = List.filled(batch_size, [[blank_frames; max_bodies]; leg_steps]),
+  ceilings: List<Row> = List.filled(batch_size, [0.0; lane_count]),
   finder: Finder = Finder.new(),
 }
 

@@ -4,7 +4,7 @@
 // multiply-add stands in only where the product is a halving, which doesn't round.
 import ./course { leg_steps }
 import ./motion { Arc, Pose }
-import ./rows { Lane, Poses, Row, blank_frames, lane_count, row_of }
+import ./rows { Frames, Lane, Poses, Row, Trail, blank_frames, lane_count, row_of }
 import ./vehicle { Body, Vehicle, max_bodies }
 
 // Each step of a trailer waits for a square root and a division. With this many rigs taking turns,
@@ -35,7 +35,7 @@ pub fn Rig.new() -> Rig {
 }
 
 pub inline fn Rig.place_all(edit self, pose: Pose) {
-  for k in 0..lane_count { @place(k, pose) }
+  for i in 0..max_bodies { @poses[i] = Frames.all(pose[i]) }
 }
 
 pub inline fn Rig.place(edit self, k: Lane, pose: Pose) {
@@ -136,7 +136,7 @@ inline fn step(bodies: [Body], edit rigs: [Rig], moved: fn(Int, Rig)) {
 }
 
 // Drives each rig for a whole leg, and keeps its poses after every step.
-pub simd fn record_leg(vehicle: Vehicle, edit rigs: [Rig], edit trails: [rows.Trail]) {
+pub simd fn record_leg(vehicle: Vehicle, edit rigs: [Rig], edit trails: [Trail]) {
   count = vehicle.bodies.size
   for at in 0..leg_steps {
     step(vehicle.bodies, edit rigs, (i, rig) => {

@@ -28,12 +28,19 @@ pub type Trail = [Poses; leg_steps]
 
 pub inline fn row_of(value: F32) -> Row { [value; lane_count] }
 
+// Without the multiplication, the compiler stores the row a lane at a time.
+inline fn broadcast(value: F32) -> Row {
+  var row = row_of(value)
+  for k in 0..lane_count { row[k] *= 1.0 }
+  row
+}
+
 pub inline fn Frames.all(frame: Frame) -> Frames {
   Frames {
-    x: row_of(frame.axle.x),
-    y: row_of(frame.axle.y),
-    heading_x: row_of(frame.heading.x),
-    heading_y: row_of(frame.heading.y),
+    x: broadcast(frame.axle.x),
+    y: broadcast(frame.axle.y),
+    heading_x: broadcast(frame.heading.x),
+    heading_y: broadcast(frame.heading.y),
   }
 }
 

@@ -48,14 +48,18 @@ pub type Screen {
   pub readonly struck: List<Obstacle> = [],  // by children that were clean till now
   pub readonly may_strike: List<Child> = [],  // such children whose strikes are in doubt
   pub readonly may_arrive: Bool = false,  // if so, the rest is incomplete
+}
+
+// Working space. It holds only rows, so on the stack each lies in one cache line.
+type Batch {
   rigs: [Rig; batch_size] = [Rig.new(); batch_size],
   firsts: [Poses; batch_size] = [[blank_frames; max_bodies]; batch_size],
   passages: Passages = [Passage {}; max_bodies],
 }
 
-pub fn Screen.new() -> Screen { Screen { candidates: [[], [], [], []] } }
+pub fn Screen.new() -> Screen { Screen { candidates: [List<Candidate>(); judge_count] } }
 
-inline fn Screen.trace(edit self, course: Course, i: Size) {
+inline fn Batch.trace(edit self, course: Course, i: Size) {
   rig = @rigs[i]
   passage.trace(
     course.vehicle,
@@ -94,31 +98,30 @@ inline fn Nearest.list(self, course: Course, edit witnesses: List<Witness>) {
 
 // Drives sixteen children from all over the layer, and takes the barriers that are nearest to
 // those.
-pub simd fn Screen.find_witnesses(
-  edit self,
-  course: Course,
-  layer: Layer,
-  edit witnesses: Witnesses,
-) {
+pub simd fn Witnesses.find(edit self, course: Course, layer: Layer) {
+  var batch = Batch {}
   for k in 0..lane_count {
     parent = layer.branches.size * k / lane_count
-    @rigs[0].place(k, layer.branches[parent].pose)
-    @rigs[0].steer(k, course.arc(layer.spread.steering(layer.jitters[parent], k * 7 % lane_count)))
+    batch.rigs[0].place(k, layer.branches[parent].pose)
+    batch.rigs[0].steer(
+      k,
+      course.arc(layer.spread.steering(layer.jitters[parent], k * 7 % lane_count)),
+    )
   }
 
-  skim_leg(course.vehicle, edit @rigs[..1], edit @firsts)
-  @trace(course, 0)
+  skim_leg(course.vehicle, edit batch.rigs[..1], edit batch.firsts)
+  batch.trace(course, 0)
   ample = row_of(course.ample_clearance)
   var first = Nearest { gap: ample }, last = Nearest { gap: ample }
   for i, body in course.vehicle.bodies {
-    @passages[i].each_near(body, course.blocks, ample, -course.deepest_overlap, barrier => {
-      first.measure(course, @firsts[0], i, barrier)
-      last.measure(course, @rigs[0].poses, i, barrier)
+    batch.passages[i].each_near(body, course.blocks, ample, -course.deepest_overlap, barrier => {
+      first.measure(course, batch.firsts[0], i, barrier)
+      last.measure(course, batch.rigs[0].poses, i, barrier)
     })
   }
 
-  first.list(course, edit witnesses.first)
-  last.list(course, edit witnesses.last)
+  first.list(course, edit @first)
+  last.list(course, edit @last)
 }
 
 inline fn lower_to_witnesses(
@@ -210,18 +213,24 @@ inline fn floors(course: Course, passages: Passages, limits: Row) -> Floors {
 // What every screen of a layer is told.
 pub data Brief { layer: read Layer, winner: Standing, witnesses: read Witnesses, judge_of: [u8] }
 
-// Sorts the children of one parent, which rig `i` has just driven.
-inline fn Screen.sort(edit self, course: Course, brief: Brief, i: Size, parent: Size) {
+// Sorts the children of one parent, which the batch has just driven in rig `i`, and traced.
+inline fn Screen.sort(
+  edit self,
+  course: Course,
+  brief: Brief,
+  batch: Batch,
+  i: Size,
+  parent: Size,
+) {
   layer = brief.layer
-  @trace(course, i)
-  if could_arrive(course.vehicle, @passages, course.farm.collection_point) != 0 {
+  if could_arrive(course.vehicle, batch.passages, course.farm.collection_point) != 0 {
     @may_arrive = true
     return
   }
 
   var ceilings = row_of(course.ample_clearance)
-  lower_to_witnesses(edit ceilings, course, brief.witnesses.first, @firsts[i])
-  lower_to_witnesses(edit ceilings, course, brief.witnesses.last, @rigs[i].poses)
+  lower_to_witnesses(edit ceilings, course, brief.witnesses.first, batch.firsts[i])
+  lower_to_witnesses(edit ceilings, course, brief.witnesses.last, batch.rigs[i].poses)
 
   (standing, floor) = (layer.branches[parent].standing, -course.deepest_overlap)
   (jitter, old_steering) = (layer.jitters[parent], F32(layer.branches[parent].steering))
@@ -240,7 +249,7 @@ inline fn Screen.sort(edit self, course: Course, brief: Brief, i: Size, parent: 
       & layer.ranking.prefers(standing.after(course, ceilings[k], turns[k]), brief.winner)
   })
 
-  (in_band, cells) = cells_of(course, layer, @rigs[i].poses)
+  (in_band, cells) = cells_of(course, layer, batch.rigs[i].poses)
   hopeful = in_band & could_win & ~layer.spread.repeats(jitter)
   if hopeful == 0 and not standing.is_clean() { return }
 
@@ -254,8 +263,8 @@ inline fn Screen.sort(edit self, course: Course, brief: Brief, i: Size, parent: 
     limits[k] = if (u32(hopeful) >> k) & 1 == 1 { enough } else { least }
   }
 
-  found = floors(course, @passages, limits)
-  folding = could_fold(course.vehicle, @passages)
+  found = floors(course, batch.passages, limits)
+  folding = could_fold(course.vehicle, batch.passages)
   fit = ~folding & masks.bitmask_x16(k => {
     (found.gap[k] >= floor)
       & layer.ranking.prefers(standing.after(course, found.gap[k], turns[k]), brief.winner)
@@ -290,17 +299,24 @@ pub simd fn Screen.run(edit self, course: Course, brief: Brief, from: Size, to: 
   @struck.clear()
   @may_strike.clear()
   @may_arrive = false
+  if from == to { return }
+
+  var batch = Batch {}
   for first in from..to by batch_size {
     count = min(batch_size, to - first)
     for i in 0..count {
-      @rigs[i].place_all(layer.branches[first + i].pose)
+      batch.rigs[i].place_all(layer.branches[first + i].pose)
       for k, steering in layer.spread.steerings(layer.jitters[first + i]) {
-        @rigs[i].steer(k, course.arc(steering))
+        batch.rigs[i].steer(k, course.arc(steering))
       }
     }
 
-    skim_leg(course.vehicle, edit @rigs[..count], edit @firsts)
-    for i in 0..count { @sort(course, brief, i, first + i) }
+    skim_leg(course.vehicle, edit batch.rigs[..count], edit batch.firsts)
+    for i in 0..count {
+      batch.trace(course, i)
+      @sort(course, brief, batch, i, first + i)
+    }
+
     if @may_arrive { return }
   }
 }

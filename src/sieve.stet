@@ -6,7 +6,6 @@
 // doesn't change the result.
 import ./course { Course }
 import ./judges { Docket, Judge }
-import ./lanes { Driver }
 import ./layers { Layer }
 import ./plans { Branch, Tally, Tree }
 import ./ranking { Standing }
@@ -14,14 +13,12 @@ import ./rigs { batch_size }
 import ./rows { Lanes, lane_count }
 import ./screens { Brief, Child, Screen, Witnesses, judge_count }
 
-const screen_count = 8
-
-type Bench { judge: Judge = Judge.new(), driver: Driver = Driver.new() }
+const screen_count = 32
 
 // Working space, which lasts from layer to layer.
 pub type Sieve {
   screens: List<Screen> = List.filled_by(screen_count, _ => Screen.new()),
-  benches: List<Bench> = List.filled_by(judge_count, _ => Bench {}),
+  judges: List<Judge> = List.filled_by(judge_count, _ => Judge.new()),
   witnesses: Witnesses = Witnesses.new(),
   first_cells: List<Size> = [],  // for each judge, and then the number of cells
   judge_of: List<u8> = [],       // for each cell
@@ -37,19 +34,19 @@ fn Sieve.share_cells(edit self, cell_count: Size) {
     @first_cells = List.filled_by(judge_count + 1, i => cell_count * i / judge_count)
     @judge_of = List.filled(cell_count, 0)
   } else {
-    total = @benches.sum(bench => bench.judge.kept.size)
+    total = @judges.sum(judge => judge.kept().size)
     if total == 0 { return }
     shares = copy @first_cells
     var j: Size = 0, before = 0
     for i in 1..judge_count {
       wanted = total * i / judge_count
-      while before + @benches[j].judge.kept.size <= wanted {
-        before += @benches[j].judge.kept.size
+      while before + @judges[j].kept().size <= wanted {
+        before += @judges[j].kept().size
         j += 1
       }
 
       @first_cells[i] =
-        shares[j] + (shares[j + 1] - shares[j]) * (wanted - before) / @benches[j].judge.kept.size
+        shares[j] + (shares[j + 1] - shares[j]) * (wanted - before) / @judges[j].kept().size
     }
   }
 
@@ -61,8 +58,8 @@ fn Sieve.gather(edit self, layer: Layer, first_link: Size, edit kept: List<Branc
   // For each parent, its children that were first in a cell, and how many such came before them.
   @firsts.clear()
   @firsts.grow_by(layer.branches.size, (0, 0))
-  for bench in @benches {
-    for holder in bench.judge.kept {
+  for judge in @judges {
+    for holder in judge.kept() {
       @firsts[holder.first / lane_count].0 |= u16(1) << (holder.first % lane_count)
     }
   }
@@ -75,8 +72,8 @@ fn Sieve.gather(edit self, layer: Layer, first_link: Size, edit kept: List<Branc
 
   kept.truncate(count)
   kept.grow_to(count, layer.branches[0])
-  for bench in @benches {
-    for holder in bench.judge.kept {
+  for judge in @judges {
+    for holder in judge.kept() {
       (lanes, before) = @firsts[holder.first / lane_count]
       earlier = lanes & ((u16(1) << (holder.first % lane_count)) - 1)
       kept[before + earlier.count_ones()] = Branch {
@@ -102,7 +99,7 @@ fn Sieve.sift(
   require not layer.branches.is_empty()
 
   @share_cells((2 * layer.cells + 1).pow(3))
-  @screens[0].find_witnesses(course, layer, edit @witnesses)
+  @witnesses.find(course, layer)
   brief = Brief { layer, winner, witnesses: @witnesses, judge_of: @judge_of }
   (parent_count, batches) = (layer.branches.size, layer.branches.size.ceil_div(batch_size))
   @screens.parallel_each((i, edit screen) => {
@@ -115,7 +112,7 @@ fn Sieve.sift(
   for screen in @screens { @may_strike.extend(screen.may_strike) }
 
   (screens, first_cells, may_strike) = (@screens[..], @first_cells[..], @may_strike[..])
-  @benches.parallel_each((i, edit bench) => {
+  @judges.parallel_each((i, edit judge) => {
     share = may_strike[may_strike.size * i / judge_count..may_strike.size * (i + 1) / judge_count]
     docket = Docket {
       number: i,
@@ -124,12 +121,12 @@ fn Sieve.sift(
       may_strike: share,
     }
 
-    bench.judge.run(course, layer, winner, screens, docket, edit bench.driver)
+    judge.run(course, layer, winner, screens, docket)
   })
 
   tally.plans += parent_count * lane_count
   for screen in @screens { tally.add_strikes(screen.struck) }
-  for bench in @benches { tally.add_strikes(bench.judge.struck) }
+  for judge in @judges { tally.add_strikes(judge.struck) }
   @gather(layer, first_link, edit kept)
   true
 }
