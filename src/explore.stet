@@ -14,6 +14,9 @@ const grade_count = 20
 // How many plans are extended at a time. More would keep the cores busier, but waste more work.
 const forks_per_round = 256
 
+// The lower grades are first weeded when there are this many plans waiting.
+const first_weeding = 1024
+
 // How much the way that's left counts, against the way that's been driven.
 const eagerness = 1.5
 
@@ -22,13 +25,19 @@ type Grade = Int where 0 <= it < grade_count
 // The highest effort's is just over 2.
 type Fineness = F32 where 0.0 < it <= 3.0
 
-type Waiting { priority: F32, branch: Branch }
+// A position in the frontier's `plans`.
+type Slot = u32
+
+type Waiting { priority: F32, slot: Slot }
 
 type Frontier {
   fineness: Fineness,
   grade: Grade = grade_count - 1,  // the one that's being followed
+  plans: List<Branch> = [],
+  free_slots: List<Slot> = [],
+  next_weeding: Size = first_weeding,
   queue: Heap<Waiting> = Heap(),
-  lower_grades: List<List<Branch>> = List.filled(grade_count, []),
+  lower_grades: List<List<(Cell, Slot)>> = List.filled(grade_count, []),
   best_grades: Grades = Grades.new(),
   arrival: Branch? = none,
   nearest: Branch,  // to the collection point, of the plans that touch nothing
@@ -73,10 +82,11 @@ inline fn with_slot(cell: u64, value: F32, bits: Int) -> u64 {
   (cell << bits) | u64(slot + half)
 }
 
-fn Frontier.enqueue(edit self, course: Course, branch: Branch) {
+fn Frontier.enqueue(edit self, course: Course, slot: Slot) {
+  branch = @plans[slot]
   driven = F32(Int(branch.legs) * leg_steps) * step_length
   @queue.push(
-    Waiting { priority: driven + eagerness * distance_left(course, branch), branch },
+    Waiting { priority: driven + eagerness * distance_left(course, branch), slot },
     is_sooner,
   )
 }
@@ -93,6 +103,30 @@ inline fn Frontier.wants(self, course: Course, branch: Branch) -> Bool {
     or @best_grades.get(cell_of(course, branch, @fineness)) < min(grade_of(course, branch), @grade)
 }
 
+// Drops a grade's plans that a better one has overtaken.
+fn Frontier.weed(edit self, grade: Grade) {
+  @lower_grades[grade].retain(((cell, slot)) => {
+    is_best = @best_grades.get(cell) == grade
+    if not is_best { @free_slots.push(slot) }
+    is_best
+  })
+}
+
+fn Frontier.store(edit self, branch: Branch) -> Slot {
+  if @free_slots.is_empty() and @plans.size >= @next_weeding {
+    for grade in 0..@grade { @weed(grade) }
+    @next_weeding = (@plans.size - @free_slots.size) * 3 / 2
+  }
+
+  if @free_slots.pop() is some(slot) {
+    @plans[slot] = branch
+    return slot
+  }
+
+  @plans.push(branch)
+  u32(@plans.size - 1)
+}
+
 fn Frontier.add(edit self, course: Course, branch: Branch) {
   if branch.ending is :arrived {
     if @arrival is some(best) and best.standing.tightest >= branch.standing.tightest { return }
@@ -102,16 +136,16 @@ fn Frontier.add(edit self, course: Course, branch: Branch) {
 
   if @is_nearer(course, branch) { @nearest = branch }
   grade = min(grade_of(course, branch), @grade)
-  if not @best_grades.raise(cell_of(course, branch, @fineness), grade) { return }
-  if grade == @grade { @enqueue(course, branch) } else { @lower_grades[grade].push(branch) }
+  cell = cell_of(course, branch, @fineness)
+  if not @best_grades.raise(cell, grade) { return }
+  slot = @store(branch)
+  if grade == @grade { @enqueue(course, slot) } else { @lower_grades[grade].push((cell, slot)) }
 }
 
-// Starts on a grade, with those of its plans that no better one has overtaken meanwhile.
 fn Frontier.open(edit self, course: Course, grade: Grade) {
   @grade = grade
-  for branch in replace(edit @lower_grades[grade], []) {
-    if @best_grades.get(cell_of(course, branch, @fineness)) == grade { @enqueue(course, branch) }
-  }
+  @weed(grade)
+  for (_, slot) in replace(edit @lower_grades[grade], []) { @enqueue(course, slot) }
 }
 
 fn Frontier.is_done(self, course: Course) -> Bool {
@@ -122,8 +156,9 @@ fn Frontier.next_forks(edit self, course: Course, edit rng: random.Rng) -> List<
   lock = course.vehicle.lock
   var forks = List<Fork>()
   while forks.size < forks_per_round and @queue.pop(is_sooner) is some(waiting) {
+    @free_slots.push(waiting.slot)
     forks.push(Fork {
-      branch: waiting.branch,
+      branch: @plans[waiting.slot],
       steerings: spread(edit rng, [0, lock, -lock], -lock, lock),
     })
   }

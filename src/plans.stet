@@ -200,6 +200,23 @@ pub inline fn Tree.each_child(self, visit: fn(Branch)) {
   }
 }
 
+// Forgets every plan but this one, and returns it with its new link.
+pub fn Tree.prune(edit self, branch: Branch) -> Branch {
+  claim result.ending == branch.ending and identical(result.standing, branch.standing)
+
+  plan = @plan(branch)
+  @links.clear()
+
+  // The first link is the root's, which has no steering.
+  var pruned = Branch { ..branch, parent: 0, steering: 0 }
+  for steering in plan {
+    @link(pruned)
+    pruned = Branch { ..branch, parent: u32(@links.size - 1), steering: i16(steering) }
+  }
+
+  pruned
+}
+
 // Returns the whole plan of a branch that this tree grew.
 pub fn Tree.plan(self, branch: Branch) -> Plan {
   var plan = Plan(), link = Link { parent: branch.parent, steering: branch.steering }

@@ -59,3 +59,18 @@ test "the lanes' angles stay in their range" (seed: u32, a: Steering, b: Steerin
   steerings = spread(edit rng, [a], min(a, b), max(a, b))
   expect steerings[0] == a and steerings.all(steering => min(a, b) <= steering <= max(a, b))
 }
+
+test "pruning keeps one plan, and can be grown from" {
+  course = field(:rigid, "collect: 40,0")
+  var tree = Tree.new(course, false), branch = Branch.root(course), plan = Plan()
+  for steering in [30, -20, 10].first_items(each(0, 1, 3)) {
+    fork = Fork { branch, steerings: [steering; lane_count] }
+    branch = children(edit tree, course, [straight_on(branch), fork])[lane_count]
+    plan.push(steering)
+  }
+
+  pruned = tree.prune(branch)
+  expect tree.plan(pruned) == plan and tree.link_count() == plan.size
+  child = children(edit tree, course, [straight_on(pruned)])[0]
+  expect tree.plan(child) == plan + [0]
+}

@@ -79,9 +79,9 @@ fn improve(
 ) -> Branch {
   // Before the tightest place, room beyond what this pass could win there isn't worth a swerve.
   on_the_way = Ranking { ..ranking, enough: best.standing.tightest + band }
-  var winner = best, branches: List<Branch> = [Branch.root(course)]
+  var winner = tree.prune(best), branches: List<Branch> = [Branch.root(course)]
   var kept = List<Branch>(), jitters = List<u16>()
-  for guide in guides(course, tree.plan(best)) {
+  for guide in guides(course, tree.plan(winner)) {
     if branches.is_empty() { break }
     spread = spread_near(course, guide, band)
     jitters.clear()
