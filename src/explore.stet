@@ -30,6 +30,9 @@ type Slot = u32
 
 type Waiting { priority: F32, slot: Slot }
 
+// A new plan. Its distance to the collection point is infinite if it has touched anything.
+type Sighting { branch: Branch, cell: Cell, grade: u8, clean_distance: F32 }
+
 type Frontier {
   fineness: Fineness,
   grade: Grade = grade_count - 1,  // the one that's being followed
@@ -41,6 +44,7 @@ type Frontier {
   best_grades: Grades = Grades.new(),
   arrival: Branch? = none,
   nearest: Branch,  // to the collection point, of the plans that touch nothing
+  nearest_distance: F32,
 }
 
 fn is_sooner(a: Waiting, b: Waiting) -> Bool { a.priority < b.priority }
@@ -91,16 +95,24 @@ fn Frontier.enqueue(edit self, course: Course, slot: Slot) {
   )
 }
 
-inline fn Frontier.is_nearer(self, course: Course, branch: Branch) -> Bool {
-  branch.standing.is_clean() and distance_left(course, branch) < distance_left(course, @nearest)
-}
+// Returns none if `add` could have no use for a plan, now or after adding others. That goes for
+// most plans, and every core can do this at once.
+inline fn Frontier.sight(self, course: Course, branch: Branch) -> Sighting? {
+  sighting = Sighting {
+    branch,
+    cell: cell_of(course, branch, @fineness),
+    grade: u8(min(grade_of(course, branch), @grade)),
+    clean_distance: if branch.standing.is_clean() {
+      distance_left(course, branch)
+    } else {
+      F32.infinity()
+    },
+  }
 
-// Says whether `add` could have a use for a plan, now or after adding others. Most have none, and
-// this lets every core weed them out.
-inline fn Frontier.wants(self, course: Course, branch: Branch) -> Bool {
-  branch.ending is :arrived
-    or @is_nearer(course, branch)
-    or @best_grades.get(cell_of(course, branch, @fineness)) < min(grade_of(course, branch), @grade)
+  is_wanted = branch.ending is :arrived
+    or sighting.clean_distance < @nearest_distance
+    or @best_grades.get(sighting.cell) < sighting.grade
+  if is_wanted { sighting } else { none }
 }
 
 // Drops a grade's plans that a better one has overtaken.
@@ -127,19 +139,23 @@ fn Frontier.store(edit self, branch: Branch) -> Slot {
   u32(@plans.size - 1)
 }
 
-fn Frontier.add(edit self, course: Course, branch: Branch) {
+fn Frontier.add(edit self, course: Course, sighting: Sighting) {
+  Sighting { branch, cell, grade, clean_distance } = sighting
   if branch.ending is :arrived {
     if @arrival is some(best) and best.standing.tightest >= branch.standing.tightest { return }
     @arrival = branch
     return
   }
 
-  if @is_nearer(course, branch) { @nearest = branch }
-  grade = min(grade_of(course, branch), @grade)
-  cell = cell_of(course, branch, @fineness)
+  if clean_distance < @nearest_distance { (@nearest, @nearest_distance) = (branch, clean_distance) }
   if not @best_grades.raise(cell, grade) { return }
   slot = @store(branch)
   if grade == @grade { @enqueue(course, slot) } else { @lower_grades[grade].push((cell, slot)) }
+}
+
+fn Frontier.add_all(edit self, course: Course, sightings: [Sighting]) {
+  for sighting in sightings { @best_grades.prefetch(sighting.cell) }
+  for sighting in sightings { @add(course, sighting) }
 }
 
 fn Frontier.open(edit self, course: Course, grade: Grade) {
@@ -176,16 +192,17 @@ pub fn explore(
   edit rng: random.Rng,
 ) -> Branch {
   root = Branch.root(course)
-  var frontier = Frontier { fineness, nearest: root }
-  frontier.add(course, root)
+  var frontier = Frontier { fineness, nearest: root, nearest_distance: distance_left(course, root) }
+  var sightings = List<List<Sighting>>()
+  frontier.add(course, frontier.sight(course, root) else panic("no cell has been reached"))
   for grade in reverse 0..grade_count {
     frontier.open(course, grade)
     var spent = 0
     while spent < budget and not frontier.queue.is_empty() and not frontier.is_done(course) {
       forks = frontier.next_forks(course, edit rng)
       spent += forks.size
-      tree.grow(course, forks, child => frontier.wants(course, child))
-      tree.each_child(child => frontier.add(course, child))
+      tree.grow(course, forks, edit sightings, child => frontier.sight(course, child))
+      for batch in sightings { frontier.add_all(course, batch) }
     }
 
     if frontier.is_done(course) { break }

@@ -55,19 +55,26 @@ pub fn Layer.grow(self, course: Course, edit winner: Branch, edit tree: Tree) ->
     steerings: @spread.steerings(@jitters[i]),
   })
 
-  var kept = Map<Cell, Branch>()
+  var children = List<List<Branch>>(), kept = Map<Cell, Branch>()
 
   // A plan's score only falls as it goes on, so one that's behind now can never win.
-  tree.grow(course, forks, child => @ranking.prefers(child.standing, winner.standing))
-  tree.each_child(child => {
-    if not @ranking.prefers(child.standing, winner.standing) { return }
-    if child.ending is :arrived {
-      winner = child
-    } else if @cell_of(course, child.pose) is some(cell) {
-      edit holder = kept.get_or_insert(cell, child)
-      if @on_the_way.prefers(child.standing, holder.standing) { holder = child }
+  tree.grow(
+    course,
+    forks,
+    edit children,
+    child => if @ranking.prefers(child.standing, winner.standing) { child } else { none },
+  )
+  for batch in children {
+    for child in batch {
+      if not @ranking.prefers(child.standing, winner.standing) { continue }
+      if child.ending is :arrived {
+        winner = child
+      } else if @cell_of(course, child.pose) is some(cell) {
+        edit holder = kept.get_or_insert(cell, child)
+        if @on_the_way.prefers(child.standing, holder.standing) { holder = child }
+      }
     }
-  })
+  }
 
   kept.values()
 }

@@ -1,6 +1,7 @@
 // The steering plans that a search has tried. They form a tree, since each is an earlier plan with
 // one more leg, so only that leg has to be driven.
 import masks
+import parallel
 import random
 import ./course { Course, Ending, Leg }
 import ./farm { Obstacle }
@@ -39,7 +40,7 @@ pub data Tally { plans: Int = 0, first_strikes: List<Int> }
 
 type Link { parent: u32, steering: i16 }
 
-type Job { driver: Driver = Driver.new(), children: List<Branch> = [], struck: List<Obstacle> = [] }
+type Job { driver: Driver = Driver.new(), struck: List<Obstacle> = [] }
 
 pub type Tree {
   links: List<Link> = [],
@@ -154,19 +155,27 @@ pub inline fn Tree.link(edit self, branch: Branch) {
   @links.push(Link { parent: branch.parent, steering: branch.steering })
 }
 
-// Extends each fork's plan in every lane, on all cores. Of the new plans that are worth keeping,
-// those that are wanted are kept for `each_child`.
-pub inline fn Tree.grow(
+// Extends each fork's plan in every lane, on all cores. Each new plan that's worth keeping is
+// passed to `choose`, whose answers go in `chosen`, in the order of the forks and their lanes.
+pub inline fn Tree.grow<T: Plain>(
   edit self,
   course: Course,
   forks: [Fork],
-  is_wanted: pure fn(Branch) -> Bool,
+  edit chosen: List<List<T>>,
+  choose: pure fn(Branch) -> T?,
 ) {
   (first_link, is_cross_checked) = (@links.size, @is_cross_checked)
-  @jobs.parallel_each((i, edit job) => {
+  chosen.grow_to(job_count, [])
+  edit jobs = @jobs[..]
+  parallel.each_index(job_count, i => {
+    edit job = jobs[i]
+    edit own_chosen = chosen[i]
     first = forks.size * i / job_count
     own = forks[first..forks.size * (i + 1) / job_count]
-    job.children.clear()
+
+    // Lists that lie side by side would share a cache line between the cores.
+    var answers = replace(edit own_chosen, [])
+    answers.clear()
     job.struck.clear()
     job.driver.drive(
       course,
@@ -180,24 +189,18 @@ pub inline fn Tree.grow(
         }
 
         parent = u32(first_link + first + n / lane_count)
-        if fork.branch.extended(course, fork.steerings[n % lane_count], leg, parent) is some(child)
-            and is_wanted(child) {
-          job.children.push(child)
-        }
+        child =
+          fork.branch.extended(course, fork.steerings[n % lane_count], leg, parent) else return
+        if choose(child) is some(answer) { answers.push(answer) }
       },
     )
+
+    own_chosen = answers
   })
 
   for fork in forks { @link(fork.branch) }
   @tally.plans += forks.size * lane_count
   for job in @jobs { @tally.add_strikes(job.struck) }
-}
-
-// Visits the plans that `grow` kept, in the order of its forks and their lanes.
-pub inline fn Tree.each_child(self, visit: fn(Branch)) {
-  for job in @jobs {
-    for child in job.children { visit(child) }
-  }
 }
 
 // Forgets every plan but this one, and returns it with its new link.

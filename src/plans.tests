@@ -4,10 +4,9 @@ import ./samples { field }
 fn straight_on(branch: Branch) -> Fork { Fork { branch, steerings: [0; lane_count] } }
 
 fn children(edit tree: Tree, course: Course, forks: [Fork]) -> List<Branch> {
-  var kept = List<Branch>()
-  tree.grow(course, forks, _ => true)
-  tree.each_child(child => kept.push(child))
-  kept
+  var kept = List<List<Branch>>()
+  tree.grow(course, forks, edit kept, child => child)
+  kept.flatten()
 }
 
 test "a branch's plan, driven the plain way, ends where the branch does" (seed: u32) {

@@ -11,10 +11,16 @@ pub type Grades { slots: List<u64> = List.filled(1024, 0), count: Size = 0 }
 
 pub fn Grades.new() -> Grades { Grades {} }
 
+inline fn Grades.home(self, cell: Cell) -> Size {
+  mixed = cell *% 0x9e37_79b9_7f4a_7c15
+  Int(((mixed ^ (mixed >> 32)) *% 0x9e37_79b9_7f4a_7c15) >> 24) & (@slots.size - 1)
+}
+
+pub inline fn Grades.prefetch(self, cell: Cell) { @slots.prefetch(@home(cell)) }
+
 // Returns the cell's slot, or the empty one where it belongs.
 inline fn Grades.find(self, cell: Cell) -> Size {
-  mixed = cell *% 0x9e37_79b9_7f4a_7c15
-  var at = Int(((mixed ^ (mixed >> 32)) *% 0x9e37_79b9_7f4a_7c15) >> 24) & (@slots.size - 1)
+  var at = @home(cell)
   while @slots[at] != 0 and @slots[at] >> grade_bits != cell { at = (at + 1) & (@slots.size - 1) }
   at
 }

@@ -1,13 +1,16 @@
 // Finds the places along a route that leave less than a margin to spare.
+import parallel
 import ./course { Course }
 import ./farm { Barrier, Obstacle }
 import ./geometry { Point, Rectangle, Segment, clearance, contact, relative_to }
-import ./motion { outline }
+import ./motion { Pose, outline }
 import ./nearby { Bounds }
 import ./route { Route }
 
 // Spots on one obstacle are one place if they're in neighbouring squares of this size, in metres.
 const square_size = 0.5
+
+const steps_per_job = 256
 
 // A point on an obstacle, and the least clearance that the route leaves there.
 pub data Spot { at: Point, gap: F32 }
@@ -77,6 +80,17 @@ fn mark_body(edit spots: Spots, course: Course, body: Rectangle, margin: F32) {
   mark_corners(edit spots, body, struck)
 }
 
+fn spots_along(course: Course, poses: [Pose], margin: F32) -> Spots {
+  var spots = Spots()
+  for pose in poses {
+    for i, body in course.vehicle.bodies {
+      mark_body(edit spots, course, outline(body, pose[i]), margin)
+    }
+  }
+
+  spots
+}
+
 // Removes the spot in this square, and all that are joined to it.
 fn take_pinch(edit spots: Spots, first: Square) -> Pinch? {
   var pinch = Pinch { obstacle: first.obstacle, worst: try spots.get(first), spots: [] }
@@ -96,10 +110,11 @@ fn take_pinch(edit spots: Spots, first: Square) -> Pinch? {
 // Returns every place that the route touches, or passes closer than the margin, worst first.
 pub fn pinches(course: Course, route: Route, margin: F32) -> List<Pinch> {
   var spots = Spots()
-  for pose in route.poses {
-    for i, body in course.vehicle.bodies {
-      mark_body(edit spots, course, outline(body, pose[i]), margin)
-    }
+  for stretch in parallel.map(
+    route.poses.chunks(steps_per_job).list(),
+    poses => spots_along(course, poses, margin),
+  ) {
+    for square, spot in stretch { mark(edit spots, square.obstacle, spot) }
   }
 
   var found = List<Pinch>()
