@@ -180,9 +180,8 @@ pub inline fn bounds_in_turn<n>(
   bounds
 }
 
-// How far a lane's body reaches beyond the first lane's, ahead and aside.
-inline fn excess(body: Body, frames: Frames, k: Lane) -> Point {
-  (own, axes) = (frames.lane(k), frames.lane(0))
+// How far a body reaches beyond the same body in another frame, ahead and aside.
+inline fn excess(body: Body, own: Frame, axes: Frame) -> Point {
   shift = own.axle - axes.axle
   (shrink, swing) = (1.0 - dot(axes.heading, own.heading), cross(axes.heading, own.heading).abs())
   point(
@@ -191,45 +190,50 @@ inline fn excess(body: Body, frames: Frames, k: Lane) -> Point {
   )
 }
 
+// Each lane's greater excess over the glide's frames, at the two ends.
+inline fn Passage.excesses(self, body: Body, glide: Glide) -> (Row, Row) {
+  var ahead = row_of(0.0), aside = row_of(0.0)
+  for k in 0..lane_count {
+    (from, to) =
+      (excess(body, @first.lane(k), glide.first), excess(body, @last.lane(k), glide.last))
+    ahead[k] = greater(from.x, to.x).abs()
+    aside[k] = greater(from.y, to.y).abs()
+  }
+
+  (ahead, aside)
+}
+
+// A glide that holds any lane whose excess is within `extra`, give or take `shifting`. That's for a
+// lane's place in the rectangle shifting while the rectangle turns.
+type Envelope { glide: Glide, extra: Point, shifting: F32 }
+
+// Returns the first lane's glide, grown by `scale` times what it takes to hold all the others.
+inline fn Passage.envelope(self, body: Body, scale: F32) -> Envelope {
+  first = @glide(body, 0)
+  (ahead, aside) = @excesses(body, first)
+  extra = point(greatest(ahead), greatest(aside)) * scale
+  turn = first.last.heading - first.first.heading
+  Envelope {
+    glide: Glide {
+      ..first,
+      half_length: body.half_length + extra.x,
+      half_width: body.half_width + extra.y,
+    },
+    extra,
+    shifting: 0.5 * (turn.x.abs() + turn.y.abs()) * (extra.x + extra.y),
+  }
+}
+
 inline fn Glide.bounds_at(self, frame: Frame) -> Bounds {
   (x, y) = (frame.heading.x.abs(), frame.heading.y.abs())
   reach = point(x * @half_length + y * @half_width, y * @half_length + x * @half_width)
   Bounds { low: frame.axle - reach, high: frame.axle + reach }
 }
 
-// Visits each barrier that could come nearer than some lane's limit, and perhaps others. It tests
-// them a block at a time, against one rectangle that holds every lane. No limit may be below
-// `floor`, which is minus the course's deepest overlap.
-pub inline fn Passage.each_near(
-  self,
-  body: Body,
-  blocks: Blocks,
-  limits: Row,
-  floor: F32,
-  visit: fn(Size),
-) {
-  var ahead = row_of(0.0), aside = row_of(0.0), above_floor = row_of(0.0)
-  for k in 0..lane_count {
-    (from, to) = (excess(body, @first, k), excess(body, @last, k))
-    ahead[k] = greater(from.x, to.x).abs()
-    aside[k] = greater(from.y, to.y).abs()
-    above_floor[k] = limits[k] - floor + @sag[k]
-  }
-
-  (extra_length, extra_width) = (greatest(ahead), greatest(aside))
-  all = Glide {
-    ..@glide(body, 0),
-    half_length: body.half_length + extra_length,
-    half_width: body.half_width + extra_width,
-  }
-
-  // A lane's place in that rectangle may shift while the rectangle turns.
-  turn = all.last.heading - all.first.heading
-  shifting = 0.5 * (turn.x.abs() + turn.y.abs()) * (extra_length + extra_width)
-  reach = floor + greatest(above_floor) + shifting
-
+// Visits each barrier whose bound is below `reach`, and tests them a block at a time.
+inline fn Glide.each_within(self, blocks: Blocks, reach: F32, visit: fn(Size)) {
   // The millimetres are for the rounding of the boxes' coordinates.
-  (from, to) = (all.bounds_at(all.first), all.bounds_at(all.last))
+  (from, to) = (@bounds_at(@first), @bounds_at(@last))
   grown = greater(reach, 0.0) + 0.002
   region = Bounds {
     low: point(lesser(from.low.x, to.low.x) - grown, lesser(from.low.y, to.low.y) - grown),
@@ -238,9 +242,47 @@ pub inline fn Passage.each_near(
 
   blocks.each_chosen(
     region,
-    block => masks.bitmask_x16(k => all.bound(block.segment(k)) < reach),
+    block => masks.bitmask_x16(k => @bound(block.segment(k)) < reach),
     visit,
   )
+}
+
+// Visits each barrier that could come nearer than some lane's limit, and perhaps others. No limit
+// may be below `floor`, which is minus the course's deepest overlap.
+pub inline fn Passage.each_near(
+  self,
+  body: Body,
+  blocks: Blocks,
+  limits: Row,
+  floor: F32,
+  visit: fn(Size),
+) {
+  var above_floor = row_of(0.0)
+  for k in 0..lane_count { above_floor[k] = limits[k] - floor + @sag[k] }
+  all = @envelope(body, 1.0)
+  all.glide.each_within(blocks, floor + greatest(above_floor) + all.shifting, visit)
+}
+
+// An envelope, and the room that it has all the way. Any passage inside it can skip the barriers.
+pub type Corridor { envelope: Envelope, room: F32 }
+
+// Returns a corridor with some space to spare around these lanes. It has no more room than `ample`.
+pub inline fn Passage.corridor(self, body: Body, blocks: Blocks, ample: F32) -> Corridor {
+  envelope = @envelope(body, 1.25)
+  var room = ample
+  envelope.glide.each_within(blocks, ample, at => {
+    room = lesser(room, envelope.glide.bound(blocks.barriers[at].segment))
+  })
+
+  Corridor { envelope, room: room - envelope.shifting }
+}
+
+// Says whether the corridor shows that no lane's clearance is below its limit. The limits are as
+// for `each_near`.
+pub inline fn Corridor.clears(self, body: Body, passage: Passage, limits: Row) -> Bool {
+  if masks.bitmask_x16(k => @room - passage.sag[k] < limits[k]) != 0 { return false }
+  (ahead, aside) = passage.excesses(body, @envelope.glide)
+  masks.bitmask_x16(k => (ahead[k] > @envelope.extra.x) | (aside[k] > @envelope.extra.y)) == 0
 }
 
 // Returns the lanes in which a trailer could jackknife on the way.

@@ -1,9 +1,10 @@
 import random
-import ./course { leg_steps }
+import ./course { Course, leg_steps }
 import ./contacts { Finder }
 import ./motion { Arc, Pose, advance, hose_reaches, is_jackknifed, lined_up, outline }
 import ./rigs { record_leg }
-import ./samples { any_tanker }
+import ./samples { any_tanker, field }
+import ./rows { Trail }
 
 fn any_offset(edit rng: random.Rng, reach: F32) -> Point {
   (x, y) = rng.float32_pair()
@@ -49,4 +50,38 @@ test "no step of a leg breaks its passage's bounds" (seed: u32) {
       }
     }
   }
+}
+
+// Returns the first body's passage and trail, when each lane steers a little more than the last.
+fn fan(course: Course, start: Pose, steering: Int) -> (Passage, Trail) {
+  var rigs = [Rig.new()], trails = [[[blank_frames; max_bodies]; leg_steps]], finder = Finder.new()
+  rigs[0].place_all(start)
+  for k in 0..lane_count { rigs[0].steer(k, course.arc(steering + 4 * k)) }
+  record_leg(course.vehicle, edit rigs, edit trails)
+  finder.trace(course.vehicle, rigs[0], trails[0])
+  (finder.whole[0], trails[0])
+}
+
+test "a corridor only clears lanes that keep their distance" (seed: u32) {
+  var rng = random.new(seed), cleared = 0
+  course = field(:rigid, "collect: 40,0\nfence: -9,2.2 9,2.4\npost: 1.5,-2.3 radius 0.1")
+  truck = course.vehicle.bodies[0]
+  corridor = fan(course, course.start, -30).0.corridor(truck, course.blocks, 1.0)
+  for i in 0..10 {
+    start = lined_up(course.vehicle, any_offset(edit rng, 0.004 * F32(i * i)), point(1.0, 0.0))
+    (passage, trail) = fan(course, start, -30 + rng.between(-i * i, i * i))
+    limit = if i == 0 { 0.1 } else { F32(rng.float()) }
+    if not corridor.clears(truck, passage, row_of(limit)) { continue }
+    cleared += 1
+    for poses in trail {
+      for k in 0..lane_count {
+        body = outline(truck, poses[0].lane(k))
+        expect course.farm.barriers.all(
+          barrier => geometry.clearance(body, barrier.segment) >= limit
+        )
+      }
+    }
+  }
+
+  expect cleared > 0
 }

@@ -6,7 +6,7 @@ import ./course { Course, leg_steps }
 import ./farm { Obstacle }
 import ./geometry { Segment }
 import ./layers { Layer }
-import ./passage { Passage, Passages, could_arrive, could_fold }
+import ./passage { Corridor, Passage, Passages, could_arrive, could_fold }
 import ./ranking { Standing, touch_strain }
 import ./rigs { Rig, batch_size, skim_leg }
 import ./rows {
@@ -38,10 +38,15 @@ pub data Candidate {
 // A barrier that's likely to be the nearest one to a body.
 type Witness { body: Size, segment: Segment }
 
-// The witnesses for the first and last steps of a leg. Any would do, but good ones save work.
-pub type Witnesses { first: List<Witness> = [], last: List<Witness> = [] }
+// What a few children say about the whole layer: witnesses for the leg's first and last steps, and
+// a corridor for each body. Any would give the same result, but good ones save work.
+pub type Scout {
+  first: List<Witness> = [],
+  last: List<Witness> = [],
+  corridors: List<Corridor> = [],
+}
 
-pub fn Witnesses.new() -> Witnesses { Witnesses {} }
+pub fn Scout.new() -> Scout { Scout {} }
 
 pub type Screen {
   pub readonly candidates: [List<Candidate>; judge_count],  // for each judge
@@ -96,9 +101,8 @@ inline fn Nearest.list(self, course: Course, edit witnesses: List<Witness>) {
   }
 }
 
-// Drives sixteen children from all over the layer, and takes the barriers that are nearest to
-// those.
-pub simd fn Witnesses.find(edit self, course: Course, layer: Layer) {
+// Drives sixteen children from all over the layer. The witnesses are the barriers nearest to them.
+pub simd fn Scout.ride(edit self, course: Course, layer: Layer) {
   var batch = Batch {}
   for k in 0..lane_count {
     parent = layer.branches.size * k / lane_count
@@ -112,8 +116,10 @@ pub simd fn Witnesses.find(edit self, course: Course, layer: Layer) {
   skim_leg(course.vehicle, edit batch.rigs[..1], edit batch.firsts)
   batch.trace(course, 0)
   ample = row_of(course.ample_clearance)
+  @corridors.clear()
   var first = Nearest { gap: ample }, last = Nearest { gap: ample }
   for i, body in course.vehicle.bodies {
+    @corridors.push(batch.passages[i].corridor(body, course.blocks, course.ample_clearance))
     batch.passages[i].each_near(body, course.blocks, ample, -course.deepest_overlap, barrier => {
       first.measure(course, batch.firsts[0], i, barrier)
       last.measure(course, batch.rigs[0].poses, i, barrier)
@@ -183,9 +189,10 @@ type Floors {
 }
 
 // No bound is above its lane's limit.
-inline fn floors(course: Course, passages: Passages, limits: Row) -> Floors {
+inline fn floors(course: Course, passages: Passages, corridors: [Corridor], limits: Row) -> Floors {
   var found = Floors { gap: limits }
   for i, body in course.vehicle.bodies {
+    if corridors[i].clears(body, passages[i], limits) { continue }
     passages[i].each_near(body, course.blocks, limits, -course.deepest_overlap, position => {
       barrier = course.blocks.barriers[position]
       bounds = passages[i].bounds(body, barrier.segment)
@@ -211,7 +218,7 @@ inline fn floors(course: Course, passages: Passages, limits: Row) -> Floors {
 }
 
 // What every screen of a layer is told.
-pub data Brief { layer: read Layer, winner: Standing, witnesses: read Witnesses, judge_of: [u8] }
+pub data Brief { layer: read Layer, winner: Standing, scout: read Scout, judge_of: [u8] }
 
 // Sorts the children of one parent, which the batch has just driven in rig `i`, and traced.
 inline fn Screen.sort(
@@ -229,8 +236,8 @@ inline fn Screen.sort(
   }
 
   var ceilings = row_of(course.ample_clearance)
-  lower_to_witnesses(edit ceilings, course, brief.witnesses.first, batch.firsts[i])
-  lower_to_witnesses(edit ceilings, course, brief.witnesses.last, batch.rigs[i].poses)
+  lower_to_witnesses(edit ceilings, course, brief.scout.first, batch.firsts[i])
+  lower_to_witnesses(edit ceilings, course, brief.scout.last, batch.rigs[i].poses)
 
   (standing, floor) = (layer.branches[parent].standing, -course.deepest_overlap)
   (jitter, old_steering) = (layer.jitters[parent], F32(layer.branches[parent].steering))
@@ -263,7 +270,7 @@ inline fn Screen.sort(
     limits[k] = if (u32(hopeful) >> k) & 1 == 1 { enough } else { least }
   }
 
-  found = floors(course, batch.passages, limits)
+  found = floors(course, batch.passages, brief.scout.corridors, limits)
   folding = could_fold(course.vehicle, batch.passages)
   fit = ~folding & masks.bitmask_x16(k => {
     (found.gap[k] >= floor)

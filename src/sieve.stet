@@ -11,7 +11,7 @@ import ./plans { Branch, Tally, Tree }
 import ./ranking { Standing }
 import ./rigs { batch_size }
 import ./rows { Lanes, lane_count }
-import ./screens { Brief, Child, Screen, Witnesses, judge_count }
+import ./screens { Brief, Child, Screen, Scout, judge_count }
 
 const screen_count = 32
 
@@ -19,7 +19,7 @@ const screen_count = 32
 pub type Sieve {
   screens: List<Screen> = List.filled_by(screen_count, _ => Screen.new()),
   judges: List<Judge> = List.filled_by(judge_count, _ => Judge.new()),
-  witnesses: Witnesses = Witnesses.new(),
+  scout: Scout = Scout.new(),
   first_cells: List<Size> = [],  // for each judge, and then the number of cells
   judge_of: List<u8> = [],       // for each cell
   may_strike: List<Child> = [],
@@ -99,8 +99,8 @@ fn Sieve.sift(
   require not layer.branches.is_empty()
 
   @share_cells((2 * layer.cells + 1).pow(3))
-  @witnesses.find(course, layer)
-  brief = Brief { layer, winner, witnesses: @witnesses, judge_of: @judge_of }
+  @scout.ride(course, layer)
+  brief = Brief { layer, winner, scout: @scout, judge_of: @judge_of }
   (parent_count, batches) = (layer.branches.size, layer.branches.size.ceil_div(batch_size))
   @screens.parallel_each((i, edit screen) => {
     (from, to) = (batches * i / screen_count, batches * (i + 1) / screen_count)
