@@ -68,9 +68,14 @@ test "a corridor only clears lanes that keep their distance" (seed: u32) {
   truck = course.vehicle.bodies[0]
   corridor = fan(course, course.start, -30).0.corridor(truck, course.blocks, 1.0)
   for i in 0..10 {
-    start = lined_up(course.vehicle, any_offset(edit rng, 0.004 * F32(i * i)), point(1.0, 0.0))
-    (passage, trail) = fan(course, start, -30 + rng.between(-i * i, i * i))
-    limit = if i == 0 { 0.1 } else { F32(rng.float()) }
+    shift = any_offset(edit rng, 0.004 * F32(i * i))
+    start = lined_up(
+      course.vehicle,
+      if i % 2 == 0 { shift } else { point(0.0, shift.y) },
+      point(1.0, 0.0),
+    )
+    (passage, trail) = fan(course, start, -30 + rng.between(-i * i, i * i) * rng.below(2))
+    limit = if i == 0 { 0.1 } else { 0.5 + 0.3 * F32(rng.float()) }
     if not corridor.clears(truck, passage, row_of(limit)) { continue }
     cleared += 1
     for poses in trail {
@@ -84,4 +89,14 @@ test "a corridor only clears lanes that keep their distance" (seed: u32) {
   }
 
   expect cleared > 0
+}
+
+test "a corridor doesn't clear lanes that have left it" {
+  course = field(:rigid, "collect: 40,0\nfence: -9,2.2 9,2.2\nfence: 3,-9 3,9")
+  truck = course.vehicle.bodies[0]
+  corridor = fan(course, course.start, 0).0.corridor(truck, course.blocks, 1.0)
+  expect corridor.clears(truck, fan(course, course.start, 0).0, row_of(0.1))
+
+  start = lined_up(course.vehicle, each(point(0.0, 0.9), point(0.9, 0.0)), point(1.0, 0.0))
+  expect not corridor.clears(truck, fan(course, start, 0).0, row_of(0.1))
 }

@@ -73,3 +73,19 @@ test "pruning keeps one plan, and can be grown from" {
   child = children(edit tree, course, [straight_on(pruned)])[0]
   expect tree.plan(child) == plan + [0]
 }
+
+test "a Spread has the angles that `spread` draws" (
+  seed: u32,
+  first: Steering,
+  a: Steering,
+  b: Steering,
+) {
+  var rng = random.new(seed), twin = random.new(seed)
+  angles = Spread { first, low: min(a, b), width: (a - b).abs() + 1 }
+  jitter = u16(twin.below(angles.width))
+  steerings = spread(edit rng, [first], min(a, b), max(a, b))
+  expect angles.steerings(jitter) == steerings
+  for k, steering in steerings {
+    expect ((angles.repeats(jitter) >> k) & 1 == 1) == steerings[..k].has(steering)
+  }
+}

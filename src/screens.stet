@@ -144,7 +144,7 @@ inline fn lower_to_witnesses(
   }
 }
 
-// Returns the lanes that end in the band, and each lane's cell.
+// Returns the lanes that end in the band, and their cells. The other lanes' cells mean nothing.
 inline fn cells_of(course: Course, layer: Layer, poses: Poses) -> (Lanes, [i32; lane_count]) {
   last = course.vehicle.bodies.size - 1
   (reach, across) = (F32(layer.cells), F32(2 * layer.cells + 1))

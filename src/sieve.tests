@@ -1,6 +1,7 @@
 import random
 import ./course { leg_steps }
 import ./farm
+import ./layers { Cells }
 import ./motion { advance }
 import ./plans { Spread }
 import ./ranking { Ranking }
@@ -21,7 +22,13 @@ fn any_lane(vehicle: Vehicle, edit rng: random.Rng) -> Text {
 }
 
 // Goes along a band, and grows each layer both ways. Returns how many the sieve could be used for.
-fn compare(course: Course, band: F32, winner_standing: Standing, edit rng: random.Rng) -> Int {
+fn compare(
+  course: Course,
+  band: F32,
+  winner_standing: Standing,
+  edit rng: random.Rng,
+  cells: Cells = 1,
+) -> Int {
   lock = course.vehicle.lock
   var sieve = Sieve.new(), tree = Tree.new(course, false), guide = course.start, sifted = 0
   var branches: List<Branch> = [Branch.root(course)], kept = List<Branch>()
@@ -39,7 +46,7 @@ fn compare(course: Course, band: F32, winner_standing: Standing, edit rng: rando
     leeway = (band * 300.0).to_int_clamped(1, lock - first.abs())
     spread = Spread { first, low: first - leeway, width: 2 * leeway + 1 }
     jitters = branches.map(_ => u16(rng.below(spread.width)))
-    layer = Layer { branches, jitters, spread, guide, band, cells: 1, ranking, on_the_way }
+    layer = Layer { branches, jitters, spread, guide, band, cells, ranking, on_the_way }
     sifted += Int(sieve.cross_check(course, layer, edit winner, edit tree, edit kept))
     swap(edit branches, edit kept)
   }
@@ -69,4 +76,18 @@ test "it's used for each layer until a child could arrive" {
   var rng = random.new(1)
   course = samples.field(:rigid, "collect: {target},0\nfence: -9,1.9 19,1.9")
   expect compare(course, 0.25, Standing { tightest: -0.5, strain: 999.0 }, edit rng) == layers
+}
+
+// The bounds leave many children's fitness in doubt, so each cell's first has to be measured.
+test "it keeps the cells in order when children only just beat the winner" {
+  var rng = random.new(each(1, 2, 3))
+  course = samples.field(:semi, "collect: 40,0\nfence: -1,1.8 9,1.8\nfence: -1,-1.8 9,-1.8")
+  expect compare(course, 0.25, Standing { tightest: 0.4, strain: 20.0 }, edit rng, cells: 2) == 3
+}
+
+test "it drops the children that jackknife" {
+  var rng = random.new(each(1, 2, 3))
+  stiff = vehicle.parse(samples.semi_text.replace("fold 80", "fold 2"))
+  course = Course.new(stiff, samples.field(:semi, "collect: 40,0").farm, 1.0)
+  expect compare(course, 0.5, Standing { tightest: 0.1, strain: 99.0 }, edit rng, cells: 2) == 3
 }

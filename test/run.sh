@@ -22,6 +22,9 @@ expect_text() {
 expect_exit 0 "$examples/semi.vehicle" "$examples/hillside.farm"
 expect_text out '^PASS'
 
+# These counts are the untuned search's. Almost any change to which plans are kept would move them.
+expect_text out '^Of 2,136,176 steering plans tried, 156,182 drove'
+
 # The same files always give the same report.
 mv out first
 expect_exit 0 "$examples/semi.vehicle" "$examples/hillside.farm"
@@ -31,7 +34,16 @@ diff first out
 expect_exit 1 "$examples/semi.vehicle" "$examples/old-gate.farm" --cross-check
 expect_exit 1 "$examples/drawbar.vehicle" "$examples/old-gate.farm" --cross-check --svg gate.svg
 expect_text out '%.* gatepost$'
+expect_text out '^Of 1,414,640 steering plans tried, 181,960 drove'
 python3 -c 'import xml.dom.minidom; xml.dom.minidom.parse("gate.svg")'
+
+# Attempts run side by side, and the report is the same on one core.
+expect_exit 1 "$examples/semi.vehicle" "$examples/old-gate.farm" --effort 3
+expect_text out '^Of 6,982,352 steering plans tried, 575,959 drove'
+mv out first
+export STET_CORES=1
+expect_exit 1 "$examples/semi.vehicle" "$examples/old-gate.farm" --effort 3
+diff first out
 
 expect_exit 2 "$examples/semi.vehicle" missing
 expect_text err 'no such file or folder'
