@@ -1,5 +1,5 @@
-// Drives one whole plan the plain way, and judges it. The search only proposes a plan, and all that
-// the user is told about that plan comes from here.
+// Drives one whole plan without vectors, and judges it. The search only proposes a plan, and all
+// that the user is told about that plan comes from here.
 import parallel
 import ./course { Course, leg_steps }
 import ./farm { Barrier }
