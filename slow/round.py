@@ -7,6 +7,7 @@ It draws the farms in FOLDER. Each is checked with both tankers, and the five wi
 the gate or in the lane are checked again with --effort 3.
 """
 import cmath
+import hashlib
 import math
 import os
 import random
@@ -83,7 +84,7 @@ def draw_round(folder):
 
 
 def run(program, arguments, picture):
-    """Returns all that the run gave, its seconds, its seconds of processor time, and its peak MB."""
+    """Returns what the run gave, its seconds, its seconds of processor time, and its peak MB."""
     began = time.monotonic()
     child = subprocess.Popen([program, *arguments, "--svg", picture], stdout=subprocess.PIPE)
     report = child.stdout.read()
@@ -91,7 +92,10 @@ def run(program, arguments, picture):
     seconds = time.monotonic() - began
     code = os.waitstatus_to_exitcode(status)
     assert code in (0, 1), f"{program} exited with {code} on {arguments}"
-    return (code, report, picture.read_bytes()), seconds, usage.ru_utime + usage.ru_stime, usage.ru_maxrss / 1024
+
+    # A child's peak starts at this script's size, so the answers themselves aren't kept.
+    digest = hashlib.sha256(report + picture.read_bytes()).digest()
+    return (code, digest), seconds, usage.ru_utime + usage.ru_stime, usage.ru_maxrss / 1024
 
 
 folder, programs = Path(sys.argv[1]), sys.argv[2:]
@@ -103,6 +107,6 @@ for arguments in draw_round(folder):
 
 for program, runs in zip(programs, zip(*rows)):
     answers, seconds, processor, memory = zip(*runs)
-    failures = sum(code for code, _, _ in answers[:40])
+    failures = sum(code for code, _ in answers[:40])
     print(f"{program}: {sum(seconds):.2f} s, {sum(processor):.1f} s of processor time, {max(memory):.0f} MB at most,"
           f" no path in {failures} of the first 40 runs")
