@@ -5,14 +5,7 @@ import ./course { Course, leg_steps }
 import ./farm { Barrier }
 import ./geometry { clearance }
 import ./motion { Pose, advance, hose_reaches, is_jackknifed, outline }
-import ./nearby { Bounds }
 import ./vehicle { Steering }
-
-const steps_per_job = 256
-
-// Barriers are skipped by boxes that are rounded differently, so those get this much to spare. It's
-// over 10 times the rounding of a coordinate at the edge of the largest drawing.
-const rounding_allowance = 0.002
 
 // The steering angle for each leg in turn.
 pub type Plan = List<Steering>
@@ -42,6 +35,12 @@ fn gap_between(course: Course, pose: Pose, body: Size, barrier: Barrier) -> F32 
 spec fn keeps_away(course: Course, pose: Pose, metres: F32) -> Bool {
   every body in 0..course.vehicle.bodies.size {
     every barrier in course.farm.barriers { gap_between(course, pose, body, barrier) >= metres }
+  }
+}
+
+spec fn is_clear(course: Course, pose: Pose) -> Bool {
+  every body in 0..course.vehicle.bodies.size {
+    every barrier in course.farm.barriers { gap_between(course, pose, body, barrier) > 0.0 }
   }
 }
 
@@ -80,38 +79,17 @@ pub fn tightest_in(course: Course, pose: Pose, step: Size) -> Gap {
   tightest
 }
 
-// Returns the least gap in these poses and its first step, unless none is below `ceiling`.
-fn least_gap(course: Course, poses: [Pose], first_step: Size, ceiling: F32) -> (F32, Size) {
-  var least = (ceiling, Size(0))
-  for step, pose in poses {
-    for i, body in course.vehicle.bodies {
-      rectangle = outline(body, pose[i])
-      region = Bounds.of_rectangle(rectangle).grown(max(least.0, 0.0) + rounding_allowance)
-      course.index.each_near(region, barrier => {
-        metres = clearance(rectangle, barrier.segment)
-        if metres < least.0 { least = (metres, first_step + step) }
-      })
-    }
+fn tightest_along(course: Course, poses: [Pose]) -> Gap {
+  claim every pose in poses { keeps_away(course, pose, result.metres) }
+  claim result.step < poses.size and is_gap_in(course, poses[result.step], result)
+
+  gaps = parallel.filled_by(poses.size, step => tightest_in(course, poses[step], step))
+  var tightest = gaps[0]
+  for gap in gaps {
+    if gap.metres < tightest.metres { tightest = gap }
   }
 
-  least
-}
-
-// The index picks out the tightest step, and that pose is then measured against every barrier.
-fn tightest_along(course: Course, poses: [Pose]) -> Gap {
-  require not poses.is_empty()
-
-  claim result.step < poses.size and is_gap_in(course, poses[result.step], result)
-  claim keeps_away(course, poses[result.step], result.metres)
-
-  at_start = tightest_in(course, poses[0], 0).metres
-  gaps = parallel.filled_by(poses.size.ceil_div(steps_per_job), job => {
-    first = job * steps_per_job
-    least_gap(course, poses[first..].first_items(steps_per_job), first, at_start)
-  })
-
-  (_, step) = gaps.min() else panic("there's a start")
-  tightest_in(course, poses[step], step)
+  tightest
 }
 
 // Returns the start, and the pose after each step until the hose reaches or the plan runs out.
@@ -137,17 +115,15 @@ pub fn Route.drive(course: Course, take plan: Plan) -> Route {
   claim identical(result.plan, old plan) and follows(course, result.plan, result.poses)
   claim every steering in result.plan { steering.abs() <= course.vehicle.lock }
 
-  // It passes just when its tightest clearance is above 0, it never jackknifes, and it ends within
-  // the hose's reach.
+  // It passes just when it touches nothing, never jackknifes, and ends within the hose's reach.
   claim (result.verdict is :passes)
-    == (result.tightest.metres > 0.0
-      and (every pose in result.poses { not is_jackknifed(course.vehicle, pose) })
-      and hose_reaches(course.vehicle, result.end(), course.farm.collection_point))
+    == ((every pose in result.poses {
+      is_clear(course, pose) and not is_jackknifed(course.vehicle, pose)
+    }) and hose_reaches(course.vehicle, result.end(), course.farm.collection_point))
 
-  // That clearance is a real one, and the smallest in its step. That no other step has a smaller
-  // one rests on the index, and is only tested.
+  // Its tightest clearance is a real one, and none is smaller.
   claim is_gap_in(course, result.poses[result.tightest.step], result.tightest)
-  claim keeps_away(course, result.poses[result.tightest.step], result.tightest.metres)
+  claim every pose in result.poses { keeps_away(course, pose, result.tightest.metres) }
 
   vehicle = course.vehicle
   poses = follow(course, plan)

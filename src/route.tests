@@ -36,7 +36,7 @@ test "a plan that jackknifes doesn't pass, though it's clear and the hose reache
   expect Route.drive(Course.new(stiff, course.farm, 1.0), plan).verdict == :falls_short
 }
 
-// The plain version measures every barrier at every step.
+// The claims leave ties open. They go to the earliest step.
 fn plain_tightest_along(course: Course, poses: [Pose]) -> Gap {
   var tightest = tightest_in(course, poses[0], 0)
   for step, pose in poses {
@@ -48,7 +48,7 @@ fn plain_tightest_along(course: Course, poses: [Pose]) -> Gap {
 }
 
 // The posts are on a grid, so a straight path has ties.
-test "the index finds the plain version's tightest gap" (kind: samples.Kind, seed: u32) {
+test "the replay finds the plain version's tightest gap" (kind: samples.Kind, seed: u32) {
   var rng = random.new(seed), drawing = "collect: -40,0\n"
   for _ in 0..rng.below(12) {
     drawing += "post: {rng.between(1, 20)},{rng.between(-9, 9)} radius 0.{rng.below(3)}\n"
