@@ -26,6 +26,10 @@ pub type Course {
   pub readonly deepest_overlap: F32,
   arcs: List<Arc>,  // from full right lock to full left
 }
+  claim @arcs.size == 2 * @vehicle.lock + 1
+  claim every i, arc in @arcs {
+    identical(arc, Arc.of(@vehicle.bodies[0], i - @vehicle.lock))
+  }
 
 // The first time that a body touches an obstacle. If several are touched in one step, it's the one
 // that was named first in the drawing. Steps count from 1.
@@ -68,6 +72,8 @@ pub fn Course.new(take vehicle: Vehicle, take farm: Farm, ample_clearance: F32) 
 
 pub fn Course.arc(self, steering: Steering) -> Arc {
   require steering.abs() <= @vehicle.lock
+
+  claim identical(result, Arc.of(@vehicle.bodies[0], steering))
 
   @arcs[steering + @vehicle.lock]
 }

@@ -69,6 +69,14 @@ pub fn advance(vehicle: Vehicle, pose: Pose, arc: Arc) -> Pose {
   next
 }
 
+pub spec fn after_steps(vehicle: Vehicle, from: Pose, arc: Arc, steps: Int) -> Pose {
+  if steps <= 0 {
+    from
+  } else {
+    advance(vehicle, after_steps(vehicle, from, arc, steps - 1), arc)
+  }
+}
+
 pub fn outline(body: Body, frame: Frame) -> Rectangle {
   Rectangle {
     centre: frame.axle + frame.heading * body.centre_ahead,

@@ -3,11 +3,44 @@
 import ./course { Course, Leg, Strike, leg_steps }
 import ./farm { Obstacle }
 import ./geometry { clearance }
-import ./motion { Pose, advance, hose_reaches, is_jackknifed, outline }
+import ./motion { Pose, advance, after_steps, hose_reaches, is_jackknifed, outline }
+import ./strikes { hits, is_first_strike, is_touching, takes_step, touches }
 import ./vehicle { Steering }
 
+// Lists the obstacles that a pose touches, and lowers `tightest` to its least gap.
+fn measure(course: Course, pose: Pose, edit tightest: F32) -> List<Obstacle> {
+  claim every obstacle in result { touches(course, pose, obstacle) }
+  claim every obstacle: Obstacle {
+    if touches(course, pose, obstacle) { result.has(obstacle) }
+  }
+
+  var touched = List<Obstacle>()
+  for i, body in course.vehicle.bodies {
+    rectangle = outline(body, pose[i])
+    for at, barrier in course.farm.barriers {
+      invariant every done in 0..i {
+        every other in course.farm.barriers {
+          if is_touching(course, pose, done, other) { touched.has(other.obstacle) }
+        }
+      }
+
+      invariant every other in course.farm.barriers[..at] {
+        if is_touching(course, pose, i, other) { touched.has(other.obstacle) }
+      }
+
+      gap = clearance(rectangle, barrier.segment)
+      tightest = min(tightest, gap)
+      if gap <= 0.0 { touched.push(barrier.obstacle) }
+    }
+  }
+
+  touched
+}
+
 pub fn drive_leg(course: Course, from: Pose, steering: Steering) -> Leg {
-  vehicle = course.vehicle
+  claim is_first_strike(course, from, course.arc(steering), result.strike)
+
+  (vehicle, arc) = (course.vehicle, course.arc(steering))
   var leg = Leg {
     end_pose: from,
     ending: :drives_on,
@@ -15,21 +48,26 @@ pub fn drive_leg(course: Course, from: Pose, steering: Steering) -> Leg {
     strike: none,
   }
 
-  for step in 1..=leg_steps {
-    leg.end_pose = advance(vehicle, leg.end_pose, course.arc(steering))
+  for step in 1..leg_steps + 1 {
+    invariant identical(leg.end_pose, after_steps(vehicle, from, arc, step - 1))
+    invariant step > leg_steps or takes_step(course, from, arc, step)
+    invariant if leg.strike is some(first) {
+      first.step < step and is_first_strike(course, from, arc, first)
+    }
 
-    var touched = List<Obstacle>()
-    for i, body in vehicle.bodies {
-      rectangle = outline(body, leg.end_pose[i])
-      for barrier in course.farm.barriers {
-        gap = clearance(rectangle, barrier.segment)
-        leg.tightest = min(leg.tightest, gap)
-        if gap <= 0.0 { touched.push(barrier.obstacle) }
+    invariant if leg.strike is none {
+      every earlier in 1..step {
+        every other: Obstacle { not hits(course, from, arc, earlier, other) }
       }
     }
 
+    leg.end_pose = advance(vehicle, leg.end_pose, arc)
+    prove identical(leg.end_pose, after_steps(vehicle, from, arc, step))
+    touched = measure(course, leg.end_pose, edit leg.tightest)
+    prove every other: Obstacle { hits(course, from, arc, step, other) == touched.has(other) }
     if leg.strike is none and touched.min() is some(obstacle) {
       leg.strike = Strike { step, obstacle }
+      prove is_first_strike(course, from, arc, leg.strike)
     }
 
     if is_jackknifed(vehicle, leg.end_pose) { return Leg { ..leg, ending: :jackknifed } }

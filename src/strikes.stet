@@ -1,0 +1,62 @@
+// Says what a leg's first strike is. The plain version and the vector code are both held to this.
+import ./course { Course, Strike, leg_steps }
+import ./farm { Barrier, Obstacle }
+import ./geometry { clearance }
+import ./motion { Arc, Pose, after_steps, hose_reaches, is_jackknifed, outline }
+
+pub spec fn is_touching(course: Course, pose: Pose, body: Size, barrier: Barrier) -> Bool {
+  body < course.vehicle.bodies.size
+    and clearance(outline(course.vehicle.bodies[body], pose[body]), barrier.segment) <= 0.0
+}
+
+pub spec fn touches(course: Course, pose: Pose, obstacle: Obstacle) -> Bool {
+  any body in 0..course.vehicle.bodies.size {
+    any barrier in course.farm.barriers {
+      barrier.obstacle == obstacle and is_touching(course, pose, body, barrier)
+    }
+  }
+}
+
+pub spec fn must_stop(course: Course, pose: Pose) -> Bool {
+  is_jackknifed(course.vehicle, pose)
+    or hose_reaches(course.vehicle, pose, course.farm.collection_point)
+}
+
+// The leg hasn't ended before this step. Steps count from 1.
+pub spec fn takes_step(course: Course, from: Pose, arc: Arc, step: Int) -> Bool {
+  1 <= step <= leg_steps and every earlier in 1..step {
+    not must_stop(course, after_steps(course.vehicle, from, arc, earlier))
+  }
+}
+
+pub spec fn hits(course: Course, from: Pose, arc: Arc, step: Int, obstacle: Obstacle) -> Bool {
+  takes_step(course, from, arc, step)
+    and touches(course, after_steps(course.vehicle, from, arc, step), obstacle)
+}
+
+// The strike is a real one, and nothing is hit sooner, or in the same step but named earlier in the
+// drawing. If it's none, nothing is hit at all.
+pub spec fn is_first_strike(course: Course, from: Pose, arc: Arc, strike: Strike?) -> Bool {
+  (if strike is some(first) { hits(course, from, arc, first.step, first.obstacle) })
+    and every step in 1..=leg_steps {
+      every other: Obstacle {
+        if hits(course, from, arc, step, other) {
+          strike is some(first)
+            and (first.step < step or (first.step == step and first.obstacle <= other))
+        }
+      }
+    }
+}
+
+// So two versions that both find the first strike blame the same obstacle.
+pub proof fn there_is_one_first_strike(
+  course: Course,
+  from: Pose,
+  arc: Arc,
+  a: Strike?,
+  b: Strike?,
+) {
+  require is_first_strike(course, from, arc, a), is_first_strike(course, from, arc, b)
+
+  claim a == b
+}
