@@ -28,12 +28,14 @@ pub fn Segment.post(centre: Point, radius: F32) -> Segment {
   Segment { ..Segment.between(centre, centre), radius }
 }
 
+// Returns the vector that goes `ahead` along a heading, and `left` across it.
+pub fn along(heading: Point, ahead: F32, left: F32) -> Point {
+  point(heading.x * ahead - heading.y * left, heading.y * ahead + heading.x * left)
+}
+
 // Returns the point that's `ahead` along a heading from `origin`, and `left` across it.
 pub fn offset(origin: Point, heading: Point, ahead: F32, left: F32) -> Point {
-  point(
-    origin.x + (heading.x * ahead - heading.y * left),
-    origin.y + (heading.y * ahead + heading.x * left),
-  )
+  origin + along(heading, ahead, left)
 }
 
 // Splits a vector into its parts along a heading (x) and to the left of it (y).

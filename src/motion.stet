@@ -1,5 +1,5 @@
 // How the linked bodies move. At a crawl no wheel slips sideways, so speed and weight play no part.
-import ./geometry { Point, Rectangle, offset, point }
+import ./geometry { Point, Rectangle, along, offset }
 import ./vehicle { Body, Steering, Vehicle, max_bodies }
 
 // How far the truck's rear axle moves in a step, in metres.
@@ -42,8 +42,8 @@ pub fn lined_up(vehicle: Vehicle, bumper: Point, heading: Point) -> Pose {
   pose
 }
 
-fn Frame.steered(self, arc: Arc) -> Frame {
-  turned = offset(point(0.0, 0.0), @heading, arc.turn_cosine, arc.turn_sine)
+pub fn Frame.steered(self, arc: Arc) -> Frame {
+  turned = along(@heading, arc.turn_cosine, arc.turn_sine)
 
   // One Newton step keeps the heading's length at 1, which rounding would let drift.
   correction = 1.5 - 0.5 * (turned.x * turned.x + turned.y * turned.y)
@@ -52,7 +52,7 @@ fn Frame.steered(self, arc: Arc) -> Frame {
 
 // Follows the towing body to its new frame. The axle moves along the mean of the old and new
 // headings. Just pointing it at the coupling would misplace it by centimetres in a tight turn.
-fn Frame.towed(self, trailer: Body, tower: Frame) -> Frame {
+pub fn Frame.towed(self, trailer: Body, tower: Frame) -> Frame {
   coupling = tower.axle - tower.heading * trailer.hitch_behind
   pull = coupling - @axle
   travel = pull.x * @heading.x + pull.y * @heading.y - trailer.wheelbase
@@ -63,6 +63,18 @@ fn Frame.towed(self, trailer: Body, tower: Frame) -> Frame {
 
 // Returns the pose one step later.
 pub fn advance(vehicle: Vehicle, pose: Pose, arc: Arc) -> Pose {
+  claim identical(result[0], pose[0].steered(arc))
+  claim every i in 1..max_bodies {
+    identical(
+      result[i],
+      if i < vehicle.bodies.size {
+        pose[i].towed(vehicle.bodies[i], result[i - 1])
+      } else {
+        pose[i]
+      },
+    )
+  }
+
   var next = pose
   next[0] = pose[0].steered(arc)
   for i in 1..vehicle.bodies.size { next[i] = pose[i].towed(vehicle.bodies[i], next[i - 1]) }

@@ -1,3 +1,4 @@
+import ./geometry { point }
 import ./samples { Kind, tanker }
 
 // The truck's rear axle is at the origin, and it faces east.

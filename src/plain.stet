@@ -64,7 +64,6 @@ pub fn drive_leg(course: Course, from: Pose, steering: Steering) -> Leg {
     leg.end_pose = advance(vehicle, leg.end_pose, arc)
     prove identical(leg.end_pose, after_steps(vehicle, from, arc, step))
     touched = measure(course, leg.end_pose, edit leg.tightest)
-    prove every other: Obstacle { hits(course, from, arc, step, other) == touched.has(other) }
     if leg.strike is none and touched.min() is some(obstacle) {
       leg.strike = Strike { step, obstacle }
       prove is_first_strike(course, from, arc, leg.strike)

@@ -1,10 +1,10 @@
 // Moves sixteen tankers at once, one in each lane, a step at a time.
 //
-// Every formula rounds just as motion's does, so the poses are the same to the last bit. A fused
-// multiply-add stands in only where the product is a halving, which doesn't round.
+// Every formula rounds just as motion's does, so the poses are the same to the last bit.
 import ./course { leg_steps }
-import ./motion { Arc, Pose }
-import ./rows { Frames, Lane, Poses, Row, Trail, blank_frames, lane_count, row_of }
+import ./geometry { point }
+import ./motion { Arc, Frame, Pose, advance, after_steps }
+import ./rows { Frames, Lane, Poses, Row, Trail, blank_frames, lane_count, pose_in, row_of }
 import ./vehicle { Body, Vehicle, max_bodies }
 
 // Each step of a trailer waits for a square root and a division. With this many rigs taking turns,
@@ -52,7 +52,41 @@ pub inline fn Rig.steer(edit self, k: Lane, arc: Arc) {
 // The sine of the angle that the truck turns through in a step.
 pub inline fn Rig.turn(self, k: Lane) -> F32 { @arcs.sine[k] }
 
+pub spec fn Rig.arc(self, k: Lane) -> Arc {
+  Arc {
+    ahead: @arcs.ahead[k],
+    left: @arcs.left[k],
+    turn_cosine: @arcs.cosine[k],
+    turn_sine: @arcs.sine[k],
+  }
+}
+
+// Each lane is where the plain version would be, this many steps after `start`.
+pub spec fn Rig.is_after(self, vehicle: Vehicle, start: Rig, steps: Int) -> Bool {
+  identical(@arcs, start.arcs) and every k in 0..lane_count {
+    identical(
+      pose_in(@poses, k),
+      after_steps(vehicle, pose_in(start.poses, k), start.arc(k), steps),
+    )
+  }
+}
+
+// This many steps on, the plain version has each lane's bodies just where `poses` does.
+pub spec fn Rig.leads_to(self, vehicle: Vehicle, steps: Int, poses: Poses) -> Bool {
+  every k in 0..lane_count {
+    every body in 0..vehicle.bodies.size {
+      identical(poses[body].lane(k), after_steps(vehicle, pose_in(@poses, k), @arc(k), steps)[body])
+    }
+  }
+}
+
 inline fn Rig.move_truck(edit self) {
+  claim every k in 0..lane_count {
+    identical(@poses[0].lane(k), (old self).poses[0].lane(k).steered(@arc(k)))
+  }
+
+  claim identical(@poses[1], old @poses[1]) and identical(@poses[2], old @poses[2])
+
   edit now = @poses[0]
   for k in 0..lane_count {
     (hx, hy) = (now.heading_x[k], now.heading_y[k])
@@ -60,7 +94,7 @@ inline fn Rig.move_truck(edit self) {
     now.y[k] += hy * @arcs.ahead[k] + hx * @arcs.left[k]
     turned_x = hx * @arcs.cosine[k] - hy * @arcs.sine[k]
     turned_y = hy * @arcs.cosine[k] + hx * @arcs.sine[k]
-    correction = (turned_x * turned_x + turned_y * turned_y).mul_add(-0.5, 1.5)
+    correction = 1.5 - 0.5 * (turned_x * turned_x + turned_y * turned_y)
     now.heading_x[k] = turned_x * correction
     now.heading_y[k] = turned_y * correction
   }
@@ -68,16 +102,30 @@ inline fn Rig.move_truck(edit self) {
 
 type Trailer = Int where 1 <= it < max_bodies
 
+// Where the trailer will be once its step is finished.
+spec fn Tow.frame(self, k: Lane, wheelbase: F32) -> Frame {
+  heading = point(@aim_x[k], @aim_y[k]) * @scale[k]
+  Frame { axle: point(@coupling_x[k], @coupling_y[k]) - heading * wheelbase, heading }
+}
+
 // The first half of a trailer's step, which ends with the slow operations.
-inline fn Rig.pull(edit self, i: Trailer, wheelbase: F32, hitch_behind: F32) {
+inline fn Rig.pull(edit self, i: Trailer, trailer: Body) {
+  claim every k in 0..lane_count {
+    identical(
+      @tow.frame(k, trailer.wheelbase),
+      @poses[i].lane(k).towed(trailer, @poses[i - 1].lane(k)),
+    )
+  }
+
+  Body { wheelbase, hitch_behind, .. } = trailer
   for k in 0..lane_count {
     (tower, now) = (@poses[i - 1].lane(k), @poses[i].lane(k))
     coupling_x = tower.axle.x - tower.heading.x * hitch_behind
     coupling_y = tower.axle.y - tower.heading.y * hitch_behind
     (pull_x, pull_y) = (coupling_x - now.axle.x, coupling_y - now.axle.y)
     travel = pull_x * now.heading.x + pull_y * now.heading.y - wheelbase
-    aim_x = (now.heading.x * travel).mul_add(-0.5, pull_x)
-    aim_y = (now.heading.y * travel).mul_add(-0.5, pull_y)
+    aim_x = pull_x - now.heading.x * (0.5 * travel)
+    aim_y = pull_y - now.heading.y * (0.5 * travel)
     @tow.coupling_x[k] = coupling_x
     @tow.coupling_y[k] = coupling_y
     @tow.aim_x[k] = aim_x
@@ -87,6 +135,9 @@ inline fn Rig.pull(edit self, i: Trailer, wheelbase: F32, hitch_behind: F32) {
 }
 
 inline fn Rig.follow(edit self, i: Trailer, wheelbase: F32) {
+  claim every k in 0..lane_count { identical(@poses[i].lane(k), @tow.frame(k, wheelbase)) }
+  claim every other in 0..max_bodies { other == i or identical(@poses[other], (old @poses)[other]) }
+
   for k in 0..lane_count {
     (hx, hy) = (@tow.aim_x[k] * @tow.scale[k], @tow.aim_y[k] * @tow.scale[k])
     (turn_x, turn_y) = (hx - @poses[i].heading_x[k], hy - @poses[i].heading_y[k])
@@ -98,60 +149,104 @@ inline fn Rig.follow(edit self, i: Trailer, wheelbase: F32) {
   }
 }
 
-// Calls `moved` with each rig's position once it has taken the step.
-inline fn step(bodies: [Body], edit rigs: [Rig], moved: fn(Int, Rig)) {
-  match bodies {
+// The bodies before body `i` have taken their step, and the others haven't.
+spec fn has_moved(vehicle: Vehicle, before: Rig, now: Rig, i: Int) -> Bool {
+  identical(now.arcs, before.arcs) and every k in 0..lane_count {
+    every body in 0..max_bodies {
+      identical(
+        now.poses[body].lane(k),
+        if body < i {
+          advance(vehicle, pose_in(before.poses, k), before.arc(k))[body]
+        } else {
+          before.poses[body].lane(k)
+        },
+      )
+    }
+  }
+}
+
+spec fn is_pulling(vehicle: Vehicle, before: Rig, now: Rig, i: Trailer) -> Bool {
+  i < vehicle.bodies.size and has_moved(vehicle, before, now, i) and every k in 0..lane_count {
+    identical(
+      now.tow.frame(k, vehicle.bodies[i].wheelbase),
+      advance(vehicle, pose_in(before.poses, k), before.arc(k))[i],
+    )
+  }
+}
+
+inline fn step(vehicle: Vehicle, edit rigs: [Rig]) {
+  claim every i, before in old rigs { has_moved(vehicle, before, rigs[i], max_bodies) }
+
+  match vehicle.bodies {
     [_, dolly, trailer] => {
       for edit rig in rigs {
         rig.move_truck()
-        rig.pull(1, dolly.wheelbase, dolly.hitch_behind)
+        rig.pull(1, dolly)
       }
 
+      prove every i, before in old rigs { is_pulling(vehicle, before, rigs[i], 1) }
       for edit rig in rigs {
         rig.follow(1, dolly.wheelbase)
-        rig.pull(2, trailer.wheelbase, trailer.hitch_behind)
+        rig.pull(2, trailer)
       }
 
-      for i, edit rig in rigs {
-        rig.follow(2, trailer.wheelbase)
-        moved(i, rig)
-      }
+      prove every i, before in old rigs { is_pulling(vehicle, before, rigs[i], 2) }
+      for edit rig in rigs { rig.follow(2, trailer.wheelbase) }
     }
     [_, trailer] => {
       for edit rig in rigs {
         rig.move_truck()
-        rig.pull(1, trailer.wheelbase, trailer.hitch_behind)
+        rig.pull(1, trailer)
       }
 
-      for i, edit rig in rigs {
-        rig.follow(1, trailer.wheelbase)
-        moved(i, rig)
-      }
+      prove every i, before in old rigs { is_pulling(vehicle, before, rigs[i], 1) }
+      for edit rig in rigs { rig.follow(1, trailer.wheelbase) }
     }
-    else => for i, edit rig in rigs {
-      rig.move_truck()
-      moved(i, rig)
-    }
+    else => for edit rig in rigs { rig.move_truck() }
   }
 }
 
 // Drives each rig for a whole leg, and keeps its poses after every step.
 pub simd fn record_leg(vehicle: Vehicle, edit rigs: [Rig], edit trails: [Trail]) {
+  require rigs.size <= trails.size
+
+  claim every i, start in old rigs {
+    every at in 0..leg_steps { start.leads_to(vehicle, at + 1, trails[i][at]) }
+  }
+
   count = vehicle.bodies.size
   for at in 0..leg_steps {
-    step(vehicle.bodies, edit rigs, (i, rig) => {
+    invariant every i, start in old rigs {
+      every done in 0..at { start.leads_to(vehicle, done + 1, trails[i][done]) }
+    }
+
+    step(vehicle, edit rigs)
+    prove every i, start in old rigs { rigs[i].is_after(vehicle, start, at + 1) }
+    for i, rig in rigs {
       for body in 0..max_bodies {
         if body < count { trails[i][at][body] = rig.poses[body] }
       }
-    })
+    }
   }
 }
 
 // Drives each rig for a whole leg, and keeps only its poses after the first step.
 pub simd fn skim_leg(vehicle: Vehicle, edit rigs: [Rig], edit firsts: [Poses]) {
-  step(vehicle.bodies, edit rigs, (i, rig) => { firsts[i] = rig.poses })
-  for edit rig in rigs { rig.swerves = [row_of(0.0); max_bodies] }
-  for _ in 1..leg_steps {
-    step(vehicle.bodies, edit rigs, (_, _) => {})
+  require rigs.size <= firsts.size
+
+  claim every i, start in old rigs {
+    start.leads_to(vehicle, 1, firsts[i]) and start.leads_to(vehicle, leg_steps, rigs[i].poses)
+  }
+
+  step(vehicle, edit rigs)
+  for i, edit rig in rigs {
+    firsts[i] = rig.poses
+    rig.swerves = [row_of(0.0); max_bodies]
+  }
+
+  for at in 1..leg_steps {
+    invariant every i, start in old rigs { rigs[i].is_after(vehicle, start, at) }
+
+    step(vehicle, edit rigs)
   }
 }

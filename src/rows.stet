@@ -2,7 +2,7 @@
 import masks
 import ./course { leg_steps }
 import ./geometry { point }
-import ./motion { Frame }
+import ./motion { Frame, Pose }
 import ./vehicle { max_bodies }
 
 pub const lane_count = 16
@@ -48,6 +48,10 @@ pub const blank_frames = Frames.all(Frame { axle: point(0.0, 0.0), heading: poin
 
 pub inline fn Frames.lane(self, k: Lane) -> Frame {
   Frame { axle: point(@x[k], @y[k]), heading: point(@heading_x[k], @heading_y[k]) }
+}
+
+pub spec fn pose_in(poses: Poses, k: Lane) -> Pose {
+  [poses[0].lane(k), poses[1].lane(k), poses[2].lane(k)]
 }
 
 pub inline fn Frames.set(edit self, k: Lane, frame: Frame) {
