@@ -90,6 +90,8 @@ inline fn Boxes.overlapping(self, region: Bounds) -> Lanes {
 // Splits the barriers along their longer extent, always between blocks, and between groups if it
 // can.
 fn arrange(edit barriers: [Barrier]) {
+  claim is_permutation(barriers, old barriers)
+
   if barriers.size <= lane_count { return }
 
   bounds = bounds_of(barriers)
@@ -103,6 +105,8 @@ fn arrange(edit barriers: [Barrier]) {
 }
 
 pub fn Blocks.new(take barriers: List<Barrier>) -> Blocks {
+  claim is_permutation(result.barriers, old barriers)
+
   arrange(edit barriers)
   Blocks {
     blocks: barriers.chunks(lane_count).map(run => Block.of(run)),

@@ -4,13 +4,17 @@
 // picks out the barriers nearby. Its passage through each stretch of a few steps then says how
 // close each of those could be, and a stretch is only measured step by step if it could change an
 // answer.
+part specs/contacts
+
 import ./course { Course, leg_steps }
 import ./farm { Barrier, Obstacle }
-import ./geometry { Segment }
+import ./geometry { Segment, point, relative_to }
+import ./motion { Frame, outline }
 import ./passage { Passage, Passages }
 import ./rigs { Rig }
 import ./rows {
-  Frames, Lane, Row, StepRow, Trail, greater, lane_count, lanes_below, lesser, never_step, row_of,
+  Frames, Lane, Poses, Row, StepRow, Trail, greater, lane_count, lanes_below, lesser, never_step,
+  row_of,
 }
 import ./vehicle { Body, Vehicle, max_bodies }
 
@@ -27,10 +31,12 @@ type Suspect { bound: Row, barrier: Size, body: Size, is_sampled: Bool = false }
 // The suspect with the lowest bound in each lane.
 type Likeliest { bound: Row, suspect: [u32; lane_count] }
 
+type Stretches = [Passages; stretch_count]
+
 // Working space, which is too large to clear for each leg.
 pub type Finder {
   pub readonly whole: Passages = [Passage {}; max_bodies],
-  stretches: [Passages; stretch_count] = [[Passage {}; max_bodies]; stretch_count],
+  stretches: Stretches = [[Passage {}; max_bodies]; stretch_count],
   suspects: List<Suspect> = [],
 }
 
@@ -44,6 +50,9 @@ inline fn squared_distance(body: Body, x: F32, y: F32) -> F32 {
 
 // geometry's `clearance` for one lane, with no branches. It rounds just as that one does.
 pub inline fn clearance(body: Body, now: Frames, k: Lane, segment: Segment) -> F32 {
+  claim plain_clearance(body, now.lane(k), segment).is_nan()
+    or result == plain_clearance(body, now.lane(k), segment)
+
   (hx, hy) = (now.heading_x[k], now.heading_y[k])
   x = segment.middle.x - (now.x[k] + hx * body.centre_ahead)
   y = segment.middle.y - (now.y[k] + hy * body.centre_ahead)
@@ -65,8 +74,45 @@ pub inline fn clearance(body: Body, now: Frames, k: Lane, segment: Segment) -> F
 
   to_end = squared_distance(body, mx + half_x, my + half_y)
   to_start = squared_distance(body, mx - half_x, my - half_y)
+  spec rectangle = outline(body, now.lane(k))
+  spec middle = relative_to(rectangle.heading, segment.middle - rectangle.centre)
+  spec direction = relative_to(rectangle.heading, segment.direction)
+  spec half = direction * segment.half_length
+  spec widest = max(max(gap_ahead, gap_aside), gap_to_line)
+  prove widest.is_nan() or widest == widest_gap
+  spec plain_end = rectangle.squared_distance(middle + half)
+  spec plain_start = rectangle.squared_distance(middle - half)
+  prove plain_end.is_nan() or identical(plain_end, to_end)
+  prove plain_start.is_nan() or identical(plain_start, to_start)
+  prove min(plain_end, plain_start).is_nan()
+    or min(plain_end, plain_start) == lesser(to_end, to_start)
+  prove min(plain_end, plain_start).sqrt().is_nan()
+    or min(plain_end, plain_start).sqrt() == lesser(to_end, to_start).sqrt()
+  prove identical(
+    plain_clearance(body, now.lane(k), segment),
+    (if widest <= 0.0 or widest.is_nan() {
+      widest
+    } else if faces_corner {
+      gap_to_line
+    } else {
+      min(plain_end, plain_start).sqrt()
+    }) - segment.radius,
+  )
   distance = if faces_corner { gap_to_line } else { lesser(to_end, to_start).sqrt() }
   (if widest_gap <= 0.0 { widest_gap } else { distance }) - segment.radius
+}
+
+inline fn Suspect.bounds_by_stretch(
+  self,
+  course: Course,
+  stretches: Stretches,
+) -> [Row; stretch_count] {
+  require @body < course.vehicle.bodies.size, @barrier < course.blocks.barriers.size
+
+  claim never panics
+
+  segment = course.blocks.barriers[@barrier].segment
+  passage.bounds_in_turn(stretches, @body, course.vehicle.bodies[@body], segment)
 }
 
 // Works out the bodies' passages along a trail. Call it before `find`.
@@ -127,6 +173,10 @@ inline fn Finder.add_suspects(edit self, course: Course, limits: Row, edit likel
 // Returns how near a barrier has to come, from this step on, to be each lane's tightest clearance
 // or its first strike.
 inline fn Contacts.limits(self, first_step: u32, floor: F32) -> Row {
+  claim every k in 0..lane_count {
+    if first_step <= @strike_step[k] { result[k] >= 0.0 }
+  }
+
   var limits = row_of(0.0)
   for k in 0..lane_count {
     limits[k] = greater(@tightest[k], if first_step <= @strike_step[k] { 0.0 } else { floor })
@@ -145,15 +195,48 @@ inline fn Contacts.measure(
   from: Size,
   to: Size,
 ) {
+  claim is_known(course, suspect) and @keeps(old self)
+  claim every ceilings: Row {
+    if (old self).are_real(course, trail, last_step, ceilings) {
+      @are_real(course, trail, last_step, ceilings)
+    }
+  }
+
+  claim every k in 0..lane_count {
+    every at in from..min(to, leg_steps) {
+      if at <= last_step[k] and is_touch(course, trail[at], k, suspect.body, suspect.barrier) {
+        @is_no_later(k, at, course.blocks.barriers[suspect.barrier].obstacle)
+      }
+    }
+  }
+
   body = course.vehicle.bodies[suspect.body]
   Barrier { segment, obstacle } = course.blocks.barriers[suspect.barrier]
   var tightest = @tightest, struck = [never_step; lane_count]
   for at in from..to {
+    invariant every k in 0..lane_count {
+      struck[k] <= never_step
+        and (tightest[k] > 0.0) == (@tightest[k] > 0.0 and struck[k] == never_step)
+        and if struck[k] < never_step {
+          struck[k] <= last_step[k]
+            and is_touch(course, trail[struck[k]], k, suspect.body, suspect.barrier)
+        }
+    }
+
+    invariant every k in 0..lane_count {
+      every done in from..min(at, leg_steps) {
+        if done <= last_step[k]
+            and is_touch(course, trail[done], k, suspect.body, suspect.barrier) {
+          struck[k] <= done
+        }
+      }
+    }
+
     (step, now) = (u32(at), trail[at][suspect.body])
     for k in 0..lane_count {
       measured = clearance(body, now, k, segment)
       gap = if step <= last_step[k] { measured } else { F32.infinity() }
-      tightest[k] = lesser(tightest[k], gap)
+      tightest[k] = lesser(gap, tightest[k])
       struck[k] = min(struck[k], if gap <= 0.0 { step } else { never_step })
     }
   }
@@ -166,6 +249,35 @@ inline fn Contacts.measure(
   }
 }
 
+// Measures each stretch in which the suspect could change some lane's answer.
+inline fn Contacts.examine(
+  edit self,
+  course: Course,
+  suspect: Suspect,
+  stretches: Stretches,
+  trail: Trail,
+  last_step: StepRow,
+) {
+  claim @keeps(old self) and @cover(course, trail, last_step, stretches, suspect, leg_steps)
+  claim every ceilings: Row {
+    if (old self).are_real(course, trail, last_step, ceilings) {
+      @are_real(course, trail, last_step, ceilings)
+    }
+  }
+
+  floor = -course.deepest_overlap
+  if lanes_below(suspect.bound, @limits(0, floor)) == 0 { return }
+  for i, bound in suspect.bounds_by_stretch(course, stretches) {
+    invariant @keeps(old self)
+      and @cover(course, trail, last_step, stretches, suspect, i * stretch_steps)
+
+    first = i * stretch_steps
+    if lanes_below(bound, @limits(u32(first), floor)) != 0 {
+      @measure(course, suspect, trail, last_step, first, first + stretch_steps)
+    }
+  }
+}
+
 // A lane reports any larger clearance as its ceiling, so a low one saves work.
 pub simd fn Finder.find(
   edit self,
@@ -174,6 +286,9 @@ pub simd fn Finder.find(
   last_step: StepRow,
   ceilings: Row,
 ) -> Contacts {
+  claim result.are_real(course, trail, last_step, ceilings)
+  claim if @bounds_held(course, trail) { result.are_first(course, trail, last_step) }
+
   floor = -course.deepest_overlap
   var contacts = Contacts {
     tightest: ceilings,
@@ -195,16 +310,12 @@ pub simd fn Finder.find(
     contacts.measure(course, suspect, trail, last_step, leg_steps - 1, leg_steps)
   }
 
-  for suspect in @suspects {
-    if lanes_below(suspect.bound, contacts.limits(0, floor)) == 0 { continue }
-    body = course.vehicle.bodies[suspect.body]
-    segment = course.blocks.barriers[suspect.barrier].segment
-    for i, bound in passage.bounds_in_turn(@stretches, suspect.body, body, segment) {
-      first = i * stretch_steps
-      if lanes_below(bound, contacts.limits(u32(first), floor)) != 0 {
-        contacts.measure(course, suspect, trail, last_step, first, first + stretch_steps)
-      }
+  for i, suspect in @suspects {
+    invariant every done in @suspects[..i] {
+      contacts.cover(course, trail, last_step, @stretches, done, leg_steps)
     }
+
+    contacts.examine(course, suspect, @stretches, trail, last_step)
   }
 
   contacts

@@ -26,6 +26,7 @@ pub type Course {
   pub readonly deepest_overlap: F32,
   arcs: List<Arc>,  // from full right lock to full left
 }
+  claim is_permutation(@blocks.barriers, @farm.barriers)
   claim @arcs.size == 2 * @vehicle.lock + 1
   claim every i, arc in @arcs {
     identical(arc, Arc.of(@vehicle.bodies[0], i - @vehicle.lock))

@@ -54,7 +54,7 @@ pub fn Rectangle.corners(self) -> [Point; 4] {
 }
 
 // Returns the squared distance to a point that's given in the rectangle's own frame.
-fn Rectangle.squared_distance(self, local: Point) -> F32 {
+pub fn Rectangle.squared_distance(self, local: Point) -> F32 {
   ahead = max(local.x.abs() - @half_length, 0.0)
   aside = max(local.y.abs() - @half_width, 0.0)
   ahead * ahead + aside * aside
@@ -74,7 +74,7 @@ pub fn clearance(body: Rectangle, segment: Segment) -> F32 {
   gap_to_line =
     line_offset.abs() - (body.half_length * direction.y.abs() + body.half_width * direction.x.abs())
   widest_gap = max(max(gap_ahead, gap_aside), gap_to_line)
-  if widest_gap <= 0.0 { return widest_gap - segment.radius }
+  if widest_gap <= 0.0 or widest_gap.is_nan() { return widest_gap - segment.radius }
 
   // The nearest points are a corner and the segment's side, or else one of the segment's ends.
   corner = point(

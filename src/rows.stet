@@ -77,7 +77,11 @@ pub inline fn greatest(row: Row) -> F32 {
   F32.from_bits(bits)
 }
 
+pub inline fn has_lane(lanes: Lanes, k: Lane) -> Bool { (lanes >> k) & 1 == 1 }
+
 pub inline fn lanes_below(row: Row, limits: Row) -> Lanes {
+  claim every k in 0..lane_count { has_lane(result, k) == (row[k] < limits[k]) }
+
   masks.bitmask_x16(k => row[k] < limits[k])
 }
 
