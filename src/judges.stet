@@ -130,18 +130,14 @@ inline fn Ledger.admit(
 
 // Measures the picks, and clears them.
 fn Judge.measure(edit self, course: Course, layer: Layer, winner: Standing) {
-  @driver.drive(
-    course,
-    @picks.size,
-    n => @picks[n].trial(layer),
-    (n, leg) => {
-      if @picks[n].position != nobody {
-        @ledger.admit(course, layer, winner, @picks[n].position, leg)
-      } else if leg.strike is some(strike) {
-        @struck.push(strike.obstacle)
-      }
-    },
-  )
+  @driver.drive(course, @picks.map(pick => pick.trial(layer)))
+  for n, leg in @driver.legs {
+    if @picks[n].position != nobody {
+      @ledger.admit(course, layer, winner, @picks[n].position, leg)
+    } else if leg.strike is some(strike) {
+      @struck.push(strike.obstacle)
+    }
+  }
 
   @picks.clear()
 }

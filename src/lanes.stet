@@ -2,12 +2,18 @@
 //
 // Every formula rounds just as the plain version's does, so the answers are the same to the last
 // bit. Reordering a sum in only one of the two would break that.
-import ./contacts { Contacts, Finder }
+part specs/lanes
+
+import ./contacts { Contacts, Finder, is_touch, plain_clearance }
 import ./course { Course, Leg, Strike, leg_steps }
-import ./motion { Pose }
+import ./farm { Obstacle }
+import ./motion { Arc, Pose, after_steps, hose_reaches, is_jackknifed }
 import ./passage { could_arrive, could_fold }
 import ./rigs { Rig, record_leg }
-import ./rows { Lane, Row, StepRow, Trail, blank_frames, lane_count, never_step }
+import ./rows { Lane, Row, StepRow, Trail, blank_frames, lane_count, never_step, pose_in }
+import ./strikes {
+  ends_rightly, hits, is_first_strike, is_touching, must_stop, takes_step, touches,
+}
 import ./vehicle { Steering, max_bodies }
 
 // Two rigs nearly keep the divider busy, and their trails nearly fit the fastest cache.
@@ -16,9 +22,23 @@ const batch_size = 2
 // A leg to drive. It reports any larger clearance as `ceiling`.
 pub data Trial { from: Pose, steering: Steering, ceiling: F32 }
 
+// The leg has the plain version's first strike and its end, and is clear just when it has no
+// strike.
+pub spec fn Trial.gives(self, course: Course, leg: Leg) -> Bool {
+  @steering.abs() <= course.vehicle.lock
+    and is_first_strike(course, @from, course.arc(@steering), leg.strike)
+    and ends_rightly(course, @from, course.arc(@steering), leg)
+    and if @ceiling > 0.0 { (leg.tightest > 0.0) == (leg.strike is none) }
+}
+
 // Working space, which is too large to clear for each leg. A list of rows keeps each in one cache
 // line.
 pub type Driver {
+  pub readonly legs: List<Leg> = [],
+
+  // Whether the bounds told the truth about each of those legs. Only tests show that they always
+  // do.
+  pub readonly bounds_held: ProofOnly<Bool> = proof_only(true),
   rigs: List<Rig> = List.filled(batch_size, Rig.new()),
   trails: List<Trail> = List.filled(batch_size, [[blank_frames; max_bodies]; leg_steps]),
   ceilings: List<Row> = List.filled(batch_size, [0.0; lane_count]),
@@ -31,12 +51,22 @@ pub fn Driver.new() -> Driver { Driver {} }
 type Outcomes { contacts: Contacts, fold_step: StepRow, arrival_step: StepRow, last_step: StepRow }
 
 inline fn fold_steps(course: Course, trail: Trail) -> StepRow {
+  claim every k in 0..lane_count {
+    is_first_fold(course, trail, k, result[k], course.vehicle.bodies.size, 0)
+  }
+
   var folded = [never_step; lane_count]
   for i in 1..course.vehicle.bodies.size {
     limit = course.vehicle.bodies[i].fold_cosine
     for step in 0..leg_steps {
+      invariant every k in 0..lane_count { is_first_fold(course, trail, k, folded[k], i, step) }
+
       (tower, towed) = (trail[step][i - 1], trail[step][i])
       for k in 0..lane_count {
+        invariant every j in 0..lane_count {
+          is_first_fold(course, trail, j, folded[j], i, if j < k { step + 1 } else { step })
+        }
+
         cosine = tower.heading_x[k] * towed.heading_x[k] + tower.heading_y[k] * towed.heading_y[k]
         folded[k] = min(folded[k], if cosine < limit { u32(step) } else { never_step })
       }
@@ -47,16 +77,21 @@ inline fn fold_steps(course: Course, trail: Trail) -> StepRow {
 }
 
 inline fn arrival_steps(course: Course, trail: Trail) -> StepRow {
+  claim every k in 0..lane_count { is_first_arrival(course, trail, k, result[k], leg_steps) }
+
   hose = course.vehicle.hose
   target = course.farm.collection_point
   var arrived = [never_step; lane_count]
   for step in 0..leg_steps {
+    invariant every k in 0..lane_count { is_first_arrival(course, trail, k, arrived[k], step) }
+
     now = trail[step][hose.body]
     for k in 0..lane_count {
       (hx, hy) = (now.heading_x[k], now.heading_y[k])
       gap_x = now.x[k] + (hx * hose.ahead - hy * hose.left) - target.x
       gap_y = now.y[k] + (hy * hose.ahead + hx * hose.left) - target.y
       reaches = gap_x * gap_x + gap_y * gap_y <= hose.length * hose.length
+      prove reaches == arrives(course, trail, k, step)
       arrived[k] = min(arrived[k], if reaches { u32(step) } else { never_step })
     }
   }
@@ -65,6 +100,8 @@ inline fn arrival_steps(course: Course, trail: Trail) -> StepRow {
 }
 
 simd fn Driver.outcomes(edit self, course: Course, rig: Size) -> Outcomes {
+  claim if @bounds_hold(course, rig) { result.are_right(course, @trails[rig], @ceilings[rig]) }
+
   trail = @trails[rig]
   @finder.trace(course.vehicle, @rigs[rig], trail)
   var fold_step = [never_step; lane_count], arrival_step = [never_step; lane_count]
@@ -82,52 +119,125 @@ simd fn Driver.outcomes(edit self, course: Course, rig: Size) -> Outcomes {
   Outcomes { contacts, fold_step, arrival_step, last_step }
 }
 
-inline fn Outcomes.leg(self, trail: Trail, k: Lane, from: Pose, body_count: Size) -> Leg {
+inline fn Outcomes.leg(self, course: Course, trail: Trail, k: Lane, trial: Trial) -> Leg {
+  claim every ceilings: Row {
+    if @are_right(course, trail, ceilings) and trial.is_in(course, trail, ceilings, k) {
+      trial.gives(course, result)
+    }
+  }
+
   var leg = Leg {
-    end_pose: from,
+    end_pose: trial.from,
     ending: :drives_on,
     tightest: @contacts.tightest[k],
     strike: none,
   }
 
-  for i in 0..body_count { leg.end_pose[i] = trail[@last_step[k]][i].lane(k) }
+  for i in 0..course.vehicle.bodies.size { leg.end_pose[i] = trail[@last_step[k]][i].lane(k) }
   if @arrival_step[k] == @last_step[k] { leg.ending = :arrived }
   if @fold_step[k] == @last_step[k] { leg.ending = :jackknifed }
   if @contacts.strike_step[k] != never_step {
     leg.strike = Strike { step: Int(@contacts.strike_step[k]) + 1, obstacle: @contacts.obstacle[k] }
   }
 
+  prove every ceilings: Row {
+    if @are_right(course, trail, ceilings) and trial.is_in(course, trail, ceilings, k) {
+      trial.gives(course, leg)
+    }
+  } by {
+    spec arc = course.arc(trial.steering)
+    spec last = @last_step[k]
+    strikes_the_same(course, self, trail, ceilings, k, trial.from, arc)
+    takes_the_same_steps(course, self, trail, ceilings, k, trial.from, arc)
+    same_step(course, trail, k, trial.from, arc, last)
+    prove identical(leg.end_pose, after_steps(course.vehicle, trial.from, arc, last + 1))
+    prove takes_step(course, trial.from, arc, last + 1)
+    prove ends_rightly(course, trial.from, arc, leg)
+  }
+
   leg
 }
 
-// Drives `count` trials, and passes on each one's position and leg, in order. It's quickest if each
-// run of sixteen start close together.
-pub inline fn Driver.drive(
-  edit self,
-  course: Course,
-  count: Size,
-  trial_at: fn(Size) -> Trial,
-  finish: fn(Size, Leg),
-) {
-  for first in 0..count by batch_size * lane_count {
-    rig_count = min((count - first).ceil_div(lane_count), batch_size)
-    for i in 0..rig_count {
-      for k in 0..lane_count {
-        // Spare lanes repeat the last trial.
-        trial = trial_at(min(first + i * lane_count + k, count - 1))
-        @rigs[i].place(k, trial.from)
-        @rigs[i].steer(k, course.arc(trial.steering))
-        @ceilings[i][k] = trial.ceiling
-      }
+// Puts one of the first trials in each lane. Spare lanes repeat the last trial.
+inline fn load(edit rig: Rig, edit ceilings: Row, course: Course, trials: [Trial]) {
+  claim every k in 0..min(lane_count, trials.size) { trials[k].is_set(course, rig, ceilings, k) }
+
+  for k in 0..lane_count {
+    invariant every j in 0..min(k, trials.size) { trials[j].is_set(course, rig, ceilings, j) }
+
+    trial = trials[min(k, trials.size - 1)]
+    rig.place(k, trial.from)
+    rig.steer(k, course.arc(trial.steering))
+    ceilings[k] = trial.ceiling
+  }
+}
+
+// Each leg so far is the one that its trial should give, unless a bound has failed.
+pub spec fn Driver.has_driven(self, course: Course, trials: [Trial]) -> Bool {
+  @legs.size <= trials.size
+    and if @bounds_held {
+      every n, leg in @legs { trials[n].gives(course, leg) }
+    }
+}
+
+// Adds the legs of a rig that has just been driven.
+inline fn Driver.unload(edit self, course: Course, rig: Size, trials: [Trial]) {
+  proved require @has_driven(course, trials) and rig < @trails.size and rig < @ceilings.size
+  proved require every k in 0..min(lane_count, trials.size - @legs.size) {
+    trials[@legs.size + k].is_in(course, @trails[rig], @ceilings[rig], k)
+  }
+
+  claim @has_driven(course, trials) and @legs.size == min(old @legs.size + lane_count, trials.size)
+  claim @bounds_held == (old @bounds_held and @bounds_hold(course, rig))
+
+  outcomes = @outcomes(course, rig)
+  @bounds_held = proof_only(@bounds_held and @bounds_hold(course, rig))
+  first = @legs.size
+  for k in 0..min(lane_count, trials.size - first) {
+    invariant @has_driven(course, trials) and @legs.size == first + k
+
+    @legs.push(outcomes.leg(course, @trails[rig], k, trials[first + k]))
+  }
+}
+
+// Drives as many of the trials that are left as the rigs can hold.
+fn Driver.drive_batch(edit self, course: Course, trials: [Trial]) {
+  proved require @has_driven(course, trials)
+
+  claim @has_driven(course, trials)
+
+  first = @legs.size
+  rig_count = min((trials.size - first).ceil_div(lane_count), batch_size)
+  for i in 0..rig_count {
+    invariant every j in 0..i {
+      j < @rigs.size
+        and j < @ceilings.size
+        and every k in 0..min(lane_count, trials.size - first - j * lane_count) {
+          trials[first + j * lane_count + k].is_set(course, @rigs[j], @ceilings[j], k)
+        }
     }
 
-    record_leg(course.vehicle, edit @rigs[..rig_count], edit @trails)
-    for i in 0..rig_count {
-      outcomes = @outcomes(course, i)
-      for k in 0..min(lane_count, count - first - i * lane_count) {
-        at = first + i * lane_count + k
-        finish(at, outcomes.leg(@trails[i], k, trial_at(at).from, course.vehicle.bodies.size))
-      }
-    }
+    load(edit @rigs[i], edit @ceilings[i], course, trials[first + i * lane_count..])
   }
+
+  record_leg(course.vehicle, edit @rigs[..rig_count], edit @trails)
+
+  for i in 0..rig_count {
+    invariant @has_driven(course, trials) and @legs.size == min(first + i * lane_count, trials.size)
+
+    @unload(course, i, trials)
+  }
+}
+
+// Drives the trials, and leaves their legs in `legs`. It's quickest if each run of sixteen start
+// close together.
+pub fn Driver.drive(edit self, course: Course, trials: [Trial]) {
+  claim @legs.size == trials.size
+  claim if @bounds_held {
+    every n, trial in trials { trial.gives(course, @legs[n]) }
+  }
+
+  @legs.clear()
+  @bounds_held = proof_only(true)
+  while @legs.size < trials.size { @drive_batch(course, trials) }
 }

@@ -33,14 +33,13 @@ fn spread(lock: Steering) -> [Steering; lane_count] {
 }
 
 fn drive_legs(course: Course, from: Pose, steerings: [Steering], edit driver: Driver) -> List<Leg> {
-  var legs = List<Leg>()
-  driver.drive(
-    course,
-    steerings.size,
-    k => Trial { from, steering: steerings[k], ceiling: course.ample_clearance },
-    (_, leg) => legs.push(leg),
-  )
-  legs
+  driver.drive(course, steerings.map(steering => Trial {
+    from,
+    steering,
+    ceiling: course.ample_clearance,
+  }))
+
+  driver.legs
 }
 
 // Compares every lane with the plain version, leg after leg, going on from the lane that `choose`
@@ -124,7 +123,22 @@ test "lanes match for any vehicle, when each has its own start and ceiling" (see
     expected.push(Leg { ..leg, tightest: min(leg.tightest, ceiling) })
   }
 
-  var driver = Driver.new(), legs = List<Leg>()
-  driver.drive(course, trials.size, i => trials[i], (_, leg) => legs.push(leg))
-  expect legs == expected
+  var driver = Driver.new()
+  driver.drive(course, trials)
+  expect driver.legs == expected
+}
+
+// This is the very condition that the proof of `Driver.drive` rests on.
+test "the bounds hold for any vehicle on a cluttered farm" (seed: u32) {
+  var rng = random.new(seed), driver = Driver.new()
+  vehicle = samples.any_tanker(edit rng)
+  drawing =
+    "start: 0,0 bearing 90\nedge: -99,-99 99,-99 99,99 -99,99 -99,-99\n{any_drawing(edit rng)}"
+  course = Course.new(vehicle, farm.parse(drawing), 1.0) catch _ { return }
+  var pose = course.start
+  for _ in 0..3 {
+    pose =
+      drive_legs(course, pose, spread(vehicle.lock), edit driver)[rng.below(lane_count)].end_pose
+    claim driver.bounds_hold(course, 0)
+  }
 }

@@ -82,6 +82,8 @@ pub fn advance(vehicle: Vehicle, pose: Pose, arc: Arc) -> Pose {
 }
 
 pub spec fn after_steps(vehicle: Vehicle, from: Pose, arc: Arc, steps: Int) -> Pose {
+  claim every i in vehicle.bodies.size..max_bodies { identical(result[i], from[i]) }
+
   if steps <= 0 {
     from
   } else {
@@ -100,6 +102,10 @@ pub fn outline(body: Body, frame: Frame) -> Rectangle {
 
 // Says whether a trailer has folded past its limit, where it would hit the body that tows it.
 pub fn is_jackknifed(vehicle: Vehicle, pose: Pose) -> Bool {
+  claim result == any i in 1..vehicle.bodies.size {
+    pose[i - 1].heading.dot(pose[i].heading) < vehicle.bodies[i].fold_cosine
+  }
+
   for i in 1..vehicle.bodies.size {
     (tower, towed) = (pose[i - 1].heading, pose[i].heading)
     if tower.x * towed.x + tower.y * towed.y < vehicle.bodies[i].fold_cosine { return true }

@@ -4,7 +4,9 @@ import ./course { Course, Leg, Strike, leg_steps }
 import ./farm { Obstacle }
 import ./geometry { clearance }
 import ./motion { Pose, advance, after_steps, hose_reaches, is_jackknifed, outline }
-import ./strikes { hits, is_first_strike, is_touching, takes_step, touches }
+import ./strikes {
+  ends_rightly, hits, must_stop, is_first_strike, is_touching, takes_step, touches,
+}
 import ./vehicle { Steering }
 
 // Lists the obstacles that a pose touches, and lowers `tightest` to its least gap.
@@ -39,6 +41,7 @@ fn measure(course: Course, pose: Pose, edit tightest: F32) -> List<Obstacle> {
 
 pub fn drive_leg(course: Course, from: Pose, steering: Steering) -> Leg {
   claim is_first_strike(course, from, course.arc(steering), result.strike)
+  claim ends_rightly(course, from, course.arc(steering), result)
 
   (vehicle, arc) = (course.vehicle, course.arc(steering))
   var leg = Leg {
@@ -50,7 +53,8 @@ pub fn drive_leg(course: Course, from: Pose, steering: Steering) -> Leg {
 
   for step in 1..leg_steps + 1 {
     invariant identical(leg.end_pose, after_steps(vehicle, from, arc, step - 1))
-    invariant step > leg_steps or takes_step(course, from, arc, step)
+    invariant takes_step(course, from, arc, min(step, leg_steps))
+    invariant leg.ending is :drives_on and (step == 1 or not must_stop(course, leg.end_pose))
     invariant if leg.strike is some(first) {
       first.step < step and is_first_strike(course, from, arc, first)
     }

@@ -177,23 +177,21 @@ pub inline fn Tree.grow<T: Plain>(
     var answers = replace(edit own_chosen, [])
     answers.clear()
     job.struck.clear()
-    job.driver.drive(
-      course,
-      own.size * lane_count,
-      n => own[n / lane_count].trial(course, n % lane_count),
-      (n, leg) => {
-        fork = own[n / lane_count]
-        if is_cross_checked { cross_check(course, fork.trial(course, n % lane_count), leg) }
-        if fork.branch.standing.is_clean() and leg.strike is some(strike) {
-          job.struck.push(strike.obstacle)
-        }
+    trials =
+      List.filled_by(own.size * lane_count, n => own[n / lane_count].trial(course, n % lane_count))
+    job.driver.drive(course, trials)
+    for n, leg in job.driver.legs {
+      fork = own[n / lane_count]
+      if is_cross_checked { cross_check(course, trials[n], leg) }
+      if fork.branch.standing.is_clean() and leg.strike is some(strike) {
+        job.struck.push(strike.obstacle)
+      }
 
-        parent = u32(first_link + first + n / lane_count)
-        child =
-          fork.branch.extended(course, fork.steerings[n % lane_count], leg, parent) else return
-        if choose(child) is some(answer) { answers.push(answer) }
-      },
-    )
+      parent = u32(first_link + first + n / lane_count)
+      child =
+        fork.branch.extended(course, fork.steerings[n % lane_count], leg, parent) else continue
+      if choose(child) is some(answer) { answers.push(answer) }
+    }
 
     own_chosen = answers
   })

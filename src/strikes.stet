@@ -1,5 +1,5 @@
 // Says what a leg's first strike is. The plain version and the vector code are both held to this.
-import ./course { Course, Strike, leg_steps }
+import ./course { Course, Leg, Strike, leg_steps }
 import ./farm { Barrier, Obstacle }
 import ./geometry { clearance }
 import ./motion { Arc, Pose, after_steps, hose_reaches, is_jackknifed, outline }
@@ -45,6 +45,17 @@ pub spec fn is_first_strike(course: Course, from: Pose, arc: Arc, strike: Strike
             and (first.step < step or (first.step == step and first.obstacle <= other))
         }
       }
+    }
+}
+
+// The leg ends at the first step where it has to stop, or else at its last, and says why.
+pub spec fn ends_rightly(course: Course, from: Pose, arc: Arc, leg: Leg) -> Bool {
+  (leg.ending is :jackknifed) == is_jackknifed(course.vehicle, leg.end_pose)
+    and (leg.ending is not :drives_on) == must_stop(course, leg.end_pose)
+    and any step in 1..=leg_steps {
+      takes_step(course, from, arc, step)
+        and identical(leg.end_pose, after_steps(course.vehicle, from, arc, step))
+        and (step == leg_steps or must_stop(course, leg.end_pose))
     }
 }
 

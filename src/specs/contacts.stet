@@ -1,7 +1,7 @@
 // The terms that contacts' claims are written in.
 part of contacts
 
-spec fn plain_clearance(body: Body, frame: Frame, segment: Segment) -> F32 {
+pub spec fn plain_clearance(body: Body, frame: Frame, segment: Segment) -> F32 {
   geometry.clearance(outline(body, frame), segment)
 }
 
