@@ -91,7 +91,6 @@ inline fn arrival_steps(course: Course, trail: Trail) -> StepRow {
       gap_x = now.x[k] + (hx * hose.ahead - hy * hose.left) - target.x
       gap_y = now.y[k] + (hy * hose.ahead + hx * hose.left) - target.y
       reaches = gap_x * gap_x + gap_y * gap_y <= hose.length * hose.length
-      prove reaches == arrives(course, trail, k, step)
       arrived[k] = min(arrived[k], if reaches { u32(step) } else { never_step })
     }
   }

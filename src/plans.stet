@@ -1,5 +1,7 @@
 // The steering plans that a search has tried. They form a tree, since each is an earlier plan with
 // one more leg, so only that leg has to be driven.
+part specs/plans
+
 import masks
 import parallel
 import random
@@ -11,6 +13,7 @@ import ./motion { Pose, hose_reaches }
 import ./plain
 import ./route { Plan, tightest_in }
 import ./rows { Lane, Lanes, lane_count }
+import ./strikes { blames, only_the_first_is_blamed }
 import ./vehicle { Steering }
 
 const job_count = 8
@@ -48,17 +51,30 @@ pub type Tree {
   pub readonly is_cross_checked: Bool,
   pub tally: Tally,
 }
+  claim @jobs.size == job_count
 
 pub fn Tally.new(course: Course) -> Tally {
   Tally { first_strikes: List.filled(course.farm.names.size, 0) }
 }
 
 pub fn Tally.add(edit self, other: Tally) {
+  require other.first_strikes.size == @first_strikes.size
+
+  claim @plans == old @plans + other.plans and @first_strikes.size == other.first_strikes.size
+  claim every obstacle, count in @first_strikes {
+    count == (old @first_strikes)[obstacle] + other.first_strikes[obstacle]
+  }
+
   @plans += other.plans
   for obstacle, count in other.first_strikes { @first_strikes[obstacle] += count }
 }
 
 pub fn Tally.add_strikes(edit self, struck: [Obstacle]) {
+  claim @plans == old @plans and @first_strikes.size == old @first_strikes.size
+  claim every obstacle: Obstacle {
+    @blamed_on(obstacle) == (old self).blamed_on(obstacle) + struck.count_of(obstacle)
+  }
+
   for obstacle in struck { @first_strikes[obstacle] += 1 }
 }
 
@@ -88,6 +104,15 @@ pub inline fn Branch.extended(
   leg: Leg,
   parent: u32,
 ) -> Branch? {
+  // A plan that has touched something is never clean again, so none of its later strikes count.
+  claim if result is some(child) and not @standing.tightest.is_nan() {
+    child.standing.is_clean() == (@standing.is_clean() and leg.tightest > 0.0)
+  }
+
+  claim if result is some(child) {
+    identical(child.pose, leg.end_pose) and child.steering == steering
+  }
+
   if leg.ending is :jackknifed or leg.tightest < -course.deepest_overlap { return none }
   Branch {
     pose: leg.end_pose,
@@ -142,6 +167,70 @@ inline fn Fork.trial(self, course: Course, k: Lane) -> Trial {
   Trial { from: @branch.pose, steering: @steerings[k], ceiling: course.ample_clearance }
 }
 
+// Drives every child of the forks, and lists the first strikes of those that were clean till now.
+fn Job.drive(edit self, course: Course, forks: [Fork]) {
+  claim @driver.legs.size == forks.size * lane_count
+  claim if @driver.bounds_held {
+    every n, leg in @driver.legs {
+      forks[n / lane_count].trial(course, n % lane_count).gives(course, leg)
+    }
+  }
+
+  claim @has_counted(course, forks)
+
+  @driver.drive(
+    course,
+    List.filled_by(
+      forks.size * lane_count,
+      n => forks[n / lane_count].trial(course, n % lane_count),
+    ),
+  )
+  @struck.clear()
+  for i, fork in forks {
+    invariant if @driver.bounds_held {
+      every obstacle: Obstacle {
+        @struck.count_of(obstacle) == forks[..i].sum(done => done.failures_on(course, obstacle))
+      }
+    }
+
+    legs = @driver.legs[i * lane_count..(i + 1) * lane_count]
+
+    fork.list_strikes(course, legs, edit @struck)
+  }
+}
+
+inline fn Fork.list_strikes(self, course: Course, legs: [Leg], edit struck: List<Obstacle>) {
+  require legs.size == lane_count
+
+  spec are_right = every k in 0..lane_count { @trial(course, k).gives(course, legs[k]) }
+  claim if are_right {
+    every obstacle: Obstacle {
+      struck.count_of(obstacle) == (old struck).count_of(obstacle) + @failures_on(course, obstacle)
+    }
+  }
+
+  for k, leg in legs {
+    invariant if are_right {
+      every obstacle: Obstacle {
+        struck.count_of(obstacle)
+          == (old struck).count_of(obstacle) + range_list(0, k)
+            .count(j => 0 <= j < lane_count and @branch.fails_on(course, @steerings[j], obstacle))
+      }
+    }
+
+    prove if are_right {
+      every obstacle: Obstacle {
+        blames(course, @branch.pose, @steerings[k], obstacle)
+          == (leg.strike is some(first) and first.obstacle == obstacle)
+      }
+    } by {
+      only_the_first_is_blamed(course, @branch.pose, @steerings[k], leg.strike)
+    }
+
+    if @branch.standing.is_clean() and leg.strike is some(strike) { struck.push(strike.obstacle) }
+  }
+}
+
 fn cross_check(course: Course, trial: Trial, leg: Leg) {
   if leg != plain.drive_leg(course, trial.from, trial.steering) {
     panic("a vector lane disagrees with the plain version")
@@ -164,6 +253,15 @@ pub inline fn Tree.grow<T: Plain>(
   edit chosen: List<List<T>>,
   choose: pure fn(Branch) -> T?,
 ) {
+  // Every child is counted as a plan, and each that fails is counted once, for its first strike.
+  claim @tally.plans == old @tally.plans + forks.size * lane_count
+  claim if @bounds_held() {
+    every obstacle: Obstacle {
+      @tally.blamed_on(obstacle)
+        == (old @tally).blamed_on(obstacle) + forks.sum(fork => fork.failures_on(course, obstacle))
+    }
+  }
+
   (first_link, is_cross_checked) = (@links.size, @is_cross_checked)
   chosen.grow_to(job_count, [])
   edit jobs = @jobs[..]
@@ -172,33 +270,50 @@ pub inline fn Tree.grow<T: Plain>(
     edit own_chosen = chosen[i]
     first = forks.size * i / job_count
     own = forks[first..forks.size * (i + 1) / job_count]
+    job.drive(course, own)
 
     // Lists that lie side by side would share a cache line between the cores.
     var answers = replace(edit own_chosen, [])
     answers.clear()
-    job.struck.clear()
-    trials =
-      List.filled_by(own.size * lane_count, n => own[n / lane_count].trial(course, n % lane_count))
-    job.driver.drive(course, trials)
     for n, leg in job.driver.legs {
-      fork = own[n / lane_count]
-      if is_cross_checked { cross_check(course, trials[n], leg) }
-      if fork.branch.standing.is_clean() and leg.strike is some(strike) {
-        job.struck.push(strike.obstacle)
-      }
-
+      (fork, k) = (own[n / lane_count], n % lane_count)
+      if is_cross_checked { cross_check(course, fork.trial(course, k), leg) }
       parent = u32(first_link + first + n / lane_count)
-      child =
-        fork.branch.extended(course, fork.steerings[n % lane_count], leg, parent) else continue
+      child = fork.branch.extended(course, fork.steerings[k], leg, parent) else continue
       if choose(child) is some(answer) { answers.push(answer) }
     }
 
     own_chosen = answers
   })
 
+  @count(course, forks)
   for fork in forks { @link(fork.branch) }
+}
+
+// Adds the jobs' counts to the tally.
+fn Tree.count(edit self, course: Course, forks: [Fork]) {
+  proved require every i, job in @jobs { job.has_counted(course, share(forks, i)) }
+
+  claim @tally.plans == old @tally.plans + forks.size * lane_count
+  claim if @bounds_held() {
+    every obstacle: Obstacle {
+      @tally.blamed_on(obstacle)
+        == (old @tally).blamed_on(obstacle) + forks.sum(fork => fork.failures_on(course, obstacle))
+    }
+  }
+
   @tally.plans += forks.size * lane_count
-  for job in @jobs { @tally.add_strikes(job.struck) }
+  for i, job in @jobs {
+    invariant if @bounds_held() {
+      every obstacle: Obstacle {
+        @tally.blamed_on(obstacle)
+          == (old @tally).blamed_on(obstacle)
+            + forks[..forks.size * i / job_count].sum(fork => fork.failures_on(course, obstacle))
+      }
+    }
+
+    @tally.add_strikes(job.struck)
+  }
 }
 
 // Forgets every plan but this one, and returns it with its new link.

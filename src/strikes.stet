@@ -3,6 +3,7 @@ import ./course { Course, Leg, Strike, leg_steps }
 import ./farm { Barrier, Obstacle }
 import ./geometry { clearance }
 import ./motion { Arc, Pose, after_steps, hose_reaches, is_jackknifed, outline }
+import ./vehicle { Steering }
 
 pub spec fn is_touching(course: Course, pose: Pose, body: Size, barrier: Barrier) -> Bool {
   body < course.vehicle.bodies.size
@@ -48,6 +49,13 @@ pub spec fn is_first_strike(course: Course, from: Pose, arc: Arc, strike: Strike
     }
 }
 
+// The first thing that a leg at this angle strikes is this obstacle.
+pub spec fn blames(course: Course, from: Pose, steering: Steering, obstacle: Obstacle) -> Bool {
+  steering.abs() <= course.vehicle.lock and any step in 1..=leg_steps {
+    is_first_strike(course, from, course.arc(steering), Strike { step, obstacle })
+  }
+}
+
 // The leg ends at the first step where it has to stop, or else at its last, and says why.
 pub spec fn ends_rightly(course: Course, from: Pose, arc: Arc, leg: Leg) -> Bool {
   (leg.ending is :jackknifed) == is_jackknifed(course.vehicle, leg.end_pose)
@@ -70,4 +78,19 @@ pub proof fn there_is_one_first_strike(
   require is_first_strike(course, from, arc, a), is_first_strike(course, from, arc, b)
 
   claim a == b
+}
+
+pub proof fn only_the_first_is_blamed(
+  course: Course,
+  from: Pose,
+  steering: Steering,
+  strike: Strike?,
+) {
+  require steering.abs() <= course.vehicle.lock
+  require is_first_strike(course, from, course.arc(steering), strike)
+
+  claim every obstacle: Obstacle {
+    blames(course, from, steering, obstacle)
+      == (strike is some(first) and first.obstacle == obstacle)
+  }
 }

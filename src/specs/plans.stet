@@ -1,0 +1,35 @@
+// The terms that plans' claims are written in.
+part of plans
+
+pub spec fn Tally.blamed_on(self, obstacle: Obstacle) -> Int { @first_strikes.get(obstacle) else 0 }
+
+// The plan was clean, and at this angle the plain version's first strike is on this obstacle.
+pub spec fn Branch.fails_on(self, course: Course, steering: Steering, obstacle: Obstacle) -> Bool {
+  @standing.is_clean() and blames(course, @pose, steering, obstacle)
+}
+
+pub spec fn Fork.failures_on(self, course: Course, obstacle: Obstacle) -> Int {
+  range_list(0, lane_count)
+    .count(k => 0 <= k < lane_count and @branch.fails_on(course, @steerings[k], obstacle))
+}
+
+spec fn Job.has_counted(self, course: Course, forks: [Fork]) -> Bool {
+  if @driver.bounds_held {
+    every obstacle: Obstacle {
+      @struck.count_of(obstacle) == forks.sum(fork => fork.failures_on(course, obstacle))
+    }
+  }
+}
+
+// Whether the bounds told the truth in the last call of `grow`.
+pub spec fn Tree.bounds_held(self) -> Bool {
+  every job in @jobs { job.driver.bounds_held }
+}
+
+spec fn share(forks: [Fork], job: Int) -> [Fork] {
+  if 0 <= job < job_count {
+    forks[forks.size * job / job_count..forks.size * (job + 1) / job_count]
+  } else {
+    []
+  }
+}
