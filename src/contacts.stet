@@ -9,7 +9,7 @@ part specs/contacts
 import ./course { Course, leg_steps }
 import ./farm { Barrier, Obstacle }
 import ./geometry { Segment, point, relative_to }
-import ./motion { Frame, outline }
+import ./motion { Frame, Pose, outline }
 import ./passage { Passage, Passages }
 import ./rigs { Rig }
 import ./rows {

@@ -26,6 +26,7 @@ pub type Course {
   pub readonly deepest_overlap: F32,
   arcs: List<Arc>,  // from full right lock to full left
 }
+  claim @ample_clearance > 0.0
   claim is_permutation(@blocks.barriers, @farm.barriers)
   claim @arcs.size == 2 * @vehicle.lock + 1
   claim every i, arc in @arcs {
@@ -44,6 +45,8 @@ pub data Leg { end_pose: Pose, ending: Ending, tightest: F32, strike: Strike? }
 
 // Fails unless the whole tanker starts on the track, and clear of everything.
 pub fn Course.new(take vehicle: Vehicle, take farm: Farm, ample_clearance: F32) -> Course {
+  require ample_clearance > 0.0
+
   start = lined_up(vehicle, point(0.0, 0.0), farm.start_heading)
   for i, body in vehicle.bodies {
     rectangle = outline(body, start[i])

@@ -8,6 +8,7 @@ import ./plans { Branch }
 import ./ranking { Standing }
 import ./rows { lane_count }
 import ./screens { Candidate, Child, Screen }
+import ./strikes { only_the_first_is_blamed }
 
 // With this few candidates left, it's quicker to measure them all than to go on choosing.
 const few = 2 * lane_count
@@ -30,7 +31,7 @@ type Cell {
 // The child that holds a cell, and the first that was fit to.
 pub data Holder { branch: Branch, first: Child }
 
-// A child to measure. If only its strike is wanted, its position is `nobody`.
+// A child to measure.
 type Pick { child: Child, ceiling: F32, position: Position }
 
 // A judge's candidates, and what's known of its cells.
@@ -91,12 +92,12 @@ fn Ledger.pick_likeliest(edit self, edit picks: List<Pick>) {
   }
 }
 
-inline fn Pick.trial(self, layer: Layer) -> Trial {
-  parent = @child / lane_count
+inline fn trial_of(layer: Layer, child: Child, ceiling: F32) -> Trial {
+  parent = child / lane_count
   Trial {
     from: layer.branches[parent].pose,
-    steering: layer.spread.steering(layer.jitters[parent], @child % lane_count),
-    ceiling: @ceiling,
+    steering: layer.spread.steering(layer.jitters[parent], child % lane_count),
+    ceiling,
   }
 }
 
@@ -130,16 +131,47 @@ inline fn Ledger.admit(
 
 // Measures the picks, and clears them.
 fn Judge.measure(edit self, course: Course, layer: Layer, winner: Standing) {
-  @driver.drive(course, @picks.map(pick => pick.trial(layer)))
+  @driver.drive(course, @picks.map(pick => trial_of(layer, pick.child, pick.ceiling)))
   for n, leg in @driver.legs {
-    if @picks[n].position != nobody {
-      @ledger.admit(course, layer, winner, @picks[n].position, leg)
-    } else if leg.strike is some(strike) {
-      @struck.push(strike.obstacle)
-    }
+    @ledger.admit(course, layer, winner, @picks[n].position, leg)
   }
 
   @picks.clear()
+}
+
+pub spec fn Judge.bounds_held(self) -> Bool { @driver.bounds_held }
+
+pub spec fn Judge.has_counted(self, course: Course, layer: Layer, children: [Child]) -> Bool {
+  if @bounds_held() {
+    every obstacle: Obstacle {
+      @struck.count_of(obstacle) == children.count(child => layer.fails_on(course, child, obstacle))
+    }
+  }
+}
+
+// Lists the first strikes of these children. A low ceiling saves measuring their clearance.
+fn Judge.list_strikes(edit self, course: Course, layer: Layer, children: [Child]) {
+  proved require every child in children { layer.was_clean(child) }
+
+  claim @has_counted(course, layer, children)
+
+  trials = children.map(child => trial_of(layer, child, -course.deepest_overlap))
+  @driver.drive(course, trials)
+  @struck.clear()
+  for n, leg in @driver.legs {
+    invariant @has_counted(course, layer, children[..n])
+
+    prove if @bounds_held() {
+      every obstacle: Obstacle {
+        layer.fails_on(course, children[n], obstacle)
+          == (leg.strike is some(first) and first.obstacle == obstacle)
+      }
+    } by {
+      only_the_first_is_blamed(course, trials[n].from, trials[n].steering, leg.strike)
+    }
+
+    if leg.strike is some(strike) { @struck.push(strike.obstacle) }
+  }
 }
 
 // What one judge of a layer is told. Its cells run from `first_cell` up to `end_cell`.
@@ -169,15 +201,14 @@ pub fn Judge.run(
   screens: [Screen],
   docket: Docket,
 ) {
-  @struck.clear()
+  proved require every child in docket.may_strike { layer.was_clean(child) }
+
+  claim @has_counted(course, layer, docket.may_strike)
+
   @ledger.begin(screens, docket)
   count = u32(@ledger.candidates.size)
   for position in 0..count { @ledger.offer(position) }
   @ledger.pick_likeliest(edit @picks)
-  for child in docket.may_strike {
-    @picks.push(Pick { child, ceiling: -course.deepest_overlap, position: nobody })
-  }
-
   @measure(course, layer, winner)
   @open.clear()
   for position in 0..count {
@@ -194,6 +225,7 @@ pub fn Judge.run(
   for position in @open { @picks.push(@ledger.pick(position)) }
   @measure(course, layer, winner)
   @ledger.note_firsts()
+  @list_strikes(course, layer, docket.may_strike)
 }
 
 pub fn Judge.kept(self) -> [Holder] { @ledger.kept }

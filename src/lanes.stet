@@ -4,7 +4,7 @@
 // bit. Reordering a sum in only one of the two would break that.
 part specs/lanes
 
-import ./contacts { Contacts, Finder, is_touch, plain_clearance }
+import ./contacts { Contacts, Finder, has_gaps, is_touch, same_barriers }
 import ./course { Course, Leg, Strike, leg_steps }
 import ./farm { Obstacle }
 import ./motion { Arc, Pose, after_steps, hose_reaches, is_jackknifed }

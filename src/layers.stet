@@ -1,11 +1,16 @@
 // One leg of a pass along the band: the plans to extend, and the rules for which of their children
 // are kept. `Layer.grow` applies those rules to every child, and the sieve gets the same result
 // faster.
+part specs/layers
+
 import ./course { Course }
+import ./farm { Obstacle }
 import ./geometry { relative_to }
 import ./motion { Frame, Pose }
-import ./plans { Branch, Fork, Spread, Tree }
+import ./plans { Branch, Fork, Spread, Tally, Tree }
 import ./ranking { Ranking, Standing }
+import ./rows { lane_count }
+import ./vehicle { Steering }
 
 // A plan may turn off the best one's heading by enough to leave the band in this many metres.
 pub const drift_length = 4.0
@@ -26,7 +31,7 @@ pub data Layer {
   cells: Cells,
   ranking: Ranking,     // a child has to beat the winner by this
   on_the_way: Ranking,  // and the others in its cell by this
-}
+} where jitters.size == branches.size, jitters.all(jitter => jitter < spread.width)
 
 // Returns the three offsets that choose a cell, in cells.
 pub inline fn Layer.offsets(self, truck: Frame, last: Frame, guide_last: Frame) -> (F32, F32, F32) {
@@ -50,10 +55,19 @@ fn slot(value: F32, cells: Cells) -> i16? { i16(try value.round_half_even().to_i
 // Returns the best child in each cell, in the order that the cells were reached. A child that
 // arrives may become the winner.
 pub fn Layer.grow(self, course: Course, edit winner: Branch, edit tree: Tree) -> List<Branch> {
+  claim if tree.bounds_held() { @is_tallied(course, old tree.tally, tree.tally) }
+
   forks = List.filled_by(@branches.size, i => Fork {
     branch: @branches[i],
     steerings: @spread.steerings(@jitters[i]),
   })
+
+  prove every obstacle: Obstacle {
+    forks.sum(fork => fork.failures_on(course, obstacle))
+      == @failures_on(course, 0, forks.size * lane_count, obstacle)
+  } by {
+    forks_fail_alike(course, self, forks, obstacle)
+  }
 
   var children = List<List<Branch>>(), kept = Map<Cell, Branch>()
 

@@ -30,7 +30,7 @@ pub data Branch {
 }
 
 // The first lane's angle, and the range that the others are spread over.
-pub data Spread { first: Steering, low: Steering, width: Width }
+pub data Spread { first: Steering, low: Steering, width: Width } where low + width - 1 <= 600
 
 type Width = Int where 1 <= it <= 1201
 
@@ -127,11 +127,15 @@ pub inline fn Branch.extended(
 
 // A jitter is below the width, and shifts all the lanes but the first.
 pub inline fn Spread.steering(self, jitter: u16, k: Lane) -> i32 {
+  claim if jitter < @width { result == @first or @low <= result < @low + @width }
+
   steps = (u32(max(k, 1) - 1) * u32(@width) + u32(jitter)) / (lane_count - 1)
   if k == 0 { i32(@first) } else { i32(@low) + i32(steps) }
 }
 
 pub inline fn Spread.steerings(self, jitter: u16) -> [Steering; lane_count] {
+  claim every k in 0..lane_count { result[k] == @steering(jitter, k) }
+
   var steerings: [Steering; lane_count] = [0; lane_count]
   for k in 0..lane_count { steerings[k] = @steering(jitter, k) }
   steerings

@@ -35,6 +35,8 @@ pub fn Rig.new() -> Rig {
 }
 
 pub inline fn Rig.place_all(edit self, pose: Pose) {
+  claim every k in 0..lane_count { identical(pose_in(@poses, k), pose) }
+
   for i in 0..max_bodies { @poses[i] = Frames.all(pose[i]) }
 }
 

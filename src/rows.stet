@@ -36,6 +36,8 @@ inline fn broadcast(value: F32) -> Row {
 }
 
 pub inline fn Frames.all(frame: Frame) -> Frames {
+  claim every k in 0..lane_count { identical(result.lane(k), frame) }
+
   Frames {
     x: broadcast(frame.axle.x),
     y: broadcast(frame.axle.y),

@@ -70,3 +70,16 @@ pub fn any_tanker(edit rng: random.Rng) -> Vehicle {
 fn any_size(edit rng: random.Rng, low: Int, high: Int) -> F64 {
   F64((rng.between(12 * low - 2 * high, 12 * high - 2 * low)).clamp(10 * low, 10 * high)) / 10.0
 }
+
+// Rough verges, which close in on the tanker from 1 m ahead of it, and may pinch it.
+pub fn any_lane(vehicle: Vehicle, edit rng: random.Rng) -> Text {
+  var drawing = "start: 0,0 bearing 90\nedge: -99,-99 99,-99 99,99 -99,99 -99,-99\n"
+  for side in [1.0, -1.0] {
+    aside = F64(vehicle.bodies[0].half_width) + F64(rng.between(-1, 12)) / 10.0
+    points = List.filled_by(7, i => "{i + 1},{side * (aside + F64(rng.below(4)) / 30.0)}")
+    drawing += "fence verge {side}: {points.join(" ")}\n"
+    drawing += "post: {rng.between(1, 6)},{side * aside} radius 0.{rng.below(2)}\n"
+  }
+
+  "{drawing}collect: {if rng.chance(0.2) { rng.between(0, 9) } else { 90 }},0"
+}

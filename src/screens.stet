@@ -1,18 +1,22 @@
 // The first half of the sieve. It drives every child of a layer, but only puts bounds on its
 // clearance: from above by measuring a few likely barriers, and from below by the bodies' passages.
+part specs/screens
+
 import masks
-import ./contacts { clearance }
-import ./course { Course, leg_steps }
+import ./contacts { clearance, has_gaps, is_touch, same_barriers }
+import ./course { Course, Strike, leg_steps }
 import ./farm { Obstacle }
-import ./geometry { Segment }
 import ./layers { Layer }
+import ./motion { Arc, Pose, after_steps, hose_reaches, is_jackknifed }
 import ./passage { Corridor, Passage, Passages, could_arrive, could_fold }
 import ./ranking { Standing, touch_strain }
 import ./rigs { Rig, batch_size, skim_leg }
 import ./rows {
-  Lanes, Poses, Row, blank_frames, each_lane, greater, lane_count, lanes_below, lesser, row_of,
+  Lane, Lanes, Poses, Row, blank_frames, each_lane, greater, has_lane, lane_count, lanes_below,
+  lesser, pose_in, row_of,
 }
-import ./vehicle { max_bodies }
+import ./strikes { blames, hits, is_first_strike, is_touching, must_stop, takes_step, touches }
+import ./vehicle { Steering, max_bodies }
 
 pub const judge_count = 4
 
@@ -35,8 +39,8 @@ pub data Candidate {
   status: Status,
 }
 
-// A barrier that's likely to be the nearest one to a body.
-type Witness { body: Size, segment: Segment }
+// A barrier that's likely to be the nearest one to a body, by its position in the blocks.
+type Witness { body: Size, barrier: Size }
 
 // What a few children say about the whole layer: witnesses for the leg's first and last steps, and
 // a corridor for each body. Any would give the same result, but good ones save work.
@@ -53,6 +57,10 @@ pub type Screen {
   pub readonly struck: List<Obstacle> = [],  // by children that were clean till now
   pub readonly may_strike: List<Child> = [],  // such children whose strikes are in doubt
   pub readonly may_arrive: Bool = false,  // if so, the rest is incomplete
+
+  // Whether the bounds told the truth about each child. Only tests show that they always do.
+  pub readonly bounds_held: ProofOnly<Bool> = proof_only(true),
+  pub readonly first_child: ProofOnly<Int> = proof_only(0),
 }
 
 // Working space. It holds only rows, so on the stack each lies in one cache line.
@@ -63,6 +71,31 @@ type Batch {
 }
 
 pub fn Screen.new() -> Screen { Screen { candidates: [List<Candidate>(); judge_count] } }
+
+// Puts one of the parent's children in each lane.
+inline fn load(edit rig: Rig, course: Course, layer: Layer, parent: Size) {
+  claim is_loaded(rig, course, layer, parent)
+
+  rig.place_all(layer.branches[parent].pose)
+  for k, steering in layer.spread.steerings(layer.jitters[parent]) {
+    invariant every j in 0..k { is_steered(rig, course, layer, parent, j) }
+
+    rig.steer(k, course.arc(steering))
+  }
+}
+
+// Drives the children of `count` parents, from `first` on.
+inline fn Batch.drive(edit self, course: Course, layer: Layer, first: Size, count: Size) {
+  require count <= batch_size
+
+  claim every i in 0..count {
+    are_children(course, layer, first + i, @firsts[i], @rigs[i].poses)
+  }
+
+  for i in 0..count { load(edit @rigs[i], course, layer, first + i) }
+
+  skim_leg(course.vehicle, edit @rigs[..count], edit @firsts)
+}
 
 inline fn Batch.trace(edit self, course: Course, i: Size) {
   rig = @rigs[i]
@@ -96,8 +129,7 @@ inline fn Nearest.list(self, course: Course, edit witnesses: List<Witness>) {
   while rest != 0 {
     pair = @pair[rest.trailing_zeros()]
     rest &= masks.bitmask_x16(k => @pair[k] != pair)
-    segment = course.blocks.barriers[pair / max_bodies].segment
-    witnesses.push(Witness { body: pair % max_bodies, segment })
+    witnesses.push(Witness { body: pair % max_bodies, barrier: pair / max_bodies })
   }
 }
 
@@ -136,10 +168,16 @@ inline fn lower_to_witnesses(
   witnesses: [Witness],
   poses: Poses,
 ) {
+  claim every k in 0..lane_count {
+    if ceilings[k] <= 0.0 { (old ceilings)[k] <= 0.0 or has_touch(course, poses, k) }
+  }
+
   for witness in witnesses {
-    body = course.vehicle.bodies[witness.body]
+    (body, segment) =
+      (course.vehicle.bodies[witness.body], course.blocks.barriers[witness.barrier].segment)
     for k in 0..lane_count {
-      ceilings[k] = lesser(ceilings[k], clearance(body, poses[witness.body], k, witness.segment))
+      gap = clearance(body, poses[witness.body], k, segment)
+      ceilings[k] = lesser(ceilings[k], gap)
     }
   }
 }
@@ -188,6 +226,12 @@ type Floors {
   highest: [Obstacle; lane_count] = [0; lane_count],
 }
 
+// A lane that touches something, could touch just one obstacle, and won't stop short, strikes that
+// one.
+inline fn Floors.is_sure(self, ceilings: Row, folding: Lanes, k: Lane) -> Bool {
+  ceilings[k] <= 0.0 and @lowest[k] == @highest[k] and not has_lane(folding, k)
+}
+
 // No bound is above its lane's limit.
 inline fn floors(course: Course, passages: Passages, corridors: [Corridor], limits: Row) -> Floors {
   var found = Floors { gap: limits }
@@ -220,6 +264,40 @@ inline fn floors(course: Course, passages: Passages, corridors: [Corridor], limi
 // What every screen of a layer is told.
 pub data Brief { layer: read Layer, winner: Standing, scout: read Scout, judge_of: [u8] }
 
+// Lists each child of a clean parent that's sure to strike one obstacle first, and each that's in
+// doubt.
+inline fn Screen.list_strikes(
+  edit self,
+  course: Course,
+  layer: Layer,
+  parent: Size,
+  found: Floors,
+  ceilings: Row,
+  folding: Lanes,
+) {
+  proved require layer.was_clean(parent * lane_count)
+    and @has_sorted(course, layer, parent * lane_count)
+  proved require if @bounds_held {
+    every k in 0..lane_count {
+      is_judged_rightly(course, layer, parent * lane_count + k, found, ceilings, folding)
+    }
+  }
+
+  claim @has_sorted(course, layer, (parent + 1) * lane_count)
+
+  near = lanes_below(found.gap, row_of(hair))
+  for k in 0..lane_count {
+    invariant @has_sorted(course, layer, parent * lane_count + k)
+
+    if not has_lane(near, k) { continue }
+    if found.is_sure(ceilings, folding, k) {
+      @struck.push(found.lowest[k])
+    } else {
+      @may_strike.push(u32(parent * lane_count + k))
+    }
+  }
+}
+
 // Sorts the children of one parent, which the batch has just driven in rig `i`, and traced.
 inline fn Screen.sort(
   edit self,
@@ -229,8 +307,15 @@ inline fn Screen.sort(
   i: Size,
   parent: Size,
 ) {
+  proved require i < batch_size
+    and are_children(course, brief.layer, parent, batch.firsts[i], batch.rigs[i].poses)
+  proved require @may_arrive or @has_sorted(course, brief.layer, parent * lane_count)
+
+  claim @may_arrive or @has_sorted(course, brief.layer, (parent + 1) * lane_count)
+
   layer = brief.layer
-  if could_arrive(course.vehicle, batch.passages, course.farm.collection_point) != 0 {
+  if @may_arrive
+      or could_arrive(course.vehicle, batch.passages, course.farm.collection_point) != 0 {
     @may_arrive = true
     return
   }
@@ -238,6 +323,10 @@ inline fn Screen.sort(
   var ceilings = row_of(course.ample_clearance)
   lower_to_witnesses(edit ceilings, course, brief.scout.first, batch.firsts[i])
   lower_to_witnesses(edit ceilings, course, brief.scout.last, batch.rigs[i].poses)
+
+  prove if not layer.was_clean(parent * lane_count) {
+    @has_sorted(course, layer, (parent + 1) * lane_count)
+  }
 
   (standing, floor) = (layer.branches[parent].standing, -course.deepest_overlap)
   (jitter, old_steering) = (layer.jitters[parent], F32(layer.branches[parent].steering))
@@ -290,40 +379,61 @@ inline fn Screen.sort(
   })
 
   if not standing.is_clean() { return }
-  each_lane(lanes_below(found.gap, row_of(hair)), k => {
-    if ceilings[k] <= 0.0 and found.lowest[k] == found.highest[k] and (folding >> k) & 1 == 0 {
-      @struck.push(found.lowest[k])
-    } else {
-      @may_strike.push(first_child + u32(k))
+  @bounds_held = proof_only(
+    @bounds_held and every k in 0..lane_count {
+      bounds_hold(course, layer, parent * lane_count + k, batch.passages, found)
     }
-  })
+  )
+
+  prove every k in 0..lane_count {
+    if @bounds_held {
+      is_judged_rightly(course, layer, parent * lane_count + k, found, ceilings, folding)
+    }
+  } by {
+    child_is_judged_rightly(
+      course,
+      layer,
+      parent,
+      k,
+      batch.passages,
+      found,
+      ceilings,
+      batch.firsts[i],
+      batch.rigs[i].poses,
+    )
+  }
+
+  @list_strikes(course, layer, parent, found, ceilings, folding)
 }
 
 // Screens the children of the parents from `from` up to `to`.
 pub simd fn Screen.run(edit self, course: Course, brief: Brief, from: Size, to: Size) {
+  require from <= to
+
+  claim @first_child == from * lane_count
+  claim @may_arrive or @has_sorted(course, brief.layer, to * lane_count)
+
   layer = brief.layer
   for edit list in @candidates { list.clear() }
   @struck.clear()
   @may_strike.clear()
   @may_arrive = false
+  (@first_child, @bounds_held) = (proof_only(from * lane_count), proof_only(true))
   if from == to { return }
 
-  var batch = Batch {}
-  for first in from..to by batch_size {
-    count = min(batch_size, to - first)
-    for i in 0..count {
-      batch.rigs[i].place_all(layer.branches[first + i].pose)
-      for k, steering in layer.spread.steerings(layer.jitters[first + i]) {
-        batch.rigs[i].steer(k, course.arc(steering))
-      }
-    }
+  var batch = Batch {}, first = from
+  while first < to and not @may_arrive {
+    invariant first <= to and (@may_arrive or @has_sorted(course, layer, first * lane_count))
 
-    skim_leg(course.vehicle, edit batch.rigs[..count], edit batch.firsts)
+    count = min(batch_size, to - first)
+    batch.drive(course, layer, first, count)
     for i in 0..count {
+      invariant @may_arrive or @has_sorted(course, layer, (first + i) * lane_count)
+
       batch.trace(course, i)
       @sort(course, brief, batch, i, first + i)
     }
 
-    if @may_arrive { return }
+    first += count
   }
 }

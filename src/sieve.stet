@@ -4,7 +4,10 @@
 // Screens share out the parents, and put bounds on each child's clearance. Judges then share out
 // the cells, and measure the children whose bounds leave them a chance. How the work is shared
 // doesn't change the result.
+part specs/sieve
+
 import ./course { Course }
+import ./farm { Obstacle }
 import ./judges { Docket, Judge }
 import ./layers { Layer }
 import ./plans { Branch, Tally, Tree }
@@ -25,6 +28,7 @@ pub type Sieve {
   may_strike: List<Child> = [],
   firsts: List<(Lanes, u16)> = [],
 }
+  claim @screens.size == screen_count and @judges.size == judge_count
 
 pub fn Sieve.new() -> Sieve { Sieve {} }
 
@@ -84,6 +88,125 @@ fn Sieve.gather(edit self, layer: Layer, first_link: Size, edit kept: List<Branc
   }
 }
 
+// Each screen gets whole batches of parents.
+fn first_parent(parent_count: Size, screen: Size) -> Size {
+  require screen <= screen_count
+
+  min(parent_count.ceil_div(batch_size) * screen / screen_count * batch_size, parent_count)
+}
+
+fn screen_all(edit screens: [Screen], course: Course, brief: Brief) {
+  require screens.size == screen_count
+
+  claim every i, screen in screens {
+    screen.may_arrive or has_its_share(screen, course, brief.layer, i)
+  }
+
+  count = brief.layer.branches.size
+  screens.parallel_each((i, edit screen) => {
+    screen.run(course, brief, first_parent(count, i), first_parent(count, i + 1))
+  })
+}
+
+// Tallies the strikes that the screens are sure of, and lists the children that are in doubt.
+fn count_sure(
+  screens: [Screen],
+  course: Course,
+  layer: Layer,
+  edit tally: Tally,
+  edit may_strike: List<Child>,
+) {
+  require screens.size == screen_count
+  proved require every i, screen in screens { has_its_share(screen, course, layer, i) }
+
+  claim tally.plans == old tally.plans and every child in may_strike { layer.was_clean(child) }
+  claim if every screen in screens { screen.bounds_held } {
+    are_accounted_for(course, layer, old tally, tally, may_strike, layer.branches.size)
+  }
+
+  may_strike.clear()
+  for i, screen in screens {
+    invariant tally.plans == old tally.plans
+      and every child in may_strike { layer.was_clean(child) }
+    invariant if every each in screens { each.bounds_held } {
+      are_accounted_for(
+        course,
+        layer,
+        old tally,
+        tally,
+        may_strike,
+        first_parent(layer.branches.size, i),
+      )
+    }
+
+    tally.add_strikes(screen.struck)
+    may_strike.extend(screen.may_strike)
+  }
+}
+
+fn share_of(may_strike: [Child], judge: Size) -> [Child] {
+  require judge < judge_count
+
+  may_strike[may_strike.size * judge / judge_count..may_strike.size * (judge + 1) / judge_count]
+}
+
+fn judge_all(
+  edit judges: [Judge],
+  course: Course,
+  layer: Layer,
+  winner: Standing,
+  screens: [Screen],
+  first_cells: [Size],
+  may_strike: [Child],
+) {
+  require judges.size == judge_count
+  proved require every child in may_strike { layer.was_clean(child) }
+
+  claim every i, judge in judges { judge.has_counted(course, layer, share_of(may_strike, i)) }
+
+  judges.parallel_each((i, edit judge) => {
+    invariant every done in 0..i {
+      judges[done].has_counted(course, layer, share_of(may_strike, done))
+    }
+
+    docket = Docket {
+      number: i,
+      first_cell: first_cells[i],
+      end_cell: first_cells[i + 1],
+      may_strike: share_of(may_strike, i),
+    }
+
+    judge.run(course, layer, winner, screens, docket)
+  })
+}
+
+// Tallies the strikes that the judges found among the children that were in doubt.
+fn count_doubtful(
+  judges: [Judge],
+  course: Course,
+  layer: Layer,
+  may_strike: [Child],
+  edit tally: Tally,
+) {
+  require judges.size == judge_count
+  proved require every i, judge in judges {
+    judge.has_counted(course, layer, share_of(may_strike, i))
+  }
+
+  claim tally.plans == old tally.plans
+  claim if every judge in judges { judge.bounds_held() } {
+    are_counted(course, layer, old tally, tally, may_strike)
+  }
+
+  for i, judge in judges {
+    invariant if every each in judges { each.bounds_held() } {
+      are_counted(course, layer, old tally, tally, may_strike[..may_strike.size * i / judge_count])
+    }
+
+    tally.add_strikes(judge.struck)
+  }
+}
+
 // Puts the children that `Layer.grow` would keep in `kept`, and tallies them all. The layer's
 // branches are to have the links from `first_link` on. If a child could arrive, the winner may
 // change part way through the layer, so this changes neither and returns false.
@@ -98,35 +221,19 @@ fn Sieve.sift(
 ) -> Bool {
   require not layer.branches.is_empty()
 
+  claim if not result { identical(tally, old tally) }
+  claim if result and @bounds_held() { layer.is_tallied(course, old tally, tally) }
+
   @share_cells((2 * layer.cells + 1).pow(3))
   @scout.ride(course, layer)
   brief = Brief { layer, winner, scout: @scout, judge_of: @judge_of }
-  (parent_count, batches) = (layer.branches.size, layer.branches.size.ceil_div(batch_size))
-  @screens.parallel_each((i, edit screen) => {
-    (from, to) = (batches * i / screen_count, batches * (i + 1) / screen_count)
-    screen.run(course, brief, from * batch_size, min(to * batch_size, parent_count))
-  })
-
+  screen_all(edit @screens, course, brief)
   if @screens.any(screen => screen.may_arrive) { return false }
-  @may_strike.clear()
-  for screen in @screens { @may_strike.extend(screen.may_strike) }
 
-  (screens, first_cells, may_strike) = (@screens[..], @first_cells[..], @may_strike[..])
-  @judges.parallel_each((i, edit judge) => {
-    share = may_strike[may_strike.size * i / judge_count..may_strike.size * (i + 1) / judge_count]
-    docket = Docket {
-      number: i,
-      first_cell: first_cells[i],
-      end_cell: first_cells[i + 1],
-      may_strike: share,
-    }
-
-    judge.run(course, layer, winner, screens, docket)
-  })
-
-  tally.plans += parent_count * lane_count
-  for screen in @screens { tally.add_strikes(screen.struck) }
-  for judge in @judges { tally.add_strikes(judge.struck) }
+  tally.plans += layer.branches.size * lane_count
+  count_sure(@screens, course, layer, edit tally, edit @may_strike)
+  judge_all(edit @judges, course, layer, winner, @screens, @first_cells, @may_strike)
+  count_doubtful(@judges, course, layer, @may_strike, edit tally)
   @gather(layer, first_link, edit kept)
   true
 }
@@ -140,6 +247,8 @@ fn Sieve.cross_check(
   edit tree: Tree,
   edit kept: List<Branch>,
 ) -> Bool {
+  claim if tree.bounds_held() { layer.is_tallied(course, old tree.tally, tree.tally) }
+
   var tally = copy tree.tally, sifted = List<Branch>()
   is_sifted = @sift(course, layer, winner.standing, tree.link_count(), edit tally, edit sifted)
   old_winner = winner
@@ -160,6 +269,11 @@ pub fn Sieve.grow(
   edit tree: Tree,
   edit kept: List<Branch>,
 ) {
+  // Every child is counted as a plan, and each that fails is counted once, for its first strike.
+  claim if @bounds_held() and tree.bounds_held() {
+    layer.is_tallied(course, old tree.tally, tree.tally)
+  }
+
   if tree.is_cross_checked {
     _ = @cross_check(course, layer, edit winner, edit tree, edit kept)
   } else if @sift(course, layer, winner.standing, tree.link_count(), edit tree.tally, edit kept) {

@@ -5,21 +5,8 @@ import ./layers { Cells }
 import ./motion { advance }
 import ./plans { Spread }
 import ./ranking { Ranking }
-import ./samples { Kind, any_tanker, tanker }
+import ./samples { Kind, any_lane, any_tanker, tanker }
 import ./vehicle { Vehicle }
-
-// Rough verges, which close in on the tanker from 1 m ahead of it, and may pinch it.
-fn any_lane(vehicle: Vehicle, edit rng: random.Rng) -> Text {
-  var drawing = "start: 0,0 bearing 90\nedge: -99,-99 99,-99 99,99 -99,99 -99,-99\n"
-  for side in [1.0, -1.0] {
-    aside = F64(vehicle.bodies[0].half_width) + F64(rng.between(-1, 12)) / 10.0
-    points = List.filled_by(7, i => "{i + 1},{side * (aside + F64(rng.below(4)) / 30.0)}")
-    drawing += "fence verge {side}: {points.join(" ")}\n"
-    drawing += "post: {rng.between(1, 6)},{side * aside} radius 0.{rng.below(2)}\n"
-  }
-
-  "{drawing}collect: {if rng.chance(0.2) { rng.between(0, 9) } else { 90 }},0"
-}
 
 // Goes along a band, and grows each layer both ways. Returns how many the sieve could be used for.
 fn compare(

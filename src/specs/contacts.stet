@@ -1,7 +1,7 @@
 // The terms that contacts' claims are written in.
 part of contacts
 
-pub spec fn plain_clearance(body: Body, frame: Frame, segment: Segment) -> F32 {
+spec fn plain_clearance(body: Body, frame: Frame, segment: Segment) -> F32 {
   geometry.clearance(outline(body, frame), segment)
 }
 
@@ -119,5 +119,24 @@ spec fn Contacts.cover(
         @is_no_later(k, at, course.blocks.barriers[suspect.barrier].obstacle)
       }
     }
+  }
+}
+
+// No gap in this pose is a NaN.
+pub spec fn has_gaps(course: Course, pose: Pose) -> Bool {
+  every i, body in course.vehicle.bodies {
+    every barrier in course.blocks.barriers {
+      not plain_clearance(body, pose[i], barrier.segment).is_nan()
+    }
+  }
+}
+
+pub proof fn same_barriers(course: Course) {
+  claim every barrier in course.farm.barriers {
+    any other in course.blocks.barriers { identical(other, barrier) }
+  }
+
+  claim every barrier in course.blocks.barriers {
+    any other in course.farm.barriers { identical(other, barrier) }
   }
 }

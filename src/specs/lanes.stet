@@ -57,14 +57,6 @@ spec fn Driver.bounds_hold(self, course: Course, rig: Size) -> Bool {
   }
 }
 
-spec fn has_gaps(course: Course, pose: Pose) -> Bool {
-  every i, body in course.vehicle.bodies {
-    every barrier in course.blocks.barriers {
-      not plain_clearance(body, pose[i], barrier.segment).is_nan()
-    }
-  }
-}
-
 spec fn Outcomes.are_right(self, course: Course, trail: Trail, ceilings: Row) -> Bool {
   @contacts.are_real(course, trail, @last_step, ceilings)
     and @contacts.are_first(course, trail, @last_step)
@@ -100,16 +92,6 @@ proof fn same_step(course: Course, trail: Trail, k: Lane, from: Pose, arc: Arc, 
     every position, barrier in course.blocks.barriers {
       is_touch(course, trail[at], k, body, position) == is_touching(course, pose, body, barrier)
     }
-  }
-}
-
-proof fn same_barriers(course: Course) {
-  claim every barrier in course.farm.barriers {
-    any other in course.blocks.barriers { identical(other, barrier) }
-  }
-
-  claim every barrier in course.blocks.barriers {
-    any other in course.farm.barriers { identical(other, barrier) }
   }
 }
 
