@@ -75,7 +75,8 @@ pub fn Course.new(take vehicle: Vehicle, take farm: Farm, ample_clearance: F32) 
 }
 
 pub fn Course.arc(self, steering: Steering) -> Arc {
-  require steering.abs() <= @vehicle.lock
+  // Every leg that's driven gets its arc here, so no plan that's even tried is past the lock.
+  proved require @vehicle.can_steer(steering)
 
   claim identical(result, Arc.of(@vehicle.bodies[0], steering))
 

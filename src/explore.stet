@@ -6,7 +6,7 @@ import random
 import ./course { Course, leg_steps }
 import ./geometry { relative_to }
 import ./motion { hose_outlet, step_length }
-import ./plans { Branch, Fork, Tree, spread }
+import ./plans { Branch, Fork, Tree, are_within_lock, spread }
 import ./visited { Cell, Grades }
 
 const grade_count = 20
@@ -45,6 +45,12 @@ type Frontier {
   arrival: Branch? = none,
   nearest: Branch,  // to the collection point, of the plans that touch nothing
   nearest_distance: F32,
+}
+
+spec fn Frontier.is_within_lock(self, course: Course) -> Bool {
+  are_within_lock(course, @plans)
+    and @nearest.is_within_lock(course)
+    and if @arrival is some(branch) { branch.is_within_lock(course) }
 }
 
 fn is_sooner(a: Waiting, b: Waiting) -> Bool { a.priority < b.priority }
@@ -98,6 +104,8 @@ fn Frontier.enqueue(edit self, course: Course, slot: Slot) {
 // Returns none if `add` could have no use for a plan, now or after adding others. That goes for
 // most plans, and every core can do this at once.
 inline fn Frontier.sight(self, course: Course, branch: Branch) -> Sighting? {
+  claim if result is some(found) { identical(found.branch, branch) }
+
   sighting = Sighting {
     branch,
     cell: cell_of(course, branch, @fineness),
@@ -125,6 +133,10 @@ fn Frontier.weed(edit self, grade: Grade) {
 }
 
 fn Frontier.store(edit self, branch: Branch) -> Slot {
+  claim every plan in @plans {
+    identical(plan, branch) or any other in old @plans { identical(plan, other) }
+  }
+
   if @free_slots.is_empty() and @plans.size >= @next_weeding {
     for grade in 0..@grade { @weed(grade) }
     @next_weeding = (@plans.size - @free_slots.size) * 3 / 2
@@ -140,6 +152,10 @@ fn Frontier.store(edit self, branch: Branch) -> Slot {
 }
 
 fn Frontier.add(edit self, course: Course, sighting: Sighting) {
+  proved require @is_within_lock(course) and sighting.branch.is_within_lock(course)
+
+  claim @is_within_lock(course)
+
   Sighting { branch, cell, grade, clean_distance } = sighting
   if branch.ending is :arrived {
     if @arrival is some(best) and best.standing.tightest >= branch.standing.tightest { return }
@@ -154,6 +170,11 @@ fn Frontier.add(edit self, course: Course, sighting: Sighting) {
 }
 
 fn Frontier.add_all(edit self, course: Course, sightings: [Sighting]) {
+  proved require @is_within_lock(course)
+  proved require every sighting in sightings { sighting.branch.is_within_lock(course) }
+
+  claim @is_within_lock(course)
+
   for sighting in sightings { @best_grades.prefetch(sighting.cell) }
   for sighting in sightings { @add(course, sighting) }
 }
@@ -169,6 +190,10 @@ fn Frontier.is_done(self, course: Course) -> Bool {
 }
 
 fn Frontier.next_forks(edit self, course: Course, edit rng: random.Rng) -> List<Fork> {
+  proved require @is_within_lock(course)
+
+  claim every fork in result { fork.is_within_lock(course) }
+
   lock = course.vehicle.lock
   var forks = List<Fork>()
   while forks.size < forks_per_round and @queue.pop(is_sooner) is some(waiting) {
@@ -191,6 +216,10 @@ pub fn explore(
   edit tree: Tree,
   edit rng: random.Rng,
 ) -> Branch {
+  proved require tree.is_for(course)
+
+  claim result.is_within_lock(course)
+
   root = Branch.root(course)
   var frontier = Frontier { fineness, nearest: root, nearest_distance: distance_left(course, root) }
   var sightings = List<List<Sighting>>()

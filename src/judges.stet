@@ -109,6 +109,10 @@ inline fn Ledger.admit(
   position: Position,
   leg: Leg,
 ) {
+  proved require layer.is_within_lock(course) and @is_within_lock(course)
+
+  claim @is_within_lock(course)
+
   edit candidate = @candidates[position]
   candidate.status = :measured
   parent = candidate.child / lane_count
@@ -131,6 +135,10 @@ inline fn Ledger.admit(
 
 // Measures the picks, and clears them.
 fn Judge.measure(edit self, course: Course, layer: Layer, winner: Standing) {
+  proved require layer.is_within_lock(course) and @is_within_lock(course)
+
+  claim @is_within_lock(course)
+
   @driver.drive(course, @picks.map(pick => trial_of(layer, pick.child, pick.ceiling)))
   for n, leg in @driver.legs {
     @ledger.admit(course, layer, winner, @picks[n].position, leg)
@@ -151,6 +159,7 @@ pub spec fn Judge.has_counted(self, course: Course, layer: Layer, children: [Chi
 
 // Lists the first strikes of these children. A low ceiling saves measuring their clearance.
 fn Judge.list_strikes(edit self, course: Course, layer: Layer, children: [Child]) {
+  proved require layer.is_within_lock(course)
   proved require every child in children { layer.was_clean(child) }
 
   claim @has_counted(course, layer, children)
@@ -166,12 +175,16 @@ fn Judge.list_strikes(edit self, course: Course, layer: Layer, children: [Child]
         layer.fails_on(course, children[n], obstacle)
           == (leg.strike is some(first) and first.obstacle == obstacle)
       }
-    } by {
-      only_the_first_is_blamed(course, trials[n].from, trials[n].steering, leg.strike)
     }
 
     if leg.strike is some(strike) { @struck.push(strike.obstacle) }
   }
+}
+
+pub spec fn Judge.is_within_lock(self, course: Course) -> Bool { @ledger.is_within_lock(course) }
+
+spec fn Ledger.is_within_lock(self, course: Course) -> Bool {
+  every holder in @kept { holder.branch.is_within_lock(course) }
 }
 
 // What one judge of a layer is told. Its cells run from `first_cell` up to `end_cell`.
@@ -201,8 +214,10 @@ pub fn Judge.run(
   screens: [Screen],
   docket: Docket,
 ) {
+  proved require layer.is_within_lock(course)
   proved require every child in docket.may_strike { layer.was_clean(child) }
 
+  claim @is_within_lock(course)
   claim @has_counted(course, layer, docket.may_strike)
 
   @ledger.begin(screens, docket)

@@ -25,7 +25,7 @@ pub data Trial { from: Pose, steering: Steering, ceiling: F32 }
 // The leg has the plain version's first strike and its end, and is clear just when it has no
 // strike.
 pub spec fn Trial.gives(self, course: Course, leg: Leg) -> Bool {
-  @steering.abs() <= course.vehicle.lock
+  course.vehicle.can_steer(@steering)
     and is_first_strike(course, @from, course.arc(@steering), leg.strike)
     and ends_rightly(course, @from, course.arc(@steering), leg)
     and if @ceiling > 0.0 { (leg.tightest > 0.0) == (leg.strike is none) }
@@ -159,6 +159,8 @@ inline fn Outcomes.leg(self, course: Course, trail: Trail, k: Lane, trial: Trial
 
 // Puts one of the first trials in each lane. Spare lanes repeat the last trial.
 inline fn load(edit rig: Rig, edit ceilings: Row, course: Course, trials: [Trial]) {
+  proved require every trial in trials { course.vehicle.can_steer(trial.steering) }
+
   claim every k in 0..min(lane_count, trials.size) { trials[k].is_set(course, rig, ceilings, k) }
 
   for k in 0..lane_count {
@@ -201,6 +203,7 @@ inline fn Driver.unload(edit self, course: Course, rig: Size, trials: [Trial]) {
 
 // Drives as many of the trials that are left as the rigs can hold.
 fn Driver.drive_batch(edit self, course: Course, trials: [Trial]) {
+  proved require every trial in trials { course.vehicle.can_steer(trial.steering) }
   proved require @has_driven(course, trials)
 
   claim @has_driven(course, trials)
@@ -231,6 +234,8 @@ fn Driver.drive_batch(edit self, course: Course, trials: [Trial]) {
 // Drives the trials, and leaves their legs in `legs`. It's quickest if each run of sixteen start
 // close together.
 pub fn Driver.drive(edit self, course: Course, trials: [Trial]) {
+  proved require every trial in trials { course.vehicle.can_steer(trial.steering) }
+
   claim @legs.size == trials.size
   claim if @bounds_held {
     every n, trial in trials { trial.gives(course, @legs[n]) }

@@ -7,7 +7,7 @@ import ./course { Course }
 import ./farm { Obstacle }
 import ./geometry { relative_to }
 import ./motion { Frame, Pose }
-import ./plans { Branch, Fork, Spread, Tally, Tree }
+import ./plans { Branch, Fork, Spread, Tally, Tree, are_within_lock }
 import ./ranking { Ranking, Standing }
 import ./rows { lane_count }
 import ./vehicle { Steering }
@@ -55,6 +55,11 @@ fn slot(value: F32, cells: Cells) -> i16? { i16(try value.round_half_even().to_i
 // Returns the best child in each cell, in the order that the cells were reached. A child that
 // arrives may become the winner.
 pub fn Layer.grow(self, course: Course, edit winner: Branch, edit tree: Tree) -> List<Branch> {
+  proved require @is_within_lock(course) and tree.is_for(course) and winner.is_within_lock(course)
+
+  claim winner.is_no_worse(old winner)
+  claim winner.is_within_lock(course) and are_within_lock(course, result)
+
   claim if tree.bounds_held() { @is_tallied(course, old tree.tally, tree.tally) }
 
   forks = List.filled_by(@branches.size, i => Fork {
@@ -79,6 +84,8 @@ pub fn Layer.grow(self, course: Course, edit winner: Branch, edit tree: Tree) ->
     child => if @ranking.prefers(child.standing, winner.standing) { child } else { none },
   )
   for batch in children {
+    invariant every _, held in kept { held.is_within_lock(course) }
+
     for child in batch {
       if not @ranking.prefers(child.standing, winner.standing) { continue }
       if child.ending is :arrived {

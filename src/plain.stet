@@ -40,6 +40,8 @@ fn measure(course: Course, pose: Pose, edit tightest: F32) -> List<Obstacle> {
 }
 
 pub fn drive_leg(course: Course, from: Pose, steering: Steering) -> Leg {
+  proved require course.vehicle.can_steer(steering)
+
   claim is_first_strike(course, from, course.arc(steering), result.strike)
   claim ends_rightly(course, from, course.arc(steering), result)
 

@@ -50,7 +50,9 @@ pub type Tree {
   jobs: List<Job> = List.filled_by(job_count, _ => Job {}),
   pub readonly is_cross_checked: Bool,
   pub tally: Tally,
+  pub readonly lock: ProofOnly<Steering>,
 }
+  claim every link in @links { -@lock <= link.steering <= @lock }
   claim @jobs.size == job_count
 
 pub fn Tally.new(course: Course) -> Tally {
@@ -80,11 +82,15 @@ pub fn Tally.add_strikes(edit self, struck: [Obstacle]) {
 
 // With `is_cross_checked`, every leg is driven again by the plain version, which has to agree.
 pub fn Tree.new(course: Course, is_cross_checked: Bool) -> Tree {
-  Tree { is_cross_checked, tally: Tally.new(course) }
+  claim result.is_for(course)
+
+  Tree { is_cross_checked, tally: Tally.new(course), lock: proof_only(course.vehicle.lock) }
 }
 
 // The plan with no legs.
 pub fn Branch.root(course: Course) -> Branch {
+  claim result.steering == 0
+
   is_there = hose_reaches(course.vehicle, course.start, course.farm.collection_point)
   Branch {
     pose: course.start,
@@ -156,6 +162,10 @@ pub fn spread(
 ) -> [Steering; lane_count] {
   require first.size < lane_count, low <= high
 
+  claim every k, steering in result {
+    if k < first.size { steering == first[k] } else { low <= steering <= high }
+  }
+
   var steerings: [Steering; lane_count] = [0; lane_count]
   steerings[..first.size].copy_from(first)
   (count, width) = (lane_count - first.size, high - low + 1)
@@ -173,6 +183,8 @@ inline fn Fork.trial(self, course: Course, k: Lane) -> Trial {
 
 // Drives every child of the forks, and lists the first strikes of those that were clean till now.
 fn Job.drive(edit self, course: Course, forks: [Fork]) {
+  proved require every fork in forks { fork.is_within_lock(course) }
+
   claim @driver.legs.size == forks.size * lane_count
   claim if @driver.bounds_held {
     every n, leg in @driver.legs {
@@ -236,6 +248,8 @@ inline fn Fork.list_strikes(self, course: Course, legs: [Leg], edit struck: List
 }
 
 fn cross_check(course: Course, trial: Trial, leg: Leg) {
+  proved require course.vehicle.can_steer(trial.steering)
+
   if leg != plain.drive_leg(course, trial.from, trial.steering) {
     panic("a vector lane disagrees with the plain version")
   }
@@ -245,6 +259,8 @@ pub fn Tree.link_count(self) -> Size { @links.size }
 
 // Records a plan that's being extended, so that its children can refer to it.
 pub inline fn Tree.link(edit self, branch: Branch) {
+  proved require -@lock <= branch.steering <= @lock
+
   @links.push(Link { parent: branch.parent, steering: branch.steering })
 }
 
@@ -257,6 +273,10 @@ pub inline fn Tree.grow<T: Plain>(
   edit chosen: List<List<T>>,
   choose: pure fn(Branch) -> T?,
 ) {
+  proved require @is_for(course) and every fork in forks { fork.is_within_lock(course) }
+
+  claim every answers in chosen { are_chosen(course, answers, choose) }
+
   // Every child is counted as a plan, and each that fails is counted once, for its first strike.
   claim @tally.plans == old @tally.plans + forks.size * lane_count
   claim if @bounds_held() {
@@ -267,9 +287,12 @@ pub inline fn Tree.grow<T: Plain>(
   }
 
   (first_link, is_cross_checked) = (@links.size, @is_cross_checked)
+  chosen.truncate(job_count)
   chosen.grow_to(job_count, [])
   edit jobs = @jobs[..]
   parallel.each_index(job_count, i => {
+    invariant every done in 0..i { are_chosen(course, chosen[done], choose) }
+
     edit job = jobs[i]
     edit own_chosen = chosen[i]
     first = forks.size * i / job_count
@@ -322,6 +345,9 @@ fn Tree.count(edit self, course: Course, forks: [Fork]) {
 
 // Forgets every plan but this one, and returns it with its new link.
 pub fn Tree.prune(edit self, branch: Branch) -> Branch {
+  proved require -@lock <= branch.steering <= @lock
+
+  claim -@lock <= result.steering <= @lock
   claim result.ending == branch.ending and identical(result.standing, branch.standing)
 
   plan = @plan(branch)
@@ -339,6 +365,10 @@ pub fn Tree.prune(edit self, branch: Branch) -> Branch {
 
 // Returns the whole plan of a branch that this tree grew.
 pub fn Tree.plan(self, branch: Branch) -> Plan {
+  claim if -@lock <= branch.steering <= @lock {
+    every steering in result { -@lock <= steering <= @lock }
+  }
+
   var plan = Plan(), link = Link { parent: branch.parent, steering: branch.steering }
   for _ in 0..branch.legs {
     plan.push(link.steering)

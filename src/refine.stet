@@ -4,7 +4,7 @@ import random
 import ./course { Course, leg_steps }
 import ./layers { Cells, Layer, drift_length }
 import ./motion { Pose, advance, step_length }
-import ./plans { Branch, Spread, Tree }
+import ./plans { Branch, Spread, Tree, are_within_lock }
 import ./ranking { Ranking }
 import ./sieve { Sieve }
 import ./route { Plan }
@@ -45,6 +45,10 @@ pub fn is_better(course: Course, a: Branch, b: Branch) -> Bool {
 }
 
 fn guides(course: Course, plan: Plan) -> List<Guide> {
+  proved require every steering in plan { course.vehicle.can_steer(steering) }
+
+  claim every guide in result { course.vehicle.can_steer(guide.steering) }
+
   var pose = course.start, all = List<Guide>()
   for leg in 0..plan.size + spare_legs {
     steering = plan[min(leg, plan.size - 1)]
@@ -57,6 +61,10 @@ fn guides(course: Course, plan: Plan) -> List<Guide> {
 
 // Tries the guide's angle, and others near enough to it that the leg could end inside the band.
 fn spread_near(course: Course, guide: Guide, band: F32) -> Spread {
+  proved require course.vehicle.can_steer(guide.steering)
+
+  claim result.is_within_lock(course)
+
   lock = course.vehicle.lock
   curvature = band / drift_length / (leg_steps * step_length)
   tenths = (curvature * course.vehicle.bodies[0].wheelbase).atan().to_degrees() * 10.0
@@ -77,6 +85,11 @@ fn improve(
   edit sieve: Sieve,
   edit rng: random.Rng,
 ) -> Branch {
+  proved require tree.is_for(course) and best.is_within_lock(course)
+
+  claim result.is_no_worse(best)
+  claim result.is_within_lock(course)
+
   // Before the tightest place, room beyond what this pass could win there isn't worth a swerve.
   on_the_way = Ranking { ..ranking, enough: best.standing.tightest + band }
   var winner = tree.prune(best), branches: List<Branch> = [Branch.root(course)]
@@ -114,7 +127,9 @@ pub fn refine(
   edit rng: random.Rng,
 ) -> Branch {
   require found.ending is :arrived
+  proved require tree.is_for(course) and found.is_within_lock(course)
 
+  claim result.is_within_lock(course)
   claim result.ending is :arrived
 
   // A plan that passes is never traded for one that doesn't.

@@ -48,10 +48,11 @@ spec fn follows(course: Course, plan: [Steering], poses: [Pose]) -> Bool {
   1 <= poses.size <= plan.size * leg_steps + 1
     and identical(poses[0], course.start)
     and every step in 0..poses.size - 1 {
-      identical(
-        poses[step + 1],
-        advance(course.vehicle, poses[step], course.arc(plan[step / leg_steps])),
-      )
+      course.vehicle.can_steer(plan[step / leg_steps])
+        and identical(
+          poses[step + 1],
+          advance(course.vehicle, poses[step], course.arc(plan[step / leg_steps])),
+        )
     }
 }
 
@@ -94,7 +95,7 @@ fn tightest_along(course: Course, poses: [Pose]) -> Gap {
 
 // Returns the start, and the pose after each step until the hose reaches or the plan runs out.
 fn follow(course: Course, plan: [Steering]) -> List<Pose> {
-  require plan.all(steering => steering.abs() <= course.vehicle.lock)
+  proved require every steering in plan { course.vehicle.can_steer(steering) }
 
   claim follows(course, plan, result)
 
@@ -109,11 +110,11 @@ fn follow(course: Course, plan: [Steering]) -> List<Pose> {
 }
 
 pub fn Route.drive(course: Course, take plan: Plan) -> Route {
-  require plan.all(steering => steering.abs() <= course.vehicle.lock)
+  proved require every steering in plan { course.vehicle.can_steer(steering) }
 
   // The route starts at the start, and each step follows the plan, within the steering lock.
   claim identical(result.plan, old plan) and follows(course, result.plan, result.poses)
-  claim every steering in result.plan { steering.abs() <= course.vehicle.lock }
+  claim every steering in result.plan { course.vehicle.can_steer(steering) }
 
   // It passes just when it touches nothing, never jackknifes, and ends within the hose's reach.
   claim (result.verdict is :passes)

@@ -74,12 +74,12 @@ pub fn Screen.new() -> Screen { Screen { candidates: [List<Candidate>(); judge_c
 
 // Puts one of the parent's children in each lane.
 inline fn load(edit rig: Rig, course: Course, layer: Layer, parent: Size) {
+  proved require layer.is_within_lock(course)
+
   claim is_loaded(rig, course, layer, parent)
 
   rig.place_all(layer.branches[parent].pose)
   for k, steering in layer.spread.steerings(layer.jitters[parent]) {
-    invariant every j in 0..k { is_steered(rig, course, layer, parent, j) }
-
     rig.steer(k, course.arc(steering))
   }
 }
@@ -87,6 +87,7 @@ inline fn load(edit rig: Rig, course: Course, layer: Layer, parent: Size) {
 // Drives the children of `count` parents, from `first` on.
 inline fn Batch.drive(edit self, course: Course, layer: Layer, first: Size, count: Size) {
   require count <= batch_size
+  proved require layer.is_within_lock(course)
 
   claim every i in 0..count {
     are_children(course, layer, first + i, @firsts[i], @rigs[i].poses)
@@ -135,6 +136,8 @@ inline fn Nearest.list(self, course: Course, edit witnesses: List<Witness>) {
 
 // Drives sixteen children from all over the layer. The witnesses are the barriers nearest to them.
 pub simd fn Scout.ride(edit self, course: Course, layer: Layer) {
+  proved require layer.is_within_lock(course)
+
   var batch = Batch {}
   for k in 0..lane_count {
     parent = layer.branches.size * k / lane_count
@@ -409,6 +412,7 @@ inline fn Screen.sort(
 // Screens the children of the parents from `from` up to `to`.
 pub simd fn Screen.run(edit self, course: Course, brief: Brief, from: Size, to: Size) {
   require from <= to
+  proved require brief.layer.is_within_lock(course)
 
   claim @first_child == from * lane_count
   claim @may_arrive or @has_sorted(course, brief.layer, to * lane_count)

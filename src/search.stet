@@ -30,6 +30,8 @@ fn is_preferred(course: Course, a: Branch, b: Branch) -> Bool {
 type Attempt { found: Branch, plan: Plan, tally: Tally }
 
 fn attempt(course: Course, settings: Settings, number: Int) -> Attempt {
+  claim every steering in result.plan { course.vehicle.can_steer(steering) }
+
   var tree = Tree.new(course, settings.is_cross_checked), rng = random.new(number)
   var found = explore(course, F32(number).cbrt(), settings.budget * number, edit tree, edit rng)
   if found.ending is :arrived {
@@ -55,7 +57,6 @@ pub fn search(course: Course, settings: Settings) -> Findings {
     if is_preferred(course, made.found, best) { (best, plan) = (made.found, made.plan) }
   }
 
-  // allow(slow-guard): this checks the steering lock, once for the whole search
   replayed = Route.drive(course, plan)
   if replayed.end() != best.pose
       or min(replayed.tightest.metres, course.ample_clearance) != best.standing.tightest {

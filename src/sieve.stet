@@ -10,7 +10,7 @@ import ./course { Course }
 import ./farm { Obstacle }
 import ./judges { Docket, Judge }
 import ./layers { Layer }
-import ./plans { Branch, Tally, Tree }
+import ./plans { Branch, Tally, Tree, are_within_lock }
 import ./ranking { Standing }
 import ./rigs { batch_size }
 import ./rows { Lanes, lane_count }
@@ -58,7 +58,18 @@ fn Sieve.share_cells(edit self, cell_count: Size) {
 }
 
 // Puts the judges' holders in the order that their cells were reached.
-fn Sieve.gather(edit self, layer: Layer, first_link: Size, edit kept: List<Branch>) {
+fn Sieve.gather(
+  edit self,
+  course: ProofOnly<Course>,
+  layer: Layer,
+  first_link: Size,
+  edit kept: List<Branch>,
+) {
+  proved require layer.is_within_lock(course)
+    and every judge in @judges { judge.is_within_lock(course) }
+
+  claim are_within_lock(course, kept)
+
   // For each parent, its children that were first in a cell, and how many such came before them.
   @firsts.clear()
   @firsts.grow_by(layer.branches.size, (0, 0))
@@ -74,7 +85,7 @@ fn Sieve.gather(edit self, layer: Layer, first_link: Size, edit kept: List<Branc
     count += u16(first.0.count_ones())
   }
 
-  kept.truncate(count)
+  kept.clear()
   kept.grow_to(count, layer.branches[0])
   for judge in @judges {
     for holder in judge.kept() {
@@ -97,6 +108,7 @@ fn first_parent(parent_count: Size, screen: Size) -> Size {
 
 fn screen_all(edit screens: [Screen], course: Course, brief: Brief) {
   require screens.size == screen_count
+  proved require brief.layer.is_within_lock(course)
 
   claim every i, screen in screens {
     screen.may_arrive or has_its_share(screen, course, brief.layer, i)
@@ -160,8 +172,10 @@ fn judge_all(
   may_strike: [Child],
 ) {
   require judges.size == judge_count
+  proved require layer.is_within_lock(course)
   proved require every child in may_strike { layer.was_clean(child) }
 
+  claim every judge in judges { judge.is_within_lock(course) }
   claim every i, judge in judges { judge.has_counted(course, layer, share_of(may_strike, i)) }
 
   judges.parallel_each((i, edit judge) => {
@@ -220,7 +234,9 @@ fn Sieve.sift(
   edit kept: List<Branch>,
 ) -> Bool {
   require not layer.branches.is_empty()
+  proved require layer.is_within_lock(course)
 
+  claim if result { are_within_lock(course, kept) }
   claim if not result { identical(tally, old tally) }
   claim if result and @bounds_held() { layer.is_tallied(course, old tally, tally) }
 
@@ -234,7 +250,7 @@ fn Sieve.sift(
   count_sure(@screens, course, layer, edit tally, edit @may_strike)
   judge_all(edit @judges, course, layer, winner, @screens, @first_cells, @may_strike)
   count_doubtful(@judges, course, layer, @may_strike, edit tally)
-  @gather(layer, first_link, edit kept)
+  @gather(proof_only(course), layer, first_link, edit kept)
   true
 }
 
@@ -247,6 +263,12 @@ fn Sieve.cross_check(
   edit tree: Tree,
   edit kept: List<Branch>,
 ) -> Bool {
+  proved require layer.is_within_lock(course)
+    and tree.is_for(course)
+    and winner.is_within_lock(course)
+
+  claim winner.is_no_worse(old winner)
+  claim winner.is_within_lock(course) and are_within_lock(course, kept)
   claim if tree.bounds_held() { layer.is_tallied(course, old tree.tally, tree.tally) }
 
   var tally = copy tree.tally, sifted = List<Branch>()
@@ -269,6 +291,13 @@ pub fn Sieve.grow(
   edit tree: Tree,
   edit kept: List<Branch>,
 ) {
+  proved require layer.is_within_lock(course)
+    and tree.is_for(course)
+    and winner.is_within_lock(course)
+
+  claim winner.is_no_worse(old winner)
+  claim winner.is_within_lock(course) and are_within_lock(course, kept)
+
   // Every child is counted as a plan, and each that fails is counted once, for its first strike.
   claim if @bounds_held() and tree.bounds_held() {
     layer.is_tallied(course, old tree.tally, tree.tally)

@@ -51,7 +51,7 @@ pub spec fn is_first_strike(course: Course, from: Pose, arc: Arc, strike: Strike
 
 // The first thing that a leg at this angle strikes is this obstacle.
 pub spec fn blames(course: Course, from: Pose, steering: Steering, obstacle: Obstacle) -> Bool {
-  steering.abs() <= course.vehicle.lock and any step in 1..=leg_steps {
+  course.vehicle.can_steer(steering) and any step in 1..=leg_steps {
     is_first_strike(course, from, course.arc(steering), Strike { step, obstacle })
   }
 }
@@ -86,7 +86,7 @@ pub proof fn only_the_first_is_blamed(
   steering: Steering,
   strike: Strike?,
 ) {
-  require steering.abs() <= course.vehicle.lock
+  require course.vehicle.can_steer(steering)
   require is_first_strike(course, from, course.arc(steering), strike)
 
   claim every obstacle: Obstacle {

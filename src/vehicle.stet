@@ -25,6 +25,8 @@ pub data Hose { body: Size, ahead: F32, left: F32, length: F32 }
 pub data Vehicle { bodies: List<Body>, lock: Steering, hose: Hose }
   where 1 <= bodies.size <= max_bodies, hose.body < bodies.size, lock > 0
 
+pub spec fn Vehicle.can_steer(self, steering: Int) -> Bool { -@lock <= steering <= @lock }
+
 fn parse_body(statement: Statement) -> Body {
   wheelbase = statement.number("wheelbase", 1.0, 20.0)
   nose = wheelbase + statement.number("front", -20.0, 20.0)

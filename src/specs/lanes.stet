@@ -184,13 +184,13 @@ proof fn strikes_the_same(
 }
 
 spec fn Trial.is_in(self, course: Course, trail: Trail, ceilings: Row, k: Lane) -> Bool {
-  @steering.abs() <= course.vehicle.lock
+  course.vehicle.can_steer(@steering)
     and identical(ceilings[k], @ceiling)
     and is_trail_of(course, trail, k, @from, course.arc(@steering))
 }
 
 spec fn Trial.is_set(self, course: Course, rig: Rig, ceilings: Row, k: Lane) -> Bool {
-  @steering.abs() <= course.vehicle.lock
+  course.vehicle.can_steer(@steering)
     and identical(ceilings[k], @ceiling)
     and identical(pose_in(rig.poses, k), @from)
     and identical(rig.arc(k), course.arc(@steering))

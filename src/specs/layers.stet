@@ -66,3 +66,7 @@ proof fn forks_fail_alike(course: Course, layer: Layer, forks: [Fork], obstacle:
       == layer.failures_on(course, last * lane_count, forks.size * lane_count, obstacle)
   }
 }
+
+pub spec fn Layer.is_within_lock(self, course: Course) -> Bool {
+  @spread.is_within_lock(course) and are_within_lock(course, @branches)
+}

@@ -33,3 +33,39 @@ spec fn share(forks: [Fork], job: Int) -> [Fork] {
     []
   }
 }
+
+pub spec fn Branch.is_within_lock(self, course: Course) -> Bool {
+  course.vehicle.can_steer(@steering)
+}
+
+pub spec fn are_within_lock(course: Course, branches: [Branch]) -> Bool {
+  every branch in branches { branch.is_within_lock(course) }
+}
+
+pub spec fn Fork.is_within_lock(self, course: Course) -> Bool {
+  @branch.is_within_lock(course)
+    and every steering in @steerings { course.vehicle.can_steer(steering) }
+}
+
+pub spec fn Spread.is_within_lock(self, course: Course) -> Bool {
+  course.vehicle.can_steer(@first)
+    and course.vehicle.can_steer(@low)
+    and course.vehicle.can_steer(@low + @width - 1)
+}
+
+pub spec fn Tree.is_for(self, course: Course) -> Bool { @lock == course.vehicle.lock }
+
+// Each answer is what `choose` says of some plan that's within the lock.
+pub spec fn are_chosen<T: Plain>(course: Course, answers: [T], choose: fn(Branch) -> T?) -> Bool {
+  every answer in answers {
+    any child: Branch {
+      child.is_within_lock(course) and choose(child) is some(same) and identical(same, answer)
+    }
+  }
+}
+
+// It has arrived if the other has, and it's clean if the other is.
+pub spec fn Branch.is_no_worse(self, other: Branch) -> Bool {
+  (if other.ending is :arrived { @ending is :arrived })
+    and if other.standing.is_clean() { @standing.is_clean() }
+}

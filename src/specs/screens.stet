@@ -23,7 +23,7 @@ spec fn has_touch(course: Course, poses: Poses, k: Lane) -> Bool {
 
 spec fn is_child(course: Course, layer: Layer, child: Int) -> Bool {
   0 <= child < layer.branches.size * lane_count
-    and -course.vehicle.lock <= layer.steering_of(child) <= course.vehicle.lock
+    and course.vehicle.can_steer(layer.steering_of(child))
 }
 
 // Where the plain version has the child after this many steps.
@@ -141,7 +141,7 @@ proof fn lone_obstacle_is_blamed(
   step: Int,
   obstacle: Obstacle,
 ) {
-  require -course.vehicle.lock <= steering <= course.vehicle.lock
+  require course.vehicle.can_steer(steering)
   require hits(course, from, course.arc(steering), step, obstacle)
   require every at in 1..=leg_steps {
     every other: Obstacle {
