@@ -1,11 +1,14 @@
-// Drives one whole plan without vectors, and judges it. The search only proposes a plan, and all
-// that the user is told about that plan comes from here.
+// Drives one whole plan by the plain formulas, and judges it against every barrier. The search only
+// proposes a plan, and all that the user is told about that plan comes from here.
+part specs/route
+
 import parallel
 import ./course { Course, leg_steps }
 import ./farm { Barrier }
-import ./geometry { clearance }
+import ./geometry { Segment, clearance }
 import ./motion { Pose, advance, hose_reaches, is_jackknifed, outline }
-import ./vehicle { Steering }
+import ./rows { Frames, Poses, Row, blank_frames, lane_count, lanes_below, pose_in, row_of }
+import ./vehicle { Body, Steering, max_bodies }
 
 // The steering angle for each leg in turn.
 pub type Plan = List<Steering>
@@ -21,46 +24,15 @@ pub type Verdict =
 pub type Route {
   pub readonly plan: Plan,
   pub readonly poses: List<Pose>,  // at the start, and after each step
+  pub readonly gaps: List<Gap>,    // the tightest for each of the farm's barriers in turn
   pub readonly tightest: Gap,
   pub readonly verdict: Verdict,
 }
 
-fn gap_between(course: Course, pose: Pose, body: Size, barrier: Barrier) -> F32 {
+pub fn gap_between(course: Course, pose: Pose, body: Size, barrier: Barrier) -> F32 {
   require body < course.vehicle.bodies.size
 
   clearance(outline(course.vehicle.bodies[body], pose[body]), barrier.segment)
-}
-
-// No body in this pose is nearer than `metres` to any barrier.
-spec fn keeps_away(course: Course, pose: Pose, metres: F32) -> Bool {
-  every body in 0..course.vehicle.bodies.size {
-    every barrier in course.farm.barriers { gap_between(course, pose, body, barrier) >= metres }
-  }
-}
-
-spec fn is_clear(course: Course, pose: Pose) -> Bool {
-  every body in 0..course.vehicle.bodies.size {
-    every barrier in course.farm.barriers { gap_between(course, pose, body, barrier) > 0.0 }
-  }
-}
-
-spec fn follows(course: Course, plan: [Steering], poses: [Pose]) -> Bool {
-  1 <= poses.size <= plan.size * leg_steps + 1
-    and identical(poses[0], course.start)
-    and every step in 0..poses.size - 1 {
-      course.vehicle.can_steer(plan[step / leg_steps])
-        and identical(
-          poses[step + 1],
-          advance(course.vehicle, poses[step], course.arc(plan[step / leg_steps])),
-        )
-    }
-}
-
-// The gap is a real one, between a body in this pose and one of the farm's barriers.
-spec fn is_gap_in(course: Course, pose: Pose, gap: Gap) -> Bool {
-  gap.body < course.vehicle.bodies.size
-    and (any barrier in course.farm.barriers { identical(barrier, gap.barrier) })
-    and gap.metres == gap_between(course, pose, gap.body, gap.barrier)
 }
 
 pub fn tightest_in(course: Course, pose: Pose, step: Size) -> Gap {
@@ -80,16 +52,108 @@ pub fn tightest_in(course: Course, pose: Pose, step: Size) -> Gap {
   tightest
 }
 
-fn tightest_along(course: Course, poses: [Pose]) -> Gap {
-  claim every pose in poses { keeps_away(course, pose, result.metres) }
-  claim result.step < poses.size and is_gap_in(course, poses[result.step], result)
+fn rows_of(poses: [Pose]) -> List<Poses> {
+  claim are_rows_of(result, poses, poses.size)
 
-  gaps = parallel.filled_by(poses.size, step => tightest_in(course, poses[step], step))
-  var tightest = gaps[0]
-  for gap in gaps {
-    if gap.metres < tightest.metres { tightest = gap }
+  var rows = List.filled(poses.size.ceil_div(lane_count), [blank_frames; max_bodies])
+  for step, pose in poses {
+    edit row = rows[step / lane_count]
+    for body in 0..max_bodies { row[body].set(step % lane_count, pose[body]) }
   }
 
+  rows
+}
+
+// This is the plain formula, which the compiler can run in every lane at once.
+inline fn gaps_in(body: Body, frames: Frames, segment: Segment) -> Row {
+  claim every k in 0..lane_count {
+    identical(result[k], clearance(outline(body, frames.lane(k)), segment))
+  }
+
+  var gaps = row_of(0.0)
+  for k in 0..lane_count { gaps[k] = clearance(outline(body, frames.lane(k)), segment) }
+  gaps
+}
+
+// A tie goes to the earlier step, and then to the body that's nearer the front.
+fn Gap.lower_to(edit self, other: Gap) {
+  claim identical(self, other) or identical(self, old self)
+  claim @metres <= other.metres and @metres <= old @metres
+
+  if @metres.is_nan() or other.metres.is_nan() { panic("every length was checked as it was read") }
+  is_sooner = (other.step, other.body) < (@step, @body)
+  if other.metres < @metres or (other.metres == @metres and is_sooner) { self = other }
+}
+
+// Lowers the gap to one body's least in the sixteen steps from `first`.
+inline fn Gap.lower_to_row(
+  edit self,
+  course: Course,
+  poses: [Pose],
+  first: Size,
+  body: Size,
+  gaps: Row,
+) {
+  proved require body < course.vehicle.bodies.size and first < poses.size
+  proved require every k in 0..min(lane_count, poses.size - first) {
+    identical(gaps[k], gap_between(course, poses[first + k], body, @barrier))
+  }
+
+  proved require is_tightest_to(course, poses, @barrier, self, first)
+
+  claim is_tightest_to(course, poses, old @barrier, self, first) and @metres <= old @metres
+  claim every step in first..min(first + lane_count, poses.size) {
+    gap_between(course, poses[step], body, @barrier) >= @metres
+  }
+
+  if lanes_below(row_of(@metres), gaps) == 0xffff { return }
+  for k in 0..min(lane_count, poses.size - first) {
+    @lower_to(Gap { metres: gaps[k], step: first + k, body, barrier: @barrier })
+  }
+}
+
+// Measures every body at every step.
+simd fn tightest_to(course: Course, poses: [Pose], rows: [Poses], barrier: Barrier) -> Gap {
+  proved require poses.size > 0 and are_rows_of(rows, poses, poses.size)
+
+  claim is_tightest_to(course, poses, barrier, result, poses.size)
+
+  var tightest = Gap {
+    metres: gap_between(course, poses[0], 0, barrier),
+    step: 0,
+    body: 0,
+    barrier,
+  }
+
+  if tightest.metres.is_nan() { panic("every length was checked as it was read") }
+  for i, row in rows {
+    first = i * lane_count
+    prove every k in 0..min(lane_count, poses.size - first) {
+      identical(pose_in(row, k), poses[first + k])
+    }
+
+    for body in 0..course.vehicle.bodies.size {
+      invariant is_tightest_to(course, poses, barrier, tightest, first)
+      invariant every done in 0..body {
+        every step in first..min(first + lane_count, poses.size) {
+          gap_between(course, poses[step], done, barrier) >= tightest.metres
+        }
+      }
+
+      gaps = gaps_in(course.vehicle.bodies[body], row[body], barrier.segment)
+      tightest.lower_to_row(course, poses, first, body, gaps)
+    }
+  }
+
+  tightest
+}
+
+fn least(gaps: [Gap]) -> Gap {
+  claim any gap in gaps { identical(gap, result) }
+  claim every gap in gaps { gap.metres >= result.metres }
+
+  var tightest = gaps[0]
+  for gap in gaps { tightest.lower_to(gap) }
   tightest
 }
 
@@ -97,10 +161,15 @@ fn tightest_along(course: Course, poses: [Pose]) -> Gap {
 fn follow(course: Course, plan: [Steering]) -> List<Pose> {
   proved require every steering in plan { course.vehicle.can_steer(steering) }
 
-  claim follows(course, plan, result)
+  claim follows(course, plan, result) and stops_in_reach(course, plan, result)
 
   var pose = course.start, poses: List<Pose> = [pose]
   for step in 0..plan.size * leg_steps {
+    invariant poses.size == step + 1 and identical(poses[step], pose)
+    invariant every earlier in poses[..step] {
+      not hose_reaches(course.vehicle, earlier, course.farm.collection_point)
+    }
+
     if hose_reaches(course.vehicle, pose, course.farm.collection_point) { break }
     pose = advance(course.vehicle, pose, course.arc(plan[step / leg_steps]))
     poses.push(pose)
@@ -115,6 +184,7 @@ pub fn Route.drive(course: Course, take plan: Plan) -> Route {
   // The route starts at the start, and each step follows the plan, within the steering lock.
   claim identical(result.plan, old plan) and follows(course, result.plan, result.poses)
   claim every steering in result.plan { course.vehicle.can_steer(steering) }
+  claim stops_in_reach(course, result.plan, result.poses)
 
   // It passes just when it touches nothing, never jackknifes, and ends within the hose's reach.
   claim (result.verdict is :passes)
@@ -125,10 +195,13 @@ pub fn Route.drive(course: Course, take plan: Plan) -> Route {
   // Its tightest clearance is a real one, and none is smaller.
   claim is_gap_in(course, result.poses[result.tightest.step], result.tightest)
   claim every pose in result.poses { keeps_away(course, pose, result.tightest.metres) }
+  claim result.is_measured_on(course)
 
   vehicle = course.vehicle
   poses = follow(course, plan)
-  tightest = tightest_along(course, poses)
+  rows = rows_of(poses)
+  gaps = parallel.map(course.farm.barriers, barrier => tightest_to(course, poses, rows, barrier))
+  tightest = least(gaps)
   gets_there = hose_reaches(vehicle, poses[poses.size - 1], course.farm.collection_point)
     and not poses.any(pose => is_jackknifed(vehicle, pose))
   verdict: Verdict = if not gets_there {
@@ -139,7 +212,7 @@ pub fn Route.drive(course: Course, take plan: Plan) -> Route {
     :strikes
   }
 
-  Route { plan, poses, tightest, verdict }
+  Route { plan, poses, gaps, tightest, verdict }
 }
 
 pub fn Route.end(self) -> Pose { @poses[@poses.size - 1] }

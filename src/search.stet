@@ -43,6 +43,8 @@ fn attempt(course: Course, settings: Settings, number: Int) -> Attempt {
 
 // The findings depend only on the arguments, and not on the processor or its number of cores.
 pub fn search(course: Course, settings: Settings) -> Findings {
+  claim result.best.is_measured_on(course)
+
   var best = Branch.root(course), plan = Plan(), tally = Tally.new(course)
 
   // Attempts keep the cores busier side by side, but a lone one's loops run best at the top level.

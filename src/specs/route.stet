@@ -1,0 +1,78 @@
+// The terms that a route's claims are written in.
+part of route
+
+// No body in this pose is nearer than `metres` to any barrier.
+spec fn keeps_away(course: Course, pose: Pose, metres: F32) -> Bool {
+  every body in 0..course.vehicle.bodies.size {
+    every barrier in course.farm.barriers { gap_between(course, pose, body, barrier) >= metres }
+  }
+}
+
+spec fn is_clear(course: Course, pose: Pose) -> Bool {
+  every body in 0..course.vehicle.bodies.size {
+    every barrier in course.farm.barriers { gap_between(course, pose, body, barrier) > 0.0 }
+  }
+}
+
+spec fn follows(course: Course, plan: [Steering], poses: [Pose]) -> Bool {
+  1 <= poses.size <= plan.size * leg_steps + 1
+    and identical(poses[0], course.start)
+    and every step in 0..poses.size - 1 {
+      course.vehicle.can_steer(plan[step / leg_steps])
+        and identical(
+          poses[step + 1],
+          advance(course.vehicle, poses[step], course.arc(plan[step / leg_steps])),
+        )
+    }
+}
+
+// It goes on just until the hose reaches or the plan runs out.
+spec fn stops_in_reach(course: Course, plan: [Steering], poses: [Pose]) -> Bool {
+  every step, pose in poses {
+    reaches = hose_reaches(course.vehicle, pose, course.farm.collection_point)
+    (step == poses.size - 1) == (reaches or step == plan.size * leg_steps)
+  }
+}
+
+// The gap is a real one, between a body in this pose and one of the farm's barriers.
+spec fn is_gap_in(course: Course, pose: Pose, gap: Gap) -> Bool {
+  gap.body < course.vehicle.bodies.size
+    and (any barrier in course.farm.barriers { identical(barrier, gap.barrier) })
+    and gap.metres == gap_between(course, pose, gap.body, gap.barrier)
+}
+
+// The gap is a real one to this barrier, and no body comes nearer to it before step `end`.
+pub spec fn is_tightest_to(
+  course: Course,
+  poses: [Pose],
+  barrier: Barrier,
+  gap: Gap,
+  end: Int,
+) -> Bool {
+  gap.step < poses.size
+    and gap.body < course.vehicle.bodies.size
+    and identical(gap.barrier, barrier)
+    and gap.metres == gap_between(course, poses[gap.step], gap.body, barrier)
+    and every step in 0..min(end, poses.size) {
+      every body in 0..course.vehicle.bodies.size {
+        gap_between(course, poses[step], body, barrier) >= gap.metres
+      }
+    }
+}
+
+// Row i has the poses from step 16 i on, one in each lane.
+spec fn are_rows_of(rows: [Poses], poses: [Pose], end: Int) -> Bool {
+  rows.size == poses.size.ceil_div(lane_count) and every step in 0..min(end, poses.size) {
+    identical(pose_in(rows[step / lane_count], step % lane_count), poses[step])
+  }
+}
+
+// Its gaps are the true ones on this course.
+pub spec fn Route.is_measured_on(self, course: Course) -> Bool {
+  @gaps.size == course.farm.barriers.size
+    and (every i, barrier in course.farm.barriers {
+      is_tightest_to(course, @poses, barrier, @gaps[i], @poses.size)
+    })
+    and (any gap in @gaps { identical(gap, @tightest) })
+    and every gap in @gaps { gap.metres >= @tightest.metres }
+}
