@@ -1,7 +1,6 @@
 // Puts a search's findings into words.
 import ./course { Course, leg_steps }
-import ./geometry { contact }
-import ./motion { hose_outlet, outline, step_length }
+import ./motion { hose_outlet, step_length }
 import ./plans { Tally }
 import ./route { Route, Verdict }
 import ./widening { Pinch }
@@ -31,7 +30,7 @@ fn degrees(tenths: Int) -> Text { (F64(tenths) / 10.0).to_fixed(1) }
 pub fn tightest_line(course: Course, route: Route) -> Text {
   gap = route.tightest
   body = course.vehicle.bodies[gap.body]
-  place = contact(outline(body, route.poses[gap.step][gap.body]), gap.barrier.segment)
+  place = route.place_of(course, gap)
   name = course.farm.names[gap.barrier.obstacle]
   location = "at {course.farm.describe(place)}"
   if gap.metres > 0.0 {

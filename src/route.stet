@@ -5,7 +5,7 @@ part specs/route
 import parallel
 import ./course { Course, leg_steps }
 import ./farm { Barrier }
-import ./geometry { Segment, clearance }
+import ./geometry { Point, Segment, clearance, contact }
 import ./motion { Pose, advance, hose_reaches, is_jackknifed, outline }
 import ./rows { Frames, Poses, Row, blank_frames, lane_count, lanes_below, pose_in, row_of }
 import ./vehicle { Body, Steering, max_bodies }
@@ -216,3 +216,8 @@ pub fn Route.drive(course: Course, take plan: Plan) -> Route {
 }
 
 pub fn Route.end(self) -> Pose { @poses[@poses.size - 1] }
+
+// Returns the point on the gap's barrier that its body comes nearest to.
+pub fn Route.place_of(self, course: Course, gap: Gap) -> Point {
+  contact(outline(course.vehicle.bodies[gap.body], @poses[gap.step][gap.body]), gap.barrier.segment)
+}

@@ -5,7 +5,7 @@ import ./farm { Barrier, Obstacle }
 import ./geometry { Point, Rectangle, Segment, clearance, contact, relative_to }
 import ./motion { Pose, outline }
 import ./nearby { Bounds }
-import ./route { Route }
+import ./route { Route, gap_between }
 
 // Spots on one obstacle are one place if they're in neighbouring squares of this size, in metres.
 const square_size = 0.5
@@ -13,7 +13,7 @@ const square_size = 0.5
 const steps_per_job = 256
 
 // A point on an obstacle, and the least clearance that the route leaves there.
-pub data Spot { at: Point, gap: F32 }
+pub data Spot { at: Point, gap: F32 } where not gap.is_nan()
 
 // A stretch of one obstacle that's too close.
 pub data Pinch { obstacle: Obstacle, worst: Spot, spots: List<Point> }
@@ -21,6 +21,26 @@ pub data Pinch { obstacle: Obstacle, worst: Spot, spots: List<Point> }
 type Square { obstacle: Obstacle, column: Int, row: Int }
 
 type Spots = Map<Square, Spot>
+
+// A touch is too close even with no margin.
+pub fn is_too_close(gap: F32, margin: F32) -> Bool { gap <= 0.0 or gap < margin }
+
+// The obstacle is listed, with a gap as small as this one.
+pub spec fn is_listed(found: [Pinch], obstacle: Obstacle, gap: F32) -> Bool {
+  any pinch in found { pinch.obstacle == obstacle and pinch.worst.gap <= gap }
+}
+
+spec fn is_marked(spots: Spots, obstacle: Obstacle, gap: F32) -> Bool {
+  any square, spot in spots { square.obstacle == obstacle and spot.gap <= gap }
+}
+
+// `after` is what's left of `before`, and each spot that has gone is part of this place.
+spec fn Pinch.covers(self, before: Spots, after: Spots) -> Bool {
+  (every square, _ in after { before.has(square) }) and every square, spot in before {
+    (after.get(square) is some(same) and same.gap == spot.gap)
+      or (square.obstacle == @obstacle and @worst.gap <= spot.gap)
+  }
+}
 
 // The distance from one end of the stretch to the other, roughly.
 pub fn Pinch.length(self) -> F32 {
@@ -34,6 +54,11 @@ fn square_index(metres: F32) -> Int {
 }
 
 fn mark(edit spots: Spots, obstacle: Obstacle, spot: Spot) {
+  claim is_marked(spots, obstacle, spot.gap)
+  claim every square, before in old spots {
+    spots.get(square) is some(after) and after.gap <= before.gap
+  }
+
   square = Square { obstacle, column: square_index(spot.at.x), row: square_index(spot.at.y) }
   edit worst = spots.get_or_insert(square, spot)
   if spot.gap < worst.gap { worst = spot }
@@ -72,7 +97,7 @@ fn mark_body(edit spots: Spots, course: Course, body: Rectangle, margin: F32) {
   course.index.each_near(Bounds.of_rectangle(body).grown(margin + square_size), barrier => {
     gap = clearance(body, barrier.segment)
     if gap <= 0.0 { struck.push(barrier) }
-    if gap <= 0.0 or gap < margin {
+    if is_too_close(gap, margin) {
       mark(edit spots, barrier.obstacle, Spot { at: contact(body, barrier.segment), gap })
     }
   })
@@ -91,24 +116,99 @@ fn spots_along(course: Course, poses: [Pose], margin: F32) -> Spots {
   spots
 }
 
+// The nine squares that it's in the middle of.
+fn Square.neighbours(self) -> List<Square> {
+  List.filled_by(9, i => Square { ..self, column: @column + i / 3 - 1, row: @row + i % 3 - 1 })
+}
+
 // Removes the spot in this square, and all that are joined to it.
 fn take_pinch(edit spots: Spots, first: Square) -> Pinch? {
+  claim not spots.has(first)
+  claim if result is some(pinch) {
+    pinch.covers(old spots, spots)
+  } else {
+    identical(spots, old spots)
+  }
+
   var pinch = Pinch { obstacle: first.obstacle, worst: try spots.get(first), spots: [] }
   var pending: List<Square> = [first]
-  while pending.pop() is some(square) {
+  while not pending.is_empty() {
+    invariant pinch.covers(old spots, spots) and (pending == [first] or not spots.has(first))
+    invariant every square in pending { square.obstacle == pinch.obstacle }
+
+    square = pending.remove(pending.size - 1)
     spot = spots.swap_remove(square) else continue
     pinch.spots.push(spot.at)
     if spot.gap < pinch.worst.gap { pinch.worst = spot }
-    for column in square.column - 1..=square.column + 1 {
-      for row in square.row - 1..=square.row + 1 { pending.push(Square { ..square, column, row }) }
-    }
+    pending.extend(square.neighbours())
   }
 
   pinch
 }
 
+// Joins the spots into places.
+fn joined(take spots: Spots) -> List<Pinch> {
+  claim every square, spot in old spots { is_listed(result, square.obstacle, spot.gap) }
+
+  var found = List<Pinch>()
+  squares = spots.keys()
+  for square in squares {
+    invariant every key, spot in old spots {
+      (spots.get(key) is some(same) and same.gap == spot.gap)
+        or is_listed(found, key.obstacle, spot.gap)
+    }
+
+    if take_pinch(edit spots, square) is some(pinch) { found.push(pinch) }
+  }
+
+  found
+}
+
+fn worst_first(found: [Pinch]) -> List<Pinch> {
+  claim every pinch in found { is_listed(result, pinch.obstacle, pinch.worst.gap) }
+  claim every i in 1..result.size { result[i - 1].worst.gap <= result[i].worst.gap }
+
+  found.sorted_by(pinch => pinch.worst.gap)
+}
+
+// Marks where each barrier is tightest. The index has found those spots already, but with this the
+// list's claims don't rest on the index.
+fn mark_tightest(edit spots: Spots, course: Course, route: Route, margin: F32) {
+  claim every gap in route.gaps {
+    if is_too_close(gap.metres, margin) { is_marked(spots, gap.barrier.obstacle, gap.metres) }
+  }
+
+  for i, gap in route.gaps {
+    invariant every done in route.gaps[..i] {
+      if is_too_close(done.metres, margin) { is_marked(spots, done.barrier.obstacle, done.metres) }
+    }
+
+    if not is_too_close(gap.metres, margin) { continue }
+    mark(edit spots, gap.barrier.obstacle, Spot {
+      at: route.place_of(course, gap),
+      gap: gap.metres,
+    })
+  }
+}
+
 // Returns every place that the route touches, or passes closer than the margin, worst first.
 pub fn pinches(course: Course, route: Route, margin: F32) -> List<Pinch> {
+  proved require route.is_measured_on(course)
+
+  // An obstacle that's too close at any step is listed, and its gap isn't overstated.
+  claim every pose in route.poses {
+    every body in 0..course.vehicle.bodies.size {
+      every barrier in course.farm.barriers {
+        gap = gap_between(course, pose, body, barrier)
+        if is_too_close(gap, margin) { is_listed(result, barrier.obstacle, gap) }
+      }
+    }
+  }
+
+  claim result.is_empty() == not is_too_close(route.tightest.metres, margin)
+  claim every i in 1..result.size { result[i - 1].worst.gap <= result[i].worst.gap }
+
+  if not is_too_close(route.tightest.metres, margin) { return [] }
   var spots = Spots()
   for stretch in parallel.map(
     route.poses.chunks(steps_per_job).list(),
@@ -117,10 +217,11 @@ pub fn pinches(course: Course, route: Route, margin: F32) -> List<Pinch> {
     for square, spot in stretch { mark(edit spots, square.obstacle, spot) }
   }
 
-  var found = List<Pinch>()
-  for square in spots.keys() {
-    if take_pinch(edit spots, square) is some(pinch) { found.push(pinch) }
+  mark_tightest(edit spots, course, route, margin)
+  found = joined(spots)
+  prove every gap in route.gaps {
+    if is_too_close(gap.metres, margin) { is_listed(found, gap.barrier.obstacle, gap.metres) }
   }
 
-  found.sorted_by(pinch => pinch.worst.gap)
+  worst_first(found)
 }

@@ -1,3 +1,4 @@
+import random
 import ./geometry { point }
 import ./samples { field }
 
@@ -39,4 +40,34 @@ test "an overlap is as deep whether its fence is drawn in one piece or many" {
   })
 
   expect along_straight("fence: {points.join(" ")}", 0.0)[0].worst.gap.is_near(-0.707, 0.001)
+}
+
+// The claims say which obstacles are listed. This says where on them.
+test "every close shave is in a listed place, and every place is too close" (
+  kind: samples.Kind,
+  seed: u32,
+) {
+  var rng = random.new(seed)
+  verge = List.filled_by(6, i => "{2 * i + 1},{F64(rng.between(11, 22)) / 10.0}")
+  course =
+    field(kind, "collect: -40,0\nfence: {verge.join(" ")}\npost: 6,-1.6 radius 0.{rng.below(4)}")
+  route = Route.drive(course, List.filled_by(6, _ => rng.between(-40, 40)))
+  margin = F32(rng.below(8)) / 10.0
+  found = pinches(course, route, margin)
+  expect found.all(pinch => pinch.worst.gap <= 0.0 or pinch.worst.gap < margin)
+  for pose in route.poses {
+    for i, body in course.vehicle.bodies {
+      rectangle = outline(body, pose[i])
+      for barrier in course.farm.barriers {
+        gap = clearance(rectangle, barrier.segment)
+        if gap > 0.0 and gap >= margin { continue }
+        place = contact(rectangle, barrier.segment)
+        expect found.any(pinch => {
+          pinch.obstacle == barrier.obstacle
+            and pinch.worst.gap <= gap
+            and pinch.spots.any(spot => (spot - place).length() < 0.71)
+        })
+      }
+    }
+  }
 }
