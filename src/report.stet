@@ -7,6 +7,9 @@ import ./widening { Pinch }
 
 const most_struck_count = 5
 
+// In metres. It's far beyond any drawing.
+const longest_length = 1e6
+
 const passing_headline = "PASS: this path keeps clear all the way, and stops within hose reach."
 const caveat = "That isn't proof that none exists: the search tries many plans, but not every one."
 
@@ -17,10 +20,30 @@ pub fn headline(verdict: Verdict) -> Text {
   if verdict is :passes { passing_headline } else { "No passing path was found.\n" + caveat }
 }
 
+fn centimetres_down(metres: F64) -> Int {
+  require metres.abs() <= longest_length
+
+  claim F64(result) <= metres * 100.0 <= F64(result + 1)
+
+  (metres * 100.0).floor().to_int() else panic("it's finite")
+}
+
+fn in_metres(centimetres: Int) -> Text {
+  size = centimetres.abs()
+  "{if centimetres < 0 { "-" } else { "" }}{size / 100}.{(size % 100).zero_pad(2)} m"
+}
+
 // Rounds down to a centimetre, so that the room is never overstated.
 pub fn room(metres: F32) -> Text {
-  if 0.0 < metres < 0.01 { return "under 0.01 m" }
-  "{((F64(metres) * 100.0).floor() / 100.0 + 0.0).to_fixed(2)} m"
+  claim if 0.0 < metres < 0.01 {
+    result == "under 0.01 m"
+  } else {
+    any printed: Int {
+      result == in_metres(printed) and F64(printed) <= F64(metres) * 100.0 <= F64(printed + 1)
+    }
+  }
+
+  if 0.0 < metres < 0.01 { "under 0.01 m" } else { in_metres(centimetres_down(F64(metres))) }
 }
 
 fn driven(steps: Int) -> Text { "{(F64(steps) * step_length).to_fixed(1)} m" }
@@ -28,6 +51,12 @@ fn driven(steps: Int) -> Text { "{(F64(steps) * step_length).to_fixed(1)} m" }
 fn degrees(tenths: Int) -> Text { (F64(tenths) / 10.0).to_fixed(1) }
 
 pub fn tightest_line(course: Course, route: Route) -> Text {
+  claim if route.tightest.metres > 0.0 {
+    result.starts_with("Tightest clearance: {room(route.tightest.metres)},")
+  } else {
+    result.starts_with("Tightest clearance: none,")
+  }
+
   gap = route.tightest
   body = course.vehicle.bodies[gap.body]
   place = route.place_of(course, gap)
@@ -42,6 +71,9 @@ pub fn tightest_line(course: Course, route: Route) -> Text {
 
 // Says which path is shown, and how well it does.
 pub fn summary(course: Course, route: Route) -> Text {
+  claim result.starts_with(headline(route.verdict))
+    and result.contains(tightest_line(course, route))
+
   length = driven(route.poses.size - 1)
   sharpest = degrees(route.plan.map(steering => steering.abs()).max() else 0)
   to_go = (hose_outlet(course.vehicle, route.end()) - course.farm.collection_point).length()
@@ -64,19 +96,44 @@ pub fn summary(course: Course, route: Route) -> Text {
 
 // How far a place has to move back. It's rounded up to a centimetre, and past a mere touch.
 pub fn widening(pinch: Pinch, margin: F32) -> Text {
-  "{(((F64(margin - pinch.worst.gap) * 100.0).floor() + 1.0) / 100.0).to_fixed(2)} m"
+  spec lacking = F64(margin) - F64(pinch.worst.gap)
+  claim any printed: Int {
+    result == in_metres(printed) and F64(printed - 1) <= lacking * 100.0 <= F64(printed)
+  }
+
+  // In F32, the difference could round down past a whole centimetre.
+  in_metres(centimetres_down(F64(margin) - F64(pinch.worst.gap)) + 1)
+}
+
+fn advice(course: Course, pinch: Pinch, margin: F32) -> Text {
+  claim result.starts_with(course.farm.names[pinch.obstacle])
+    and result.ends_with(widening(pinch, margin))
+
+  place = course.farm.describe(pinch.worst.at)
+  "{course.farm.names[pinch.obstacle]} at {place}, by {widening(pinch, margin)}"
+}
+
+fn widening_line(course: Course, number: Int, pinch: Pinch, margin: F32) -> Text {
+  claim result.contains(advice(course, pinch, margin))
+
+  stretch = if pinch.length() < 1.0 { "" } else { ", along about {pinch.length().to_fixed(0)} m" }
+  struck = if pinch.worst.gap <= 0.0 { " (struck)" } else { "" }
+  "{"{number}".pad_start(4)}. {advice(course, pinch, margin)}{stretch}{struck}\n"
 }
 
 pub fn where_to_widen(course: Course, pinches: [Pinch], margin: F32) -> Text {
+  claim result.starts_with("This path has") == pinches.is_empty()
+  claim every i, pinch in pinches { result.contains(widening_line(course, i + 1, pinch, margin)) }
+
   if pinches.is_empty() { return "This path has {margin} m to spare everywhere.\n" }
 
   var text = "To give this path {margin} m to spare, move these back:\n"
   for i, pinch in pinches {
-    name = course.farm.names[pinch.obstacle]
-    stretch = if pinch.length() < 1.0 { "" } else { ", along about {pinch.length().to_fixed(0)} m" }
-    struck = if pinch.worst.gap <= 0.0 { " (struck)" } else { "" }
-    place = course.farm.describe(pinch.worst.at)
-    text += "{"{i + 1}".pad_start(4)}. {name} at {place}, by {widening(pinch, margin)}{stretch}{struck}\n"
+    invariant every done in 0..i {
+      text.contains(widening_line(course, done + 1, pinches[done], margin))
+    }
+
+    text += widening_line(course, i + 1, pinch, margin)
   }
 
   text

@@ -1,11 +1,30 @@
+import ./geometry { point }
 import ./samples { field }
-import ./widening { pinches }
+import ./widening { Spot, pinches }
 
 test room {
   0.259  => "0.25 m"
   0.004  => "under 0.01 m"
   0.0    => "0.00 m"
   -0.251 => "-0.26 m"
+}
+
+test in_metres {
+  0    => "0.00 m"
+  7    => "0.07 m"
+  1230 => "12.30 m"
+  -5   => "-0.05 m"
+}
+
+fn widening_for(gap: F32, margin: F32) -> Text {
+  widening(Pinch { obstacle: 0, worst: Spot { at: point(0.0, 0.0), gap }, spots: [] }, margin)
+}
+
+test widening_for {
+  0.104, 0.25 => "0.15 m"
+  0.0, 0.0    => "0.01 m"  // past a mere touch
+  -0.25, 0.25 => "0.51 m"
+  -0.1, 0.25  => "0.36 m"  // As an F32, this gap is a hair deeper than 0.1 m.
 }
 
 test "a passing path's summary" {
