@@ -8,7 +8,7 @@ part specs/contacts
 
 import ./course { Course, leg_steps }
 import ./farm { Barrier, Obstacle }
-import ./geometry { Segment, point, relative_to }
+import ./geometry { Point, Rectangle, Segment, point, relative_to }
 import ./motion { Frame, Pose, outline }
 import ./passage { Passage, Passages }
 import ./rigs { Rig }
@@ -43,23 +43,25 @@ pub type Finder {
 pub fn Finder.new() -> Finder { Finder {} }
 
 inline fn squared_distance(body: Body, x: F32, y: F32) -> F32 {
+  claim every rectangle: Rectangle {
+    plain = rectangle.squared_distance(point(x, y))
+    if is_size_of(rectangle, body) { plain.is_nan() or identical(plain, result) }
+  }
+
   (ahead, aside) =
     (greater(x.abs() - body.half_length, 0.0), greater(y.abs() - body.half_width, 0.0))
   ahead * ahead + aside * aside
 }
 
-// geometry's `clearance` for one lane, with no branches. It rounds just as that one does.
-pub inline fn clearance(body: Body, now: Frames, k: Lane, segment: Segment) -> F32 {
-  claim plain_clearance(body, now.lane(k), segment).is_nan()
-    or result == plain_clearance(body, now.lane(k), segment)
+// geometry's `gap_to`, with no branches. The two differ only in how they take a least or a
+// greatest.
+inline fn gap_to(body: Body, middle: Point, direction: Point, reach: F32) -> F32 {
+  claim every rectangle: Rectangle {
+    if is_size_of(rectangle, body) { is_same(rectangle.gap_to(middle, direction, reach), result) }
+  }
 
-  (hx, hy) = (now.heading_x[k], now.heading_y[k])
-  x = segment.middle.x - (now.x[k] + hx * body.centre_ahead)
-  y = segment.middle.y - (now.y[k] + hy * body.centre_ahead)
-  (mx, my) = (x * hx + y * hy, y * hx - x * hy)
-  ux = segment.direction.x * hx + segment.direction.y * hy
-  uy = segment.direction.y * hx - segment.direction.x * hy
-  (half_x, half_y) = (ux * segment.half_length, uy * segment.half_length)
+  (mx, my, ux, uy) = (middle.x, middle.y, direction.x, direction.y)
+  (half_x, half_y) = (ux * reach, uy * reach)
 
   line_offset = mx * uy - my * ux
   gap_ahead = mx.abs() - body.half_length - half_x.abs()
@@ -70,36 +72,44 @@ pub inline fn clearance(body: Body, now: Frames, k: Lane, segment: Segment) -> F
   corner_x = if line_offset * uy < 0.0 { -body.half_length } else { body.half_length }
   corner_y = if line_offset * ux < 0.0 { body.half_width } else { -body.half_width }
   corner_along = (corner_x - mx) * ux + (corner_y - my) * uy
-  faces_corner = (gap_to_line > 0.0) & (corner_along.abs() <= segment.half_length)
+  faces_corner = corner_along.abs() <= reach
 
   to_end = squared_distance(body, mx + half_x, my + half_y)
   to_start = squared_distance(body, mx - half_x, my - half_y)
+  to_ends = lesser(to_end, to_start).sqrt()
+  to_corner = if gap_to_line > 0.0 { gap_to_line } else { lesser(gap_to_line.abs(), to_ends) }
+  distance = if faces_corner { to_corner } else { to_ends }
+  gap = if widest_gap <= 0.0 { widest_gap } else { distance }
+
+  prove every rectangle: Rectangle {
+    if is_size_of(rectangle, body) { is_same(rectangle.gap_to(middle, direction, reach), gap) }
+  } by {
+    spec plain_end = rectangle.squared_distance(point(mx + half_x, my + half_y))
+    spec plain_start = rectangle.squared_distance(point(mx - half_x, my - half_y))
+    spec ends = min(plain_end, plain_start).sqrt()
+    prove plain_start.is_nan() or identical(plain_start, to_start)
+    prove is_same(ends, to_ends)
+  }
+
+  gap
+}
+
+// geometry's `clearance` for one lane. It rounds just as that one does.
+pub inline fn clearance(body: Body, now: Frames, k: Lane, segment: Segment) -> F32 {
+  claim is_same(plain_clearance(body, now.lane(k), segment), result)
+
+  (hx, hy) = (now.heading_x[k], now.heading_y[k])
+  x = segment.middle.x - (now.x[k] + hx * body.centre_ahead)
+  y = segment.middle.y - (now.y[k] + hy * body.centre_ahead)
+  ux = segment.direction.x * hx + segment.direction.y * hy
+  uy = segment.direction.y * hx - segment.direction.x * hy
+  gap = gap_to(body, point(x * hx + y * hy, y * hx - x * hy), point(ux, uy), segment.half_length)
+
   spec rectangle = outline(body, now.lane(k))
   spec middle = relative_to(rectangle.heading, segment.middle - rectangle.centre)
   spec direction = relative_to(rectangle.heading, segment.direction)
-  spec half = direction * segment.half_length
-  spec widest = max(max(gap_ahead, gap_aside), gap_to_line)
-  prove widest.is_nan() or widest == widest_gap
-  spec plain_end = rectangle.squared_distance(middle + half)
-  spec plain_start = rectangle.squared_distance(middle - half)
-  prove plain_end.is_nan() or identical(plain_end, to_end)
-  prove plain_start.is_nan() or identical(plain_start, to_start)
-  prove min(plain_end, plain_start).is_nan()
-    or min(plain_end, plain_start) == lesser(to_end, to_start)
-  prove min(plain_end, plain_start).sqrt().is_nan()
-    or min(plain_end, plain_start).sqrt() == lesser(to_end, to_start).sqrt()
-  prove identical(
-    plain_clearance(body, now.lane(k), segment),
-    (if widest <= 0.0 or widest.is_nan() {
-      widest
-    } else if faces_corner {
-      gap_to_line
-    } else {
-      min(plain_end, plain_start).sqrt()
-    }) - segment.radius,
-  )
-  distance = if faces_corner { gap_to_line } else { lesser(to_end, to_start).sqrt() }
-  (if widest_gap <= 0.0 { widest_gap } else { distance }) - segment.radius
+  prove is_same(rectangle.gap_to(middle, direction, segment.half_length), gap)
+  gap - segment.radius
 }
 
 inline fn Suspect.bounds_by_stretch(

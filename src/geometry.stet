@@ -60,34 +60,40 @@ pub fn Rectangle.squared_distance(self, local: Point) -> F32 {
   ahead * ahead + aside * aside
 }
 
+// The clearance from a line that's given in the rectangle's own frame.
+pub inline fn Rectangle.gap_to(self, middle: Point, direction: Point, reach: F32) -> F32 {
+  half = direction * reach
+
+  // They're apart just when there's a gap along the body, across it, or across the segment.
+  line_offset = middle.x * direction.y - middle.y * direction.x
+  gap_ahead = middle.x.abs() - @half_length - half.x.abs()
+  gap_aside = middle.y.abs() - @half_width - half.y.abs()
+  gap_to_line =
+    line_offset.abs() - (@half_length * direction.y.abs() + @half_width * direction.x.abs())
+  widest_gap = max(max(gap_ahead, gap_aside), gap_to_line)
+  if widest_gap <= 0.0 or widest_gap.is_nan() { return widest_gap }
+
+  // The nearest points are a corner and the segment's side, or else one of the segment's ends.
+  corner = point(
+    if line_offset * direction.y < 0.0 { -@half_length } else { @half_length },
+    if line_offset * direction.x < 0.0 { @half_width } else { -@half_width },
+  )
+  corner_along = (corner.x - middle.x) * direction.x + (corner.y - middle.y) * direction.y
+  faces_corner = corner_along.abs() <= reach
+  if faces_corner and gap_to_line > 0.0 { return gap_to_line }
+
+  // If the segment grazes a side, rounding may put the corner over its line, with both ends far
+  // off.
+  to_ends = min(@squared_distance(middle + half), @squared_distance(middle - half)).sqrt()
+  if faces_corner { min(gap_to_line.abs(), to_ends) } else { to_ends }
+}
+
 // Returns the distance between a body and a segment. If they overlap, it's negative, and says how
 // far they'd have to move to part.
 pub fn clearance(body: Rectangle, segment: Segment) -> F32 {
   middle = relative_to(body.heading, segment.middle - body.centre)
   direction = relative_to(body.heading, segment.direction)
-  half = direction * segment.half_length
-
-  // They're apart just when there's a gap along the body, across it, or across the segment.
-  line_offset = middle.x * direction.y - middle.y * direction.x
-  gap_ahead = middle.x.abs() - body.half_length - half.x.abs()
-  gap_aside = middle.y.abs() - body.half_width - half.y.abs()
-  gap_to_line =
-    line_offset.abs() - (body.half_length * direction.y.abs() + body.half_width * direction.x.abs())
-  widest_gap = max(max(gap_ahead, gap_aside), gap_to_line)
-  if widest_gap <= 0.0 or widest_gap.is_nan() { return widest_gap - segment.radius }
-
-  // The nearest points are a corner and the segment's side, or else one of the segment's ends.
-  corner = point(
-    if line_offset * direction.y < 0.0 { -body.half_length } else { body.half_length },
-    if line_offset * direction.x < 0.0 { body.half_width } else { -body.half_width },
-  )
-  corner_along = (corner.x - middle.x) * direction.x + (corner.y - middle.y) * direction.y
-  if gap_to_line > 0.0 and corner_along.abs() <= segment.half_length {
-    return gap_to_line - segment.radius
-  }
-
-  squared = min(body.squared_distance(middle + half), body.squared_distance(middle - half))
-  squared.sqrt() - segment.radius
+  body.gap_to(middle, direction, segment.half_length) - segment.radius
 }
 
 pub fn Segment.nearest_to(self, place: Point) -> Point {

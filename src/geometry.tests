@@ -47,3 +47,16 @@ expect contact(body, Segment.between(point(7.0, 5.0), point(7.0, 9.0))) == point
 
 expect (contact(body, Segment.between(point(4.0, 3.0), point(6.0, 1.0))) - point(5.0, 2.0)).length()
   < 1e-5
+
+// Rounding can leave a hair's gap across the body, and none across the fence.
+test "a fence that runs along a body's side is never far from it" {
+  for tenths in 1..100 {
+    angle = (F64(tenths) / 10.0).to_radians()
+    turned = Rectangle { ..body, heading: point(F32(angle.cos()), F32(angle.sin())) }
+    for behind in 10..20 {
+      start = offset(turned.centre, turned.heading, -F32(behind), 1.0)
+      end = offset(turned.centre, turned.heading, 46.0, 1.0)
+      expect clearance(turned, Segment.between(start, end)).abs() < 0.001
+    }
+  }
+}

@@ -1,6 +1,14 @@
 // The terms that contacts' claims are written in.
 part of contacts
 
+// The lane's number is the plain version's, unless that's a NaN.
+spec fn is_same(plain: F32, lane: F32) -> Bool { plain.is_nan() or plain == lane }
+
+spec fn is_size_of(rectangle: Rectangle, body: Body) -> Bool {
+  identical(rectangle.half_length, body.half_length)
+    and identical(rectangle.half_width, body.half_width)
+}
+
 spec fn plain_clearance(body: Body, frame: Frame, segment: Segment) -> F32 {
   geometry.clearance(outline(body, frame), segment)
 }
