@@ -87,7 +87,6 @@ inline fn gap_to(body: Body, middle: Point, direction: Point, reach: F32) -> F32
     spec plain_end = rectangle.squared_distance(point(mx + half_x, my + half_y))
     spec plain_start = rectangle.squared_distance(point(mx - half_x, my - half_y))
     spec ends = min(plain_end, plain_start).sqrt()
-    prove plain_start.is_nan() or identical(plain_start, to_start)
     prove is_same(ends, to_ends)
   }
 

@@ -1,4 +1,6 @@
 // Flat shapes, and the gap between a body and an obstacle. Lengths are in metres.
+part specs/geometry, proofs/clearance
+
 import vectors { Vec2 }
 
 // x runs east and y runs north. It's F32 so that a vector holds twice as many lanes.
@@ -91,6 +93,18 @@ pub inline fn Rectangle.gap_to(self, middle: Point, direction: Point, reach: F32
 // Returns the distance between a body and a segment. If they overlap, it's negative, and says how
 // far they'd have to move to part.
 pub fn clearance(body: Rectangle, segment: Segment) -> F32 {
+  // No point of the body is nearer than this to any point of the segment, give or take 1 cm of
+  // rounding.
+  claim every pair: Pair {
+    if are_in_range(body, segment) and pair.is_on(body, segment) {
+      F64(result) <= pair.distance(body, segment) - F64(segment.radius) + 0.01
+    }
+  } by {
+    if are_in_range(body, segment) and pair.is_on(body, segment) {
+      clearance_is_never_overstated(body, segment, pair)
+    }
+  }
+
   middle = relative_to(body.heading, segment.middle - body.centre)
   direction = relative_to(body.heading, segment.direction)
   body.gap_to(middle, direction, segment.half_length) - segment.radius

@@ -19,15 +19,11 @@ fn measure(course: Course, pose: Pose, edit tightest: F32) -> List<Obstacle> {
   var touched = List<Obstacle>()
   for i, body in course.vehicle.bodies {
     rectangle = outline(body, pose[i])
-    for at, barrier in course.farm.barriers {
+    for barrier in course.farm.barriers {
       invariant every done in 0..i {
         every other in course.farm.barriers {
           if is_touching(course, pose, done, other) { touched.has(other.obstacle) }
         }
-      }
-
-      invariant every other in course.farm.barriers[..at] {
-        if is_touching(course, pose, i, other) { touched.has(other.obstacle) }
       }
 
       gap = clearance(rectangle, barrier.segment)

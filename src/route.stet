@@ -128,9 +128,6 @@ simd fn tightest_to(course: Course, poses: [Pose], rows: [Poses], barrier: Barri
   if tightest.metres.is_nan() { panic("every length was checked as it was read") }
   for i, row in rows {
     first = i * lane_count
-    prove every k in 0..min(lane_count, poses.size - first) {
-      identical(pose_in(row, k), poses[first + k])
-    }
 
     for body in 0..course.vehicle.bodies.size {
       invariant is_tightest_to(course, poses, barrier, tightest, first)

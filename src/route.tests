@@ -69,3 +69,22 @@ test "a touch at any one step stops a pass" {
   route = Route.drive(course, straight(8))
   expect route.verdict == :strikes and route.tightest.step == steps
 }
+
+test "a real route is within the range that the gap's proof covers" (
+  kind: samples.Kind,
+  seed: u32,
+) {
+  var rng = random.new(seed)
+  course = field(
+    kind,
+    "collect: -40,0\nfence: 3,{rng.between(2, 9)} {rng.below(40)},17\npost: 9,1 radius 2",
+  )
+  route = Route.drive(course, List.filled_by(8, _ => rng.between(-300, 300)))
+  claim every pose in route.poses {
+    every i, body in course.vehicle.bodies {
+      every barrier in course.farm.barriers {
+        geometry.are_in_range(outline(body, pose[i]), barrier.segment)
+      }
+    }
+  }
+}
