@@ -1,6 +1,8 @@
 // How the linked bodies move. At a crawl no wheel slips sideways, so speed and weight play no part.
-import ./geometry { Point, Rectangle, along, offset }
-import ./vehicle { Body, Steering, Vehicle, max_bodies }
+part specs/motion, proofs/rounding
+
+import ./geometry { Point, Rectangle, along, is_unit, length_of, nudging_changes_little, offset }
+import ./vehicle { Body, Hose, Steering, Vehicle, max_bodies }
 
 // How far the truck's rear axle moves in a step, in metres.
 pub const step_length = 0.05
@@ -43,21 +45,41 @@ pub fn lined_up(vehicle: Vehicle, bumper: Point, heading: Point) -> Pose {
 }
 
 pub fn Frame.steered(self, arc: Arc) -> Frame {
+  claim if @is_in_range() and arc.is_step() { is_steered(self, arc, result) }
+
   turned = along(@heading, arc.turn_cosine, arc.turn_sine)
 
   // One Newton step keeps the heading's length at 1, which rounding would let drift.
   correction = 1.5 - 0.5 * (turned.x * turned.x + turned.y * turned.y)
+  proof if @is_in_range() and arc.is_step() {
+    heading_turns(@heading, arc.turn_cosine, arc.turn_sine)
+  }
+
   Frame { axle: offset(@axle, @heading, arc.ahead, arc.left), heading: turned * correction }
 }
 
 // Follows the towing body to its new frame. The axle moves along the mean of the old and new
 // headings. Just pointing it at the coupling would misplace it by centimetres in a tight turn.
 pub fn Frame.towed(self, trailer: Body, tower: Frame) -> Frame {
+  // The trailer stays on its hitch, to 1 mm, and its heading stays a unit vector.
+  claim if @can_follow(trailer, tower) {
+    is_hitched(result, trailer, tower, 0.001) and is_unit(result.heading, 1e-6)
+  }
+
   coupling = tower.axle - tower.heading * trailer.hitch_behind
   pull = coupling - @axle
   travel = pull.x * @heading.x + pull.y * @heading.y - trailer.wheelbase
   aim = pull - @heading * (0.5 * travel)
   heading = aim * (1.0 / (aim.x * aim.x + aim.y * aim.y).sqrt())
+  proof if @can_follow(trailer, tower) {
+    (wheelbase, hitch) = (trailer.wheelbase, trailer.hitch_behind)
+    pull_is_near(@axle.x, @heading.x, wheelbase, tower.axle.x, tower.heading.x, hitch)
+    aim_is_long(@heading, pull, wheelbase)
+    scaling_makes_a_unit(aim)
+    axle_is_on_the_hitch(heading.x, wheelbase, tower.axle.x, tower.heading.x, hitch)
+    axle_is_on_the_hitch(heading.y, wheelbase, tower.axle.y, tower.heading.y, hitch)
+  }
+
   Frame { axle: coupling - heading * trailer.wheelbase, heading }
 }
 
@@ -81,16 +103,6 @@ pub fn advance(vehicle: Vehicle, pose: Pose, arc: Arc) -> Pose {
   next
 }
 
-pub spec fn after_steps(vehicle: Vehicle, from: Pose, arc: Arc, steps: Int) -> Pose {
-  claim every i in vehicle.bodies.size..max_bodies { identical(result[i], from[i]) }
-
-  if steps <= 0 {
-    from
-  } else {
-    advance(vehicle, after_steps(vehicle, from, arc, steps - 1), arc)
-  }
-}
-
 pub fn outline(body: Body, frame: Frame) -> Rectangle {
   Rectangle {
     centre: frame.axle + frame.heading * body.centre_ahead,
@@ -104,6 +116,17 @@ pub fn outline(body: Body, frame: Frame) -> Rectangle {
 pub fn is_jackknifed(vehicle: Vehicle, pose: Pose) -> Bool {
   claim result == any i in 1..vehicle.bodies.size {
     pose[i - 1].heading.dot(pose[i].heading) < vehicle.bodies[i].fold_cosine
+  }
+
+  // Rounding moves no fold's cosine by a millionth.
+  claim every i in 1..vehicle.bodies.size {
+    if folds_are_in_range(vehicle, pose) and not result {
+      fold_of(pose[i - 1], pose[i]) >= F64(vehicle.bodies[i].fold_cosine) - 1e-6
+    }
+  } by {
+    if folds_are_in_range(vehicle, pose) {
+      fold_rounds_little(pose[i - 1], pose[i], vehicle.bodies[i].fold_cosine)
+    }
   }
 
   for i in 1..vehicle.bodies.size {
@@ -120,6 +143,15 @@ pub fn hose_outlet(vehicle: Vehicle, pose: Pose) -> Point {
 }
 
 pub fn hose_reaches(vehicle: Vehicle, pose: Pose, target: Point) -> Bool {
+  // It says whether the outlet is within the hose's length, unless that's a matter of 2 mm.
+  spec hose = vehicle.hose
+  claim if hose_is_in_range(hose, pose[hose.body], target) {
+    span = hose_span(hose, pose[hose.body], target)
+    if result { span <= F64(hose.length) + 0.002 } else { span >= F64(hose.length) - 0.002 }
+  } by {
+    reach_is_the_span(hose, pose[hose.body], target)
+  }
+
   gap = hose_outlet(vehicle, pose) - target
   gap.x * gap.x + gap.y * gap.y <= vehicle.hose.length * vehicle.hose.length
 }

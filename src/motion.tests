@@ -66,3 +66,28 @@ test "the hose reaches from its outlet, and no further than its length" {
   semi = tanker(:semi)
   expect (hose_outlet(semi, start(semi)) - point(-8.8, 0.0)).length() < 0.001
 }
+
+// The proofs can't follow sines and tangents, so this tries every angle.
+test "each arc is a step along the circle that its steering gives" {
+  truck = Body { ..tanker(:rigid).bodies[0], wheelbase: each(1.0, 3.8, 20.0) }
+  for steering in -600..=600 {
+    arc = Arc.of(truck, steering)
+    claim arc.is_step()
+    turn = step_length * (F64(steering) / 10.0).to_radians().tan() / F64(truck.wheelbase)
+    expect F64(arc.turn_sine.atan2(arc.turn_cosine)).is_near(turn, 1e-7)
+    expect F64(arc.left.atan2(arc.ahead)).is_near(turn / 2.0, 1e-7)
+  }
+}
+
+test "a real tanker stays within the range that the proofs cover" {
+  vehicle = tanker(each(Kind.all))
+  arc = Arc.of(vehicle.bodies[0], each(vehicle.lock, -150))
+  var pose = lined_up(vehicle, point(1400.0, -1400.0), point(0.6, 0.8))
+  for _ in 0..200 {
+    next = advance(vehicle, pose, arc)
+    claim pose[0].is_in_range() and folds_are_in_range(vehicle, pose)
+    claim every i in 1..vehicle.bodies.size { pose[i].can_follow(vehicle.bodies[i], next[i - 1]) }
+    claim hose_is_in_range(vehicle.hose, pose[vehicle.hose.body], point(-1400.0, 1400.0))
+    pose = next
+  }
+}

@@ -146,7 +146,7 @@ proof fn mixing_is_linear(
   ).abs() <= 1e-7
 }
 
-proof fn nudging_changes_little(x: F64, y: F64, near_x: F64, near_y: F64, nudge: F64) {
+pub proof fn nudging_changes_little(x: F64, y: F64, near_x: F64, near_y: F64, nudge: F64) {
   require x.abs() <= 1000.0, y.abs() <= 1000.0, near_x.abs() <= 1000.0, near_y.abs() <= 1000.0
   require 0.0 <= nudge <= 0.01, (x - near_x).abs() <= nudge, (y - near_y).abs() <= nudge
 
@@ -408,7 +408,6 @@ proof fn inside_is_not_beyond(
     cases origin >= 0.0
   }
 
-  prove (origin + along * slope).abs() <= side - 0.001
   prove if along.abs() <= reach { (along * slope).abs() <= (slope * reach).abs() + 1e-9 } by {
     cases slope >= 0.0
   }
