@@ -4,9 +4,11 @@
 // any one axis would be least at an end, or nearly. So it's enough to test the ends, and to allow
 // for the sag: how far any point of the real body strays from that straight motion. Nothing here
 // has to round as the plain version does, since these are only bounds, and they allow for rounding.
+part specs/passage, proofs/glide
+
 import masks
 import ./blocks { Blocks }
-import ./geometry { Point, Segment, point }
+import ./geometry { Point, Segment, is_unit, point }
 import ./motion { Frame, step_length }
 import ./nearby { Bounds }
 import ./rigs { Rig }
@@ -44,6 +46,23 @@ inline fn centred(body: Body, frame: Frame) -> Frame {
   Frame { ..frame, axle: frame.axle + frame.heading * body.centre_ahead }
 }
 
+// Seen from a glide between these frames, a fixed point strays from a straight line by this much.
+inline fn bend_between(from: Frame, to: Frame) -> Point {
+  (turn, travel) = (to.heading - from.heading, to.axle - from.axle)
+  point(0.25 * dot(turn, travel).abs(), 0.25 * cross(turn, travel).abs())
+}
+
+// Sets one lane's ends, and the bend between them.
+inline fn Passage.set_ends(edit self, k: Lane, from: Frame, to: Frame) {
+  claim identical(@first.lane(k), from) and identical(@last.lane(k), to) and @is_bent(k)
+  claim every other in 0..lane_count { other == k or @is_bent(other) == (old self).is_bent(other) }
+
+  @first.set(k, from)
+  @last.set(k, to)
+  bend = bend_between(from, to)
+  (@bend_ahead[k], @bend_aside[k]) = (bend.x, bend.y)
+}
+
 // Works out each body's passage from `first` to `last`, which are `steps` apart. `swerves` has the
 // sum of each trailer's squared changes of heading in those steps.
 pub inline fn trace(
@@ -55,6 +74,10 @@ pub inline fn trace(
   steps: F32,
   edit passages: Passages,
 ) {
+  claim every i in 0..vehicle.bodies.size {
+    every k in 0..lane_count { passages[i].is_bent(k) }
+  }
+
   // A curve strays from its chord by up to this many times its second difference. The sine of a
   // step's turn is within 1% of its angle.
   bow = 1.01 * steps * steps / 8.0
@@ -86,12 +109,9 @@ pub inline fn trace(
     radius = dot(furthest, furthest).sqrt()
     edit passage = passages[i]
     for k in 0..lane_count {
-      (from, to) = (centred(body, first[i].lane(k)), centred(body, last[i].lane(k)))
-      (turn, travel) = (to.heading - from.heading, to.axle - from.axle)
-      passage.first.set(k, from)
-      passage.last.set(k, to)
-      passage.bend_ahead[k] = 0.25 * dot(turn, travel).abs()
-      passage.bend_aside[k] = 0.25 * cross(turn, travel).abs()
+      invariant every done in 0..k { passage.is_bent(done) }
+
+      passage.set_ends(k, centred(body, first[i].lane(k)), centred(body, last[i].lane(k)))
       passage.sag[k] = pivot_sag[k] + heading_sag[k] * radius
       passage.heading_sag[k] = heading_sag[k]
     }
@@ -99,6 +119,10 @@ pub inline fn trace(
 }
 
 inline fn Passage.glide(self, body: Body, k: Lane) -> Glide {
+  claim if @is_bent(k) {
+    identical(result.bend, bend_between(result.first, result.last))
+  }
+
   Glide {
     first: @first.lane(k),
     last: @last.lane(k),
@@ -148,6 +172,16 @@ inline fn Glide.bound_between(self, from: Extents, to: Extents, segment: Segment
 }
 
 inline fn Glide.bound(self, segment: Segment) -> F32 {
+  // At every instant, each point of the segment is at least this far clear of the rectangle: ahead,
+  // aside or across the segment. That's to within 1 mm of rounding.
+  claim every instant: Instant {
+    if @is_in_range(segment) and instant.is_of(segment) {
+      F64(result) <= @widest_gap(segment, instant) - F64(segment.radius) + 0.001
+    }
+  } by {
+    if @is_in_range(segment) and instant.is_of(segment) { bound_holds(self, segment, instant) }
+  }
+
   @bound_between(@extents(@first, segment), @extents(@last, segment), segment)
 }
 

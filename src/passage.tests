@@ -107,6 +107,7 @@ test "a glide's bound finds a post that it only just touches on the way" (seed: 
 
           // Rounding moves the post by up to 0.1 mm.
           expect glide.bound(post) < 1e-4
+          claim glide.is_in_range(post)
         }
       }
     }

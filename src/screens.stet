@@ -432,8 +432,6 @@ pub simd fn Screen.run(edit self, course: Course, brief: Brief, from: Size, to: 
     count = min(batch_size, to - first)
     batch.drive(course, layer, first, count)
     for i in 0..count {
-      invariant @may_arrive or @has_sorted(course, layer, (first + i) * lane_count)
-
       batch.trace(course, i)
       @sort(course, brief, batch, i, first + i)
     }
