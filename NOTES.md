@@ -33,6 +33,7 @@
 - Clearances are rounded down to a centimetre, and widening up.
 - A failed path is counted once, for the first obstacle that it strikes. If it strikes two in one
   step, the one that was named first in the drawing is blamed. The five most struck are listed.
+- The counts are of tries. If the search tries the same plan again, it's counted again.
 - A tanker that starts off the track, or touching something, is a mistake in the drawing.
 - A dimension that no road vehicle could have is refused, with the range that's allowed. The lock is
   rounded down to a tenth of a degree.
