@@ -189,6 +189,11 @@ pub fn Route.drive(course: Course, take plan: Plan) -> Route {
       is_clear(course, pose) and not is_jackknifed(course.vehicle, pose)
     }) and hose_reaches(course.vehicle, result.end(), course.farm.collection_point))
 
+  // A touch alone never makes it fall short, which would leave it with no list of where to widen.
+  claim (result.verdict is :falls_short)
+    == ((any pose in result.poses { is_jackknifed(course.vehicle, pose) })
+      or not hose_reaches(course.vehicle, result.end(), course.farm.collection_point))
+
   // Its tightest clearance is a real one, and none is smaller.
   claim is_gap_in(course, result.poses[result.tightest.step], result.tightest)
   claim every pose in result.poses { keeps_away(course, pose, result.tightest.metres) }

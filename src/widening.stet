@@ -200,12 +200,12 @@ pub fn pinches(course: Course, route: Route, margin: F32) -> List<Pinch> {
     every body in 0..course.vehicle.bodies.size {
       every barrier in course.farm.barriers {
         gap = gap_between(course, pose, body, barrier)
-        if is_too_close(gap, margin) { is_listed(result, barrier.obstacle, gap) }
+        if gap <= 0.0 or gap < margin { is_listed(result, barrier.obstacle, gap) }
       }
     }
   }
 
-  claim result.is_empty() == not is_too_close(route.tightest.metres, margin)
+  claim result.is_empty() == (route.tightest.metres > 0.0 and not (route.tightest.metres < margin))
   claim every i in 1..result.size { result[i - 1].worst.gap <= result[i].worst.gap }
 
   if not is_too_close(route.tightest.metres, margin) { return [] }
