@@ -1,5 +1,5 @@
 // Flat shapes, and the gap between a body and an obstacle. Lengths are in metres.
-part specs/geometry, proofs/clearance
+part specs/geometry, proofs/clearance, proofs/segments
 
 import vectors { Vec2 }
 
@@ -16,7 +16,22 @@ pub data Rectangle { centre: Point, heading: Point, half_length: F32, half_width
 pub data Segment { middle: Point, direction: Point, half_length: F32, radius: F32 }
 
 pub fn Segment.between(start: Point, end: Point) -> Segment {
+  // It goes all the way between the drawn points, to 2 mm.
+  claim if are_drawn_apart(start, end) {
+    is_unit(result.direction, 1e-6)
+      and result.is_at(-F64(result.half_length), start)
+      and result.is_at(F64(result.half_length), end)
+  }
+
   span = end - start
+  proof if are_drawn_apart(start, end) {
+    direction = span.to_f64().normalize()?.to_f32() else point(1.0, 0.0)
+    direction_is_along(span)
+    span_keeps_its_length(span)
+    ends_are_reached(start.x, end.x, direction.x, span.length(), span.to_f64().length())
+    ends_are_reached(start.y, end.y, direction.y, span.length(), span.to_f64().length())
+  }
+
   Segment {
     middle: (start + end) / 2.0,
     // A segment with no length may point any way.

@@ -60,3 +60,11 @@ test "a fence that runs along a body's side is never far from it" {
     }
   }
 }
+
+// The claim leaves out points that are this close.
+test "a segment between points that all but coincide still has a direction" {
+  end = point(each(0.0, 1e-44, -1e-30, 0.0009), each(0.0, -1e-44, 1e-20))
+  segment = Segment.between(point(0.0, 0.0), end)
+  expect segment.direction.length().is_near(1.0, 5e-7)
+  expect segment.middle.length() < 0.0005 and segment.half_length < 0.0005
+}

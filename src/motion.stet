@@ -104,6 +104,15 @@ pub fn advance(vehicle: Vehicle, pose: Pose, arc: Arc) -> Pose {
 }
 
 pub fn outline(body: Body, frame: Frame) -> Rectangle {
+  // What's measured is the whole body, within 0.2 mm of where its axle puts it.
+  claim identical(result.half_length, body.half_length)
+    and identical(result.half_width, body.half_width)
+    and identical(result.heading, frame.heading)
+  claim if frame.is_in_range() and body.centre_ahead.abs() <= 20.0 {
+    (F64(result.centre.x) - frame.east(body.centre_ahead, 0.0)).abs() <= 2e-4
+      and (F64(result.centre.y) - frame.north(body.centre_ahead, 0.0)).abs() <= 2e-4
+  }
+
   Rectangle {
     centre: frame.axle + frame.heading * body.centre_ahead,
     heading: frame.heading,

@@ -16,6 +16,21 @@ pub spec fn is_unit(vector: Point, tolerance: F64) -> Bool {
   x.abs() <= 1.001 and y.abs() <= 1.001 and (x * x + y * y - 1.0).abs() <= tolerance
 }
 
+// Both are within the largest drawing, and they're at least 1 mm apart on one axis.
+spec fn are_drawn_apart(start: Point, end: Point) -> Bool {
+  start.x.abs() <= 2000.0
+    and start.y.abs() <= 2000.0
+    and end.x.abs() <= 2000.0
+    and end.y.abs() <= 2000.0
+    and ((end.x - start.x).abs() >= 0.001 or (end.y - start.y).abs() >= 0.001)
+}
+
+// Its point that's `ahead` of its middle is within 2 mm of the place, on each axis.
+spec fn Segment.is_at(self, ahead: F64, place: Point) -> Bool {
+  (F64(@middle.x) + F64(@direction.x) * ahead - F64(place.x)).abs() <= 0.002
+    and (F64(@middle.y) + F64(@direction.y) * ahead - F64(place.y)).abs() <= 0.002
+}
+
 // A point of a body, from its centre, and a point of a segment's line, from its middle.
 pub spec data Pair { ahead: F64, left: F64, along: F64 }
 
