@@ -3,6 +3,7 @@ import parallel
 import random
 import ./course { Course }
 import ./explore { distance_left, explore }
+import ./farm { Obstacle }
 import ./plans { Branch, Tally, Tree }
 import ./refine { is_better, refine }
 import ./route { Plan, Route }
@@ -45,6 +46,12 @@ fn attempt(course: Course, settings: Settings, number: Int) -> Attempt {
 pub fn search(course: Course, settings: Settings) -> Findings {
   claim result.best.is_measured_on(course)
 
+  // Each attempt's failed plans are counted once.
+  claim every obstacle: Obstacle {
+    result.tally.blamed_on(obstacle) == range_list(0, settings.attempts)
+      .sum(i => attempt(course, settings, i + 1).tally.blamed_on(obstacle))
+  }
+
   var best = Branch.root(course), plan = Plan(), tally = Tally.new(course)
 
   // Attempts keep the cores busier side by side, but a lone one's loops run best at the top level.
@@ -54,7 +61,12 @@ pub fn search(course: Course, settings: Settings) -> Findings {
     parallel.filled_by(settings.attempts, i => attempt(course, settings, i + 1))
   }
 
-  for made in attempts {
+  for done, made in attempts {
+    invariant every obstacle: Obstacle {
+      tally.blamed_on(obstacle)
+        == range_list(0, done).sum(i => attempt(course, settings, i + 1).tally.blamed_on(obstacle))
+    }
+
     tally.add(made.tally)
     if is_preferred(course, made.found, best) { (best, plan) = (made.found, made.plan) }
   }

@@ -24,6 +24,13 @@ test "a blocked lane is blamed on what blocks it" {
   expect found.tally.first_strikes.find_max_by(count => count) == 0
 }
 
+test "if every first leg runs into a wall, each attempt counts its sixteen once" {
+  attempts = each(1, 3)
+  course = field(:rigid, "collect: 20,0\nfence wall: 0.2,-50 0.2,50")
+  expect search(course, Settings { ..quick, attempts }).tally
+    == Tally { plans: 16 * attempts, first_strikes: [16 * attempts, 0] }
+}
+
 test "a tanker that's already there passes at once" {
   found = search(field(:semi, "collect: -14,3"), quick)
   expect found.best.verdict == :passes and found.tally.plans == 0
