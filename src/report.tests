@@ -90,3 +90,10 @@ test "the plan's last leg ends where the tanker stops" {
 
     """
 }
+
+type Centimetres = Int where -1_000_000 <= it <= 1_000_000
+
+// The claims about rounding call in_metres, as the code does.
+test "a printed length reads back as the same length" (centimetres: Centimetres) {
+  expect in_metres(centimetres).strip_suffix(" m")?.to_float() == F64(centimetres) / 100.0
+}
