@@ -65,6 +65,13 @@ test "each place to widen has an amount, which is rounded up" {
   expect where_to_widen(course, [], 0.25) == "This path has 0.25 m to spare everywhere.\n"
 }
 
+test "a post on the outside of a turn has to move back past the truck's corner" {
+  // The truck turns about -5,6.928. Its corner is 9.585 m from there, and the post's face 8.74 m.
+  course = field(:rigid, "collect: -40,0\npost gatepost: 3.89,6.928 radius 0.15")
+  route = Route.drive(course, List.filled_by(7, _ => 300))
+  expect pinches(course, route, 0.25).map(pinch => widening(pinch, 0.25)) == ["1.10 m"]
+}
+
 test "the five obstacles that were struck most are listed, most first" {
   names: List<Text> = ["a", "b", "c", "d", "e", "f"]
   expect most_struck(names, Tally { plans: 9000, first_strikes: [1, 1500, 200, 200, 2, 97] }) == """
