@@ -1,6 +1,8 @@
 import random
-import ./geometry { point }
+import ./geometry { offset, point }
+import ./route { Plan }
 import ./samples { field }
+import ./textbook { Place }
 
 // The truck is 2.5 m wide, and its front goes straight from 0,0 to 20,0.
 fn along_straight(drawing: Str, margin: F32) -> List<Pinch> {
@@ -69,5 +71,61 @@ test "every close shave is in a listed place, and every place is too close" (
         })
       }
     }
+  }
+}
+
+// Says whether a point that's moved this far, in some direction, leaves every body this much room.
+fn can_move_clear(swept: [List<Place>], from: Place, metres: F64, room: F64) -> Bool {
+  for degrees in 0..360 {
+    angle = F64(degrees * 137).to_radians()  // This order finds a good one soon.
+    to = from + Place { x: angle.cos(), y: angle.sin() } * metres
+    if swept.all(corners => textbook.distance(corners, to, to) > room) { return true }
+  }
+
+  false
+}
+
+test "an obstacle that's moved back as listed leaves the whole path its margin" (
+  kind: samples.Kind,
+  seed: u32,
+) {
+  set_time_limit(120s)
+  var rng = random.new(seed)
+  open = field(kind, "collect: -40,0")
+  turn = rng.between(-300, 300)
+  plan: Plan = List.filled_by(7, _ => turn + rng.between(-100, 100))
+  poses = Route.drive(open, plan).poses
+
+  // A post, or the end of a fence, stands near where a front corner of the truck passes.
+  truck = outline(open.vehicle.bodies[0], poses[rng.between(120, 280)][0])
+  side: F32 = if rng.chance(0.5) { 1.0 } else { -1.0 }
+  aside = F32(rng.between(7, 18)) / 10.0
+  tip = offset(truck.centre, truck.heading, truck.half_length, side * aside)
+  end = offset(tip, truck.heading, F32(rng.between(-3, 3)), side * F32(rng.below(3)))
+  shape = if rng.chance(0.4) {
+    "post: {tip.x},{tip.y} radius 0.{rng.below(4)}"
+  } else {
+    "fence: {tip.x},{tip.y} {end.x},{end.y}"
+  }
+
+  course = field(kind, "collect: -40,0\n{shape}")
+  margin = F32([0.0, 0.1, 0.25, 1.0, 3.0][rng.below(5)])
+  found = pinches(course, Route.drive(course, plan), margin)
+
+  // The report rounds it up, past a mere touch.
+  lacking = found.first().map(pinch => F64(margin - pinch.worst.gap)) else 0.0
+  printed = ((lacking * 100.0).floor() + 1.0) / 100.0
+  var swept = List<List<Place>>()
+  for i, body in course.vehicle.bodies {
+    for pose in poses {
+      swept.push(outline(body, pose[i]).corners().map(at => at.to_f64()))
+    }
+  }
+
+  rng.shuffle(edit swept)  // so that a bad direction is soon ruled out
+  Segment { middle, direction, half_length, radius } = course.farm.barriers[0].segment
+  for thirds in -3..=3 {
+    place = middle + direction * (half_length * F32(thirds) / 3.0)
+    expect can_move_clear(swept, place.to_f64(), printed + 0.005, F64(margin + radius))
   }
 }
