@@ -30,6 +30,8 @@
   width or length. If even that doesn't get there, it's the clear path that came nearest, and no
   widening is listed.
 - The widening is for the path that's shown. Another path might need less, or need it elsewhere.
+- A place's widening is the shortest move, in any direction, that leaves the whole swept path its
+  margin. Inside a tight turn that can be more than the margin less the clearance.
 - Clearances are rounded down to a centimetre, and widening up.
 - A failed path is counted once, for the first obstacle that it strikes. If it strikes two in one
   step, the one that was named first in the drawing is blamed. The five most struck are listed.

@@ -26,7 +26,7 @@ pub fn Bounds.grown(self, by: F32) -> Bounds {
   Bounds { low: @low - point(by, by), high: @high + point(by, by) }
 }
 
-fn Bounds.overlaps(self, other: Bounds) -> Bool {
+pub fn Bounds.overlaps(self, other: Bounds) -> Bool {
   @low.x <= other.high.x
     and other.low.x <= @high.x
     and @low.y <= other.high.y

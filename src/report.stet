@@ -117,7 +117,7 @@ fn widening_line(course: Course, number: Int, pinch: Pinch, margin: F32) -> Text
   claim result.contains(advice(course, pinch, margin))
 
   stretch = if pinch.length() < 1.0 { "" } else { ", along about {pinch.length().to_fixed(0)} m" }
-  struck = if pinch.worst.gap <= 0.0 { " (struck)" } else { "" }
+  struck = if pinch.worst.is_struck { " (struck)" } else { "" }
   "{"{number}".pad_start(4)}. {advice(course, pinch, margin)}{stretch}{struck}\n"
 }
 

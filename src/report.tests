@@ -17,7 +17,8 @@ test in_metres {
 }
 
 fn widening_for(gap: F32, margin: F32) -> Text {
-  widening(Pinch { obstacle: 0, worst: Spot { at: point(0.0, 0.0), gap }, spots: [] }, margin)
+  worst = Spot { at: point(0.0, 0.0), gap, is_struck: gap <= 0.0 }
+  widening(Pinch { obstacle: 0, worst, spots: [] }, margin)
 }
 
 test widening_for {

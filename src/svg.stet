@@ -134,7 +134,7 @@ fn Page.label_spot(self, place: Point, route: Route, taken: [Point]) -> Point {
 fn Page.pinches(self, pinches: [Pinch], route: Route) -> List<Html> {
   var drawn = List<Html>(), labels = List<Point>()
   for i, pinch in pinches {
-    colour = if pinch.worst.gap <= 0.0 { struck_colour } else { close_colour }
+    colour = if pinch.worst.is_struck { struck_colour } else { close_colour }
     dots = pinch.spots.map(spot => @dot(spot, 2.5, colour))
     label = @label_spot(pinch.worst.at, route, labels)
     leader: Html = "<path d='{@line([pinch.worst.at, label])}' stroke='{colour}'/>"

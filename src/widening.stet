@@ -6,14 +6,23 @@ import ./geometry { Point, Rectangle, Segment, clearance, contact, relative_to }
 import ./motion { Pose, outline }
 import ./nearby { Bounds }
 import ./route { Route, gap_between }
+import ./sweep { Sweep }
 
 // Spots on one obstacle are one place if they're in neighbouring squares of this size, in metres.
 const square_size = 0.5
 
 const steps_per_job = 256
 
-// A point on an obstacle, and the least clearance that the route leaves there.
-pub data Spot { at: Point, gap: F32 } where not gap.is_nan()
+// A way out of the swept ground ends with at least this much room, in metres, so that it can't end
+// in the notch that a corner leaves between two steps.
+const least_room = 0.25
+
+// A segment's worst point is found to within this many metres.
+const finest_stride = 0.005
+
+// A point on an obstacle, and the room that the route leaves there. The obstacle has to move back
+// by as much as `gap` is under the margin.
+pub data Spot { at: Point, gap: F32, is_struck: Bool } where not gap.is_nan()
 
 // A stretch of one obstacle that's too close.
 pub data Pinch { obstacle: Obstacle, worst: Spot, spots: List<Point> }
@@ -49,6 +58,12 @@ pub fn Pinch.length(self) -> F32 {
   (bounds.high - bounds.low).length()
 }
 
+// Returns the worse of the two, which counts as struck if either is.
+fn Spot.merged(self, other: Spot) -> Spot {
+  worse = if other.gap < @gap { other } else { self }
+  Spot { ..worse, is_struck: @is_struck or other.is_struck }
+}
+
 fn square_index(metres: F32) -> Int {
   (metres / square_size).floor().to_int() else panic("a point is always finite")
 }
@@ -61,7 +76,7 @@ fn mark(edit spots: Spots, obstacle: Obstacle, spot: Spot) {
 
   square = Square { obstacle, column: square_index(spot.at.x), row: square_index(spot.at.y) }
   edit worst = spots.get_or_insert(square, spot)
-  if spot.gap < worst.gap { worst = spot }
+  worst = worst.merged(spot)
 }
 
 // Says whether a segment comes between a corner and the line down the middle of its body.
@@ -88,7 +103,8 @@ fn mark_corners(edit spots: Spots, body: Rectangle, struck: [Barrier]) {
         .map(barrier => barrier.segment.nearest_to(corner))
         .min_by(place => (place - corner).length())
       else panic("the crossed barrier is among them")
-    mark(edit spots, crossed.obstacle, Spot { at: nearest, gap: -(nearest - corner).length() })
+    gap = -(nearest - corner).length()
+    mark(edit spots, crossed.obstacle, Spot { at: nearest, gap, is_struck: true })
   }
 }
 
@@ -98,7 +114,8 @@ fn mark_body(edit spots: Spots, course: Course, body: Rectangle, margin: F32) {
     gap = clearance(body, barrier.segment)
     if gap <= 0.0 { struck.push(barrier) }
     if is_too_close(gap, margin) {
-      mark(edit spots, barrier.obstacle, Spot { at: contact(body, barrier.segment), gap })
+      at = contact(body, barrier.segment)
+      mark(edit spots, barrier.obstacle, Spot { at, gap, is_struck: gap <= 0.0 })
     }
   })
 
@@ -114,6 +131,41 @@ fn spots_along(course: Course, poses: [Pose], margin: F32) -> Spots {
   }
 
   spots
+}
+
+// Returns the spot at this point of a segment, if it's too close.
+fn spot_at(at: Point, segment: Segment, swept: Sweep, margin: F32) -> Spot? {
+  (post, room) = (Segment.post(at, segment.radius), max(margin, least_room))
+  gap = clearance(try swept.nearest(post, room), post)
+  if not is_too_close(gap, margin) { return none }
+  Spot { at, gap: room - swept.way_out(post, room), is_struck: gap <= 0.0 }
+}
+
+// Tries points all along a segment, and then closes in on the worst, which may lie between them.
+fn spots_on(segment: Segment, swept: Sweep, margin: F32) -> List<Spot> {
+  count = (2.0 * segment.half_length / square_size).ceil().to_int() else panic("it's finite")
+  var stride = segment.direction * (segment.half_length / F32(max(count, 1)))
+  points = List.filled_by(2 * count + 1, i => segment.middle + stride * F32(i - count))
+  spots = points.filter_map(at => spot_at(at, segment, swept, margin))
+  var worst = spots.min_by(spot => spot.gap) else return []
+  while stride.length() > finest_stride {
+    stride = stride / 2.0
+    for at in [worst.at - stride, worst.at + stride] {
+      spot = spot_at(segment.nearest_to(at), segment, swept, margin) else continue
+      worst = worst.merged(spot)
+    }
+  }
+
+  spots + [worst]
+}
+
+// Marks how far the barriers have to move to be clear of every step at once.
+fn mark_swept(edit spots: Spots, course: Course, route: Route, margin: F32) {
+  swept = Sweep.new(course.vehicle, route.poses)
+  close = route.gaps.filter(gap => is_too_close(gap.metres, margin))
+  for i, found in parallel.map(close, gap => spots_on(gap.barrier.segment, swept, margin)) {
+    for spot in found { mark(edit spots, close[i].barrier.obstacle, spot) }
+  }
 }
 
 // The nine squares that it's in the middle of.
@@ -139,7 +191,7 @@ fn take_pinch(edit spots: Spots, first: Square) -> Pinch? {
     square = pending.remove(pending.size - 1)
     spot = spots.swap_remove(square) else continue
     pinch.spots.push(spot.at)
-    if spot.gap < pinch.worst.gap { pinch.worst = spot }
+    pinch.worst = pinch.worst.merged(spot)
     pending.extend(square.neighbours())
   }
 
@@ -187,6 +239,7 @@ fn mark_tightest(edit spots: Spots, course: Course, route: Route, margin: F32) {
     mark(edit spots, gap.barrier.obstacle, Spot {
       at: route.place_of(course, gap),
       gap: gap.metres,
+      is_struck: gap.metres <= 0.0,
     })
   }
 }
@@ -217,6 +270,7 @@ pub fn pinches(course: Course, route: Route, margin: F32) -> List<Pinch> {
     for square, spot in stretch { mark(edit spots, square.obstacle, spot) }
   }
 
+  mark_swept(edit spots, course, route, margin)
   mark_tightest(edit spots, course, route, margin)
   found = joined(spots)
   prove every gap in route.gaps {

@@ -85,11 +85,7 @@ fn can_move_clear(swept: [List<Place>], from: Place, metres: F64, room: F64) -> 
   false
 }
 
-test "an obstacle that's moved back as listed leaves the whole path its margin" (
-  kind: samples.Kind,
-  seed: u32,
-) {
-  set_time_limit(120s)
+fn check_widening(kind: samples.Kind, seed: u32) {
   var rng = random.new(seed)
   open = field(kind, "collect: -40,0")
   turn = rng.between(-300, 300)
@@ -128,4 +124,31 @@ test "an obstacle that's moved back as listed leaves the whole path its margin" 
     place = middle + direction * (half_length * F32(thirds) / 3.0)
     expect can_move_clear(swept, place.to_f64(), printed + 0.005, F64(margin + radius))
   }
+}
+
+test "an obstacle that's moved back as listed leaves the whole path its margin" (
+  kind: samples.Kind,
+  seed: u32,
+) {
+  set_time_limit(120s)
+  check_widening(kind, seed)
+}
+
+test "a fence that reaches past the middle of the swept ground is moved far enough" {
+  check_widening(:rigid, 39)
+  check_widening(:semi, 664)
+}
+
+test "a post in the middle of a turning circle isn't struck, but may have to leave it" {
+  // The truck sweeps the ground from 3.517 m to 7.823 m around this post.
+  course = field(:rigid, "collect: -40,0\npost: -5,4.767 radius 0")
+  [pinch] = pinches(course, Route.drive(course, List.filled_by(16, _ => 400)), 4.0)
+    else panic("expected one place")
+  expect not pinch.worst.is_struck and pinch.worst.gap.is_near(-7.823, 0.002)
+}
+
+test "a place covers all of a wall that's too close, and not just its nearest point" {
+  course = field(:rigid, "collect: 1,0\nfence wall: -20,1.35 20,1.35")
+  [pinch] = pinches(course, Route.drive(course, []), 0.25) else panic("expected one place")
+  expect pinch.length().is_near(6.4, 0.5)
 }

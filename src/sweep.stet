@@ -1,0 +1,75 @@
+// The ground that a whole route covers. An obstacle can lie deeper in that than it ever does in one
+// body, as when a turning truck's corner swings out beyond a post.
+import math { tau }
+import ./geometry { Rectangle, Segment, clearance, point }
+import ./motion { Pose, outline }
+import ./nearby { Bounds }
+import ./vehicle { Vehicle }
+
+const steps_per_run = 128
+
+// The best of this many directions is within 0.1% of the shortest way to a straight edge.
+const direction_count = 72
+
+const directions = List.filled_by(direction_count, i => {
+  angle = tau * F64(i) / direction_count
+  point(F32(angle.cos()), F32(angle.sin()))
+})
+
+// A post moves at least this many metres at a time.
+const least_move = 5e-5
+
+// One body's outlines at steps that follow each other.
+type Run { bounds: Bounds, outlines: List<Rectangle> }
+
+pub type Sweep { runs: List<Run> }
+
+fn Run.new(take outlines: List<Rectangle>) -> Run {
+  var bounds = Bounds.of_rectangle(outlines[0])
+  for body in outlines { bounds = bounds.joined(Bounds.of_rectangle(body)) }
+  Run { bounds, outlines }
+}
+
+pub fn Sweep.new(vehicle: Vehicle, poses: [Pose]) -> Sweep {
+  var runs = List<Run>()
+  for i, body in vehicle.bodies {
+    for steps in poses.chunks(steps_per_run) {
+      runs.push(Run.new(steps.map(pose => outline(body, pose[i]))))
+    }
+  }
+
+  Sweep { runs }
+}
+
+// Returns the outline that leaves a post the least clearance, if that's under `room`.
+pub fn Sweep.nearest(self, post: Segment, room: F32) -> Rectangle? {
+  region = Bounds.of_segment(post).grown(room)
+  var nearest: Rectangle? = none, least = room
+  for run in @runs {
+    if not run.bounds.overlaps(region) { continue }
+    for body in run.outlines {
+      gap = clearance(body, post)
+      if gap < least { (nearest, least) = (body, gap) }
+    }
+  }
+
+  nearest
+}
+
+// Returns how far a post has to move for every outline to leave it this much room.
+//
+// It always follows the direction that has gone least far, so the first to get clear is the
+// shortest. Moving by just what one outline lacks can't skip a place that's clear.
+pub fn Sweep.way_out(self, post: Segment, room: F32) -> F32 {
+  var in_the_way = @nearest(post, room) else return 0.0
+  var distances = [F32(0.0); direction_count]
+  loop {
+    i = distances.find_min_by(distance => distance) else panic("there are directions")
+    moved = Segment { ..post, middle: post.middle + directions[i] * distances[i] }
+    if clearance(in_the_way, moved) >= room {
+      in_the_way = @nearest(moved, room) else return distances[i]
+    }
+
+    distances[i] += room - clearance(in_the_way, moved) + least_move
+  }
+}
