@@ -35,3 +35,22 @@ test "a tanker that's already there passes at once" {
   found = search(field(:semi, "collect: -14,3"), quick)
   expect found.best.verdict == :passes and found.tally.plans == 0
 }
+
+// A fence crosses a yard. One gateway is straight ahead of the truck, which is 2.5 m wide, and the
+// other is off to the left.
+fn two_gateways(ahead: F64, left: F64) -> Course {
+  drawing = """
+    start: 0,0 bearing 90
+    collect: 22,0
+    edge yard: -8,-2.5 24,-2.5 24,7 -8,7 -8,-2.5
+    fence: 12,-2.5 12,{-ahead / 2.0}
+    fence: 12,{ahead / 2.0} 12,{4.0 - left / 2.0}
+    fence: 12,{4.0 + left / 2.0} 12,7
+    """
+  Course.new(samples.tanker(:rigid), farm.parse(drawing), 1.0)
+}
+
+test "a gateway that's just too narrow doesn't hide one that's wide enough" {
+  course = two_gateways(each(0.0, 2.45, 2.49), each(2.54, 2.6))
+  expect search(course, Settings { cells: 2 }).best.verdict == :passes
+}
