@@ -63,6 +63,13 @@ fn grade_of(course: Course, branch: Branch) -> Grade {
   grade_count - 1 - steps_down.to_int_clamped(0, grade_count - 1)
 }
 
+// So the search doesn't settle for a plan that strikes until it has followed the clean ones.
+pub proof fn clean_plans_go_first(course: Course, clean: Branch, struck: Branch) {
+  require clean.standing.tightest > 0.0, struck.standing.tightest <= 0.0
+
+  claim grade_of(course, clean) > grade_of(course, struck)
+}
+
 pub fn distance_left(course: Course, branch: Branch) -> F32 {
   (hose_outlet(course.vehicle, branch.pose) - course.farm.collection_point).length()
 }
