@@ -9,7 +9,9 @@ import ./motion { hose_outlet, step_length }
 import ./plans { Branch, Fork, Tree, are_within_lock, spread }
 import ./visited { Cell, Grades }
 
-const grade_count = 20
+// There are this many grades of overlap, as many again of clearance, and one for ample clearance.
+const grades_each_way = 10
+const grade_count = 2 * grades_each_way + 1
 
 // How many plans are extended at a time. More would keep the cores busier, but waste more work.
 const forks_per_round = 256
@@ -55,12 +57,21 @@ spec fn Frontier.is_within_lock(self, course: Course) -> Bool {
 
 fn is_sooner(a: Waiting, b: Waiting) -> Bool { a.priority < b.priority }
 
-// Only an ample clearance gets the top grade, and each of the others covers an equal range.
 fn grade_of(course: Course, branch: Branch) -> Grade {
-  shortfall = course.ample_clearance - branch.standing.tightest
-  range = course.ample_clearance + course.deepest_overlap
-  steps_down = (shortfall / range * F32(grade_count - 1)).ceil()
-  grade_count - 1 - steps_down.to_int_clamped(0, grade_count - 1)
+  tightest = branch.standing.tightest
+  if tightest >= course.ample_clearance {
+    grade_count - 1
+  } else if branch.standing.is_clean() {
+    grades_each_way + grades_into(tightest / course.ample_clearance)
+  } else {
+    // The grades are finest near a touch, since refining may yet make those plans clean.
+    grades_into(1.0 - (-tightest / course.deepest_overlap).sqrt())
+  }
+}
+
+// Cuts the shares from 0 to 1 into equal ranges.
+fn grades_into(share: F32) -> Int {
+  (share * grades_each_way).floor().to_int_clamped(0, grades_each_way - 1)
 }
 
 // So the search doesn't settle for a plan that strikes until it has followed the clean ones.

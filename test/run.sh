@@ -22,8 +22,8 @@ expect_text() {
 expect_exit 0 "$examples/semi.vehicle" "$examples/hillside.farm"
 expect_text out '^PASS'
 
-# These counts are the untuned search's. Almost any change to which plans are kept would move them.
-expect_text out '^Of 2,136,176 steering plans tried, 156,182 drove'
+# Almost any change to which plans are kept would move these counts.
+expect_text out '^Of 2,609,712 steering plans tried, 169,028 drove'
 
 # The same files always give the same report.
 mv out first
@@ -34,12 +34,12 @@ diff first out
 expect_exit 1 "$examples/semi.vehicle" "$examples/old-gate.farm" --cross-check
 expect_exit 1 "$examples/drawbar.vehicle" "$examples/old-gate.farm" --cross-check --svg gate.svg
 expect_text out '%.* gatepost$'
-expect_text out '^Of 1,414,640 steering plans tried, 181,960 drove'
+expect_text out '^Of 1,400,832 steering plans tried, 164,234 drove'
 python3 -c 'import xml.dom.minidom; xml.dom.minidom.parse("gate.svg")'
 
 # Attempts run side by side, and the report is the same on one core.
 expect_exit 1 "$examples/semi.vehicle" "$examples/old-gate.farm" --effort 3
-expect_text out '^Of 6,982,352 steering plans tried, 575,959 drove'
+expect_text out '^Of 6,731,120 steering plans tried, 610,249 drove'
 mv out first
 export STET_CORES=1
 expect_exit 1 "$examples/semi.vehicle" "$examples/old-gate.farm" --effort 3
