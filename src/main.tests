@@ -7,11 +7,21 @@ fn short_lane(drawing: Str) -> Text {
   lane_text(drawing).replace("collect: 11,0", "collect: 4.5,0")
 }
 
+// The truck has to swerve to a gateway that's 5 cm wider than itself.
+const offset_gateway = """
+  start: 0,0 bearing 90
+  collect: 14,2
+  edge: -7,-2 14,-2 14,6 -7,6 -7,-2
+  fence: 5,-2 5,0.65
+  fence: 5,3.2 5,6
+  """
+
 fn with_tool(scene: fn()) {
   files: List<(Text, Text)> = [
     ("truck", rigid_text),
     ("clear", short_lane("")),
     ("tight", short_lane("post a: 1,1.2 radius 0\npost b: 1,-1.2 radius 0")),
+    ("offset", offset_gateway),
     ("shut", lane_text("fence gate: 0.5,-2 0.5,2")),
     ("open", lane_text("edge: 0,5 1,5")),
     ("cramped", lane_text("post stump: -1,0 radius 0")),
@@ -47,6 +57,13 @@ test "the margin decides what needs widening, and not what passes" with scenario
     expect run_command("truck tight").stdout.contains("a at 1.0,1.2, by 0.3")
     expect not run_command("truck shut").stdout.contains("to spare")
     expect run_command("truck clear --margin {each("-1", "nan", "11")}").exit_code == 2
+  })
+}
+
+test "a large margin doesn't lose a passing path" with scenarios {
+  set_time_limit(120s)
+  with_tool(() => {
+    expect run_command("truck offset --margin {each("0.25", "2", "10")}").exit_code == 0
   })
 }
 
