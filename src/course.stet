@@ -74,6 +74,12 @@ pub fn Course.new(take vehicle: Vehicle, take farm: Farm, ample_clearance: F32) 
   }
 }
 
+pub fn Course.with_ample_clearance(self, ample_clearance: F32) -> Course {
+  require ample_clearance > 0.0
+
+  Course { ..self, ample_clearance }
+}
+
 pub fn Course.arc(self, steering: Steering) -> Arc {
   // Every leg that's driven gets its arc here, so no plan that's even tried is past the lock.
   proved require @vehicle.can_steer(steering)

@@ -14,6 +14,9 @@ import ./svg
 import ./vehicle
 import ./widening { Pinch }
 
+// The search stops looking for more room once it has this many metres, or a larger margin.
+const ample_clearance = 1.0
+
 type Margin = F32 where 0.0 <= it <= 10.0, "must be from 0 to 10"
 
 // Drives a milk tanker through a farm entrance, and shows where the track needs widening.
@@ -44,10 +47,9 @@ fn read_text(file: cli.File) -> Text {
 fn read_course(options: Options) -> Course {
   (vehicle_text, farm_text) = (read_text(options.vehicle), read_text(options.farm))
   tanker = vehicle.parse(vehicle_text) catch e { fail mistake_in(options.vehicle, e) }
-
-  // The search stops looking for more room once it has a metre, or a larger margin.
-  ample = max(1.0, options.margin)
-  Course.new(tanker, farm.parse(farm_text), ample) catch e { fail mistake_in(options.farm, e) }
+  Course.new(tanker, farm.parse(farm_text), ample_clearance) catch e {
+    fail mistake_in(options.farm, e)
+  }
 }
 
 fn check_is_no_input(picture: cli.File, options: Options) {
@@ -67,7 +69,7 @@ fn run(options: Options) -> Bool {
   course = read_course(options)
   if options.svg is some(file) { check_is_no_input(file, options) }
   settings = Settings { attempts: options.effort, is_cross_checked: options.cross_check }
-  Findings { best, tally } = search.search(course, settings)
+  Findings { best, tally } = search.for_margin(course, settings, options.margin)
 
   // Widening wouldn't help a path that doesn't get there.
   var findings = report.summary(course, best), pinches = List<Pinch>()

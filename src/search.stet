@@ -45,6 +45,7 @@ fn attempt(course: Course, settings: Settings, number: Int) -> Attempt {
 // The findings depend only on the arguments, and not on the processor or its number of cores.
 pub fn search(course: Course, settings: Settings) -> Findings {
   claim result.best.is_measured_on(course)
+  claim every steering in result.best.plan { course.vehicle.can_steer(steering) }
 
   // Each attempt's failed plans are counted once.
   claim every obstacle: Obstacle {
@@ -78,4 +79,15 @@ pub fn search(course: Course, settings: Settings) -> Findings {
   }
 
   Findings { best: replayed, tally }
+}
+
+// Searches for a path with this much room, even if that's more than the course calls ample.
+pub fn for_margin(course: Course, settings: Settings, margin: F32) -> Findings {
+  claim result.best.is_measured_on(course)
+
+  // The margin never decides what passes.
+  claim result.best.verdict == search(course, settings).best.verdict
+
+  roomy = search(course.with_ample_clearance(max(course.ample_clearance, margin)), settings)
+  Findings { best: Route.drive(course, roomy.best.plan), tally: roomy.tally }
 }
