@@ -26,6 +26,8 @@
 - The best path is the one found with the most room at its tightest place, even by a longer way.
   Room beyond 1 m, or beyond a larger margin, earns nothing. It may give up millimetres there for
   more room elsewhere, or for smoother steering.
+- With a margin over 1 m, a farm that passes is searched a second time, for a roomier path. Both
+  searches' plans are counted.
 - If no path passes, the one that's shown may run over obstacles by up to 40% of the smallest body's
   width or length. If even that doesn't get there, it's the clear path that came nearest, and no
   widening is listed.

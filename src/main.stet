@@ -14,7 +14,7 @@ import ./svg
 import ./vehicle
 import ./widening { Pinch }
 
-// The search stops looking for more room once it has this many metres, or a larger margin.
+// The search stops looking for more room once it has this many metres, unless the margin is larger.
 const ample_clearance = 1.0
 
 type Margin = F32 where 0.0 <= it <= 10.0, "must be from 0 to 10"

@@ -8,6 +8,9 @@ import ./plans { Branch, Tally, Tree }
 import ./refine { is_better, refine }
 import ./route { Plan, Route }
 
+// The metres that a path may give up at its tightest place, for more room elsewhere.
+const most_given_up = 0.01
+
 pub type Effort = Int where 1 <= it <= 10
 
 // Each attempt starts afresh, and looks more closely than the one before.
@@ -81,13 +84,24 @@ pub fn search(course: Course, settings: Settings) -> Findings {
   Findings { best: replayed, tally }
 }
 
-// Searches for a path with this much room, even if that's more than the course calls ample.
+// A margin that's more than the course calls ample gets a second search, once a path has passed.
+// That one is coarser, and may miss a tight way through.
 pub fn for_margin(course: Course, settings: Settings, margin: F32) -> Findings {
   claim result.best.is_measured_on(course)
 
   // The margin never decides what passes.
   claim result.best.verdict == search(course, settings).best.verdict
 
-  roomy = search(course.with_ample_clearance(max(course.ample_clearance, margin)), settings)
-  Findings { best: Route.drive(course, roomy.best.plan), tally: roomy.tally }
+  var findings = search(course, settings)
+  if findings.best.verdict is not :passes or margin <= course.ample_clearance { return findings }
+
+  second = search(course.with_ample_clearance(margin), settings)
+  findings.tally.add(second.tally)
+  roomy = Route.drive(course, second.best.plan)
+  if roomy.verdict is :passes
+      and roomy.tightest.metres > findings.best.tightest.metres - most_given_up {
+    findings.best = roomy
+  }
+
+  findings
 }

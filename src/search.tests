@@ -54,3 +54,15 @@ test "a gateway that's just too narrow doesn't hide one that's wide enough" {
   course = two_gateways(each(0.0, 2.45, 2.49), each(2.54, 2.6))
   expect search(course, Settings { cells: 2 }).best.verdict == :passes
 }
+
+test "a large margin gets a path with more room, and both searches are counted" {
+  set_time_limit(120s)
+  course = field(:rigid, "collect: 20,0\npost: 10,2 radius 0")
+  settings = Settings { ..quick, budget: 2000 }
+  (usual, roomy) = (for_margin(course, settings, 0.25), for_margin(course, settings, 2.0))
+  expect usual.best.tightest.metres < 2.0 <= roomy.best.tightest.metres
+
+  var tally = search(course.with_ample_clearance(2.0), settings).tally
+  tally.add(usual.tally)
+  expect roomy.tally == tally
+}
