@@ -14,6 +14,10 @@ test "a statement has a kind, a name, points and numbers" {
   expect post.allow_only([]) fails Mistake { message: "post doesn't take radius", .. }
 }
 
+test "a comment that ends with a bare CR doesn't hide the next line" {
+  expect parse("# The gate\rfence gate: 5,-2 5,2\n").map(found => found.name) == ["gate"]
+}
+
 fn complaint(text: Str) -> Text {
   _ = parse(text) catch mistake { return mistake.message }
   "none"
