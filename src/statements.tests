@@ -18,6 +18,12 @@ test "a comment that ends with a bare CR doesn't hide the next line" {
   expect parse("# The gate\rfence gate: 5,-2 5,2\n").map(found => found.name) == ["gate"]
 }
 
+test "a file reads the same with any of Unicode's line endings" {
+  plain = "# A farm\npost a: 1,2 radius 0  # leaning\n\nfence b: 0,0 1,1\nfence c: 2,2 3,3\n"
+  ending = each("\r\n", "\r", "\u{b}", "\u{c}", "\u{85}", "\u{2028}", "\u{2029}")
+  expect parse(plain + plain.replace("\n", ending)) == parse(plain + plain)
+}
+
 fn complaint(text: Str) -> Text {
   _ = parse(text) catch mistake { return mistake.message }
   "none"
