@@ -63,10 +63,20 @@ fn parse_statement(line_number: Int, line: Str) -> Statement {
   statement
 }
 
+// A line ends wherever an editor might show it to, or a comment could hide the lines after it.
+fn with_plain_line_endings(text: Str) -> Text {
+  var plain = text.replace("\r\n", "\n")
+  for ending in ["\r", "\u{b}", "\u{c}", "\u{85}", "\u{2028}", "\u{2029}"] {
+    plain = plain.replace(ending, "\n")
+  }
+
+  plain
+}
+
 // Skips blank lines, and comments, which run from # to the end of the line.
 pub fn parse(text: Str) -> List<Statement> {
   var statements = List<Statement>()
-  for index, line in text.trim_prefix("\u{feff}").lines() {
+  for index, line in with_plain_line_endings(text).lines() {
     (content, _) = line.cut('#')
     if not content.is_blank() { statements.push(parse_statement(index + 1, content)) }
   }
