@@ -11,6 +11,14 @@
   and the picture draws the hose to show that.
 - **Does the steering limit cover how fast the wheels turn?** It's taken as an angle only. The
   driver may set the wheels afresh every 2 m.
+- **Should a pass need a few centimetres to spare?** The spec asks for clearance at every step, so
+  it's measured at each 5 cm of the truck's rear axle, and any gap passes. A corner can come closer
+  between steps: passes with 1 cm or less have clipped a sharp obstacle by 1 cm. Measuring between
+  steps, or asking for 5 cm, would fail those paths.
+- **Must the search find its way across open paddocks?** It heads for the collection point, and gives
+  up after a fixed number of plans. In a field of 70 m by 90 m, the drawbar tanker finds no way to a
+  6 m gate that's 50 m off its line, even with `--effort 3`. The spec allows a miss. Steering the
+  search by the distance around obstacles should find it, but would change the path on most farms.
 
 ## Rules that must always hold
 1. A path that's said to pass never touches anything, with any part of the tanker, at any step.
@@ -19,10 +27,10 @@
 4. The tightest clearance that I'm told is the smallest gap anywhere along the path that's drawn.
 5. The obstacle that's blamed for a failed path is the one that a plain version strikes first.
 6. When no path is found, I'm never told that none exists.
+7. If I move an obstacle back as far as I'm told, the path that's drawn has its margin there.
 
 ## Other rules
 - Touching counts as a strike. The margin decides what's listed for widening, and not what passes.
-- Clearance is measured at each 5 cm step of the truck's rear axle, and not between steps.
 - The best path is the one found with the most room at its tightest place, even by a longer way.
   Room beyond 1 m, or beyond a larger margin, earns nothing. It may give up millimetres there for
   more room elsewhere, or for smoother steering.
