@@ -1,35 +1,30 @@
 # Notes
 
 ## Open questions about the spec
-- **May the tanker reverse, and must it get out again?** The spec names neither. A path goes
-  forwards only, and ends at the first step where the hose reaches. If the outlet is on the truck,
-  the trailer may then still be in a gateway.
-- **May a body overhang the edge of the track?** The spec says that every body stays clear, so it
-  may not. Where overhang is fine, draw the edge further out.
-- **Is hose reach measured around obstacles?** It's taken as a straight line from the outlet, since
-  a hose can go over a fence or through a hatch. So a path can pass by stopping behind the dairy,
-  and the picture draws the hose to show that.
-- **Does the steering limit cover how fast the wheels turn?** It's taken as an angle only. The
-  driver may set the wheels afresh every 2 m.
-- **Should a pass need a few centimetres to spare?** The spec asks for clearance at every step, so
-  it's measured at each 5 cm of the truck's rear axle, and any gap passes. A corner can come closer
-  between steps: passes with 1 cm or less have clipped a sharp obstacle by 1 cm. Measuring between
-  steps, or asking for 5 cm, would fail those paths.
-- **Must the search find its way across open paddocks?** It heads for the collection point, and gives
-  up after a fixed number of plans. In a field of 70 m by 90 m, the drawbar tanker finds no way to a
-  6 m gate that's 50 m off its line, even with `--effort 3`. The spec allows a miss. Steering the
-  search by the distance around obstacles should find it, but would change the path on most farms.
+None.
 
 ## Rules that must always hold
 1. A path that's said to pass never touches anything, with any part of the tanker, at any step.
 2. A path that's said to pass never steers past the lock, or folds a trailer past its limit.
-3. A path that's said to pass stops where the hose reaches the collection point.
+3. A path that's said to pass stops where the hose reaches the collection point without going
+   through a building.
 4. The tightest clearance that I'm told is the smallest gap anywhere along the path that's drawn.
-5. The obstacle that's blamed for a failed path is the one that a plain version strikes first.
+5. The obstacle that's blamed for a failed path is the one that a plain version strikes first, also
+   when the path drove on past a place where the hose was blocked.
 6. When no path is found, I'm never told that none exists.
 7. If I move an obstacle back as far as I'm told, the path that's drawn has its margin there.
 
 ## Other rules
+- The hose is one straight line. A building that it touches or is inside blocks it, apart from its
+  last 0.5 m. A path, even one that strikes, ends at the first step where the hose reaches unblocked.
+  If the outlet is on the truck, the trailer may then still be in a gateway.
+- A collection point that's inside a building, over 0.25 m from each of its walls, is a mistake.
+- A path that ends within the hose's length, but blocked, names the first-named building in the way.
+- A path goes forwards only, and the way out isn't checked.
+- No body may overhang an edge. Where overhang is fine, draw the edge further out.
+- The lock is an angle, and not a rate. The driver may set the wheels afresh every 2 m.
+- Clearance is measured at each step, which is 5 cm of the truck's rear axle, and any gap passes. The
+  margin is what warns of a close one.
 - Touching counts as a strike. The margin decides what's listed for widening, and not what passes.
 - The best path is the one found with the most room at its tightest place, even by a longer way.
   Room beyond 1 m, or beyond a larger margin, earns nothing. It may give up millimetres there for
