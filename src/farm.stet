@@ -6,6 +6,12 @@ import ./statements { Mistake, Statement }
 // How far from the start a drawing may reach, in metres. Up to here an F32 is good to 0.1 mm.
 const max_distance = 2000.0
 
+// Lengths that were drawn the same may differ by this many metres, once they've been rounded.
+pub const rounding = 0.0005
+
+// How far inside a building's wall its hatch may be drawn, in metres.
+const deepest_hatch = 0.25
+
 // An edge bounds the track, and a building is a closed outline.
 pub type Kind = edge | fence | building | post
 
@@ -47,12 +53,15 @@ fn Shape.crossings(self, place: Point) -> Int {
   count
 }
 
+pub fn Shape.is_building_around(self, place: Point) -> Bool {
+  @kind is :building and @crossings(place) % 2 == 1
+}
+
 // Says whether a place is between the track's edges, and in no building.
 pub fn Farm.is_on_track(self, place: Point) -> Bool {
   edge_crossings =
     @shapes.sum(shape => if shape.kind is :edge { shape.crossings(place) } else { 0 })
-  edge_crossings % 2 == 1
-    and not @shapes.any(shape => shape.kind is :building and shape.crossings(place) % 2 == 1)
+  edge_crossings % 2 == 1 and not @shapes.any(shape => shape.is_building_around(place))
 }
 
 fn Shape.segments(self) -> List<Segment> {
@@ -105,6 +114,18 @@ fn check_edges_close(all: [Statement]) {
   }
 }
 
+// Returns the first-named building that a place is too far inside to be its hatch.
+fn buried_in(shapes: [Shape], place: Point) -> Obstacle? {
+  shapes
+    .filter_map(shape => {
+      is_buried = shape.is_building_around(place)
+        and shape.segments()
+          .all(wall => (wall.nearest_to(place) - place).length() > deepest_hatch + rounding)
+      if is_buried { shape.obstacle } else { none }
+    })
+    .min()
+}
+
 // Returns the one statement of a kind that marks a single point.
 fn marker(all: [Statement], kind: Str, labels: [Str]) -> Statement {
   found = all.filter(statement => statement.kind == kind)
@@ -120,7 +141,8 @@ pub fn parse(text: Str) -> Farm {
   start_line = marker(all, "start", ["bearing"])
   start = start_line.points[0]
   bearing = start_line.number("bearing", 0.0, 360.0).to_radians()
-  collection_point = measured_from(start, marker(all, "collect", []))[0]
+  collect_line = marker(all, "collect", [])
+  collection_point = measured_from(start, collect_line)[0]
 
   var obstacles = Map<Text, Obstacle>(), shapes = List<Shape>()
   for statement in all {
@@ -142,11 +164,18 @@ pub fn parse(text: Str) -> Farm {
   }
 
   check_edges_close(all)
+  names = obstacles.keys()
+  if buried_in(shapes, collection_point) is some(building) {
+    fail collect_line.mistake(
+      "the collection point is over {deepest_hatch} m inside {names[building]}: draw the point at the hatch"
+    )
+  }
+
   Farm {
     start,
     start_heading: Vec2 { x: F32(bearing.sin()), y: F32(bearing.cos()) },
     collection_point,
-    names: obstacles.keys(),
+    names,
     barriers: shapes.flat_map(shape => {
       shape.segments().map(segment => Barrier { segment, obstacle: shape.obstacle })
     }),

@@ -60,3 +60,39 @@ test complaint {
   "start: -1e308,0 bearing 0\ncollect: 1e308,0" => "2: a point is over 2000 m from the start"
   markers + "hedge: 0,0 1,1"                    => "3: expected start, collect, edge, fence, building or post"
 }
+
+fn collecting_at(place: Str, drawing: Str) -> Text {
+  complaint("start: 0,0 bearing 90\ncollect: {place}\n{square}{drawing}")
+}
+
+fn buried(name: Str) -> Text {
+  "2: the collection point is over 0.25 m inside {name}: draw the point at the hatch"
+}
+
+test "a collection point may be up to 0.25 m inside a building" {
+  dairy = "building dairy: 2,2 8,2 8,8 2,8"
+  expect collecting_at(each("5,1", "5,2", "5,2.25", "2.25,5", "8,8"), dairy) == "none"
+  expect collecting_at(each("5,2.251", "5,5", "7.7,7.7"), dairy) == buried("dairy")
+  expect collecting_at("5,5", "fence pen: 2,2 8,2 8,8 2,8 2,2\npost vat: 5,5 radius 1") == "none"
+}
+
+test "a hatch is measured to the walls themselves, and not to their lines" {
+  dairy = "building dairy: 2,2 8,2 8,5 5,5 5,8 2,8 2,2"
+  expect collecting_at(each("4.85,4.85", "7,7"), dairy) == "none"
+  expect collecting_at(each("4.8,4.8", "3.5,5"), dairy) == buried("dairy")
+}
+
+test "of the buildings that bury a collection point, the first-named is given" {
+  drawing = "fence b: 0,1 1,1\nbuilding a: 2,2 8,2 8,8 2,8\nbuilding b: 4,4 8,4 8,8 4,8"
+  expect collecting_at("5,5", drawing) == buried("b")
+  expect collecting_at("5,4", drawing) == buried("a")
+}
+
+type Centimetres = Int where 1000 <= it <= 190_000
+
+test "rounding never refuses a hatch that's drawn just 0.25 m inside" (north: Centimetres) {
+  y = F64(north) / 100.0
+  dairy = "building dairy: 0.1,{y} 9,{y} 9,{y + 9.0} 0.1,{y + 9.0}"
+  expect collecting_at("4.3,{y + 0.25}", dairy) == "none"
+  expect collecting_at("4.3,{y + 0.251}", dairy) == buried("dairy")
+}

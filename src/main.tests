@@ -1,6 +1,6 @@
 // These tests run the real main on a simulated machine. The scripts in test/ try real farms.
 import server/scenarios { CommandResult, read_file, run_command, start_command }
-import ./samples { lane_text, rigid_text }
+import ./samples { lane_text, rigid_text, roadside_text, semi_text }
 
 // The hose reaches after one leg, which keeps the search short.
 fn short_lane(drawing: Str) -> Text {
@@ -19,6 +19,8 @@ const offset_gateway = """
 fn with_tool(scene: fn()) {
   files: List<(Text, Text)> = [
     ("truck", rigid_text),
+    ("semi", semi_text),
+    ("buried", roadside_text("14,-2", "0,0.8", "building parlour: -8,0.5 8,0.5 8,3.5 -8,3.5")),
     ("clear", short_lane("")),
     ("tight", short_lane("post a: 1,1.2 radius 0\npost b: 1,-1.2 radius 0")),
     ("offset", offset_gateway),
@@ -84,6 +86,9 @@ test "a mistake in the input exits with 2, and says where it is" with scenarios 
     expect run_command("truck open")
       == refusal("open:3: the track is open: no other edge ends at 0,5")
     expect run_command("truck cramped") == refusal("cramped: at the start, the truck touches stump")
+    expect run_command("semi buried") == refusal(
+      "buried:2: the collection point is over 0.25 m inside parlour: draw the point at the hatch"
+    )
     expect run_command("truck clear --effort 0").exit_code == 2
     expect run_command("--help").stdout.contains("usage")
   })

@@ -43,6 +43,16 @@ pub fn lane(drawing: Str) -> Course {
   Course.new(tanker(:rigid), farm.parse(lane_text(drawing)), 1.0)
 }
 
+// A road that's 6 m wide runs east, just south of whatever the drawing adds.
+pub fn roadside_text(start: Str, collect: Str, drawing: Str) -> Text {
+  """
+    start: {start} bearing 90
+    collect: {collect}
+    edge road: -50,0 -50,-6 40,-6 40,0 -50,0
+    {drawing}
+    """
+}
+
 // Two posts that stand this far apart across the lane, 10 cm north of its middle.
 pub fn gate(width: F64) -> Text {
   "post north post: 4,{0.1 + width / 2.0} radius 0\npost south post: 4,{0.1 - width / 2.0} radius 0"

@@ -44,9 +44,9 @@ spacing = float(sys.argv[1]) if len(sys.argv) > 1 else 5
 assert "0.25 m to spare everywhere" in run("a winding track", winding_track(spacing), 0)
 
 # The search has to give up by itself, long before it has covered the field.
-report = run("a walled point in a huge field", """
+report = run("a fenced point in a huge field", """
     collect: 1000,1000
     edge: -1400,-1400 1400,-1400 1400,1400 -1400,1400 -1400,-1400
-    building: 980,980 1020,980 1020,1020 980,1020
+    fence: 980,980 1020,980 1020,1020 980,1020 980,980
     """, 1)
 assert "isn't proof that none exists" in report
