@@ -7,7 +7,7 @@ part specs/lanes
 import ./contacts { Contacts, Finder, has_gaps, is_touch, same_barriers }
 import ./course { Course, Leg, Strike, leg_steps }
 import ./farm { Obstacle }
-import ./motion { Arc, Pose, after_steps, hose_reaches, is_jackknifed }
+import ./motion { Arc, Pose, after_steps, hose_is_long_enough, is_jackknifed }
 import ./passage { could_arrive, could_fold }
 import ./rigs { Rig, record_leg }
 import ./rows { Lane, Row, StepRow, Trail, blank_frames, lane_count, never_step, pose_in }

@@ -151,7 +151,7 @@ pub fn hose_outlet(vehicle: Vehicle, pose: Pose) -> Point {
   offset(frame.axle, frame.heading, vehicle.hose.ahead, vehicle.hose.left)
 }
 
-pub fn hose_reaches(vehicle: Vehicle, pose: Pose, target: Point) -> Bool {
+pub fn hose_is_long_enough(vehicle: Vehicle, pose: Pose, target: Point) -> Bool {
   // It says whether the outlet is within the hose's length, unless that's a matter of 2 mm.
   spec hose = vehicle.hose
   claim if hose_is_in_range(hose, pose[hose.body], target) {

@@ -58,9 +58,9 @@ test "a semi-trailer jackknifes if full lock is held" {
 test "the hose reaches from its outlet, and no further than its length" {
   // This outlet is on the truck's left side, 2.6 m back from a front that's 6.7 m ahead.
   vehicle = tanker(:drawbar)
-  expect hose_reaches(vehicle, start(vehicle), point(4.1, 7.24))
-  expect not hose_reaches(vehicle, start(vehicle), point(4.1, 7.26))
-  expect not hose_reaches(vehicle, start(vehicle), point(4.1, -4.76))
+  expect hose_is_long_enough(vehicle, start(vehicle), point(4.1, 7.24))
+  expect not hose_is_long_enough(vehicle, start(vehicle), point(4.1, 7.26))
+  expect not hose_is_long_enough(vehicle, start(vehicle), point(4.1, -4.76))
 
   // This one is 0.3 m from the back of the trailer.
   semi = tanker(:semi)

@@ -3,7 +3,7 @@ import vectors { Vec2 }
 import ./course { Course, leg_steps }
 import ./contacts { Finder }
 import ./farm { Barrier }
-import ./motion { Arc, Pose, advance, hose_reaches, is_jackknifed, lined_up, outline }
+import ./motion { Arc, Pose, advance, hose_is_long_enough, is_jackknifed, lined_up, outline }
 import ./rigs { record_leg }
 import ./samples { any_tanker, field }
 import ./rows { Trail }
@@ -48,7 +48,7 @@ test "no step of a leg breaks its passage's bounds" (seed: u32) {
         expect bound < -min(body.half_width, body.half_length)
           or bound <= geometry.clearance(outline(body, pose[i]), segment)
         expect (folding >> k) & 1 == 1 or not is_jackknifed(vehicle, pose)
-        expect (arriving >> k) & 1 == 1 or not hose_reaches(vehicle, pose, target)
+        expect (arriving >> k) & 1 == 1 or not hose_is_long_enough(vehicle, pose, target)
       }
     }
   }
@@ -210,7 +210,7 @@ test "a fold or an arrival that only just happens is allowed for" (seed: u32) {
         0.0,
         side * drive.vehicle.hose.length,
       )
-      if not poses.any(pose => hose_reaches(drive.vehicle, pose, target)) { continue }
+      if not poses.any(pose => hose_is_long_enough(drive.vehicle, pose, target)) { continue }
       expect rows.has_lane(could_arrive(drive.vehicle, drive.passages, target), k)
     }
   }

@@ -7,7 +7,7 @@ import ./contacts { clearance, has_gaps, is_touch, same_barriers }
 import ./course { Course, Strike, leg_steps }
 import ./farm { Obstacle }
 import ./layers { Layer }
-import ./motion { Arc, Pose, after_steps, hose_reaches, is_jackknifed }
+import ./motion { Arc, Pose, after_steps, hose_is_long_enough, is_jackknifed }
 import ./passage { Corridor, Passage, Passages, could_arrive, could_fold }
 import ./ranking { Standing, touch_strain }
 import ./rigs { Rig, batch_size, skim_leg }

@@ -2,7 +2,7 @@
 import ./course { Course, Leg, Strike, leg_steps }
 import ./farm { Barrier, Obstacle }
 import ./geometry { clearance }
-import ./motion { Arc, Pose, after_steps, hose_reaches, is_jackknifed, outline }
+import ./motion { Arc, Pose, after_steps, hose_is_long_enough, is_jackknifed, outline }
 import ./vehicle { Steering }
 
 pub spec fn is_touching(course: Course, pose: Pose, body: Size, barrier: Barrier) -> Bool {
@@ -20,7 +20,7 @@ pub spec fn touches(course: Course, pose: Pose, obstacle: Obstacle) -> Bool {
 
 pub spec fn must_stop(course: Course, pose: Pose) -> Bool {
   is_jackknifed(course.vehicle, pose)
-    or hose_reaches(course.vehicle, pose, course.farm.collection_point)
+    or hose_is_long_enough(course.vehicle, pose, course.farm.collection_point)
 }
 
 // The leg hasn't ended before this step. Steps count from 1.

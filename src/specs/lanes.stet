@@ -7,7 +7,7 @@ spec fn folds(course: Course, trail: Trail, k: Lane, at: Int) -> Bool {
 
 spec fn arrives(course: Course, trail: Trail, k: Lane, at: Int) -> Bool {
   0 <= at < leg_steps
-    and hose_reaches(course.vehicle, pose_in(trail[at], k), course.farm.collection_point)
+    and hose_is_long_enough(course.vehicle, pose_in(trail[at], k), course.farm.collection_point)
 }
 
 spec fn folds_at(course: Course, trail: Trail, k: Lane, at: Int, i: Int) -> Bool {
@@ -86,7 +86,7 @@ proof fn same_step(course: Course, trail: Trail, k: Lane, from: Pose, arc: Arc, 
   spec pose = after_steps(course.vehicle, from, arc, at + 1)
   claim is_jackknifed(course.vehicle, pose)
     == any i in 1..max_bodies { folds_at(course, trail, k, at, i) }
-  claim hose_reaches(course.vehicle, pose, course.farm.collection_point)
+  claim hose_is_long_enough(course.vehicle, pose, course.farm.collection_point)
     == arrives(course, trail, k, at)
   claim every body in 0..course.vehicle.bodies.size {
     every position, barrier in course.blocks.barriers {

@@ -97,7 +97,7 @@ spec fn step_is_bounded(
     and (if is_jackknifed(course.vehicle, pose) {
       has_lane(could_fold(course.vehicle, passages), k)
     })
-    and (if hose_reaches(course.vehicle, pose, target) {
+    and (if hose_is_long_enough(course.vehicle, pose, target) {
       could_arrive(course.vehicle, passages, target) != 0
     })
     and every barrier in course.farm.barriers {
