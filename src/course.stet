@@ -2,7 +2,8 @@
 import ./blocks { Blocks }
 import ./farm { Farm, Obstacle }
 import ./geometry { clearance, point }
-import ./motion { Arc, Pose, lined_up, outline }
+import ./hose { blocker }
+import ./motion { Arc, Pose, hose_is_long_enough, hose_outlet, lined_up, outline }
 import ./nearby { Index }
 import ./statements { Mistake }
 import ./vehicle { Steering, Vehicle }
@@ -87,6 +88,12 @@ pub fn Course.arc(self, steering: Steering) -> Arc {
   claim identical(result, Arc.of(@vehicle.bodies[0], steering))
 
   @arcs[steering + @vehicle.lock]
+}
+
+// Says whether the tanker can stop here: the hose is long enough, and no building is in its way.
+pub fn Course.hose_reaches(self, pose: Pose) -> Bool {
+  hose_is_long_enough(@vehicle, pose, @farm.collection_point)
+    and blocker(@farm, hose_outlet(@vehicle, pose)) is none
 }
 
 fn deepest_overlap(vehicle: Vehicle) -> F32 {

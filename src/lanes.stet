@@ -7,10 +7,12 @@ part specs/lanes
 import ./contacts { Contacts, Finder, has_gaps, is_touch, same_barriers }
 import ./course { Course, Leg, Strike, leg_steps }
 import ./farm { Obstacle }
-import ./motion { Arc, Pose, after_steps, hose_is_long_enough, is_jackknifed }
+import ./geometry { Point, point }
+import ./hose { blocker }
+import ./motion { Arc, Pose, after_steps, is_jackknifed }
 import ./passage { could_arrive, could_fold }
 import ./rigs { Rig, record_leg }
-import ./rows { Lane, Row, StepRow, Trail, blank_frames, lane_count, never_step, pose_in }
+import ./rows { Lane, Poses, Row, StepRow, Trail, blank_frames, lane_count, never_step, pose_in }
 import ./strikes {
   ends_rightly, hits, is_first_strike, is_touching, must_stop, takes_step, touches,
 }
@@ -76,25 +78,62 @@ inline fn fold_steps(course: Course, trail: Trail) -> StepRow {
   folded
 }
 
-inline fn arrival_steps(course: Course, trail: Trail) -> StepRow {
-  claim every k in 0..lane_count { is_first_arrival(course, trail, k, result[k], leg_steps) }
-
+inline fn outlet_in(course: Course, poses: Poses, k: Lane) -> Point {
   hose = course.vehicle.hose
-  target = course.farm.collection_point
-  var arrived = [never_step; lane_count]
-  for step in 0..leg_steps {
-    invariant every k in 0..lane_count { is_first_arrival(course, trail, k, arrived[k], step) }
+  now = poses[hose.body]
+  (hx, hy) = (now.heading_x[k], now.heading_y[k])
+  point(
+    now.x[k] + (hx * hose.ahead - hy * hose.left),
+    now.y[k] + (hy * hose.ahead + hx * hose.left),
+  )
+}
 
-    now = trail[step][hose.body]
+inline fn is_within_length(course: Course, outlet: Point) -> Bool {
+  (gap, length) = (outlet - course.farm.collection_point, course.vehicle.hose.length)
+  gap.x * gap.x + gap.y * gap.y <= length * length
+}
+
+// Returns the first step at which each lane's hose is long enough.
+inline fn steps_within_length(course: Course, trail: Trail) -> StepRow {
+  claim every k in 0..lane_count {
+    every at in 0..result[k] { not arrives(course, trail, k, at) }
+  }
+
+  var first = [never_step; lane_count]
+  for step in 0..leg_steps {
+    invariant every k in 0..lane_count {
+      every at in 0..min(first[k], step) { not arrives(course, trail, k, at) }
+    }
+
     for k in 0..lane_count {
-      (hx, hy) = (now.heading_x[k], now.heading_y[k])
-      gap_x = now.x[k] + (hx * hose.ahead - hy * hose.left) - target.x
-      gap_y = now.y[k] + (hy * hose.ahead + hx * hose.left) - target.y
-      reaches = gap_x * gap_x + gap_y * gap_y <= hose.length * hose.length
-      arrived[k] = min(arrived[k], if reaches { u32(step) } else { never_step })
+      is_within = is_within_length(course, outlet_in(course, trail[step], k))
+      first[k] = min(first[k], if is_within { u32(step) } else { never_step })
     }
   }
 
+  first
+}
+
+// Few lanes get within the hose's length, so they look for buildings one at a time.
+fn first_arrival(course: Course, trail: Trail, k: Lane, earliest: u32) -> u32 {
+  proved require every at in 0..earliest { not arrives(course, trail, k, at) }
+
+  claim is_first_arrival(course, trail, k, result)
+
+  for step in earliest..never_step {
+    outlet = outlet_in(course, trail[step], k)
+    if is_within_length(course, outlet) and blocker(course.farm, outlet) is none { return step }
+  }
+
+  never_step
+}
+
+inline fn arrival_steps(course: Course, trail: Trail) -> StepRow {
+  claim every k in 0..lane_count { is_first_arrival(course, trail, k, result[k]) }
+
+  earliest = steps_within_length(course, trail)
+  var arrived = [never_step; lane_count]
+  for k in 0..lane_count { arrived[k] = first_arrival(course, trail, k, earliest[k]) }
   arrived
 }
 

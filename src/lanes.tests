@@ -1,10 +1,9 @@
 import random
 import ./course { Ending }
 import ./farm
-import ./geometry { point }
 import ./motion { lined_up }
 import ./plain
-import ./samples { Kind, field, tanker }
+import ./samples { Kind, behind_a_shed, field, tanker }
 
 fn any_place(edit rng: random.Rng) -> Text {
   "{F64(rng.between(5, 140)) / 10.0},{F64(rng.between(-80, 80)) / 10.0}"
@@ -70,6 +69,26 @@ test "lanes match through strikes, arrivals and jackknifes" {
   legs = compare(course, 12, () => 14) + compare(course, 9, () => 7)  // full lock, and straight
   for ending in Ending.all { expect legs.any(leg => leg.ending == ending) }
   expect legs.any(leg => leg.strike is none) and legs.any(leg => leg.strike is not none)
+}
+
+test "lanes match when they strike something while the hose is blocked" {
+  legs = compare(field(:rigid, "{behind_a_shed}\npost stump: 0.52,0 radius 0"), 1, () => 7)
+  expect legs[7].ending == :arrived and legs[7].strike == Strike { step: 11, obstacle: 1 }
+}
+
+// The hose is long, so that it's blocked for many legs, and often only just reaches a building.
+test "lanes match among buildings, which they may drive through" (kind: Kind, seed: u32) {
+  var rng = random.new(seed), vehicle = tanker(kind)
+  vehicle.hose.length = F32(rng.between(1, 20))
+  var drawing = any_drawing(edit rng)
+  for _ in 0..rng.between(1, 4) {
+    corners = List.filled_by(rng.between(3, 5), _ => any_place(edit rng))
+    drawing += "building thing {rng.below(5)}: {corners.join(" ")}\n"
+  }
+
+  // The collection point may be deep in a building, which the program refuses.
+  course = field(kind, drawing) catch _ { return }
+  _ = compare(Course.new(vehicle, course.farm, 1.0), 6, () => rng.between(5, 9))
 }
 
 test "a tie goes to the first obstacle in the drawing, whichever is looked at first" {

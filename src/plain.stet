@@ -3,7 +3,7 @@
 import ./course { Course, Leg, Strike, leg_steps }
 import ./farm { Obstacle }
 import ./geometry { clearance }
-import ./motion { Pose, advance, after_steps, hose_is_long_enough, is_jackknifed, outline }
+import ./motion { Pose, advance, after_steps, is_jackknifed, outline }
 import ./strikes {
   ends_rightly, hits, must_stop, is_first_strike, is_touching, takes_step, touches,
 }
@@ -72,9 +72,7 @@ pub fn drive_leg(course: Course, from: Pose, steering: Steering) -> Leg {
     }
 
     if is_jackknifed(vehicle, leg.end_pose) { return Leg { ..leg, ending: :jackknifed } }
-    if hose_is_long_enough(vehicle, leg.end_pose, course.farm.collection_point) {
-      return Leg { ..leg, ending: :arrived }
-    }
+    if course.hose_reaches(leg.end_pose) { return Leg { ..leg, ending: :arrived } }
   }
 
   leg

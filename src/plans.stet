@@ -9,7 +9,7 @@ import ./course { Course, Ending, Leg }
 import ./farm { Obstacle }
 import ./ranking { Standing }
 import ./lanes { Driver, Trial }
-import ./motion { Pose, hose_is_long_enough }
+import ./motion { Pose }
 import ./plain
 import ./route { Plan, tightest_in }
 import ./rows { Lane, Lanes, lane_count }
@@ -91,7 +91,7 @@ pub fn Tree.new(course: Course, is_cross_checked: Bool) -> Tree {
 pub fn Branch.root(course: Course) -> Branch {
   claim result.steering == 0
 
-  is_there = hose_is_long_enough(course.vehicle, course.start, course.farm.collection_point)
+  is_there = course.hose_reaches(course.start)
   Branch {
     pose: course.start,
     ending: if is_there { :arrived } else { :drives_on },

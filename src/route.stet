@@ -6,7 +6,7 @@ import parallel
 import ./course { Course, leg_steps }
 import ./farm { Barrier }
 import ./geometry { Point, Segment, clearance, contact }
-import ./motion { Pose, advance, hose_is_long_enough, is_jackknifed, outline }
+import ./motion { Pose, advance, is_jackknifed, outline }
 import ./rows { Frames, Poses, Row, blank_frames, lane_count, lanes_below, pose_in, row_of }
 import ./vehicle { Body, Steering, max_bodies }
 
@@ -163,11 +163,9 @@ fn follow(course: Course, plan: [Steering]) -> List<Pose> {
   var pose = course.start, poses: List<Pose> = [pose]
   for step in 0..plan.size * leg_steps {
     invariant poses.size == step + 1 and identical(poses[step], pose)
-    invariant every earlier in poses[..step] {
-      not hose_is_long_enough(course.vehicle, earlier, course.farm.collection_point)
-    }
+    invariant every earlier in poses[..step] { not course.hose_reaches(earlier) }
 
-    if hose_is_long_enough(course.vehicle, pose, course.farm.collection_point) { break }
+    if course.hose_reaches(pose) { break }
     pose = advance(course.vehicle, pose, course.arc(plan[step / leg_steps]))
     poses.push(pose)
   }
@@ -187,12 +185,12 @@ pub fn Route.drive(course: Course, take plan: Plan) -> Route {
   claim (result.verdict is :passes)
     == ((every pose in result.poses {
       is_clear(course, pose) and not is_jackknifed(course.vehicle, pose)
-    }) and hose_is_long_enough(course.vehicle, result.end(), course.farm.collection_point))
+    }) and course.hose_reaches(result.end()))
 
   // A touch alone never makes it fall short, which would leave it with no list of where to widen.
   claim (result.verdict is :falls_short)
     == ((any pose in result.poses { is_jackknifed(course.vehicle, pose) })
-      or not hose_is_long_enough(course.vehicle, result.end(), course.farm.collection_point))
+      or not course.hose_reaches(result.end()))
 
   // Its tightest clearance is a real one, and none is smaller.
   claim is_gap_in(course, result.poses[result.tightest.step], result.tightest)
@@ -204,7 +202,7 @@ pub fn Route.drive(course: Course, take plan: Plan) -> Route {
   rows = rows_of(poses)
   gaps = parallel.map(course.farm.barriers, barrier => tightest_to(course, poses, rows, barrier))
   tightest = least(gaps)
-  gets_there = hose_is_long_enough(vehicle, poses[poses.size - 1], course.farm.collection_point)
+  gets_there = course.hose_reaches(poses[poses.size - 1])
     and not poses.any(pose => is_jackknifed(vehicle, pose))
   verdict: Verdict = if not gets_there {
     :falls_short

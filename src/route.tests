@@ -1,5 +1,5 @@
 import random
-import ./samples { field }
+import ./samples { behind_a_shed, field }
 import ./vehicle
 
 fn straight(legs: Size) -> Plan { List.filled_by(legs, _ => 0) }
@@ -18,6 +18,13 @@ test "a plan that ends too soon falls short" {
 test "a tanker that starts within reach passes without moving" {
   route = Route.drive(field(:rigid, "collect: 1,0"), [])
   expect route.verdict == :passes and route.poses.size == 1
+}
+
+test "a tanker that starts with its hose blocked drives on to the first step where it isn't" {
+  course = field(:rigid, behind_a_shed)
+  expect Route.drive(course, []).verdict == :falls_short
+  route = Route.drive(course, straight(2))
+  expect route.verdict == :passes and route.poses.size == 22
 }
 
 test "a graze by the trailer alone is a strike" {

@@ -53,6 +53,10 @@ pub fn roadside_text(start: Str, collect: Str, drawing: Str) -> Text {
     """
 }
 
+// The rigid tanker's hose is long enough from the start, but the shed blocks it for the first 1.02
+// m.
+pub const behind_a_shed = "collect: 1.02,2.7\nbuilding shed: -3,1.8 1.02,1.8 1.02,2 -3,2"
+
 // Two posts that stand this far apart across the lane, 10 cm north of its middle.
 pub fn gate(width: F64) -> Text {
   "post north post: 4,{0.1 + width / 2.0} radius 0\npost south post: 4,{0.1 - width / 2.0} radius 0"

@@ -1,3 +1,4 @@
+import ./motion { hose_outlet }
 import ./samples { field, gate, lane }
 
 const quick = Settings { budget: 200, cells: 2 }
@@ -34,6 +35,19 @@ test "if every first leg runs into a wall, each attempt counts its sixteen once"
 test "a tanker that's already there passes at once" {
   found = search(field(:semi, "collect: -14,3"), quick)
   expect found.best.verdict == :passes and found.tally.plans == 0
+}
+
+test "a path that strikes goes on past a blocked hose too, as the plain version does" {
+  set_time_limit(120s)
+  drawing = "building shed: -3,1.8 3,1.8 3,2 -3,2\n{gate(2.4).replace(": 4,", ": 2,")}"
+  text = samples.lane_text(drawing).replace("collect: 11,0", "collect: 2.7,2.7")
+  course = Course.new(samples.tanker(:rigid), farm.parse(text), 1.0)
+  best = search(course, Settings { ..quick, is_cross_checked: true }).best
+  expect best.verdict == :strikes and best.plan.size == 2
+
+  // It stops within a step of the line from the collection point past the shed's corner.
+  outlet = hose_outlet(course.vehicle, best.end())
+  expect 0.0 < outlet.x - (2.7 + (2.7 - outlet.y) * 0.3 / 0.7) < 0.06
 }
 
 // A fence crosses a yard. One gateway is straight ahead of the truck, which is 2.5 m wide, and the

@@ -2,7 +2,7 @@
 import ./course { Course, Leg, Strike, leg_steps }
 import ./farm { Barrier, Obstacle }
 import ./geometry { clearance }
-import ./motion { Arc, Pose, after_steps, hose_is_long_enough, is_jackknifed, outline }
+import ./motion { Arc, Pose, after_steps, is_jackknifed, outline }
 import ./vehicle { Steering }
 
 pub spec fn is_touching(course: Course, pose: Pose, body: Size, barrier: Barrier) -> Bool {
@@ -19,8 +19,7 @@ pub spec fn touches(course: Course, pose: Pose, obstacle: Obstacle) -> Bool {
 }
 
 pub spec fn must_stop(course: Course, pose: Pose) -> Bool {
-  is_jackknifed(course.vehicle, pose)
-    or hose_is_long_enough(course.vehicle, pose, course.farm.collection_point)
+  is_jackknifed(course.vehicle, pose) or course.hose_reaches(pose)
 }
 
 // The leg hasn't ended before this step. Steps count from 1.

@@ -6,8 +6,7 @@ spec fn folds(course: Course, trail: Trail, k: Lane, at: Int) -> Bool {
 }
 
 spec fn arrives(course: Course, trail: Trail, k: Lane, at: Int) -> Bool {
-  0 <= at < leg_steps
-    and hose_is_long_enough(course.vehicle, pose_in(trail[at], k), course.farm.collection_point)
+  0 <= at < leg_steps and course.hose_reaches(pose_in(trail[at], k))
 }
 
 spec fn folds_at(course: Course, trail: Trail, k: Lane, at: Int, i: Int) -> Bool {
@@ -36,9 +35,9 @@ spec fn is_first_fold(
     }
 }
 
-spec fn is_first_arrival(course: Course, trail: Trail, k: Lane, step: Int, end_step: Int) -> Bool {
+spec fn is_first_arrival(course: Course, trail: Trail, k: Lane, step: Int) -> Bool {
   (step == never_step or arrives(course, trail, k, step))
-    and every at in 0..min(step, end_step) { not arrives(course, trail, k, at) }
+    and every at in 0..step { not arrives(course, trail, k, at) }
 }
 
 // All that the proof takes on trust about a rig that has just been driven: the bounds missed no
@@ -62,7 +61,7 @@ spec fn Outcomes.are_right(self, course: Course, trail: Trail, ceilings: Row) ->
     and @contacts.are_first(course, trail, @last_step)
     and every k in 0..lane_count {
       is_first_fold(course, trail, k, @fold_step[k], course.vehicle.bodies.size, 0)
-        and is_first_arrival(course, trail, k, @arrival_step[k], leg_steps)
+        and is_first_arrival(course, trail, k, @arrival_step[k])
         and @last_step[k] == min(leg_steps - 1, min(@fold_step[k], @arrival_step[k]))
         and every at in 0..leg_steps { has_gaps(course, pose_in(trail[at], k)) }
     }
@@ -86,8 +85,7 @@ proof fn same_step(course: Course, trail: Trail, k: Lane, from: Pose, arc: Arc, 
   spec pose = after_steps(course.vehicle, from, arc, at + 1)
   claim is_jackknifed(course.vehicle, pose)
     == any i in 1..max_bodies { folds_at(course, trail, k, at, i) }
-  claim hose_is_long_enough(course.vehicle, pose, course.farm.collection_point)
-    == arrives(course, trail, k, at)
+  claim course.hose_reaches(pose) == arrives(course, trail, k, at)
   claim every body in 0..course.vehicle.bodies.size {
     every position, barrier in course.blocks.barriers {
       is_touch(course, trail[at], k, body, position) == is_touching(course, pose, body, barrier)

@@ -29,7 +29,7 @@ spec fn follows(course: Course, plan: [Steering], poses: [Pose]) -> Bool {
 // It goes on just until the hose reaches or the plan runs out.
 spec fn stops_in_reach(course: Course, plan: [Steering], poses: [Pose]) -> Bool {
   every step, pose in poses {
-    reaches = hose_is_long_enough(course.vehicle, pose, course.farm.collection_point)
+    reaches = course.hose_reaches(pose)
     (step == poses.size - 1) == (reaches or step == plan.size * leg_steps)
   }
 }
