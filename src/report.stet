@@ -1,6 +1,7 @@
 // Puts a search's findings into words.
 import ./course { Course, leg_steps }
-import ./motion { hose_outlet, step_length }
+import ./hose { blocker }
+import ./motion { hose_is_long_enough, hose_outlet, step_length }
 import ./plans { Tally }
 import ./route { Route, Verdict }
 import ./widening { Pinch }
@@ -69,6 +70,16 @@ pub fn tightest_line(course: Course, route: Route) -> Text {
   }
 }
 
+// It's empty unless the path ends within the hose's length, with a building in the way.
+fn blocked_line(course: Course, route: Route) -> Text {
+  if hose_is_long_enough(course.vehicle, route.end(), course.farm.collection_point)
+      and blocker(course.farm, hose_outlet(course.vehicle, route.end())) is some(building) {
+    "The hose is blocked by {course.farm.names[building]}.\n"
+  } else {
+    ""
+  }
+}
+
 // Says which path is shown, and how well it does.
 pub fn summary(course: Course, route: Route) -> Text {
   claim result.starts_with(headline(route.verdict))
@@ -89,7 +100,7 @@ pub fn summary(course: Course, route: Route) -> Text {
     {which}
     It steers up to {sharpest} degrees, of the {degrees(course.vehicle.lock)} allowed.
     It stops with the outlet {to_go.to_fixed(2)} m from the collection point, for a {course.vehicle.hose.length} m hose.
-    {tightest_line(course, route)}
+    {blocked_line(course, route)}{tightest_line(course, route)}
 
     """
 }

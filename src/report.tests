@@ -53,6 +53,16 @@ test "a path that strikes or falls short is never called a pass, or a proof" {
   expect short.contains("came nearest is 2.0 m long.\nIt steers up to 1.5 degrees")
 }
 
+test "a building is said to block the hose only where the hose is long enough" {
+  course = field(:rigid, samples.behind_a_shed)
+  expect summary(course, Route.drive(course, []))
+    .contains("for a 3 m hose.\nThe hose is blocked by shed.\nTightest clearance")
+  expect not summary(course, Route.drive(course, [0])).contains("blocked")
+
+  further = field(:rigid, samples.behind_a_shed.replace("2.7", "2.9"))
+  expect not summary(further, Route.drive(further, [])).contains("blocked")
+}
+
 test "each place to widen has an amount, which is rounded up" {
   course =
     field(:rigid, "collect: 8.98,0\npost stump: 5,1.149 radius 0\nfence rail: 1,-1.395 4,-1.395")

@@ -4,6 +4,7 @@
 The plan that the program prints is driven again here, by integrating the bodies' angles, and its
 clearance is measured from corners and sides.
 """
+import cmath
 import math
 import os
 import re
@@ -36,7 +37,7 @@ def read_vehicle(text):
 
 
 def read_farm(text):
-    lines = []
+    lines, buildings = [], []
     for kind, points, numbers in statements(text):
         if kind == "start":
             start, angle = points[0], math.radians(90 - numbers["bearing"])
@@ -45,7 +46,9 @@ def read_farm(text):
         else:
             points += points[:1] if kind in ("building", "post") else []
             lines += [(a, b, numbers.get("radius", 0)) for a, b in zip(points, points[1:])]
-    return start, angle, target, lines
+            if kind == "building":
+                buildings.append(list(zip(points, points[1:])))
+    return start, angle, target, lines, buildings
 
 
 def unit(angle):
@@ -99,7 +102,17 @@ def distance(body, frame, a, b):
     return min(min(to_line(c, a, b), to_line(a, c, d), to_line(b, c, d)) for c, d in sides)
 
 
-def check(vehicle_name, farm_text, should_pass):
+def is_blocked(outlet, target, buildings):
+    if abs(outlet - target) <= 0.5:
+        return False
+    end = target + 0.5 * (outlet - target) / abs(outlet - target)
+    return any(
+        abs(sum(cmath.phase((b - end) / (a - end)) for a, b in walls)) > math.pi
+        or any(side(a, outlet, end) * side(b, outlet, end) <= 0 >= side(outlet, a, b) * side(end, a, b) for a, b in walls)
+        for walls in buildings)
+
+
+def check(vehicle_name, farm_text, should_pass, north_of=-math.inf):
     """Runs the program, checks its report, and returns the report."""
     vehicle = EXAMPLES / f"{vehicle_name}.vehicle"
     Path("farm").write_text(farm_text)
@@ -107,7 +120,7 @@ def check(vehicle_name, farm_text, should_pass):
     assert ran.returncode == (0 if should_pass else 1), ran.stdout + ran.stderr
 
     bodies, hose = read_vehicle(vehicle.read_text())
-    start, angle, target, lines = read_farm(farm_text)
+    start, angle, target, lines, buildings = read_farm(farm_text)
     plan = [float(degrees) for degrees in re.findall(r" m to +\S+ m +(\S+)\n", ran.stdout)]
     assert max(map(abs, plan)) <= bodies[0]["lock"]
 
@@ -119,11 +132,13 @@ def check(vehicle_name, farm_text, should_pass):
             tightest = min([tightest] + [distance(body, frame, a, b) - radius for a, b, radius in near])
         axle, heading = pose[hose["body"]]
         outlet = axle + heading * complex(bodies[hose["body"]]["nose"] - hose["back"], hose["left"])
-        if abs(outlet - target) <= hose["length"] + TOLERANCE:
+        if abs(outlet - target) <= hose["length"] + TOLERANCE and not all(
+                is_blocked(outlet + TOLERANCE * way, target, buildings) for way in (1, 1j, -1, -1j)):
             break
     else:
         raise AssertionError("the hose never reaches")
     assert abs(steps * STEP - float(re.search(r"(\S+) m long", ran.stdout)[1])) <= 0.2
+    assert outlet.imag > north_of
 
     if should_pass:
         reported = float(re.search(r"Tightest clearance: (\S+) m", ran.stdout)[1])
@@ -170,3 +185,19 @@ for name in ("semi", "drawbar"):
 # The search finds its way along an S-bend that has only about 6 cm to spare on each side.
 for name in ("semi", "drawbar"):
     check(name, corridor(name, [0, 0] + [28] * 5 + [0] * 3 + [-33] * 5 + [0] * 7, 0.06), should_pass=True)
+
+# The hatch is on the dairy's far side, so the tanker has to drive past it and round into the yard.
+far_hatch = """
+    start: -30,-3 bearing 90
+    collect: 0,3.5
+    edge road: 20,0 -50,0 -50,-6 45,-6 45,0
+    edge yard: 45,0 45,25 -20,25 -20,0.5 20,0.5 20,0
+    building dairy: -8,0.5 8,0.5 8,3.5 -8,3.5
+    """
+for name in ("semi", "drawbar"):
+    check(name, far_hatch, should_pass=True, north_of=3.5)
+
+# A gap that's too narrow on that way is listed for widening.
+rails = "fence north rail: 16,0 16,-1.9\nfence south rail: 16,-4.1 16,-6"
+report = check("semi", far_hatch + rails, should_pass=False, north_of=3.5)
+assert sorted(re.findall(r"\d\. (\w+) rail at .* \(struck\)", report)) == ["north", "south"]
