@@ -2,7 +2,7 @@
 import ./blocks { Blocks }
 import ./farm { Farm, Obstacle }
 import ./geometry { clearance, point }
-import ./hose { blocker }
+import ./hose { Building, blocker, buildings_in }
 import ./motion { Arc, Pose, hose_is_long_enough, hose_outlet, lined_up, outline }
 import ./nearby { Index }
 import ./statements { Mistake }
@@ -16,6 +16,7 @@ pub type Course {
   pub readonly farm: Farm,
   pub readonly index: Index,
   pub readonly blocks: Blocks,
+  pub readonly buildings: List<Building>,
   pub readonly start: Pose,
 
   // A leg reports any larger clearance as this one, so obstacles further off can be skipped.
@@ -68,6 +69,7 @@ pub fn Course.new(take vehicle: Vehicle, take farm: Farm, ample_clearance: F32) 
     vehicle,
     index: Index.new(farm.barriers),
     blocks: Blocks.new(farm.barriers),
+    buildings: buildings_in(farm.shapes),
     farm,
     start,
     ample_clearance,
@@ -90,10 +92,13 @@ pub fn Course.arc(self, steering: Steering) -> Arc {
   @arcs[steering + @vehicle.lock]
 }
 
+pub fn Course.hose_blocker(self, pose: Pose) -> Obstacle? {
+  blocker(@buildings, hose_outlet(@vehicle, pose), @farm.collection_point)
+}
+
 // Says whether the tanker can stop here: the hose is long enough, and no building is in its way.
 pub fn Course.hose_reaches(self, pose: Pose) -> Bool {
-  hose_is_long_enough(@vehicle, pose, @farm.collection_point)
-    and blocker(@farm, hose_outlet(@vehicle, pose)) is none
+  hose_is_long_enough(@vehicle, pose, @farm.collection_point) and @hose_blocker(pose) is none
 }
 
 fn deepest_overlap(vehicle: Vehicle) -> F32 {

@@ -1,6 +1,6 @@
 // Says which building, if any, is in the way of a straight hose.
 import vectors { Vec2 }
-import ./farm { Farm, Obstacle, Shape, rounding }
+import ./farm { Obstacle, Shape, rounding }
 import ./geometry { Point }
 
 // This many metres next to the collection point may be in a building, to go through its hatch.
@@ -10,10 +10,10 @@ const exempt_length = 0.5
 type Place = Vec2<F64>
 
 // A wall, or a stretch of hose.
-pub data Line { from: Place, to: Place }
+type Line { from: Place, to: Place }
 
 // Returns the part of the hose that has to keep out of buildings, or none if it's all exempt.
-pub fn outdoor_part(outlet: Point, target: Point) -> Line? {
+fn outdoor_part(outlet: Point, target: Point) -> Line? {
   (from, to) = (outlet.to_f64(), target.to_f64())
   length = (from - to).length()
   if length <= exempt_length { return none }
@@ -38,26 +38,70 @@ fn Line.passes_by(self, other: Line) -> Bool {
 }
 
 // Lines that only a rounding keeps apart count as touching.
-pub fn Line.touches(self, other: Line) -> Bool {
+fn Line.touches(self, other: Line) -> Bool {
   not (@passes_by(other) or other.passes_by(self) or @is_short_of(other) or other.is_short_of(self))
 }
 
-pub fn walls(shape: Shape) -> List<Line> {
-  if shape.kind is not :building { return [] }
-  List.filled_by(shape.points.size - 1, i => Line {
-    from: shape.points[i].to_f64(),
-    to: shape.points[i + 1].to_f64(),
-  })
+pub type Building {
+  pub readonly shape: Shape,
+  walls: List<Line>,
+  diagonal: Line,  // of the box around it
 }
 
-// Returns the first-named building that's in the way of a hose from this outlet. A hose that
-// touches no wall is inside a building just when its outlet is.
-pub fn blocker(farm: Farm, outlet: Point) -> Obstacle? {
-  line = try outdoor_part(outlet, farm.collection_point)
-  farm.shapes
-    .filter_map(shape => {
-      blocks = walls(shape).any(wall => line.touches(wall)) or shape.is_building_around(outlet)
-      if blocks { shape.obstacle } else { none }
-    })
+fn Building.new(shape: Shape) -> Building {
+  corners = shape.points.map(corner => corner.to_f64())
+  var low = corners[0], high = corners[0]
+  for corner in corners { (low, high) = (low.min(corner), high.max(corner)) }
+  Building {
+    shape,
+    walls: List.filled_by(corners.size - 1, i => Line { from: corners[i], to: corners[i + 1] }),
+    diagonal: Line { from: low, to: high },
+  }
+}
+
+pub fn buildings_in(shapes: [Shape]) -> List<Building> {
+  shapes.filter(shape => shape.kind is :building).map(Building.new)
+}
+
+// A hose that touches no wall is inside the building just when one of its ends is.
+fn Building.blocks(self, hose: Line) -> Bool {
+  if hose.is_short_of(@diagonal) or @diagonal.is_short_of(hose) { return false }
+  @walls.any(wall => hose.touches(wall)) or @shape.is_building_around(hose.from.to_f32())
+}
+
+// Returns the first-named building that's in the way of a hose from this outlet.
+pub fn blocker(buildings: [Building], outlet: Point, target: Point) -> Obstacle? {
+  hose = try outdoor_part(outlet, target)
+  buildings
+    .filter_map(building => if building.blocks(hose) { building.shape.obstacle } else { none })
     .min()
+}
+
+// Where a hose was last blocked. One that has moved by a step is usually blocked close by.
+pub type Hint { building: Size, wall: Size }
+
+// Returns a wall that the hose touches, looking further and further from the one at `start`.
+fn Building.touched_near(self, start: Size, hose: Line) -> Size? {
+  for distance in 0..@walls.size {
+    (after, before) = (start + distance, start - distance - 1)
+    if after < @walls.size and hose.touches(@walls[after]) { return after }
+    if before >= 0 and hose.touches(@walls[before]) { return before }
+  }
+
+  none
+}
+
+// Says whether there's a blocker. With the last call's hint, it seldom has to look at every wall.
+pub fn is_blocked(buildings: [Building], outlet: Point, target: Point, edit hint: Hint?) -> Bool {
+  claim result == (blocker(buildings, outlet, target) is not none)
+
+  hose = outdoor_part(outlet, target) else return false
+  if hint is some(last) and buildings[last.building].touched_near(last.wall, hose) is some(wall) {
+    hint = Hint { ..last, wall }
+    return true
+  }
+
+  building = buildings.find_where(each => each.blocks(hose)) else return false
+  hint = Hint { building, wall: 0 }
+  true
 }

@@ -1,4 +1,5 @@
 import random
+import ./farm { Farm }
 import ./geometry { point }
 import ./textbook
 
@@ -9,7 +10,11 @@ fn drawn(collect: Str, drawing: Str) -> Farm {
 }
 
 fn name_of_blocker(site: Farm, x: F32, y: F32) -> Text {
-  if blocker(site, point(x, y)) is some(building) { site.names[building] } else { "none" }
+  if blocker(buildings_in(site.shapes), point(x, y), site.collection_point) is some(building) {
+    site.names[building]
+  } else {
+    "none"
+  }
 }
 
 const dairy = "building dairy: 2,2 8,2 8,6 2,6"
@@ -64,12 +69,15 @@ test "a hose is blocked just when the textbook has it meet the building" (seed: 
   building = "building: {corners.map(corner => "{corner.x},{corner.y}").join(" ")}"
   target = on_grid(origin, turn, rng.between(-4, 4), rng.between(1, 3))
   site = drawn("{target.x},{target.y}", building)
+  buildings = buildings_in(site.shapes)
+  var hint: Hint? = none
   for x in -4..=4 {
     for y in -3..=3 {
       outlet = on_grid(origin, turn, x, y)
       meets = (outlet - target).normalize() is some(away)
         and textbook.distance(corners, outlet, target + away * 0.5) < 1e-6
-      expect (blocker(site, outlet.to_f32()) is not none) == meets
+      expect (blocker(buildings, outlet.to_f32(), site.collection_point) is not none) == meets
+      expect is_blocked(buildings, outlet.to_f32(), site.collection_point, edit hint) == meets
     }
   }
 }

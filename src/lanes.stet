@@ -8,7 +8,7 @@ import ./contacts { Contacts, Finder, has_gaps, is_touch, same_barriers }
 import ./course { Course, Leg, Strike, leg_steps }
 import ./farm { Obstacle }
 import ./geometry { Point, point }
-import ./hose { blocker }
+import ./hose { Hint, is_blocked }
 import ./motion { Arc, Pose, after_steps, is_jackknifed }
 import ./passage { could_arrive, could_fold }
 import ./rigs { Rig, record_leg }
@@ -115,14 +115,17 @@ inline fn steps_within_length(course: Course, trail: Trail) -> StepRow {
 }
 
 // Few lanes get within the hose's length, so they look for buildings one at a time.
-fn first_arrival(course: Course, trail: Trail, k: Lane, earliest: u32) -> u32 {
+fn first_arrival(course: Course, trail: Trail, k: Lane, earliest: u32, edit hint: Hint?) -> u32 {
   proved require every at in 0..earliest { not arrives(course, trail, k, at) }
 
   claim is_first_arrival(course, trail, k, result)
 
   for step in earliest..never_step {
     outlet = outlet_in(course, trail[step], k)
-    if is_within_length(course, outlet) and blocker(course.farm, outlet) is none { return step }
+    if is_within_length(course, outlet)
+        and not is_blocked(course.buildings, outlet, course.farm.collection_point, edit hint) {
+      return step
+    }
   }
 
   never_step
@@ -132,8 +135,11 @@ inline fn arrival_steps(course: Course, trail: Trail) -> StepRow {
   claim every k in 0..lane_count { is_first_arrival(course, trail, k, result[k]) }
 
   earliest = steps_within_length(course, trail)
-  var arrived = [never_step; lane_count]
-  for k in 0..lane_count { arrived[k] = first_arrival(course, trail, k, earliest[k]) }
+  var arrived = [never_step; lane_count], hint: Hint? = none
+  for k in 0..lane_count {
+    arrived[k] = first_arrival(course, trail, k, earliest[k], edit hint)
+  }
+
   arrived
 }
 

@@ -1,6 +1,5 @@
 // Puts a search's findings into words.
 import ./course { Course, leg_steps }
-import ./hose { blocker }
 import ./motion { hose_is_long_enough, hose_outlet, step_length }
 import ./plans { Tally }
 import ./route { Route, Verdict }
@@ -73,7 +72,7 @@ pub fn tightest_line(course: Course, route: Route) -> Text {
 // It's empty unless the path ends within the hose's length, with a building in the way.
 fn blocked_line(course: Course, route: Route) -> Text {
   if hose_is_long_enough(course.vehicle, route.end(), course.farm.collection_point)
-      and blocker(course.farm, hose_outlet(course.vehicle, route.end())) is some(building) {
+      and course.hose_blocker(route.end()) is some(building) {
     "The hose is blocked by {course.farm.names[building]}.\n"
   } else {
     ""

@@ -13,10 +13,10 @@ from pathlib import Path
 VEHICLE = Path(__file__).resolve().parent.parent / "examples" / "drawbar.vehicle"
 
 
-def run(title, drawing, exit_code):
+def run(title, drawing, exit_code, vehicle=VEHICLE):
     Path("farm").write_text("start: 0,0 bearing 90\n" + drawing)
     began = time.monotonic()
-    command = [os.environ["PROGRAM"], VEHICLE, "farm", "--svg", "farm.svg"]
+    command = [os.environ["PROGRAM"], vehicle, "farm", "--svg", "farm.svg"]
     ran = subprocess.run(command, capture_output=True, text=True)
     assert ran.returncode == exit_code, ran.stdout + ran.stderr
     print(f"{title}: {time.monotonic() - began:.0f} s")
@@ -50,3 +50,12 @@ report = run("a fenced point in a huge field", """
     fence: 980,980 1020,980 1020,1020 980,1020 980,980
     """, 1)
 assert "isn't proof that none exists" in report
+
+# The longest hose is long enough almost from the start, and blocked until the tanker is round the shed.
+Path("vehicle").write_text(VEHICLE.read_text().replace("length 6", "length 100"))
+wall = [f"{80 + 20 * math.cos(i * math.tau / 600):.3f},{20 * math.sin(i * math.tau / 600):.3f}" for i in range(600)]
+run("a long hose behind a finely drawn shed", f"""
+    collect: 100,0
+    edge: -30,-30 130,-30 130,30 -30,30 -30,-30
+    building: {" ".join(wall)}
+    """, 0, "vehicle")
