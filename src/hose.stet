@@ -1,4 +1,6 @@
 // Says which building, if any, is in the way of a straight hose.
+part specs/hose
+
 import vectors { Vec2 }
 import ./farm { Obstacle, Shape, rounding }
 import ./geometry { Point }
@@ -20,10 +22,16 @@ fn outdoor_part(outlet: Point, target: Point) -> Line? {
   Line { from, to: to + (from - to) * (exempt_length / length) }
 }
 
-// Says whether the other line is wholly east or north of this one.
-fn Line.is_short_of(self, other: Line) -> Bool {
-  max(@from.x, @to.x) + rounding < min(other.from.x, other.to.x)
-    or max(@from.y, @to.y) + rounding < min(other.from.y, other.to.y)
+// Says whether the other line is wholly east, west, north or south of this one.
+fn Line.is_away_from(self, other: Line) -> Bool {
+  is_outside(@from.x, @to.x, other.from.x, other.to.x)
+    or is_outside(@from.y, @to.y, other.from.y, other.to.y)
+}
+
+// Says whether `a` and `b` are both below the span from `start` to `end`, or both above it.
+fn is_outside(start: F64, end: F64, a: F64, b: F64) -> Bool {
+  (low, high) = (min(start, end) - rounding, max(start, end) + rounding)
+  (a < low and b < low) or (a > high and b > high)
 }
 
 // How far a place is to the line's left, times the line's length.
@@ -39,19 +47,27 @@ fn Line.passes_by(self, other: Line) -> Bool {
 
 // Lines that only a rounding keeps apart count as touching.
 fn Line.touches(self, other: Line) -> Bool {
-  not (@passes_by(other) or other.passes_by(self) or @is_short_of(other) or other.is_short_of(self))
+  not (@passes_by(other) or other.passes_by(self) or @is_away_from(other))
 }
 
 pub type Building {
-  pub readonly shape: Shape,
+  shape: Shape,
   walls: List<Line>,
   diagonal: Line,  // of the box around it
 }
+  claim every wall in @walls { @diagonal.boxes(wall.from) and @diagonal.boxes(wall.to) }
 
 fn Building.new(shape: Shape) -> Building {
   corners = shape.points.map(corner => corner.to_f64())
   var low = corners[0], high = corners[0]
-  for corner in corners { (low, high) = (low.min(corner), high.max(corner)) }
+  for i, corner in corners {
+    invariant if corners[0].is_finite() { low.is_finite() and high.is_finite() }
+    invariant every done in 0..i { Line { from: low, to: high }.boxes(corners[done]) }
+
+    if not corner.is_finite() { panic("every point was checked as it was read") }
+    (low, high) = (low.min(corner), high.max(corner))
+  }
+
   Building {
     shape,
     walls: List.filled_by(corners.size - 1, i => Line { from: corners[i], to: corners[i + 1] }),
@@ -65,16 +81,34 @@ pub fn buildings_in(shapes: [Shape]) -> List<Building> {
 
 // A hose that touches no wall is inside the building just when one of its ends is.
 fn Building.blocks(self, hose: Line) -> Bool {
-  if hose.is_short_of(@diagonal) or @diagonal.is_short_of(hose) { return false }
+  claim every wall in @walls { result or not hose.touches(wall) }
+
+  if hose.is_away_from(@diagonal) { return false }
   @walls.any(wall => hose.touches(wall)) or @shape.is_building_around(hose.from.to_f32())
 }
 
 // Returns the first-named building that's in the way of a hose from this outlet.
 pub fn blocker(buildings: [Building], outlet: Point, target: Point) -> Obstacle? {
-  hose = try outdoor_part(outlet, target)
-  buildings
-    .filter_map(building => if building.blocks(hose) { building.shape.obstacle } else { none })
-    .min()
+  spec hose = outdoor_part(outlet, target)
+  claim if result is some(named) {
+    hose is some(line)
+      and any building in buildings { building.shape.obstacle == named and building.blocks(line) }
+  }
+
+  claim every building in buildings {
+    if hose is some(line) and building.blocks(line) {
+      result is some(named) and named <= building.shape.obstacle
+    }
+  }
+
+  outdoors = try outdoor_part(outlet, target)
+  var first: Obstacle? = none
+  for building in buildings {
+    name = building.shape.obstacle
+    if building.blocks(outdoors) { first = min(first else name, name) }
+  }
+
+  first
 }
 
 // Where a hose was last blocked. One that has moved by a step is usually blocked close by.
