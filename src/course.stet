@@ -2,7 +2,10 @@
 import ./blocks { Blocks }
 import ./farm { Farm, Obstacle }
 import ./geometry { clearance, point }
-import ./hose { Building, blocker, buildings_in }
+import ./hose {
+  Building, are_buildings_in, blocker, buildings_in, misses_every_wall,
+  unblocked_hose_misses_every_wall,
+}
 import ./motion { Arc, Pose, hose_is_long_enough, hose_outlet, lined_up, outline }
 import ./nearby { Index }
 import ./statements { Mistake }
@@ -30,6 +33,7 @@ pub type Course {
 }
   claim @ample_clearance > 0.0
   claim is_permutation(@blocks.barriers, @farm.barriers)
+  claim are_buildings_in(@buildings, @farm.shapes)
   claim @arcs.size == 2 * @vehicle.lock + 1
   claim every i, arc in @arcs {
     identical(arc, Arc.of(@vehicle.bodies[0], i - @vehicle.lock))
@@ -98,6 +102,20 @@ pub fn Course.hose_blocker(self, pose: Pose) -> Obstacle? {
 
 // Says whether the tanker can stop here: the hose is long enough, and no building is in its way.
 pub fn Course.hose_reaches(self, pose: Pose) -> Bool {
+  spec outlet = hose_outlet(@vehicle, pose)
+  claim if result {
+    misses_every_wall(@farm.shapes, outlet, @farm.collection_point)
+  } by {
+    unblocked_hose_misses_every_wall(@buildings, @farm.shapes, outlet, @farm.collection_point)
+  }
+
+  // Nothing but a building stops a hose that's long enough.
+  spec is_long_enough = hose_is_long_enough(@vehicle, pose, @farm.collection_point)
+  claim if result { is_long_enough }
+  claim if is_long_enough and not result {
+    any shape in @farm.shapes { shape.kind is :building }
+  }
+
   hose_is_long_enough(@vehicle, pose, @farm.collection_point) and @hose_blocker(pose) is none
 }
 

@@ -1,5 +1,5 @@
 // Says which building, if any, is in the way of a straight hose.
-part specs/hose
+part specs/hose, proofs/lines
 
 import vectors { Vec2 }
 import ./farm { Obstacle, Shape, rounding }
@@ -7,6 +7,9 @@ import ./geometry { Point }
 
 // This many metres next to the collection point may be in a building, to go through its hatch.
 const exempt_length = 0.5
+
+// A line that's shorter than this many metres gets the allowance for rounding of one this long.
+const short_length = 0.01
 
 // It's F64, so that no hose can slip between two walls at their corner.
 type Place = Vec2<F64>
@@ -16,6 +19,14 @@ type Line { from: Place, to: Place }
 
 // Returns the part of the hose that has to keep out of buildings, or none if it's all exempt.
 fn outdoor_part(outlet: Point, target: Point) -> Line? {
+  // It runs from the outlet to the point of the hose that's 0.5 m from the target.
+  spec back = Line { from: target.to_f64(), to: outlet.to_f64() }
+  spec metres = (back.to - back.from).length()
+  claim (result is none) == (metres <= 0.5)
+  claim if result is some(line) {
+    identical(line, Line { from: back.to, to: back.at(0.5 / metres) })
+  }
+
   (from, to) = (outlet.to_f64(), target.to_f64())
   length = (from - to).length()
   if length <= exempt_length { return none }
@@ -40,7 +51,7 @@ fn Line.side_of(self, place: Place) -> F64 { (@to - @from).cross(place - @from) 
 // Says whether the other line is wholly to the left of this one, or wholly to the right. A line
 // with no length has no sides.
 fn Line.passes_by(self, other: Line) -> Bool {
-  least = rounding * max((@to - @from).max_abs_component(), rounding)
+  least = rounding * max((@to - @from).max_abs_component(), short_length)
   (first, last) = (@side_of(other.from), @side_of(other.to))
   (first > least and last > least) or (first < -least and last < -least)
 }
@@ -55,6 +66,7 @@ pub type Building {
   walls: List<Line>,
   diagonal: Line,  // of the box around it
 }
+  claim @has_walls_of(@shape)
   claim every wall in @walls { @diagonal.boxes(wall.from) and @diagonal.boxes(wall.to) }
 
 fn Building.new(shape: Shape) -> Building {
@@ -76,6 +88,8 @@ fn Building.new(shape: Shape) -> Building {
 }
 
 pub fn buildings_in(shapes: [Shape]) -> List<Building> {
+  claim are_buildings_in(result, shapes)
+
   shapes.filter(shape => shape.kind is :building).map(Building.new)
 }
 

@@ -6,7 +6,8 @@ import parallel
 import ./course { Course, leg_steps }
 import ./farm { Barrier }
 import ./geometry { Point, Segment, clearance, contact }
-import ./motion { Pose, advance, is_jackknifed, outline }
+import ./hose { misses_every_wall }
+import ./motion { Pose, advance, hose_outlet, is_jackknifed, outline }
 import ./rows { Frames, Poses, Row, blank_frames, lane_count, lanes_below, pose_in, row_of }
 import ./vehicle { Body, Steering, max_bodies }
 
@@ -186,6 +187,15 @@ pub fn Route.drive(course: Course, take plan: Plan) -> Route {
     == ((every pose in result.poses {
       is_clear(course, pose) and not is_jackknifed(course.vehicle, pose)
     }) and course.hose_reaches(result.end()))
+
+  // A pass never has its hose through a wall.
+  claim if result.verdict is :passes {
+    misses_every_wall(
+      course.farm.shapes,
+      hose_outlet(course.vehicle, result.end()),
+      course.farm.collection_point,
+    )
+  }
 
   // A touch alone never makes it fall short, which would leave it with no list of where to widen.
   claim (result.verdict is :falls_short)
