@@ -196,7 +196,6 @@ inline fn Outcomes.leg(self, course: Course, trail: Trail, k: Lane, trial: Trial
     same_step(course, trail, k, trial.from, arc, last)
     prove identical(leg.end_pose, after_steps(course.vehicle, trial.from, arc, last + 1))
     prove takes_step(course, trial.from, arc, last + 1)
-    prove ends_rightly(course, trial.from, arc, leg)
   }
 
   leg

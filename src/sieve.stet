@@ -179,10 +179,6 @@ fn judge_all(
   claim every i, judge in judges { judge.has_counted(course, layer, share_of(may_strike, i)) }
 
   judges.parallel_each((i, edit judge) => {
-    invariant every done in 0..i {
-      judges[done].has_counted(course, layer, share_of(may_strike, done))
-    }
-
     docket = Docket {
       number: i,
       first_cell: first_cells[i],

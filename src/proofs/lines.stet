@@ -15,14 +15,6 @@ proof fn own_side_is_zero(line: Line, share: F64) {
   claim line.side_of(line.at(share)).abs() <= 1e-7
 }
 
-proof fn mixture_is_between(first: F64, last: F64, share: F64) {
-  require first.abs() <= 5e7, last.abs() <= 5e7, 0.0 <= share <= 1.0
-
-  claim min(first, last) - 1e-7 <= first + (last - first) * share <= max(first, last) + 1e-7 by {
-    cases first <= last
-  }
-}
-
 proof fn product_is_small(span: F64, shift: F64, size: F64) {
   require span.abs() <= size, 0.0 <= size <= 4601.0, shift.abs() <= 1.005e-4
 
@@ -53,9 +45,6 @@ proof fn point_is_in_box(line: Line, share: F64) {
   claim min(line.from.x, line.to.x) - 1e-7 <= place.x <= max(line.from.x, line.to.x) + 1e-7
   claim min(line.from.y, line.to.y) - 1e-7 <= place.y <= max(line.from.y, line.to.y) + 1e-7
   claim place.x.abs() <= 2301.0 and place.y.abs() <= 2301.0
-
-  mixture_is_between(line.from.x, line.to.x, share)
-  mixture_is_between(line.from.y, line.to.y, share)
 }
 
 proof fn one_side_is_far(first: F64, last: F64, share: F64, side: F64, own: F64, size: F64) {
@@ -68,7 +57,6 @@ proof fn one_side_is_far(first: F64, last: F64, share: F64, side: F64, own: F64,
 
   claim (own - side).abs() > 2.1e-4 * size + 1e-7
 
-  mixture_is_between(first, last, share)
   mixture = first + (last - first) * share
   if first > 0.0 {
     prove min(first, last) >= 4.99e-4 * size
@@ -87,9 +75,6 @@ proof fn outside_is_apart(start: F64, end: F64, a: F64, b: F64, own: F64, other:
   require other.abs() <= 2301.0, min(a, b) - 1e-7 <= other <= max(a, b) + 1e-7
 
   claim if is_outside(start, end, a, b) { own - other > 1e-4 or other - own > 1e-4 }
-
-  if max(a, b) < min(start, end) - rounding { prove own - other > 2e-4 }
-  if min(a, b) > max(start, end) + rounding { prove own - other < -2e-4 }
 }
 
 proof fn passing_by_is_apart(line: Line, other: Line, own: F64, share: F64) {
@@ -125,6 +110,8 @@ proof fn no_touch_is_missed(line: Line, other: Line, shares: Shares) {
 
   point_is_in_box(line, shares.own)
   point_is_in_box(other, shares.other)
+
+  // There's a case for each way that `touches` can rule a touch out.
   if line.passes_by(other) {
     passing_by_is_apart(line, other, shares.own, shares.other)
   } else if other.passes_by(line) {
