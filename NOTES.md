@@ -19,6 +19,9 @@ None.
   last 0.5 m. A path, even one that strikes, ends at the first step where the hose reaches unblocked.
   If the outlet is on the truck, the trailer may then still be in a gateway.
 - A collection point that's inside a building, over 0.25 m from each of its walls, is a mistake.
+  Outlines that share a name are each judged by their own walls.
+- About half a millimetre is put down to rounding: a hose that near a wall touches it, and a hatch may
+  be that much over 0.25 m inside.
 - A path that ends within the hose's length, but blocked, names the first-named building in the way.
 - A path goes forwards only, and the way out isn't checked.
 - No body may overhang an edge. Where overhang is fine, draw the edge further out.
