@@ -7,23 +7,31 @@ None.
 1. A path that's said to pass never touches anything, with any part of the tanker, at any step.
 2. A path that's said to pass never steers past the lock, or folds a trailer past its limit.
 3. A path that's said to pass stops where the hose reaches the collection point without going
-   through a building.
+   through a building. With an exit drawn, it afterwards gets out, and rules 1 and 2 hold at every
+   step of both ways.
 4. The tightest clearance that I'm told is the smallest gap anywhere along the path that's drawn.
 5. The obstacle that's blamed for a failed path is the one that a plain version strikes first, also
    when the path drove on past a place where the hose was blocked.
-6. When no path is found, I'm never told that none exists.
-7. If I move an obstacle back as far as I'm told, the path that's drawn has its margin there.
+6. When no path is found, or no way out, I'm never told that none exists.
+7. If I move an obstacle back as far as I'm told, the path that's drawn has its margin there, both
+   ways.
 
 ## Other rules
 - The hose is one straight line. A building that it touches or is inside blocks it, apart from its
-  last 0.5 m. A path, even one that strikes, ends at the first step where the hose reaches unblocked.
-  If the outlet is on the truck, the trailer may then still be in a gateway.
+  last 0.5 m. A path, even one that strikes, stops at the first step where the hose reaches unblocked.
+  With no exit it ends there, so if the outlet is on the truck, the trailer may still be in a gateway.
 - A collection point that's inside a building, over 0.25 m from each of its walls, is a mistake.
   Outlines that share a name are each judged by their own walls.
 - About half a millimetre is put down to rounding: a hose that near a wall touches it, and a hatch may
   be that much over 0.25 m inside.
 - A path that ends within the hose's length, but blocked, names the first-named building in the way.
-- A path goes forwards only, and the way out isn't checked.
+- With an exit, a path drives on from the stop, forwards only. It ends at the first step, at the stop
+  or later, where every corner of every body is inside one exit's outline.
+- Exits that share a name are each judged by their own outline. A tie goes to the name that's first
+  among the exits. An exit that has an obstacle's name has nothing to do with that obstacle.
+- If no plan gets out, the path and widening are those that the farm gets without its exits.
+- A place to widen is listed once, however often it's passed, with the ways on which any part of it
+  lacks the margin. The stop belongs to the way in.
 - No body may overhang an edge. Where overhang is fine, draw the edge further out.
 - The lock is an angle, and not a rate. The driver may set the wheels afresh every 2 m.
 - Clearance is measured at each step, which is 5 cm of the truck's rear axle, and any gap passes. The
