@@ -87,6 +87,8 @@ pub fn Course.with_ample_clearance(self, ample_clearance: F32) -> Course {
   Course { ..self, ample_clearance }
 }
 
+pub fn Course.without_exits(self) -> Course { Course { ..self, farm: Farm { ..@farm, exits: [] } } }
+
 pub fn Course.arc(self, steering: Steering) -> Arc {
   // Every leg that's driven gets its arc here, so no plan that's even tried is past the lock.
   proved require @vehicle.can_steer(steering)
@@ -117,6 +119,19 @@ pub fn Course.hose_reaches(self, pose: Pose) -> Bool {
   }
 
   hose_is_long_enough(@vehicle, pose, @farm.collection_point) and @hose_blocker(pose) is none
+}
+
+// Returns the position of the first-named exit that the whole tanker is inside.
+pub fn Course.exit_around(self, pose: Pose) -> Size? {
+  claim if result is some(first) {
+    first < @farm.exits.size and @farm.exits[first].holds(@vehicle, pose)
+  }
+
+  claim every i, exit in @farm.exits {
+    if exit.holds(@vehicle, pose) { result is some(first) and first <= i }
+  }
+
+  @farm.exits.find_where(exit => exit.holds(@vehicle, pose))
 }
 
 fn deepest_overlap(vehicle: Vehicle) -> F32 {

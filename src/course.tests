@@ -17,3 +17,35 @@ test "the tanker has to start on the track" {
   elsewhere = farm.parse("start: 0,0 bearing 0\ncollect: 9,9\nedge: 5,5 9,5 9,9 5,5")
   expect Course.new(tanker(:rigid), elsewhere, 1.0) fails Mistake { .. }
 }
+
+// The semi's bodies run from -14.3,0 to 0,0, and the trailer is the wider, at 2.55 m.
+fn exit_at_the_start(drawing: Str) -> Text? {
+  course = field(:semi, "collect: 9,9\n{drawing}")
+  course.farm.exits[try course.exit_around(course.start)].name
+}
+
+test "a tanker is inside an exit only if every corner of every body is" {
+  expect exit_at_the_start("exit a: -14.31,-1.28 0.01,-1.28 0.01,1.28 -14.31,1.28") == "a"
+  (west, east, north) = each((-14.29, 1.0, 2.0), (-15.0, -0.01, 2.0), (-15.0, 1.0, 1.27))
+  expect exit_at_the_start("exit a: {west},-2 {east},-2 {east},{north} {west},{north}") is none
+}
+
+test "only the corners count, so a notch may come between them" {
+  expect exit_at_the_start("exit a: -15,-2 1,-2 1,2 -8,2 -9,-1 -10,2 -15,2") == "a"
+  expect exit_at_the_start("exit a: -15,-2 1,-2 1,2 -13,2 -14.3,1 -15,2") is none
+}
+
+test "two outlines don't add up to one, even if they share a name" {
+  expect exit_at_the_start("exit a: -15,-2 -2,-2 -2,2 -15,2\nexit a: -7,-2 1,-2 1,2 -7,2") is none
+}
+
+test "the first-named exit wins a tie" {
+  around = "-20,-9 9,-9 9,9 -20,9"
+  expect exit_at_the_start("exit b: {around}\nexit a: {around}") == "b"
+  expect exit_at_the_start("exit a: 5,5 6,5 6,6\nexit b: {around}\nexit a: {around}") == "a"
+}
+
+test "an exit never blocks the hose" {
+  course = field(:rigid, "collect: 2,0\nexit: 0.5,-9 9,-9 9,9 0.5,9")
+  expect course.hose_reaches(course.start)
+}

@@ -1,6 +1,8 @@
-// A drawing of the farm: its track, what stands beside it, and where the tanker starts and stops.
+// A drawing of the farm: its track, what stands beside it, and where the tanker starts, stops and
+// leaves.
 import vectors { Vec2 }
-import ./geometry { Point, Segment }
+import ./exits { Exit }
+import ./geometry { Point, Segment, crossings }
 import ./statements { Mistake, Statement }
 
 // How far from the start a drawing may reach, in metres. Up to here an F32 is good to 0.1 mm.
@@ -31,6 +33,7 @@ pub data Farm {
   names: List<Text>,
   shapes: List<Shape>,
   barriers: List<Barrier>,
+  exits: List<Exit>,  // in the order that their names first appear
 }
 
 // Returns a point in the drawing's own coordinates, as it's shown to the user.
@@ -41,26 +44,14 @@ pub fn Farm.describe(self, place: Point) -> Text {
   "{(drawn.x.round_to(1) + 0.0).to_fixed(1)},{(drawn.y.round_to(1) + 0.0).to_fixed(1)}"
 }
 
-// Counts how often the shape's lines cross a ray that runs east from a place.
-fn Shape.crossings(self, place: Point) -> Int {
-  var count = 0
-  for i in 1..@points.size {
-    (a, b) = (@points[i - 1], @points[i])
-    if (a.y > place.y) == (b.y > place.y) { continue }
-    if a.x + (b.x - a.x) * (place.y - a.y) / (b.y - a.y) > place.x { count += 1 }
-  }
-
-  count
-}
-
 pub fn Shape.is_building_around(self, place: Point) -> Bool {
-  @kind is :building and @crossings(place) % 2 == 1
+  @kind is :building and crossings(@points, place) % 2 == 1
 }
 
 // Says whether a place is between the track's edges, and in no building.
 pub fn Farm.is_on_track(self, place: Point) -> Bool {
   edge_crossings =
-    @shapes.sum(shape => if shape.kind is :edge { shape.crossings(place) } else { 0 })
+    @shapes.sum(shape => if shape.kind is :edge { crossings(shape.points, place) } else { 0 })
   edge_crossings % 2 == 1 and not @shapes.any(shape => shape.is_building_around(place))
 }
 
@@ -77,6 +68,24 @@ fn measured_from(start: Vec2<F64>, statement: Statement) -> List<Point> {
 
     (drawn - start).to_f32()
   })
+}
+
+fn name_of(statement: Statement) -> Text {
+  if statement.name.is_empty() {
+    "{statement.kind} on line {statement.line_number}"
+  } else {
+    statement.name
+  }
+}
+
+fn parse_exit(statement: Statement, start: Vec2<F64>) -> Exit {
+  statement.allow_only([])
+  if statement.points.size < 3 {
+    named = if statement.name.is_empty() { "exit" } else { "exit {statement.name}" }
+    fail statement.mistake("{named} needs at least 3 points")
+  }
+
+  Exit.new(name_of(statement), measured_from(start, statement))
 }
 
 fn parse_shape(statement: Statement, kind: Kind, start: Vec2<F64>, obstacle: Obstacle) -> Shape {
@@ -145,16 +154,17 @@ pub fn parse(text: Str) -> Farm {
   collection_point = measured_from(start, collect_line)[0]
 
   var obstacles = Map<Text, Obstacle>(), shapes = List<Shape>()
+  var exits_by_name = Map<Text, List<Exit>>()
   for statement in all {
     if statement.kind is "start" | "collect" { continue }
-    kind = Kind.from_name(statement.kind)
-      else fail statement.mistake("expected start, collect, edge, fence, building or post")
-    name = if statement.name.is_empty() {
-      "{kind.name} on line {statement.line_number}"
-    } else {
-      statement.name
+    name = name_of(statement)
+    if statement.kind == "exit" {
+      exits_by_name.get_or_insert(name, []).push(parse_exit(statement, start))
+      continue
     }
 
+    kind = Kind.from_name(statement.kind)
+      else fail statement.mistake("expected start, collect, edge, fence, building, post or exit")
     obstacle = obstacles.get_or_insert(name, u32(obstacles.size))
     shapes.push(parse_shape(statement, kind, start, obstacle))
   }
@@ -180,5 +190,6 @@ pub fn parse(text: Str) -> Farm {
       shape.segments().map(segment => Barrier { segment, obstacle: shape.obstacle })
     }),
     shapes,
+    exits: exits_by_name.values().flatten(),
   }
 }

@@ -32,6 +32,14 @@ test "shapes with one name are one obstacle, and one with no name is known by it
   expect farm.describe(point(-0.01, 0.0)) == "0.0,0.0"
 }
 
+test "an exit is named like other shapes, but is no obstacle, even if one has its name" {
+  shapes = "post a: 1,1 radius 0\npost b: 2,2 radius 0\n"
+  farm = parse("{markers}exit b: 0,-9 9,-9 9,9 0,9\n{square}{shapes}exit: 0,0 1,0 1,1")
+  expect farm.exits.map(exit => exit.name) == ["b", "exit on line 7"]
+  expect farm.names == ["edge on line 4", "a", "b"] and farm.shapes.size == 3
+  expect farm.barriers.size == 6 and farm.is_on_track(point(5.0, 0.0))
+}
+
 test "a second loop of edges makes an island" {
   farm = parse(markers + square + "edge: 2,2 6,2 6,6\nedge: 2,2 2,6 6,6")
   expect farm.is_on_track(point(1.0, 4.0)) and not farm.is_on_track(point(4.0, 4.0))
@@ -58,7 +66,11 @@ test complaint {
   markers + "fence: 0,0 2000.1,0"               => "3: a point is over 2000 m from the start"
   markers + "fence: 0,0 1e308,1e308"            => "3: a point is over 2000 m from the start"
   "start: -1e308,0 bearing 0\ncollect: 1e308,0" => "2: a point is over 2000 m from the start"
-  markers + "hedge: 0,0 1,1"                    => "3: expected start, collect, edge, fence, building or post"
+  markers + "hedge: 0,0 1,1"                    => "3: expected start, collect, edge, fence, building, post or exit"
+  markers + "exit highway: 0,0 1,1"             => "3: exit highway needs at least 3 points"
+  markers + "exit:"                             => "3: exit needs at least 3 points"
+  markers + "exit: 0,0 1,1 1,0 radius 1"        => "3: exit doesn't take radius"
+  markers + "exit: 0,0 1,1 2000.1,0"            => "3: a point is over 2000 m from the start"
 }
 
 fn collecting_at(place: Str, drawing: Str) -> Text {

@@ -60,6 +60,18 @@ pub fn relative_to(heading: Point, vector: Point) -> Point {
   point(vector.x * heading.x + vector.y * heading.y, vector.y * heading.x - vector.x * heading.y)
 }
 
+// Counts how often the lines through these points cross a ray that runs east from a place.
+pub fn crossings(points: [Point], place: Point) -> Int {
+  var count = 0
+  for i in 1..points.size {
+    (a, b) = (points[i - 1], points[i])
+    if (a.y > place.y) == (b.y > place.y) { continue }
+    if a.x + (b.x - a.x) * (place.y - a.y) / (b.y - a.y) > place.x { count += 1 }
+  }
+
+  count
+}
+
 // Returns the corners in order around the rectangle, starting at the front left.
 pub fn Rectangle.corners(self) -> [Point; 4] {
   [

@@ -7,6 +7,8 @@ const leaf_size = 4
 // A box whose sides run east and north.
 pub data Bounds { low: Point, high: Point }
 
+pub fn Bounds.of_point(place: Point) -> Bounds { Bounds { low: place, high: place } }
+
 pub fn Bounds.of_segment(segment: Segment) -> Bounds {
   reach = segment.direction.abs() * segment.half_length + point(segment.radius, segment.radius)
   Bounds { low: segment.middle - reach, high: segment.middle + reach }
