@@ -43,7 +43,7 @@ pub type Course {
 // that was named first in the drawing. Steps count from 1.
 pub data Strike { step: Int, obstacle: Obstacle }
 
-pub type Ending = drives_on | arrived | jackknifed
+pub type Ending = drives_on | finished | jackknifed
 
 // A leg goes on through a strike, so that we can learn how much room was missing. It stops early
 // when the hose reaches or a trailer jackknifes.

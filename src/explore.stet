@@ -44,7 +44,7 @@ type Frontier {
   queue: Heap<Waiting> = Heap(),
   lower_grades: List<List<(Cell, Slot)>> = List.filled(grade_count, []),
   best_grades: Grades = Grades.new(),
-  arrival: Branch? = none,
+  finisher: Branch? = none,
   nearest: Branch,  // to the collection point, of the plans that touch nothing
   nearest_distance: F32,
 }
@@ -52,7 +52,7 @@ type Frontier {
 spec fn Frontier.is_within_lock(self, course: Course) -> Bool {
   are_within_lock(course, @plans)
     and @nearest.is_within_lock(course)
-    and if @arrival is some(branch) { branch.is_within_lock(course) }
+    and if @finisher is some(branch) { branch.is_within_lock(course) }
 }
 
 fn is_sooner(a: Waiting, b: Waiting) -> Bool { a.priority < b.priority }
@@ -135,7 +135,7 @@ inline fn Frontier.sight(self, course: Course, branch: Branch) -> Sighting? {
     },
   }
 
-  is_wanted = branch.ending is :arrived
+  is_wanted = branch.ending is :finished
     or sighting.clean_distance < @nearest_distance
     or @best_grades.get(sighting.cell) < sighting.grade
   if is_wanted { sighting } else { none }
@@ -175,9 +175,9 @@ fn Frontier.add(edit self, course: Course, sighting: Sighting) {
   claim @is_within_lock(course)
 
   Sighting { branch, cell, grade, clean_distance } = sighting
-  if branch.ending is :arrived {
-    if @arrival is some(best) and best.standing.tightest >= branch.standing.tightest { return }
-    @arrival = branch
+  if branch.ending is :finished {
+    if @finisher is some(best) and best.standing.tightest >= branch.standing.tightest { return }
+    @finisher = branch
     return
   }
 
@@ -204,7 +204,7 @@ fn Frontier.open(edit self, course: Course, grade: Grade) {
 }
 
 fn Frontier.is_done(self, course: Course) -> Bool {
-  @arrival is some(best) and grade_of(course, best) >= @grade
+  @finisher is some(best) and grade_of(course, best) >= @grade
 }
 
 fn Frontier.next_forks(edit self, course: Course, edit rng: random.Rng) -> List<Fork> {
@@ -225,7 +225,7 @@ fn Frontier.next_forks(edit self, course: Course, edit rng: random.Rng) -> List<
   forks
 }
 
-// Returns the roomiest plan that was found to arrive, or else the clean one that came nearest. It
+// Returns the roomiest plan that was found to finish, or else the clean one that came nearest. It
 // moves on from a grade after extending about `budget` plans in it.
 pub fn explore(
   course: Course,
@@ -255,5 +255,5 @@ pub fn explore(
     if frontier.is_done(course) { break }
   }
 
-  frontier.arrival else frontier.nearest
+  frontier.finisher else frontier.nearest
 }

@@ -178,7 +178,7 @@ inline fn Outcomes.leg(self, course: Course, trail: Trail, k: Lane, trial: Trial
   }
 
   for i in 0..course.vehicle.bodies.size { leg.end_pose[i] = trail[@last_step[k]][i].lane(k) }
-  if @arrival_step[k] == @last_step[k] { leg.ending = :arrived }
+  if @arrival_step[k] == @last_step[k] { leg.ending = :finished }
   if @fold_step[k] == @last_step[k] { leg.ending = :jackknifed }
   if @contacts.strike_step[k] != never_step {
     leg.strike = Strike { step: Int(@contacts.strike_step[k]) + 1, obstacle: @contacts.obstacle[k] }

@@ -73,7 +73,7 @@ test "lanes match through strikes, arrivals and jackknifes" {
 
 test "lanes match when they strike something while the hose is blocked" {
   legs = compare(field(:rigid, "{behind_a_shed}\npost stump: 0.52,0 radius 0"), 1, () => 7)
-  expect legs[7].ending == :arrived and legs[7].strike == Strike { step: 11, obstacle: 1 }
+  expect legs[7].ending == :finished and legs[7].strike == Strike { step: 11, obstacle: 1 }
 }
 
 // The hose is long, so that it's blocked for many legs, and often only just reaches a building.

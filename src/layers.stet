@@ -53,7 +53,7 @@ fn Layer.cell_of(self, course: Course, pose: Pose) -> Cell? {
 fn slot(value: F32, cells: Cells) -> i16? { i16(try value.round_half_even().to_int(-cells, cells)) }
 
 // Returns the best child in each cell, in the order that the cells were reached. A child that
-// arrives may become the winner.
+// finishes may become the winner.
 pub fn Layer.grow(self, course: Course, edit winner: Branch, edit tree: Tree) -> List<Branch> {
   proved require @is_within_lock(course) and tree.is_for(course) and winner.is_within_lock(course)
 
@@ -88,7 +88,7 @@ pub fn Layer.grow(self, course: Course, edit winner: Branch, edit tree: Tree) ->
 
     for child in batch {
       if not @ranking.prefers(child.standing, winner.standing) { continue }
-      if child.ending is :arrived {
+      if child.ending is :finished {
         winner = child
       } else if @cell_of(course, child.pose) is some(cell) {
         edit holder = kept.get_or_insert(cell, child)

@@ -72,7 +72,7 @@ pub fn drive_leg(course: Course, from: Pose, steering: Steering) -> Leg {
     }
 
     if is_jackknifed(vehicle, leg.end_pose) { return Leg { ..leg, ending: :jackknifed } }
-    if course.hose_reaches(leg.end_pose) { return Leg { ..leg, ending: :arrived } }
+    if course.hose_reaches(leg.end_pose) { return Leg { ..leg, ending: :finished } }
   }
 
   leg

@@ -25,12 +25,12 @@ test "of two obstacles that are struck in one step, the first in the drawing is 
 
 test "a leg stops as soon as the hose reaches, short of what lies beyond" {
   leg = first_leg("collect: 3.98,0\nfence: 1.5,-5 1.5,5")
-  expect leg.ending == :arrived and leg.strike is none and leg.tightest.is_near(0.5, 1e-4)
+  expect leg.ending == :finished and leg.strike is none and leg.tightest.is_near(0.5, 1e-4)
 }
 
 test "a leg drives on while the hose is blocked, and is blamed for what it strikes then" {
   leg = first_leg("{behind_a_shed}\npost stump: 0.52,0 radius 0")
-  expect leg.ending == :arrived and leg.end_pose[0].axle.x.is_near(-3.95, 1e-4)
+  expect leg.ending == :finished and leg.end_pose[0].axle.x.is_near(-3.95, 1e-4)
   expect leg.strike == Strike { step: 11, obstacle: 1 }
 }
 

@@ -94,7 +94,7 @@ pub fn Branch.root(course: Course) -> Branch {
   is_there = course.hose_reaches(course.start)
   Branch {
     pose: course.start,
-    ending: if is_there { :arrived } else { :drives_on },
+    ending: if is_there { :finished } else { :drives_on },
     standing: Standing {
       tightest: min(tightest_in(course, course.start, 0).metres, course.ample_clearance),
     },

@@ -23,7 +23,7 @@ const most_room = Aim {
 // If it strikes all the same, a centimetre at a gate isn't worth digging out a whole verge.
 const least_digging = Aim { bands: [0.5, 0.25, 0.25, 0.12, 0.06], strain_per_metre: 1000.0 }
 
-// A plan may arrive this many legs later than the best one.
+// A plan may finish this many legs later than the best one.
 const spare_legs = 2
 
 // What the best plan does in one leg.
@@ -74,7 +74,7 @@ fn spread_near(course: Course, guide: Guide, band: F32) -> Spread {
 }
 
 // Goes along the band a leg at a time, and keeps the best plan in each cell. Returns the best plan
-// that arrives, which may still be `best`.
+// that finishes, which may still be `best`.
 fn improve(
   course: Course,
   best: Branch,
@@ -126,11 +126,11 @@ pub fn refine(
   edit tree: Tree,
   edit rng: random.Rng,
 ) -> Branch {
-  require found.ending is :arrived
+  require found.ending is :finished
   proved require tree.is_for(course) and found.is_within_lock(course)
 
   claim result.is_within_lock(course)
-  claim result.ending is :arrived
+  claim result.ending is :finished
 
   // A plan that passes is never traded for one that doesn't.
   claim if found.standing.is_clean() { result.standing.is_clean() }

@@ -24,10 +24,10 @@ pub data Settings {
 pub data Findings { best: Route, tally: Tally }
 
 fn is_preferred(course: Course, a: Branch, b: Branch) -> Bool {
-  match (a.ending is :arrived, b.ending is :arrived) {
+  match (a.ending is :finished, b.ending is :finished) {
     (true, true) => is_better(course, a, b)
     (false, false) => distance_left(course, a) < distance_left(course, b)
-    (has_arrived, _) => has_arrived
+    (has_finished, _) => has_finished
   }
 }
 
@@ -38,7 +38,7 @@ fn attempt(course: Course, settings: Settings, number: Int) -> Attempt {
 
   var tree = Tree.new(course, settings.is_cross_checked), rng = random.new(number)
   var found = explore(course, F32(number).cbrt(), settings.budget * number, edit tree, edit rng)
-  if found.ending is :arrived {
+  if found.ending is :finished {
     found = refine(course, found, settings.cells + number / 2, edit tree, edit rng)
   }
 

@@ -64,8 +64,8 @@ pub spec fn are_chosen<T: Plain>(course: Course, answers: [T], choose: fn(Branch
   }
 }
 
-// It has arrived if the other has, and it's clean if the other is.
+// It has finished if the other has, and it's clean if the other is.
 pub spec fn Branch.is_no_worse(self, other: Branch) -> Bool {
-  (if other.ending is :arrived { @ending is :arrived })
+  (if other.ending is :finished { @ending is :finished })
     and if other.standing.is_clean() { @standing.is_clean() }
 }
