@@ -134,6 +134,11 @@ pub fn Course.exit_around(self, pose: Pose) -> Size? {
   @farm.exits.find_where(exit => exit.holds(@vehicle, pose))
 }
 
+// Says whether a path ends here, once it has stopped. With no exit, it ends at the stop.
+pub fn Course.can_end_at(self, pose: Pose) -> Bool {
+  @farm.exits.is_empty() or @exit_around(pose) is not none
+}
+
 fn deepest_overlap(vehicle: Vehicle) -> F32 {
   var to_middle = F32.infinity()
   for body in vehicle.bodies {

@@ -87,10 +87,12 @@ pub fn summary(course: Course, route: Route) -> Text {
   length = driven(route.poses.size - 1)
   sharpest = degrees(route.plan.map(steering => steering.abs()).max() else 0)
   to_go = (hose_outlet(course.vehicle, route.end()) - course.farm.collection_point).length()
-  which = match route.verdict {
-    :passes => "The best path found is {length} long."
-    :strikes => "The best path found runs over obstacles, and is {length} long."
-    :falls_short => "No plan got there, even by running {room(course.deepest_overlap)} over obstacles.\nThe clear path that came nearest is {length} long."
+  which = if route.verdict is :falls_short {
+    "No plan got there, even by running {room(course.deepest_overlap)} over obstacles.\nThe clear path that came nearest is {length} long."
+  } else if route.tightest.metres > 0.0 {
+    "The best path found is {length} long."
+  } else {
+    "The best path found runs over obstacles, and is {length} long."
   }
 
   """

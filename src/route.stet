@@ -19,12 +19,15 @@ pub data Gap { metres: F32, step: Size, body: Size, barrier: Barrier }
 
 pub type Verdict =
   | passes
-  | strikes      // It gets there, but touches something on the way.
+  | strikes      // It gets there, and out if there's an exit, but touches something on the way.
+  | stays_in     // It gets there, but not out.
   | falls_short  // It doesn't get there.
 
 pub type Route {
   pub readonly plan: Plan,
   pub readonly poses: List<Pose>,  // at the start, and after each step
+  pub readonly stop: Size?,        // the first step where the hose reaches
+  pub readonly exit: Size?,        // the one that it's out by, as a position in the farm's
   pub readonly gaps: List<Gap>,    // the tightest for each of the farm's barriers in turn
   pub readonly tightest: Gap,
   pub readonly verdict: Verdict,
@@ -155,23 +158,28 @@ fn least(gaps: [Gap]) -> Gap {
   tightest
 }
 
-// Returns the start, and the pose after each step until the hose reaches or the plan runs out.
-fn follow(course: Course, plan: [Steering]) -> List<Pose> {
+// Returns the start, and the pose after each step until the visit ends or the plan runs out. Then
+// comes the step at which it stops.
+fn follow(course: Course, plan: [Steering]) -> (List<Pose>, Size?) {
   proved require every steering in plan { course.vehicle.can_steer(steering) }
 
-  claim follows(course, plan, result) and stops_in_reach(course, plan, result)
+  claim follows(course, plan, result.0) and is_the_stop(course, result.0, result.1)
+  claim ends_in_time(course, plan, result.0, result.1)
 
   var pose = course.start, poses: List<Pose> = [pose]
+  var stop: Size? = if course.hose_reaches(pose) { 0 } else { none }
   for step in 0..plan.size * leg_steps {
     invariant poses.size == step + 1 and identical(poses[step], pose)
-    invariant every earlier in poses[..step] { not course.hose_reaches(earlier) }
+    invariant is_the_stop(course, poses, stop)
+    invariant every earlier in 0..step { not is_finished(course, poses[earlier], earlier, stop) }
 
-    if course.hose_reaches(pose) { break }
+    if stop is not none and course.can_end_at(pose) { break }
     pose = advance(course.vehicle, pose, course.arc(plan[step / leg_steps]))
     poses.push(pose)
+    if stop is none and course.hose_reaches(pose) { stop = step + 1 }
   }
 
-  poses
+  (poses, stop)
 }
 
 pub fn Route.drive(course: Course, take plan: Plan) -> Route {
@@ -180,19 +188,17 @@ pub fn Route.drive(course: Course, take plan: Plan) -> Route {
   // The route starts at the start, and each step follows the plan, within the steering lock.
   claim identical(result.plan, old plan) and follows(course, result.plan, result.poses)
   claim every steering in result.plan { course.vehicle.can_steer(steering) }
-  claim stops_in_reach(course, result.plan, result.poses)
+  claim is_the_stop(course, result.poses, result.stop)
+  claim ends_in_time(course, result.plan, result.poses, result.stop)
+  claim result.exit == if result.stop is none { none } else { course.exit_around(result.end()) }
 
-  // It passes just when it touches nothing, never jackknifes, and ends within the hose's reach.
-  claim (result.verdict is :passes)
-    == ((every pose in result.poses {
-      is_clear(course, pose) and not is_jackknifed(course.vehicle, pose)
-    }) and course.hose_reaches(result.end()))
+  claim (result.verdict is :passes) == is_good_visit(course, result.poses)
 
   // A pass never has its hose through a wall.
   claim if result.verdict is :passes {
     misses_every_wall(
       course.farm.shapes,
-      hose_outlet(course.vehicle, result.end()),
+      hose_outlet(course.vehicle, result.at_stop()),
       course.farm.collection_point,
     )
   }
@@ -200,7 +206,9 @@ pub fn Route.drive(course: Course, take plan: Plan) -> Route {
   // A touch alone never makes it fall short, which would leave it with no list of where to widen.
   claim (result.verdict is :falls_short)
     == ((any pose in result.poses { is_jackknifed(course.vehicle, pose) })
-      or not course.hose_reaches(result.end()))
+      or not any pose in result.poses { course.hose_reaches(pose) })
+  claim (result.verdict is :stays_in)
+    == (result.verdict is not :falls_short and not course.can_end_at(result.end()))
 
   // Its tightest clearance is a real one, and none is smaller.
   claim is_gap_in(course, result.poses[result.tightest.step], result.tightest)
@@ -208,24 +216,34 @@ pub fn Route.drive(course: Course, take plan: Plan) -> Route {
   claim result.is_measured_on(course)
 
   vehicle = course.vehicle
-  poses = follow(course, plan)
+  (poses, stop) = follow(course, plan)
   rows = rows_of(poses)
   gaps = parallel.map(course.farm.barriers, barrier => tightest_to(course, poses, rows, barrier))
   tightest = least(gaps)
-  gets_there = course.hose_reaches(poses[poses.size - 1])
-    and not poses.any(pose => is_jackknifed(vehicle, pose))
-  verdict: Verdict = if not gets_there {
+  end = poses[poses.size - 1]
+  exit = if stop is none { none } else { course.exit_around(end) }
+  verdict: Verdict = if stop is none or poses.any(pose => is_jackknifed(vehicle, pose)) {
     :falls_short
+  } else if not course.can_end_at(end) {
+    :stays_in
   } else if tightest.metres > 0.0 {
     :passes
   } else {
     :strikes
   }
 
-  Route { plan, poses, gaps, tightest, verdict }
+  Route { plan, poses, stop, exit, gaps, tightest, verdict }
 }
 
 pub fn Route.end(self) -> Pose { @poses[@poses.size - 1] }
+
+// The way in includes the stop, and is the whole route if there's none.
+pub fn Route.way_in(self) -> [Pose] { @poses[..=(@stop else @poses.size - 1)] }
+
+pub fn Route.way_out(self) -> [Pose] { @poses[@way_in().size..] }
+
+// A route that falls short stops at its end.
+pub fn Route.at_stop(self) -> Pose { @poses[@way_in().size - 1] }
 
 // Returns the point on the gap's barrier that its body comes nearest to.
 pub fn Route.place_of(self, course: Course, gap: Gap) -> Point {

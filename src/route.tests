@@ -1,5 +1,5 @@
 import random
-import ./samples { behind_a_shed, field }
+import ./samples { behind_a_shed, exit_from, field }
 import ./vehicle
 
 fn straight(legs: Size) -> Plan { List.filled_by(legs, _ => 0) }
@@ -41,6 +41,50 @@ test "a plan that jackknifes doesn't pass, though it's clear and the hose reache
 
   stiff = vehicle.parse(samples.semi_text.replace("fold 80", "fold 10"))
   expect Route.drive(Course.new(stiff, course.farm, 1.0), plan).verdict == :falls_short
+}
+
+// The truck is 6 m long. Its hose reaches after 5 m, and it's out after 9 m.
+fn with_a_way_out(drawing: Str) -> Course {
+  field(:rigid, "collect: 7.98,0\n{exit_from(2.98)}\n{drawing}")
+}
+
+test "with an exit, it drives on from the stop to the first step where it's out" {
+  route = Route.drive(with_a_way_out(""), straight(9))
+  expect route.verdict == :passes and route.stop == 100 and route.exit == 0
+  expect route.way_in().size == 101 and route.way_out().size == 80
+  expect route.at_stop() == route.poses[100]
+}
+
+test "a plan that ends between the stop and the exit doesn't pass" {
+  route = Route.drive(with_a_way_out(""), straight(4))
+  expect route.verdict == :stays_in and route.stop == 100 and route.exit is none
+}
+
+test "a touch on the way out stops a pass, even at the last step" {
+  expect Route.drive(with_a_way_out("post: 9.02,0 radius 0"), straight(9)).verdict == :passes
+  route = Route.drive(with_a_way_out("post: 8.98,0 radius 0"), straight(9))
+  expect route.verdict == :strikes and route.tightest.step == 180
+}
+
+test "so does a jackknife on the way out" {
+  stiff = vehicle.parse(samples.semi_text.replace("fold 80", "fold 10"))
+  course = field(:semi, "collect: -10,0\n{exit_from(-8.0)}")
+  plan: Plan = [400] + straight(9)
+  expect Route.drive(course, plan).verdict == :passes
+  expect Route.drive(Course.new(stiff, course.farm, 1.0), plan).verdict == :falls_short
+}
+
+test "being in an exit before the stop counts for nothing" {
+  course = field(:rigid, "collect: 7.98,0\n{exit_from(-9.0, 4.98)}")
+  route = Route.drive(course, straight(4))
+  expect route.verdict == :stays_in and route.exit is none
+  expect Route.drive(course, []).verdict == :falls_short and Route.drive(course, []).exit is none
+}
+
+test "a tanker that's inside an exit at the stop is out at once" {
+  (collect, steps) = each((1.0, 0), (7.98, 100))
+  route = Route.drive(field(:rigid, "collect: {collect},0\n{exit_from(-9.0)}"), straight(4))
+  expect route.verdict == :passes and route.stop == steps and route.way_out().is_empty()
 }
 
 // The claims leave ties open. They go to the earliest step.

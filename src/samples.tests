@@ -57,6 +57,11 @@ pub fn roadside_text(start: Str, collect: Str, drawing: Str) -> Text {
 // m.
 pub const behind_a_shed = "collect: 1.02,2.7\nbuilding shed: -3,1.8 1.02,1.8 1.02,2 -3,2"
 
+// An exit across the whole field, between two eastings.
+pub fn exit_from(west: F64, east: F64 = 60.0, name: Str = "east road") -> Text {
+  "exit {name}: {west},-60 {east},-60 {east},60 {west},60"
+}
+
 // Two posts that stand this far apart across the lane, 10 cm north of its middle.
 pub fn gate(width: F64) -> Text {
   "post north post: 4,{0.1 + width / 2.0} radius 0\npost south post: 4,{0.1 - width / 2.0} radius 0"

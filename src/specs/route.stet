@@ -26,12 +26,35 @@ spec fn follows(course: Course, plan: [Steering], poses: [Pose]) -> Bool {
     }
 }
 
-// It goes on just until the hose reaches or the plan runs out.
-spec fn stops_in_reach(course: Course, plan: [Steering], poses: [Pose]) -> Bool {
+// It's the first step where the hose reaches, or none if there's no such step.
+spec fn is_the_stop(course: Course, poses: [Pose], stop: Size?) -> Bool {
+  (if stop is some(first) { first < poses.size and course.hose_reaches(poses[first]) })
+    and every step, pose in poses {
+      if course.hose_reaches(pose) { stop is some(first) and first <= step }
+    }
+}
+
+spec fn is_finished(course: Course, pose: Pose, step: Int, stop: Size?) -> Bool {
+  stop is some(first) and first <= step and course.can_end_at(pose)
+}
+
+// It goes on just until it has finished or the plan runs out.
+spec fn ends_in_time(course: Course, plan: [Steering], poses: [Pose], stop: Size?) -> Bool {
   every step, pose in poses {
-    reaches = course.hose_reaches(pose)
-    (step == poses.size - 1) == (reaches or step == plan.size * leg_steps)
+    (step == poses.size - 1)
+      == (is_finished(course, pose, step, stop) or step == plan.size * leg_steps)
   }
+}
+
+// It touches nothing, never jackknifes, and comes within the hose's reach. If there's an exit, it
+// ends inside one.
+pub spec fn is_good_visit(course: Course, poses: [Pose]) -> Bool {
+  (every pose in poses {
+    is_clear(course, pose) and not is_jackknifed(course.vehicle, pose)
+  })
+    and (any pose in poses { course.hose_reaches(pose) })
+    and (course.farm.exits.is_empty()
+      or any exit in course.farm.exits { exit.holds(course.vehicle, poses[poses.size - 1]) })
 }
 
 // The gap is a real one, between a body in this pose and one of the farm's barriers.
