@@ -6,7 +6,7 @@ import ./hose {
   Building, are_buildings_in, blocker, buildings_in, misses_every_wall,
   unblocked_hose_misses_every_wall,
 }
-import ./motion { Arc, Pose, hose_is_long_enough, hose_outlet, lined_up, outline }
+import ./motion { Arc, Pose, hose_is_long_enough, hose_outlet, lined_up, outline, step_length }
 import ./nearby { Index }
 import ./statements { Mistake }
 import ./vehicle { Steering, Vehicle }
@@ -45,9 +45,13 @@ pub data Strike { step: Int, obstacle: Obstacle }
 
 pub type Ending = drives_on | finished | jackknifed
 
-// A leg goes on through a strike, so that we can learn how much room was missing. It stops early
-// when the hose reaches or a trailer jackknifes.
-pub data Leg { end_pose: Pose, ending: Ending, tightest: F32, strike: Strike? }
+// Where a leg begins, and whether the hose has reached by then.
+pub data Outset { pose: Pose, has_stopped: Bool = false }
+
+// A leg goes on through a strike, so that we can learn how much room was missing. It ends early
+// when the visit is finished or a trailer jackknifes. With an exit, the stop may come part way
+// through it.
+pub data Leg { end_pose: Pose, has_stopped: Bool, ending: Ending, tightest: F32, strike: Strike? }
 
 // Fails unless the whole tanker starts on the track, and clear of everything.
 pub fn Course.new(take vehicle: Vehicle, take farm: Farm, ample_clearance: F32) -> Course {
@@ -137,6 +141,16 @@ pub fn Course.exit_around(self, pose: Pose) -> Size? {
 // Says whether a path ends here, once it has stopped. With no exit, it ends at the stop.
 pub fn Course.can_end_at(self, pose: Pose) -> Bool {
   @farm.exits.is_empty() or @exit_around(pose) is not none
+}
+
+// A quick look, which is false only if the path can't end within a leg of this pose.
+pub fn Course.could_end_near(self, pose: Pose) -> Bool {
+  // The truck's rear corners have to be inside, and they stay this close to its axle. The spare
+  // step is for rounding.
+  truck = @vehicle.bodies[0]
+  to_corner = point(truck.half_length - truck.centre_ahead, truck.half_width).length()
+  reach = (leg_steps + 1) * step_length + to_corner
+  @farm.exits.is_empty() or @farm.exits.any(exit => exit.is_within(reach, pose[0].axle))
 }
 
 fn deepest_overlap(vehicle: Vehicle) -> F32 {

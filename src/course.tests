@@ -1,3 +1,4 @@
+import random
 import ./samples { field, tanker }
 
 test "the tanker has to start clear of everything" {
@@ -48,4 +49,26 @@ test "the first-named exit wins a tie" {
 test "an exit never blocks the hose" {
   course = field(:rigid, "collect: 2,0\nexit: 0.5,-9 9,-9 9,9 0.5,9")
   expect course.hose_reaches(course.start)
+}
+
+// The exit covers little but the corners, so the truck's axle is far outside it.
+test "the quick look never misses an exit that a leg ends in" (seed: u32) {
+  var rng = random.new(seed)
+  vehicle = samples.any_tanker(edit rng)
+  drawing = "start: 0,0 bearing 90\ncollect: 0,0\nedge: -99,-99 99,-99 99,99 -99,99 -99,-99"
+  open = Course.new(vehicle, farm.parse(drawing), 1.0)
+  arc = open.arc(rng.between(-vehicle.lock, vehicle.lock))
+  var pose = open.start, points = List<Text>()
+  for _ in 0..leg_steps { pose = motion.advance(vehicle, pose, arc) }
+
+  // A spike runs out to each corner from a hub that's far ahead.
+  for i, body in vehicle.bodies {
+    for corner in outline(body, pose[i]).corners() {
+      points.push("900,0 {corner.x - 0.01},{corner.y + 0.002} {corner.x - 0.01},{corner.y - 0.002}")
+    }
+  }
+
+  course = Course.new(vehicle, farm.parse("{drawing}\nexit: {points.join(" ")}"), 1.0)
+  expect course.could_end_near(course.start)
+  expect not course.could_end_near(lined_up(vehicle, point(-99.0, 0.0), point(1.0, 0.0)))
 }

@@ -95,7 +95,7 @@ fn Ledger.pick_likeliest(edit self, edit picks: List<Pick>) {
 inline fn trial_of(layer: Layer, child: Child, ceiling: F32) -> Trial {
   parent = child / lane_count
   Trial {
-    from: layer.branches[parent].pose,
+    from: layer.branches[parent].outset(),
     steering: layer.spread.steering(layer.jitters[parent], child % lane_count),
     ceiling,
   }

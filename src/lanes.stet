@@ -5,7 +5,7 @@
 part specs/lanes
 
 import ./contacts { Contacts, Finder, has_gaps, is_touch, same_barriers }
-import ./course { Course, Leg, Strike, leg_steps }
+import ./course { Course, Leg, Outset, Strike, leg_steps }
 import ./farm { Obstacle }
 import ./geometry { Point, point }
 import ./hose { Hint, is_blocked }
@@ -14,7 +14,7 @@ import ./passage { could_arrive, could_fold }
 import ./rigs { Rig, record_leg }
 import ./rows { Lane, Poses, Row, StepRow, Trail, blank_frames, lane_count, never_step, pose_in }
 import ./strikes {
-  ends_rightly, hits, is_first_strike, is_touching, must_stop, takes_step, touches,
+  ends_rightly, hits, is_first_strike, is_touching, must_end, has_stopped_by, takes_step, touches,
 }
 import ./vehicle { Steering, max_bodies }
 
@@ -22,7 +22,7 @@ import ./vehicle { Steering, max_bodies }
 const batch_size = 2
 
 // A leg to drive. It reports any larger clearance as `ceiling`.
-pub data Trial { from: Pose, steering: Steering, ceiling: F32 }
+pub data Trial { from: Outset, steering: Steering, ceiling: F32 }
 
 // The leg has the plain version's first strike and its end, and is clear just when it has no
 // strike.
@@ -49,8 +49,19 @@ pub type Driver {
 
 pub fn Driver.new() -> Driver { Driver {} }
 
-// How each lane's leg went. The steps are the first at which each thing happens.
-type Outcomes { contacts: Contacts, fold_step: StepRow, arrival_step: StepRow, last_step: StepRow }
+// How each lane's leg went. The steps are the first at which each thing happens, and a lane that
+// had stopped before the leg counts as stopping at step 0.
+type Outcomes {
+  contacts: Contacts,
+  fold_step: StepRow,
+  stopped: Stopped,
+  stop_step: StepRow,
+  finish_step: StepRow,
+  last_step: StepRow,
+}
+
+// Whether each lane had stopped before the leg.
+type Stopped = [Bool; lane_count]
 
 inline fn fold_steps(course: Course, trail: Trail) -> StepRow {
   claim every k in 0..lane_count {
@@ -143,49 +154,91 @@ inline fn arrival_steps(course: Course, trail: Trail) -> StepRow {
   arrived
 }
 
-simd fn Driver.outcomes(edit self, course: Course, rig: Size) -> Outcomes {
+// Few lanes get near an exit, so they too are looked at one at a time.
+fn first_finish(course: Course, trail: Trail, k: Lane, stop: u32) -> u32 {
+  claim if is_end_foreseen(course, trail, k) { is_first_finish(course, trail, k, stop, result) }
+
+  if not course.could_end_near(pose_in(trail[0], k)) { return never_step }
+  for step in stop..never_step {
+    if course.can_end_at(pose_in(trail[step], k)) { return step }
+  }
+
+  never_step
+}
+
+inline fn finish_steps(course: Course, trail: Trail, stop_step: StepRow) -> StepRow {
+  proved require every step in stop_step { step <= never_step }
+
+  claim every k in 0..lane_count {
+    if is_end_foreseen(course, trail, k) {
+      is_first_finish(course, trail, k, stop_step[k], result[k])
+    }
+  }
+
+  if course.farm.exits.is_empty() { return stop_step }
+  var finished = [never_step; lane_count]
+  for k in 0..lane_count {
+    if stop_step[k] < never_step { finished[k] = first_finish(course, trail, k, stop_step[k]) }
+  }
+
+  finished
+}
+
+simd fn Driver.outcomes(edit self, course: Course, rig: Size, stopped: Stopped) -> Outcomes {
   claim if @bounds_hold(course, rig) { result.are_right(course, @trails[rig], @ceilings[rig]) }
+  claim identical(result.stopped, stopped)
 
   trail = @trails[rig]
   @finder.trace(course.vehicle, @rigs[rig], trail)
-  var fold_step = [never_step; lane_count], arrival_step = [never_step; lane_count]
+  var fold_step = [never_step; lane_count], stop_step = [never_step; lane_count]
   if could_fold(course.vehicle, @finder.whole) != 0 { fold_step = fold_steps(course, trail) }
-  if could_arrive(course.vehicle, @finder.whole, course.farm.collection_point) != 0 {
-    arrival_step = arrival_steps(course, trail)
+  if could_arrive(course.vehicle, @finder.whole, course.farm.collection_point) != 0
+      and stopped.has(false) {
+    stop_step = arrival_steps(course, trail)
   }
 
+  for k in 0..lane_count {
+    stop_step[k] = if stopped[k] { 0 } else { stop_step[k] }
+  }
+
+  finish_step = finish_steps(course, trail, stop_step)
   var last_step = [never_step - 1; lane_count]
   for k in 0..lane_count {
-    last_step[k] = min(last_step[k], min(fold_step[k], arrival_step[k]))
+    last_step[k] = min(last_step[k], min(fold_step[k], finish_step[k]))
   }
 
   contacts = @finder.find(course, trail, last_step, @ceilings[rig])
-  Outcomes { contacts, fold_step, arrival_step, last_step }
+  Outcomes { contacts, fold_step, stopped, stop_step, finish_step, last_step }
 }
 
 inline fn Outcomes.leg(self, course: Course, trail: Trail, k: Lane, trial: Trial) -> Leg {
   claim every ceilings: Row {
-    if @are_right(course, trail, ceilings) and trial.is_in(course, trail, ceilings, k) {
+    if @are_right(course, trail, ceilings)
+        and trial.is_in(course, trail, ceilings, k)
+        and @stopped[k] == trial.from.has_stopped {
       trial.gives(course, result)
     }
   }
 
   var leg = Leg {
-    end_pose: trial.from,
+    end_pose: trial.from.pose,
+    has_stopped: @stop_step[k] <= @last_step[k],
     ending: :drives_on,
     tightest: @contacts.tightest[k],
     strike: none,
   }
 
   for i in 0..course.vehicle.bodies.size { leg.end_pose[i] = trail[@last_step[k]][i].lane(k) }
-  if @arrival_step[k] == @last_step[k] { leg.ending = :finished }
+  if @finish_step[k] == @last_step[k] { leg.ending = :finished }
   if @fold_step[k] == @last_step[k] { leg.ending = :jackknifed }
   if @contacts.strike_step[k] != never_step {
     leg.strike = Strike { step: Int(@contacts.strike_step[k]) + 1, obstacle: @contacts.obstacle[k] }
   }
 
   prove every ceilings: Row {
-    if @are_right(course, trail, ceilings) and trial.is_in(course, trail, ceilings, k) {
+    if @are_right(course, trail, ceilings)
+        and trial.is_in(course, trail, ceilings, k)
+        and @stopped[k] == trial.from.has_stopped {
       trial.gives(course, leg)
     }
   } by {
@@ -194,7 +247,7 @@ inline fn Outcomes.leg(self, course: Course, trail: Trail, k: Lane, trial: Trial
     strikes_the_same(course, self, trail, ceilings, k, trial.from, arc)
     takes_the_same_steps(course, self, trail, ceilings, k, trial.from, arc)
     same_step(course, trail, k, trial.from, arc, last)
-    prove identical(leg.end_pose, after_steps(course.vehicle, trial.from, arc, last + 1))
+    prove identical(leg.end_pose, after_steps(course.vehicle, trial.from.pose, arc, last + 1))
     prove takes_step(course, trial.from, arc, last + 1)
   }
 
@@ -211,7 +264,7 @@ inline fn load(edit rig: Rig, edit ceilings: Row, course: Course, trials: [Trial
     invariant every j in 0..min(k, trials.size) { trials[j].is_set(course, rig, ceilings, j) }
 
     trial = trials[min(k, trials.size - 1)]
-    rig.place(k, trial.from)
+    rig.place(k, trial.from.pose)
     rig.steer(k, course.arc(trial.steering))
     ceilings[k] = trial.ceiling
   }
@@ -235,9 +288,14 @@ inline fn Driver.unload(edit self, course: Course, rig: Size, trials: [Trial]) {
   claim @has_driven(course, trials) and @legs.size == min(old @legs.size + lane_count, trials.size)
   claim @bounds_held == (old @bounds_held and @bounds_hold(course, rig))
 
-  outcomes = @outcomes(course, rig)
-  @bounds_held = proof_only(@bounds_held and @bounds_hold(course, rig))
   first = @legs.size
+  var stopped: Stopped = [false; lane_count]
+  for k in 0..min(lane_count, trials.size - first) {
+    stopped[k] = trials[first + k].from.has_stopped
+  }
+
+  outcomes = @outcomes(course, rig, stopped)
+  @bounds_held = proof_only(@bounds_held and @bounds_hold(course, rig))
   for k in 0..min(lane_count, trials.size - first) {
     invariant @has_driven(course, trials) and @legs.size == first + k
 

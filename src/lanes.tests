@@ -31,7 +31,12 @@ fn spread(lock: Steering) -> [Steering; lane_count] {
   steerings
 }
 
-fn drive_legs(course: Course, from: Pose, steerings: [Steering], edit driver: Driver) -> List<Leg> {
+fn drive_legs(
+  course: Course,
+  from: Outset,
+  steerings: [Steering],
+  edit driver: Driver,
+) -> List<Leg> {
   driver.drive(course, steerings.map(steering => Trial {
     from,
     steering,
@@ -41,16 +46,21 @@ fn drive_legs(course: Course, from: Pose, steerings: [Steering], edit driver: Dr
   driver.legs
 }
 
+// With no exit, a finished leg is driven on as if it hadn't stopped.
+fn after(course: Course, leg: Leg) -> Outset {
+  Outset { pose: leg.end_pose, has_stopped: leg.has_stopped and not course.farm.exits.is_empty() }
+}
+
 // Compares every lane with the plain version, leg after leg, going on from the lane that `choose`
 // names. Returns all the legs.
 fn compare(course: Course, count: Int, choose: fn() -> Int) -> List<Leg> {
-  var driver = Driver.new(), pose = course.start, all = List<Leg>()
+  var driver = Driver.new(), from = Outset { pose: course.start }, all = List<Leg>()
   steerings = spread(course.vehicle.lock)
   for _ in 0..count {
-    legs = drive_legs(course, pose, steerings, edit driver)
-    for k, leg in legs { expect leg == plain.drive_leg(course, pose, steerings[k]) }
+    legs = drive_legs(course, from, steerings, edit driver)
+    for k, leg in legs { expect leg == plain.drive_leg(course, from, steerings[k]) }
     all.extend(legs)
-    pose = legs[choose()].end_pose
+    from = after(course, legs[choose()])
   }
 
   all
@@ -91,6 +101,40 @@ test "lanes match among buildings, which they may drive through" (kind: Kind, se
   _ = compare(Course.new(vehicle, course.farm, 1.0), 6, () => rng.between(5, 9))
 }
 
+// The exits may be concave, or overlap.
+fn any_visit(edit rng: random.Rng) -> Text {
+  var drawing =
+    "collect: {rng.between(-12, 9)},{rng.between(-4, 4)}\npost: {any_place(edit rng)} radius 0.2\n"
+  for _ in 0..rng.between(1, 2) {
+    back = List.filled_by(3, i => "{F64(rng.between(-200, 20)) / 10.0},{9 - 9 * i}")
+    drawing += "exit: {back.join(" ")} 40,{-rng.between(1, 30)} 40,{rng.between(1, 30)}\n"
+  }
+
+  drawing
+}
+
+test "lanes match on the way out, with some in each rig yet to stop" (kind: Kind, seed: u32) {
+  var rng = random.new(seed), driver = Driver.new()
+  course = field(kind, any_visit(edit rng))
+  legs = compare(course, 6, () => rng.between(5, 9))
+  trials = rng.sample(legs, lane_count + 5).map(leg => Trial {
+    from: Outset { pose: leg.end_pose, has_stopped: rng.chance(0.5) },
+    steering: rng.between(-400, 400),
+    ceiling: 1.0,
+  })
+
+  driver.drive(course, trials)
+  expect driver.legs == trials.map(trial => plain.drive_leg(course, trial.from, trial.steering))
+  claim driver.bounds_hold(course, 1)
+}
+
+test "lanes match when they stop, strike and get out in one leg" {
+  drawing = "collect: 3.48,0\npost: 1.02,0 radius 0\n{samples.exit_from(-4.52)}"
+  leg = compare(field(:rigid, drawing), 1, () => 7)[7]
+  expect leg.ending == :finished and leg.strike == Strike { step: 21, obstacle: 0 }
+  expect leg.end_pose[0].axle.x.is_near(-3.5, 1e-4)
+}
+
 test "a tie goes to the first obstacle in the drawing, whichever is looked at first" {
   (first, second) = each((1, -1), (-1, 1))
   posts = "post a: 0.52,{first} radius 0\npost b: 0.52,{second} radius 0"
@@ -116,9 +160,9 @@ test "lanes match as they graze a finely drawn curve 2 km from the start" (kind:
 
   var driver = Driver.new(), steerings = spread(course.vehicle.lock)
   for edit steering in steerings { steering = rng.between(-15, 15) }
-  pose = lined_up(course.vehicle, bumper, heading)
-  for k, leg in drive_legs(course, pose, steerings, edit driver) {
-    expect leg == plain.drive_leg(course, pose, steerings[k])
+  from = Outset { pose: lined_up(course.vehicle, bumper, heading) }
+  for k, leg in drive_legs(course, from, steerings, edit driver) {
+    expect leg == plain.drive_leg(course, from, steerings[k])
   }
 }
 
@@ -134,7 +178,12 @@ test "lanes match for any vehicle, when each has its own start and ceiling" (see
   // Each trial goes on from an earlier one, and the last rig is part full.
   var trials = List<Trial>(), expected = List<Leg>()
   for i in 0..lane_count + 5 {
-    from = if i == 0 { course.start } else { expected[rng.between(i / 2, i - 1)].end_pose }
+    from = if i == 0 {
+      Outset { pose: course.start }
+    } else {
+      after(course, expected[rng.between(i / 2, i - 1)])
+    }
+
     steering = rng.between(-vehicle.lock, vehicle.lock) / rng.between(1, 9)
     ceiling = F32(rng.between(-10, 10)) / 10.0
     leg = plain.drive_leg(course, from, steering)
@@ -156,8 +205,9 @@ test "the bounds hold for any vehicle on a cluttered farm" (seed: u32) {
   course = Course.new(vehicle, farm.parse(drawing), 1.0) catch _ { return }
   var pose = course.start
   for _ in 0..3 {
-    pose =
-      drive_legs(course, pose, spread(vehicle.lock), edit driver)[rng.below(lane_count)].end_pose
+    pose = drive_legs(course, Outset { pose }, spread(vehicle.lock), edit driver)[rng.below(
+      lane_count
+    )].end_pose
     claim driver.bounds_hold(course, 0)
   }
 }

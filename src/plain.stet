@@ -1,11 +1,11 @@
 // The plain version of the simulation: one plan at a time, against every obstacle at every step.
 // The vector code is checked against it, so keep the two apart, however alike they look.
-import ./course { Course, Leg, Strike, leg_steps }
+import ./course { Course, Leg, Outset, Strike, leg_steps }
 import ./farm { Obstacle }
 import ./geometry { clearance }
 import ./motion { Pose, advance, after_steps, is_jackknifed, outline }
 import ./strikes {
-  ends_rightly, hits, must_stop, is_first_strike, is_touching, takes_step, touches,
+  ends_rightly, has_stopped_by, hits, must_end, is_first_strike, is_touching, takes_step, touches,
 }
 import ./vehicle { Steering }
 
@@ -35,7 +35,7 @@ fn measure(course: Course, pose: Pose, edit tightest: F32) -> List<Obstacle> {
   touched
 }
 
-pub fn drive_leg(course: Course, from: Pose, steering: Steering) -> Leg {
+pub fn drive_leg(course: Course, from: Outset, steering: Steering) -> Leg {
   proved require course.vehicle.can_steer(steering)
 
   claim is_first_strike(course, from, course.arc(steering), result.strike)
@@ -43,16 +43,18 @@ pub fn drive_leg(course: Course, from: Pose, steering: Steering) -> Leg {
 
   (vehicle, arc) = (course.vehicle, course.arc(steering))
   var leg = Leg {
-    end_pose: from,
+    end_pose: from.pose,
+    has_stopped: from.has_stopped,
     ending: :drives_on,
     tightest: course.ample_clearance,
     strike: none,
   }
 
   for step in 1..leg_steps + 1 {
-    invariant identical(leg.end_pose, after_steps(vehicle, from, arc, step - 1))
+    invariant identical(leg.end_pose, after_steps(vehicle, from.pose, arc, step - 1))
     invariant takes_step(course, from, arc, min(step, leg_steps))
-    invariant leg.ending is :drives_on and (step == 1 or not must_stop(course, leg.end_pose))
+    invariant leg.ending is :drives_on and (step == 1 or not must_end(course, from, arc, step - 1))
+    invariant leg.has_stopped == has_stopped_by(course, from, arc, step - 1)
     invariant if leg.strike is some(first) {
       first.step < step and is_first_strike(course, from, arc, first)
     }
@@ -64,15 +66,18 @@ pub fn drive_leg(course: Course, from: Pose, steering: Steering) -> Leg {
     }
 
     leg.end_pose = advance(vehicle, leg.end_pose, arc)
-    prove identical(leg.end_pose, after_steps(vehicle, from, arc, step))
+    prove identical(leg.end_pose, after_steps(vehicle, from.pose, arc, step))
     touched = measure(course, leg.end_pose, edit leg.tightest)
     if leg.strike is none and touched.min() is some(obstacle) {
       leg.strike = Strike { step, obstacle }
       prove is_first_strike(course, from, arc, leg.strike)
     }
 
+    if course.hose_reaches(leg.end_pose) { leg.has_stopped = true }
     if is_jackknifed(vehicle, leg.end_pose) { return Leg { ..leg, ending: :jackknifed } }
-    if course.hose_reaches(leg.end_pose) { return Leg { ..leg, ending: :finished } }
+    if leg.has_stopped and course.can_end_at(leg.end_pose) {
+      return Leg { ..leg, ending: :finished }
+    }
   }
 
   leg

@@ -1,8 +1,8 @@
-import ./samples { behind_a_shed, field }
+import ./samples { behind_a_shed, exit_from, field }
 
-fn first_leg(drawing: Str) -> Leg {
+fn first_leg(drawing: Str, has_stopped: Bool = false) -> Leg {
   course = field(:rigid, drawing)
-  drive_leg(course, course.start, 0)
+  drive_leg(course, Outset { pose: course.start, has_stopped }, 0)
 }
 
 test "a clear leg goes 2 m, and reports its tightest clearance up to an ample one" {
@@ -34,12 +34,30 @@ test "a leg drives on while the hose is blocked, and is blamed for what it strik
   expect leg.strike == Strike { step: 11, obstacle: 1 }
 }
 
+test "with an exit, a leg drives on through the stop, and is blamed for what it strikes then" {
+  leg = first_leg("collect: 3.98,0\nfence: 1.52,-5 1.52,5\n{exit_from(9.0)}")
+  expect leg.ending == :drives_on
+    and leg.has_stopped
+    and leg.strike == Strike { step: 31, obstacle: 0 }
+}
+
+test "a leg ends in an exit only at the stop or after it" {
+  exit = exit_from(-5.52)  // The truck is inside it after 0.5 m.
+  expect first_leg("collect: 40,0\n{exit}").ending == :drives_on
+  (leg, metres) = each(
+    (first_leg("collect: 40,0\n{exit}", true), 0.5),
+    (first_leg("collect: 3.18,0\n{exit}"), 0.5),
+    (first_leg("collect: 3.98,0\n{exit}"), 1.0),
+  )
+  expect leg.ending == :finished and F64(leg.end_pose[0].axle.x).is_near(metres - 5.0, 1e-4)
+}
+
 test "the trailer flattens a post that the truck has cleared" {
   for (kind, is_struck) in [(samples.Kind.rigid, false), (samples.Kind.semi, true)] {
     course = field(kind, "collect: -40,0\npost gatepost: 0.5,7 radius 0.1")
     var pose = course.start, strikes = 0
     for _ in 0..12 {
-      leg = drive_leg(course, pose, 250)
+      leg = drive_leg(course, Outset { pose }, 250)
       pose = leg.end_pose
       if leg.strike is not none { strikes += 1 }
     }

@@ -5,7 +5,7 @@ part specs/plans
 import masks
 import parallel
 import random
-import ./course { Course, Ending, Leg }
+import ./course { Course, Ending, Leg, Outset }
 import ./farm { Obstacle }
 import ./ranking { Standing }
 import ./lanes { Driver, Trial }
@@ -25,6 +25,7 @@ pub data Branch {
   legs: u32 = 0,
   parent: u32 = 0,    // its plan before its last leg, in the tree's links
   steering: i16 = 0,  // in that leg
+  has_stopped: Bool = false,
   ending: Ending = :drives_on,
   is_in_open: Bool = false,  // whether that leg had ample clearance
 }
@@ -91,15 +92,18 @@ pub fn Tree.new(course: Course, is_cross_checked: Bool) -> Tree {
 pub fn Branch.root(course: Course) -> Branch {
   claim result.steering == 0
 
-  is_there = course.hose_reaches(course.start)
+  has_stopped = course.hose_reaches(course.start)
   Branch {
     pose: course.start,
-    ending: if is_there { :finished } else { :drives_on },
+    has_stopped,
+    ending: if has_stopped and course.can_end_at(course.start) { :finished } else { :drives_on },
     standing: Standing {
       tightest: min(tightest_in(course, course.start, 0).metres, course.ample_clearance),
     },
   }
 }
+
+pub inline fn Branch.outset(self) -> Outset { Outset { pose: @pose, has_stopped: @has_stopped } }
 
 // Adds a leg, unless the plan isn't worth keeping: it has jackknifed, or run deeper into an
 // obstacle than widening could mend.
@@ -116,7 +120,9 @@ pub inline fn Branch.extended(
   }
 
   claim if result is some(child) {
-    identical(child.pose, leg.end_pose) and child.steering == steering
+    identical(child.pose, leg.end_pose)
+      and child.has_stopped == leg.has_stopped
+      and child.steering == steering
   }
 
   if leg.ending is :jackknifed or leg.tightest < -course.deepest_overlap { return none }
@@ -126,6 +132,7 @@ pub inline fn Branch.extended(
     legs: @legs + 1,
     parent,
     steering: i16(steering),
+    has_stopped: leg.has_stopped,
     ending: leg.ending,
     is_in_open: leg.tightest >= course.ample_clearance,
   }
@@ -178,7 +185,7 @@ pub fn spread(
 }
 
 inline fn Fork.trial(self, course: Course, k: Lane) -> Trial {
-  Trial { from: @branch.pose, steering: @steerings[k], ceiling: course.ample_clearance }
+  Trial { from: @branch.outset(), steering: @steerings[k], ceiling: course.ample_clearance }
 }
 
 // Drives every child of the forks, and lists the first strikes of those that were clean till now.
@@ -236,11 +243,11 @@ inline fn Fork.list_strikes(self, course: Course, legs: [Leg], edit struck: List
 
     prove if are_right {
       every obstacle: Obstacle {
-        blames(course, @branch.pose, @steerings[k], obstacle)
+        blames(course, @branch.outset(), @steerings[k], obstacle)
           == (leg.strike is some(first) and first.obstacle == obstacle)
       }
     } by {
-      only_the_first_is_blamed(course, @branch.pose, @steerings[k], leg.strike)
+      only_the_first_is_blamed(course, @branch.outset(), @steerings[k], leg.strike)
     }
 
     if @branch.standing.is_clean() and leg.strike is some(strike) { struck.push(strike.obstacle) }

@@ -52,7 +52,7 @@ pub inline fn Frames.lane(self, k: Lane) -> Frame {
   Frame { axle: point(@x[k], @y[k]), heading: point(@heading_x[k], @heading_y[k]) }
 }
 
-pub spec fn pose_in(poses: Poses, k: Lane) -> Pose {
+pub inline fn pose_in(poses: Poses, k: Lane) -> Pose {
   [poses[0].lane(k), poses[1].lane(k), poses[2].lane(k)]
 }
 

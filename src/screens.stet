@@ -4,18 +4,19 @@ part specs/screens
 
 import masks
 import ./contacts { clearance, has_gaps, is_touch, same_barriers }
-import ./course { Course, Strike, leg_steps }
+import ./course { Course, Outset, Strike, leg_steps }
 import ./farm { Obstacle }
 import ./layers { Layer }
 import ./motion { Arc, Pose, after_steps, hose_is_long_enough, is_jackknifed }
 import ./passage { Corridor, Passage, Passages, could_arrive, could_fold }
+import ./plans { Branch }
 import ./ranking { Standing, touch_strain }
 import ./rigs { Rig, batch_size, skim_leg }
 import ./rows {
   Lane, Lanes, Poses, Row, blank_frames, each_lane, greater, has_lane, lane_count, lanes_below,
   lesser, pose_in, row_of,
 }
-import ./strikes { blames, hits, is_first_strike, is_touching, must_stop, takes_step, touches }
+import ./strikes { blames, hits, is_first_strike, is_touching, must_end, takes_step, touches }
 import ./vehicle { Steering, max_bodies }
 
 pub const judge_count = 4
@@ -56,7 +57,7 @@ pub type Screen {
   pub readonly candidates: [List<Candidate>; judge_count],  // for each judge
   pub readonly struck: List<Obstacle> = [],  // by children that were clean till now
   pub readonly may_strike: List<Child> = [],  // such children whose strikes are in doubt
-  pub readonly may_arrive: Bool = false,  // if so, the rest is incomplete
+  pub readonly may_arrive: Bool = false,  // at the stop or an exit. If so, the rest is incomplete.
 
   // Whether the bounds told the truth about each child. Only tests show that they always do.
   pub readonly bounds_held: ProofOnly<Bool> = proof_only(true),
@@ -301,6 +302,12 @@ inline fn Screen.list_strikes(
   }
 }
 
+// Says whether a child could get to the stop, or to an exit if its parent has stopped.
+inline fn could_reach_goal(course: Course, parent: Branch, passages: Passages) -> Bool {
+  if parent.has_stopped { return course.could_end_near(parent.pose) }
+  could_arrive(course.vehicle, passages, course.farm.collection_point) != 0
+}
+
 // Sorts the children of one parent, which the batch has just driven in rig `i`, and traced.
 inline fn Screen.sort(
   edit self,
@@ -317,8 +324,7 @@ inline fn Screen.sort(
   claim @may_arrive or @has_sorted(course, brief.layer, (parent + 1) * lane_count)
 
   layer = brief.layer
-  if @may_arrive
-      or could_arrive(course.vehicle, batch.passages, course.farm.collection_point) != 0 {
+  if @may_arrive or could_reach_goal(course, layer.branches[parent], batch.passages) {
     @may_arrive = true
     return
   }

@@ -1,6 +1,6 @@
 import random
 import ./farm
-import ./plans { Branch, Spread }
+import ./plans { Spread }
 import ./ranking { Ranking }
 import ./samples { any_lane, any_tanker }
 

@@ -1,5 +1,5 @@
 // Says what a leg's first strike is. The plain version and the vector code are both held to this.
-import ./course { Course, Leg, Strike, leg_steps }
+import ./course { Course, Leg, Outset, Strike, leg_steps }
 import ./farm { Barrier, Obstacle }
 import ./geometry { clearance }
 import ./motion { Arc, Pose, after_steps, is_jackknifed, outline }
@@ -18,25 +18,32 @@ pub spec fn touches(course: Course, pose: Pose, obstacle: Obstacle) -> Bool {
   }
 }
 
-pub spec fn must_stop(course: Course, pose: Pose) -> Bool {
-  is_jackknifed(course.vehicle, pose) or course.hose_reaches(pose)
-}
-
-// The leg hasn't ended before this step. Steps count from 1.
-pub spec fn takes_step(course: Course, from: Pose, arc: Arc, step: Int) -> Bool {
-  1 <= step <= leg_steps and every earlier in 1..step {
-    not must_stop(course, after_steps(course.vehicle, from, arc, earlier))
+pub spec fn has_stopped_by(course: Course, from: Outset, arc: Arc, step: Int) -> Bool {
+  from.has_stopped or any earlier in 1..=step {
+    course.hose_reaches(after_steps(course.vehicle, from.pose, arc, earlier))
   }
 }
 
-pub spec fn hits(course: Course, from: Pose, arc: Arc, step: Int, obstacle: Obstacle) -> Bool {
+pub spec fn must_end(course: Course, from: Outset, arc: Arc, step: Int) -> Bool {
+  if step < 0 { return false }
+  pose = after_steps(course.vehicle, from.pose, arc, step)
+  is_jackknifed(course.vehicle, pose)
+    or (has_stopped_by(course, from, arc, step) and course.can_end_at(pose))
+}
+
+// The leg hasn't ended before this step. Steps count from 1.
+pub spec fn takes_step(course: Course, from: Outset, arc: Arc, step: Int) -> Bool {
+  1 <= step <= leg_steps and every earlier in 1..step { not must_end(course, from, arc, earlier) }
+}
+
+pub spec fn hits(course: Course, from: Outset, arc: Arc, step: Int, obstacle: Obstacle) -> Bool {
   takes_step(course, from, arc, step)
-    and touches(course, after_steps(course.vehicle, from, arc, step), obstacle)
+    and touches(course, after_steps(course.vehicle, from.pose, arc, step), obstacle)
 }
 
 // The strike is a real one, and nothing is hit sooner, or in the same step but named earlier in the
 // drawing. If it's none, nothing is hit at all.
-pub spec fn is_first_strike(course: Course, from: Pose, arc: Arc, strike: Strike?) -> Bool {
+pub spec fn is_first_strike(course: Course, from: Outset, arc: Arc, strike: Strike?) -> Bool {
   (if strike is some(first) { hits(course, from, arc, first.step, first.obstacle) })
     and every step in 1..=leg_steps {
       every other: Obstacle {
@@ -49,27 +56,28 @@ pub spec fn is_first_strike(course: Course, from: Pose, arc: Arc, strike: Strike
 }
 
 // The first thing that a leg at this angle strikes is this obstacle.
-pub spec fn blames(course: Course, from: Pose, steering: Steering, obstacle: Obstacle) -> Bool {
+pub spec fn blames(course: Course, from: Outset, steering: Steering, obstacle: Obstacle) -> Bool {
   course.vehicle.can_steer(steering) and any step in 1..=leg_steps {
     is_first_strike(course, from, course.arc(steering), Strike { step, obstacle })
   }
 }
 
-// The leg ends at the first step where it has to stop, or else at its last, and says why.
-pub spec fn ends_rightly(course: Course, from: Pose, arc: Arc, leg: Leg) -> Bool {
+// The leg ends at the first step where it has to, or else at its last, and says why.
+pub spec fn ends_rightly(course: Course, from: Outset, arc: Arc, leg: Leg) -> Bool {
   (leg.ending is :jackknifed) == is_jackknifed(course.vehicle, leg.end_pose)
-    and (leg.ending is not :drives_on) == must_stop(course, leg.end_pose)
     and any step in 1..=leg_steps {
       takes_step(course, from, arc, step)
-        and identical(leg.end_pose, after_steps(course.vehicle, from, arc, step))
-        and (step == leg_steps or must_stop(course, leg.end_pose))
+        and identical(leg.end_pose, after_steps(course.vehicle, from.pose, arc, step))
+        and leg.has_stopped == has_stopped_by(course, from, arc, step)
+        and (leg.ending is not :drives_on) == must_end(course, from, arc, step)
+        and (step == leg_steps or leg.ending is not :drives_on)
     }
 }
 
 // So two versions that both find the first strike blame the same obstacle.
 pub proof fn there_is_one_first_strike(
   course: Course,
-  from: Pose,
+  from: Outset,
   arc: Arc,
   a: Strike?,
   b: Strike?,
@@ -81,7 +89,7 @@ pub proof fn there_is_one_first_strike(
 
 pub proof fn only_the_first_is_blamed(
   course: Course,
-  from: Pose,
+  from: Outset,
   steering: Steering,
   strike: Strike?,
 ) {

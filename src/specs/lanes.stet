@@ -40,11 +40,26 @@ spec fn is_first_arrival(course: Course, trail: Trail, k: Lane, step: Int) -> Bo
     and every at in 0..step { not arrives(course, trail, k, at) }
 }
 
+spec fn can_end(course: Course, trail: Trail, k: Lane, at: Int) -> Bool {
+  0 <= at < leg_steps and course.can_end_at(pose_in(trail[at], k))
+}
+
+spec fn is_first_finish(course: Course, trail: Trail, k: Lane, stop: Int, step: Int) -> Bool {
+  (step == never_step or (stop <= step and can_end(course, trail, k, step)))
+    and every at in stop..step { not can_end(course, trail, k, at) }
+}
+
+spec fn is_end_foreseen(course: Course, trail: Trail, k: Lane) -> Bool {
+  every at in 0..leg_steps {
+    if can_end(course, trail, k, at) { course.could_end_near(pose_in(trail[0], k)) }
+  }
+}
+
 // All that the proof takes on trust about a rig that has just been driven: the bounds missed no
-// touch, no fold and no arrival, and no gap was a NaN.
+// touch, no fold, no arrival and no exit, and no gap was a NaN.
 spec fn Driver.bounds_hold(self, course: Course, rig: Size) -> Bool {
   rig < @trails.size and @finder.bounds_held(course, @trails[rig]) and every k in 0..lane_count {
-    every at in 0..leg_steps {
+    is_end_foreseen(course, @trails[rig], k) and every at in 0..leg_steps {
       has_gaps(course, pose_in(@trails[rig][at], k))
         and (if folds(course, @trails[rig], k, at) {
           could_fold(course.vehicle, @finder.whole) != 0
@@ -61,31 +76,37 @@ spec fn Outcomes.are_right(self, course: Course, trail: Trail, ceilings: Row) ->
     and @contacts.are_first(course, trail, @last_step)
     and every k in 0..lane_count {
       is_first_fold(course, trail, k, @fold_step[k], course.vehicle.bodies.size, 0)
-        and is_first_arrival(course, trail, k, @arrival_step[k])
-        and @last_step[k] == min(leg_steps - 1, min(@fold_step[k], @arrival_step[k]))
+        and (if @stopped[k] {
+          @stop_step[k] == 0
+        } else {
+          is_first_arrival(course, trail, k, @stop_step[k])
+        })
+        and is_first_finish(course, trail, k, @stop_step[k], @finish_step[k])
+        and @last_step[k] == min(leg_steps - 1, min(@fold_step[k], @finish_step[k]))
         and every at in 0..leg_steps { has_gaps(course, pose_in(trail[at], k)) }
     }
 }
 
 // Lane k of the trail is where the plain version would be after each step.
-spec fn is_trail_of(course: Course, trail: Trail, k: Lane, from: Pose, arc: Arc) -> Bool {
+spec fn is_trail_of(course: Course, trail: Trail, k: Lane, from: Outset, arc: Arc) -> Bool {
   every at in 0..leg_steps {
     every body in 0..course.vehicle.bodies.size {
-      identical(trail[at][body].lane(k), after_steps(course.vehicle, from, arc, at + 1)[body])
+      identical(trail[at][body].lane(k), after_steps(course.vehicle, from.pose, arc, at + 1)[body])
     }
   }
 }
 
-// Lane k's step `at` has the plain version's fold, reach and touches.
-proof fn same_step(course: Course, trail: Trail, k: Lane, from: Pose, arc: Arc, at: Int) {
+// Lane k's step `at` has the plain version's fold, reach, exit and touches.
+proof fn same_step(course: Course, trail: Trail, k: Lane, from: Outset, arc: Arc, at: Int) {
   require 0 <= at < leg_steps,
     is_trail_of(course, trail, k, from, arc),
     has_gaps(course, pose_in(trail[at], k))
 
-  spec pose = after_steps(course.vehicle, from, arc, at + 1)
+  spec pose = after_steps(course.vehicle, from.pose, arc, at + 1)
   claim is_jackknifed(course.vehicle, pose)
     == any i in 1..max_bodies { folds_at(course, trail, k, at, i) }
   claim course.hose_reaches(pose) == arrives(course, trail, k, at)
+  claim course.can_end_at(pose) == can_end(course, trail, k, at)
   claim every body in 0..course.vehicle.bodies.size {
     every position, barrier in course.blocks.barriers {
       is_touch(course, trail[at], k, body, position) == is_touching(course, pose, body, barrier)
@@ -97,7 +118,7 @@ proof fn same_obstacles(
   course: Course,
   trail: Trail,
   k: Lane,
-  from: Pose,
+  from: Outset,
   arc: Arc,
   at: Int,
   obstacle: Obstacle,
@@ -106,7 +127,7 @@ proof fn same_obstacles(
     is_trail_of(course, trail, k, from, arc),
     has_gaps(course, pose_in(trail[at], k))
 
-  claim touches(course, after_steps(course.vehicle, from, arc, at + 1), obstacle)
+  claim touches(course, after_steps(course.vehicle, from.pose, arc, at + 1), obstacle)
     == any body in 0..max_bodies {
       any position, barrier in course.blocks.barriers {
         barrier.obstacle == obstacle and is_touch(course, trail[at], k, body, position)
@@ -132,25 +153,24 @@ proof fn takes_the_same_steps(
   trail: Trail,
   ceilings: Row,
   k: Lane,
-  from: Pose,
+  from: Outset,
   arc: Arc,
 ) {
   require outcomes.are_right(course, trail, ceilings), is_trail_of(course, trail, k, from, arc)
+  require outcomes.stopped[k] == from.has_stopped
 
   claim every step in 1..=leg_steps {
     takes_step(course, from, arc, step) == (step <= outcomes.last_step[k] + 1)
   }
 
-  spec stop = min(outcomes.fold_step[k], outcomes.arrival_step[k])
+  spec stop = min(outcomes.fold_step[k], outcomes.finish_step[k])
   prove every step in 1..=leg_steps {
-    if step <= stop + 1 {
-      must_stop(course, after_steps(course.vehicle, from, arc, step)) == (step == stop + 1)
-    }
+    if step <= stop + 1 { must_end(course, from, arc, step) == (step == stop + 1) }
   } by {
     same_step(course, trail, k, from, arc, step - 1)
   }
 
-  prove stop >= leg_steps or must_stop(course, after_steps(course.vehicle, from, arc, stop + 1))
+  prove stop >= leg_steps or must_end(course, from, arc, stop + 1)
 }
 
 proof fn strikes_the_same(
@@ -159,10 +179,11 @@ proof fn strikes_the_same(
   trail: Trail,
   ceilings: Row,
   k: Lane,
-  from: Pose,
+  from: Outset,
   arc: Arc,
 ) {
   require outcomes.are_right(course, trail, ceilings), is_trail_of(course, trail, k, from, arc)
+  require outcomes.stopped[k] == from.has_stopped
 
   claim is_first_strike(course, from, arc, outcomes.strike(k))
 
@@ -190,6 +211,6 @@ spec fn Trial.is_in(self, course: Course, trail: Trail, ceilings: Row, k: Lane) 
 spec fn Trial.is_set(self, course: Course, rig: Rig, ceilings: Row, k: Lane) -> Bool {
   course.vehicle.can_steer(@steering)
     and identical(ceilings[k], @ceiling)
-    and identical(pose_in(rig.poses, k), @from)
+    and identical(pose_in(rig.poses, k), @from.pose)
     and identical(rig.arc(k), course.arc(@steering))
 }

@@ -5,7 +5,7 @@ pub spec fn Tally.blamed_on(self, obstacle: Obstacle) -> Int { @first_strikes.ge
 
 // The plan was clean, and at this angle the plain version's first strike is on this obstacle.
 pub spec fn Branch.fails_on(self, course: Course, steering: Steering, obstacle: Obstacle) -> Bool {
-  @standing.is_clean() and blames(course, @pose, steering, obstacle)
+  @standing.is_clean() and blames(course, @outset(), steering, obstacle)
 }
 
 pub spec fn Fork.failures_on(self, course: Course, obstacle: Obstacle) -> Int {

@@ -70,7 +70,7 @@ spec fn are_children(
 }
 
 // All that the proof takes on trust about a child of a clean parent: the bounds missed no touch, no
-// fold and no arrival, and no gap was a NaN.
+// fold, no arrival and no exit, and no gap was a NaN.
 spec fn bounds_hold(
   course: Course,
   layer: Layer,
@@ -78,10 +78,14 @@ spec fn bounds_hold(
   passages: Passages,
   found: Floors,
 ) -> Bool {
-  if child < 0 { return false }
+  if not (0 <= child < layer.branches.size * lane_count) { return false }
   k = child % lane_count
   every step in 1..=leg_steps {
-    step_is_bounded(course, pose_of(course, layer, child, step), passages, found, k)
+    pose = pose_of(course, layer, child, step)
+    step_is_bounded(course, pose, passages, found, k)
+      and if course.can_end_at(pose) {
+        course.could_end_near(layer.branches[child / lane_count].pose)
+      }
   }
 }
 
@@ -136,7 +140,7 @@ proof fn touch_is_real(course: Course, poses: Poses, k: Lane, pose: Pose) {
 
 proof fn lone_obstacle_is_blamed(
   course: Course,
-  from: Pose,
+  from: Outset,
   steering: Steering,
   step: Int,
   obstacle: Obstacle,
@@ -176,7 +180,7 @@ proof fn child_is_judged_rightly(
 ) {
   require layer.was_clean(parent * lane_count), are_children(course, layer, parent, firsts, lasts)
   require bounds_hold(course, layer, parent * lane_count + k, passages, found)
-  require could_arrive(course.vehicle, passages, course.farm.collection_point) == 0
+  require not could_reach_goal(course, layer.branches[parent], passages)
   require if ceilings[k] <= 0.0 { has_touch(course, firsts, k) or has_touch(course, lasts, k) }
 
   claim is_judged_rightly(
@@ -189,11 +193,11 @@ proof fn child_is_judged_rightly(
   )
 
   spec child = parent * lane_count + k
-  spec from = layer.branches[parent].pose
+  spec from = layer.branches[parent].outset()
   spec steering = layer.steering_of(child)
   spec arc = course.arc(steering)
   prove every step in 1..=leg_steps {
-    step_is_bounded(course, after_steps(course.vehicle, from, arc, step), passages, found, k)
+    step_is_bounded(course, after_steps(course.vehicle, from.pose, arc, step), passages, found, k)
   }
 
   prove every step in 1..=leg_steps {
@@ -212,7 +216,7 @@ proof fn child_is_judged_rightly(
 
   if found.is_sure(ceilings, could_fold(course.vehicle, passages), k) {
     spec step = if has_touch(course, firsts, k) { 1 } else { leg_steps }
-    spec pose = after_steps(course.vehicle, from, arc, step)
+    spec pose = after_steps(course.vehicle, from.pose, arc, step)
     prove step_is_bounded(course, pose, passages, found, k)
     touch_is_real(course, if step == 1 { firsts } else { lasts }, k, pose)
     lone_obstacle_is_blamed(course, from, steering, step, found.lowest[k])
