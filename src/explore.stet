@@ -1,12 +1,15 @@
-// The first stage of the search, which looks all over the track for a way to the collection point.
+// The first stage of the search, which looks all over the track for a way to the collection point,
+// and then to an exit if there is one.
 //
 // It sorts plans into grades by their tightest clearance, and follows the best grade first, so it
 // only tries a narrow way once the roomy ones have run out. The lowest grades overlap obstacles.
 import random
+import ./chart { Chart }
 import ./course { Course, leg_steps }
 import ./geometry { relative_to }
 import ./motion { hose_outlet, step_length }
 import ./plans { Branch, Fork, Tree, are_within_lock, spread }
+import ./vehicle { Steering }
 import ./visited { Cell, Grades }
 
 // There are this many grades of overlap, as many again of clearance, and one for ample clearance.
@@ -37,6 +40,7 @@ type Sighting { branch: Branch, cell: Cell, grade: u8, clean_distance: F32 }
 
 type Frontier {
   fineness: Fineness,
+  chart: Chart?,                   // for a farm with an exit
   grade: Grade = grade_count - 1,  // the one that's being followed
   plans: List<Branch> = [],
   free_slots: List<Slot> = [],
@@ -44,7 +48,7 @@ type Frontier {
   queue: Heap<Waiting> = Heap(),
   lower_grades: List<List<(Cell, Slot)>> = List.filled(grade_count, []),
   best_grades: Grades = Grades.new(),
-  finisher: Branch? = none,
+  finisher: Sighting? = none,
   nearest: Branch,  // to the collection point, of the plans that touch nothing
   nearest_distance: F32,
 }
@@ -52,16 +56,15 @@ type Frontier {
 spec fn Frontier.is_within_lock(self, course: Course) -> Bool {
   are_within_lock(course, @plans)
     and @nearest.is_within_lock(course)
-    and if @finisher is some(branch) { branch.is_within_lock(course) }
+    and if @finisher is some(best) { best.branch.is_within_lock(course) }
 }
 
 fn is_sooner(a: Waiting, b: Waiting) -> Bool { a.priority < b.priority }
 
-fn grade_of(course: Course, branch: Branch) -> Grade {
-  tightest = branch.standing.tightest
+fn grade_of(course: Course, tightest: F32) -> Grade {
   if tightest >= course.ample_clearance {
     grade_count - 1
-  } else if branch.standing.is_clean() {
+  } else if tightest > 0.0 {
     grades_each_way + grades_into(tightest / course.ample_clearance)
   } else {
     // The grades are finest near a touch, since refining may yet make those plans clean.
@@ -75,23 +78,36 @@ fn grades_into(share: F32) -> Int {
 }
 
 // So the search doesn't settle for a plan that strikes until it has followed the clean ones.
-pub proof fn clean_plans_go_first(course: Course, clean: Branch, struck: Branch) {
-  require clean.standing.tightest > 0.0, struck.standing.tightest <= 0.0
+pub proof fn clean_plans_go_first(course: Course, clean: F32, struck: F32) {
+  require clean > 0.0, struck <= 0.0
 
   claim grade_of(course, clean) > grade_of(course, struck)
 }
 
+// The distance to the collection point, which is 0 once the tanker has stopped.
 pub fn distance_left(course: Course, branch: Branch) -> F32 {
+  if branch.has_stopped { return 0.0 }
   (hose_outlet(course.vehicle, branch.pose) - course.farm.collection_point).length()
+}
+
+// How far the visit still has to go, roughly.
+fn Frontier.way_left(self, course: Course, branch: Branch) -> F32 {
+  chart = @chart else return distance_left(course, branch)
+  if branch.has_stopped {
+    chart.way_out(course, branch.pose[course.vehicle.bodies.size - 1].axle)
+  } else {
+    chart.way_in_and_out(course, hose_outlet(course.vehicle, branch.pose))
+  }
 }
 
 // Poses in one cell are alike, so only the first plan to reach it in each grade is followed. At a
 // fineness of 1, a cell near an obstacle spans 0.5 m, about 7 degrees of the truck's heading and 12
 // of each fold. In the open it's twice that.
 inline fn cell_of(course: Course, branch: Branch, fineness: Fineness) -> Cell {
-  scale = if branch.is_in_open { fineness } else { 2.0 * fineness }
+  is_in_open = branch.legs > 0 and branch.leg_clearance >= course.ample_clearance
+  scale = if is_in_open { fineness } else { 2.0 * fineness }
   truck = branch.pose[0]
-  var cell = u64(branch.is_in_open)
+  var cell = 2 * u64(branch.has_stopped) + u64(is_in_open)
   cell = with_slot(with_slot(cell, truck.axle.x * scale, 16), truck.axle.y * scale, 16)
   cell =
     with_slot(with_slot(cell, truck.heading.x * 4.0 * scale, 6), truck.heading.y * 4.0 * scale, 6)
@@ -113,12 +129,10 @@ inline fn with_slot(cell: u64, value: F32, bits: Int) -> u64 {
 fn Frontier.enqueue(edit self, course: Course, slot: Slot) {
   branch = @plans[slot]
   driven = F32(Int(branch.legs) * leg_steps) * step_length
-  @queue.push(
-    Waiting { priority: driven + eagerness * distance_left(course, branch), slot },
-    is_sooner,
-  )
+  @queue.push(Waiting { priority: driven + eagerness * @way_left(course, branch), slot }, is_sooner)
 }
 
+// Its parent's grade was no lower than the one that's being followed, so only its last leg counts.
 // Returns none if `add` could have no use for a plan, now or after adding others. That goes for
 // most plans, and every core can do this at once.
 inline fn Frontier.sight(self, course: Course, branch: Branch) -> Sighting? {
@@ -127,7 +141,7 @@ inline fn Frontier.sight(self, course: Course, branch: Branch) -> Sighting? {
   sighting = Sighting {
     branch,
     cell: cell_of(course, branch, @fineness),
-    grade: u8(min(grade_of(course, branch), @grade)),
+    grade: u8(min(grade_of(course, branch.leg_clearance), @grade)),
     clean_distance: if branch.standing.is_clean() {
       distance_left(course, branch)
     } else {
@@ -176,8 +190,12 @@ fn Frontier.add(edit self, course: Course, sighting: Sighting) {
 
   Sighting { branch, cell, grade, clean_distance } = sighting
   if branch.ending is :finished {
-    if @finisher is some(best) and best.standing.tightest >= branch.standing.tightest { return }
-    @finisher = branch
+    if @finisher is some(best)
+        and (best.grade, best.branch.standing.tightest) >= (grade, branch.standing.tightest) {
+      return
+    }
+
+    @finisher = sighting
     return
   }
 
@@ -203,8 +221,42 @@ fn Frontier.open(edit self, course: Course, grade: Grade) {
   for (_, slot) in replace(edit @lower_grades[grade], []) { @enqueue(course, slot) }
 }
 
-fn Frontier.is_done(self, course: Course) -> Bool {
-  @finisher is some(best) and grade_of(course, best) >= @grade
+fn Frontier.is_done(self) -> Bool { @finisher is some(best) and best.grade >= @grade }
+
+// Puts each part of a way in, short of its stop, in the top grade. No visit has a roomier way in,
+// so what's left to choose is the rest. Else a tight gate would excuse a close shave anywhere after
+// it.
+fn Frontier.lead_in(
+  edit self,
+  course: Course,
+  way_in: [Steering],
+  edit tree: Tree,
+  edit rng: random.Rng,
+) {
+  proved require @is_within_lock(course) and tree.is_for(course)
+  proved require every steering in way_in { course.vehicle.can_steer(steering) }
+
+  claim @is_within_lock(course)
+
+  lock = course.vehicle.lock
+  var branch = Branch.root(course), children = List<List<Branch>>()
+  for steering in way_in {
+    fork = Fork { branch, steerings: spread(edit rng, [steering], -lock, lock) }
+    tree.grow(course, [fork], edit children, child => if child.steering == steering {
+      child
+    } else {
+      none
+    })
+
+    branch = children.flatten().first() else return
+    excused = if branch.has_stopped {
+      branch
+    } else {
+      Branch { ..branch, leg_clearance: course.ample_clearance }
+    }
+
+    if @sight(course, excused) is some(sighting) { @add(course, sighting) }
+  }
 }
 
 fn Frontier.next_forks(edit self, course: Course, edit rng: random.Rng) -> List<Fork> {
@@ -226,34 +278,45 @@ fn Frontier.next_forks(edit self, course: Course, edit rng: random.Rng) -> List<
 }
 
 // Returns the roomiest plan that was found to finish, or else the clean one that came nearest. It
-// moves on from a grade after extending about `budget` plans in it.
+// moves on from a grade after extending about `budget` plans in it. Room that's lacking along
+// `way_in` isn't held against a plan.
 pub fn explore(
   course: Course,
+  way_in: [Steering],
   fineness: Fineness,
   budget: Int,
   edit tree: Tree,
   edit rng: random.Rng,
 ) -> Branch {
   proved require tree.is_for(course)
+  proved require every steering in way_in { course.vehicle.can_steer(steering) }
 
   claim result.is_within_lock(course)
 
   root = Branch.root(course)
-  var frontier = Frontier { fineness, nearest: root, nearest_distance: distance_left(course, root) }
+  chart = if course.farm.exits.is_empty() { none } else { Chart.new(course) }
+  var frontier = Frontier {
+    fineness,
+    chart,
+    nearest: root,
+    nearest_distance: distance_left(course, root),
+  }
+
   var sightings = List<List<Sighting>>()
   frontier.add(course, frontier.sight(course, root) else panic("no cell has been reached"))
+  frontier.lead_in(course, way_in, edit tree, edit rng)
   for grade in reverse 0..grade_count {
     frontier.open(course, grade)
     var spent = 0
-    while spent < budget and not frontier.queue.is_empty() and not frontier.is_done(course) {
+    while spent < budget and not frontier.queue.is_empty() and not frontier.is_done() {
       forks = frontier.next_forks(course, edit rng)
       spent += forks.size
       tree.grow(course, forks, edit sightings, child => frontier.sight(course, child))
       for batch in sightings { frontier.add_all(course, batch) }
     }
 
-    if frontier.is_done(course) { break }
+    if frontier.is_done() { break }
   }
 
-  frontier.finisher else frontier.nearest
+  frontier.finisher?.branch else frontier.nearest
 }

@@ -3,7 +3,7 @@ import ./samples { field, gate, lane }
 
 fn explored(course: Course, budget: Int = 200) -> Route {
   var tree = Tree.new(course, false), rng = random.new(1)
-  found = explore(course, 1.0, budget, edit tree, edit rng)
+  found = explore(course, [], 1.0, budget, edit tree, edit rng)
   Route.drive(course, tree.plan(found))
 }
 

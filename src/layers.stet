@@ -52,8 +52,9 @@ fn Layer.cell_of(self, course: Course, pose: Pose) -> Cell? {
 
 fn slot(value: F32, cells: Cells) -> i16? { i16(try value.round_half_even().to_int(-cells, cells)) }
 
-// Returns the best child in each cell, in the order that the cells were reached. A child that
-// finishes may become the winner.
+// Returns the best child in each cell, in the order that the cells were reached. Those that have
+// stopped have cells of their own, or a plan that dodged the hose's reach could oust them. A child
+// that finishes may become the winner.
 pub fn Layer.grow(self, course: Course, edit winner: Branch, edit tree: Tree) -> List<Branch> {
   proved require @is_within_lock(course) and tree.is_for(course) and winner.is_within_lock(course)
 
@@ -74,7 +75,7 @@ pub fn Layer.grow(self, course: Course, edit winner: Branch, edit tree: Tree) ->
     forks_fail_alike(course, self, forks, obstacle)
   }
 
-  var children = List<List<Branch>>(), kept = Map<Cell, Branch>()
+  var children = List<List<Branch>>(), kept = Map<(Bool, Cell), Branch>()
 
   // A plan's score only falls as it goes on, so one that's behind now can never win.
   tree.grow(
@@ -91,7 +92,7 @@ pub fn Layer.grow(self, course: Course, edit winner: Branch, edit tree: Tree) ->
       if child.ending is :finished {
         winner = child
       } else if @cell_of(course, child.pose) is some(cell) {
-        edit holder = kept.get_or_insert(cell, child)
+        edit holder = kept.get_or_insert((child.has_stopped, cell), child)
         if @on_the_way.prefers(child.standing, holder.standing) { holder = child }
       }
     }

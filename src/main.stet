@@ -69,7 +69,7 @@ fn run(options: Options) -> Bool {
   course = read_course(options)
   if options.svg is some(file) { check_is_no_input(file, options) }
   settings = Settings { attempts: options.effort, is_cross_checked: options.cross_check }
-  Findings { best, tally } = search.for_margin(course.without_exits(), settings, options.margin)
+  Findings { best, tally, .. } = search.for_margin(course, settings, options.margin)
 
   // Widening wouldn't help a path that doesn't get there.
   var findings = report.summary(course, best), pinches = List<Pinch>()

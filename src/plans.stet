@@ -22,12 +22,12 @@ const job_count = 8
 pub data Branch {
   pose: Pose,
   standing: Standing,
+  leg_clearance: F32,  // in its last leg, or at the start if it has none
   legs: u32 = 0,
   parent: u32 = 0,    // its plan before its last leg, in the tree's links
   steering: i16 = 0,  // in that leg
   has_stopped: Bool = false,
   ending: Ending = :drives_on,
-  is_in_open: Bool = false,  // whether that leg had ample clearance
 }
 
 // The first lane's angle, and the range that the others are spread over.
@@ -92,14 +92,14 @@ pub fn Tree.new(course: Course, is_cross_checked: Bool) -> Tree {
 pub fn Branch.root(course: Course) -> Branch {
   claim result.steering == 0
 
+  tightest = min(tightest_in(course, course.start, 0).metres, course.ample_clearance)
   has_stopped = course.hose_reaches(course.start)
   Branch {
     pose: course.start,
     has_stopped,
     ending: if has_stopped and course.can_end_at(course.start) { :finished } else { :drives_on },
-    standing: Standing {
-      tightest: min(tightest_in(course, course.start, 0).metres, course.ample_clearance),
-    },
+    standing: Standing { tightest },
+    leg_clearance: tightest,
   }
 }
 
@@ -134,7 +134,7 @@ pub inline fn Branch.extended(
     steering: i16(steering),
     has_stopped: leg.has_stopped,
     ending: leg.ending,
-    is_in_open: leg.tightest >= course.ample_clearance,
+    leg_clearance: leg.tightest,
   }
 }
 

@@ -23,11 +23,11 @@ const most_room = Aim {
 // If it strikes all the same, a centimetre at a gate isn't worth digging out a whole verge.
 const least_digging = Aim { bands: [0.5, 0.25, 0.25, 0.12, 0.06], strain_per_metre: 1000.0 }
 
-// A plan may finish this many legs later than the best one.
+// A plan may stop or finish this many legs later than the best one.
 const spare_legs = 2
 
 // What the best plan does in one leg.
-type Guide { steering: Steering, end_pose: Pose }
+type Guide { steering: Steering, end_pose: Pose, has_stopped: Bool }
 
 fn Aim.ranking(self, course: Course) -> Ranking {
   Ranking { strain_per_metre: @strain_per_metre, enough: course.ample_clearance }
@@ -49,11 +49,15 @@ fn guides(course: Course, plan: Plan) -> List<Guide> {
 
   claim every guide in result { course.vehicle.can_steer(guide.steering) }
 
-  var pose = course.start, all = List<Guide>()
+  var pose = course.start, has_stopped = course.hose_reaches(pose), all = List<Guide>()
   for leg in 0..plan.size + spare_legs {
     steering = plan[min(leg, plan.size - 1)]
-    for _ in 0..leg_steps { pose = advance(course.vehicle, pose, course.arc(steering)) }
-    all.push(Guide { steering, end_pose: pose })
+    for _ in 0..leg_steps {
+      pose = advance(course.vehicle, pose, course.arc(steering))
+      has_stopped = has_stopped or course.hose_reaches(pose)
+    }
+
+    all.push(Guide { steering, end_pose: pose, has_stopped })
   }
 
   all
@@ -94,7 +98,12 @@ fn improve(
   on_the_way = Ranking { ..ranking, enough: best.standing.tightest + band }
   var winner = tree.prune(best), branches: List<Branch> = [Branch.root(course)]
   var kept = List<Branch>(), jitters = List<u16>()
-  for guide in guides(course, tree.plan(winner)) {
+  all = guides(course, tree.plan(winner))
+  for leg, guide in all {
+    if leg > spare_legs and all[leg - spare_legs - 1].has_stopped {
+      branches.retain(branch => branch.has_stopped)
+    }
+
     if branches.is_empty() { break }
     spread = spread_near(course, guide, band)
     jitters.clear()

@@ -235,6 +235,11 @@ pub fn Route.drive(course: Course, take plan: Plan) -> Route {
   Route { plan, poses, stop, exit, gaps, tightest, verdict }
 }
 
+// Takes a route that was driven without the farm's exits, and so is only a way in.
+pub fn Route.as_way_in(take self) -> Route {
+  Route { ..self, verdict: if @verdict is :falls_short { :falls_short } else { :stays_in } }
+}
+
 pub fn Route.end(self) -> Pose { @poses[@poses.size - 1] }
 
 // The way in includes the stop, and is the whole route if there's none.

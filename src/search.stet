@@ -21,7 +21,8 @@ pub data Settings {
   is_cross_checked: Bool = false,
 }
 
-pub data Findings { best: Route, tally: Tally }
+// `has_way_in` says whether any path was found that's clear as far as its stop.
+pub data Findings { best: Route, tally: Tally, has_way_in: Bool }
 
 fn is_preferred(course: Course, a: Branch, b: Branch) -> Bool {
   match (a.ending is :finished, b.ending is :finished) {
@@ -33,11 +34,14 @@ fn is_preferred(course: Course, a: Branch, b: Branch) -> Bool {
 
 type Attempt { found: Branch, plan: Plan, tally: Tally }
 
-fn attempt(course: Course, settings: Settings, number: Int) -> Attempt {
+fn attempt(course: Course, way_in: Plan, settings: Settings, number: Int) -> Attempt {
+  proved require every steering in way_in { course.vehicle.can_steer(steering) }
+
   claim every steering in result.plan { course.vehicle.can_steer(steering) }
 
   var tree = Tree.new(course, settings.is_cross_checked), rng = random.new(number)
-  var found = explore(course, F32(number).cbrt(), settings.budget * number, edit tree, edit rng)
+  var found =
+    explore(course, way_in, F32(number).cbrt(), settings.budget * number, edit tree, edit rng)
   if found.ending is :finished {
     found = refine(course, found, settings.cells + number / 2, edit tree, edit rng)
   }
@@ -45,30 +49,32 @@ fn attempt(course: Course, settings: Settings, number: Int) -> Attempt {
   Attempt { found, plan: tree.plan(found), tally: tree.tally }
 }
 
-// The findings depend only on the arguments, and not on the processor or its number of cores.
-pub fn search(course: Course, settings: Settings) -> Findings {
-  claim result.best.is_measured_on(course)
-  claim every steering in result.best.plan { course.vehicle.can_steer(steering) }
+// Makes each attempt, and replays the best plan. They may follow any part of `way_in`.
+fn best_attempt(course: Course, way_in: Plan, settings: Settings) -> (Route, Tally) {
+  proved require every steering in way_in { course.vehicle.can_steer(steering) }
+
+  claim result.0.is_measured_on(course)
+  claim every steering in result.0.plan { course.vehicle.can_steer(steering) }
 
   // Each attempt's failed plans are counted once.
   claim every obstacle: Obstacle {
-    result.tally.blamed_on(obstacle) == range_list(0, settings.attempts)
-      .sum(i => attempt(course, settings, i + 1).tally.blamed_on(obstacle))
+    result.1.blamed_on(obstacle) == range_list(0, settings.attempts)
+      .sum(i => attempt(course, way_in, settings, i + 1).tally.blamed_on(obstacle))
   }
 
   var best = Branch.root(course), plan = Plan(), tally = Tally.new(course)
 
   // Attempts keep the cores busier side by side, but a lone one's loops run best at the top level.
   attempts: List<Attempt> = if settings.attempts == 1 {
-    [attempt(course, settings, 1)]
+    [attempt(course, way_in, settings, 1)]
   } else {
-    parallel.filled_by(settings.attempts, i => attempt(course, settings, i + 1))
+    parallel.filled_by(settings.attempts, i => attempt(course, way_in, settings, i + 1))
   }
 
   for done, made in attempts {
     invariant every obstacle: Obstacle {
-      tally.blamed_on(obstacle)
-        == range_list(0, done).sum(i => attempt(course, settings, i + 1).tally.blamed_on(obstacle))
+      tally.blamed_on(obstacle) == range_list(0, done)
+        .sum(i => attempt(course, way_in, settings, i + 1).tally.blamed_on(obstacle))
     }
 
     tally.add(made.tally)
@@ -81,7 +87,31 @@ pub fn search(course: Course, settings: Settings) -> Findings {
     panic("the best plan's lanes disagree with the plain version")
   }
 
-  Findings { best: replayed, tally }
+  (replayed, tally)
+}
+
+// Looks for a way in, and then for a whole visit if there's an exit. The findings depend only on
+// the arguments, and not on the processor or its number of cores.
+pub fn search(course: Course, settings: Settings) -> Findings {
+  claim result.best.is_measured_on(course)
+  claim every steering in result.best.plan { course.vehicle.can_steer(steering) }
+
+  if course.farm.exits.is_empty() {
+    (best, tally) = best_attempt(course, [], settings)
+    return Findings { has_way_in: best.verdict is :passes, best, tally }
+  }
+
+  inward_course = course.without_exits()
+  (inward, inward_tally) = best_attempt(inward_course, [], settings)
+  (visit, visit_tally) = best_attempt(course, inward.plan, settings)
+  var tally = inward_tally
+  tally.add(visit_tally)
+  Findings {
+    has_way_in: inward.verdict is :passes
+      or Route.drive(inward_course, visit.plan).verdict is :passes,
+    best: if visit.verdict is :passes | :strikes { visit } else { inward.as_way_in() },
+    tally,
+  }
 }
 
 // A margin that's more than the course calls ample gets a second search, once a path has passed.
@@ -93,14 +123,17 @@ pub fn for_margin(course: Course, settings: Settings, margin: F32) -> Findings {
   claim result.best.verdict == search(course, settings).best.verdict
 
   var findings = search(course, settings)
-  if findings.best.verdict is not :passes or margin <= course.ample_clearance { return findings }
+  is_clear = findings.best.verdict is not :falls_short and findings.best.tightest.metres > 0.0
+  if not is_clear or margin <= course.ample_clearance { return findings }
 
-  second = search(course.with_ample_clearance(margin), settings)
+  stays_in = findings.best.verdict is :stays_in
+  searched = if stays_in { course.without_exits() } else { course }
+  second = search(searched.with_ample_clearance(margin), settings)
   findings.tally.add(second.tally)
-  roomy = Route.drive(course, second.best.plan)
+  roomy = Route.drive(searched, second.best.plan)
   if roomy.verdict is :passes
       and roomy.tightest.metres > findings.best.tightest.metres - most_given_up {
-    findings.best = roomy
+    findings.best = if stays_in { roomy.as_way_in() } else { roomy }
   }
 
   findings

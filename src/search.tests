@@ -80,3 +80,48 @@ test "a large margin gets a path with more room, and both searches are counted" 
   tally.add(usual.tally)
   expect roomy.tally == tally
 }
+
+// A road that's 6 m wide. The rigid tanker stops after 5 m, and can't turn round in it.
+fn dead_end(drawing: Str) -> Course {
+  text =
+    samples.roadside_text("0,-3", "7.98,-3", "exit west road: -60,1 -60,-7 1,-7 1,1\n{drawing}")
+  Course.new(samples.tanker(:rigid), farm.parse(text), 1.0)
+}
+
+test "a dead end doesn't pass, and shows the path that it gets without its exits" {
+  set_time_limit(120s)
+  (course, margin) = (dead_end(""), each(F32(0.25), 1.5))
+  (found, inward) =
+    (for_margin(course, quick, margin), for_margin(course.without_exits(), quick, margin))
+  expect found.has_way_in and found.best.verdict == :stays_in and found.best.exit is none
+  expect found.best.poses == inward.best.poses and found.tally.plans > inward.tally.plans
+}
+
+test "a gate on the way out has its spare room split evenly too, and its strikes counted" {
+  set_time_limit(120s)
+  width = each(2.7, 2.3)
+  text = samples.lane_text("{gate(width)}\n{samples.exit_from(5.0)}")
+    .replace("collect: 11,0", "collect: 4,0")
+  found = search(Course.new(samples.tanker(:rigid), farm.parse(text), 1.0), Settings {
+    ..quick,
+    is_cross_checked: true,
+  })
+
+  expect found.has_way_in and found.best.exit == 0 and found.tally.first_strikes[0] > 0
+  expect found.best.verdict == if width > 2.5 { :passes } else { :strikes }
+  expect F64(found.best.tightest.metres).is_near((width - 2.5) / 2.0, 0.01)
+}
+
+test "no way in is claimed where there's only one that strikes, or none" {
+  set_time_limit(120s)
+  (blockage, verdict) = each((gate(2.1), route.Verdict.strikes), ("fence: 4,-2 4,2", :falls_short))
+  found = search(lane("{blockage}\n{samples.exit_from(0.0)}"), quick)
+  expect found.best.verdict == verdict and not found.has_way_in
+}
+
+test "it turns round in an open field, and leaves the way that it came" {
+  set_time_limit(120s)
+  course = field(:rigid, "collect: 12,0\n{samples.exit_from(-60.0, 1.0)}")
+  best = search(course, Settings { budget: 20_000, cells: 1 }).best
+  expect best.verdict == :passes and best.end()[0].heading.x < 0.0
+}

@@ -218,8 +218,8 @@ fn count_doubtful(
 }
 
 // Puts the children that `Layer.grow` would keep in `kept`, and tallies them all. The layer's
-// branches are to have the links from `first_link` on. If a child could arrive, the winner may
-// change part way through the layer, so this changes neither and returns false.
+// branches are to have the links from `first_link` on. It changes neither, and returns false, if a
+// child could finish and so change the winner part way through, or if only some could have stopped.
 fn Sieve.sift(
   edit self,
   course: Course,
@@ -235,6 +235,10 @@ fn Sieve.sift(
   claim if result { are_within_lock(course, kept) }
   claim if not result { identical(tally, old tally) }
   claim if result and @bounds_held() { layer.is_tallied(course, old tally, tally) }
+
+  if layer.branches.any(branch => branch.has_stopped != layer.branches[0].has_stopped) {
+    return false
+  }
 
   @share_cells((2 * layer.cells + 1).pow(3))
   @scout.ride(course, layer)

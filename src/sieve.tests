@@ -78,3 +78,26 @@ test "it drops the children that jackknife" {
   course = Course.new(stiff, samples.field(:semi, "collect: 40,0").farm, 1.0)
   expect compare(course, 0.5, Standing { tightest: 0.1, strain: 99.0 }, edit rng, cells: 2) == 3
 }
+
+test "after the stop, it's used until a child could get out" {
+  (west, layers) = each((40.0, 3), (1.0, 2), (-2.0, 0))
+  var rng = random.new(1)
+  course = samples.field(:rigid, "collect: 1,0\nfence: -9,1.9 19,1.9\n{samples.exit_from(west)}")
+  expect compare(course, 0.25, Standing { tightest: -0.5, strain: 999.0 }, edit rng) == layers
+}
+
+test "it isn't used while only some of the plans have stopped" {
+  // The hose reaches just those that steer left in the first leg.
+  var rng = random.new(1)
+  course = samples.field(:rigid, "collect: 0.2,3.01\n{samples.exit_from(40.0)}")
+  expect compare(course, 2.0, Standing { tightest: -0.5, strain: 999.0 }, edit rng, cells: 2) == 0
+}
+
+test "it keeps what the plain version does on the way out" (kind: Kind, seed: u32) {
+  var rng = random.new(seed)
+  exit = samples.exit_from(F64(rng.between(-15, 9)))
+  drawing =
+    any_lane(tanker(kind), edit rng).replace("collect: 90,0", "collect: {rng.between(-9, 0)},0")
+  course = Course.new(tanker(kind), farm.parse("{drawing}\n{exit}"), 1.0) catch _ { return }
+  _ = compare(course, 0.5, Standing { tightest: -0.4, strain: 99.0 }, edit rng)
+}
