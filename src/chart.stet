@@ -1,6 +1,7 @@
 // How far a visit still has to go from each square of the track, by a way that goes round the
 // obstacles. It knows nothing of steering, so it only tells the search what to try first.
 import graph { Search, Step }
+import parallel
 import ./course { Course }
 import ./geometry { Point, point }
 import ./hose { is_blocked, Hint }
@@ -14,12 +15,19 @@ const most_squares = 1e6
 const shut_within = 0.71
 
 // In metres. It's added to a straight line's length where the chart shows no way.
-const cut_off = 10_000.0
+const cut_off = 100_000.0
+
+// The metres that a narrow square counts for, so that a long way round is tried before a gap that
+// the tanker can't fit.
+const narrow_toll = 300.0
+
+// A narrow square lies in a gap that's no wider than the tanker.
+type Ground = open | narrow | shut
 
 type Grid { corner: Point, width: F32, columns: Size, rows: Size }
 
-// Each list has the centimetres that are left from each square, where there's a way.
-pub type Chart { grid: Grid, to_exit: List<u32?>, by_stop: List<u32?> }
+// Each list has the metres that are left from each square, where there's a way.
+pub type Chart { grid: Grid, to_exit: List<F32?>, by_stop: List<F32?> }
 
 fn Grid.over(course: Course) -> Grid {
   var bounds = Bounds.of_point(point(0.0, 0.0))
@@ -46,36 +54,44 @@ fn Grid.middle(self, square: Size) -> Point {
   @corner + point(F32(square % @columns), F32(square / @columns)) * @width
 }
 
-fn is_open(course: Course, place: Point, room: F32) -> Bool {
-  var has_room = true
-  course.index.each_near(Bounds.of_point(place).grown(room), barrier => {
-    segment = barrier.segment
-    if (segment.nearest_to(place) - place).length() - segment.radius < room { has_room = false }
+fn Grid.ground(self, course: Course, square: Size) -> Ground {
+  (place, room) = (@middle(square), shut_within * @width)
+  tanker_width =
+    2.0 * (course.vehicle.bodies.map(body => body.half_width).max() else panic("there's a truck"))
+
+  // The way from the middle to the nearest point of each barrier nearby.
+  var ways = List<Point>(), is_shut = false
+  course.index.each_near(Bounds.of_point(place).grown(max(room, tanker_width)), barrier => {
+    to_line = barrier.segment.nearest_to(place) - place
+    metres = to_line.length() - barrier.segment.radius
+    if metres < room { is_shut = true } else { ways.push(to_line * (metres / to_line.length())) }
   })
 
-  has_room
+  if is_shut { return :shut }
+  nearest = ways.min_by(way => way.length()) else return :open
+  is_in_gap = ways.any(way => way.dot(nearest) < 0.0 and (way - nearest).length() <= tanker_width)
+  if is_in_gap { :narrow } else { :open }
 }
 
-fn centimetres(metres: F32) -> Int { whole(100.0 * metres) }
+fn decimetres(metres: F32) -> u32 { u32(whole(10.0 * metres)) }
 
-// Spreads out from the goals, through open squares.
-fn Grid.flood(self, open: [Bool], goals: [Step]) -> List<u32?> {
-  var search = Search.new(open.size), left = List<u32?>.filled(open.size, none)
-  (straight, slanting) = (centimetres(@width), centimetres(1.414 * @width))
+// Spreads out from the goals, and returns the metres that are left from each square that it
+// reaches.
+fn Grid.flood(self, grounds: [Ground], goals: [Step]) -> List<F32?> {
+  var search = Search.new(grounds.size), left = List<F32?>.filled(grounds.size, none)
+  (straight, slanting, toll) =
+    (decimetres(@width), decimetres(1.414 * @width), decimetres(narrow_toll))
 
   // allow(slow-guard): it's checked once for each flood.
   search.start(goals)
   while search.next() is some((square, cost)) {
-    left[square] = u32(cost)
+    left[square] = F32(cost) / 10.0
     for i in 0..9 {
       (east, north) = (i % 3 - 1, i / 3 - 1)
       to = @square(square % @columns + east, square / @columns + north) else continue
-      if open[to] {
-        _ = search.relax(Step {
-          to,
-          cost: u32(if east * north == 0 { straight } else { slanting }),
-        })
-      }
+      if grounds[to] is :shut { continue }
+      length = if east * north == 0 { straight } else { slanting }
+      _ = search.relax(Step { to, cost: if grounds[to] is :narrow { toll } else { length } })
     }
   }
 
@@ -83,48 +99,45 @@ fn Grid.flood(self, open: [Bool], goals: [Step]) -> List<u32?> {
 }
 
 // The metres that are left from a place, by the best of the four squares around it.
-fn Grid.metres_left(self, left: [u32?], place: Point) -> F32? {
+fn Grid.metres_left(self, left: [F32?], place: Point) -> F32? {
   at = (place - @corner) / @width
   var least: F32? = none
   for i in 0..4 {
     square = @square(whole(at.x) + i % 2, whole(at.y) + i / 2) else continue
-    metres = F32(left[square] else continue) / 100.0 + (@middle(square) - place).length()
+    metres = (left[square] else continue) + (@middle(square) - place).length()
     least = min(least else metres, metres)
   }
 
   least
 }
 
-fn Grid.way_out(self, course: Course, to_exit: [u32?], place: Point) -> F32 {
+fn Grid.way_out(self, course: Course, to_exit: [F32?], place: Point) -> F32 {
   @metres_left(to_exit, place)
     else (cut_off + (course.farm.exits.map(exit => exit.distance_from(place)).min() else 0.0))
 }
 
 pub fn Chart.new(course: Course) -> Chart {
   grid = Grid.over(course)
-  open = List.filled_by(
-    grid.columns * grid.rows,
-    square => is_open(course, grid.middle(square), shut_within * grid.width),
-  )
+  grounds = parallel.filled_by(grid.columns * grid.rows, square => grid.ground(course, square))
   var exits = List<Step>(), stops = List<Step>(), hint: Hint? = none
-  for square, is_free in open {
-    if is_free and course.farm.exits.any(exit => exit.is_around(grid.middle(square))) {
+  for square, ground in grounds {
+    if ground is not :shut and course.farm.exits.any(exit => exit.is_around(grid.middle(square))) {
       exits.push(Step { to: square, cost: 0 })
     }
   }
 
-  to_exit = grid.flood(open, exits)
+  to_exit = grid.flood(grounds, exits)
   target = course.farm.collection_point
-  for square, is_free in open {
+  for square, ground in grounds {
     place = grid.middle(square)
-    if is_free
+    if ground is not :shut
         and (place - target).length() <= course.vehicle.hose.length
         and not is_blocked(course.buildings, place, target, edit hint) {
-      stops.push(Step { to: square, cost: u32(centimetres(grid.way_out(course, to_exit, place))) })
+      stops.push(Step { to: square, cost: decimetres(grid.way_out(course, to_exit, place)) })
     }
   }
 
-  by_stop = grid.flood(open, stops)
+  by_stop = grid.flood(grounds, stops)
   Chart { grid, to_exit, by_stop }
 }
 

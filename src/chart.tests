@@ -1,3 +1,4 @@
+import random
 import ./samples { exit_from, field }
 
 fn way_out_from(x: F32, y: F32, drawing: Str) -> F32 {
@@ -27,4 +28,13 @@ test "before the stop, the way goes by a place where the hose reaches" {
   // The hatch is on the shed's far side.
   shed = field(:rigid, "collect: 0,20\n{exit_from(30.0)}\nbuilding: -9,19 50,19 50,20 -9,20")
   expect Chart.new(shed).way_in_and_out(shed, point(0.0, 0.0)).is_near(64.0, 2.0)
+}
+
+test "a gap that's too narrow for the tanker is the way only if there's no other" (seed: u32) {
+  var rng = random.new(seed)
+  (east, south) = (10.0 + rng.float(), rng.float())
+  fence = "fence: {east},-50 {east},{south}\nfence: {east},"
+  expect way_out_from(0.0, 0.0, "{fence}{south + 2.55} {east},40") < 33.0
+  expect 60.0 < way_out_from(0.0, 0.0, "{fence}{south + 2.45} {east},40") < 70.0
+  expect narrow_toll < way_out_from(0.0, 0.0, "{fence}{south + 2.45} {east},50") < cut_off
 }
