@@ -69,10 +69,10 @@ fn run(options: Options) -> Bool {
   course = read_course(options)
   if options.svg is some(file) { check_is_no_input(file, options) }
   settings = Settings { attempts: options.effort, is_cross_checked: options.cross_check }
-  Findings { best, tally, .. } = search.for_margin(course, settings, options.margin)
+  Findings { best, tally, has_way_in } = search.for_margin(course, settings, options.margin)
 
   // Widening wouldn't help a path that doesn't get there.
-  var findings = report.summary(course, best), pinches = List<Pinch>()
+  var findings = report.summary(course, best, has_way_in), pinches = List<Pinch>()
   if best.verdict is not :falls_short {
     pinches = widening.pinches(course, best, options.margin)
     findings += "\n" + report.where_to_widen(course, pinches, options.margin)

@@ -11,13 +11,22 @@ const most_struck_count = 5
 const longest_length = 1e6
 
 const passing_headline = "PASS: this path keeps clear all the way, and stops within hose reach."
+
+const passing_visit_headline =
+  "PASS: this path keeps clear all the way, stops within hose reach, and gets out."
+
 const caveat = "That isn't proof that none exists: the search tries many plans, but not every one."
 
-pub fn headline(verdict: Verdict) -> Text {
+pub fn headline(verdict: Verdict, has_exit: Bool, has_way_in: Bool) -> Text {
   claim result.starts_with("PASS") == (verdict is :passes)
   claim verdict is :passes or result.contains("isn't proof that none exists")
 
-  if verdict is :passes { passing_headline } else { "No passing path was found.\n" + caveat }
+  if verdict is :passes {
+    return if has_exit { passing_visit_headline } else { passing_headline }
+  }
+
+  warning = "No passing path was found.\n" + caveat
+  if has_way_in { warning + "\nA way in was found, but no clear way out." } else { warning }
 }
 
 fn centimetres_down(metres: F64) -> Int {
@@ -69,39 +78,48 @@ pub fn tightest_line(course: Course, route: Route) -> Text {
   }
 }
 
-// It's empty unless the path ends within the hose's length, with a building in the way.
+// It's empty unless the path stops within the hose's length, with a building in the way.
 fn blocked_line(course: Course, route: Route) -> Text {
-  if hose_is_long_enough(course.vehicle, route.end(), course.farm.collection_point)
-      and course.hose_blocker(route.end()) is some(building) {
+  if hose_is_long_enough(course.vehicle, route.at_stop(), course.farm.collection_point)
+      and course.hose_blocker(route.at_stop()) is some(building) {
     "The hose is blocked by {course.farm.names[building]}.\n"
   } else {
     ""
   }
 }
 
+// It's empty unless the path gets out.
+fn way_out_line(course: Course, route: Route) -> Text {
+  name = course.farm.exits[route.exit else return ""].name
+  "It stops after {driven(route.way_in().size - 1)}, and is out by {name} after {driven(route.way_out().size)} more.\n"
+}
+
 // Says which path is shown, and how well it does.
-pub fn summary(course: Course, route: Route) -> Text {
-  claim result.starts_with(headline(route.verdict))
+pub fn summary(course: Course, route: Route, has_way_in: Bool = false) -> Text {
+  claim result.starts_with(headline(route.verdict, not course.farm.exits.is_empty(), has_way_in))
     and result.contains(tightest_line(course, route))
 
   length = driven(route.poses.size - 1)
   sharpest = degrees(route.plan.map(steering => steering.abs()).max() else 0)
-  to_go = (hose_outlet(course.vehicle, route.end()) - course.farm.collection_point).length()
+  to_go = (hose_outlet(course.vehicle, route.at_stop()) - course.farm.collection_point).length()
   which = if route.verdict is :falls_short {
-    "No plan got there, even by running {room(course.deepest_overlap)} over obstacles.\nThe clear path that came nearest is {length} long."
+    none_there = if has_way_in { "Without the exits, no plan" } else { "No plan" }
+    "{none_there} got there, even by running {room(course.deepest_overlap)} over obstacles.\nThe clear path that came nearest is {length} long."
   } else if route.tightest.metres > 0.0 {
     "The best path found is {length} long."
   } else {
     "The best path found runs over obstacles, and is {length} long."
   }
 
+  has_exit = not course.farm.exits.is_empty()
+  none_out = if has_exit and route.exit is none { "No plan got out.\n" } else { "" }
   """
-    {headline(route.verdict)}
+    {headline(route.verdict, has_exit, has_way_in)}
 
-    {which}
+    {none_out}{which}
     It steers up to {sharpest} degrees, of the {degrees(course.vehicle.lock)} allowed.
     It stops with the outlet {to_go.to_fixed(2)} m from the collection point, for a {course.vehicle.hose.length} m hose.
-    {blocked_line(course, route)}{tightest_line(course, route)}
+    {way_out_line(course, route)}{blocked_line(course, route)}{tightest_line(course, route)}
 
     """
 }

@@ -1,5 +1,5 @@
 import ./geometry { point }
-import ./samples { field }
+import ./samples { exit_from, field }
 import ./widening { Spot, pinches }
 
 test room {
@@ -51,6 +51,43 @@ test "a path that strikes or falls short is never called a pass, or a proof" {
 
   expect struck.contains("Tightest clearance: none, as the truck runs into stump at 4.5,1.0.")
   expect short.contains("came nearest is 2.0 m long.\nIt steers up to 1.5 degrees")
+}
+
+test "a whole visit's summary, with the outlet's distance at the stop" {
+  // At the exit the hose is long enough again, but the shed blocks it.
+  shed = "building shed: 7.5,1.505 7.9,1.6 7.9,1.7 7.5,1.7"
+  course = field(:rigid, "collect: 7.22,2.5\n{shed}\n{exit_from(2.98)}")
+  route = Route.drive(course, [0, 0, 0, 0, 0])
+  expect course.hose_blocker(route.end()) is not none
+  expect summary(course, route, true) == """
+    PASS: this path keeps clear all the way, stops within hose reach, and gets out.
+
+    The best path found is 9.0 m long.
+    It steers up to 0.0 degrees, of the 40.0 allowed.
+    It stops with the outlet 2.98 m from the collection point, for a 3 m hose.
+    It stops after 5.6 m, and is out by east road after 3.4 m more.
+    Tightest clearance: 0.25 m, between the truck and shed at 7.5,1.5.
+
+    """
+  expect steering_plan(route).ends_with("8.0 m to    9.0 m    0.0\n")
+}
+
+test "a way in with no clear way out is never called a pass, or a proof" {
+  course = field(:rigid, "collect: 7.98,0\npost stump: 7,1 radius 0\n{exit_from(2.98)}")
+  struck = summary(course, Route.drive(course, [0, 0, 0, 0, 0]), true)
+  stuck = summary(course, Route.drive(course.without_exits(), [0, 0, 0]).as_way_in(), true)
+  warning = "No passing path was found.\n{caveat}\nA way in was found, but no clear way out.\n\n"
+  expect struck.starts_with("{warning}The best path found runs over obstacles, and is 9.0 m long.")
+  expect struck.contains("\nIt stops after 5.0 m, and is out by east road after 4.0 m more.\n")
+  expect stuck.starts_with("{warning}No plan got out.\nThe best path found is 5.0 m long.")
+  expect not stuck.contains("out by")
+
+  short = summary(course, Route.drive(course, [0]))
+  expect short.contains("{caveat}\n\nNo plan got out.\nNo plan got there")
+
+  // The search for a whole visit may find a way in that the one without exits missed.
+  expect summary(course, Route.drive(course, [0]), true)
+    .contains("out.\nWithout the exits, no plan got there")
 }
 
 test "a building is said to block the hose only where the hose is long enough" {
