@@ -3,7 +3,7 @@ import ./course { Course, leg_steps }
 import ./motion { hose_is_long_enough, hose_outlet, step_length }
 import ./plans { Tally }
 import ./route { Route, Verdict }
-import ./widening { Pinch }
+import ./widening { Pinch, Ways }
 
 const most_struck_count = 5
 
@@ -143,12 +143,19 @@ fn advice(course: Course, pinch: Pinch, margin: F32) -> Text {
   "{course.farm.names[pinch.obstacle]} at {place}, by {widening(pinch, margin)}"
 }
 
+table when(ways: Ways) -> Str {
+  :way_in  => ", on the way in"
+  :way_out => ", on the way out"
+  :both    => ", both ways"
+}
+
 fn widening_line(course: Course, number: Int, pinch: Pinch, margin: F32) -> Text {
   claim result.contains(advice(course, pinch, margin))
 
   stretch = if pinch.length() < 1.0 { "" } else { ", along about {pinch.length().to_fixed(0)} m" }
   struck = if pinch.worst.is_struck { " (struck)" } else { "" }
-  "{"{number}".pad_start(4)}. {advice(course, pinch, margin)}{stretch}{struck}\n"
+  ways = if course.farm.exits.is_empty() { "" } else { when(pinch.worst.ways) }
+  "{"{number}".pad_start(4)}. {advice(course, pinch, margin)}{stretch}{struck}{ways}\n"
 }
 
 pub fn where_to_widen(course: Course, pinches: [Pinch], margin: F32) -> Text {

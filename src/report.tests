@@ -17,7 +17,7 @@ test in_metres {
 }
 
 fn widening_for(gap: F32, margin: F32) -> Text {
-  worst = Spot { at: point(0.0, 0.0), gap, is_struck: gap <= 0.0 }
+  worst = Spot { at: point(0.0, 0.0), gap, is_struck: gap <= 0.0, ways: :way_in }
   widening(Pinch { obstacle: 0, worst, spots: [] }, margin)
 }
 
@@ -111,6 +111,20 @@ test "each place to widen has an amount, which is rounded up" {
 
     """
   expect where_to_widen(course, [], 0.25) == "This path has 0.25 m to spare everywhere.\n"
+}
+
+test "with an exit, each place says when it's too close" {
+  // The truck's front is at 5,0 for the stop.
+  posts = "post a: 3,1.305 radius 0\npost b: 8,-1.195 radius 0\npost c: -1.3,-1.355 radius 0"
+  course = field(:rigid, "collect: 7.98,0\n{posts}\n{exit_from(2.98)}")
+  expect where_to_widen(course, pinches(course, Route.drive(course, [0, 0, 0, 0, 0]), 0.25), 0.25)
+    == """
+      To give this path 0.25 m to spare, move these back:
+         1. b at 8.0,-1.2, by 0.31 m (struck), on the way out
+         2. a at 3.0,1.3, by 0.20 m, both ways
+         3. c at -1.3,-1.4, by 0.15 m, on the way in
+
+      """
 }
 
 test "a post on the outside of a turn has to move back past the truck's corner" {

@@ -42,7 +42,7 @@ pub fn Sweep.new(vehicle: Vehicle, poses: [Pose]) -> Sweep {
 }
 
 // Returns the outline that leaves a post the least clearance, if that's under `room`.
-pub fn Sweep.nearest(self, post: Segment, room: F32) -> Rectangle? {
+fn Sweep.nearest(self, post: Segment, room: F32) -> Rectangle? {
   region = Bounds.of_segment(post).grown(room)
   var nearest: Rectangle? = none, least = room
   for run in @runs {
@@ -56,11 +56,16 @@ pub fn Sweep.nearest(self, post: Segment, room: F32) -> Rectangle? {
   nearest
 }
 
+// Returns a post's least clearance, up to `room`.
+pub fn Sweep.gap_to(self, post: Segment, room: F32) -> F32 {
+  clearance(@nearest(post, room) else return room, post)
+}
+
 // Returns how far a post has to move for every outline to leave it this much room.
 //
 // It always follows the direction that has gone least far, so the first to get clear is the
 // shortest. Moving by just what one outline lacks can't skip a place that's clear.
-pub fn Sweep.way_out(self, post: Segment, room: F32) -> F32 {
+pub fn Sweep.move_clear(self, post: Segment, room: F32) -> F32 {
   var in_the_way = @nearest(post, room) else return 0.0
   var distances = [F32(0.0); direction_count]
   loop {

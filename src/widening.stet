@@ -3,7 +3,7 @@ import parallel
 import ./course { Course }
 import ./farm { Barrier, Obstacle }
 import ./geometry { Point, Rectangle, Segment, clearance, contact, relative_to }
-import ./motion { Pose, outline }
+import ./motion { outline }
 import ./nearby { Bounds }
 import ./route { Route, gap_between }
 import ./sweep { Sweep }
@@ -13,21 +13,26 @@ const square_size = 0.5
 
 const steps_per_job = 256
 
-// A way out of the swept ground ends with at least this much room, in metres, so that it can't end
+// A move out of the swept ground ends with at least this much room, in metres, so that it can't end
 // in the notch that a corner leaves between two steps.
 const least_room = 0.25
 
 // A segment's worst point is found to within this many metres.
 const finest_stride = 0.005
 
+// When a route is too close to a place. The stop belongs to the way in.
+pub type Ways = way_in | way_out | both
+
 // A point on an obstacle, and the room that the route leaves there. The obstacle has to move back
 // by as much as `gap` is under the margin.
-pub data Spot { at: Point, gap: F32, is_struck: Bool } where not gap.is_nan()
+pub data Spot { at: Point, gap: F32, is_struck: Bool, ways: Ways } where not gap.is_nan()
 
 // A stretch of one obstacle that's too close.
 pub data Pinch { obstacle: Obstacle, worst: Spot, spots: List<Point> }
 
 type Square { obstacle: Obstacle, column: Int, row: Int }
+
+type Sweeps { whole: Sweep, inward: Sweep, outward: Sweep }
 
 type Spots = Map<Square, Spot>
 
@@ -58,10 +63,18 @@ pub fn Pinch.length(self) -> F32 {
   (bounds.high - bounds.low).length()
 }
 
-// Returns the worse of the two, which counts as struck if either is.
+// Returns the worse of the two, which counts as struck if either is, and has the ways of both.
 fn Spot.merged(self, other: Spot) -> Spot {
   worse = if other.gap < @gap { other } else { self }
-  Spot { ..worse, is_struck: @is_struck or other.is_struck }
+  Spot {
+    ..worse,
+    is_struck: @is_struck or other.is_struck,
+    ways: if @ways == other.ways { @ways } else { :both },
+  }
+}
+
+fn way_at(route: Route, step: Size) -> Ways {
+  if step < route.way_in().size { :way_in } else { :way_out }
 }
 
 fn square_index(metres: F32) -> Int {
@@ -95,7 +108,7 @@ fn cuts_off(body: Rectangle, corner: Point, segment: Segment) -> Bool {
 }
 
 // A corner may be further over a curve than over any one of the short segments that draw it.
-fn mark_corners(edit spots: Spots, body: Rectangle, struck: [Barrier]) {
+fn mark_corners(edit spots: Spots, body: Rectangle, struck: [Barrier], ways: Ways) {
   for corner in body.corners() {
     crossed = struck.first_where(barrier => cuts_off(body, corner, barrier.segment)) else continue
     nearest = struck
@@ -104,29 +117,36 @@ fn mark_corners(edit spots: Spots, body: Rectangle, struck: [Barrier]) {
         .min_by(place => (place - corner).length())
       else panic("the crossed barrier is among them")
     gap = -(nearest - corner).length()
-    mark(edit spots, crossed.obstacle, Spot { at: nearest, gap, is_struck: true })
+    mark(edit spots, crossed.obstacle, Spot { at: nearest, gap, is_struck: true, ways })
   }
 }
 
-fn mark_body(edit spots: Spots, course: Course, body: Rectangle, margin: F32) {
+fn mark_body(edit spots: Spots, course: Course, body: Rectangle, margin: F32, ways: Ways) {
   var struck = List<Barrier>()
   course.index.each_near(Bounds.of_rectangle(body).grown(margin + square_size), barrier => {
     gap = clearance(body, barrier.segment)
     if gap <= 0.0 { struck.push(barrier) }
     if is_too_close(gap, margin) {
       at = contact(body, barrier.segment)
-      mark(edit spots, barrier.obstacle, Spot { at, gap, is_struck: gap <= 0.0 })
+      mark(edit spots, barrier.obstacle, Spot { at, gap, is_struck: gap <= 0.0, ways })
     }
   })
 
-  mark_corners(edit spots, body, struck)
+  mark_corners(edit spots, body, struck, ways)
 }
 
-fn spots_along(course: Course, poses: [Pose], margin: F32) -> Spots {
+// Looks at one job's steps, from `first` on.
+fn spots_along(course: Course, route: Route, first: Size, margin: F32) -> Spots {
   var spots = Spots()
-  for pose in poses {
+  for step in first..min(first + steps_per_job, route.poses.size) {
     for i, body in course.vehicle.bodies {
-      mark_body(edit spots, course, outline(body, pose[i]), margin)
+      mark_body(
+        edit spots,
+        course,
+        outline(body, route.poses[step][i]),
+        margin,
+        way_at(route, step),
+      )
     }
   }
 
@@ -134,15 +154,27 @@ fn spots_along(course: Course, poses: [Pose], margin: F32) -> Spots {
 }
 
 // Returns the spot at this point of a segment, if it's too close.
-fn spot_at(at: Point, segment: Segment, swept: Sweep, margin: F32) -> Spot? {
+fn spot_at(at: Point, segment: Segment, swept: Sweeps, margin: F32) -> Spot? {
   (post, room) = (Segment.post(at, segment.radius), max(margin, least_room))
-  gap = clearance(try swept.nearest(post, room), post)
-  if not is_too_close(gap, margin) { return none }
-  Spot { at, gap: room - swept.way_out(post, room), is_struck: gap <= 0.0 }
+  (gap_in, gap_out) = (swept.inward.gap_to(post, room), swept.outward.gap_to(post, room))
+  ways: Ways = match (is_too_close(gap_in, margin), is_too_close(gap_out, margin)) {
+    (true, true) => :both
+    (true, false) => :way_in
+    (false, true) => :way_out
+    (false, false) => return none
+  }
+
+  // A move away from one way could be towards the other, so it has to leave both at once.
+  Spot {
+    at,
+    gap: room - swept.whole.move_clear(post, room),
+    is_struck: min(gap_in, gap_out) <= 0.0,
+    ways,
+  }
 }
 
 // Tries points all along a segment, and then closes in on the worst, which may lie between them.
-fn spots_on(segment: Segment, swept: Sweep, margin: F32) -> List<Spot> {
+fn spots_on(segment: Segment, swept: Sweeps, margin: F32) -> List<Spot> {
   count = (2.0 * segment.half_length / square_size).ceil().to_int() else panic("it's finite")
   var stride = segment.direction * (segment.half_length / F32(max(count, 1)))
   points = List.filled_by(2 * count + 1, i => segment.middle + stride * F32(i - count))
@@ -161,7 +193,12 @@ fn spots_on(segment: Segment, swept: Sweep, margin: F32) -> List<Spot> {
 
 // Marks how far the barriers have to move to be clear of every step at once.
 fn mark_swept(edit spots: Spots, course: Course, route: Route, margin: F32) {
-  swept = Sweep.new(course.vehicle, route.poses)
+  swept = Sweeps {
+    whole: Sweep.new(course.vehicle, route.poses),
+    inward: Sweep.new(course.vehicle, route.way_in()),
+    outward: Sweep.new(course.vehicle, route.way_out()),
+  }
+
   close = route.gaps.filter(gap => is_too_close(gap.metres, margin))
   for i, found in parallel.map(close, gap => spots_on(gap.barrier.segment, swept, margin)) {
     for spot in found { mark(edit spots, close[i].barrier.obstacle, spot) }
@@ -240,6 +277,7 @@ fn mark_tightest(edit spots: Spots, course: Course, route: Route, margin: F32) {
       at: route.place_of(course, gap),
       gap: gap.metres,
       is_struck: gap.metres <= 0.0,
+      ways: way_at(route, gap.step),
     })
   }
 }
@@ -263,9 +301,9 @@ pub fn pinches(course: Course, route: Route, margin: F32) -> List<Pinch> {
 
   if not is_too_close(route.tightest.metres, margin) { return [] }
   var spots = Spots()
-  for stretch in parallel.map(
-    route.poses.chunks(steps_per_job).list(),
-    poses => spots_along(course, poses, margin),
+  for stretch in parallel.filled_by(
+    route.poses.size.ceil_div(steps_per_job),
+    job => spots_along(course, route, job * steps_per_job, margin),
   ) {
     for square, spot in stretch { mark(edit spots, square.obstacle, spot) }
   }

@@ -1,7 +1,7 @@
 import random
 import ./geometry { offset, point }
 import ./route { Plan }
-import ./samples { field }
+import ./samples { exit_from, field }
 import ./textbook { Place }
 
 // The truck is 2.5 m wide, and its front goes straight from 0,0 to 20,0.
@@ -106,14 +106,18 @@ fn check_widening(kind: samples.Kind, seed: u32) {
 
   course = field(kind, "collect: -40,0\n{shape}")
   margin = F32([0.0, 0.1, 0.25, 1.0, 3.0][rng.below(5)])
-  found = pinches(course, Route.drive(course, plan), margin)
+  check_first_obstacle(course, Route.drive(course, plan), margin, edit rng)
+}
+
+fn check_first_obstacle(course: Course, route: Route, margin: F32, edit rng: random.Rng) {
+  found = pinches(course, route, margin)
 
   // The report rounds it up, past a mere touch.
   lacking = found.first().map(pinch => F64(margin - pinch.worst.gap)) else 0.0
   printed = ((lacking * 100.0).floor() + 1.0) / 100.0
   var swept = List<List<Place>>()
   for i, body in course.vehicle.bodies {
-    for pose in poses {
+    for pose in route.poses {
       swept.push(outline(body, pose[i]).corners().map(at => at.to_f64()))
     }
   }
@@ -151,4 +155,61 @@ test "a place covers all of a wall that's too close, and not just its nearest po
   course = field(:rigid, "collect: 1,0\nfence wall: -20,1.35 20,1.35")
   [pinch] = pinches(course, Route.drive(course, []), 0.25) else panic("expected one place")
   expect pinch.length().is_near(6.4, 0.5)
+}
+
+test "the stop belongs to the way in, and the step after it to the way out" {
+  // The truck stops with its tail at -1,0. Each post is 0.2 m from its side.
+  (east, ways) = each((-1.12, Ways.way_in), (-1.08, :both), (5.12, :both), (5.18, :way_out))
+  course = field(:rigid, "collect: 7.98,0\npost: {east},1.45 radius 0\n{exit_from(2.98)}")
+  expect pinches(course, Route.drive(course, [0, 0, 0, 0, 0]), 0.25).map(pinch => pinch.worst.ways)
+    == [ways]
+}
+
+// The truck stops after 12 m, and then drives a full circle and on, a little to one side of its way
+// in.
+fn looping_plan(edit rng: random.Rng) -> Plan {
+  List.filled_by(26, leg => if 6 <= leg < 22 { 381 + rng.between(-15, 15) } else { 0 })
+}
+
+// A post or a fence stands close to ground that both ways cover.
+fn passed_twice(edit rng: random.Rng) -> Course {
+  (east, south) = (F64(rng.between(30, 110)) / 10.0, F64(rng.between(-18, -8)) / 10.0)
+  shape = if rng.chance(0.5) {
+    "post: {east},{south} radius 0.{rng.below(3)}"
+  } else {
+    "fence: {east},{south} {east + F64(rng.between(-2, 2))},{south - F64(rng.below(2))}"
+  }
+
+  field(:rigid, "collect: 14.98,0\n{shape}\n{exit_from(40.0)}")
+}
+
+test "a place that's passed twice is listed once, with the ways that lack the margin" (seed: u32) {
+  var rng = random.new(seed)
+  course = passed_twice(edit rng)
+  (route, margin) = (Route.drive(course, looping_plan(edit rng)), F32(rng.below(6)) / 10.0)
+  is_close = [route.poses[..=240], route.poses[241..]].map(poses => {
+    poses.any(pose => is_too_close(gap_between(course, pose, 0, course.farm.barriers[0]), margin))
+  })
+
+  found = pinches(course, route, margin).map(pinch => pinch.worst.ways)
+  expect found.any(ways => ways is not :way_out) == is_close[0]
+  expect found.any(ways => ways is not :way_in) == is_close[1]
+  expect found.size <= 1 or course.farm.shapes[0].kind is :fence
+}
+
+test "moving it as listed leaves the margin both ways" (seed: u32) {
+  set_time_limit(120s)
+  var rng = random.new(seed)
+  course = passed_twice(edit rng)
+  route = Route.drive(course, looping_plan(edit rng))
+  check_first_obstacle(course, route, F32([0.0, 0.25, 1.0][rng.below(3)]), edit rng)
+}
+
+test "a post between the two ways can't just be moved from one towards the other" {
+  // The truck's sides pass 3.5 m from the post, on its way east and again as it comes back.
+  course = field(:rigid, "collect: 32.98,0\npost: 14,4.75 radius 0\n{exit_from(45.0)}")
+  plan: Plan =
+    List.filled_by(15, _ => 0) + List.filled_by(7, _ => 400) + [221] + List.filled_by(15, _ => 0)
+  [pinch] = pinches(course, Route.drive(course, plan), 3.7) else panic("expected one place")
+  expect pinch.worst.ways == :both and (3.7 - pinch.worst.gap).is_near(4.75 + 1.25 + 3.7, 0.02)
 }
