@@ -2,7 +2,7 @@
 import ./course { Course }
 import ./farm { Barrier }
 import ./geometry { Point, Rectangle, offset, point }
-import ./motion { outline }
+import ./motion { hose_outlet, outline }
 import ./nearby { Bounds }
 import ./route { Route }
 import ./widening { Pinch }
@@ -11,7 +11,7 @@ const max_columns = 78
 const max_rows = 40
 
 // Metres of the farm to show around the path.
-const surround = 5.0
+pub const surround = 5.0
 
 // A character is about twice as tall as it's wide.
 type Canvas { view: Bounds, column_width: F32, rows: List<List<u8>> }
@@ -36,13 +36,33 @@ fn Canvas.new(view: Bounds) -> Canvas {
   Canvas { view, column_width, rows: List.filled(rows, List.filled(columns, u8(' '))) }
 }
 
-// A place that's out of view isn't drawn.
+// Returns a place's row and column, or none if it's out of view.
+fn Canvas.cell_at(self, place: Point) -> (Size, Size)? {
+  row = try ((@view.high.y - place.y) / (2.0 * @column_width)).floor().to_int(0, @rows.size - 1)
+  (row, try ((place.x - @view.low.x) / @column_width).floor().to_int(0, @rows[row].size - 1))
+}
+
 fn Canvas.plot(edit self, place: Point, mark: u8) {
-  row = ((@view.high.y - place.y) / (2.0 * @column_width)).floor().to_int(0, @rows.size - 1)
-    else return
-  column =
-    ((place.x - @view.low.x) / @column_width).floor().to_int(0, @rows[row].size - 1) else return
-  @rows[row][column] = mark
+  if @cell_at(place) is some((row, column)) { @rows[row][column] = mark }
+}
+
+// On a long lane, one character may cover several marks. This one steps aside if it can.
+fn Canvas.plot_beside_marks(edit self, place: Point, mark: u8) {
+  for step in [
+    point(0.0, 0.0),
+    point(-1.0, 0.0),
+    point(1.0, 0.0),
+    point(0.0, -2.0),
+    point(0.0, 2.0),
+  ] {
+    (row, column) = @cell_at(place + step * @column_width) else continue
+    if @rows[row][column] is ' ' | '.' | ':' | '#' {
+      @rows[row][column] = mark
+      return
+    }
+  }
+
+  @plot(place, mark)
 }
 
 // Visits distances from -half to half, which are close enough that no character is missed.
@@ -98,12 +118,18 @@ pub fn draw(course: Course, route: Route, pinches: [Pinch]) -> Text {
     canvas.plot(pinch.worst.at, if i < 9 { u8(Int('1') + i) } else { '!' })
   }
 
+  var stop_key = ""
+  if not course.farm.exits.is_empty() and route.stop is not none {
+    canvas.plot_beside_marks(hose_outlet(course.vehicle, route.at_stop()), 'H')
+    stop_key = "H the hose's outlet at the stop\n"
+  }
+
   picture = canvas.rows.map(row => row.trim_end().utf8_lossy()).join("\n").trim_chars("\n")
   """
     {picture}
 
     S start   C collection point   # obstacle   . truck   : trailer only
-    Numbers mark places to widen. North is up, and a column is {canvas.column_width.to_fixed(1)} m.
+    {stop_key}Numbers mark places to widen. North is up, and a column is {canvas.column_width.to_fixed(1)} m.
 
     """
 }

@@ -17,3 +17,19 @@ test "a long path still fits a terminal" {
   expect lines.size <= max_rows + 3 and lines.all(line => line.size <= max_columns)
   expect lines[..lines.size - 2].any(line => line.has('C'))
 }
+
+test "with an exit, H marks the outlet at the stop" {
+  // The view is 26 m wide, from 11 m west of the start, so a metre is 3 columns.
+  course = field(:rigid, "collect: 8.08,0\n{samples.exit_from(3.98)}")
+  route = Route.drive(course, [0, 0, 0, 0, 0])
+  line =
+    draw(course, route, []).lines().first_where(each => each.has('S')) else panic("there's a start")
+  expect line.find('H') == 48 and line.find('C') == 57
+  expect not draw(course.without_exits(), route, []).has('H')
+  expect not draw(course, Route.drive(course, [0]), []).has('H')
+}
+
+test "H doesn't hide a mark that's in the same place" {
+  course = field(:rigid, "collect: 2,0\n{samples.exit_from(-9.0)}")
+  expect draw(course, Route.drive(course, []), []).contains("HS")
+}

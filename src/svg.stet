@@ -1,6 +1,7 @@
 // Draws the farm and the swept path to scale, as an SVG picture.
 import markup
 import ./course { Course }
+import ./exits { Exit }
 import ./farm { Farm, Shape }
 import ./geometry { Point, point }
 import ./motion { Pose, hose_outlet, outline }
@@ -26,6 +27,9 @@ const outline_steps = 500
 
 const truck_colour = "#5b9bd5"
 const trailer_colour = "#f2c14e"
+const way_out_colour = "#d9569f"
+const exit_colour = "#0b7a4b"
+const hose_colour = "#6a3d9a"
 const struck_colour = "#d62828"
 const close_colour = "#e07000"
 
@@ -79,26 +83,50 @@ fn Page.body(self, course: Course, pose: Pose, i: Size) -> Text {
 }
 
 // Returns every `interval`th pose, counting back from the last, and the first one too.
-fn sampled(route: Route, interval: Int) -> List<Pose> {
-  var poses: List<Pose> = [route.poses[0]]
-  for back in 0..route.poses.size - interval / 2 by interval {
-    poses.push(route.poses[route.poses.size - 1 - back])
-  }
-
+fn sampled(all: [Pose], interval: Int) -> List<Pose> {
+  var poses: List<Pose> = [all[0]]
+  for back in 0..all.size - interval / 2 by interval { poses.push(all[all.size - 1 - back]) }
   poses
+}
+
+fn Page.tanker(self, course: Course, pose: Pose) -> Text {
+  List.filled_by(course.vehicle.bodies.size, i => @body(course, pose, i)).join("")
 }
 
 // The truck's sweep goes on top, so what shows of the trailers' is where they cut in.
 fn Page.sweep(self, course: Course, route: Route) -> List<Html> {
   var layers = List<Html>(), outlines = ""
   for i in reverse 0..course.vehicle.bodies.size {
-    area = sampled(route, sweep_steps).map(pose => @body(course, pose, i)).join("")
+    area = sampled(route.way_in(), sweep_steps).map(pose => @body(course, pose, i)).join("")
     layers.push("<path d='{area}' fill='{if i == 0 { truck_colour } else { trailer_colour }}'/>\n")
-    outlines += sampled(route, outline_steps).map(pose => @body(course, pose, i)).join("")
+    outlines += sampled(route.poses, outline_steps).map(pose => @body(course, pose, i)).join("")
+  }
+
+  // The way in shows through the way out.
+  if not route.way_out().is_empty() {
+    area = sampled(route.way_out(), sweep_steps).map(pose => @tanker(course, pose)).join("")
+    layers.push("<path d='{area}' fill='{way_out_colour}' fill-opacity='0.55'/>\n")
   }
 
   layers.push("<path d='{outlines}' fill='none' stroke='#16324f' stroke-width='1'/>\n")
   layers
+}
+
+fn Page.stop(self, course: Course, route: Route) -> Html {
+  "<g><title>the tanker at the stop</title><path d='{@tanker(course, route.at_stop())}' fill='white' fill-opacity='0.6' stroke='{hose_colour}' stroke-width='2.5'/></g>\n"
+}
+
+// The point of an exit that's nearest to the route's end is always in view, and has its name.
+fn shown_point(exit: Exit, route: Route) -> Point { exit.nearest_to(route.end()[0].axle) }
+
+fn Page.exit(self, exit: Exit, route: Route) -> Html {
+  label = shown_point(exit, route)
+  anchor = if (label.x - @top_left.x) * @scale < page_width / 2.0 { "start" } else { "end" }
+  """
+    <g><title>{exit.name}</title><path d='{@line(exit.points)}' fill='{exit_colour}' fill-opacity='0.12' fill-rule='evenodd' stroke='{exit_colour}' stroke-width='2' stroke-dasharray='8 4'/></g>
+    <text x='{@x(label)}' y='{@y(label)}' dy='4' font-size='14' font-weight='bold' text-anchor='{anchor}' fill='{exit_colour}' stroke='white' stroke-width='3' paint-order='stroke'>{exit.name}</text>
+
+    """
 }
 
 fn Page.hose(self, course: Course, route: Route) -> Html {
@@ -107,13 +135,13 @@ fn Page.hose(self, course: Course, route: Route) -> Html {
   line = if route.verdict is :falls_short {
     ""
   } else {
-    @line([hose_outlet(course.vehicle, route.end()), target])
+    @line([hose_outlet(course.vehicle, route.at_stop()), target])
   }
 
   """
-    <circle cx='{@x(target)}' cy='{@y(target)}' r='{reach}' fill='none' stroke='#6a3d9a' stroke-dasharray='4 4'/>
-    <path d='{line}' stroke='#6a3d9a' stroke-width='2'/>
-    {@badge(target, "C", "#6a3d9a")}
+    <circle cx='{@x(target)}' cy='{@y(target)}' r='{reach}' fill='none' stroke='{hose_colour}' stroke-dasharray='4 4'/>
+    <path d='{line}' stroke='{hose_colour}' stroke-width='2'/>
+    {@badge(target, "C", hose_colour)}
     """
 }
 
@@ -158,18 +186,30 @@ fn Page.scale_bar(self) -> Html {
 
 // The caption goes below the map, so that the picture can be passed on without the report.
 pub fn draw(course: Course, route: Route, pinches: [Pinch], caption: Str) -> Text {
-  page = Page.new(sketch.view(course, route))
+  var view = sketch.view(course, route)
+  for exit in course.farm.exits {
+    view = view.joined(Bounds.of_point(shown_point(exit, route)).grown(sketch.surround))
+  }
+
+  page = Page.new(view)
   var map: List<Html> = [page.track(course.farm)] + page.sweep(course, route)
   for shape in course.farm.shapes {
     map.push(page.obstacle(shape, course.farm.names[shape.obstacle]))
   }
 
+  has_exit = not course.farm.exits.is_empty()
+  for exit in course.farm.exits { map.push(page.exit(exit, route)) }
+  if has_exit and route.stop is not none { map.push(page.stop(course, route)) }
   map.push(page.hose(course, route))
   map.push(page.badge(point(0.0, 0.0), "S", "#16324f"))
   map.append(page.pinches(pinches, route))
   map.push(page.scale_bar())
 
-  key = "Blue is swept by the truck, and yellow by a trailer only. S is the start, and C the collection point. North is up."
+  var key = "Blue is swept by the truck, and yellow by a trailer only. S is the start, and C the collection point. North is up."
+  if has_exit {
+    key += "\nPink is swept on the way out. Exits are dashed in green, and the tanker at the stop is outlined in purple."
+  }
+
   var words = List<Html>(), y = page.map_height + line_height / 2.0
   for line in "{caption}\n{key}".lines() {
     y += if line.is_empty() { line_height / 2.0 } else { line_height }

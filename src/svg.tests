@@ -13,7 +13,25 @@ test "the picture is to scale, with north up" {
 }
 
 test "a name can't put markup in the picture" {
-  course = field(:drawbar, "collect: 1,0\nbuilding <script> & co: 5,5 6,5 6,6")
+  course =
+    field(:drawbar, "collect: 1,0\nbuilding <script> & co: 5,5 6,5 6,6\nexit <script>: 5,5 6,5 6,6")
   picture = draw(course, Route.drive(course, []), [], "<script>")
   expect picture.contains("&lt;script&gt; &amp; co") and not picture.contains("<script>")
+}
+
+test "it shows the exits, the tanker at the stop, and the way out in its own colour" {
+  // The far exit makes the view 40 m wide, from 11 m west of the start, so a metre is 25 pixels.
+  exits = "exit near: 2.98,-4 12,-4 12,4 2.98,4\nexit far: 24,-4 90,-4 90,4 24,4"
+  course = field(:rigid, "collect: 7.98,0\n{exits}")
+  picture = draw(course, Route.drive(course, [0, 0, 0, 0, 0]), [], "")
+  expect picture.contains("M875.00,256.25 2525.00,256.25 2525.00,56.25 875.00,56.25 875.00,256.25")
+  expect picture.contains(">near</text>") and picture.contains(">far</text>")
+  expect picture.lines().any(
+    line => line.contains("at the stop</title>") and line.contains("M400.00,125.00 250.00,125.00")
+  )
+  expect picture.contains("M400.00,156.25 474.50,156.25")  // the hose
+
+  end = "M500.00,125.00 350.00,125.00"
+  expect picture.lines().any(line => line.contains(way_out_colour) and line.contains(end))
+  expect not picture.lines().any(line => line.contains(truck_colour) and line.contains(end))
 }
