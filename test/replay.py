@@ -37,18 +37,20 @@ def read_vehicle(text):
 
 
 def read_farm(text):
-    lines, buildings = [], []
+    lines, buildings, exits = [], [], []
     for kind, points, numbers in statements(text):
         if kind == "start":
             start, angle = points[0], math.radians(90 - numbers["bearing"])
         elif kind == "collect":
             target = points[0]
+        elif kind == "exit":
+            exits.append(list(zip(points, points[1:] + points[:1])))
         else:
             points += points[:1] if kind in ("building", "post") else []
             lines += [(a, b, numbers.get("radius", 0)) for a, b in zip(points, points[1:])]
             if kind == "building":
                 buildings.append(list(zip(points, points[1:])))
-    return start, angle, target, lines, buildings
+    return start, angle, target, lines, buildings, exits
 
 
 def unit(angle):
@@ -91,10 +93,25 @@ def side(place, a, b):
     return ((b - a).conjugate() * (place - a)).imag
 
 
-def distance(body, frame, a, b):
+def corners_of(body, frame):
     half = body["width"] / 2
     offsets = [(body["nose"], half), (-body["rear"], half), (-body["rear"], -half), (body["nose"], -half)]
-    corners = [frame[0] + frame[1] * complex(*offset) for offset in offsets]
+    return [frame[0] + frame[1] * complex(*offset) for offset in offsets]
+
+
+def is_around(sides, place):
+    return abs(sum(cmath.phase((b - place) / (a - place)) for a, b in sides)) > math.pi
+
+
+def is_out(bodies, pose, exits):
+    corners = [corner for pair in zip(bodies, pose) for corner in corners_of(*pair)]
+    return any(
+        all(is_around(sides, corner) or any(to_line(corner, *side) <= TOLERANCE for side in sides) for corner in corners)
+        for sides in exits)
+
+
+def distance(body, frame, a, b):
+    corners = corners_of(body, frame)
     sides = list(zip(corners, corners[1:] + corners[:1]))
     is_inside = all(side(a, c, d) > 0 for c, d in sides)
     if is_inside or any(side(a, c, d) * side(b, c, d) < 0 > side(c, a, b) * side(d, a, b) for c, d in sides):
@@ -107,7 +124,7 @@ def is_blocked(outlet, target, buildings):
         return False
     end = target + 0.5 * (outlet - target) / abs(outlet - target)
     return any(
-        abs(sum(cmath.phase((b - end) / (a - end)) for a, b in walls)) > math.pi
+        is_around(walls, end)
         or any(side(a, outlet, end) * side(b, outlet, end) <= 0 >= side(outlet, a, b) * side(end, a, b) for a, b in walls)
         for walls in buildings)
 
@@ -120,25 +137,30 @@ def check(vehicle_name, farm_text, should_pass, north_of=-math.inf):
     assert ran.returncode == (0 if should_pass else 1), ran.stdout + ran.stderr
 
     bodies, hose = read_vehicle(vehicle.read_text())
-    start, angle, target, lines, buildings = read_farm(farm_text)
+    start, angle, target, lines, buildings, exits = read_farm(farm_text)
     plan = [float(degrees) for degrees in re.findall(r" m to +\S+ m +(\S+)\n", ran.stdout)]
     assert max(map(abs, plan)) <= bodies[0]["lock"]
 
-    # The length is printed to 0.1 m, so the stop is found again here, and compared with it.
-    tightest = math.inf
+    # The length is printed to 0.1 m, so the stop and the end are found again here, and compared.
+    tightest, stop = math.inf, None
     for steps, pose in enumerate(drive(bodies, start, angle, [s for s in plan for _ in range(40)])):
         for body, frame in zip(bodies, pose):
             near = [line for line in lines if to_line(frame[0], *line[:2]) < 12]
             tightest = min([tightest] + [distance(body, frame, a, b) - radius for a, b, radius in near])
         axle, heading = pose[hose["body"]]
         outlet = axle + heading * complex(bodies[hose["body"]]["nose"] - hose["back"], hose["left"])
-        if abs(outlet - target) <= hose["length"] + TOLERANCE and not all(
+        if stop is None and abs(outlet - target) <= hose["length"] + TOLERANCE and not all(
                 is_blocked(outlet + TOLERANCE * way, target, buildings) for way in (1, 1j, -1, -1j)):
+            stop = steps
+            assert outlet.imag > north_of
+        if stop is not None and (not exits or is_out(bodies, pose, exits)):
             break
     else:
-        raise AssertionError("the hose never reaches")
+        raise AssertionError("the hose never reaches" if stop is None else "it never gets out")
     assert abs(steps * STEP - float(re.search(r"(\S+) m long", ran.stdout)[1])) <= 0.2
-    assert outlet.imag > north_of
+    if exits:
+        way_in, way_out = map(float, re.search(r"stops after (\S+) m, .* after (\S+) m more", ran.stdout).groups())
+        assert abs(stop * STEP - way_in) <= 0.2 and abs((steps - stop) * STEP - way_out) <= 0.3
 
     if should_pass:
         reported = float(re.search(r"Tightest clearance: (\S+) m", ran.stdout)[1])
@@ -201,3 +223,18 @@ for name in ("semi", "drawbar"):
 rails = "fence north rail: 16,0 16,-1.9\nfence south rail: 16,-4.1 16,-6"
 report = check("semi", far_hatch + rails, should_pass=False, north_of=3.5)
 assert sorted(re.findall(r"\d\. (\w+) rail at .* \(struck\)", report)) == ["north", "south"]
+
+# With an exit, the whole visit is checked: round a loop, and round in a yard and back down a lane.
+dairy_loop = (EXAMPLES / "dairy-loop.farm").read_text()
+check("semi", dairy_loop, should_pass=True)
+check("semi", hillside + "exit: -41,1 -41,-7 -16,-7 -16,1", should_pass=True)
+check("drawbar", far_hatch.replace("45,25 -20,25", "45,35 -20,35") + "exit: -51,1 -51,-7 -25,-7 -25,1", should_pass=True, north_of=3.5)
+
+# A gate that's passed twice is listed once, and moving it as the report says lets the tanker in and out.
+narrow = dairy_loop.replace("-9,-1.2", "-9,-1.7").replace("-9,-4.4", "-9,-4.3")
+report = check("semi", narrow, should_pass=False)
+moves = re.findall(r"(\w+) gatepost at \S+ by (\S+) m \(struck\), both ways\n", report)
+assert sorted(post for post, _ in moves) == ["north", "south"] and "A way in" not in report
+by = {post: float(metres) for post, metres in moves}
+widened = narrow.replace("-9,-1.7", f"-9,{-1.7 + by['north']}").replace("-9,-4.3", f"-9,{-4.3 - by['south']}")
+check("semi", widened, should_pass=True)
