@@ -3,7 +3,7 @@ import vectors { Vec2 }
 
 pub type Place = Vec2<F64>
 
-fn distance_to_line(place: Place, start: Place, end: Place) -> F64 {
+pub fn distance_to_line(place: Place, start: Place, end: Place) -> F64 {
   span = end - start
   if span.length() == 0.0 { return (place - start).length() }
   share = ((place - start).dot(span) / span.length_squared()).clamp(0.0, 1.0)

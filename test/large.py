@@ -43,6 +43,10 @@ def winding_track(spacing):
 spacing = float(sys.argv[1]) if len(sys.argv) > 1 else 5
 assert "0.25 m to spare everywhere" in run("a winding track", winding_track(spacing), 0)
 
+# It stops at the start, so the whole track is the way out.
+way_out = "collect: 0,0\nexit: 1900,-99 1990,-99 1990,99 1900,99\n" + winding_track(spacing).split("\n", 2)[2]
+assert "and gets out" in run("a winding way out", way_out, 0)
+
 # The search has to give up by itself, long before it has covered the field.
 report = run("a fenced point in a huge field", """
     collect: 1000,1000
@@ -50,6 +54,16 @@ report = run("a fenced point in a huge field", """
     fence: 980,980 1020,980 1020,1020 980,1020 980,980
     """, 1)
 assert "isn't proof that none exists" in report
+
+# So it does on the way out, here with a finely drawn exit that lies all round the field, just outside it.
+ring = [(1990, i) for i in range(601)] + [(1985, i) for i in range(600, -1, -1)]
+ring = [f"{radius * math.cos(i * math.tau / 600):.3f},{radius * math.sin(i * math.tau / 600):.3f}" for radius, i in ring]
+report = run("an exit beyond a huge field", f"""
+    collect: 1000,1000
+    edge: -1400,-1400 1400,-1400 1400,1400 -1400,1400 -1400,-1400
+    exit: {" ".join(ring)}
+    """, 1)
+assert "isn't proof that none exists" in report and "No plan got out." in report
 
 # The longest hose is long enough almost from the start, and blocked until the tanker is round the shed.
 Path("vehicle").write_text(VEHICLE.read_text().replace("length 6", "length 100"))
