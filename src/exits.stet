@@ -39,12 +39,13 @@ pub fn Exit.new(name: Str, corners: [Point]) -> Exit {
 
 pub fn Exit.is_around(self, place: Point) -> Bool {
   if not @bounds.overlaps(Bounds.of_point(place)) { return false }
-  count = @stretches.sum(stretch => {
+  var is_inside = false
+  for stretch in @stretches {
     is_level = stretch.bounds.low.y <= place.y <= stretch.bounds.high.y
-    if is_level { crossings(stretch.points, place) } else { 0 }
-  })
+    if is_level and crossings(stretch.points, place) % 2 == 1 { is_inside = not is_inside }
+  }
 
-  count % 2 == 1
+  is_inside
 }
 
 // Returns the exit's nearest point, if that's nearer than `metres`. Inside, it's the place itself.

@@ -242,13 +242,8 @@ fn Frontier.lead_in(
   var branch = Branch.root(course), children = List<List<Branch>>()
   for steering in way_in {
     fork = Fork { branch, steerings: spread(edit rng, [steering], -lock, lock) }
-    tree.grow(course, [fork], edit children, child => if child.steering == steering {
-      child
-    } else {
-      none
-    })
-
-    branch = children.flatten().first() else return
+    tree.grow(course, [fork], edit children, child => child)
+    branch = children.flatten().first_where(child => child.steering == steering) else return
     excused = if branch.has_stopped {
       branch
     } else {
@@ -275,6 +270,23 @@ fn Frontier.next_forks(edit self, course: Course, edit rng: random.Rng) -> List<
   }
 
   forks
+}
+
+// Extends the forks, and adds their children. `sightings` is working space.
+fn Frontier.grow(
+  edit self,
+  course: Course,
+  forks: [Fork],
+  edit tree: Tree,
+  edit sightings: List<List<Sighting>>,
+) {
+  proved require @is_within_lock(course) and tree.is_for(course)
+  proved require every fork in forks { fork.is_within_lock(course) }
+
+  claim @is_within_lock(course)
+
+  tree.grow(course, forks, edit sightings, child => @sight(course, child))
+  for batch in sightings { @add_all(course, batch) }
 }
 
 // Returns the roomiest plan that was found to finish, or else the clean one that came nearest. It
@@ -311,8 +323,7 @@ pub fn explore(
     while spent < budget and not frontier.queue.is_empty() and not frontier.is_done() {
       forks = frontier.next_forks(course, edit rng)
       spent += forks.size
-      tree.grow(course, forks, edit sightings, child => frontier.sight(course, child))
-      for batch in sightings { frontier.add_all(course, batch) }
+      frontier.grow(course, forks, edit tree, edit sightings)
     }
 
     if frontier.is_done() { break }

@@ -20,6 +20,7 @@ const caveat = "That isn't proof that none exists: the search tries many plans, 
 pub fn headline(verdict: Verdict, has_exit: Bool, has_way_in: Bool) -> Text {
   claim result.starts_with("PASS") == (verdict is :passes)
   claim verdict is :passes or result.contains("isn't proof that none exists")
+  claim result.contains("A way in was found") == (has_way_in and verdict is not :passes)
 
   if verdict is :passes {
     return if has_exit { passing_visit_headline } else { passing_headline }

@@ -6,7 +6,7 @@ import ./explore { distance_left, explore }
 import ./farm { Obstacle }
 import ./plans { Branch, Tally, Tree }
 import ./refine { is_better, refine }
-import ./route { Plan, Route }
+import ./route { Plan, Route, is_good_visit }
 
 // The metres that a path may give up at its tightest place, for more room elsewhere.
 const most_given_up = 0.01
@@ -49,32 +49,40 @@ fn attempt(course: Course, way_in: Plan, settings: Settings, number: Int) -> Att
   Attempt { found, plan: tree.plan(found), tally: tree.tally }
 }
 
+fn make_attempts(course: Course, way_in: Plan, settings: Settings) -> List<Attempt> {
+  proved require every steering in way_in { course.vehicle.can_steer(steering) }
+
+  claim result.size == settings.attempts
+  claim every made in result {
+    every steering in made.plan { course.vehicle.can_steer(steering) }
+  }
+
+  claim every i, made in result { identical(made, attempt(course, way_in, settings, i + 1)) }
+
+  // Attempts keep the cores busier side by side, but a lone one's loops run best at the top level.
+  if settings.attempts == 1 { return [attempt(course, way_in, settings, 1)] }
+  parallel.filled_by(settings.attempts, i => attempt(course, way_in, settings, i + 1))
+}
+
 // Makes each attempt, and replays the best plan. They may follow any part of `way_in`.
 fn best_attempt(course: Course, way_in: Plan, settings: Settings) -> (Route, Tally) {
   proved require every steering in way_in { course.vehicle.can_steer(steering) }
 
   claim result.0.is_measured_on(course)
+  claim (result.0.verdict is :passes) == is_good_visit(course, result.0.poses)
   claim every steering in result.0.plan { course.vehicle.can_steer(steering) }
 
   // Each attempt's failed plans are counted once.
+  spec all = make_attempts(course, way_in, settings)
   claim every obstacle: Obstacle {
-    result.1.blamed_on(obstacle) == range_list(0, settings.attempts)
-      .sum(i => attempt(course, way_in, settings, i + 1).tally.blamed_on(obstacle))
+    result.1.blamed_on(obstacle) == all.sum(made => made.tally.blamed_on(obstacle))
   }
 
   var best = Branch.root(course), plan = Plan(), tally = Tally.new(course)
-
-  // Attempts keep the cores busier side by side, but a lone one's loops run best at the top level.
-  attempts: List<Attempt> = if settings.attempts == 1 {
-    [attempt(course, way_in, settings, 1)]
-  } else {
-    parallel.filled_by(settings.attempts, i => attempt(course, way_in, settings, i + 1))
-  }
-
+  attempts = make_attempts(course, way_in, settings)
   for done, made in attempts {
     invariant every obstacle: Obstacle {
-      tally.blamed_on(obstacle) == range_list(0, done)
-        .sum(i => attempt(course, way_in, settings, i + 1).tally.blamed_on(obstacle))
+      tally.blamed_on(obstacle) == attempts[..done].sum(each => each.tally.blamed_on(obstacle))
     }
 
     tally.add(made.tally)
@@ -95,14 +103,19 @@ fn best_attempt(course: Course, way_in: Plan, settings: Settings) -> (Route, Tal
 pub fn search(course: Course, settings: Settings) -> Findings {
   claim result.best.is_measured_on(course)
   claim every steering in result.best.plan { course.vehicle.can_steer(steering) }
+  claim if result.best.verdict is :passes { is_good_visit(course, result.best.poses) }
 
-  if course.farm.exits.is_empty() {
-    (best, tally) = best_attempt(course, [], settings)
-    return Findings { has_way_in: best.verdict is :passes, best, tally }
+  // A farm that passes without its exits always has its way in found.
+  claim if best_attempt(course.without_exits(), [], settings).0.verdict is :passes {
+    result.has_way_in
   }
 
   inward_course = course.without_exits()
   (inward, inward_tally) = best_attempt(inward_course, [], settings)
+  if course.farm.exits.is_empty() {
+    return Findings { has_way_in: inward.verdict is :passes, best: inward, tally: inward_tally }
+  }
+
   (visit, visit_tally) = best_attempt(course, inward.plan, settings)
   var tally = inward_tally
   tally.add(visit_tally)
@@ -114,19 +127,24 @@ pub fn search(course: Course, settings: Settings) -> Findings {
   }
 }
 
-// A margin that's more than the course calls ample gets a second search, once a path has passed.
-// That one is coarser, and may miss a tight way through.
+// A margin that's more than the course calls ample gets a second search, once the path that's
+// shown is clear. That one is coarser, and may miss a tight way through.
 pub fn for_margin(course: Course, settings: Settings, margin: F32) -> Findings {
   claim result.best.is_measured_on(course)
+  claim every steering in result.best.plan { course.vehicle.can_steer(steering) }
+
+  // A way in alone is never passed off as a whole visit.
+  claim if result.best.verdict is :passes { is_good_visit(course, result.best.poses) }
+  claim result.has_way_in == search(course, settings).has_way_in
 
   // The margin never decides what passes.
   claim result.best.verdict == search(course, settings).best.verdict
 
   var findings = search(course, settings)
-  is_clear = findings.best.verdict is not :falls_short and findings.best.tightest.metres > 0.0
+  stays_in = findings.best.verdict is :stays_in
+  is_clear = findings.best.verdict is :passes or (stays_in and findings.best.tightest.metres > 0.0)
   if not is_clear or margin <= course.ample_clearance { return findings }
 
-  stays_in = findings.best.verdict is :stays_in
   searched = if stays_in { course.without_exits() } else { course }
   second = search(searched.with_ample_clearance(margin), settings)
   findings.tally.add(second.tally)

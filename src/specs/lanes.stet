@@ -147,6 +147,34 @@ spec fn Outcomes.strike(self, k: Lane) -> Strike? {
   }
 }
 
+proof fn stops_the_same(
+  course: Course,
+  outcomes: Outcomes,
+  trail: Trail,
+  ceilings: Row,
+  k: Lane,
+  from: Outset,
+  arc: Arc,
+  step: Int,
+) {
+  require outcomes.are_right(course, trail, ceilings), is_trail_of(course, trail, k, from, arc)
+  require outcomes.stopped[k] == from.has_stopped, 1 <= step <= leg_steps
+
+  claim has_stopped_by(course, from, arc, step) == (outcomes.stop_step[k] < step)
+
+  prove every earlier in 1..=step {
+    course.hose_reaches(after_steps(course.vehicle, from.pose, arc, earlier))
+      == arrives(course, trail, k, earlier - 1)
+  } by {
+    same_step(course, trail, k, from, arc, earlier - 1)
+  }
+
+  spec stop = outcomes.stop_step[k]
+  if stop < step and not from.has_stopped {
+    prove course.hose_reaches(after_steps(course.vehicle, from.pose, arc, stop + 1))
+  }
+}
+
 proof fn takes_the_same_steps(
   course: Course,
   outcomes: Outcomes,
@@ -168,6 +196,7 @@ proof fn takes_the_same_steps(
     if step <= stop + 1 { must_end(course, from, arc, step) == (step == stop + 1) }
   } by {
     same_step(course, trail, k, from, arc, step - 1)
+    stops_the_same(course, outcomes, trail, ceilings, k, from, arc, step)
   }
 
   prove stop >= leg_steps or must_end(course, from, arc, stop + 1)
