@@ -248,10 +248,7 @@ inline fn Outcomes.leg(self, course: Course, trail: Trail, k: Lane, trial: Trial
     takes_the_same_steps(course, self, trail, ceilings, k, trial.from, arc)
     same_step(course, trail, k, trial.from, arc, last)
     stops_the_same(course, self, trail, ceilings, k, trial.from, arc, last + 1)
-    prove identical(leg.end_pose, after_steps(course.vehicle, trial.from.pose, arc, last + 1))
     prove takes_step(course, trial.from, arc, last + 1)
-    prove (leg.ending is not :drives_on) == must_end(course, trial.from, arc, last + 1)
-    prove ends_rightly(course, trial.from, arc, leg)
   }
 
   leg

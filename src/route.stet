@@ -170,6 +170,8 @@ fn follow(course: Course, plan: [Steering]) -> (List<Pose>, Size?) {
   var stop: Size? = if course.hose_reaches(pose) { 0 } else { none }
   for step in 0..plan.size * leg_steps {
     invariant poses.size == step + 1 and identical(poses[step], pose)
+
+    // The stop so far is the right one, and the visit wasn't finished at any earlier step.
     invariant is_the_stop(course, poses, stop)
     invariant every earlier in 0..step { not is_finished(course, poses[earlier], earlier, stop) }
 

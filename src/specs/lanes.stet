@@ -168,11 +168,6 @@ proof fn stops_the_same(
   } by {
     same_step(course, trail, k, from, arc, earlier - 1)
   }
-
-  spec stop = outcomes.stop_step[k]
-  if stop < step and not from.has_stopped {
-    prove course.hose_reaches(after_steps(course.vehicle, from.pose, arc, stop + 1))
-  }
 }
 
 proof fn takes_the_same_steps(
