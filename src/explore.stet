@@ -45,7 +45,8 @@ type Frontier {
   plans: List<Branch> = [],
   free_slots: List<Slot> = [],
   next_weeding: Size = first_weeding,
-  queue: Heap<Waiting> = Heap(),
+  inbound: Heap<Waiting> = Heap(),
+  outbound: Heap<Waiting> = Heap(),  // the plans that have stopped
   lower_grades: List<List<(Cell, Slot)>> = List.filled(grade_count, []),
   best_grades: Grades = Grades.new(),
   finisher: Sighting? = none,
@@ -129,7 +130,9 @@ inline fn with_slot(cell: u64, value: F32, bits: Int) -> u64 {
 fn Frontier.enqueue(edit self, course: Course, slot: Slot) {
   branch = @plans[slot]
   driven = F32(Int(branch.legs) * leg_steps) * step_length
-  @queue.push(Waiting { priority: driven + eagerness * @way_left(course, branch), slot }, is_sooner)
+  priority = driven + eagerness * @way_left(course, branch)
+  edit queue = if branch.has_stopped { @outbound } else { @inbound }
+  queue.push(Waiting { priority, slot }, is_sooner)
 }
 
 // Its parent's grade was no lower than the one that's being followed, so only its last leg counts.
@@ -254,6 +257,14 @@ fn Frontier.lead_in(
   }
 }
 
+fn Frontier.has_waiting(self) -> Bool { not @inbound.is_empty() or not @outbound.is_empty() }
+
+// The two queues take turns, so that a big yard on one side of the stop can't hold up the other.
+fn Frontier.dequeue(edit self, turn: Size) -> Waiting? {
+  is_outbound = @inbound.is_empty() or (turn % 2 == 1 and not @outbound.is_empty())
+  if is_outbound { @outbound.pop(is_sooner) } else { @inbound.pop(is_sooner) }
+}
+
 fn Frontier.next_forks(edit self, course: Course, edit rng: random.Rng) -> List<Fork> {
   proved require @is_within_lock(course)
 
@@ -261,7 +272,7 @@ fn Frontier.next_forks(edit self, course: Course, edit rng: random.Rng) -> List<
 
   lock = course.vehicle.lock
   var forks = List<Fork>()
-  while forks.size < forks_per_round and @queue.pop(is_sooner) is some(waiting) {
+  while forks.size < forks_per_round and @dequeue(forks.size) is some(waiting) {
     @free_slots.push(waiting.slot)
     forks.push(Fork {
       branch: @plans[waiting.slot],
@@ -320,7 +331,7 @@ pub fn explore(
   for grade in reverse 0..grade_count {
     frontier.open(course, grade)
     var spent = 0
-    while spent < budget and not frontier.queue.is_empty() and not frontier.is_done() {
+    while spent < budget and frontier.has_waiting() and not frontier.is_done() {
       forks = frontier.next_forks(course, edit rng)
       spent += forks.size
       frontier.grow(course, forks, edit tree, edit sightings)

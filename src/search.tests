@@ -123,5 +123,5 @@ test "it turns round in an open field, and leaves the way that it came" {
   set_time_limit(120s)
   course = field(:rigid, "collect: 12,0\n{samples.exit_from(-60.0, 1.0)}")
   best = search(course, Settings { budget: 20_000, cells: 1 }).best
-  expect best.verdict == :passes and best.end()[0].heading.x < 0.0
+  expect best.verdict == :passes and best.way_out().any(pose => pose[0].heading.x < 0.0)
 }

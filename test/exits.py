@@ -94,6 +94,14 @@ assert "out by north road" in run("-30,-3", """
     exit north road: -61,48 -28,48 -28,56 -61,56
     """, 0)
 
+# The dairy is down a lane beyond a big yard, and the only place to turn is further on.
+assert "out by west road" in run("-30,-3", f"""
+    collect: 180,-4
+    edge: -60,0 -60,-6 0,-6 0,-75 150,-75 150,-3 210,-3 215,-18 250,-18
+    edge: 250,-18 250,18 215,18 210,3 150,3 150,75 0,75 0,0 -60,0
+    {WEST}
+    """, 0)
+
 # Attempts run side by side, and the report is the same on one core.
 report = run("-30,-3", loop, 0, "--effort", "2")
 os.environ["STET_CORES"] = "1"
