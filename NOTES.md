@@ -29,7 +29,8 @@ None.
   or later, where every corner of every body is inside one exit's outline.
 - Exits that share a name are each judged by their own outline. A tie goes to the name that's first
   among the exits. An exit that has an obstacle's name has nothing to do with that obstacle.
-- If no plan gets out, the path and widening are those that the farm gets without its exits.
+- If no plan gets out, the path and widening are those that the farm gets without its exits, and each
+  place is "on the way in". If that path falls short, there's no stop to mark.
 - A place to widen is listed once, however often it's passed, with the ways on which any part of it
   lacks the margin. The stop belongs to the way in.
 - No body may overhang an edge. Where overhang is fine, draw the edge further out.
@@ -40,8 +41,9 @@ None.
 - The best path is the one found with the most room at its tightest place, even by a longer way.
   Room beyond 1 m, or beyond a larger margin, earns nothing. It may give up millimetres there for
   more room elsewhere, or for smoother steering.
-- With a margin over 1 m, a farm that passes is searched a second time, for a roomier path. Both
-  searches' plans are counted.
+- With a margin over 1 m, a farm whose path is clear is searched a second time, for a roomier one.
+  Both searches' plans are counted. So are those of the search for a way in, on a farm with an exit.
+- The way out keeps what room it can, even where the way in was tighter. That can add a loop in a yard.
 - If no path passes, the one that's shown may run over obstacles by up to 40% of the smallest body's
   width or length. If even that doesn't get there, it's the clear path that came nearest, and no
   widening is listed.
@@ -56,4 +58,6 @@ None.
 - A dimension that no road vehicle could have is refused, with the range that's allowed. The lock is
   rounded down to a tenth of a degree.
 - The same files and options always give the same report.
+- In the sketch, H moves over by a character if another mark has its place. The SVG takes in at least
+  the nearest part of every exit.
 - `--svg` never replaces one of the input files.

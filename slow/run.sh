@@ -10,6 +10,7 @@ for vehicle in semi drawbar; do
   "$PROGRAM" "$project/examples/$vehicle.vehicle" "$project/examples/hillside.farm" --cross-check > out
 done
 
+"$PROGRAM" "$project/examples/semi.vehicle" "$project/examples/dairy-loop.farm" --cross-check > out
 "$PROGRAM" "$project/examples/semi.vehicle" "$project/examples/hillside.farm" --effort 10 > out
 "$project/slow/round.py" round "$PROGRAM"
 echo passed

@@ -30,6 +30,10 @@ mv out first
 expect_exit 0 "$examples/semi.vehicle" "$examples/hillside.farm"
 diff first out
 
+# The README's example with an exit.
+expect_exit 0 "$examples/semi.vehicle" "$examples/dairy-loop.farm"
+expect_text out '^It stops after 65.8 m, and is out by west road after 99.2 m more.$'
+
 # The built program's lanes agree with the plain version throughout a whole search.
 expect_exit 1 "$examples/semi.vehicle" "$examples/old-gate.farm" --cross-check
 expect_exit 1 "$examples/drawbar.vehicle" "$examples/old-gate.farm" --cross-check --svg gate.svg
