@@ -142,25 +142,29 @@ def check(vehicle_name, farm_text, should_pass, north_of=-math.inf):
     assert max(map(abs, plan)) <= bodies[0]["lock"]
 
     # The length is printed to 0.1 m, so the stop and the end are found again here, and compared.
-    tightest, stop = math.inf, None
+    tightest, stops, has_surely_stopped = math.inf, [], False
     for steps, pose in enumerate(drive(bodies, start, angle, [s for s in plan for _ in range(40)])):
         for body, frame in zip(bodies, pose):
             near = [line for line in lines if to_line(frame[0], *line[:2]) < 12]
             tightest = min([tightest] + [distance(body, frame, a, b) - radius for a, b, radius in near])
         axle, heading = pose[hose["body"]]
         outlet = axle + heading * complex(bodies[hose["body"]]["nose"] - hose["back"], hose["left"])
-        if stop is None and abs(outlet - target) <= hose["length"] + TOLERANCE and not all(
-                is_blocked(outlet + TOLERANCE * way, target, buildings) for way in (1, 1j, -1, -1j)):
-            stop = steps
-            assert outlet.imag > north_of
-        if stop is not None and (not exits or is_out(bodies, pose, exits)):
+        short_by = abs(outlet - target) - hose["length"]
+        if not has_surely_stopped and short_by <= TOLERANCE:
+            blocked = [is_blocked(outlet + TOLERANCE * way, target, buildings) for way in (1, 1j, -1, -1j)]
+            has_surely_stopped = short_by < -TOLERANCE and not any(blocked)
+            if not all(blocked):
+                stops.append(steps * STEP)
+                assert outlet.imag > north_of
+        if stops and (not exits or is_out(bodies, pose, exits)):
             break
     else:
-        raise AssertionError("the hose never reaches" if stop is None else "it never gets out")
+        raise AssertionError("it never gets out" if stops else "the hose never reaches")
     assert abs(steps * STEP - float(re.search(r"(\S+) m long", ran.stdout)[1])) <= 0.2
     if exits:
+        # A path may only graze the hose's reach, so that several steps are too close to call.
         way_in, way_out = map(float, re.search(r"stops after (\S+) m, .* after (\S+) m more", ran.stdout).groups())
-        assert abs(stop * STEP - way_in) <= 0.2 and abs((steps - stop) * STEP - way_out) <= 0.3
+        assert any(abs(stop - way_in) <= 0.051 for stop in stops) and abs(way_in + way_out - steps * STEP) <= 0.2
 
     if should_pass:
         reported = float(re.search(r"Tightest clearance: (\S+) m", ran.stdout)[1])
