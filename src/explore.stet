@@ -135,12 +135,13 @@ fn Frontier.enqueue(edit self, course: Course, slot: Slot) {
   queue.push(Waiting { priority, slot }, is_sooner)
 }
 
-// Its parent's grade was no lower than the one that's being followed, so only its last leg counts.
 // Returns none if `add` could have no use for a plan, now or after adding others. That goes for
 // most plans, and every core can do this at once.
 inline fn Frontier.sight(self, course: Course, branch: Branch) -> Sighting? {
   claim if result is some(found) { identical(found.branch, branch) }
 
+  // Its parent's grade was no lower than the one that's being followed, so only its last leg
+  // counts.
   sighting = Sighting {
     branch,
     cell: cell_of(course, branch, @fineness),

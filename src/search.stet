@@ -106,9 +106,11 @@ pub fn search(course: Course, settings: Settings) -> Findings {
   claim if result.best.verdict is :passes { is_good_visit(course, result.best.poses) }
 
   // A farm that passes without its exits always has its way in found.
-  spec inward_verdict = best_attempt(course.without_exits(), [], settings).0.verdict
-  claim if inward_verdict is :passes { result.has_way_in }
-  claim if course.farm.exits.is_empty() { result.best.verdict == inward_verdict }
+  spec alone = best_attempt(course.without_exits(), [], settings)
+  claim if alone.0.verdict is :passes { result.has_way_in }
+  claim if course.farm.exits.is_empty() {
+    identical(result.best, alone.0) and identical(result.tally, alone.1)
+  }
 
   inward_course = course.without_exits()
   (inward, inward_tally) = best_attempt(inward_course, [], settings)
