@@ -1,7 +1,9 @@
 # Notes
 
 ## Open questions about the spec
-None.
+Should a post's new position have two decimals? With one, plain rounding can put the post back inside
+the margin, as in "at 5.0,-1.4, by 0.03 m, to 5.0,-1.4", and that breaks rule 7. So in just those
+cases, it's given the nearest position with one decimal that leaves the margin.
 
 ## Rules that must always hold
 1. A path that's said to pass never touches anything, with any part of the tanker, at any step.
@@ -14,7 +16,8 @@ None.
    when the path drove on past a place where the hose was blocked.
 6. When no path is found, or no way out, I'm never told that none exists.
 7. If I move an obstacle back as far as I'm told, the path that's drawn has its margin there, both
-   ways.
+   ways. That goes for a post's new position too, as it's printed.
+8. Every listed post that has its name to itself is given a new position, and nothing else is.
 
 ## Other rules
 - The hose is one straight line. A building that it touches or is inside blocks it, apart from its
@@ -50,6 +53,9 @@ None.
 - The widening is for the path that's shown. Another path might need less, or need it elsewhere.
 - A place's widening is the shortest move, in any direction, that leaves the whole swept path its
   margin. Inside a tight turn that can be more than the margin less the clearance.
+- A post's new position is where the listed move takes its centre, with one decimal, unless that
+  would break rule 7. It takes no account of other obstacles, and may be off the track.
+- A post that shares its name only with an exit still has it to itself.
 - Clearances are rounded down to a centimetre, and widening up.
 - A failed path is counted once, for the first obstacle that it strikes. If it strikes two in one
   step, the one that was named first in the drawing is blamed. The five most struck are listed.
