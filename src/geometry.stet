@@ -3,10 +3,21 @@ part specs/geometry, proofs/clearance, proofs/segments
 
 import vectors { Vec2 }
 
+// In metres. It's far beyond any drawing.
+const longest_length = 1e6
+
 // x runs east and y runs north. It's F32 so that a vector holds twice as many lanes.
 pub type Point = Vec2<F32>
 
 pub fn point(x: F32, y: F32) -> Point { Vec2 { x, y } }
+
+pub fn centimetres_down(metres: F64) -> Int {
+  require metres.abs() <= longest_length
+
+  claim F64(result) <= metres * 100.0 <= F64(result + 1)
+
+  (metres * 100.0).floor().to_int() else panic("it's finite")
+}
 
 // A body as seen from above. `heading` is a unit vector along its length.
 pub data Rectangle { centre: Point, heading: Point, half_length: F32, half_width: F32 }

@@ -1,14 +1,12 @@
 // Puts a search's findings into words.
 import ./course { Course, leg_steps }
+import ./geometry { centimetres_down }
 import ./motion { hose_is_long_enough, hose_outlet, step_length }
 import ./plans { Tally }
 import ./route { Route, Verdict }
 import ./widening { Pinch, Ways }
 
 const most_struck_count = 5
-
-// In metres. It's far beyond any drawing.
-const longest_length = 1e6
 
 const passing_headline = "PASS: this path keeps clear all the way, and stops within hose reach."
 
@@ -28,14 +26,6 @@ pub fn headline(verdict: Verdict, has_exit: Bool, has_way_in: Bool) -> Text {
 
   warning = "No passing path was found.\n" + caveat
   if has_way_in { warning + "\nA way in was found, but no clear way out." } else { warning }
-}
-
-fn centimetres_down(metres: F64) -> Int {
-  require metres.abs() <= longest_length
-
-  claim F64(result) <= metres * 100.0 <= F64(result + 1)
-
-  (metres * 100.0).floor().to_int() else panic("it's finite")
 }
 
 fn in_metres(centimetres: Int) -> Text {
@@ -125,15 +115,14 @@ pub fn summary(course: Course, route: Route, has_way_in: Bool = false) -> Text {
     """
 }
 
-// How far a place has to move back. It's rounded up to a centimetre, and past a mere touch.
+// How far a place has to move back.
 pub fn widening(pinch: Pinch, margin: F32) -> Text {
   spec lacking = F64(margin) - F64(pinch.worst.gap)
   claim any printed: Int {
     result == in_metres(printed) and F64(printed - 1) <= lacking * 100.0 <= F64(printed)
   }
 
-  // In F32, the difference could round down past a whole centimetre.
-  in_metres(centimetres_down(F64(margin) - F64(pinch.worst.gap)) + 1)
+  in_metres(pinch.centimetres_to_move(margin))
 }
 
 fn advice(course: Course, pinch: Pinch, margin: F32) -> Text {

@@ -1,7 +1,7 @@
 // The ground that a whole route covers. An obstacle can lie deeper in that than it ever does in one
 // body, as when a turning truck's corner swings out beyond a post.
 import math { tau }
-import ./geometry { Rectangle, Segment, clearance, point }
+import ./geometry { Point, Rectangle, Segment, clearance, point }
 import ./motion { Pose, outline }
 import ./nearby { Bounds }
 import ./vehicle { Vehicle }
@@ -23,6 +23,9 @@ const least_move = 5e-5
 type Run { bounds: Bounds, outlines: List<Rectangle> }
 
 pub type Sweep { runs: List<Run> }
+
+// `direction` is a unit vector, or zero if there's no need to move.
+pub data Move { direction: Point, metres: F32 }
 
 fn Run.new(take outlines: List<Rectangle>) -> Run {
   var bounds = Bounds.of_rectangle(outlines[0])
@@ -61,18 +64,19 @@ pub fn Sweep.gap_to(self, post: Segment, room: F32) -> F32 {
   clearance(@nearest(post, room) else return room, post)
 }
 
-// Returns how far a post has to move for every outline to leave it this much room.
+// Returns the shortest move of a post after which every outline leaves it this much room.
 //
 // It always follows the direction that has gone least far, so the first to get clear is the
 // shortest. Moving by just what one outline lacks can't skip a place that's clear.
-pub fn Sweep.move_clear(self, post: Segment, room: F32) -> F32 {
-  var in_the_way = @nearest(post, room) else return 0.0
+pub fn Sweep.move_clear(self, post: Segment, room: F32) -> Move {
+  var in_the_way = @nearest(post, room) else return Move { direction: point(0.0, 0.0), metres: 0.0 }
   var distances = [F32(0.0); direction_count]
   loop {
     i = distances.find_min_by(distance => distance) else panic("there are directions")
     moved = Segment { ..post, middle: post.middle + directions[i] * distances[i] }
     if clearance(in_the_way, moved) >= room {
-      in_the_way = @nearest(moved, room) else return distances[i]
+      in_the_way = @nearest(moved, room)
+        else return Move { direction: directions[i], metres: distances[i] }
     }
 
     distances[i] += room - clearance(in_the_way, moved) + least_move

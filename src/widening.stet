@@ -2,7 +2,7 @@
 import parallel
 import ./course { Course }
 import ./farm { Barrier, Obstacle }
-import ./geometry { Point, Rectangle, Segment, clearance, contact, relative_to }
+import ./geometry { Point, Rectangle, Segment, centimetres_down, clearance, contact, relative_to }
 import ./motion { outline }
 import ./nearby { Bounds }
 import ./route { Route, gap_between }
@@ -39,6 +39,8 @@ type Spots = Map<Square, Spot>
 // A touch is too close even with no margin.
 pub fn is_too_close(gap: F32, margin: F32) -> Bool { gap <= 0.0 or gap < margin }
 
+pub fn room_after_move(margin: F32) -> F32 { max(margin, least_room) }
+
 // The obstacle is listed, with a gap as small as this one.
 pub spec fn is_listed(found: [Pinch], obstacle: Obstacle, gap: F32) -> Bool {
   any pinch in found { pinch.obstacle == obstacle and pinch.worst.gap <= gap }
@@ -61,6 +63,12 @@ pub fn Pinch.length(self) -> F32 {
   var bounds = Bounds { low: @worst.at, high: @worst.at }
   for spot in @spots { bounds = bounds.joined(Bounds { low: spot, high: spot }) }
   (bounds.high - bounds.low).length()
+}
+
+// The move that's listed. It's rounded up, and past a mere touch.
+pub fn Pinch.centimetres_to_move(self, margin: F32) -> Int {
+  // In F32, the difference could round down past a whole centimetre.
+  centimetres_down(F64(margin) - F64(@worst.gap)) + 1
 }
 
 // Returns the worse of the two, which counts as struck if either is, and has the ways of both.
@@ -155,7 +163,7 @@ fn spots_along(course: Course, route: Route, first: Size, margin: F32) -> Spots 
 
 // Returns the spot at this point of a segment, if it's too close.
 fn spot_at(at: Point, segment: Segment, swept: Sweeps, margin: F32) -> Spot? {
-  (post, room) = (Segment.post(at, segment.radius), max(margin, least_room))
+  (post, room) = (Segment.post(at, segment.radius), room_after_move(margin))
   (gap_in, gap_out) = (swept.inward.gap_to(post, room), swept.outward.gap_to(post, room))
   ways: Ways = match (is_too_close(gap_in, margin), is_too_close(gap_out, margin)) {
     (true, true) => :both
@@ -167,7 +175,7 @@ fn spot_at(at: Point, segment: Segment, swept: Sweeps, margin: F32) -> Spot? {
   // A move away from one way could be towards the other, so it has to leave both at once.
   Spot {
     at,
-    gap: room - swept.whole.move_clear(post, room),
+    gap: room - swept.whole.move_clear(post, room).metres,
     is_struck: min(gap_in, gap_out) <= 0.0,
     ways,
   }
