@@ -36,12 +36,28 @@ pub data Farm {
   exits: List<Exit>,  // in the order that their names first appear
 }
 
+fn Farm.rounded(self, place: Point) -> Vec2<F64> {
+  // Adding 0 turns a -0 into 0.
+  (@start + place.to_f64()).map(metres => metres.round_to(1) + 0.0)
+}
+
 // Returns a point in the drawing's own coordinates, as it's shown to the user.
 pub fn Farm.describe(self, place: Point) -> Text {
-  drawn = @start + place.to_f64()
+  drawn = @rounded(place)
+  "{drawn.x.to_fixed(1)},{drawn.y.to_fixed(1)}"
+}
 
-  // Adding 0 turns a -0 into 0.
-  "{(drawn.x.round_to(1) + 0.0).to_fixed(1)},{(drawn.y.round_to(1) + 0.0).to_fixed(1)}"
+// Returns the point that's read if a place's description is typed into the drawing.
+pub fn Farm.as_described(self, place: Point) -> Point { (@rounded(place) - @start).to_f32() }
+
+// Returns the obstacle's shape, if it's a post that has its name to itself.
+pub fn Farm.lone_post(self, obstacle: Obstacle) -> Shape? {
+  shape = try @shapes.first_where(shape => shape.obstacle == obstacle)
+  if shape.kind is :post and @shapes.count(other => other.obstacle == obstacle) == 1 {
+    shape
+  } else {
+    none
+  }
 }
 
 pub fn Shape.is_building_around(self, place: Point) -> Bool {

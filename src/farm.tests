@@ -1,3 +1,4 @@
+import random
 import ./geometry { point }
 
 const hillside: Str = embed "../examples/hillside.farm"
@@ -38,6 +39,29 @@ test "an exit is named like other shapes, but is no obstacle, even if one has it
   expect farm.exits.map(exit => exit.name) == ["b", "exit on line 7"]
   expect farm.names == ["edge on line 4", "a", "b"] and farm.shapes.size == 3
   expect farm.barriers.size == 6 and farm.is_on_track(point(5.0, 0.0))
+}
+
+test "a described place is read back from the drawing as just the same point" (seed: u32) {
+  var rng = random.new(seed)
+  (x, y) = (F64(rng.between(-999, 999)) / 100.0, 5_800_000.0 * rng.float())
+  edge = "edge: {x},{y} {x},{y + 1.0} {x},{y}"
+  drawing = "start: {x},{y} bearing 0\ncollect: {x},{y}\n{edge}\n"
+  (farm, place) = (parse(drawing), point(F32(rng.float() - 0.5), F32(1900.0 * rng.float())))
+  expect parse("{drawing}post: {farm.describe(place)} radius 0").shapes[1].points
+    == [farm.as_described(place)]
+}
+
+// Says whether the first of these shapes is a post that has its name to itself.
+fn is_lone(shapes: Str) -> Bool { parse("{markers}{square}{shapes}").lone_post(1) is not none }
+
+test is_lone {
+  "post a: 1,1 radius 0\npost b: 1,1 radius 0" => true
+  "post: 1,1 radius 0\npost: 2,2 radius 0"     => true
+  "post a: 1,1 radius 0\nexit a: 0,0 1,0 1,1"  => true
+  "post a: 1,1 radius 0\npost a: 1,1 radius 0" => false
+  "post a: 1,1 radius 0\nfence a: 1,1 2,2"     => false
+  "fence a: 1,1 2,2\npost a: 1,1 radius 0"     => false
+  "fence a: 1,1 1,1"                           => false
 }
 
 test "a second loop of edges makes an island" {

@@ -56,7 +56,7 @@ pub fn tightest_in(course: Course, pose: Pose, step: Size) -> Gap {
   tightest
 }
 
-fn rows_of(poses: [Pose]) -> List<Poses> {
+pub fn rows_of(poses: [Pose]) -> List<Poses> {
   claim are_rows_of(result, poses, poses.size)
 
   var rows = List.filled(poses.size.ceil_div(lane_count), [blank_frames; max_bodies])
@@ -117,7 +117,7 @@ inline fn Gap.lower_to_row(
 }
 
 // Measures every body at every step.
-simd fn tightest_to(course: Course, poses: [Pose], rows: [Poses], barrier: Barrier) -> Gap {
+pub simd fn tightest_to(course: Course, poses: [Pose], rows: [Poses], barrier: Barrier) -> Gap {
   proved require poses.size > 0 and are_rows_of(rows, poses, poses.size)
 
   claim is_tightest_to(course, poses, barrier, result, poses.size)

@@ -84,7 +84,7 @@ pub spec fn is_tightest_to(
 }
 
 // Row i has the poses from step 16 i on, one in each lane.
-spec fn are_rows_of(rows: [Poses], poses: [Pose], end: Int) -> Bool {
+pub spec fn are_rows_of(rows: [Poses], poses: [Pose], end: Int) -> Bool {
   rows.size == poses.size.ceil_div(lane_count) and every step in 0..min(end, poses.size) {
     identical(pose_in(rows[step / lane_count], step % lane_count), poses[step])
   }
