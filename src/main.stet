@@ -6,6 +6,7 @@ import io
 import system
 import ./course { Course }
 import ./farm
+import ./posts
 import ./report
 import ./search { Effort, Findings, Settings }
 import ./sketch
@@ -75,7 +76,8 @@ fn run(options: Options) -> Bool {
   var findings = report.summary(course, best, has_way_in), pinches = List<Pinch>()
   if best.verdict is not :falls_short {
     pinches = widening.pinches(course, best, options.margin)
-    findings += "\n" + report.where_to_widen(course, pinches, options.margin)
+    positions = posts.new_positions(course, best, pinches, options.margin)
+    findings += "\n" + report.where_to_widen(course, pinches, positions, options.margin)
   }
 
   var sections: List<Text> = [

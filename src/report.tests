@@ -1,4 +1,5 @@
 import ./geometry { point }
+import ./posts { new_positions }
 import ./samples { exit_from, field }
 import ./widening { Spot, pinches }
 
@@ -100,31 +101,35 @@ test "a building is said to block the hose only where the hose is long enough" {
   expect not summary(further, Route.drive(further, [])).contains("blocked")
 }
 
+fn listing(course: Course, route: Route) -> Text {
+  found = pinches(course, route, 0.25)
+  where_to_widen(course, found, new_positions(course, route, found, 0.25), 0.25)
+}
+
 test "each place to widen has an amount, which is rounded up" {
   course =
     field(:rigid, "collect: 8.98,0\npost stump: 5,1.149 radius 0\nfence rail: 1,-1.395 4,-1.395")
   route = Route.drive(course, [0, 0, 0])
-  expect where_to_widen(course, pinches(course, route, 0.25), 0.25) == """
+  expect listing(course, route) == """
     To give this path 0.25 m to spare, move these back:
-       1. stump at 5.0,1.1, by 0.36 m (struck)
+       1. stump at 5.0,1.1, by 0.36 m, to 5.0,1.5 (struck)
        2. rail at 1.0,-1.4, by 0.11 m, along about 3 m
 
     """
-  expect where_to_widen(course, [], 0.25) == "This path has 0.25 m to spare everywhere.\n"
+  expect where_to_widen(course, [], [], 0.25) == "This path has 0.25 m to spare everywhere.\n"
 }
 
 test "with an exit, each place says when it's too close" {
   // The truck's front is at 5,0 for the stop.
   posts = "post a: 3,1.305 radius 0\npost b: 8,-1.195 radius 0\npost c: -1.3,-1.355 radius 0"
   course = field(:rigid, "collect: 7.98,0\n{posts}\n{exit_from(2.98)}")
-  expect where_to_widen(course, pinches(course, Route.drive(course, [0, 0, 0, 0, 0]), 0.25), 0.25)
-    == """
-      To give this path 0.25 m to spare, move these back:
-         1. b at 8.0,-1.2, by 0.31 m (struck), on the way out
-         2. a at 3.0,1.3, by 0.20 m, both ways
-         3. c at -1.3,-1.4, by 0.15 m, on the way in
+  expect listing(course, Route.drive(course, [0, 0, 0, 0, 0])) == """
+    To give this path 0.25 m to spare, move these back:
+       1. b at 8.0,-1.2, by 0.31 m, to 8.0,-1.5 (struck), on the way out
+       2. a at 3.0,1.3, by 0.20 m, to 3.0,1.5, both ways
+       3. c at -1.3,-1.4, by 0.15 m, to -1.3,-1.5, on the way in
 
-      """
+    """
 }
 
 test "a post on the outside of a turn has to move back past the truck's corner" {

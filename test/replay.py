@@ -13,6 +13,7 @@ from pathlib import Path
 
 EXAMPLES = Path(__file__).resolve().parent.parent / "examples"
 STEP = 0.05
+MARGIN = 0.25
 SUBSTEPS = 20
 TOLERANCE = 0.003  # metres that the two simulations may differ by
 
@@ -141,12 +142,19 @@ def check(vehicle_name, farm_text, should_pass, north_of=-math.inf):
     plan = [float(degrees) for degrees in re.findall(r" m to +\S+ m +(\S+)\n", ran.stdout)]
     assert max(map(abs, plan)) <= bodies[0]["lock"]
 
+    # Each post's new position has to leave the margin at every step.
+    moved = []
+    for places in re.findall(r" at (\S+), by \S+ m, to ([-\d.]+,[-\d.]+)", ran.stdout):
+        old, new = (complex(*map(float, place.split(","))) for place in places)
+        moved.append((new, min((abs(a - old), radius) for a, b, radius in lines if a == b)[1]))
+
     # The length is printed to 0.1 m, so the stop and the end are found again here, and compared.
     tightest, stops, has_surely_stopped = math.inf, [], False
     for steps, pose in enumerate(drive(bodies, start, angle, [s for s in plan for _ in range(40)])):
         for body, frame in zip(bodies, pose):
             near = [line for line in lines if to_line(frame[0], *line[:2]) < 12]
             tightest = min([tightest] + [distance(body, frame, a, b) - radius for a, b, radius in near])
+            assert all(distance(body, frame, new, new) - radius >= MARGIN - TOLERANCE for new, radius in moved)
         axle, heading = pose[hose["body"]]
         outlet = axle + heading * complex(bodies[hose["body"]]["nose"] - hose["back"], hose["left"])
         short_by = abs(outlet - target) - hose["length"]
@@ -172,6 +180,13 @@ def check(vehicle_name, farm_text, should_pass, north_of=-math.inf):
     else:
         assert tightest <= 0 and "isn't proof that none exists" in ran.stdout
     return ran.stdout
+
+
+def with_posts_moved(farm_text, report):
+    """Types each new position into the drawing."""
+    for name, position in re.findall(r"\d\. (.*) at \S+ by \S+ m, to ([-\d.]+,[-\d.]+)", report):
+        farm_text = re.sub(rf"post {name}: \S+", f"post {name}: {position}", farm_text)
+    return farm_text
 
 
 def is_within(body, frame, place, spare):
@@ -237,8 +252,9 @@ check("drawbar", far_hatch.replace("45,25 -20,25", "45,35 -20,35") + "exit: -51,
 # A gate that's passed twice is listed once, and moving it as the report says lets the tanker in and out.
 narrow = dairy_loop.replace("-9,-1.2", "-9,-1.7").replace("-9,-4.4", "-9,-4.3")
 report = check("semi", narrow, should_pass=False)
-moves = re.findall(r"(\w+) gatepost at \S+ by (\S+) m \(struck\), both ways\n", report)
+moves = re.findall(r"(\w+) gatepost at \S+ by (\S+) m, to \S+ \(struck\), both ways\n", report)
 assert sorted(post for post, _ in moves) == ["north", "south"] and "A way in" not in report
 by = {post: float(metres) for post, metres in moves}
 widened = narrow.replace("-9,-1.7", f"-9,{-1.7 + by['north']}").replace("-9,-4.3", f"-9,{-4.3 - by['south']}")
 check("semi", widened, should_pass=True)
+check("semi", with_posts_moved(narrow, report), should_pass=True)

@@ -33,6 +33,8 @@ diff first out
 # The README's example with an exit.
 expect_exit 0 "$examples/semi.vehicle" "$examples/dairy-loop.farm"
 expect_text out '^It stops after 65.8 m, and is out by west road after 99.2 m more.$'
+expect_text out '^   1. north gatepost at -9.0,-1.2, by 0.08 m, to -9.0,-1.1, both ways$'
+expect_text out '^   2. south gatepost at -9.0,-4.4, by 0.08 m, to -9.0,-4.5, both ways$'
 
 # The built program's lanes agree with the plain version throughout a whole search.
 expect_exit 1 "$examples/semi.vehicle" "$examples/old-gate.farm" --cross-check
