@@ -50,8 +50,19 @@ pub fn Farm.describe(self, place: Point) -> Text {
 // Returns the point that's read if a place's description is typed into the drawing.
 pub fn Farm.as_described(self, place: Point) -> Point { (@rounded(place) - @start).to_f32() }
 
+pub spec fn Farm.is_lone_post(self, obstacle: Obstacle) -> Bool {
+  @shapes.count(shape => shape.obstacle == obstacle) == 1 and every shape in @shapes {
+    if shape.obstacle == obstacle { shape.kind is :post }
+  }
+}
+
 // Returns the obstacle's shape, if it's a post that has its name to itself.
 pub fn Farm.lone_post(self, obstacle: Obstacle) -> Shape? {
+  claim (result is not none) == @is_lone_post(obstacle)
+  claim if result is some(post) {
+    post.obstacle == obstacle and any shape in @shapes { identical(shape, post) }
+  }
+
   shape = try @shapes.first_where(shape => shape.obstacle == obstacle)
   if shape.kind is :post and @shapes.count(other => other.obstacle == obstacle) == 1 {
     shape

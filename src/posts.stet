@@ -27,6 +27,16 @@ fn redrawn(farm: Farm, post: Shape, place: Point) -> Barrier {
   Barrier { segment: Segment.post(farm.as_described(place), post.radius), obstacle: post.obstacle }
 }
 
+// No body touches the barrier at any step, or comes closer than the margin.
+spec fn has_margin(course: Course, poses: [Pose], barrier: Barrier, margin: F32) -> Bool {
+  every step in 0..poses.size {
+    every body in 0..course.vehicle.bodies.size {
+      gap = gap_between(course, poses[step], body, barrier)
+      gap > 0.0 and not (gap < margin)
+    }
+  }
+}
+
 // `in_the_way` has the gaps that ruled out places nearby, whose steps are worth trying first.
 fn Steps.leave_margin(
   self,
@@ -35,6 +45,8 @@ fn Steps.leave_margin(
   margin: F32,
   edit in_the_way: List<Gap>,
 ) -> Bool {
+  claim result == has_margin(course, @poses, barrier, margin)
+
   for gap in in_the_way {
     if is_too_close(gap_between(course, @poses[gap.step], gap.body, barrier), margin) {
       return false
@@ -58,6 +70,11 @@ fn ring(centre: Point, size: Int) -> List<Point> {
 // nearest point of the grid that's clear. That's far off only if the target is in a sliver of clear
 // ground.
 fn Steps.printable_near(self, course: Course, post: Shape, target: Point, margin: F32) -> Point {
+  claim has_margin(course, @poses, redrawn(course.farm, post, result), margin)
+  claim if has_margin(course, @poses, redrawn(course.farm, post, target), margin) {
+    identical(result, target)
+  }
+
   var in_the_way = List<Gap>()
   if @leave_margin(course, redrawn(course.farm, post, target), margin, edit in_the_way) {
     return target
@@ -88,6 +105,19 @@ fn moved_centre(swept: Sweep, post: Shape, pinch: Pinch, margin: F32) -> Point {
 
 // Returns a new position for each place to widen, or none unless it's a post with its own name.
 pub fn new_positions(course: Course, route: Route, pinches: [Pinch], margin: F32) -> List<Point?> {
+  claim result.size == pinches.size
+  claim every i, pinch in pinches {
+    (result[i] is not none) == course.farm.is_lone_post(pinch.obstacle)
+  }
+
+  // A post that's put just where the report says leaves the whole route its margin.
+  claim every i, pinch in pinches {
+    if result[i] is some(place) {
+      course.farm.lone_post(pinch.obstacle) is some(post)
+        and has_margin(course, route.poses, redrawn(course.farm, post, place), margin)
+    }
+  }
+
   if pinches.is_empty() { return [] }
   steps = Steps.new(course, route.poses)
   parallel.map(pinches, pinch => {
