@@ -38,6 +38,7 @@ expect_text out '^   2. south gatepost at -9.0,-4.4, by 0.08 m, to -9.0,-4.5, bo
 
 # The built program's lanes agree with the plain version throughout a whole search.
 expect_exit 1 "$examples/semi.vehicle" "$examples/old-gate.farm" --cross-check
+expect_text out '^   1. west gatepost at -1.8,4.0, by 0.38 m, to -2.2,4.1 (struck)$'
 expect_exit 1 "$examples/drawbar.vehicle" "$examples/old-gate.farm" --cross-check --svg gate.svg
 expect_text out '%.* gatepost$'
 expect_text out '^Of 1,400,832 steering plans tried, 164,234 drove'
