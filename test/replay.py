@@ -258,3 +258,12 @@ by = {post: float(metres) for post, metres in moves}
 widened = narrow.replace("-9,-1.7", f"-9,{-1.7 + by['north']}").replace("-9,-4.3", f"-9,{-4.3 - by['south']}")
 check("semi", widened, should_pass=True)
 check("semi", with_posts_moved(narrow, report), should_pass=True)
+
+# A lane that's 1.9 km long has a narrow gate at its far end, where any drift would have built up.
+check("semi", """
+    start: 0,0 bearing 25
+    collect: 800.26,1723.25
+    edge lane: -10.26,-17.28 809.61,1740.96 813.24,1739.27 -6.64,-18.97 -10.26,-17.28
+    post left: 788.71,1695.54 radius 0.15
+    post right: 791.88,1694.06 radius 0.15
+    """, should_pass=True)
