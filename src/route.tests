@@ -1,5 +1,7 @@
 import random
+import ./farm
 import ./samples { behind_a_shed, exit_from, field }
+import ./textbook { Link, Place, Train }
 import ./vehicle
 
 fn straight(legs: Size) -> Plan { List.filled_by(legs, _ => 0) }
@@ -138,4 +140,52 @@ test "a real route is within the range that the gap's proof covers" (
       }
     }
   }
+}
+
+// Returns the furthest that any corner of the route is from where exact driving puts it, up to the
+// first step that jackknifes or leaves the largest drawing.
+fn drift(tanker: vehicle.Vehicle, bearing: Int, plan: Plan) -> F64 {
+  drawing =
+    "start: 0,0 bearing {bearing}\ncollect: 0,2000\nedge: -99,-99 99,-99 99,99 -99,99 -99,-99"
+  route = Route.drive(Course.new(tanker, farm.parse(drawing), 1.0), plan)
+
+  // The files give these lengths with one decimal.
+  links = tanker.bodies.map(body => Link {
+    wheelbase: F64(body.wheelbase).round_to(1),
+    hitch: F64(body.hitch_behind).round_to(1),
+  })
+
+  angle = F64(90 - bearing).to_radians()
+  nose = F64(tanker.bodies[0].centre_ahead + tanker.bodies[0].half_length)
+  var train = Train { axle: textbook.unit(angle) * -nose, angles: [angle; 3] }, furthest = 0.0
+  for step, pose in route.poses[1..] {
+    if is_jackknifed(tanker, pose) or train.axle.length() > 2000.0 { break }
+    train.drive(links, F64(plan[step / leg_steps]) / 10.0, 0.05)
+    for i, body in tanker.bodies {
+      (axle, heading) = (train.axle_of(links, i), textbook.unit(train.angles[i]))
+      for k, corner in outline(body, pose[i]).corners() {
+        ahead = F64(body.centre_ahead) + F64(body.half_length) * [1.0, -1.0, -1.0, 1.0][k]
+        left = F64(body.half_width) * [1.0, 1.0, -1.0, -1.0][k]
+        exact = axle + Place { x: ahead, y: left }.rotate(heading)
+        furthest = max(furthest, (corner.to_f64() - exact).length())
+      }
+    }
+  }
+
+  furthest
+}
+
+// The plans have straights, slow bends and tight circles, for up to 4 km.
+test "however long a route is, every corner is within 1 mm of where its plan really takes it" (
+  kind: samples.Kind,
+  seed: u32,
+) {
+  set_time_limit(120s)
+  var rng = random.new(seed), plan = Plan()
+  for _ in 0..4 {
+    sharpest = [0, 0, 3, 200][rng.below(4)]
+    plan.grow_by(rng.below(500), rng.between(-sharpest, sharpest))
+  }
+
+  expect drift(samples.tanker(kind), rng.below(360), plan) < 0.001
 }
