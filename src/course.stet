@@ -6,7 +6,9 @@ import ./hose {
   Building, are_buildings_in, blocker, buildings_in, misses_every_wall,
   unblocked_hose_misses_every_wall,
 }
-import ./motion { Arc, Pose, hose_is_long_enough, hose_outlet, lined_up, outline, step_length }
+import ./motion {
+  Arc, FinePose, Pose, hose_is_long_enough, hose_outlet, lined_up, outline, step_length,
+}
 import ./nearby { Index }
 import ./statements { Mistake }
 import ./vehicle { Steering, Vehicle }
@@ -20,7 +22,7 @@ pub type Course {
   pub readonly index: Index,
   pub readonly blocks: Blocks,
   pub readonly buildings: List<Building>,
-  pub readonly start: Pose,
+  pub readonly start: FinePose,
 
   // A leg reports any larger clearance as this one, so obstacles further off can be skipped.
   pub readonly ample_clearance: F32,
@@ -46,12 +48,18 @@ pub data Strike { step: Int, obstacle: Obstacle }
 pub type Ending = drives_on | finished | jackknifed
 
 // Where a leg begins, and whether the hose has reached by then.
-pub data Outset { pose: Pose, has_stopped: Bool = false }
+pub data Outset { pose: FinePose, has_stopped: Bool = false }
 
 // A leg goes on through a strike, so that we can learn how much room was missing. It ends early
 // when the visit is finished or a trailer jackknifes. With an exit, the stop may come part way
-// through it.
-pub data Leg { end_pose: Pose, has_stopped: Bool, ending: Ending, tightest: F32, strike: Strike? }
+// through it. Unless it drives on, its end pose has been rounded.
+pub data Leg {
+  end_pose: FinePose,
+  has_stopped: Bool,
+  ending: Ending,
+  tightest: F32,
+  strike: Strike?,
+}
 
 // Fails unless the whole tanker starts on the track, and clear of everything.
 pub fn Course.new(take vehicle: Vehicle, take farm: Farm, ample_clearance: F32) -> Course {
@@ -59,7 +67,7 @@ pub fn Course.new(take vehicle: Vehicle, take farm: Farm, ample_clearance: F32) 
 
   start = lined_up(vehicle, point(0.0, 0.0), farm.start_heading)
   for i, body in vehicle.bodies {
-    rectangle = outline(body, start[i])
+    rectangle = outline(body, start[i].rounded())
     if farm.barriers.first_where(b => clearance(rectangle, b.segment) <= 0.0) is some(barrier) {
       fail Mistake {
         message: "at the start, the {body.name} touches {farm.names[barrier.obstacle]}",

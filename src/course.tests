@@ -1,4 +1,5 @@
 import random
+import ./motion { rounded }
 import ./samples { field, tanker }
 
 test "the tanker has to start clear of everything" {
@@ -22,7 +23,7 @@ test "the tanker has to start on the track" {
 // The semi's bodies run from -14.3,0 to 0,0, and the trailer is the wider, at 2.55 m.
 fn exit_at_the_start(drawing: Str) -> Text? {
   course = field(:semi, "collect: 9,9\n{drawing}")
-  course.farm.exits[try course.exit_around(course.start)].name
+  course.farm.exits[try course.exit_around(rounded(course.start))].name
 }
 
 test "a tanker is inside an exit only if every corner of every body is" {
@@ -48,7 +49,7 @@ test "the first-named exit wins a tie" {
 
 test "an exit never blocks the hose" {
   course = field(:rigid, "collect: 2,0\nexit: 0.5,-9 9,-9 9,9 0.5,9")
-  expect course.hose_reaches(course.start)
+  expect course.hose_reaches(rounded(course.start))
 }
 
 // The exit covers little but the corners, so the truck's axle is far outside it.
@@ -63,12 +64,12 @@ test "the quick look never misses an exit that a leg ends in" (seed: u32) {
 
   // A spike runs out to each corner from a hub that's far ahead.
   for i, body in vehicle.bodies {
-    for corner in outline(body, pose[i]).corners() {
+    for corner in outline(body, pose[i].rounded()).corners() {
       points.push("900,0 {corner.x - 0.01},{corner.y + 0.002} {corner.x - 0.01},{corner.y - 0.002}")
     }
   }
 
   course = Course.new(vehicle, farm.parse("{drawing}\nexit: {points.join(" ")}"), 1.0)
-  expect course.could_end_near(course.start)
-  expect not course.could_end_near(lined_up(vehicle, point(-99.0, 0.0), point(1.0, 0.0)))
+  expect course.could_end_near(rounded(course.start))
+  expect not course.could_end_near(rounded(lined_up(vehicle, point(-99.0, 0.0), point(1.0, 0.0))))
 }

@@ -7,7 +7,7 @@ import random
 import ./chart { Chart }
 import ./course { Course, leg_steps }
 import ./geometry { relative_to }
-import ./motion { hose_outlet, step_length }
+import ./motion { hose_outlet, rounded, step_length }
 import ./plans { Branch, Fork, Tree, are_within_lock, spread }
 import ./vehicle { Steering }
 import ./visited { Cell, Grades }
@@ -88,16 +88,16 @@ pub proof fn clean_plans_go_first(course: Course, clean: F32, struck: F32) {
 // The distance to the collection point, which is 0 once the tanker has stopped.
 pub fn distance_left(course: Course, branch: Branch) -> F32 {
   if branch.has_stopped { return 0.0 }
-  (hose_outlet(course.vehicle, branch.pose) - course.farm.collection_point).length()
+  (hose_outlet(course.vehicle, rounded(branch.pose)) - course.farm.collection_point).length()
 }
 
 // How far the visit still has to go, roughly.
 fn Frontier.way_left(self, course: Course, branch: Branch) -> F32 {
   chart = @chart else return distance_left(course, branch)
   if branch.has_stopped {
-    chart.way_out(course, branch.pose[course.vehicle.bodies.size - 1].axle)
+    chart.way_out(course, branch.pose[course.vehicle.bodies.size - 1].rounded().axle)
   } else {
-    chart.way_in_and_out(course, hose_outlet(course.vehicle, branch.pose))
+    chart.way_in_and_out(course, hose_outlet(course.vehicle, rounded(branch.pose)))
   }
 }
 
@@ -107,13 +107,14 @@ fn Frontier.way_left(self, course: Course, branch: Branch) -> F32 {
 inline fn cell_of(course: Course, branch: Branch, fineness: Fineness) -> Cell {
   is_in_open = branch.legs > 0 and branch.leg_clearance >= course.ample_clearance
   scale = if is_in_open { fineness } else { 2.0 * fineness }
-  truck = branch.pose[0]
+  pose = rounded(branch.pose)
+  truck = pose[0]
   var cell = 2 * u64(branch.has_stopped) + u64(is_in_open)
   cell = with_slot(with_slot(cell, truck.axle.x * scale, 16), truck.axle.y * scale, 16)
   cell =
     with_slot(with_slot(cell, truck.heading.x * 4.0 * scale, 6), truck.heading.y * 4.0 * scale, 6)
   for i in 1..course.vehicle.bodies.size {
-    fold = relative_to(branch.pose[i - 1].heading, branch.pose[i].heading).y
+    fold = relative_to(pose[i - 1].heading, pose[i].heading).y
     cell = with_slot(cell, fold * 2.5 * scale, 6)
   }
 

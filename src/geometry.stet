@@ -9,6 +9,9 @@ const longest_length = 1e6
 // x runs east and y runs north. It's F32 so that a vector holds twice as many lanes.
 pub type Point = Vec2<F32>
 
+// For the tanker's place while it's driven, where an F32's rounding would build up step by step.
+pub type FinePoint = Vec2<F64>
+
 pub fn point(x: F32, y: F32) -> Point { Vec2 { x, y } }
 
 pub fn centimetres_down(metres: F64) -> Int {

@@ -9,10 +9,12 @@ import ./course { Course, Leg, Outset, Strike, leg_steps }
 import ./farm { Obstacle }
 import ./geometry { Point, point }
 import ./hose { Hint, is_blocked }
-import ./motion { Arc, Pose, after_steps, is_jackknifed }
+import ./motion { Arc, FinePose, after_steps, fine_after, is_jackknifed, rounded, widened }
 import ./passage { could_arrive, could_fold }
 import ./rigs { Rig, record_leg }
-import ./rows { Lane, Poses, Row, StepRow, Trail, blank_frames, lane_count, never_step, pose_in }
+import ./rows {
+  Lane, Poses, Row, StepRow, Trail, blank_frames, fine_pose_in, lane_count, never_step, pose_in,
+}
 import ./strikes {
   ends_rightly, hits, is_first_strike, is_touching, must_end, has_stopped_by, takes_step, touches,
 }
@@ -211,33 +213,60 @@ simd fn Driver.outcomes(edit self, course: Course, rig: Size, stopped: Stopped) 
   Outcomes { contacts, fold_step, stopped, stop_step, finish_step, last_step }
 }
 
-inline fn Outcomes.leg(self, course: Course, trail: Trail, k: Lane, trial: Trial) -> Leg {
+// `onward` is where the lane is after all its steps.
+inline fn Outcomes.leg(
+  self,
+  course: Course,
+  trail: Trail,
+  k: Lane,
+  trial: Trial,
+  onward: FinePose,
+) -> Leg {
   claim every ceilings: Row {
     if @are_right(course, trail, ceilings)
-        and trial.is_in(course, trail, ceilings, k)
+        and trial.is_in(course, trail, ceilings, k, onward)
         and @stopped[k] == trial.from.has_stopped {
       trial.gives(course, result)
     }
   }
 
   var leg = Leg {
-    end_pose: trial.from.pose,
+    end_pose: onward,
     has_stopped: @stop_step[k] <= @last_step[k],
     ending: :drives_on,
     tightest: @contacts.tightest[k],
     strike: none,
   }
 
-  for i in 0..course.vehicle.bodies.size { leg.end_pose[i] = trail[@last_step[k]][i].lane(k) }
   if @finish_step[k] == @last_step[k] { leg.ending = :finished }
   if @fold_step[k] == @last_step[k] { leg.ending = :jackknifed }
+  if leg.ending is not :drives_on {
+    var end = rounded(onward)
+    for i in 0..course.vehicle.bodies.size { end[i] = trail[@last_step[k]][i].lane(k) }
+    prove every ceilings: Row {
+      if trial.is_in(course, trail, ceilings, k, onward) {
+        identical(
+          end,
+          after_steps(
+            course.vehicle,
+            trial.from.pose,
+            course.arc(trial.steering),
+            @last_step[k] + 1,
+          ),
+        )
+      }
+    }
+
+    leg.end_pose = widened(end)
+  }
+
   if @contacts.strike_step[k] != never_step {
     leg.strike = Strike { step: Int(@contacts.strike_step[k]) + 1, obstacle: @contacts.obstacle[k] }
   }
 
   prove every ceilings: Row {
     if @are_right(course, trail, ceilings)
-        and trial.is_in(course, trail, ceilings, k)
+        and trial.is_in(course, trail, ceilings, k, onward)
         and @stopped[k] == trial.from.has_stopped {
       trial.gives(course, leg)
     }
@@ -280,9 +309,18 @@ pub spec fn Driver.has_driven(self, course: Course, trials: [Trial]) -> Bool {
 
 // Adds the legs of a rig that has just been driven.
 inline fn Driver.unload(edit self, course: Course, rig: Size, trials: [Trial]) {
-  proved require @has_driven(course, trials) and rig < @trails.size and rig < @ceilings.size
+  proved require @has_driven(course, trials)
+    and rig < @rigs.size
+    and rig < @trails.size
+    and rig < @ceilings.size
   proved require every k in 0..min(lane_count, trials.size - @legs.size) {
-    trials[@legs.size + k].is_in(course, @trails[rig], @ceilings[rig], k)
+    trials[@legs.size + k].is_in(
+      course,
+      @trails[rig],
+      @ceilings[rig],
+      k,
+      fine_pose_in(@rigs[rig].poses, k),
+    )
   }
 
   claim @has_driven(course, trials) and @legs.size == min(old @legs.size + lane_count, trials.size)
@@ -299,7 +337,8 @@ inline fn Driver.unload(edit self, course: Course, rig: Size, trials: [Trial]) {
   for k in 0..min(lane_count, trials.size - first) {
     invariant @has_driven(course, trials) and @legs.size == first + k
 
-    @legs.push(outcomes.leg(course, @trails[rig], k, trials[first + k]))
+    onward = fine_pose_in(@rigs[rig].poses, k)
+    @legs.push(outcomes.leg(course, @trails[rig], k, trials[first + k], onward))
   }
 }
 

@@ -6,7 +6,7 @@ part specs/layers
 import ./course { Course }
 import ./farm { Obstacle }
 import ./geometry { relative_to }
-import ./motion { Frame, Pose }
+import ./motion { Frame, Pose, rounded }
 import ./plans { Branch, Fork, Spread, Tally, Tree, are_within_lock }
 import ./ranking { Ranking, Standing }
 import ./rows { lane_count }
@@ -91,7 +91,7 @@ pub fn Layer.grow(self, course: Course, edit winner: Branch, edit tree: Tree) ->
       if not @ranking.prefers(child.standing, winner.standing) { continue }
       if child.ending is :finished {
         winner = child
-      } else if @cell_of(course, child.pose) is some(cell) {
+      } else if @cell_of(course, rounded(child.pose)) is some(cell) {
         edit holder = kept.get_or_insert((child.has_stopped, cell), child)
         if @on_the_way.prefers(child.standing, holder.standing) { holder = child }
       }

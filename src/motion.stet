@@ -1,7 +1,9 @@
 // How the linked bodies move. At a crawl no wheel slips sideways, so speed and weight play no part.
 part specs/motion, proofs/rounding
 
-import ./geometry { Point, Rectangle, along, is_unit, length_of, nudging_changes_little, offset }
+import ./geometry {
+  FinePoint, Point, Rectangle, is_unit, length_of, nudging_changes_little, offset,
+}
 import ./vehicle { Body, Hose, Steering, Vehicle, max_bodies }
 
 // How far the truck's rear axle moves in a step, in metres.
@@ -13,29 +15,48 @@ pub data Frame { axle: Point, heading: Point }
 // Where every body is. The frames past the vehicle's last body mean nothing, and never change.
 pub type Pose = [Frame; max_bodies]
 
+// Each step goes on from a fine pose. What's measured is that pose rounded, which is never driven
+// on, so its error doesn't grow with the path's length.
+pub data FineFrame { axle: FinePoint, heading: FinePoint }
+pub type FinePose = [FineFrame; max_bodies]
+
+pub fn FineFrame.rounded(self) -> Frame {
+  claim if @is_in_range() { result.is_in_range() and is_rounding_of(self, result) }
+
+  Frame { axle: @axle.to_f32(), heading: @heading.to_f32() }
+}
+
+pub fn rounded(pose: FinePose) -> Pose { [pose[0].rounded(), pose[1].rounded(), pose[2].rounded()] }
+
+pub fn Frame.widened(self) -> FineFrame {
+  FineFrame { axle: @axle.to_f64(), heading: @heading.to_f64() }
+}
+
+pub fn widened(pose: Pose) -> FinePose { [pose[0].widened(), pose[1].widened(), pose[2].widened()] }
+
 // One step of the truck along a circle, as seen from its own frame.
-pub data Arc { ahead: F32, left: F32, turn_cosine: F32, turn_sine: F32 }
+pub data Arc { ahead: F64, left: F64, turn_cosine: F64, turn_sine: F64 }
 
 pub fn Arc.of(truck: Body, steering: Steering) -> Arc {
   if steering == 0 {
     return Arc { ahead: step_length, left: 0.0, turn_cosine: 1.0, turn_sine: 0.0 }
   }
 
-  radius = F64(truck.wheelbase) / (F64(steering) / 10.0).to_radians().tan()
+  radius = truck.wheelbase / (F64(steering) / 10.0).to_radians().tan()
   turn = step_length / radius
   Arc {
-    ahead: F32(radius * turn.sin()),
-    left: F32(radius * (1.0 - turn.cos())),
-    turn_cosine: F32(turn.cos()),
-    turn_sine: F32(turn.sin()),
+    ahead: radius * turn.sin(),
+    left: radius * (1.0 - turn.cos()),
+    turn_cosine: turn.cos(),
+    turn_sine: turn.sin(),
   }
 }
 
 // Returns the pose with the bodies in line, and the middle of the truck's front at `bumper`.
-pub fn lined_up(vehicle: Vehicle, bumper: Point, heading: Point) -> Pose {
-  truck = vehicle.bodies[0]
-  axle = bumper - heading * (truck.centre_ahead + truck.half_length)
-  var pose = [Frame { axle, heading }; max_bodies]
+pub fn lined_up(vehicle: Vehicle, bumper: Point, direction: Point) -> FinePose {
+  (truck, heading) = (vehicle.bodies[0], direction.to_f64())
+  axle = bumper.to_f64() - heading * F64(truck.centre_ahead + truck.half_length)
+  var pose = [FineFrame { axle, heading }; max_bodies]
   for i in 1..vehicle.bodies.size {
     trailer = vehicle.bodies[i]
     pose[i].axle = pose[i - 1].axle - heading * (trailer.hitch_behind + trailer.wheelbase)
@@ -44,33 +65,41 @@ pub fn lined_up(vehicle: Vehicle, bumper: Point, heading: Point) -> Pose {
   pose
 }
 
-pub fn Frame.steered(self, arc: Arc) -> Frame {
+pub fn FineFrame.steered(self, arc: Arc) -> FineFrame {
   claim if @is_in_range() and arc.is_step() { is_steered(self, arc, result) }
 
-  turned = along(@heading, arc.turn_cosine, arc.turn_sine)
+  FinePoint { x, y } = @heading
+  travel = FinePoint { x: x * arc.ahead - y * arc.left, y: y * arc.ahead + x * arc.left }
+  turned = FinePoint {
+    x: x * arc.turn_cosine - y * arc.turn_sine,
+    y: y * arc.turn_cosine + x * arc.turn_sine,
+  }
 
   // One Newton step keeps the heading's length at 1, which rounding would let drift.
   correction = 1.5 - 0.5 * (turned.x * turned.x + turned.y * turned.y)
   proof if @is_in_range() and arc.is_step() {
-    heading_turns(@heading, arc.turn_cosine, arc.turn_sine)
+    turn_keeps_a_unit(@heading, arc.turn_cosine, arc.turn_sine)
+    correction_restores_a_unit(turned)
   }
 
-  Frame { axle: offset(@axle, @heading, arc.ahead, arc.left), heading: turned * correction }
+  FineFrame { axle: @axle + travel, heading: turned * correction }
 }
 
 // Follows the towing body to its new frame. The axle moves along the mean of the old and new
 // headings. Just pointing it at the coupling would misplace it by centimetres in a tight turn.
-pub fn Frame.towed(self, trailer: Body, tower: Frame) -> Frame {
-  // The trailer stays on its hitch, to 1 mm, and its heading stays a unit vector.
+pub fn FineFrame.towed(self, trailer: Body, tower: FineFrame) -> FineFrame {
+  // The trailer stays on its hitch, and its heading stays a unit vector.
   claim if @can_follow(trailer, tower) {
-    is_hitched(result, trailer, tower, 0.001) and is_unit(result.heading, 1e-6)
+    is_hitched(result, trailer, tower, 1e-9) and is_fine_unit(result.heading, 5e-7)
   }
 
   coupling = tower.axle - tower.heading * trailer.hitch_behind
   pull = coupling - @axle
   travel = pull.x * @heading.x + pull.y * @heading.y - trailer.wheelbase
   aim = pull - @heading * (0.5 * travel)
-  heading = aim * (1.0 / (aim.x * aim.x + aim.y * aim.y).sqrt())
+
+  // An F32's square root and division are much quicker, and can't change the direction.
+  heading = aim * F64(1.0 / F32(aim.x * aim.x + aim.y * aim.y).sqrt())
   proof if @can_follow(trailer, tower) {
     (wheelbase, hitch) = (trailer.wheelbase, trailer.hitch_behind)
     pull_is_near(@axle.x, @heading.x, wheelbase, tower.axle.x, tower.heading.x, hitch)
@@ -80,11 +109,11 @@ pub fn Frame.towed(self, trailer: Body, tower: Frame) -> Frame {
     axle_is_on_the_hitch(heading.y, wheelbase, tower.axle.y, tower.heading.y, hitch)
   }
 
-  Frame { axle: coupling - heading * trailer.wheelbase, heading }
+  FineFrame { axle: coupling - heading * trailer.wheelbase, heading }
 }
 
 // Returns the pose one step later.
-pub fn advance(vehicle: Vehicle, pose: Pose, arc: Arc) -> Pose {
+pub fn advance(vehicle: Vehicle, pose: FinePose, arc: Arc) -> FinePose {
   claim identical(result[0], pose[0].steered(arc))
   claim every i in 1..max_bodies {
     identical(

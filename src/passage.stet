@@ -82,19 +82,19 @@ pub inline fn trace(
   // step's turn is within 1% of its angle.
   bow = 1.01 * steps * steps / 8.0
 
-  // A body's pivot is its coupling, or the truck's rear axle, whose rounding builds up by the step.
+  // A body's pivot is its coupling, or the truck's rear axle.
   var pivot_sag = row_of(0.0), rounding = row_of(0.0), heading_sag = row_of(0.0)
   for k in 0..lane_count {
     rounding[k] = epsilon * (greater(first[0].x[k].abs(), first[0].y[k].abs()) + vehicle_reach)
-    pivot_sag[k] = rig.turn(k).abs() * (bow * step_length) + rounding[k] * (0.36 * steps + 3.0)
-    heading_sag[k] = rig.turn(k) * rig.turn(k) * bow + 2.0 * epsilon * steps
+    pivot_sag[k] = rig.turn(k).abs() * (bow * step_length) + 3.0 * rounding[k]
+    heading_sag[k] = rig.turn(k) * rig.turn(k) * bow + 2.0 * epsilon
   }
 
   var pivot_ahead: F32 = 0.0
   for i, body in vehicle.bodies {
     if i > 0 {
-      lever = (pivot_ahead + body.hitch_behind).abs()
-      pivot_ahead = body.wheelbase
+      lever = (pivot_ahead + F32(body.hitch_behind)).abs()
+      pivot_ahead = F32(body.wheelbase)
       for k in 0..lane_count {
         pivot_sag[k] += heading_sag[k] * lever + 3.0 * rounding[k]
 

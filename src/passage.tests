@@ -3,10 +3,12 @@ import vectors { Vec2 }
 import ./course { Course, leg_steps }
 import ./contacts { Finder }
 import ./farm { Barrier }
-import ./motion { Arc, Pose, advance, hose_is_long_enough, is_jackknifed, lined_up, outline }
+import ./motion {
+  Arc, FinePose, Pose, advance, hose_is_long_enough, is_jackknifed, lined_up, outline, rounded,
+}
 import ./rigs { record_leg }
 import ./samples { any_tanker, field }
-import ./rows { Trail }
+import ./rows { FineFrames, Trail }
 
 fn any_offset(edit rng: random.Rng, reach: F32) -> Point {
   (x, y) = rng.float32_pair()
@@ -33,11 +35,12 @@ test "no step of a leg breaks its passage's bounds" (seed: u32) {
 
   var finder = Finder.new()
   finder.trace(vehicle, rigs[0], trails[0])
-  target = motion.hose_outlet(vehicle, start) + any_offset(edit rng, vehicle.hose.length + 2.0)
+  target =
+    motion.hose_outlet(vehicle, rounded(start)) + any_offset(edit rng, vehicle.hose.length + 2.0)
   (folding, arriving) =
     (could_fold(vehicle, finder.whole), could_arrive(vehicle, finder.whole, target))
   for i, body in vehicle.bodies {
-    corner = outline(body, start[i]).corners()[rng.below(4)] + any_offset(edit rng, 2.0)
+    corner = outline(body, start[i].rounded()).corners()[rng.below(4)] + any_offset(edit rng, 2.0)
     segment = Segment.between(
       corner,
       corner + any_offset(edit rng, if rng.chance(0.3) { 50.0 } else { 1.0 }),
@@ -242,7 +245,7 @@ test "an envelope and a corridor hold a lane that shifts as the first one turns"
   turn = each(F32(0.5), -0.5)
   from = Frame { axle: point(0.0, 0.0), heading: point(turn.cos(), -turn.sin()) }
   to = Frame { axle: point(0.0, 0.0), heading: point(turn.cos(), turn.sin()) }
-  var passage = Passage { first: Frames.all(from), last: Frames.all(to) }
+  var passage = Passage { first: in_all_lanes(from), last: in_all_lanes(to) }
   slide = each(F32(3.0), -3.0)
   passage.first.set(1, Frame { ..from, axle: from.heading * slide })
   passage.last.set(1, Frame { ..to, axle: to.heading * -slide })
@@ -257,10 +260,12 @@ test "an envelope and a corridor hold a lane that shifts as the first one turns"
   }
 }
 
+fn in_all_lanes(frame: Frame) -> Frames { FineFrames.all(frame.widened()).rounded() }
+
 test "a corridor's room has to cover a lane's sag" {
   course = field(:rigid, "collect: 40,0\nfence: -9,1.75 9,1.75")
   truck = course.vehicle.bodies[0]
-  frames = Frames.all(centred(truck, course.start[0]))
+  frames = in_all_lanes(centred(truck, course.start[0].rounded()))
   still = Passage { first: frames, last: frames }
   corridor = still.corridor(truck, course.blocks, 1.0)
   expect corridor.clears(truck, Passage { ..still, sag: row_of(0.09) }, row_of(0.4))
@@ -274,7 +279,7 @@ test "a fold is allowed for half way through a glide" {
     Frame { axle: point(0.0, 0.0), heading: point(0.8, -0.6) },
     Frame { axle: point(0.0, 0.0), heading: point(0.8, 0.6) },
   )
-  passages = [Passage { first: Frames.all(from), last: Frames.all(to) }; max_bodies]
+  passages = [Passage { first: in_all_lanes(from), last: in_all_lanes(to) }; max_bodies]
   (cosine, lanes) = each((F32(0.65), u16(0xffff)), (0.63, 0))
   vehicle.bodies[1].fold_cosine = cosine
   expect could_fold(vehicle, passages) == lanes
@@ -293,7 +298,7 @@ test "passages that share their ends have the bounds that each has alone" (seed:
 }
 
 // Returns the first body's passage and trail, when each lane steers a little more than the last.
-fn fan(course: Course, start: Pose, steering: Int) -> (Passage, Trail) {
+fn fan(course: Course, start: FinePose, steering: Int) -> (Passage, Trail) {
   var rigs = [Rig.new()], trails = [[[blank_frames; max_bodies]; leg_steps]], finder = Finder.new()
   rigs[0].place_all(start)
   for k in 0..lane_count { rigs[0].steer(k, course.arc(steering + 4 * k)) }

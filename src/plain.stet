@@ -3,7 +3,7 @@
 import ./course { Course, Leg, Outset, Strike, leg_steps }
 import ./farm { Obstacle }
 import ./geometry { clearance }
-import ./motion { Pose, advance, after_steps, is_jackknifed, outline }
+import ./motion { Pose, advance, fine_after, is_jackknifed, outline, rounded, widened }
 import ./strikes {
   ends_rightly, has_stopped_by, hits, must_end, is_first_strike, is_touching, takes_step, touches,
 }
@@ -51,7 +51,7 @@ pub fn drive_leg(course: Course, from: Outset, steering: Steering) -> Leg {
   }
 
   for step in 1..leg_steps + 1 {
-    invariant identical(leg.end_pose, after_steps(vehicle, from.pose, arc, step - 1))
+    invariant identical(leg.end_pose, fine_after(vehicle, from.pose, arc, step - 1))
     invariant takes_step(course, from, arc, min(step, leg_steps))
     invariant leg.ending is :drives_on and (step == 1 or not must_end(course, from, arc, step - 1))
     invariant leg.has_stopped == has_stopped_by(course, from, arc, step - 1)
@@ -66,17 +66,21 @@ pub fn drive_leg(course: Course, from: Outset, steering: Steering) -> Leg {
     }
 
     leg.end_pose = advance(vehicle, leg.end_pose, arc)
-    prove identical(leg.end_pose, after_steps(vehicle, from.pose, arc, step))
-    touched = measure(course, leg.end_pose, edit leg.tightest)
+    prove identical(leg.end_pose, fine_after(vehicle, from.pose, arc, step))
+    pose = rounded(leg.end_pose)
+    touched = measure(course, pose, edit leg.tightest)
     if leg.strike is none and touched.min() is some(obstacle) {
       leg.strike = Strike { step, obstacle }
       prove is_first_strike(course, from, arc, leg.strike)
     }
 
-    if course.hose_reaches(leg.end_pose) { leg.has_stopped = true }
-    if is_jackknifed(vehicle, leg.end_pose) { return Leg { ..leg, ending: :jackknifed } }
-    if leg.has_stopped and course.can_end_at(leg.end_pose) {
-      return Leg { ..leg, ending: :finished }
+    if course.hose_reaches(pose) { leg.has_stopped = true }
+    if is_jackknifed(vehicle, pose) {
+      return Leg { ..leg, end_pose: widened(pose), ending: :jackknifed }
+    }
+
+    if leg.has_stopped and course.can_end_at(pose) {
+      return Leg { ..leg, end_pose: widened(pose), ending: :finished }
     }
   }
 

@@ -9,7 +9,7 @@ import ./course { Course, Ending, Leg, Outset }
 import ./farm { Obstacle }
 import ./ranking { Standing }
 import ./lanes { Driver, Trial }
-import ./motion { Pose }
+import ./motion { FinePose, rounded }
 import ./plain
 import ./route { Plan, tightest_in }
 import ./rows { Lane, Lanes, lane_count }
@@ -20,7 +20,7 @@ const job_count = 8
 
 // One plan, and where it has got to.
 pub data Branch {
-  pose: Pose,
+  pose: FinePose,
   standing: Standing,
   leg_clearance: F32,  // in its last leg, or at the start if it has none
   legs: u32 = 0,
@@ -92,12 +92,13 @@ pub fn Tree.new(course: Course, is_cross_checked: Bool) -> Tree {
 pub fn Branch.root(course: Course) -> Branch {
   claim result.steering == 0
 
-  tightest = min(tightest_in(course, course.start, 0).metres, course.ample_clearance)
-  has_stopped = course.hose_reaches(course.start)
+  start = rounded(course.start)
+  tightest = min(tightest_in(course, start, 0).metres, course.ample_clearance)
+  has_stopped = course.hose_reaches(start)
   Branch {
     pose: course.start,
     has_stopped,
-    ending: if has_stopped and course.can_end_at(course.start) { :finished } else { :drives_on },
+    ending: if has_stopped and course.can_end_at(start) { :finished } else { :drives_on },
     standing: Standing { tightest },
     leg_clearance: tightest,
   }

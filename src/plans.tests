@@ -22,7 +22,7 @@ test "a branch's plan, driven the plain way, ends where the branch does" (seed: 
 
   for branch in branches {
     route = Route.drive(course, tree.plan(branch))
-    expect route.end() == branch.pose
+    expect route.end() == rounded(branch.pose)
       and min(route.tightest.metres, 1.0) == branch.standing.tightest
   }
 }

@@ -3,7 +3,7 @@
 import random
 import ./course { Course, leg_steps }
 import ./layers { Cells, Layer, drift_length }
-import ./motion { Pose, advance, step_length }
+import ./motion { Pose, advance, rounded, step_length }
 import ./plans { Branch, Spread, Tree, are_within_lock }
 import ./ranking { Ranking }
 import ./sieve { Sieve }
@@ -49,15 +49,15 @@ fn guides(course: Course, plan: Plan) -> List<Guide> {
 
   claim every guide in result { course.vehicle.can_steer(guide.steering) }
 
-  var pose = course.start, has_stopped = course.hose_reaches(pose), all = List<Guide>()
+  var pose = course.start, has_stopped = course.hose_reaches(rounded(pose)), all = List<Guide>()
   for leg in 0..plan.size + spare_legs {
     steering = plan[min(leg, plan.size - 1)]
     for _ in 0..leg_steps {
       pose = advance(course.vehicle, pose, course.arc(steering))
-      has_stopped = has_stopped or course.hose_reaches(pose)
+      has_stopped = has_stopped or course.hose_reaches(rounded(pose))
     }
 
-    all.push(Guide { steering, end_pose: pose, has_stopped })
+    all.push(Guide { steering, end_pose: rounded(pose), has_stopped })
   }
 
   all
@@ -71,7 +71,7 @@ fn spread_near(course: Course, guide: Guide, band: F32) -> Spread {
 
   lock = course.vehicle.lock
   curvature = band / drift_length / (leg_steps * step_length)
-  tenths = (curvature * course.vehicle.bodies[0].wheelbase).atan().to_degrees() * 10.0
+  tenths = (curvature * F32(course.vehicle.bodies[0].wheelbase)).atan().to_degrees() * 10.0
   leeway = tenths.ceil().to_int(0, 900) else panic("an arctangent is under 90 degrees")
   (low, high) = (max(guide.steering - leeway, -lock), min(guide.steering + leeway, lock))
   Spread { first: guide.steering, low, width: high - low + 1 }

@@ -2,9 +2,12 @@
 //
 // Every formula rounds just as motion's does, so the poses are the same to the last bit.
 import ./course { leg_steps }
-import ./geometry { point }
-import ./motion { Arc, Frame, Pose, advance, after_steps }
-import ./rows { Frames, Lane, Poses, Row, Trail, blank_frames, lane_count, pose_in, row_of }
+import ./geometry { FinePoint }
+import ./motion { Arc, FineFrame, FinePose, advance, after_steps, fine_after, rounded }
+import ./rows {
+  FineFrames, FinePoses, FineRow, Lane, Poses, Row, Trail, blank_frames, fine_pose_in, lane_count,
+  row_of,
+}
 import ./vehicle { Body, Vehicle, max_bodies }
 
 // Each step of a trailer waits for a square root and a division. With this many rigs taking turns,
@@ -12,35 +15,44 @@ import ./vehicle { Body, Vehicle, max_bodies }
 pub const batch_size = 4
 
 // A trailer in the middle of a step. Its new heading is `aim` times `scale`.
-type Tow { coupling_x: Row, coupling_y: Row, aim_x: Row, aim_y: Row, scale: Row }
+type Tow { coupling_x: FineRow, coupling_y: FineRow, aim_x: FineRow, aim_y: FineRow, scale: Row }
 
-type Arcs { ahead: Row, left: Row, cosine: Row, sine: Row }
+type Arcs { ahead: FineRow, left: FineRow, cosine: FineRow, sine: FineRow }
 
 // A tanker in each lane, with its wheels set for one leg.
 pub type Rig {
-  pub readonly poses: Poses = [blank_frames; max_bodies],
+  pub readonly poses: FinePoses,
 
-  // For each trailer, the sum of its heading's squared changes, from the first step on.
+  // A skim leaves these: the rounded poses, and for each trailer, the sum of its rounded heading's
+  // squared changes, from the first step on.
+  pub readonly lasts: Poses = [blank_frames; max_bodies],
   pub readonly swerves: [Row; max_bodies] = [row_of(0.0); max_bodies],
   arcs: Arcs,
   tow: Tow,
 }
 
 pub fn Rig.new() -> Rig {
-  zeros = row_of(0.0)
+  zeros = [0.0; lane_count]
   Rig {
+    poses: [FineFrames { x: zeros, y: zeros, heading_x: zeros, heading_y: zeros }; max_bodies],
     arcs: Arcs { ahead: zeros, left: zeros, cosine: zeros, sine: zeros },
-    tow: Tow { coupling_x: zeros, coupling_y: zeros, aim_x: zeros, aim_y: zeros, scale: zeros },
+    tow: Tow {
+      coupling_x: zeros,
+      coupling_y: zeros,
+      aim_x: zeros,
+      aim_y: zeros,
+      scale: row_of(0.0),
+    },
   }
 }
 
-pub inline fn Rig.place_all(edit self, pose: Pose) {
-  claim every k in 0..lane_count { identical(pose_in(@poses, k), pose) }
+pub inline fn Rig.place_all(edit self, pose: FinePose) {
+  claim every k in 0..lane_count { identical(fine_pose_in(@poses, k), pose) }
 
-  for i in 0..max_bodies { @poses[i] = Frames.all(pose[i]) }
+  for i in 0..max_bodies { @poses[i] = FineFrames.all(pose[i]) }
 }
 
-pub inline fn Rig.place(edit self, k: Lane, pose: Pose) {
+pub inline fn Rig.place(edit self, k: Lane, pose: FinePose) {
   for i in 0..max_bodies { @poses[i].set(k, pose[i]) }
 }
 
@@ -52,7 +64,7 @@ pub inline fn Rig.steer(edit self, k: Lane, arc: Arc) {
 }
 
 // The sine of the angle that the truck turns through in a step.
-pub inline fn Rig.turn(self, k: Lane) -> F32 { @arcs.sine[k] }
+pub inline fn Rig.turn(self, k: Lane) -> F32 { F32(@arcs.sine[k]) }
 
 pub spec fn Rig.arc(self, k: Lane) -> Arc {
   Arc {
@@ -67,8 +79,8 @@ pub spec fn Rig.arc(self, k: Lane) -> Arc {
 pub spec fn Rig.is_after(self, vehicle: Vehicle, start: Rig, steps: Int) -> Bool {
   identical(@arcs, start.arcs) and every k in 0..lane_count {
     identical(
-      pose_in(@poses, k),
-      after_steps(vehicle, pose_in(start.poses, k), start.arc(k), steps),
+      fine_pose_in(@poses, k),
+      fine_after(vehicle, fine_pose_in(start.poses, k), start.arc(k), steps),
     )
   }
 }
@@ -77,7 +89,10 @@ pub spec fn Rig.is_after(self, vehicle: Vehicle, start: Rig, steps: Int) -> Bool
 pub spec fn Rig.leads_to(self, vehicle: Vehicle, steps: Int, poses: Poses) -> Bool {
   every k in 0..lane_count {
     every body in 0..vehicle.bodies.size {
-      identical(poses[body].lane(k), after_steps(vehicle, pose_in(@poses, k), @arc(k), steps)[body])
+      identical(
+        poses[body].lane(k),
+        after_steps(vehicle, fine_pose_in(@poses, k), @arc(k), steps)[body],
+      )
     }
   }
 }
@@ -105,9 +120,12 @@ inline fn Rig.move_truck(edit self) {
 type Trailer = Int where 1 <= it < max_bodies
 
 // Where the trailer will be once its step is finished.
-spec fn Tow.frame(self, k: Lane, wheelbase: F32) -> Frame {
-  heading = point(@aim_x[k], @aim_y[k]) * @scale[k]
-  Frame { axle: point(@coupling_x[k], @coupling_y[k]) - heading * wheelbase, heading }
+spec fn Tow.frame(self, k: Lane, wheelbase: F64) -> FineFrame {
+  heading = FinePoint { x: @aim_x[k], y: @aim_y[k] } * F64(@scale[k])
+  FineFrame {
+    axle: FinePoint { x: @coupling_x[k], y: @coupling_y[k] } - heading * wheelbase,
+    heading,
+  }
 }
 
 // The first half of a trailer's step, which ends with the slow operations.
@@ -132,18 +150,16 @@ inline fn Rig.pull(edit self, i: Trailer, trailer: Body) {
     @tow.coupling_y[k] = coupling_y
     @tow.aim_x[k] = aim_x
     @tow.aim_y[k] = aim_y
-    @tow.scale[k] = 1.0 / (aim_x * aim_x + aim_y * aim_y).sqrt()
+    @tow.scale[k] = 1.0 / F32(aim_x * aim_x + aim_y * aim_y).sqrt()
   }
 }
 
-inline fn Rig.follow(edit self, i: Trailer, wheelbase: F32) {
+inline fn Rig.follow(edit self, i: Trailer, wheelbase: F64) {
   claim every k in 0..lane_count { identical(@poses[i].lane(k), @tow.frame(k, wheelbase)) }
   claim every other in 0..max_bodies { other == i or identical(@poses[other], (old @poses)[other]) }
 
   for k in 0..lane_count {
-    (hx, hy) = (@tow.aim_x[k] * @tow.scale[k], @tow.aim_y[k] * @tow.scale[k])
-    (turn_x, turn_y) = (hx - @poses[i].heading_x[k], hy - @poses[i].heading_y[k])
-    @swerves[i][k] = turn_x.mul_add(turn_x, turn_y.mul_add(turn_y, @swerves[i][k]))
+    (hx, hy) = (@tow.aim_x[k] * F64(@tow.scale[k]), @tow.aim_y[k] * F64(@tow.scale[k]))
     @poses[i].x[k] = @tow.coupling_x[k] - hx * wheelbase
     @poses[i].y[k] = @tow.coupling_y[k] - hy * wheelbase
     @poses[i].heading_x[k] = hx
@@ -158,7 +174,7 @@ spec fn has_moved(vehicle: Vehicle, before: Rig, now: Rig, i: Int) -> Bool {
       identical(
         now.poses[body].lane(k),
         if body < i {
-          advance(vehicle, pose_in(before.poses, k), before.arc(k))[body]
+          advance(vehicle, fine_pose_in(before.poses, k), before.arc(k))[body]
         } else {
           before.poses[body].lane(k)
         },
@@ -171,7 +187,7 @@ spec fn is_pulling(vehicle: Vehicle, before: Rig, now: Rig, i: Trailer) -> Bool 
   i < vehicle.bodies.size and has_moved(vehicle, before, now, i) and every k in 0..lane_count {
     identical(
       now.tow.frame(k, vehicle.bodies[i].wheelbase),
-      advance(vehicle, pose_in(before.poses, k), before.arc(k))[i],
+      advance(vehicle, fine_pose_in(before.poses, k), before.arc(k))[i],
     )
   }
 }
@@ -208,6 +224,18 @@ inline fn step(vehicle: Vehicle, edit rigs: [Rig]) {
   }
 }
 
+inline fn round_into(edit poses: Poses, vehicle: Vehicle, fine: FinePoses) {
+  claim every k in 0..lane_count {
+    every body in 0..vehicle.bodies.size {
+      identical(poses[body].lane(k), rounded(fine_pose_in(fine, k))[body])
+    }
+  }
+
+  for body in 0..max_bodies {
+    if body < vehicle.bodies.size { poses[body] = fine[body].rounded() }
+  }
+}
+
 // Drives each rig for a whole leg, and keeps its poses after every step.
 pub simd fn record_leg(vehicle: Vehicle, edit rigs: [Rig], edit trails: [Trail]) {
   require rigs.size <= trails.size
@@ -216,7 +244,8 @@ pub simd fn record_leg(vehicle: Vehicle, edit rigs: [Rig], edit trails: [Trail])
     every at in 0..leg_steps { start.leads_to(vehicle, at + 1, trails[i][at]) }
   }
 
-  count = vehicle.bodies.size
+  claim every i, start in old rigs { rigs[i].is_after(vehicle, start, leg_steps) }
+
   for at in 0..leg_steps {
     invariant every i, start in old rigs {
       every done in 0..at { start.leads_to(vehicle, done + 1, trails[i][done]) }
@@ -225,24 +254,41 @@ pub simd fn record_leg(vehicle: Vehicle, edit rigs: [Rig], edit trails: [Trail])
     step(vehicle, edit rigs)
     prove every i, start in old rigs { rigs[i].is_after(vehicle, start, at + 1) }
     for i, rig in rigs {
-      for body in 0..max_bodies {
-        if body < count { trails[i][at][body] = rig.poses[body] }
+      invariant every j, start in old rigs {
+        every done in 0..(if j < i { at + 1 } else { at }) {
+          start.leads_to(vehicle, done + 1, trails[j][done])
+        }
       }
+
+      round_into(edit trails[i][at], vehicle, rig.poses)
     }
   }
 }
 
-// Drives each rig for a whole leg, and keeps only its poses after the first step.
+inline fn Rig.add_swerves(edit self, vehicle: Vehicle) {
+  for i in 1..vehicle.bodies.size {
+    for k in 0..lane_count {
+      (hx, hy) = (F32(@poses[i].heading_x[k]), F32(@poses[i].heading_y[k]))
+      (turn_x, turn_y) = (hx - @lasts[i].heading_x[k], hy - @lasts[i].heading_y[k])
+      @swerves[i][k] = turn_x.mul_add(turn_x, turn_y.mul_add(turn_y, @swerves[i][k]))
+      @lasts[i].heading_x[k] = hx
+      @lasts[i].heading_y[k] = hy
+    }
+  }
+}
+
+// Drives each rig for a whole leg, and keeps only its poses after the first step and the last.
 pub simd fn skim_leg(vehicle: Vehicle, edit rigs: [Rig], edit firsts: [Poses]) {
   require rigs.size <= firsts.size
 
   claim every i, start in old rigs {
-    start.leads_to(vehicle, 1, firsts[i]) and start.leads_to(vehicle, leg_steps, rigs[i].poses)
+    start.leads_to(vehicle, 1, firsts[i]) and start.leads_to(vehicle, leg_steps, rigs[i].lasts)
   }
 
   step(vehicle, edit rigs)
   for i, edit rig in rigs {
-    firsts[i] = rig.poses
+    round_into(edit rig.lasts, vehicle, rig.poses)
+    firsts[i] = rig.lasts
     rig.swerves = [row_of(0.0); max_bodies]
   }
 
@@ -250,5 +296,8 @@ pub simd fn skim_leg(vehicle: Vehicle, edit rigs: [Rig], edit firsts: [Poses]) {
     invariant every i, start in old rigs { rigs[i].is_after(vehicle, start, at) }
 
     step(vehicle, edit rigs)
+    for edit rig in rigs { rig.add_swerves(vehicle) }
   }
+
+  for edit rig in rigs { round_into(edit rig.lasts, vehicle, rig.poses) }
 }

@@ -7,7 +7,7 @@ import ./course { Course, leg_steps }
 import ./farm { Barrier }
 import ./geometry { Point, Segment, clearance, contact }
 import ./hose { misses_every_wall }
-import ./motion { Pose, advance, hose_outlet, is_jackknifed, outline }
+import ./motion { Arc, FinePose, Pose, advance, hose_outlet, is_jackknifed, outline, rounded }
 import ./rows { Frames, Poses, Row, blank_frames, lane_count, lanes_below, pose_in, row_of }
 import ./vehicle { Body, Steering, max_bodies }
 
@@ -166,17 +166,19 @@ fn follow(course: Course, plan: [Steering]) -> (List<Pose>, Size?) {
   claim follows(course, plan, result.0) and is_the_stop(course, result.0, result.1)
   claim ends_in_time(course, plan, result.0, result.1)
 
-  var pose = course.start, poses: List<Pose> = [pose]
+  var fine = course.start, pose = rounded(fine), poses: List<Pose> = [pose]
   var stop: Size? = if course.hose_reaches(pose) { 0 } else { none }
   for step in 0..plan.size * leg_steps {
     invariant poses.size == step + 1 and identical(poses[step], pose)
+    invariant identical(fine, planned(course, plan, step)) and follows(course, plan, poses)
 
     // The stop so far is the right one, and the visit wasn't finished at any earlier step.
     invariant is_the_stop(course, poses, stop)
     invariant every earlier in 0..step { not is_finished(course, poses[earlier], earlier, stop) }
 
     if stop is not none and course.can_end_at(pose) { break }
-    pose = advance(course.vehicle, pose, course.arc(plan[step / leg_steps]))
+    fine = advance(course.vehicle, fine, course.arc(plan[step / leg_steps]))
+    pose = rounded(fine)
     poses.push(pose)
     if stop is none and course.hose_reaches(pose) { stop = step + 1 }
   }

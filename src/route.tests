@@ -149,12 +149,7 @@ fn drift(tanker: vehicle.Vehicle, bearing: Int, plan: Plan) -> F64 {
     "start: 0,0 bearing {bearing}\ncollect: 0,2000\nedge: -99,-99 99,-99 99,99 -99,99 -99,-99"
   route = Route.drive(Course.new(tanker, farm.parse(drawing), 1.0), plan)
 
-  // The files give these lengths with one decimal.
-  links = tanker.bodies.map(body => Link {
-    wheelbase: F64(body.wheelbase).round_to(1),
-    hitch: F64(body.hitch_behind).round_to(1),
-  })
-
+  links = tanker.bodies.map(body => Link { wheelbase: body.wheelbase, hitch: body.hitch_behind })
   angle = F64(90 - bearing).to_radians()
   nose = F64(tanker.bodies[0].centre_ahead + tanker.bodies[0].half_length)
   var train = Train { axle: textbook.unit(angle) * -nose, angles: [angle; 3] }, furthest = 0.0

@@ -1,8 +1,8 @@
 // The types of the vector code. A row holds one number for each lane, and fits one vector.
 import masks
 import ./course { leg_steps }
-import ./geometry { point }
-import ./motion { Frame, Pose }
+import ./geometry { FinePoint, point }
+import ./motion { FineFrame, FinePose, Frame, Pose }
 import ./vehicle { max_bodies }
 
 pub const lane_count = 16
@@ -12,6 +12,7 @@ pub const never_step: u32 = leg_steps
 
 pub type Lane = Int where 0 <= it < lane_count
 pub type Row = [F32; lane_count]
+pub type FineRow = [F64; lane_count]  // This one takes two vectors.
 pub type StepRow = [u32; lane_count]  // Steps count from 0 here.
 
 // Bit k stands for lane k.
@@ -19,34 +20,23 @@ pub type Lanes = u16
 
 // One body's frame in each lane.
 pub data Frames { x: Row, y: Row, heading_x: Row, heading_y: Row }
+pub data FineFrames { x: FineRow, y: FineRow, heading_x: FineRow, heading_y: FineRow }
 
 // A pose in each lane.
 pub type Poses = [Frames; max_bodies]
+pub type FinePoses = [FineFrames; max_bodies]
 
 // The poses after each step of a leg.
 pub type Trail = [Poses; leg_steps]
 
 pub inline fn row_of(value: F32) -> Row { [value; lane_count] }
 
-// Without the multiplication, the compiler stores the row a lane at a time.
-inline fn broadcast(value: F32) -> Row {
-  var row = row_of(value)
-  for k in 0..lane_count { row[k] *= 1.0 }
-  row
+pub const blank_frames = Frames {
+  x: row_of(0.0),
+  y: row_of(0.0),
+  heading_x: row_of(0.0),
+  heading_y: row_of(0.0),
 }
-
-pub inline fn Frames.all(frame: Frame) -> Frames {
-  claim every k in 0..lane_count { identical(result.lane(k), frame) }
-
-  Frames {
-    x: broadcast(frame.axle.x),
-    y: broadcast(frame.axle.y),
-    heading_x: broadcast(frame.heading.x),
-    heading_y: broadcast(frame.heading.y),
-  }
-}
-
-pub const blank_frames = Frames.all(Frame { axle: point(0.0, 0.0), heading: point(0.0, 0.0) })
 
 pub inline fn Frames.lane(self, k: Lane) -> Frame {
   Frame { axle: point(@x[k], @y[k]), heading: point(@heading_x[k], @heading_y[k]) }
@@ -61,6 +51,50 @@ pub inline fn Frames.set(edit self, k: Lane, frame: Frame) {
   @y[k] = frame.axle.y
   @heading_x[k] = frame.heading.x
   @heading_y[k] = frame.heading.y
+}
+
+// Without the multiplication, the compiler stores the row a lane at a time.
+inline fn broadcast(value: F64) -> FineRow {
+  var row = [value; lane_count]
+  for k in 0..lane_count { row[k] *= 1.0 }
+  row
+}
+
+pub inline fn FineFrames.all(frame: FineFrame) -> FineFrames {
+  claim every k in 0..lane_count { identical(result.lane(k), frame) }
+
+  FineFrames {
+    x: broadcast(frame.axle.x),
+    y: broadcast(frame.axle.y),
+    heading_x: broadcast(frame.heading.x),
+    heading_y: broadcast(frame.heading.y),
+  }
+}
+
+pub inline fn FineFrames.lane(self, k: Lane) -> FineFrame {
+  FineFrame {
+    axle: FinePoint { x: @x[k], y: @y[k] },
+    heading: FinePoint { x: @heading_x[k], y: @heading_y[k] },
+  }
+}
+
+pub inline fn fine_pose_in(poses: FinePoses, k: Lane) -> FinePose {
+  [poses[0].lane(k), poses[1].lane(k), poses[2].lane(k)]
+}
+
+pub inline fn FineFrames.set(edit self, k: Lane, frame: FineFrame) {
+  @x[k] = frame.axle.x
+  @y[k] = frame.axle.y
+  @heading_x[k] = frame.heading.x
+  @heading_y[k] = frame.heading.y
+}
+
+pub inline fn FineFrames.rounded(self) -> Frames {
+  claim every k in 0..lane_count { identical(result.lane(k), @lane(k).rounded()) }
+
+  var frames = blank_frames
+  for k in 0..lane_count { frames.set(k, @lane(k).rounded()) }
+  frames
 }
 
 // These are one instruction each, where min and max also have to look for NaNs.

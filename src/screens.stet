@@ -7,14 +7,14 @@ import ./contacts { clearance, has_gaps, is_touch, same_barriers }
 import ./course { Course, Outset, Strike, leg_steps }
 import ./farm { Obstacle }
 import ./layers { Layer }
-import ./motion { Arc, Pose, after_steps, hose_is_long_enough, is_jackknifed }
+import ./motion { Arc, Pose, after_steps, hose_is_long_enough, is_jackknifed, rounded }
 import ./passage { Corridor, Passage, Passages, could_arrive, could_fold }
 import ./plans { Branch }
 import ./ranking { Standing, touch_strain }
 import ./rigs { Rig, batch_size, skim_leg }
 import ./rows {
-  Lane, Lanes, Poses, Row, blank_frames, each_lane, greater, has_lane, lane_count, lanes_below,
-  lesser, pose_in, row_of,
+  Lane, Lanes, Poses, Row, blank_frames, each_lane, fine_pose_in, greater, has_lane, lane_count,
+  lanes_below, lesser, row_of,
 }
 import ./strikes { blames, hits, is_first_strike, is_touching, must_end, takes_step, touches }
 import ./vehicle { Steering, max_bodies }
@@ -91,7 +91,7 @@ inline fn Batch.drive(edit self, course: Course, layer: Layer, first: Size, coun
   proved require layer.is_within_lock(course)
 
   claim every i in 0..count {
-    are_children(course, layer, first + i, @firsts[i], @rigs[i].poses)
+    are_children(course, layer, first + i, @firsts[i], @rigs[i].lasts)
   }
 
   for i in 0..count { load(edit @rigs[i], course, layer, first + i) }
@@ -105,7 +105,7 @@ inline fn Batch.trace(edit self, course: Course, i: Size) {
     course.vehicle,
     rig,
     @firsts[i],
-    rig.poses,
+    rig.lasts,
     rig.swerves,
     F32(leg_steps - 1),
     edit @passages,
@@ -158,7 +158,7 @@ pub simd fn Scout.ride(edit self, course: Course, layer: Layer) {
     @corridors.push(batch.passages[i].corridor(body, course.blocks, course.ample_clearance))
     batch.passages[i].each_near(body, course.blocks, ample, -course.deepest_overlap, barrier => {
       first.measure(course, batch.firsts[0], i, barrier)
-      last.measure(course, batch.rigs[0].poses, i, barrier)
+      last.measure(course, batch.rigs[0].lasts, i, barrier)
     })
   }
 
@@ -304,7 +304,7 @@ inline fn Screen.list_strikes(
 
 // Says whether a child could get to the stop, or to an exit if its parent has stopped.
 inline fn could_reach_goal(course: Course, parent: Branch, passages: Passages) -> Bool {
-  if parent.has_stopped { return course.could_end_near(parent.pose) }
+  if parent.has_stopped { return course.could_end_near(rounded(parent.pose)) }
   could_arrive(course.vehicle, passages, course.farm.collection_point) != 0
 }
 
@@ -318,7 +318,7 @@ inline fn Screen.sort(
   parent: Size,
 ) {
   proved require i < batch_size
-    and are_children(course, brief.layer, parent, batch.firsts[i], batch.rigs[i].poses)
+    and are_children(course, brief.layer, parent, batch.firsts[i], batch.rigs[i].lasts)
   proved require @may_arrive or @has_sorted(course, brief.layer, parent * lane_count)
 
   claim @may_arrive or @has_sorted(course, brief.layer, (parent + 1) * lane_count)
@@ -331,7 +331,7 @@ inline fn Screen.sort(
 
   var ceilings = row_of(course.ample_clearance)
   lower_to_witnesses(edit ceilings, course, brief.scout.first, batch.firsts[i])
-  lower_to_witnesses(edit ceilings, course, brief.scout.last, batch.rigs[i].poses)
+  lower_to_witnesses(edit ceilings, course, brief.scout.last, batch.rigs[i].lasts)
 
   prove if not layer.was_clean(parent * lane_count) {
     @has_sorted(course, layer, (parent + 1) * lane_count)
@@ -354,7 +354,7 @@ inline fn Screen.sort(
       & layer.ranking.prefers(standing.after(course, ceilings[k], turns[k]), brief.winner)
   })
 
-  (in_band, cells) = cells_of(course, layer, batch.rigs[i].poses)
+  (in_band, cells) = cells_of(course, layer, batch.rigs[i].lasts)
   hopeful = in_band & could_win & ~layer.spread.repeats(jitter)
   if hopeful == 0 and not standing.is_clean() { return }
 
@@ -408,7 +408,7 @@ inline fn Screen.sort(
       found,
       ceilings,
       batch.firsts[i],
-      batch.rigs[i].poses,
+      batch.rigs[i].lasts,
     )
   }
 

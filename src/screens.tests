@@ -19,7 +19,7 @@ test "the floors hold for any vehicle in a rough lane" (seed: u32) {
     branches,
     jitters,
     spread: Spread { first: 0, low: -leeway, width: 2 * leeway + 1 },
-    guide: course.start,
+    guide: rounded(course.start),
     band: 1.0,
     cells: 1,
     ranking,

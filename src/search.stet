@@ -4,6 +4,7 @@ import random
 import ./course { Course }
 import ./explore { distance_left, explore }
 import ./farm { Obstacle }
+import ./motion { rounded }
 import ./plans { Branch, Tally, Tree }
 import ./refine { is_better, refine }
 import ./route { Plan, Route, is_good_visit }
@@ -90,7 +91,7 @@ fn best_attempt(course: Course, way_in: Plan, settings: Settings) -> (Route, Tal
   }
 
   replayed = Route.drive(course, plan)
-  if replayed.end() != best.pose
+  if replayed.end() != rounded(best.pose)
       or min(replayed.tightest.metres, course.ample_clearance) != best.standing.tightest {
     panic("the best plan's lanes disagree with the plain version")
   }

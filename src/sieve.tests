@@ -2,7 +2,7 @@ import random
 import ./course { leg_steps }
 import ./farm
 import ./layers { Cells }
-import ./motion { advance }
+import ./motion { advance, rounded }
 import ./plans { Spread }
 import ./ranking { Ranking }
 import ./samples { Kind, any_lane, any_tanker, tanker }
@@ -33,7 +33,17 @@ fn compare(
     leeway = (band * 300.0).to_int_clamped(1, lock - first.abs())
     spread = Spread { first, low: first - leeway, width: 2 * leeway + 1 }
     jitters = branches.map(_ => u16(rng.below(spread.width)))
-    layer = Layer { branches, jitters, spread, guide, band, cells, ranking, on_the_way }
+    layer = Layer {
+      branches,
+      jitters,
+      spread,
+      guide: rounded(guide),
+      band,
+      cells,
+      ranking,
+      on_the_way,
+    }
+
     sifted += Int(sieve.cross_check(course, layer, edit winner, edit tree, edit kept))
     swap(edit branches, edit kept)
   }

@@ -2,7 +2,7 @@
 import ./course { Course, Leg, Outset, Strike, leg_steps }
 import ./farm { Barrier, Obstacle }
 import ./geometry { clearance }
-import ./motion { Arc, Pose, after_steps, is_jackknifed, outline }
+import ./motion { Arc, Pose, after_steps, fine_after, is_jackknifed, outline, widened }
 import ./vehicle { Steering }
 
 pub spec fn is_touching(course: Course, pose: Pose, body: Size, barrier: Barrier) -> Bool {
@@ -64,14 +64,22 @@ pub spec fn blames(course: Course, from: Outset, steering: Steering, obstacle: O
 
 // The leg ends at the first step where it has to, or else at its last, and says why.
 pub spec fn ends_rightly(course: Course, from: Outset, arc: Arc, leg: Leg) -> Bool {
-  (leg.ending is :jackknifed) == is_jackknifed(course.vehicle, leg.end_pose)
-    and any step in 1..=leg_steps {
-      takes_step(course, from, arc, step)
-        and identical(leg.end_pose, after_steps(course.vehicle, from.pose, arc, step))
-        and leg.has_stopped == has_stopped_by(course, from, arc, step)
-        and (leg.ending is not :drives_on) == must_end(course, from, arc, step)
-        and (step == leg_steps or leg.ending is not :drives_on)
-    }
+  any step in 1..=leg_steps {
+    takes_step(course, from, arc, step)
+      and identical(
+        leg.end_pose,
+        if leg.ending is :drives_on {
+          fine_after(course.vehicle, from.pose, arc, step)
+        } else {
+          widened(after_steps(course.vehicle, from.pose, arc, step))
+        },
+      )
+      and (leg.ending is :jackknifed)
+        == is_jackknifed(course.vehicle, after_steps(course.vehicle, from.pose, arc, step))
+      and leg.has_stopped == has_stopped_by(course, from, arc, step)
+      and (leg.ending is not :drives_on) == must_end(course, from, arc, step)
+      and (step == leg_steps or leg.ending is not :drives_on)
+  }
 }
 
 // So two versions that both find the first strike blame the same obstacle.

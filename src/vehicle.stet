@@ -10,11 +10,11 @@ pub type Steering = Int where -600 <= it <= 600
 // The truck or a trailer. A body turns about its rear axle, or the middle of its rear axles.
 pub data Body {
   name: Text,
-  wheelbase: F32,     // from the rear axle to the front axle, or to a trailer's coupling
+  wheelbase: F64,     // from the rear axle to the front axle, or to a trailer's coupling
   centre_ahead: F32,  // from the rear axle to the middle of the body
   half_length: F32,
   half_width: F32,
-  hitch_behind: F32 = 0.0,  // from the towing body's rear axle to this one's coupling
+  hitch_behind: F64 = 0.0,  // from the towing body's rear axle to this one's coupling
   fold_cosine: F32 = -1.0,  // of the largest angle between this body and the one that tows it
 }
 
@@ -39,7 +39,7 @@ fn parse_body(statement: Statement) -> Body {
 
   Body {
     name: if statement.name.is_empty() { statement.kind } else { statement.name },
-    wheelbase: F32(wheelbase),
+    wheelbase,
     centre_ahead: F32((nose + tail) / 2.0),
     half_length: F32((nose - tail) / 2.0),
     half_width: F32(statement.number("width", 1.0, 5.0) / 2.0),
@@ -50,7 +50,7 @@ fn parse_trailer(statement: Statement) -> Body {
   statement.allow_only(["wheelbase", "front", "rear", "width", "hitch", "fold"])
   Body {
     ..parse_body(statement),
-    hitch_behind: F32(statement.number("hitch", -10.0, 10.0)),
+    hitch_behind: statement.number("hitch", -10.0, 10.0),
     fold_cosine: F32(statement.number("fold", 1.0, 90.0).to_radians().cos()),
   }
 }

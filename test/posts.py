@@ -58,8 +58,8 @@ assert listed(ROADSIDE.replace("14,-3", "-30,-3") + """
     post south gatepost: 20,-4.3 radius 0.15
     exit east road: 30,-7 61,-7 61,1 30,1
     """, exit_code=1) == [
-    "south gatepost at 20.0,-4.3, by 0.38 m, to 20.0,-4.7 (struck), on the way out",
     "north gatepost at 20.0,-1.7, by 0.38 m, to 20.0,-1.3 (struck), on the way out",
+    "south gatepost at 20.0,-4.3, by 0.38 m, to 20.0,-4.7 (struck), on the way out",
 ]
 
 # It may be off the track, and here it's inside the dairy.

@@ -1,128 +1,86 @@
 // Why rounding doesn't spoil a step, a fold or the hose's reach.
 part of motion
 
-proof fn correction_restores_a_unit(turned: Point) {
-  require is_unit(turned, 3e-6)
+proof fn correction_restores_a_unit(turned: FinePoint) {
+  require is_fine_unit(turned, 2e-6)
 
   corrected = turned * (1.5 - 0.5 * (turned.x * turned.x + turned.y * turned.y))
-  claim is_unit(corrected, 1e-6)
-  claim (F64(corrected.x) - F64(turned.x)).abs() <= 2e-6
-    and (F64(corrected.y) - F64(turned.y)).abs() <= 2e-6
+  claim is_fine_unit(corrected, 5e-7)
+  claim (corrected.x - turned.x).abs() <= 3e-6 and (corrected.y - turned.y).abs() <= 3e-6
 }
 
-proof fn squares_add_up(x: F64, y: F64, exact_x: F64, exact_y: F64) {
-  require x.abs() <= 1.001, y.abs() <= 1.001, exact_x.abs() <= 1.0001, exact_y.abs() <= 1.0001
-  require (exact_x * exact_x + exact_y * exact_y - 1.0).abs() <= 2.01e-6
-  require (x * x - exact_x * exact_x).abs() <= 4e-7, (y * y - exact_y * exact_y).abs() <= 4e-7
+proof fn turn_keeps_a_unit(heading: FinePoint, c: F64, s: F64) {
+  require is_fine_unit(heading, 5e-7), is_fine_unit(FinePoint { x: c, y: s }, 5e-7)
 
-  claim (x * x + y * y - 1.0).abs() <= 3e-6
+  (hx, hy) = (heading.x, heading.y)
+  (x, y) = (hx * c - hy * s, hy * c + hx * s)
+  claim is_fine_unit(FinePoint { x, y }, 2e-6)
+
+  prove (x * x + y * y - (c * c + s * s) * (hx * hx + hy * hy)).abs() <= 1e-12
+  prove (x * x + y * y - 1.0).abs() <= 2e-6
 }
 
-proof fn turn_keeps_a_unit(heading: Point, cosine: F32, sine: F32) {
-  require is_unit(heading, 1e-6), is_unit(geometry.point(cosine, sine), 1e-6)
-
-  (hx, hy, c, s) = (F64(heading.x), F64(heading.y), F64(cosine), F64(sine))
-  (x, y) = (F64(along(heading, cosine, sine).x), F64(along(heading, cosine, sine).y))
-  (exact_x, exact_y) = (hx * c - hy * s, hy * c + hx * s)
-  claim is_unit(along(heading, cosine, sine), 3e-6)
-  claim (x - exact_x).abs() <= 1.9e-7 and (y - exact_y).abs() <= 1.9e-7
-
-  prove (exact_x * exact_x + exact_y * exact_y - (c * c + s * s) * (hx * hx + hy * hy)).abs()
-    <= 1e-12
-  prove (exact_x * exact_x + exact_y * exact_y - 1.0).abs() <= 2.01e-6
-  prove exact_x.abs() <= 1.0001 and exact_y.abs() <= 1.0001
-  prove (x - exact_x).abs() <= 1.9e-7 and (y - exact_y).abs() <= 1.9e-7
-  prove (x * x - exact_x * exact_x).abs() <= 4e-7 and (y * y - exact_y * exact_y).abs() <= 4e-7
-  squares_add_up(x, y, exact_x, exact_y)
-}
-
-proof fn errors_add_up(rounded: F64, between: F64, exact: F64) {
-  require rounded.abs() <= 2.1, between.abs() <= 2.1, exact.abs() <= 2.1
-  require (rounded - between).abs() <= 2e-6, (between - exact).abs() <= 1.9e-7
-
-  claim (rounded - exact).abs() <= 3e-6
-}
-
-proof fn heading_turns(heading: Point, cosine: F32, sine: F32) {
-  require is_unit(heading, 1e-6), is_unit(geometry.point(cosine, sine), 1e-6)
-
-  (hx, hy, c, s) = (F64(heading.x), F64(heading.y), F64(cosine), F64(sine))
-  turned = along(heading, cosine, sine)
-  corrected = turned * (1.5 - 0.5 * (turned.x * turned.x + turned.y * turned.y))
-  claim is_unit(corrected, 1e-6)
-  claim (F64(corrected.x) - (hx * c - hy * s)).abs() <= 3e-6
-    and (F64(corrected.y) - (hy * c + hx * s)).abs() <= 3e-6
-
-  turn_keeps_a_unit(heading, cosine, sine)
-  correction_restores_a_unit(turned)
-  errors_add_up(F64(corrected.x), F64(turned.x), hx * c - hy * s)
-  errors_add_up(F64(corrected.y), F64(turned.y), hy * c + hx * s)
-}
-
-proof fn axle_is_on_the_hitch(heading: F32, wheelbase: F32, tower: F32, towards: F32, hitch: F32) {
+proof fn axle_is_on_the_hitch(heading: F64, wheelbase: F64, tower: F64, towards: F64, hitch: F64) {
   require tower.abs() <= 2200.0, 1.0 <= wheelbase <= 20.0, hitch.abs() <= 10.0
-  require F64(heading).abs() <= 1.001, F64(towards).abs() <= 1.001
+  require heading.abs() <= 1.001, towards.abs() <= 1.001
 
   axle = tower - towards * hitch - heading * wheelbase
-  claim (F64(axle) + F64(heading) * F64(wheelbase) - (F64(tower) - F64(towards) * F64(hitch))).abs()
-    <= 0.001
+  claim (axle + heading * wheelbase - (tower - towards * hitch)).abs() <= 1e-9
 }
 
-proof fn aim_is_long(heading: Point, pull: Point, wheelbase: F32) {
-  (hx, hy, length) = (F64(heading.x), F64(heading.y), F64(wheelbase))
+proof fn aim_is_long(heading: FinePoint, pull: FinePoint, length: F64) {
+  (hx, hy) = (heading.x, heading.y)
 
-  require is_unit(heading, 1e-6), 1.0 <= wheelbase <= 20.0
-  require (F64(pull.x) - hx * length).abs() <= 0.201, (F64(pull.y) - hy * length).abs() <= 0.201
+  require is_fine_unit(heading, 5e-7), 1.0 <= length <= 20.0
+  require (pull.x - hx * length).abs() <= 0.201, (pull.y - hy * length).abs() <= 0.201
 
-  travel = pull.x * heading.x + pull.y * heading.y - wheelbase
+  travel = pull.x * hx + pull.y * hy - length
   aim = pull - heading * (0.5 * travel)
   claim aim.x.abs() <= 30.0 and aim.y.abs() <= 30.0 and (aim.x.abs() >= 0.25 or aim.y.abs() >= 0.25)
 
   prove pull.x.abs() <= 20.3 and pull.y.abs() <= 20.3
-  prove ((F64(pull.x) - hx * length) * hx).abs() <= 0.202
-    and ((F64(pull.y) - hy * length) * hy).abs() <= 0.202
+  prove ((pull.x - hx * length) * hx).abs() <= 0.202
+    and ((pull.y - hy * length) * hy).abs() <= 0.202
   prove ((hx * hx + hy * hy - 1.0) * length).abs() <= 3e-5
   prove travel.abs() <= 0.41
-  prove (heading.x * (0.5 * travel)).abs() <= 0.21 and (heading.y * (0.5 * travel)).abs() <= 0.21
+  prove (hx * (0.5 * travel)).abs() <= 0.21 and (hy * (0.5 * travel)).abs() <= 0.21
   prove hx.abs() >= 0.7 or hy.abs() >= 0.7
-  stays_long(hx, length, pull.x, heading.x * (0.5 * travel))
-  stays_long(hy, length, pull.y, heading.y * (0.5 * travel))
+  stays_long(hx, length, pull.x, hx * (0.5 * travel))
+  stays_long(hy, length, pull.y, hy * (0.5 * travel))
 }
 
-proof fn stays_long(part: F64, length: F64, pull: F32, back: F32) {
+proof fn stays_long(part: F64, length: F64, pull: F64, back: F64) {
   require part.abs() <= 1.001, 1.0 <= length <= 20.0, pull.abs() <= 20.3, back.abs() <= 0.21
-  require (F64(pull) - part * length).abs() <= 0.201
+  require (pull - part * length).abs() <= 0.201
 
   claim (pull - back).abs() <= 30.0
   claim if part.abs() >= 0.7 { (pull - back).abs() >= 0.25 }
 }
 
-proof fn scaling_makes_a_unit(aim: Point) {
+proof fn scaling_makes_a_unit(aim: FinePoint) {
   require aim.x.abs() <= 30.0, aim.y.abs() <= 30.0, aim.x.abs() >= 0.25 or aim.y.abs() >= 0.25
 
-  claim is_unit(aim * (1.0 / (aim.x * aim.x + aim.y * aim.y).sqrt()), 1e-6)
+  claim is_fine_unit(aim * F64(1.0 / F32(aim.x * aim.x + aim.y * aim.y).sqrt()), 5e-7)
 
   prove aim.x * aim.x + aim.y * aim.y >= 0.06
 }
 
 proof fn pull_is_near(
-  axle: F32,
-  heading: F32,
-  wheelbase: F32,
-  tower: F32,
-  towards: F32,
-  hitch: F32,
+  axle: F64,
+  heading: F64,
+  wheelbase: F64,
+  tower: F64,
+  towards: F64,
+  hitch: F64,
 ) {
   require axle.abs() <= 2200.0,
     tower.abs() <= 2200.0,
-    F64(heading).abs() <= 1.001,
-    F64(towards).abs() <= 1.001
+    heading.abs() <= 1.001,
+    towards.abs() <= 1.001
   require 1.0 <= wheelbase <= 20.0, hitch.abs() <= 10.0
-  require (
-    F64(axle) + F64(heading) * F64(wheelbase) - (F64(tower) - F64(towards) * F64(hitch))
-  ).abs() <= 0.2001
+  require (axle + heading * wheelbase - (tower - towards * hitch)).abs() <= 0.2001
 
-  claim (F64(tower - towards * hitch - axle) - F64(heading) * F64(wheelbase)).abs() <= 0.201
+  claim (tower - towards * hitch - axle - heading * wheelbase).abs() <= 0.201
 }
 
 proof fn reach_is_the_span(hose: Hose, frame: Frame, target: Point) {

@@ -226,15 +226,23 @@ proof fn strikes_the_same(
   }
 }
 
-spec fn Trial.is_in(self, course: Course, trail: Trail, ceilings: Row, k: Lane) -> Bool {
+spec fn Trial.is_in(
+  self,
+  course: Course,
+  trail: Trail,
+  ceilings: Row,
+  k: Lane,
+  onward: FinePose,
+) -> Bool {
   course.vehicle.can_steer(@steering)
     and identical(ceilings[k], @ceiling)
     and is_trail_of(course, trail, k, @from, course.arc(@steering))
+    and identical(onward, fine_after(course.vehicle, @from.pose, course.arc(@steering), leg_steps))
 }
 
 spec fn Trial.is_set(self, course: Course, rig: Rig, ceilings: Row, k: Lane) -> Bool {
   course.vehicle.can_steer(@steering)
     and identical(ceilings[k], @ceiling)
-    and identical(pose_in(rig.poses, k), @from.pose)
+    and identical(fine_pose_in(rig.poses, k), @from.pose)
     and identical(rig.arc(k), course.arc(@steering))
 }

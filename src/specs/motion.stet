@@ -1,14 +1,34 @@
 // The terms that motion's claims are written in.
 part of motion
 
-pub spec fn after_steps(vehicle: Vehicle, from: Pose, arc: Arc, steps: Int) -> Pose {
+pub spec fn fine_after(vehicle: Vehicle, from: FinePose, arc: Arc, steps: Int) -> FinePose {
   claim every i in vehicle.bodies.size..max_bodies { identical(result[i], from[i]) }
 
   if steps <= 0 {
     from
   } else {
-    advance(vehicle, after_steps(vehicle, from, arc, steps - 1), arc)
+    advance(vehicle, fine_after(vehicle, from, arc, steps - 1), arc)
   }
+}
+
+pub spec fn after_steps(vehicle: Vehicle, from: FinePose, arc: Arc, steps: Int) -> Pose {
+  rounded(fine_after(vehicle, from, arc, steps))
+}
+
+spec fn is_fine_unit(vector: FinePoint, tolerance: F64) -> Bool {
+  FinePoint { x, y } = vector
+  x.abs() <= 1.0001 and y.abs() <= 1.0001 and (x * x + y * y - 1.0).abs() <= tolerance
+}
+
+pub spec fn FineFrame.is_in_range(self) -> Bool {
+  @axle.x.abs() <= 2200.0 and @axle.y.abs() <= 2200.0 and is_fine_unit(@heading, 5e-7)
+}
+
+spec fn is_rounding_of(fine: FineFrame, frame: Frame) -> Bool {
+  (F64(frame.axle.x) - fine.axle.x).abs() <= 2e-4
+    and (F64(frame.axle.y) - fine.axle.y).abs() <= 2e-4
+    and (F64(frame.heading.x) - fine.heading.x).abs() <= 1e-7
+    and (F64(frame.heading.y) - fine.heading.y).abs() <= 1e-7
 }
 
 // It's within a body's length of the largest drawing, and its heading is a unit vector.
@@ -29,37 +49,33 @@ spec fn Frame.north(self, ahead: F32, left: F32) -> F64 {
 pub spec fn Arc.is_step(self) -> Bool {
   0.0499 <= @ahead <= 0.0501
     and @left.abs() <= 0.003
-    and is_unit(geometry.point(@turn_cosine, @turn_sine), 1e-6)
+    and is_fine_unit(FinePoint { x: @turn_cosine, y: @turn_sine }, 5e-7)
 }
 
-// The axle has gone along the arc, to 0.2 mm, and the heading has turned through it.
-spec fn is_steered(from: Frame, arc: Arc, to: Frame) -> Bool {
-  (hx, hy, cosine, sine) =
-    (F64(from.heading.x), F64(from.heading.y), F64(arc.turn_cosine), F64(arc.turn_sine))
-  (F64(to.axle.x) - from.east(arc.ahead, arc.left)).abs() <= 2e-4
-    and (F64(to.axle.y) - from.north(arc.ahead, arc.left)).abs() <= 2e-4
-    and (F64(to.heading.x) - (hx * cosine - hy * sine)).abs() <= 3e-6
-    and (F64(to.heading.y) - (hy * cosine + hx * sine)).abs() <= 3e-6
-    and is_unit(to.heading, 1e-6)
+// The axle has gone along the arc, to a nanometre. The heading has turned through it, to 1e-12
+// radians.
+spec fn is_steered(from: FineFrame, arc: Arc, to: FineFrame) -> Bool {
+  (hx, hy) = (from.heading.x, from.heading.y)
+  (x, y) = (hx * arc.turn_cosine - hy * arc.turn_sine, hy * arc.turn_cosine + hx * arc.turn_sine)
+  (to.axle.x - (from.axle.x + hx * arc.ahead - hy * arc.left)).abs() <= 1e-9
+    and (to.axle.y - (from.axle.y + hy * arc.ahead + hx * arc.left)).abs() <= 1e-9
+    and (to.heading.x - x).abs() <= 3e-6
+    and (to.heading.y - y).abs() <= 3e-6
+    and (to.heading.x * y - to.heading.y * x).abs() <= 1e-12
+    and is_fine_unit(to.heading, 5e-7)
 }
 
 // The trailer's coupling is within `metres` of its tower's hitch, on each axis.
-spec fn is_hitched(frame: Frame, trailer: Body, tower: Frame, metres: F64) -> Bool {
-  (length, behind) = (F64(trailer.wheelbase), F64(trailer.hitch_behind))
-  (
-    F64(frame.axle.x)
-      + F64(frame.heading.x) * length
-      - (F64(tower.axle.x) - F64(tower.heading.x) * behind)
-  ).abs() <= metres
-    and (
-      F64(frame.axle.y)
-        + F64(frame.heading.y) * length
-        - (F64(tower.axle.y) - F64(tower.heading.y) * behind)
-    ).abs() <= metres
+spec fn is_hitched(frame: FineFrame, trailer: Body, tower: FineFrame, metres: F64) -> Bool {
+  (length, behind) = (trailer.wheelbase, trailer.hitch_behind)
+  (frame.axle.x + frame.heading.x * length - (tower.axle.x - tower.heading.x * behind)).abs()
+      <= metres
+    and (frame.axle.y + frame.heading.y * length - (tower.axle.y - tower.heading.y * behind)).abs()
+      <= metres
 }
 
 // The hitch has moved by no more than 20 cm, which is four times the truck's step.
-pub spec fn Frame.can_follow(self, trailer: Body, tower: Frame) -> Bool {
+pub spec fn FineFrame.can_follow(self, trailer: Body, tower: FineFrame) -> Bool {
   @is_in_range()
     and tower.is_in_range()
     and 1.0 <= trailer.wheelbase <= 20.0

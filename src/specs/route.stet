@@ -14,16 +14,17 @@ spec fn is_clear(course: Course, pose: Pose) -> Bool {
   }
 }
 
+// Where the plan has taken the tanker after this many steps.
+spec fn planned(course: Course, plan: [Steering], steps: Int) -> FinePose {
+  if not (0 < steps <= plan.size * leg_steps) { return course.start }
+  arc = Arc.of(course.vehicle.bodies[0], plan[(steps - 1) / leg_steps])
+  advance(course.vehicle, planned(course, plan, steps - 1), arc)
+}
+
 spec fn follows(course: Course, plan: [Steering], poses: [Pose]) -> Bool {
   1 <= poses.size <= plan.size * leg_steps + 1
-    and identical(poses[0], course.start)
-    and every step in 0..poses.size - 1 {
-      course.vehicle.can_steer(plan[step / leg_steps])
-        and identical(
-          poses[step + 1],
-          advance(course.vehicle, poses[step], course.arc(plan[step / leg_steps])),
-        )
-    }
+    and (every steering in plan { course.vehicle.can_steer(steering) })
+    and every step, pose in poses { identical(pose, rounded(planned(course, plan, step))) }
 }
 
 // It's the first step where the hose reaches, or none if there's no such step.

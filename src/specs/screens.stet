@@ -28,7 +28,7 @@ spec fn is_child(course: Course, layer: Layer, child: Int) -> Bool {
 
 // Where the plain version has the child after this many steps.
 spec fn pose_of(course: Course, layer: Layer, child: Int, steps: Int) -> Pose {
-  if not is_child(course, layer, child) { return course.start }
+  if not is_child(course, layer, child) { return rounded(course.start) }
   after_steps(
     course.vehicle,
     layer.branches[child / lane_count].pose,
@@ -44,7 +44,7 @@ spec fn is_steered(rig: Rig, course: Course, layer: Layer, parent: Int, k: Lane)
 
 spec fn is_loaded(rig: Rig, course: Course, layer: Layer, parent: Int) -> Bool {
   0 <= parent < layer.branches.size and every k in 0..lane_count {
-    identical(pose_in(rig.poses, k), layer.branches[parent].pose)
+    identical(fine_pose_in(rig.poses, k), layer.branches[parent].pose)
       and is_steered(rig, course, layer, parent, k)
   }
 }
@@ -84,7 +84,7 @@ spec fn bounds_hold(
     pose = pose_of(course, layer, child, step)
     step_is_bounded(course, pose, passages, found, k)
       and if course.can_end_at(pose) {
-        course.could_end_near(layer.branches[child / lane_count].pose)
+        course.could_end_near(rounded(layer.branches[child / lane_count].pose))
       }
   }
 }
