@@ -1,5 +1,7 @@
 import random
+import ./course { Outset }
 import ./farm
+import ./plain
 import ./samples { behind_a_shed, exit_from, field }
 import ./textbook { Link, Place, Train }
 import ./vehicle
@@ -142,13 +144,16 @@ test "a real route is within the range that the gap's proof covers" (
   }
 }
 
+fn in_the_open(tanker: vehicle.Vehicle, bearing: Int) -> Course {
+  drawing =
+    "start: 0,0 bearing {bearing}\ncollect: 0,2000\nedge: -99,-99 99,-99 99,99 -99,99 -99,-99"
+  Course.new(tanker, farm.parse(drawing), 1.0)
+}
+
 // Returns the furthest that any corner of the route is from where exact driving puts it, up to the
 // first step that jackknifes or leaves the largest drawing.
 fn drift(tanker: vehicle.Vehicle, bearing: Int, plan: Plan) -> F64 {
-  drawing =
-    "start: 0,0 bearing {bearing}\ncollect: 0,2000\nedge: -99,-99 99,-99 99,99 -99,99 -99,-99"
-  route = Route.drive(Course.new(tanker, farm.parse(drawing), 1.0), plan)
-
+  route = Route.drive(in_the_open(tanker, bearing), plan)
   links = tanker.bodies.map(body => Link { wheelbase: body.wheelbase, hitch: body.hitch_behind })
   angle = F64(90 - bearing).to_radians()
   nose = F64(tanker.bodies[0].centre_ahead + tanker.bodies[0].half_length)
@@ -183,4 +188,37 @@ test "however long a route is, every corner is within 1 mm of where its plan rea
   }
 
   expect drift(samples.tanker(kind), rng.below(360), plan) < 0.001
+}
+
+test "a short trailer that's whipped round by a long hitch is where its plan really takes it" {
+  whipped = vehicle.parse("""
+    truck: wheelbase 2 front 1 rear 1 width 2 lock 45
+    trailer: wheelbase 1 front 0 rear 6 width 2 hitch 6 fold 90
+    hose: length 6 back 0 left 0
+    """)
+  expect drift(whipped, 90, [400, -400, 400, 0]) < 0.001
+}
+
+// It often steers from lock to lock, but leaves out the legs that would jackknife.
+fn wild_plan(tanker: vehicle.Vehicle, edit rng: random.Rng) -> Plan {
+  course = in_the_open(tanker, 0)
+  var plan = Plan(), from = Outset { pose: course.start }
+  for _ in 0..12 {
+    steering = (rng.between(-2 * tanker.lock, 2 * tanker.lock) / rng.between(1, 3)).clamp(
+      -tanker.lock,
+      tanker.lock,
+    )
+    leg = plain.drive_leg(course, from, steering)
+    if leg.ending is :jackknifed { continue }
+    plan.push(steering)
+    from.pose = leg.end_pose
+  }
+
+  plan
+}
+
+test "so is every corner of any vehicle" (seed: u32) {
+  var rng = random.new(seed)
+  tanker = samples.any_tanker(edit rng)
+  expect drift(tanker, rng.below(360), wild_plan(tanker, edit rng)) < 0.001
 }
