@@ -37,9 +37,7 @@ pub type Course {
   claim is_permutation(@blocks.barriers, @farm.barriers)
   claim are_buildings_in(@buildings, @farm.shapes)
   claim @arcs.size == 2 * @vehicle.lock + 1
-  claim every i, arc in @arcs {
-    identical(arc, Arc.of(@vehicle.bodies[0], i - @vehicle.lock))
-  }
+  claim every i, arc in @arcs { identical(arc, Arc.of(@vehicle, i - @vehicle.lock)) }
 
 // The first time that a body touches an obstacle. If several are touched in one step, it's the one
 // that was named first in the drawing. Steps count from 1.
@@ -79,7 +77,7 @@ pub fn Course.new(take vehicle: Vehicle, take farm: Farm, ample_clearance: F32) 
     }
   }
 
-  arcs = List.filled_by(2 * vehicle.lock + 1, i => Arc.of(vehicle.bodies[0], i - vehicle.lock))
+  arcs = List.filled_by(2 * vehicle.lock + 1, i => Arc.of(vehicle, i - vehicle.lock))
   Course {
     deepest_overlap: deepest_overlap(vehicle),
     vehicle,
@@ -105,7 +103,7 @@ pub fn Course.arc(self, steering: Steering) -> Arc {
   // Every leg that's driven gets its arc here, so no plan that's even tried is past the lock.
   proved require @vehicle.can_steer(steering)
 
-  claim identical(result, Arc.of(@vehicle.bodies[0], steering))
+  claim identical(result, Arc.of(@vehicle, steering))
 
   @arcs[steering + @vehicle.lock]
 }

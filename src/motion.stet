@@ -34,16 +34,17 @@ pub fn Frame.widened(self) -> FineFrame {
 
 pub fn widened(pose: Pose) -> FinePose { [pose[0].widened(), pose[1].widened(), pose[2].widened()] }
 
-// One step of the truck along a circle, as seen from its own frame.
+// One substep of the truck along a circle, as seen from its own frame.
 pub data Arc { ahead: F64, left: F64, turn_cosine: F64, turn_sine: F64 }
 
-pub fn Arc.of(truck: Body, steering: Steering) -> Arc {
+pub fn Arc.of(vehicle: Vehicle, steering: Steering) -> Arc {
+  length = step_length / F64(vehicle.substeps)
   if steering == 0 {
-    return Arc { ahead: step_length, left: 0.0, turn_cosine: 1.0, turn_sine: 0.0 }
+    return Arc { ahead: length, left: 0.0, turn_cosine: 1.0, turn_sine: 0.0 }
   }
 
-  radius = truck.wheelbase / (F64(steering) / 10.0).to_radians().tan()
-  turn = step_length / radius
+  radius = vehicle.bodies[0].wheelbase / (F64(steering) / 10.0).to_radians().tan()
+  turn = length / radius
   Arc {
     ahead: radius * turn.sin(),
     left: radius * (1.0 - turn.cos()),
@@ -112,8 +113,8 @@ pub fn FineFrame.towed(self, trailer: Body, tower: FineFrame) -> FineFrame {
   FineFrame { axle: coupling - heading * trailer.wheelbase, heading }
 }
 
-// Returns the pose one step later.
-pub fn advance(vehicle: Vehicle, pose: FinePose, arc: Arc) -> FinePose {
+// Returns the pose one substep later.
+pub fn creep(vehicle: Vehicle, pose: FinePose, arc: Arc) -> FinePose {
   claim identical(result[0], pose[0].steered(arc))
   claim every i in 1..max_bodies {
     identical(
@@ -129,6 +130,20 @@ pub fn advance(vehicle: Vehicle, pose: FinePose, arc: Arc) -> FinePose {
   var next = pose
   next[0] = pose[0].steered(arc)
   for i in 1..vehicle.bodies.size { next[i] = pose[i].towed(vehicle.bodies[i], next[i - 1]) }
+  next
+}
+
+// Returns the pose one step later.
+pub fn advance(vehicle: Vehicle, pose: FinePose, arc: Arc) -> FinePose {
+  claim identical(result, after_substeps(vehicle, pose, arc, vehicle.substeps))
+
+  var next = pose
+  for done in 0..vehicle.substeps {
+    invariant identical(next, after_substeps(vehicle, pose, arc, done))
+
+    next = creep(vehicle, next, arc)
+  }
+
   next
 }
 

@@ -10,7 +10,7 @@ fn start(vehicle: Vehicle) -> FinePose {
 
 fn driven(vehicle: Vehicle, steering: Steering, metres: Int) -> Pose {
   var pose = start(vehicle)
-  arc = Arc.of(vehicle.bodies[0], steering)
+  arc = Arc.of(vehicle, steering)
   for _ in 0..metres * 20 { pose = advance(vehicle, pose, arc) }
   rounded(pose)
 }
@@ -44,7 +44,7 @@ test "a trailer that starts at an angle straightens along a tractrix" {
   var pose = start(vehicle)
   heading = textbook.unit(1.0)
   pose[1] = FineFrame { axle: FinePoint { x: 0.5, y: 0.0 } - heading * 7.2, heading }
-  for _ in 0..200 { pose = advance(vehicle, pose, Arc.of(vehicle.bodies[0], 0)) }
+  for _ in 0..200 { pose = advance(vehicle, pose, Arc.of(vehicle, 0)) }
   expected = 2.0 * (F64(0.5).tan() * F64(-10.0 / 7.2).exp()).atan()
   expect pose[1].heading.y.atan2(pose[1].heading.x).is_near(expected, 1e-4)
 }
@@ -71,8 +71,9 @@ test "the hose reaches from its outlet, and no further than its length" {
 // The proofs can't follow sines and tangents, so this tries every angle.
 test "each arc is a step along the circle that its steering gives" {
   truck = Body { ..tanker(:rigid).bodies[0], wheelbase: each(1.0, 3.8, 20.0) }
+  vehicle = Vehicle { ..tanker(:rigid), bodies: [truck] }
   for steering in -600..=600 {
-    arc = Arc.of(truck, steering)
+    arc = Arc.of(vehicle, steering)
     claim arc.is_step()
     turn = step_length * (F64(steering) / 10.0).to_radians().tan() / truck.wheelbase
     expect arc.turn_sine.atan2(arc.turn_cosine).is_near(turn, 1e-7)
@@ -82,7 +83,7 @@ test "each arc is a step along the circle that its steering gives" {
 
 test "a real tanker stays within the range that the proofs cover" {
   vehicle = tanker(each(Kind.all))
-  arc = Arc.of(vehicle.bodies[0], each(vehicle.lock, -150))
+  arc = Arc.of(vehicle, each(vehicle.lock, -150))
   var pose = lined_up(vehicle, point(1400.0, -1400.0), point(0.6, 0.8))
   for _ in 0..200 {
     next = advance(vehicle, pose, arc)
@@ -92,3 +93,5 @@ test "a real tanker stays within the range that the proofs cover" {
     pose = next
   }
 }
+
+test "a usual tanker isn't slowed by substeps" { expect tanker(each(Kind.all)).substeps == 1 }

@@ -86,8 +86,9 @@ pub inline fn trace(
   var pivot_sag = row_of(0.0), rounding = row_of(0.0), heading_sag = row_of(0.0)
   for k in 0..lane_count {
     rounding[k] = epsilon * (greater(first[0].x[k].abs(), first[0].y[k].abs()) + vehicle_reach)
-    pivot_sag[k] = rig.turn(k).abs() * (bow * step_length) + 3.0 * rounding[k]
-    heading_sag[k] = rig.turn(k) * rig.turn(k) * bow + 2.0 * epsilon
+    turn = rig.turn(k) * F32(vehicle.substeps)
+    pivot_sag[k] = turn.abs() * (bow * step_length) + 3.0 * rounding[k]
+    heading_sag[k] = turn * turn * bow + 2.0 * epsilon
   }
 
   var pivot_ahead: F32 = 0.0

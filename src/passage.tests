@@ -22,13 +22,13 @@ test "no step of a leg breaks its passage's bounds" (seed: u32) {
   heading = any_offset(edit rng, 1.0).normalize() else point(1.0, 0.0)
   var start =
     lined_up(vehicle, any_offset(edit rng, if rng.chance(0.5) { 1400.0 } else { 9.0 }), heading)
-  bend = Arc.of(vehicle.bodies[0], rng.between(-vehicle.lock, vehicle.lock))
+  bend = Arc.of(vehicle, rng.between(-vehicle.lock, vehicle.lock))
   for _ in 0..rng.below(60) { start = advance(vehicle, start, bend) }
 
   var rigs = [Rig.new()], trails = [[[blank_frames; max_bodies]; leg_steps]]
   rigs[0].place_all(start)
   for k in 0..lane_count {
-    rigs[0].steer(k, Arc.of(vehicle.bodies[0], vehicle.lock * (k - 8).pow(3) / 512))
+    rigs[0].steer(k, Arc.of(vehicle, vehicle.lock * (k - 8).pow(3) / 512))
   }
 
   record_leg(vehicle, edit rigs, edit trails)
@@ -67,7 +67,7 @@ fn any_drive(edit rng: random.Rng) -> Drive {
   heading = any_offset(edit rng, 1.0).normalize() else point(1.0, 0.0)
   var start =
     lined_up(vehicle, any_offset(edit rng, if rng.chance(0.5) { 1400.0 } else { 9.0 }), heading)
-  bend = Arc.of(vehicle.bodies[0], rng.between(-vehicle.lock, vehicle.lock) * rng.below(3) / 2)
+  bend = Arc.of(vehicle, rng.between(-vehicle.lock, vehicle.lock) * rng.below(3) / 2)
   for _ in 0..rng.below(100) { start = advance(vehicle, start, bend) }
 
   var rigs = [Rig.new()], trails = [[[blank_frames; max_bodies]; leg_steps]], finder = Finder.new()
@@ -75,7 +75,7 @@ fn any_drive(edit rng: random.Rng) -> Drive {
   middle = rng.between(width - vehicle.lock, vehicle.lock - width) * rng.below(3) / 2
   rigs[0].place_all(start)
   for k in 0..lane_count {
-    rigs[0].steer(k, Arc.of(vehicle.bodies[0], middle + width * (k - 8) / 8))
+    rigs[0].steer(k, Arc.of(vehicle, middle + width * (k - 8) / 8))
   }
 
   record_leg(vehicle, edit rigs, edit trails)

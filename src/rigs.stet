@@ -3,7 +3,9 @@
 // Every formula rounds just as motion's does, so the poses are the same to the last bit.
 import ./course { leg_steps }
 import ./geometry { FinePoint }
-import ./motion { Arc, FineFrame, FinePose, advance, after_steps, fine_after, rounded }
+import ./motion {
+  Arc, FineFrame, FinePose, after_steps, after_substeps, creep, fine_after, rounded,
+}
 import ./rows {
   FineFrames, FinePoses, FineRow, Lane, Poses, Row, Trail, blank_frames, fine_pose_in, lane_count,
   row_of,
@@ -63,7 +65,7 @@ pub inline fn Rig.steer(edit self, k: Lane, arc: Arc) {
   @arcs.sine[k] = arc.turn_sine
 }
 
-// The sine of the angle that the truck turns through in a step.
+// The sine of the angle that the truck turns through in a substep.
 pub inline fn Rig.turn(self, k: Lane) -> F32 { F32(@arcs.sine[k]) }
 
 pub spec fn Rig.arc(self, k: Lane) -> Arc {
@@ -81,6 +83,15 @@ pub spec fn Rig.is_after(self, vehicle: Vehicle, start: Rig, steps: Int) -> Bool
     identical(
       fine_pose_in(@poses, k),
       fine_after(vehicle, fine_pose_in(start.poses, k), start.arc(k), steps),
+    )
+  }
+}
+
+spec fn Rig.has_crept(self, vehicle: Vehicle, start: Rig, substeps: Int) -> Bool {
+  identical(@arcs, start.arcs) and every k in 0..lane_count {
+    identical(
+      fine_pose_in(@poses, k),
+      after_substeps(vehicle, fine_pose_in(start.poses, k), start.arc(k), substeps),
     )
   }
 }
@@ -167,14 +178,14 @@ inline fn Rig.follow(edit self, i: Trailer, wheelbase: F64) {
   }
 }
 
-// The bodies before body `i` have taken their step, and the others haven't.
+// The bodies before body `i` have taken their substep, and the others haven't.
 spec fn has_moved(vehicle: Vehicle, before: Rig, now: Rig, i: Int) -> Bool {
   identical(now.arcs, before.arcs) and every k in 0..lane_count {
     every body in 0..max_bodies {
       identical(
         now.poses[body].lane(k),
         if body < i {
-          advance(vehicle, fine_pose_in(before.poses, k), before.arc(k))[body]
+          creep(vehicle, fine_pose_in(before.poses, k), before.arc(k))[body]
         } else {
           before.poses[body].lane(k)
         },
@@ -187,12 +198,12 @@ spec fn is_pulling(vehicle: Vehicle, before: Rig, now: Rig, i: Trailer) -> Bool 
   i < vehicle.bodies.size and has_moved(vehicle, before, now, i) and every k in 0..lane_count {
     identical(
       now.tow.frame(k, vehicle.bodies[i].wheelbase),
-      advance(vehicle, fine_pose_in(before.poses, k), before.arc(k))[i],
+      creep(vehicle, fine_pose_in(before.poses, k), before.arc(k))[i],
     )
   }
 }
 
-inline fn step(vehicle: Vehicle, edit rigs: [Rig]) {
+inline fn substep(vehicle: Vehicle, edit rigs: [Rig]) {
   claim every i, before in old rigs { has_moved(vehicle, before, rigs[i], max_bodies) }
 
   match vehicle.bodies {
@@ -221,6 +232,16 @@ inline fn step(vehicle: Vehicle, edit rigs: [Rig]) {
       for edit rig in rigs { rig.follow(1, trailer.wheelbase) }
     }
     else => for edit rig in rigs { rig.move_truck() }
+  }
+}
+
+inline fn step(vehicle: Vehicle, edit rigs: [Rig]) {
+  claim every i, before in old rigs { rigs[i].has_crept(vehicle, before, vehicle.substeps) }
+
+  for done in 0..vehicle.substeps {
+    invariant every i, before in old rigs { rigs[i].has_crept(vehicle, before, done) }
+
+    substep(vehicle, edit rigs)
   }
 }
 

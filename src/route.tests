@@ -145,8 +145,7 @@ test "a real route is within the range that the gap's proof covers" (
 }
 
 fn in_the_open(tanker: vehicle.Vehicle, bearing: Int) -> Course {
-  drawing =
-    "start: 0,0 bearing {bearing}\ncollect: 0,2000\nedge: -99,-99 99,-99 99,99 -99,99 -99,-99"
+  drawing = "start: 0,0 bearing {bearing}\ncollect: 0,2000\nedge: -150,-150 150,-150 150,150 -150,150 -150,-150"
   Course.new(tanker, farm.parse(drawing), 1.0)
 }
 
@@ -221,4 +220,16 @@ test "so is every corner of any vehicle" (seed: u32) {
   var rng = random.new(seed)
   tanker = samples.any_tanker(edit rng)
   expect drift(tanker, rng.below(360), wild_plan(tanker, edit rng)) < 0.001
+}
+
+test "and of the oddest" {
+  var rng = random.new(each(0..5))
+  rest = "front 20 rear 20 width 5"
+  tanker = vehicle.parse("""
+    truck: wheelbase 1 {rest} lock 60
+    trailer: wheelbase {each(1, 10, 20)} {rest} hitch {each(-10, 10)} fold 90
+    trailer: wheelbase {each(1, 20)} {rest} hitch {each(-10, 10)} fold 90
+    hose: length 6 back 0 left 0
+    """)
+  expect drift(tanker, 0, wild_plan(tanker, edit rng) + [600]) < 0.001
 }

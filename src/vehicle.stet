@@ -1,4 +1,5 @@
 // The tanker's dimensions, and the file that gives them.
+import ./motion { step_length }
 import ./statements { Mistake, Statement }
 
 // A truck may tow two bodies, such as a dolly and the trailer that rests on it.
@@ -21,8 +22,15 @@ pub data Body {
 // The outlet is placed from the rear axle of the body that carries it.
 pub data Hose { body: Size, ahead: F32, left: F32, length: F32 }
 
+// Each step is driven in this many parts. The most is enough for the oddest vehicle that's allowed.
+const most_substeps = 256
+pub type Substeps = Int where 1 <= it <= most_substeps
+
+// In metres. Tests show that a trailer's real error is well under this estimate of it.
+const allowed_error = 0.005
+
 // The first body is the truck, and each of the others is towed by the one before it.
-pub data Vehicle { bodies: List<Body>, lock: Steering, hose: Hose }
+pub data Vehicle { bodies: List<Body>, lock: Steering, hose: Hose, substeps: Substeps }
   where 1 <= bodies.size <= max_bodies, hose.body < bodies.size, lock > 0
 
 pub spec fn Vehicle.can_steer(self, steering: Int) -> Bool { -@lock <= steering <= @lock }
@@ -79,6 +87,22 @@ fn parse_hose(statement: Statement, bodies: [Body]) -> Hose {
   }
 }
 
+// A usual tanker needs just one. But a long hitch on a short body swings a trailer a long way in a
+// step, and the error in following it grows with the square of that swing.
+fn substeps_for(bodies: [Body], lock: Steering) -> Substeps {
+  var travel = step_length, error = 0.0
+  var turn = step_length * (F64(lock) / 10.0).to_radians().tan() / bodies[0].wheelbase
+  for trailer in bodies[1..] {
+    travel = travel.hypot(trailer.hitch_behind * turn)
+    swing = travel / trailer.wheelbase
+    reach = (trailer.wheelbase - F64(trailer.centre_ahead)).abs() + F64(trailer.half_length)
+    error += swing * max(swing, turn) * reach * (travel / step_length).powi(2)
+    turn = swing
+  }
+
+  (error / allowed_error).sqrt().ceil().to_int_clamped(1, most_substeps)
+}
+
 pub fn parse(text: Str) -> Vehicle {
   var bodies = List<Body>(), lock: Steering? = none, hose: Hose? = none
   for statement in statements.parse(text) {
@@ -103,9 +127,11 @@ pub fn parse(text: Str) -> Vehicle {
     }
   }
 
+  tenths = lock else fail Mistake { message: "there's no truck" }
   Vehicle {
+    substeps: substeps_for(bodies, tenths),
     bodies,
-    lock: lock else fail Mistake { message: "there's no truck" },
+    lock: tenths,
     hose: hose else fail Mistake { message: "there's no hose" },
   }
 }

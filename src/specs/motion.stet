@@ -1,6 +1,16 @@
 // The terms that motion's claims are written in.
 part of motion
 
+pub spec fn after_substeps(vehicle: Vehicle, from: FinePose, arc: Arc, count: Int) -> FinePose {
+  claim every i in vehicle.bodies.size..max_bodies { identical(result[i], from[i]) }
+
+  if count <= 0 {
+    from
+  } else {
+    creep(vehicle, after_substeps(vehicle, from, arc, count - 1), arc)
+  }
+}
+
 pub spec fn fine_after(vehicle: Vehicle, from: FinePose, arc: Arc, steps: Int) -> FinePose {
   claim every i in vehicle.bodies.size..max_bodies { identical(result[i], from[i]) }
 
@@ -45,9 +55,9 @@ spec fn Frame.north(self, ahead: F32, left: F32) -> F64 {
   F64(@axle.y) + F64(@heading.y) * F64(ahead) + F64(@heading.x) * F64(left)
 }
 
-// It's one step long, and its turn is a rotation.
+// It's up to one step long, and its turn is a rotation.
 pub spec fn Arc.is_step(self) -> Bool {
-  0.0499 <= @ahead <= 0.0501
+  0.0 <= @ahead <= 0.0501
     and @left.abs() <= 0.003
     and is_fine_unit(FinePoint { x: @turn_cosine, y: @turn_sine }, 5e-7)
 }

@@ -17,7 +17,7 @@ spec fn is_clear(course: Course, pose: Pose) -> Bool {
 // Where the plan has taken the tanker after this many steps.
 spec fn planned(course: Course, plan: [Steering], steps: Int) -> FinePose {
   if not (0 < steps <= plan.size * leg_steps) { return course.start }
-  arc = Arc.of(course.vehicle.bodies[0], plan[(steps - 1) / leg_steps])
+  arc = Arc.of(course.vehicle, plan[(steps - 1) / leg_steps])
   advance(course.vehicle, planned(course, plan, steps - 1), arc)
 }
 
