@@ -165,6 +165,11 @@ test "the plan's last leg ends where the tanker stops" {
     """
 }
 
+test "a plan that ends after an odd number of steps says just where" {
+  course = field(:rigid, "collect: 4.03,0")
+  expect steering_plan(Route.drive(course, [0])).ends_with("0.0 m to   1.05 m    0.0\n")
+}
+
 type Centimetres = Int where -1_000_000 <= it <= 1_000_000
 
 // The claims about rounding call in_metres, as the code does.
