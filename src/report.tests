@@ -176,3 +176,7 @@ type Centimetres = Int where -1_000_000 <= it <= 1_000_000
 test "a printed length reads back as the same length" (centimetres: Centimetres) {
   expect in_metres(centimetres).strip_suffix(" m")?.to_float() == F64(centimetres) / 100.0
 }
+
+test "so does a distance along the path" (steps: u16) {
+  expect driven(steps).strip_suffix(" m")?.to_float() == F64(steps) / 20.0
+}
