@@ -46,7 +46,11 @@ pub fn room(metres: F32) -> Text {
   if 0.0 < metres < 0.01 { "under 0.01 m" } else { in_metres(centimetres_down(F64(metres))) }
 }
 
-fn driven(steps: Int) -> Text { "{(F64(steps) * step_length).to_fixed(1)} m" }
+// It's exact, so that a plan can be driven as it's printed.
+fn driven(steps: Int) -> Text {
+  decimals = if steps % 2 == 0 { 1 } else { 2 }
+  "{(F64(steps) * step_length).to_fixed(decimals)} m"
+}
 
 fn degrees(tenths: Int) -> Text { (F64(tenths) / 10.0).to_fixed(1) }
 
