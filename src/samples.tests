@@ -1,7 +1,9 @@
 // Vehicles and farms that several modules' tests use.
+import math { pi }
 import random
 import ./course { Course }
 import ./farm
+import ./route { Route }
 import ./vehicle { Vehicle }
 
 pub const semi_text: Str = embed "../examples/semi.vehicle"
@@ -60,6 +62,27 @@ pub const behind_a_shed = "collect: 1.02,2.7\nbuilding shed: -3,1.8 1.02,1.8 1.0
 // An exit across the whole field, between two eastings.
 pub fn exit_from(west: F64, east: F64 = 60.0, name: Str = "east road") -> Text {
   "exit {name}: {west},-60 {east},-60 {east},60 {west},60"
+}
+
+// At 45 degrees, a truck with this wheelbase turns right round in three legs.
+pub const hairpin_radius = 6.0 / pi
+
+// A truck goes east, stops, turns round and comes back. Its two ways leave a strip between them,
+// whose middle is the line y = 0 from x = -10 to 10. The way in is to the south.
+pub fn divided_lane(strip: F64, drawing: Str) -> (Course, Route) {
+  truck = vehicle.parse("""
+    truck: wheelbase {hairpin_radius} front 0 rear 0 width {2.0 * hairpin_radius - strip} lock 45
+    hose: length 3 back 0 left 0
+    """)
+  text = """
+    start: -10,{-hairpin_radius} bearing 90
+    collect: 14.98,{-hairpin_radius}
+    {drawing}
+    edge hedge: -50,-50 50,-50 50,50 -50,50 -50,-50
+    {exit_from(-60.0, -10.0)}
+    """
+  course = Course.new(truck, farm.parse(text), 1.0)
+  (course, Route.drive(course, List.filled_by(26, leg => if 11 <= leg < 14 { 450 } else { 0 })))
 }
 
 // Two posts that stand this far apart across the lane, 10 cm north of its middle.

@@ -1,7 +1,7 @@
 import random
 import ./geometry { offset, point }
 import ./route { Plan }
-import ./samples { exit_from, field }
+import ./samples { divided_lane, exit_from, field }
 import ./textbook { Place }
 
 // The truck is 2.5 m wide, and its front goes straight from 0,0 to 20,0.
@@ -212,4 +212,27 @@ test "a post between the two ways can't just be moved from one towards the other
     List.filled_by(15, _ => 0) + List.filled_by(7, _ => 400) + [221] + List.filled_by(15, _ => 0)
   [pinch] = pinches(course, Route.drive(course, plan), 3.7) else panic("expected one place")
   expect pinch.worst.ways == :both and (3.7 - pinch.worst.gap).is_near(4.75 + 1.25 + 3.7, 0.02)
+}
+
+// Returns each place's way and its listed centimetres, from south to north.
+fn in_strip(strip: F64, drawing: Str, margin: F32) -> List<(Ways, Int)> {
+  (course, route) = divided_lane(strip, drawing)
+  pinches(course, route, margin)
+    .sorted_by(pinch => pinch.worst.at.y)
+    .map(pinch => (pinch.worst.ways, pinch.centimetres_to_move(margin)))
+}
+
+test "an obstacle that lacks the margin on two opposite sides is listed for each" {
+  pillar = each(
+    "building: 0,-0.25 0.6,-0.25 0.6,0.2 0,0.2",
+    "edge: 0,-0.25 0.6,-0.25 0.6,0.2 0,0.2 0,-0.25",
+    "fence: 0,-0.25 0,0.2",
+    "post pair: 0,-0.15 radius 0.1\npost pair: 0,0.1 radius 0.1",
+  )
+  expect in_strip(0.69, pillar, 0.25) == [(:way_in, 16), (:way_out, 11)]
+}
+
+test "one that's too thin to cut back is moved clear of the whole path" {
+  // The far side of the way out is at y = 3.475.
+  expect in_strip(0.69, "building: 0,-0.2 0.6,-0.2 0.6,0.25 0,0.25", 0.4) == [(:both, 408)]
 }

@@ -1,0 +1,35 @@
+#!/usr/bin/env python3
+"""Checks the built program's widening for things that stand between the way in and the way out."""
+import os
+import re
+import subprocess
+from pathlib import Path
+
+SEMI = Path(__file__).resolve().parent.parent / "examples" / "semi.vehicle"
+
+
+def run(drawing, *options, exit_code=0):
+    Path("farm").write_text(drawing)
+    ran = subprocess.run([os.environ["PROGRAM"], SEMI, "farm", *options], capture_output=True, text=True)
+    assert ran.returncode == exit_code, ran.stdout + ran.stderr
+    return ran.stdout
+
+
+def in_divided_lane(obstacle, *options, verge=-7.6, rail=-4, exit_side=-8):
+    """Returns the obstacle's lines of widening. The tanker comes in to its north, and leaves to its south."""
+    report = run(f"""
+        start: -30,-3 bearing 90
+        collect: 24,5
+        edge lane: -8,0 -60,0 -60,{verge} -8,{verge}
+        edge yard: -8,{verge} 5,-24 45,-24 45,15 5,15 -8,0
+        building dairy: 20,-5 28,-5 28,5 20,5
+        {obstacle}
+        fence rail: -45,0 -45,{rail}
+        exit out lane: -61,{exit_side} -40,{exit_side} -40,-4.5 -61,-4.5
+        """, *options)
+    return re.findall(r"\d\. ((?:pillar|centre post) at .*)", report)
+
+
+for pillar in ("building pillar: -33.3,-4.35 -32.7,-4.35 -32.7,-4.85 -33.3,-4.85", "fence pillar: -33,-4.35 -33,-4.85"):
+    sides = [re.fullmatch(r"pillar at \S+,(\S+), by (\S+) m, (.*)", line).groups() for line in in_divided_lane(pillar)]
+    assert sorted((north, way) for north, _, way in sides) == [("-4.4", "on the way in"), ("-4.9", "on the way out")], sides
