@@ -236,3 +236,33 @@ test "one that's too thin to cut back is moved clear of the whole path" {
   // The far side of the way out is at y = 3.475.
   expect in_strip(0.69, "building: 0,-0.2 0.6,-0.2 0.6,0.25 0,0.25", 0.4) == [(:both, 408)]
 }
+
+// Between straight ways, the right answer follows from how far north and south a shape reaches.
+test "between two ways, each side is cut back just enough, or else it all moves out" (seed: u32) {
+  set_time_limit(120s)
+  var rng = random.new(seed)
+  (strip, margin) = (F64(rng.between(1, 20)) / 10.0 + 0.03, [0.25, 0.4, 1.0][rng.below(3)])
+
+  // The corners lie on an ellipse, which may reach into both ways.
+  (long, wide, turn) =
+    (0.1 + 2.0 * rng.float(), rng.float() * (strip / 2.0 + 0.3), 6.3 * rng.float())
+  count = rng.between(2, 6)
+  corners = List.filled_by(count, i => {
+    textbook.unit(turn + 6.28 * F64(i) / F64(count)).times(Place { x: long, y: wide })
+  })
+
+  points = corners.map(corner => "{corner.x},{corner.y}").join(" ")
+  found = in_strip(strip, "{if count == 2 { "fence" } else { "building" }}: {points}", F32(margin))
+  norths = corners.map(corner => corner.y).sorted()
+  (south, north, clear) = (-norths[0], norths[count - 1], strip / 2.0 - margin)
+  var expected: List<(Ways, F64)> = [(:way_in, south - clear), (:way_out, north - clear)]
+  if clear < 0.0 {
+    expected = [(:both, min(south, north) + 2.0 * samples.hairpin_radius - clear)]
+  }
+
+  expected.retain(((_, metres)) => metres > 0.0)
+  expect found.map(((ways, _)) => ways) == expected.map(((ways, _)) => ways)
+  for i, (_, centimetres) in found {
+    expect -1e-4 < F64(centimetres) / 100.0 - expected[i].1 < 0.0102
+  }
+}
