@@ -99,7 +99,7 @@ fn Steps.printable_near(self, course: Course, post: Shape, target: Point, margin
 // Returns where the listed move takes a post's centre.
 fn moved_centre(swept: Sweep, post: Shape, pinch: Pinch, margin: F32) -> Point {
   centre = post.points[0]
-  move = swept.move_clear(Segment.post(centre, post.radius), room_after_move(margin))
+  move = swept.move_clear([Segment.post(centre, post.radius)], room_after_move(margin))
   centre + move.direction * (F32(pinch.centimetres_to_move(margin)) / 100.0)
 }
 

@@ -16,8 +16,10 @@ const directions = List.filled_by(direction_count, i => {
   point(F32(angle.cos()), F32(angle.sin()))
 })
 
-// A post moves at least this many metres at a time.
+// An obstacle moves at least this many metres at a time.
 const least_move = 5e-5
+
+const hair = 0.001  // in metres
 
 // One body's outlines at steps that follow each other.
 type Run { bounds: Bounds, outlines: List<Rectangle> }
@@ -64,21 +66,52 @@ pub fn Sweep.gap_to(self, post: Segment, room: F32) -> F32 {
   clearance(@nearest(post, room) else return room, post)
 }
 
-// Returns the shortest move of a post after which every outline leaves it this much room.
+// An outline that leaves one piece of an obstacle too little room.
+type Clash { body: Rectangle, piece: Segment }
+
+fn shifted(piece: Segment, shift: Point) -> Segment {
+  Segment { ..piece, middle: piece.middle + shift }
+}
+
+fn Clash.gap_after(self, shift: Point) -> F32 { clearance(@body, shifted(@piece, shift)) }
+
+// Almost any direction frees a piece that lacks only a hair of room, so that goes straight out.
+fn Clash.last_move(self, direction: Point, metres: F32) -> Move {
+  if metres > hair { return Move { direction, metres } }
+  straight_out =
+    directions.max_by(each => @gap_after(each * (10.0 * hair))) else panic("there are directions")
+  Move { direction: straight_out, metres }
+}
+
+// A piece that clashes goes to the front, since it's likely to after the next shift too.
+fn Sweep.clash_after(self, shift: Point, edit pieces: [Segment], room: F32) -> Clash? {
+  for i in 0..pieces.size {
+    body = @nearest(shifted(pieces[i], shift), room) else continue
+    pieces[..=i].rotate_right(1)
+    return Clash { body, piece: pieces[0] }
+  }
+
+  none
+}
+
+// Returns the shortest move of these pieces, as one, after which every outline leaves them this
+// much room.
 //
 // It always follows the direction that has gone least far, so the first to get clear is the
 // shortest. Moving by just what one outline lacks can't skip a place that's clear.
-pub fn Sweep.move_clear(self, post: Segment, room: F32) -> Move {
-  var in_the_way = @nearest(post, room) else return Move { direction: point(0.0, 0.0), metres: 0.0 }
+pub fn Sweep.move_clear(self, take pieces: List<Segment>, room: F32) -> Move {
+  still = point(0.0, 0.0)
+  var clash = @clash_after(still, edit pieces, room)
+    else return Move { direction: still, metres: 0.0 }
   var distances = [F32(0.0); direction_count]
   loop {
     i = distances.find_min_by(distance => distance) else panic("there are directions")
-    moved = Segment { ..post, middle: post.middle + directions[i] * distances[i] }
-    if clearance(in_the_way, moved) >= room {
-      in_the_way = @nearest(moved, room)
-        else return Move { direction: directions[i], metres: distances[i] }
+    shift = directions[i] * distances[i]
+    if clash.gap_after(shift) >= room {
+      clash = @clash_after(shift, edit pieces, room)
+        else return clash.last_move(directions[i], distances[i])
     }
 
-    distances[i] += room - clearance(in_the_way, moved) + least_move
+    distances[i] += room - clash.gap_after(shift) + max(least_move, distances[i] * F32.epsilon())
   }
 }

@@ -11,6 +11,6 @@ test "the shortest move is straight out from the nearest side or corner" {
   )
   course = field(:rigid, "collect: -40,0")
   swept = Sweep.new(course.vehicle, Route.drive(course, [0, 0]).poses)
-  move = swept.move_clear(Segment.post(at, 0.1), 0.25)
+  move = swept.move_clear([Segment.post(at, 0.1)], 0.25)
   expect (move.direction - direction).length() < 1e-3 and F64(move.metres).is_near(metres, 1e-3)
 }

@@ -6,6 +6,7 @@ import ./geometry { Point, Rectangle, Segment, centimetres_down, clearance, cont
 import ./motion { outline }
 import ./nearby { Bounds }
 import ./route { Route, gap_between }
+import ./sides { Probe }
 import ./sweep { Sweep }
 
 // Spots on one obstacle are one place if they're in neighbouring squares of this size, in metres.
@@ -71,6 +72,11 @@ pub fn Pinch.centimetres_to_move(self, margin: F32) -> Int {
   centimetres_down(F64(margin) - F64(@worst.gap)) + 1
 }
 
+// Raises the listed move, if that gap needs a longer one.
+pub fn Pinch.no_better_than(self, gap: F32) -> Pinch {
+  Pinch { ..self, worst: Spot { ..@worst, gap: min(@worst.gap, gap) } }
+}
+
 // Returns the worse of the two, which counts as struck if either is, and has the ways of both.
 fn Spot.merged(self, other: Spot) -> Spot {
   worse = if other.gap < @gap { other } else { self }
@@ -85,8 +91,12 @@ fn way_at(route: Route, step: Size) -> Ways {
   if step < route.way_in().size { :way_in } else { :way_out }
 }
 
-fn square_index(metres: F32) -> Int {
+pub fn square_index(metres: F32) -> Int {
   (metres / square_size).floor().to_int() else panic("a point is always finite")
+}
+
+fn Square.of(obstacle: Obstacle, at: Point) -> Square {
+  Square { obstacle, column: square_index(at.x), row: square_index(at.y) }
 }
 
 fn mark(edit spots: Spots, obstacle: Obstacle, spot: Spot) {
@@ -95,7 +105,7 @@ fn mark(edit spots: Spots, obstacle: Obstacle, spot: Spot) {
     spots.get(square) is some(after) and after.gap <= before.gap
   }
 
-  square = Square { obstacle, column: square_index(spot.at.x), row: square_index(spot.at.y) }
+  square = Square.of(obstacle, spot.at)
   edit worst = spots.get_or_insert(square, spot)
   worst = worst.merged(spot)
 }
@@ -115,16 +125,32 @@ fn cuts_off(body: Rectangle, corner: Point, segment: Segment) -> Bool {
   segment.radius == 0.0 and segment.half_length > 0.0 and clearance(line, segment) <= 0.0
 }
 
-// A corner may be further over a curve than over any one of the short segments that draw it.
+// Returns how far the barriers would have to go ahead, back or aside to be past a body.
+fn depth_in(body: Rectangle, barriers: [Barrier]) -> F32 {
+  ends = barriers.flat_map(barrier => {
+    Segment { middle, direction, half_length, .. } = barrier.segment
+    [-half_length, half_length].map(
+      along => relative_to(body.heading, middle + direction * along - body.centre)
+    )
+  })
+
+  var bounds = Bounds.of_point(ends[0])
+  for end in ends { bounds = bounds.joined(Bounds.of_point(end)) }
+  reach = bounds.high.min(-bounds.low)
+  min(body.half_length + reach.x, body.half_width + reach.y)
+}
+
+// A corner may be further over a curve than over any one of the short segments that draw it. But
+// once it has swept past a fence's end, that end needs only to be drawn out of the body.
 fn mark_corners(edit spots: Spots, body: Rectangle, struck: [Barrier], ways: Ways) {
   for corner in body.corners() {
     crossed = struck.first_where(barrier => cuts_off(body, corner, barrier.segment)) else continue
-    nearest = struck
-        .filter(barrier => barrier.obstacle == crossed.obstacle)
+    own = struck.filter(barrier => barrier.obstacle == crossed.obstacle)
+    nearest = own
         .map(barrier => barrier.segment.nearest_to(corner))
         .min_by(place => (place - corner).length())
       else panic("the crossed barrier is among them")
-    gap = -(nearest - corner).length()
+    gap = -min((nearest - corner).length(), depth_in(body, own))
     mark(edit spots, crossed.obstacle, Spot { at: nearest, gap, is_struck: true, ways })
   }
 }
@@ -161,9 +187,9 @@ fn spots_along(course: Course, route: Route, first: Size, margin: F32) -> Spots 
   spots
 }
 
-// Returns the spot at this point of a segment, if it's too close.
-fn spot_at(at: Point, segment: Segment, swept: Sweeps, margin: F32) -> Spot? {
-  (post, room) = (Segment.post(at, segment.radius), room_after_move(margin))
+// Probes this point of a piece, if it's too close.
+fn probe_at(at: Point, piece: Segment, swept: Sweeps, margin: F32) -> Probe? {
+  (post, room) = (Segment.post(at, piece.radius), room_after_move(margin))
   (gap_in, gap_out) = (swept.inward.gap_to(post, room), swept.outward.gap_to(post, room))
   ways: Ways = match (is_too_close(gap_in, margin), is_too_close(gap_out, margin)) {
     (true, true) => :both
@@ -173,44 +199,41 @@ fn spot_at(at: Point, segment: Segment, swept: Sweeps, margin: F32) -> Spot? {
   }
 
   // A move away from one way could be towards the other, so it has to leave both at once.
-  Spot {
-    at,
-    gap: room - swept.whole.move_clear(post, room).metres,
-    is_struck: min(gap_in, gap_out) <= 0.0,
-    ways,
-  }
+  move = swept.whole.move_clear([post], room)
+  spot = Spot { at, gap: room - move.metres, is_struck: min(gap_in, gap_out) <= 0.0, ways }
+  Probe { spot, piece, move }
 }
 
 // Tries points all along a segment, and then closes in on the worst, which may lie between them.
-fn spots_on(segment: Segment, swept: Sweeps, margin: F32) -> List<Spot> {
+fn probes_on(segment: Segment, swept: Sweeps, margin: F32) -> List<Probe> {
   count = (2.0 * segment.half_length / square_size).ceil().to_int() else panic("it's finite")
   var stride = segment.direction * (segment.half_length / F32(max(count, 1)))
   points = List.filled_by(2 * count + 1, i => segment.middle + stride * F32(i - count))
-  spots = points.filter_map(at => spot_at(at, segment, swept, margin))
-  var worst = spots.min_by(spot => spot.gap) else return []
+  probes = points.filter_map(at => {
+    piece = Segment.between(segment.nearest_to(at - stride), segment.nearest_to(at + stride))
+    probe_at(at, Segment { ..piece, radius: segment.radius }, swept, margin)
+  })
+
+  var worst = probes.min_by(probe => probe.spot.gap) else return []
   while stride.length() > finest_stride {
     stride = stride / 2.0
-    for at in [worst.at - stride, worst.at + stride] {
-      spot = spot_at(segment.nearest_to(at), segment, swept, margin) else continue
-      worst = worst.merged(spot)
+    for near in [worst.spot.at - stride, worst.spot.at + stride] {
+      probe = probe_at(segment.nearest_to(near), worst.piece, swept, margin) else continue
+      if probe.spot.gap < worst.spot.gap { worst = probe }
     }
   }
 
-  spots + [worst]
+  if count == 0 { probes } else { probes + [worst] }
 }
 
-// Marks how far the barriers have to move to be clear of every step at once.
-fn mark_swept(edit spots: Spots, course: Course, route: Route, margin: F32) {
-  swept = Sweeps {
-    whole: Sweep.new(course.vehicle, route.poses),
-    inward: Sweep.new(course.vehicle, route.way_in()),
-    outward: Sweep.new(course.vehicle, route.way_out()),
-  }
-
+// Finds how far each point of the barriers has to move to be clear of every step at once.
+fn probe_all(route: Route, swept: Sweeps, margin: F32) -> List<(Obstacle, Probe)> {
   close = route.gaps.filter(gap => is_too_close(gap.metres, margin))
-  for i, found in parallel.map(close, gap => spots_on(gap.barrier.segment, swept, margin)) {
-    for spot in found { mark(edit spots, close[i].barrier.obstacle, spot) }
-  }
+  parallel
+    .map(close, gap => {
+      probes_on(gap.barrier.segment, swept, margin).map(probe => (gap.barrier.obstacle, probe))
+    })
+    .flatten()
 }
 
 // The nine squares that it's in the middle of.
@@ -259,6 +282,57 @@ fn joined(take spots: Spots) -> List<Pinch> {
   }
 
   found
+}
+
+// Lists each side of a place by itself, or else gives it the move that clears all of it at once.
+fn by_side(pinch: Pinch, take probes: List<Probe>, swept: Sweeps, margin: F32) -> List<Pinch> {
+  claim is_listed(result, pinch.obstacle, pinch.worst.gap)
+
+  // A side may be too close only between the points that were probed.
+  probed = Set.of(probes.map(probe => (probe.spot.at.x.bits(), probe.spot.at.y.bits())))
+  for at in pinch.spots {
+    if probed.has((at.x.bits(), at.y.bits())) { continue }
+    probes.push(probe_at(at, Segment.post(at, 0.0), swept, margin) else continue)
+  }
+
+  if probes.size < 2 { return [pinch] }
+  room = room_after_move(margin)
+  if sides.is_too_thin(probes, swept.whole, room) {
+    move = swept.whole.move_clear(probes.map(probe => probe.piece), room)
+    return [pinch.no_better_than(room - move.metres)]
+  }
+
+  groups = sides.split(probes)
+  if groups.size == 1 { return [pinch] }
+  parts = worst_first(groups.flat_map(side => {
+    var spots = Spots()
+    for probe in side { mark(edit spots, pinch.obstacle, probe.spot) }
+    joined(spots)
+  }))
+
+  // A barrier can be deeper in a body than any one of its points is.
+  worst = Pinch { ..parts[0], obstacle: pinch.obstacle }.no_better_than(pinch.worst.gap)
+  [worst] + parts[1..]
+}
+
+fn all_by_side(
+  whole: [Pinch],
+  probes: [(Obstacle, Probe)],
+  swept: Sweeps,
+  margin: F32,
+) -> List<Pinch> {
+  claim every pinch in whole { is_listed(result, pinch.obstacle, pinch.worst.gap) }
+
+  var owners = Map<Square, Size>(), owned = List.filled(whole.size, List<Probe>())
+  for i, pinch in whole {
+    for at in pinch.spots { owners[Square.of(pinch.obstacle, at)] = i }
+  }
+
+  for (obstacle, probe) in probes {
+    owned[owners.get(Square.of(obstacle, probe.spot.at)) else panic("it was marked")].push(probe)
+  }
+
+  parallel.filled_by(whole.size, i => by_side(whole[i], owned[i], swept, margin)).flatten()
 }
 
 fn worst_first(found: [Pinch]) -> List<Pinch> {
@@ -316,9 +390,16 @@ pub fn pinches(course: Course, route: Route, margin: F32) -> List<Pinch> {
     for square, spot in stretch { mark(edit spots, square.obstacle, spot) }
   }
 
-  mark_swept(edit spots, course, route, margin)
+  swept = Sweeps {
+    whole: Sweep.new(course.vehicle, route.poses),
+    inward: Sweep.new(course.vehicle, route.way_in()),
+    outward: Sweep.new(course.vehicle, route.way_out()),
+  }
+
+  probes = probe_all(route, swept, margin)
+  for (obstacle, probe) in probes { mark(edit spots, obstacle, probe.spot) }
   mark_tightest(edit spots, course, route, margin)
-  found = joined(spots)
+  found = all_by_side(joined(spots), probes, swept, margin)
   prove every gap in route.gaps {
     if is_too_close(gap.metres, margin) { is_listed(found, gap.barrier.obstacle, gap.metres) }
   }

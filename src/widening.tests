@@ -227,7 +227,7 @@ test "an obstacle that lacks the margin on two opposite sides is listed for each
     "building: 0,-0.25 0.6,-0.25 0.6,0.2 0,0.2",
     "edge: 0,-0.25 0.6,-0.25 0.6,0.2 0,0.2 0,-0.25",
     "fence: 0,-0.25 0,0.2",
-    "post pair: 0,-0.15 radius 0.1\npost pair: 0,0.1 radius 0.1",
+    "post pair: 0,-0.2 radius 0.05\npost pair: 0,0.15 radius 0.05",
   )
   expect in_strip(0.69, pillar, 0.25) == [(:way_in, 16), (:way_out, 11)]
 }
@@ -238,8 +238,7 @@ test "one that's too thin to cut back is moved clear of the whole path" {
 }
 
 // Between straight ways, the right answer follows from how far north and south a shape reaches.
-test "between two ways, each side is cut back just enough, or else it all moves out" (seed: u32) {
-  set_time_limit(120s)
+fn check_between_ways(seed: u32) {
   var rng = random.new(seed)
   (strip, margin) = (F64(rng.between(1, 20)) / 10.0 + 0.03, [0.25, 0.4, 1.0][rng.below(3)])
 
@@ -265,4 +264,15 @@ test "between two ways, each side is cut back just enough, or else it all moves 
   for i, (_, centimetres) in found {
     expect -1e-4 < F64(centimetres) / 100.0 - expected[i].1 < 0.0102
   }
+}
+
+test "between two ways, each side is cut back just enough, or else it all moves out" (seed: u32) {
+  set_time_limit(120s)
+  check_between_ways(seed)
+}
+
+test "cases that it has drawn before" {
+  check_between_ways(2421351792)  // A fence slants gently from one way to the other.
+  check_between_ways(3145751)     // Part of a wall lacks only a hair.
+  check_between_ways(5664)        // A corner sweeps past the tip that it strikes.
 }
