@@ -276,3 +276,8 @@ test "cases that it has drawn before" {
   check_between_ways(3145751)     // Part of a wall lacks only a hair.
   check_between_ways(5664)        // A corner sweeps past the tip that it strikes.
 }
+
+test "a small margin needs only a small move" {
+  expect in_strip(0.51, "post: 0,-0.05 radius 0.15", 0.1) == [(:way_in, 5)]
+  expect in_strip(0.31, "post: 0,-0.05 radius 0.15", 0.0) == [(:way_in, 5)]
+}
