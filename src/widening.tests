@@ -238,9 +238,9 @@ test "one that's too thin to cut back is moved clear of the whole path" {
 }
 
 // Between straight ways, the right answer follows from how far north and south a shape reaches.
-fn check_between_ways(seed: u32) {
+fn check_between_ways(seed: u32, margins: [F64] = [0.25, 0.4, 1.0]) {
   var rng = random.new(seed)
-  (strip, margin) = (F64(rng.between(1, 20)) / 10.0 + 0.03, [0.25, 0.4, 1.0][rng.below(3)])
+  (strip, margin) = (F64(rng.between(1, 20)) / 10.0 + 0.03, margins[rng.below(margins.size)])
 
   // The corners lie on an ellipse, which may reach into both ways.
   (long, wide, turn) =
@@ -268,7 +268,7 @@ fn check_between_ways(seed: u32) {
 
 test "between two ways, each side is cut back just enough, or else it all moves out" (seed: u32) {
   set_time_limit(120s)
-  check_between_ways(seed)
+  check_between_ways(seed, [0.0, 0.05, 0.1, 0.25, 0.4, 1.0])
 }
 
 test "cases that it has drawn before" {
@@ -280,4 +280,27 @@ test "cases that it has drawn before" {
 test "a small margin needs only a small move" {
   expect in_strip(0.51, "post: 0,-0.05 radius 0.15", 0.1) == [(:way_in, 5)]
   expect in_strip(0.31, "post: 0,-0.05 radius 0.15", 0.0) == [(:way_in, 5)]
+}
+
+test "at any margin, no shorter move than a post's listed one leaves that margin" (seed: u32) {
+  set_time_limit(120s)
+  var rng = random.new(seed)
+  (margin, radius) = (F32([0.0, 0.05, 0.1, 0.25, 0.5][rng.below(5)]), F32(rng.between(1, 3)) / 10.0)
+  strip = 2.0 * F64(margin + radius) + 0.2 * (rng.float() - 0.75)
+  drawn = point(F32(6.0 + 3.0 * rng.float()), F32(0.4 * (rng.float() - 0.5)))
+  (course, route) = divided_lane(strip, "post: {drawn.x},{drawn.y} radius {radius}", rng.below(5))
+  [pinch] = pinches(course, route, margin) else return
+
+  // The outlines that rule out one place are likely to rule out the next.
+  var outlines = route.poses.map(pose => outline(course.vehicle.bodies[0], pose[0]))
+  shorter = pinch.centimetres_to_move(margin) - 2
+  for north in -shorter..=shorter {
+    for east in -shorter..=shorter by 5 {
+      if east * east + north * north > shorter * shorter { continue }
+      moved = Segment.post(pinch.worst.at + point(F32(east), F32(north)) / 100.0, radius)
+      i = outlines.find_where(body => clearance(body, moved) < margin + 0.001)
+        else panic("{east},{north} cm is enough, but {shorter + 2} are listed")
+      outlines[..=i].rotate_right(1)
+    }
+  }
 }
