@@ -68,7 +68,8 @@ pub fn exit_from(west: F64, east: F64 = 60.0, name: Str = "east road") -> Text {
 pub const hairpin_radius = 6.0 / pi
 
 // A truck goes east, stops, turns round and comes back. Its two ways leave a strip between them,
-// whose middle is the line y = 0 from x = -10 to 10. The way in is to the south. With a `splay`, it turns that much less sharply, and the strip widens to the north-west.
+// whose middle is the line y = 0 from x = -10 to 10. The way in is to the south. With a `splay`, it
+// turns that much less sharply, and the strip widens to the north-west.
 pub fn divided_lane(strip: F64, drawing: Str, splay: Int = 0) -> (Course, Route) {
   truck = vehicle.parse("""
     truck: wheelbase {hairpin_radius} front 0 rear 0 width {2.0 * hairpin_radius - strip} lock 45
@@ -82,7 +83,10 @@ pub fn divided_lane(strip: F64, drawing: Str, splay: Int = 0) -> (Course, Route)
     {exit_from(-60.0, -10.0)}
     """
   course = Course.new(truck, farm.parse(text), 1.0)
-  (course, Route.drive(course, List.filled_by(26, leg => if 11 <= leg < 14 { 450 - splay } else { 0 })))
+  (
+    course,
+    Route.drive(course, List.filled_by(26, leg => if 11 <= leg < 14 { 450 - splay } else { 0 })),
+  )
 }
 
 // Two posts that stand this far apart across the lane, 10 cm north of its middle.

@@ -19,7 +19,11 @@ const directions = List.filled_by(direction_count, i => {
 // An obstacle moves at least this many metres at a time.
 const least_move = 5e-5
 
+const still = point(0.0, 0.0)
 const hair = 0.001  // in metres
+
+// Clear ground between the directions is looked for at points this many metres apart.
+const pocket_spacing = 0.002
 
 // One body's outlines at steps that follow each other.
 type Run { bounds: Bounds, outlines: List<Rectangle> }
@@ -94,16 +98,10 @@ fn Sweep.clash_after(self, shift: Point, edit pieces: [Segment], room: F32) -> C
   none
 }
 
-// Returns the shortest move of these pieces, as one, after which every outline leaves them this
-// much room.
-//
 // It always follows the direction that has gone least far, so the first to get clear is the
 // shortest. Moving by just what one outline lacks can't skip a place that's clear.
-pub fn Sweep.move_clear(self, take pieces: List<Segment>, room: F32) -> Move {
-  still = point(0.0, 0.0)
-  var clash = @clash_after(still, edit pieces, room)
-    else return Move { direction: still, metres: 0.0 }
-  var distances = [F32(0.0); direction_count]
+fn Sweep.move_along_directions(self, first: Clash, edit pieces: [Segment], room: F32) -> Move {
+  var clash = first, distances = [F32(0.0); direction_count]
   loop {
     i = distances.find_min_by(distance => distance) else panic("there are directions")
     shift = directions[i] * distances[i]
@@ -114,4 +112,76 @@ pub fn Sweep.move_clear(self, take pieces: List<Segment>, room: F32) -> Move {
 
     distances[i] += room - clash.gap_after(shift) + max(least_move, distances[i] * F32.epsilon())
   }
+}
+
+// A square grid of shifts. `nearest` is the shortest of them.
+pub data Grid { nearest: Point, spacing: F32 }
+
+fn Grid.shift(self, counts: Point) -> Point { @nearest + counts * @spacing }
+
+// Part of a grid, counted in whole spacings, and the length of its shortest shift.
+type Patch { bounds: Bounds, metres: F32 }
+
+fn Grid.patch(self, low: Point, high: Point) -> Patch {
+  Patch { bounds: Bounds { low, high }, metres: @shift(still.max(low).min(high)).length() }
+}
+
+fn is_nearer(a: Patch, b: Patch) -> Bool { a.metres < b.metres }
+
+// The shifts that a clash rules out form a convex shape, so it's enough to try the corners.
+fn Clash.rules_out(self, grid: Grid, patch: Patch, room: F32) -> Bool {
+  Bounds { low, high } = patch.bounds
+  [low, high, point(low.x, high.y), point(high.x, low.y)].all(
+    corner => @gap_after(grid.shift(corner)) < room
+  )
+}
+
+// Returns the grid's shortest shift that leaves the pieces this much room, and is accepted, if
+// that's under `limit`.
+pub fn Sweep.shortest_on(
+  self,
+  grid: Grid,
+  take pieces: List<Segment>,
+  room: F32,
+  limit: F32,
+  accepts: pure fn(Point) -> Bool,
+) -> Point? {
+  claim if result is some(shift) { accepts(shift) }
+
+  reach = (limit / grid.spacing).ceil() + 1.0
+  var patches = Heap<Patch>(), clash: Clash? = none
+  patches.push(grid.patch(point(-reach, -reach), point(reach, reach)), is_nearer)
+  while patches.pop(is_nearer) is some(patch) and patch.metres < limit {
+    if clash is some(last) and last.rules_out(grid, patch, room) { continue }
+    Bounds { low, high } = patch.bounds
+    middle = ((low + high) / 2.0).map(count => count.floor())
+    shift = grid.shift(middle)
+    clash = @clash_after(shift, edit pieces, room)
+    if clash is some(found) and found.rules_out(grid, patch, room) { continue }
+    if low == high {
+      if accepts(shift) { return shift }
+    } else if high.x - low.x > high.y - low.y {
+      patches.push(grid.patch(low, point(middle.x, high.y)), is_nearer)
+      patches.push(grid.patch(point(middle.x + 1.0, low.y), high), is_nearer)
+    } else {
+      patches.push(grid.patch(low, point(high.x, middle.y)), is_nearer)
+      patches.push(grid.patch(point(low.x, middle.y + 1.0), high), is_nearer)
+    }
+  }
+
+  none
+}
+
+// Returns the shortest move of these pieces, as one, after which every outline leaves them this
+// much room.
+pub fn Sweep.move_clear(self, take pieces: List<Segment>, room: F32) -> Move {
+  clash = @clash_after(still, edit pieces, room) else return Move { direction: still, metres: 0.0 }
+  move = @move_along_directions(clash, edit pieces, room)
+  limit = 0.999 * move.metres - pocket_spacing
+  if limit <= room - clash.gap_after(still) { return move }
+
+  // Where two passes part, the clear ground begins as a sliver that every direction may miss.
+  grid = Grid { nearest: still, spacing: pocket_spacing }
+  shift = @shortest_on(grid, pieces, room, limit, _ => true) else return move
+  Move { direction: shift.normalize_or_zero(), metres: shift.length() }
 }

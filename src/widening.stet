@@ -7,16 +7,17 @@ import ./motion { outline }
 import ./nearby { Bounds }
 import ./route { Route, gap_between }
 import ./sides { Probe }
-import ./sweep { Sweep }
+import ./sweep { Move, Sweep }
 
 // Spots on one obstacle are one place if they're in neighbouring squares of this size, in metres.
 const square_size = 0.5
 
 const steps_per_job = 256
 
-// A move out of the swept ground ends with at least this much room, in metres, so that it can't end
-// in the notch that a corner leaves between two steps.
-const least_room = 0.25
+// A corner leaves notches between its steps, up to this many metres deep. They hardly show in the
+// ground that has `smooth_room` to spare.
+const deepest_notch = 0.03
+const smooth_room = 0.25
 
 // A segment's worst point is found to within this many metres.
 const finest_stride = 0.005
@@ -40,7 +41,7 @@ type Spots = Map<Square, Spot>
 // A touch is too close even with no margin.
 pub fn is_too_close(gap: F32, margin: F32) -> Bool { gap <= 0.0 or gap < margin }
 
-pub fn room_after_move(margin: F32) -> F32 { max(margin, least_room) }
+pub fn room_after_move(margin: F32) -> F32 { max(margin, F32.epsilon()) }
 
 // The obstacle is listed, with a gap as small as this one.
 pub spec fn is_listed(found: [Pinch], obstacle: Obstacle, gap: F32) -> Bool {
@@ -199,7 +200,14 @@ fn probe_at(at: Point, piece: Segment, swept: Sweeps, margin: F32) -> Probe? {
   }
 
   // A move away from one way could be towards the other, so it has to leave both at once.
-  move = swept.whole.move_clear([post], room)
+  var move = swept.whole.move_clear([post], room)
+  if piece.half_length > 0.0 and room < smooth_room {
+    // One point may fit in a notch, but the fence that it's on can't follow it.
+    smooth = swept.whole.move_clear([post], smooth_room)
+    metres = smooth.metres - (smooth_room - room)
+    if metres < move.metres + deepest_notch { move = Move { ..smooth, metres } }
+  }
+
   spot = Spot { at, gap: room - move.metres, is_struck: min(gap_in, gap_out) <= 0.0, ways }
   Probe { spot, piece, move }
 }
