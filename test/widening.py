@@ -36,4 +36,9 @@ for pillar in ("building pillar: -33.3,-4.35 -32.7,-4.35 -32.7,-4.85 -33.3,-4.85
 
 # A post that needs 5 cm isn't sent across the way out.
 [line] = in_divided_lane("post centre post: -33,-4.45 radius 0.15", "--margin", "0.1", verge=-7.7)
-assert line.startswith("centre post at -33.0,-4.5, by 0.05 m, to "), line
+assert line == "centre post at -33.0,-4.5, by 0.06 m, to -33.00,-4.51, on the way in", line
+
+# Here no position with one decimal leaves the margin, for metres along the lane.
+assert in_divided_lane("post centre post: -33,-4.5 radius 0.15", verge=-8.15, rail=-3, exit_side=-9) == [
+    "centre post at -33.0,-4.5, by 0.16 m, to -33.00,-4.66, on the way in",
+]
