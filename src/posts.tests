@@ -2,7 +2,7 @@ import random
 import ./geometry { offset }
 import ./motion { outline }
 import ./route { Plan }
-import ./samples { exit_from, field }
+import ./samples { divided_lane, exit_from, field }
 import ./widening { pinches }
 import ./textbook
 
@@ -103,4 +103,22 @@ test "no point of the grid that leaves the margin is nearer to the target" (seed
       expect poses.any(pose => gap_between(course, pose, 0, barrier) < 0.25)
     }
   }
+}
+
+test "in any sliver, a position is never over 0.15 m further than listed" (seed: u32) {
+  set_time_limit(120s)
+  var rng = random.new(seed)
+  (margin, radius) = (F32([0.0, 0.1, 0.25, 0.5][rng.below(4)]), F64(rng.between(10, 30)) / 100.0)
+  strip = 2.0 * (F64(margin) + radius) + [0.01, 0.1][rng.below(2)] * (rng.float() - 0.5)
+  drawing = "post: {6.0 + 4.0 * rng.float()},{0.4 * (rng.float() - 0.5)} radius {radius}"
+  (lane, route) = divided_lane(strip, drawing, rng.below(3))
+
+  // The grid of printed positions may lie any way on the strip.
+  start = lane.farm.start + textbook.Place { x: rng.float(), y: rng.float() }
+  course = Course.new(lane.vehicle, Farm { ..lane.farm, start }, 1.0)
+  moved = Route.drive(course, route.plan)
+  [pinch] = pinches(course, moved, margin) else return
+  [some(place)] = new_positions(course, moved, [pinch], margin) else panic("expected a position")
+  metres = (course.farm.as_described(place) - pinch.worst.at).length()
+  expect metres <= F32(pinch.centimetres_to_move(margin) + 15) / 100.0 + 1e-5
 }
