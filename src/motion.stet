@@ -100,7 +100,7 @@ pub fn FineFrame.towed(self, trailer: Body, tower: FineFrame) -> FineFrame {
   aim = pull - @heading * (0.5 * travel)
 
   // An F32's square root and division are much quicker, and can't change the direction.
-  heading = aim * F64(1.0 / F32(aim.x * aim.x + aim.y * aim.y).sqrt())
+  heading = aim * F64((1.0 / F32(aim.x * aim.x + aim.y * aim.y)).sqrt())
   proof if @can_follow(trailer, tower) {
     (wheelbase, hitch) = (trailer.wheelbase, trailer.hitch_behind)
     pull_is_near(@axle.x, @heading.x, wheelbase, tower.axle.x, tower.heading.x, hitch)

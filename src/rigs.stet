@@ -161,7 +161,7 @@ inline fn Rig.pull(edit self, i: Trailer, trailer: Body) {
     @tow.coupling_y[k] = coupling_y
     @tow.aim_x[k] = aim_x
     @tow.aim_y[k] = aim_y
-    @tow.scale[k] = 1.0 / F32(aim_x * aim_x + aim_y * aim_y).sqrt()
+    @tow.scale[k] = (1.0 / F32(aim_x * aim_x + aim_y * aim_y)).sqrt()
   }
 }
 

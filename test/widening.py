@@ -32,7 +32,7 @@ def in_divided_lane(obstacle, *options, verge=-7.6, rail=-4, exit_side=-8):
 
 for pillar in ("building pillar: -33.3,-4.35 -32.7,-4.35 -32.7,-4.85 -33.3,-4.85", "fence pillar: -33,-4.35 -33,-4.85"):
     sides = [re.fullmatch(r"pillar at \S+,(\S+), by (\S+) m, (.*)", line).groups() for line in in_divided_lane(pillar)]
-    assert sorted((north, way) for north, _, way in sides) == [("-4.4", "on the way in"), ("-4.9", "on the way out")], sides
+    assert sorted(sides) == [("-4.4", "0.16", "on the way in"), ("-4.9", "0.16", "on the way out")], sides
 
 # A post that needs 5 cm isn't sent across the way out.
 [line] = in_divided_lane("post centre post: -33,-4.45 radius 0.15", "--margin", "0.1", verge=-7.7)

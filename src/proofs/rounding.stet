@@ -60,7 +60,7 @@ proof fn stays_long(part: F64, length: F64, pull: F64, back: F64) {
 proof fn scaling_makes_a_unit(aim: FinePoint) {
   require aim.x.abs() <= 30.0, aim.y.abs() <= 30.0, aim.x.abs() >= 0.25 or aim.y.abs() >= 0.25
 
-  claim is_fine_unit(aim * F64(1.0 / F32(aim.x * aim.x + aim.y * aim.y).sqrt()), 5e-7)
+  claim is_fine_unit(aim * F64((1.0 / F32(aim.x * aim.x + aim.y * aim.y)).sqrt()), 5e-7)
 
   prove aim.x * aim.x + aim.y * aim.y >= 0.06
 }
