@@ -36,19 +36,23 @@ pub data Farm {
   exits: List<Exit>,  // in the order that their names first appear
 }
 
-fn Farm.rounded(self, place: Point) -> Vec2<F64> {
+pub type Decimals = Int where 1 <= it <= 2
+
+fn Farm.rounded(self, place: Point, decimals: Decimals) -> Vec2<F64> {
   // Adding 0 turns a -0 into 0.
-  (@start + place.to_f64()).map(metres => metres.round_to(1) + 0.0)
+  (@start + place.to_f64()).map(metres => metres.round_to(decimals) + 0.0)
 }
 
 // Returns a point in the drawing's own coordinates, as it's shown to the user.
-pub fn Farm.describe(self, place: Point) -> Text {
-  drawn = @rounded(place)
-  "{drawn.x.to_fixed(1)},{drawn.y.to_fixed(1)}"
+pub fn Farm.describe(self, place: Point, decimals: Decimals = 1) -> Text {
+  drawn = @rounded(place, decimals)
+  "{drawn.x.to_fixed(decimals)},{drawn.y.to_fixed(decimals)}"
 }
 
 // Returns the point that's read if a place's description is typed into the drawing.
-pub fn Farm.as_described(self, place: Point) -> Point { (@rounded(place) - @start).to_f32() }
+pub fn Farm.as_described(self, place: Point, decimals: Decimals) -> Point {
+  (@rounded(place, decimals) - @start).to_f32()
+}
 
 pub spec fn Farm.is_lone_post(self, obstacle: Obstacle) -> Bool {
   @shapes.count(shape => shape.obstacle == obstacle) == 1 and every shape in @shapes {

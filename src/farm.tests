@@ -47,8 +47,9 @@ test "a described place is read back from the drawing as just the same point" (s
   edge = "edge: {x},{y} {x},{y + 1.0} {x},{y}"
   drawing = "start: {x},{y} bearing 0\ncollect: {x},{y}\n{edge}\n"
   (farm, place) = (parse(drawing), point(F32(rng.float() - 0.5), F32(1900.0 * rng.float())))
-  expect parse("{drawing}post: {farm.describe(place)} radius 0").shapes[1].points
-    == [farm.as_described(place)]
+  decimals = each(1, 2)
+  expect parse("{drawing}post: {farm.describe(place, decimals)} radius 0").shapes[1].points
+    == [farm.as_described(place, decimals)]
 }
 
 // Says whether the first of these shapes is a post that has its name to itself.

@@ -76,8 +76,8 @@ fn run(options: Options) -> Bool {
   var findings = report.summary(course, best, has_way_in), pinches = List<Pinch>()
   if best.verdict is not :falls_short {
     pinches = widening.pinches(course, best, options.margin)
-    positions = posts.new_positions(course, best, pinches, options.margin)
-    findings += "\n" + report.where_to_widen(course, pinches, positions, options.margin)
+    pinches = posts.with_positions(course, best, pinches, options.margin)
+    findings += "\n" + report.where_to_widen(course, pinches, options.margin)
   }
 
   var sections: List<Text> = [

@@ -1,16 +1,22 @@
 // Works out where each post that's too close to a route should go.
 import parallel
 import ./course { Course }
-import ./farm { Barrier, Farm, Shape }
+import ./farm { Barrier, Farm, Shape, rounding }
 import ./geometry { Point, Segment, point }
 import ./motion { Pose }
-import ./route { Gap, Route, are_rows_of, gap_between, rows_of, tightest_to }
+import ./route { Route, are_rows_of, gap_between, rows_of, tightest_to }
 import ./rows { Poses }
-import ./sweep { Sweep }
-import ./widening { Pinch, is_too_close, room_after_move }
+import ./sweep { Grid, Sweep }
+import ./widening { Pinch, Position, is_listed, is_too_close, room_after_move, worst_first }
 
 // Places that are written with one decimal are this many metres apart.
 const grid_spacing = 0.1
+
+// A position counts as where a move ends if it's within this many metres of there.
+const near_enough = 0.15
+
+// In metres. Any post is clear of any route after going this far.
+const beyond_any_route = 5000.0
 
 // A route's steps, in the forms that they're measured in.
 type Steps { poses: List<Pose>, rows: List<Poses>, swept: Sweep }
@@ -22,9 +28,10 @@ fn Steps.new(course: Course, poses: [Pose]) -> Steps {
   Steps { poses, rows: rows_of(poses), swept: Sweep.new(course.vehicle, poses) }
 }
 
-// Returns the post as it would be if this place were printed, and typed into the drawing.
-fn redrawn(farm: Farm, post: Shape, place: Point) -> Barrier {
-  Barrier { segment: Segment.post(farm.as_described(place), post.radius), obstacle: post.obstacle }
+// Returns the post as it would be if this position were printed, and typed into the drawing.
+fn redrawn(farm: Farm, post: Shape, position: Position) -> Barrier {
+  centre = farm.as_described(position.place, position.decimals)
+  Barrier { segment: Segment.post(centre, post.radius), obstacle: post.obstacle }
 }
 
 // No body touches the barrier at any step, or comes closer than the margin.
@@ -37,63 +44,47 @@ spec fn has_margin(course: Course, poses: [Pose], barrier: Barrier, margin: F32)
   }
 }
 
-// `in_the_way` has the gaps that ruled out places nearby, whose steps are worth trying first.
-fn Steps.leave_margin(
-  self,
-  course: Course,
-  barrier: Barrier,
-  margin: F32,
-  edit in_the_way: List<Gap>,
-) -> Bool {
-  claim result == has_margin(course, @poses, barrier, margin)
+fn Steps.leave_margin(self, course: Course, post: Shape, position: Position, margin: F32) -> Bool {
+  claim result == has_margin(course, @poses, redrawn(course.farm, post, position), margin)
 
-  for gap in in_the_way {
-    if is_too_close(gap_between(course, @poses[gap.step], gap.body, barrier), margin) {
-      return false
-    }
-  }
-
-  tightest = tightest_to(course, @poses, @rows, barrier)
-  if not is_too_close(tightest.metres, margin) { return true }
-  in_the_way.push(tightest)
-  false
+  tightest = tightest_to(course, @poses, @rows, redrawn(course.farm, post, position))
+  not is_too_close(tightest.metres, margin)
 }
 
-// Returns the grid's points on the square that's `size` points out from a centre.
-fn ring(centre: Point, size: Int) -> List<Point> {
-  List.filled_by(2 * size, i => point(F32(size), F32(i - size)) * grid_spacing).flat_map(out => {
+// Returns the eight places with one decimal that are around this one.
+fn ring(centre: Point) -> List<Point> {
+  [point(grid_spacing, -grid_spacing), point(grid_spacing, 0.0)].flat_map(out => {
     [centre + out, centre + out.perpendicular(), centre - out, centre - out.perpendicular()]
   })
 }
 
-// Printing rounds a place, which may take it back inside the margin. If so, this returns the
-// nearest point of the grid that's clear. That's far off only if the target is in a sliver of clear
-// ground.
-fn Steps.printable_near(self, course: Course, post: Shape, target: Point, margin: F32) -> Point {
+// Returns the nearest position with one decimal that leaves the margin, if it's near enough, or
+// else the nearest with two. That's far off only if the target is in a sliver of clear ground.
+fn Steps.printable_near(self, course: Course, post: Shape, target: Point, margin: F32) -> Position {
   claim has_margin(course, @poses, redrawn(course.farm, post, result), margin)
-  claim if has_margin(course, @poses, redrawn(course.farm, post, target), margin) {
-    identical(result, target)
+  spec plain = Position { place: target, decimals: 1 }
+  claim if has_margin(course, @poses, redrawn(course.farm, post, plain), margin) {
+    identical(result, plain)
   }
 
-  var in_the_way = List<Gap>()
-  if @leave_margin(course, redrawn(course.farm, post, target), margin, edit in_the_way) {
-    return target
+  rounded = Position { place: target, decimals: 1 }
+  if @leave_margin(course, post, rounded, margin) { return rounded }
+  around = ring(course.farm.as_described(target, 1))
+  for place in around.sorted_by(place => (place - target).length()) {
+    if (place - target).length() > near_enough { break }
+    position = Position { place, decimals: 1 }
+    if @leave_margin(course, post, position, margin) { return position }
   }
 
-  var nearest: Point? = none, least = F32.infinity(), size = 1
-  loop {
-    places = ring(course.farm.as_described(target), size)
-    for place in places.sorted_by(place => (place - target).length()) {
-      if (place - target).length() >= least { break }
-      if @leave_margin(course, redrawn(course.farm, post, place), margin, edit in_the_way) {
-        (nearest, least) = (place, (place - target).length())
-      }
-    }
-
-    // The target is within half a spacing of the centre, so no later ring comes nearer than this.
-    if nearest is some(place) and least <= (F32(size) + 0.5) * grid_spacing { return place }
-    size += 1
-  }
+  // The sweep rounds differently, so it's left to rule out only what's plainly too close.
+  shift = @swept.shortest_on(
+    Grid { nearest: course.farm.as_described(target, 2) - target, spacing: grid_spacing / 10.0 },
+    [Segment.post(target, post.radius)],
+    margin - rounding,
+    beyond_any_route,
+    by => @leave_margin(course, post, Position { place: target + by, decimals: 2 }, margin),
+  ) else panic("there's clear ground beyond the route")
+  Position { place: target + shift, decimals: 2 }
 }
 
 // Returns where the listed move takes a post's centre.
@@ -103,25 +94,39 @@ fn moved_centre(swept: Sweep, post: Shape, pinch: Pinch, margin: F32) -> Point {
   centre + move.direction * (F32(pinch.centimetres_to_move(margin)) / 100.0)
 }
 
-// Returns a new position for each place to widen, or none unless it's a post with its own name.
-pub fn new_positions(course: Course, route: Route, pinches: [Pinch], margin: F32) -> List<Point?> {
-  claim result.size == pinches.size
-  claim every i, pinch in pinches {
-    (result[i] is not none) == course.farm.is_lone_post(pinch.obstacle)
-  }
-
-  // A post that's put just where the report says leaves the whole route its margin.
-  claim every i, pinch in pinches {
-    if result[i] is some(place) {
+// It has a position just if it's a post with its own name. A post that's put just where the report
+// says leaves the whole route its margin.
+spec fn is_placed(course: Course, poses: [Pose], pinch: Pinch, margin: F32) -> Bool {
+  (pinch.position is not none) == course.farm.is_lone_post(pinch.obstacle)
+    and if pinch.position is some(position) {
       course.farm.lone_post(pinch.obstacle) is some(post)
-        and has_margin(course, route.poses, redrawn(course.farm, post, place), margin)
+        and has_margin(course, poses, redrawn(course.farm, post, position), margin)
     }
-  }
+}
+
+fn Steps.with_position(self, course: Course, pinch: Pinch, margin: F32) -> Pinch {
+  claim is_placed(course, @poses, result, margin)
+  claim result.obstacle == pinch.obstacle and result.worst.gap <= pinch.worst.gap
+
+  post = course.farm.lone_post(pinch.obstacle) else return Pinch { ..pinch, position: none }
+  target = moved_centre(@swept, post, pinch, margin)
+  position = @printable_near(course, post, target, margin)
+  placed = Pinch { ..pinch, position }
+  centre = course.farm.as_described(position.place, position.decimals)
+  if (centre - target).length() <= near_enough { return placed }
+
+  // A whole number of centimetres isn't to be rounded up any further.
+  placed.no_better_than(margin - (centre - post.points[0]).length() + rounding)
+}
+
+// Gives a new position to each post that has its own name. That may raise its listed move.
+pub fn with_positions(course: Course, route: Route, pinches: [Pinch], margin: F32) -> List<Pinch> {
+  claim result.size == pinches.size
+  claim every pinch in pinches { is_listed(result, pinch.obstacle, pinch.worst.gap) }
+  claim every i in 1..result.size { result[i - 1].worst.gap <= result[i].worst.gap }
+  claim every pinch in result { is_placed(course, route.poses, pinch, margin) }
 
   if pinches.is_empty() { return [] }
   steps = Steps.new(course, route.poses)
-  parallel.map(pinches, pinch => {
-    post = try course.farm.lone_post(pinch.obstacle)
-    steps.printable_near(course, post, moved_centre(steps.swept, post, pinch, margin), margin)
-  })
+  worst_first(parallel.map(pinches, pinch => steps.with_position(course, pinch, margin)))
 }

@@ -6,11 +6,22 @@ import ./samples { divided_lane, exit_from, field }
 import ./widening { pinches }
 import ./textbook
 
+fn listed_on(course: Course, route: Route, margin: F32) -> List<Pinch> {
+  with_positions(course, route, pinches(course, route, margin), margin)
+}
+
+fn printed(course: Course, pinch: Pinch) -> Text {
+  pinch.position.map(to => course.farm.describe(to.place, to.decimals)) else "none"
+}
+
+fn new_centre(course: Course, pinch: Pinch) -> Point {
+  to = pinch.position else panic("expected a position")
+  course.farm.as_described(to.place, to.decimals)
+}
+
 fn positions_on(plan: Plan, drawing: Str, margin: F32) -> List<Text> {
   course = field(:rigid, "collect: -40,0\n{drawing}")
-  route = Route.drive(course, plan)
-  new_positions(course, route, pinches(course, route, margin), margin)
-    .map(position => position.map(place => course.farm.describe(place)) else "none")
+  listed_on(course, Route.drive(course, plan), margin).map(pinch => printed(course, pinch))
 }
 
 // The truck is 2.5 m wide, and its front goes straight from 0,0 to 6,0.
@@ -25,6 +36,7 @@ test beside_straight {
   "post: 6.3,1.55 radius 0", 1.0                               => ["6.7,2.0"]
   "post: 3,1.4 radius 0.07\nbuilding: 2,1.55 4,1.55 3,9", 0.25 => ["3.0,1.6"]
   "post: 3,1.4 radius 0.07\nfence: 1,1 1,2", 0.25              => ["none", "3.0,1.6"]
+  "post a: 3,1.4 radius 0.07\nexit a: 0,0 1,0 1,1", 0.25       => ["3.0,1.6"]
   "post: 3,1.6 radius 0.07", 0.25                              => []
 }
 
@@ -39,16 +51,23 @@ test "a position is rounded towards the path if that leaves the margin" {
   expect beside_straight("post: 3,1.25 radius 0", 0.25) == ["3.0,1.5"]
 }
 
-test "a post leaves a sliver of clear ground that no position with one decimal is in" {
-  // The truck sweeps the ground from 3.517 m to 7.823 m around -5,4.767.
-  circle: Plan = List.filled_by(16, _ => 400)
-  expect positions_on(circle, "post: -5,4.55 radius 3.2", 0.25) == ["-5.0,4.8"]
+// The truck sweeps the ground from 3.517 m to 7.823 m around -5,4.767.
+fn circle() -> Plan { List.filled_by(16, _ => 400) }
 
-  course = field(:rigid, "collect: -40,0\npost: -5,4.55 radius 3.25")
-  route = Route.drive(course, circle)
-  [some(place)] = new_positions(course, route, pinches(course, route, 0.25), 0.25)
-    else panic("expected a position")
-  expect (place - point(-5.0, 4.767)).length().is_near(7.823 + 3.25 + 0.25, 0.02)
+test "a position has two decimals if none with one is near enough" {
+  expect positions_on(circle(), "post: -5,4.55 radius 3.2", 0.25) == ["-5.0,4.8"]
+  expect positions_on(circle(), "post: -5,4.55 radius 3.25", 0.25) == ["-5.00,4.76"]
+}
+
+test "if none with two is either, the listed move is raised to reach it, and the list stays in order" {
+  course = field(:rigid, "collect: -40,0\npost: -5,4.55 radius 3.265\npost: -5,12 radius 0.1")
+  [tank, other] =
+    listed_on(course, Route.drive(course, circle()), 0.25) else panic("expected two places")
+  expect tank.obstacle == 0 and tank.position?.decimals == 2 and other.position?.decimals == 1
+  centre = new_centre(course, tank)
+  expect (centre - point(-5.0, 4.767)).length().is_near(7.823 + 3.265 + 0.25, 0.02)
+  expect F32(tank.centimetres_to_move(0.25))
+    .is_near((centre - tank.worst.at).length() * 100.0 + 0.45, 0.5)
 }
 
 test "a post that's redrawn as printed leaves the margin, and has moved about as far as listed" (
@@ -70,11 +89,10 @@ test "a post that's redrawn as printed leaves the margin, and has moved about as
 
   course = field(kind, "{visit}\npost: {centre.x},{centre.y} radius {radius}")
   route = Route.drive(course, plan)
-  found = pinches(course, route, margin)
+  found = listed_on(course, route, margin)
   if found.is_empty() { return }
-  [some(place)] = new_positions(course, route, found, margin) else panic("expected a position")
 
-  mended = field(kind, "{visit}\npost: {course.farm.describe(place)} radius {radius}")
+  mended = field(kind, "{visit}\npost: {printed(course, found[0])} radius {radius}")
   expect pinches(mended, Route.drive(mended, plan), margin).is_empty()
 
   typed = mended.farm.shapes[0].points[0].to_f64()
@@ -94,11 +112,15 @@ test "no point of the grid that leaves the margin is nearer to the target" (seed
   (post, poses) = (course.farm.shapes[0], Route.drive(course, [rng.between(-400, 400)]).poses)
   target = point(F32(3.0 * rng.float()), F32(1.0 + rng.float()))
   chosen = Steps.new(course, poses).printable_near(course, post, target, 0.25)
-  least = (course.farm.as_described(chosen) - target).length()
-  for east in -20..50 {
-    for north in -10..40 {
-      place = point(F32(east), F32(north)) / 10.0
-      if (place - target).length() >= least - 1e-5 { continue }
+  least = (course.farm.as_described(chosen.place, chosen.decimals) - target).length()
+  expect chosen.decimals == 2 or least <= 0.15
+  for east in -200..500 {
+    for north in -100..400 {
+      place = point(F32(east), F32(north)) / 100.0
+      has_one_decimal = east % 10 == 0 and north % 10 == 0
+      if chosen.decimals == 1 and not has_one_decimal { continue }
+      to_beat = if chosen.decimals == 2 and has_one_decimal { max(least, 0.15) } else { least }
+      if (place - target).length() >= to_beat - 1e-5 { continue }
       barrier = Barrier { segment: Segment.post(place, post.radius), obstacle: 0 }
       expect poses.any(pose => gap_between(course, pose, 0, barrier) < 0.25)
     }
@@ -117,8 +139,7 @@ test "in any sliver, a position is never over 0.15 m further than listed" (seed:
   start = lane.farm.start + textbook.Place { x: rng.float(), y: rng.float() }
   course = Course.new(lane.vehicle, Farm { ..lane.farm, start }, 1.0)
   moved = Route.drive(course, route.plan)
-  [pinch] = pinches(course, moved, margin) else return
-  [some(place)] = new_positions(course, moved, [pinch], margin) else panic("expected a position")
-  metres = (course.farm.as_described(place) - pinch.worst.at).length()
+  [pinch] = listed_on(course, moved, margin) else return
+  metres = (new_centre(course, pinch) - pinch.worst.at).length()
   expect metres <= F32(pinch.centimetres_to_move(margin) + 15) / 100.0 + 1e-5
 }

@@ -1,6 +1,6 @@
 // Puts a search's findings into words.
 import ./course { Course, leg_steps }
-import ./geometry { Point, centimetres_down }
+import ./geometry { centimetres_down }
 import ./motion { hose_is_long_enough, hose_outlet, step_length }
 import ./plans { Tally }
 import ./route { Route, Verdict }
@@ -143,36 +143,32 @@ table when(ways: Ways) -> Str {
   :both    => ", both ways"
 }
 
-fn destination(course: Course, position: Point?) -> Text {
-  if position is some(place) { ", to {course.farm.describe(place)}" } else { "" }
+fn destination(course: Course, pinch: Pinch) -> Text {
+  if pinch.position is some(to) { ", to {course.farm.describe(to.place, to.decimals)}" } else { "" }
 }
 
-fn widening_line(course: Course, number: Int, pinch: Pinch, position: Point?, margin: F32) -> Text {
-  claim result.contains(advice(course, pinch, margin) + destination(course, position))
+fn widening_line(course: Course, number: Int, pinch: Pinch, margin: F32) -> Text {
+  claim result.contains(advice(course, pinch, margin) + destination(course, pinch))
 
   stretch = if pinch.length() < 1.0 { "" } else { ", along about {pinch.length().to_fixed(0)} m" }
   struck = if pinch.worst.is_struck { " (struck)" } else { "" }
   ways = if course.farm.exits.is_empty() { "" } else { when(pinch.worst.ways) }
-  "{"{number}".pad_start(4)}. {advice(course, pinch, margin)}{destination(course, position)}{stretch}{struck}{ways}\n"
+  "{"{number}".pad_start(4)}. {advice(course, pinch, margin)}{destination(course, pinch)}{stretch}{struck}{ways}\n"
 }
 
-pub fn where_to_widen(course: Course, pinches: [Pinch], positions: [Point?], margin: F32) -> Text {
-  require positions.size == pinches.size
-
+pub fn where_to_widen(course: Course, pinches: [Pinch], margin: F32) -> Text {
   claim result.starts_with("This path has") == pinches.is_empty()
-  claim every i, pinch in pinches {
-    result.contains(widening_line(course, i + 1, pinch, positions[i], margin))
-  }
+  claim every i, pinch in pinches { result.contains(widening_line(course, i + 1, pinch, margin)) }
 
   if pinches.is_empty() { return "This path has {margin} m to spare everywhere.\n" }
 
   var text = "To give this path {margin} m to spare, move these back:\n"
   for i, pinch in pinches {
     invariant every done in 0..i {
-      text.contains(widening_line(course, done + 1, pinches[done], positions[done], margin))
+      text.contains(widening_line(course, done + 1, pinches[done], margin))
     }
 
-    text += widening_line(course, i + 1, pinch, positions[i], margin)
+    text += widening_line(course, i + 1, pinch, margin)
   }
 
   text

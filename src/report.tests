@@ -1,5 +1,5 @@
 import ./geometry { point }
-import ./posts { new_positions }
+import ./posts { with_positions }
 import ./samples { exit_from, field }
 import ./widening { Spot, pinches }
 
@@ -103,7 +103,7 @@ test "a building is said to block the hose only where the hose is long enough" {
 
 fn listing(course: Course, route: Route) -> Text {
   found = pinches(course, route, 0.25)
-  where_to_widen(course, found, new_positions(course, route, found, 0.25), 0.25)
+  where_to_widen(course, with_positions(course, route, found, 0.25), 0.25)
 }
 
 test "each place to widen has an amount, which is rounded up" {
@@ -116,7 +116,7 @@ test "each place to widen has an amount, which is rounded up" {
        2. rail at 1.0,-1.4, by 0.11 m, along about 3 m
 
     """
-  expect where_to_widen(course, [], [], 0.25) == "This path has 0.25 m to spare everywhere.\n"
+  expect where_to_widen(course, [], 0.25) == "This path has 0.25 m to spare everywhere.\n"
 }
 
 test "with an exit, each place says when it's too close" {

@@ -1,7 +1,7 @@
 // Finds the places along a route that leave less than a margin to spare.
 import parallel
 import ./course { Course }
-import ./farm { Barrier, Obstacle }
+import ./farm { Barrier, Decimals, Obstacle }
 import ./geometry { Point, Rectangle, Segment, centimetres_down, clearance, contact, relative_to }
 import ./motion { outline }
 import ./nearby { Bounds }
@@ -29,8 +29,11 @@ pub type Ways = way_in | way_out | both
 // by as much as `gap` is under the margin.
 pub data Spot { at: Point, gap: F32, is_struck: Bool, ways: Ways } where not gap.is_nan()
 
-// A stretch of one obstacle that's too close.
-pub data Pinch { obstacle: Obstacle, worst: Spot, spots: List<Point> }
+// Where a post should go, once that's printed with this many decimals.
+pub data Position { place: Point, decimals: Decimals }
+
+// A stretch of one obstacle that's too close. `posts.with_positions` fills in `position`.
+pub data Pinch { obstacle: Obstacle, worst: Spot, spots: List<Point>, position: Position? = none }
 
 type Square { obstacle: Obstacle, column: Int, row: Int }
 
@@ -343,7 +346,8 @@ fn all_by_side(
   parallel.filled_by(whole.size, i => by_side(whole[i], owned[i], swept, margin)).flatten()
 }
 
-fn worst_first(found: [Pinch]) -> List<Pinch> {
+pub fn worst_first(found: [Pinch]) -> List<Pinch> {
+  claim is_permutation(result, found)
   claim every pinch in found { is_listed(result, pinch.obstacle, pinch.worst.gap) }
   claim every i in 1..result.size { result[i - 1].worst.gap <= result[i].worst.gap }
 
