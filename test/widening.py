@@ -1,5 +1,5 @@
 #!/usr/bin/env python3
-"""Checks the built program's widening for things that stand between the way in and the way out."""
+"""Checks the built program's widening between the way in and the way out, and its numbers on the maps."""
 import os
 import re
 import subprocess
@@ -42,3 +42,19 @@ assert line == "centre post at -33.0,-4.5, by 0.06 m, to -33.00,-4.51, on the wa
 assert in_divided_lane("post centre post: -33,-4.5 radius 0.15", verge=-8.15, rail=-3, exit_side=-9) == [
     "centre post at -33.0,-4.5, by 0.16 m, to -33.00,-4.66, on the way in",
 ]
+
+
+def check_numbers(count, drawing, *options, exit_code):
+    report = run("start: 0,0 bearing 90\ncollect: 60,0\n" + drawing, "--svg", "map.svg", *options, exit_code=exit_code)
+    numbers = [str(i + 1) for i in range(count)]
+    assert re.findall(r"^ +(\d+)\. ", report, re.MULTILINE) == numbers
+    assert sorted(re.findall(r"\d", report.partition("S start")[0])) == numbers
+    picture = Path("map.svg").read_text()
+    width, height = map(float, re.search(r"<rect width=.([\d.]+). height=.([\d.]+)", picture).groups())
+    badges = re.findall(r"<text x=.([-\d.]+). y=.([-\d.]+)[^>]*>(\d+)<", picture)
+    assert sorted(n for x, y, n in badges if 9 <= float(x) <= width - 9 and 9 <= float(y) <= height - 9) == numbers
+
+
+# These places are over 5 m from the path.
+check_numbers(2, "edge yard: -20,-2 80,-2 80,14 -20,14 -20,-2\npost slurry tank: 30,6.5 radius 6", exit_code=1)
+check_numbers(3, "edge yard: -20,-8 80,-8 80,8 -20,8 -20,-8", "--margin", "7", exit_code=0)
