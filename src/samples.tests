@@ -4,6 +4,7 @@ import random
 import ./course { Course }
 import ./farm
 import ./route { Route }
+import ./textbook { Place }
 import ./vehicle { Vehicle }
 
 pub const semi_text: Str = embed "../examples/semi.vehicle"
@@ -87,6 +88,42 @@ pub fn divided_lane(strip: F64, drawing: Str, splay: Int = 0) -> (Course, Route)
     course,
     Route.drive(course, List.filled_by(26, leg => if 11 <= leg < 14 { 450 - splay } else { 0 })),
   )
+}
+
+// A straight drive of up to 1.9 km, past up to nine posts and fences of any size, near or far.
+pub fn any_avenue(edit rng: random.Rng) -> (Course, Route) {
+  (bearing, legs) = ([0, 90, 180, 270, rng.below(360)][rng.below(5)], [10, 40, 950][rng.below(3)])
+  heading = textbook.unit(F64(90 - bearing).to_radians())
+  var drawing =
+    "start: 0,0 bearing {bearing}\ncollect: {beside(heading, F64(2 * legs) + 4.0, 0.0)}\nedge:"
+  for (ahead, left) in [
+    (-30.0, -30.0),
+    (1950.0, -30.0),
+    (1950.0, 30.0),
+    (-30.0, 30.0),
+    (-30.0, -30.0),
+  ] {
+    drawing += " {beside(heading, ahead, left)}"
+  }
+
+  for _ in 0..rng.between(1, 9) {
+    (ahead, side) = (F64(2 * legs - rng.below(12)), if rng.chance(0.5) { 1.0 } else { -1.0 })
+    (near, size) = (1.3 + 9.0 * rng.float().powi(3), 20.0 * rng.float().powi(6))
+    far = beside(heading, ahead, side * (near + size))
+    drawing += if rng.chance(0.5) {
+      "\npost: {far} radius {size}"
+    } else {
+      "\nfence: {beside(heading, ahead, side * near)} {far}"
+    }
+  }
+
+  course = Course.new(tanker(:rigid), farm.parse(drawing), 1.0)
+  (course, Route.drive(course, List.filled_by(legs, _ => 0)))
+}
+
+fn beside(heading: Place, ahead: F64, left: F64) -> Text {
+  place = Place { x: ahead, y: left }.rotate(heading)
+  "{place.x},{place.y}"
 }
 
 // Two posts that stand this far apart across the lane, 10 cm north of its middle.

@@ -1,3 +1,4 @@
+import random
 import ./samples { field }
 import ./widening { pinches }
 
@@ -32,4 +33,13 @@ test "with an exit, H marks the outlet at the stop" {
 test "H doesn't hide a mark that's in the same place" {
   course = field(:rigid, "collect: 2,0\n{samples.exit_from(-9.0)}")
   expect draw(course, Route.drive(course, []), []).contains("HS")
+}
+
+test "each of up to nine places has its number in the sketch" (seed: u32) {
+  set_time_limit(120s)
+  var rng = random.new(seed)
+  (course, route) = samples.any_avenue(edit rng)
+  found = pinches(course, route, F32(rng.between(1, 10)))
+  picture = draw(course, route, found)
+  for i in 0..found.size { expect picture.cut_text("S start").0.count("{i + 1}") == 1 }
 }

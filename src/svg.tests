@@ -1,3 +1,4 @@
+import random
 import ./samples { field }
 import ./widening { pinches }
 
@@ -34,4 +35,30 @@ test "it shows the exits, the tanker at the stop, and the way out in its own col
   end = "M500.00,125.00 350.00,125.00"
   expect picture.lines().any(line => line.contains(way_out_colour) and line.contains(end))
   expect not picture.lines().any(line => line.contains(truck_colour) and line.contains(end))
+}
+
+// Reads the number that was last given to an attribute.
+fn last_value(markup: Str, attribute: Str) -> F64 {
+  rest = markup.split_text(" {attribute}=").last() else panic("there's always a part")
+  rest[1..].cut(rest[0]).0.to_float() else panic("expected a number")
+}
+
+test "every place's number lies wholly on the map, however long and thin that is" (seed: u32) {
+  set_time_limit(120s)
+  var rng = random.new(seed)
+  (course, route) = samples.any_avenue(edit rng)
+  found = pinches(course, route, F32(rng.between(1, 10)))
+  picture = draw(course, route, found, "")
+  height = last_value(picture.cut_text("/>").0, "height")
+  for i in 0..found.size {
+    (before, some(_)) = picture.cut_text(">{i + 1}</text>") else panic("a number is missing")
+    expect 9.0 <= last_value(before, "x") <= 991.0
+      and 9.0 <= last_value(before, "y") <= height - 9.0
+
+    // So does the place, where the line to its number begins.
+    leader = before.split_text("M").last() else panic("there's always a part")
+    (x, some(y)) = leader.cut(' ').0.cut(',') else panic("expected a point")
+    expect x.to_float() is some(across) and 0.0 < across < 1000.0
+    expect y.to_float() is some(down) and 0.0 < down < height
+  }
 }
