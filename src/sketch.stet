@@ -13,11 +13,15 @@ const max_rows = 40
 // Metres of the farm to show around the path.
 pub const surround = 5.0
 
+// A place that's within this many metres of the view's side could be lost to rounding.
+const border = 0.01
+
 // A character is about twice as tall as it's wide.
 type Canvas { view: Bounds, column_width: F32, rows: List<List<u8>> }
 
-// The part of the farm that's worth drawing: the swept path and the collection point.
-pub fn view(course: Course, route: Route) -> Bounds {
+// The part of the farm that's worth drawing: the swept path, the collection point and every place
+// to widen.
+pub fn view(course: Course, route: Route, pinches: [Pinch]) -> Bounds {
   var bounds = Bounds { low: course.farm.collection_point, high: course.farm.collection_point }
   for pose in route.poses {
     for i, body in course.vehicle.bodies {
@@ -25,7 +29,13 @@ pub fn view(course: Course, route: Route) -> Bounds {
     }
   }
 
-  bounds.grown(surround)
+  around_path = bounds.grown(surround)
+  var shown = around_path
+  for spot in pinches.flat_map(pinch => pinch.spots.map(at => Bounds.of_point(at))) {
+    if not around_path.grown(-border).overlaps(spot) { shown = shown.joined(spot.grown(surround)) }
+  }
+
+  shown
 }
 
 fn Canvas.new(view: Bounds) -> Canvas {
@@ -46,23 +56,28 @@ fn Canvas.plot(edit self, place: Point, mark: u8) {
   if @cell_at(place) is some((row, column)) { @rows[row][column] = mark }
 }
 
-// On a long lane, one character may cover several marks. This one steps aside if it can.
+// On a long lane, one character may cover several marks. This one takes the nearest that's free.
 fn Canvas.plot_beside_marks(edit self, place: Point, mark: u8) {
-  for step in [
-    point(0.0, 0.0),
-    point(-1.0, 0.0),
-    point(1.0, 0.0),
-    point(0.0, -2.0),
-    point(0.0, 2.0),
-  ] {
-    (row, column) = @cell_at(place + step * @column_width) else continue
-    if @rows[row][column] is ' ' | '.' | ':' | '#' {
-      @rows[row][column] = mark
-      return
-    }
-  }
+  (own_row, own_column) = @cell_at(place) else panic("the view takes in every mark")
+  columns = @rows[0].size
+  cells = List.filled_by(@rows.size * columns, i => (i / columns, i % columns))
+  nearest = cells.min_by(((r, c)) => {
+    (down, right) = (r - own_row, c - own_column)
+    is_mark = @rows[r][c] is not ' ' | '.' | ':' | '#'
+    (is_mark, @rows[r][c].is_digit(), right * right + 2 * down * down, -down)
+  })
 
-  @plot(place, mark)
+  (row, column) = nearest else panic("there's a character")
+  @rows[row][column] = mark
+}
+
+// A number steps aside only for another.
+fn Canvas.plot_number(edit self, place: Point, digit: u8) {
+  if @cell_at(place) is some((row, column)) and @rows[row][column].is_digit() {
+    @plot_beside_marks(place, digit)
+  } else {
+    @plot(place, digit)
+  }
 }
 
 // Visits distances from -half to half, which are close enough that no character is missed.
@@ -101,7 +116,7 @@ fn Canvas.trace(edit self, barrier: Barrier) {
 }
 
 pub fn draw(course: Course, route: Route, pinches: [Pinch]) -> Text {
-  shown = view(course, route)
+  shown = view(course, route, pinches)
   var canvas = Canvas.new(shown)
 
   // The truck goes on top, so what's left of the trailers' mark is where they cut in.
@@ -114,9 +129,8 @@ pub fn draw(course: Course, route: Route, pinches: [Pinch]) -> Text {
   course.index.each_near(shown, barrier => canvas.trace(barrier))
   canvas.plot(point(0.0, 0.0), 'S')
   canvas.plot(course.farm.collection_point, 'C')
-  for i, pinch in reverse pinches {
-    canvas.plot(pinch.worst.at, if i < 9 { u8(Int('1') + i) } else { '!' })
-  }
+  for pinch in pinches { canvas.plot(pinch.worst.at, '!') }
+  for i, pinch in pinches.first_items(9) { canvas.plot_number(pinch.worst.at, u8(Int('1') + i)) }
 
   var stop_key = ""
   if not course.farm.exits.is_empty() and route.stop is not none {

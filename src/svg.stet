@@ -12,9 +12,11 @@ import ./widening { Pinch }
 
 // Sizes are in pixels.
 const page_width = 1000.0
+const min_map_height = 48.0  // It holds a number, and the scale bar.
 const max_map_height = 1000.0
 const line_height = 22.0
 const badge_radius = 9.0
+const digit_width = 8.0
 
 // How many places a number may try before it's left to overlap another.
 const max_label_steps = 4
@@ -40,7 +42,13 @@ fn Page.new(view: Bounds) -> Page {
   size = view.high - view.low
   scale = min(page_width / size.x, max_map_height / size.y)
   left = (view.low.x + view.high.x - page_width / scale) / 2.0
-  Page { top_left: point(left, view.high.y), scale, map_height: (size.y * scale).ceil() }
+  height = (size.y * scale).ceil()
+  padding = max(min_map_height - height, 0.0)
+  Page {
+    top_left: point(left, view.high.y + padding / 2.0 / scale),
+    scale,
+    map_height: height + padding,
+  }
 }
 
 fn Page.x(self, place: Point) -> Text { ((place.x - @top_left.x) * @scale).to_fixed(2) }
@@ -145,18 +153,27 @@ fn Page.hose(self, course: Course, route: Route) -> Html {
     """
 }
 
+// Returns the nearest point at which a number lies wholly on the map, with a pixel to spare.
+fn Page.onto_map(self, spot: Point, number: Str) -> Point {
+  half_width = max(badge_radius, F32(number.size) * digit_width / 2.0)
+  inset = point(half_width + 1.0, badge_radius + 1.0)
+  low = @top_left + point(inset.x, inset.y - @map_height) / @scale
+  high = @top_left + point(page_width - inset.x, -inset.y) / @scale
+  spot.max(low).min(high)
+}
+
 // A number stands off its place, away from the path and clear of the numbers before it.
-fn Page.label_spot(self, place: Point, route: Route, taken: [Point]) -> Point {
+fn Page.label_spot(self, place: Point, number: Str, route: Route, taken: [Point]) -> Point {
   nearest =
     route.poses.min_by(pose => (pose[0].axle - place).length()) else panic("there's a start")
   away = (place - nearest[0].axle).normalize() else point(1.0, 0.0)
   spacing = 2.2 * badge_radius / @scale
   for steps_out in 1..=max_label_steps {
-    spot = place + away * (spacing * (F32(steps_out) + 0.3))
+    spot = @onto_map(place + away * (spacing * (F32(steps_out) + 0.3)), number)
     if taken.all(other => (other - spot).length() >= spacing) { return spot }
   }
 
-  place + away * spacing
+  @onto_map(place + away * spacing, number)
 }
 
 fn Page.pinches(self, pinches: [Pinch], route: Route) -> List<Html> {
@@ -164,9 +181,10 @@ fn Page.pinches(self, pinches: [Pinch], route: Route) -> List<Html> {
   for i, pinch in pinches {
     colour = if pinch.worst.is_struck { struck_colour } else { close_colour }
     dots = pinch.spots.map(spot => @dot(spot, 2.5, colour))
-    label = @label_spot(pinch.worst.at, route, labels)
+    number = "{i + 1}"
+    label = @label_spot(pinch.worst.at, number, route, labels)
     leader: Html = "<path d='{@line([pinch.worst.at, label])}' stroke='{colour}'/>"
-    drawn.push("{dots}{leader}{@badge(label, "{i + 1}", colour)}")
+    drawn.push("{dots}{leader}{@badge(label, number, colour)}")
     labels.push(label)
   }
 
@@ -186,7 +204,7 @@ fn Page.scale_bar(self) -> Html {
 
 // The caption goes below the map, so that the picture can be passed on without the report.
 pub fn draw(course: Course, route: Route, pinches: [Pinch], caption: Str) -> Text {
-  var view = sketch.view(course, route)
+  var view = sketch.view(course, route, pinches)
   for exit in course.farm.exits {
     view = view.joined(Bounds.of_point(shown_point(exit, route)).grown(sketch.surround))
   }
