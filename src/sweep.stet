@@ -149,15 +149,19 @@ pub fn Sweep.shortest_on(
   claim if result is some(shift) { accepts(shift) }
 
   reach = (limit / grid.spacing).ceil() + 1.0
-  var patches = Heap<Patch>(), clash: Clash? = none
+  var patches = Heap<Patch>(), known = List<Clash>()
   patches.push(grid.patch(point(-reach, -reach), point(reach, reach)), is_nearer)
   while patches.pop(is_nearer) is some(patch) and patch.metres < limit {
-    if clash is some(last) and last.rules_out(grid, patch, room) { continue }
+    if known.any(clash => clash.rules_out(grid, patch, room)) { continue }
     Bounds { low, high } = patch.bounds
     middle = ((low + high) / 2.0).map(count => count.floor())
     shift = grid.shift(middle)
-    clash = @clash_after(shift, edit pieces, room)
-    if clash is some(found) and found.rules_out(grid, patch, room) { continue }
+    if known.all(clash => clash.gap_after(shift) >= room)
+        and @clash_after(shift, edit pieces, room) is some(found) {
+      known.push(found)
+      if found.rules_out(grid, patch, room) { continue }
+    }
+
     if low == high {
       if accepts(shift) { return shift }
     } else if high.x - low.x > high.y - low.y {

@@ -191,6 +191,17 @@ fn spots_along(course: Course, route: Route, first: Size, margin: F32) -> Spots 
   spots
 }
 
+// Returns the move of one point of a wall, a fence or an edge.
+fn cut_back(swept: Sweep, tip: Segment, room: F32) -> Move {
+  move = swept.move_clear([tip], room)
+  if room >= smooth_room { return move }
+
+  // The point may fit in a notch, but the fence that it's on can't follow it.
+  smooth = swept.move_clear([tip], smooth_room)
+  metres = smooth.metres - (smooth_room - room)
+  if metres < move.metres + deepest_notch { Move { ..smooth, metres } } else { move }
+}
+
 // Probes this point of a piece, if it's too close.
 fn probe_at(at: Point, piece: Segment, swept: Sweeps, margin: F32) -> Probe? {
   (post, room) = (Segment.post(at, piece.radius), room_after_move(margin))
@@ -203,12 +214,10 @@ fn probe_at(at: Point, piece: Segment, swept: Sweeps, margin: F32) -> Probe? {
   }
 
   // A move away from one way could be towards the other, so it has to leave both at once.
-  var move = swept.whole.move_clear([post], room)
-  if piece.half_length > 0.0 and room < smooth_room {
-    // One point may fit in a notch, but the fence that it's on can't follow it.
-    smooth = swept.whole.move_clear([post], smooth_room)
-    metres = smooth.metres - (smooth_room - room)
-    if metres < move.metres + deepest_notch { move = Move { ..smooth, metres } }
+  move = if piece.half_length > 0.0 {
+    cut_back(swept.whole, post, room)
+  } else {
+    swept.whole.move_clear([post], room)
   }
 
   spot = Spot { at, gap: room - move.metres, is_struck: min(gap_in, gap_out) <= 0.0, ways }
