@@ -304,3 +304,31 @@ test "at any margin, no shorter move than a post's listed one leaves that margin
     }
   }
 }
+
+fn check_every_point(seed: u32) {
+  var rng = random.new(seed)
+  corners =
+    List.filled_by(rng.between(2, 3), _ => "{18.0 * rng.float()},{1.3 + 11.0 * rng.float()}")
+  course = field(:rigid, "collect: 14.98,0\nfence: {corners.join(" ")}\n{exit_from(40.0)}")
+  (route, margin) =
+    (Route.drive(course, looping_plan(edit rng)), F32([0.1, 0.25, 1.0][rng.below(3)]))
+  (found, swept) = (pinches(course, route, margin), Sweep.new(course.vehicle, route.poses))
+  for barrier in course.farm.barriers[..corners.size - 1] {
+    for i in -100..=100 {
+      at = barrier.segment.middle
+        + barrier.segment.direction * (barrier.segment.half_length * F32(i) / 100.0)
+      needed = swept.move_clear([Segment.post(at, 0.0)], margin).metres
+      expect needed == 0.0 or found.any(pinch => {
+        F32(pinch.centimetres_to_move(margin)) / 100.0 > needed - 0.005
+          and pinch.spots.any(spot => (spot - at).length() < 1.0)
+      })
+    }
+  }
+}
+
+test "each point of a long fence by a loop is in a place whose distance is enough for it" (
+  seed: u32,
+) {
+  set_time_limit(120s)
+  check_every_point(seed)
+}

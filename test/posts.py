@@ -68,3 +68,6 @@ assert "pole at 5.0,-1.5, by 2.48 m, to 5.0,1.0" in listed(ROADSIDE + POLE, "--m
 # Plain rounding would tell the fencer to leave this one where it is.
 assert listed(ROADSIDE + "post pole: 5,-1.4 radius 0.1") == ["pole at 5.0,-1.4, by 0.03 m, to 5.0,-1.3"]
 assert listed(ROADSIDE + "post pole: 5.0,-1.3 radius 0.1") == []
+
+# The move ends 0.055 m from the nearest position with one decimal that leaves the margin.
+assert listed(ROADSIDE + POLE, "--margin", "0.12") == ["pole at 5.0,-1.5, by 0.05 m, to 5.0,-1.4"]
