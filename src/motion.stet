@@ -66,24 +66,31 @@ pub fn lined_up(vehicle: Vehicle, bumper: Point, direction: Point) -> FinePose {
   pose
 }
 
+inline fn plus(origin: FinePoint, vector: FinePoint, times: F64) -> FinePoint {
+  FinePoint { x: vector.x.mul_add(times, origin.x), y: vector.y.mul_add(times, origin.y) }
+}
+
+inline fn dot(a: FinePoint, b: FinePoint) -> F64 { a.x.mul_add(b.x, a.y * b.y) }
+
 pub fn FineFrame.steered(self, arc: Arc) -> FineFrame {
   claim if @is_in_range() and arc.is_step() { is_steered(self, arc, result) }
 
-  FinePoint { x, y } = @heading
-  travel = FinePoint { x: x * arc.ahead - y * arc.left, y: y * arc.ahead + x * arc.left }
-  turned = FinePoint {
-    x: x * arc.turn_cosine - y * arc.turn_sine,
-    y: y * arc.turn_cosine + x * arc.turn_sine,
-  }
+  left = @heading.perpendicular()
+  turned = plus(@heading * arc.turn_cosine, left, arc.turn_sine)
 
   // One Newton step keeps the heading's length at 1, which rounding would let drift.
-  correction = 1.5 - 0.5 * (turned.x * turned.x + turned.y * turned.y)
+  correction = dot(turned, turned).mul_add(-0.5, 1.5)
   proof if @is_in_range() and arc.is_step() {
-    turn_keeps_a_unit(@heading, arc.turn_cosine, arc.turn_sine)
+    (hx, hy, c, s) = (@heading.x, @heading.y, arc.turn_cosine, arc.turn_sine)
+    turn_keeps_a_unit(@heading, c, s)
     correction_restores_a_unit(turned)
+    correction_keeps_the_direction(turned, correction, hx * c - hy * s, hy * c + hx * s)
   }
 
-  FineFrame { axle: @axle + travel, heading: turned * correction }
+  FineFrame {
+    axle: plus(plus(@axle, @heading, arc.ahead), left, arc.left),
+    heading: turned * correction,
+  }
 }
 
 // Follows the towing body to its new frame. The axle moves along the mean of the old and new
@@ -94,13 +101,13 @@ pub fn FineFrame.towed(self, trailer: Body, tower: FineFrame) -> FineFrame {
     is_hitched(result, trailer, tower, 1e-9) and is_fine_unit(result.heading, 5e-7)
   }
 
-  coupling = tower.axle - tower.heading * trailer.hitch_behind
+  coupling = plus(tower.axle, tower.heading, -trailer.hitch_behind)
   pull = coupling - @axle
-  travel = pull.x * @heading.x + pull.y * @heading.y - trailer.wheelbase
-  aim = pull - @heading * (0.5 * travel)
+  half_travel = dot(pull, @heading).mul_add(0.5, -0.5 * trailer.wheelbase)
+  aim = plus(pull, @heading, -half_travel)
 
   // An F32's square root and division are much quicker, and can't change the direction.
-  heading = aim * F64((1.0 / F32(aim.x * aim.x + aim.y * aim.y)).sqrt())
+  heading = aim * F64((1.0 / F32(dot(aim, aim))).sqrt())
   proof if @can_follow(trailer, tower) {
     (wheelbase, hitch) = (trailer.wheelbase, trailer.hitch_behind)
     pull_is_near(@axle.x, @heading.x, wheelbase, tower.axle.x, tower.heading.x, hitch)
@@ -110,7 +117,7 @@ pub fn FineFrame.towed(self, trailer: Body, tower: FineFrame) -> FineFrame {
     axle_is_on_the_hitch(heading.y, wheelbase, tower.axle.y, tower.heading.y, hitch)
   }
 
-  FineFrame { axle: coupling - heading * trailer.wheelbase, heading }
+  FineFrame { axle: plus(coupling, heading, -trailer.wheelbase), heading }
 }
 
 // Returns the pose one substep later.

@@ -2,7 +2,6 @@
 //
 // Every formula rounds just as motion's does, so the poses are the same to the last bit.
 import ./course { leg_steps }
-import ./geometry { FinePoint }
 import ./motion {
   Arc, FineFrame, FinePose, after_steps, after_substeps, creep, fine_after, rounded,
 }
@@ -13,11 +12,8 @@ import ./rows {
 import ./vehicle { Body, Vehicle, max_bodies }
 
 // Each step of a trailer waits for a square root and a division. With this many rigs taking turns,
-// the divider is never idle.
+// the processor has other work meanwhile.
 pub const batch_size = 4
-
-// A trailer in the middle of a step. Its new heading is `aim` times `scale`.
-type Tow { coupling_x: FineRow, coupling_y: FineRow, aim_x: FineRow, aim_y: FineRow, scale: Row }
 
 type Arcs { ahead: FineRow, left: FineRow, cosine: FineRow, sine: FineRow }
 
@@ -30,7 +26,6 @@ pub type Rig {
   pub readonly lasts: Poses = [blank_frames; max_bodies],
   pub readonly swerves: [Row; max_bodies] = [row_of(0.0); max_bodies],
   arcs: Arcs,
-  tow: Tow,
 }
 
 pub fn Rig.new() -> Rig {
@@ -38,13 +33,6 @@ pub fn Rig.new() -> Rig {
   Rig {
     poses: [FineFrames { x: zeros, y: zeros, heading_x: zeros, heading_y: zeros }; max_bodies],
     arcs: Arcs { ahead: zeros, left: zeros, cosine: zeros, sine: zeros },
-    tow: Tow {
-      coupling_x: zeros,
-      coupling_y: zeros,
-      aim_x: zeros,
-      aim_y: zeros,
-      scale: row_of(0.0),
-    },
   }
 }
 
@@ -118,11 +106,11 @@ inline fn Rig.move_truck(edit self) {
   edit now = @poses[0]
   for k in 0..lane_count {
     (hx, hy) = (now.heading_x[k], now.heading_y[k])
-    now.x[k] += hx * @arcs.ahead[k] - hy * @arcs.left[k]
-    now.y[k] += hy * @arcs.ahead[k] + hx * @arcs.left[k]
-    turned_x = hx * @arcs.cosine[k] - hy * @arcs.sine[k]
-    turned_y = hy * @arcs.cosine[k] + hx * @arcs.sine[k]
-    correction = 1.5 - 0.5 * (turned_x * turned_x + turned_y * turned_y)
+    now.x[k] = (-hy).mul_add(@arcs.left[k], hx.mul_add(@arcs.ahead[k], now.x[k]))
+    now.y[k] = hx.mul_add(@arcs.left[k], hy.mul_add(@arcs.ahead[k], now.y[k]))
+    turned_x = (-hy).mul_add(@arcs.sine[k], hx * @arcs.cosine[k])
+    turned_y = hx.mul_add(@arcs.sine[k], hy * @arcs.cosine[k])
+    correction = turned_x.mul_add(turned_x, turned_y * turned_y).mul_add(-0.5, 1.5)
     now.heading_x[k] = turned_x * correction
     now.heading_y[k] = turned_y * correction
   }
@@ -130,49 +118,27 @@ inline fn Rig.move_truck(edit self) {
 
 type Trailer = Int where 1 <= it < max_bodies
 
-// Where the trailer will be once its step is finished.
-spec fn Tow.frame(self, k: Lane, wheelbase: F64) -> FineFrame {
-  heading = FinePoint { x: @aim_x[k], y: @aim_y[k] } * F64(@scale[k])
-  FineFrame {
-    axle: FinePoint { x: @coupling_x[k], y: @coupling_y[k] } - heading * wheelbase,
-    heading,
-  }
-}
-
-// The first half of a trailer's step, which ends with the slow operations.
-inline fn Rig.pull(edit self, i: Trailer, trailer: Body) {
+inline fn Rig.tow(edit self, i: Trailer, trailer: Body) {
   claim every k in 0..lane_count {
-    identical(
-      @tow.frame(k, trailer.wheelbase),
-      @poses[i].lane(k).towed(trailer, @poses[i - 1].lane(k)),
-    )
+    identical(@poses[i].lane(k), (old self).poses[i].lane(k).towed(trailer, @poses[i - 1].lane(k)))
   }
+
+  claim every other in 0..max_bodies { other == i or identical(@poses[other], (old @poses)[other]) }
 
   Body { wheelbase, hitch_behind, .. } = trailer
   for k in 0..lane_count {
     (tower, now) = (@poses[i - 1].lane(k), @poses[i].lane(k))
-    coupling_x = tower.axle.x - tower.heading.x * hitch_behind
-    coupling_y = tower.axle.y - tower.heading.y * hitch_behind
+    coupling_x = tower.heading.x.mul_add(-hitch_behind, tower.axle.x)
+    coupling_y = tower.heading.y.mul_add(-hitch_behind, tower.axle.y)
     (pull_x, pull_y) = (coupling_x - now.axle.x, coupling_y - now.axle.y)
-    travel = pull_x * now.heading.x + pull_y * now.heading.y - wheelbase
-    aim_x = pull_x - now.heading.x * (0.5 * travel)
-    aim_y = pull_y - now.heading.y * (0.5 * travel)
-    @tow.coupling_x[k] = coupling_x
-    @tow.coupling_y[k] = coupling_y
-    @tow.aim_x[k] = aim_x
-    @tow.aim_y[k] = aim_y
-    @tow.scale[k] = (1.0 / F32(aim_x * aim_x + aim_y * aim_y)).sqrt()
-  }
-}
-
-inline fn Rig.follow(edit self, i: Trailer, wheelbase: F64) {
-  claim every k in 0..lane_count { identical(@poses[i].lane(k), @tow.frame(k, wheelbase)) }
-  claim every other in 0..max_bodies { other == i or identical(@poses[other], (old @poses)[other]) }
-
-  for k in 0..lane_count {
-    (hx, hy) = (@tow.aim_x[k] * F64(@tow.scale[k]), @tow.aim_y[k] * F64(@tow.scale[k]))
-    @poses[i].x[k] = @tow.coupling_x[k] - hx * wheelbase
-    @poses[i].y[k] = @tow.coupling_y[k] - hy * wheelbase
+    half_travel =
+      pull_x.mul_add(now.heading.x, pull_y * now.heading.y).mul_add(0.5, -0.5 * wheelbase)
+    aim_x = now.heading.x.mul_add(-half_travel, pull_x)
+    aim_y = now.heading.y.mul_add(-half_travel, pull_y)
+    scale = F64((1.0 / F32(aim_x.mul_add(aim_x, aim_y * aim_y))).sqrt())
+    (hx, hy) = (aim_x * scale, aim_y * scale)
+    @poses[i].x[k] = hx.mul_add(-wheelbase, coupling_x)
+    @poses[i].y[k] = hy.mul_add(-wheelbase, coupling_y)
     @poses[i].heading_x[k] = hx
     @poses[i].heading_y[k] = hy
   }
@@ -194,45 +160,16 @@ spec fn has_moved(vehicle: Vehicle, before: Rig, now: Rig, i: Int) -> Bool {
   }
 }
 
-spec fn is_pulling(vehicle: Vehicle, before: Rig, now: Rig, i: Trailer) -> Bool {
-  i < vehicle.bodies.size and has_moved(vehicle, before, now, i) and every k in 0..lane_count {
-    identical(
-      now.tow.frame(k, vehicle.bodies[i].wheelbase),
-      creep(vehicle, fine_pose_in(before.poses, k), before.arc(k))[i],
-    )
-  }
-}
-
 inline fn substep(vehicle: Vehicle, edit rigs: [Rig]) {
   claim every i, before in old rigs { has_moved(vehicle, before, rigs[i], max_bodies) }
 
-  match vehicle.bodies {
-    [_, dolly, trailer] => {
-      for edit rig in rigs {
-        rig.move_truck()
-        rig.pull(1, dolly)
-      }
-
-      prove every i, before in old rigs { is_pulling(vehicle, before, rigs[i], 1) }
-      for edit rig in rigs {
-        rig.follow(1, dolly.wheelbase)
-        rig.pull(2, trailer)
-      }
-
-      prove every i, before in old rigs { is_pulling(vehicle, before, rigs[i], 2) }
-      for edit rig in rigs { rig.follow(2, trailer.wheelbase) }
-    }
-    [_, trailer] => {
-      for edit rig in rigs {
-        rig.move_truck()
-        rig.pull(1, trailer)
-      }
-
-      prove every i, before in old rigs { is_pulling(vehicle, before, rigs[i], 1) }
-      for edit rig in rigs { rig.follow(1, trailer.wheelbase) }
-    }
-    else => for edit rig in rigs { rig.move_truck() }
-  }
+  for edit rig in rigs { rig.move_truck() }
+  prove every i, before in old rigs { has_moved(vehicle, before, rigs[i], 1) }
+  if vehicle.bodies.size < 2 { return }
+  for edit rig in rigs { rig.tow(1, vehicle.bodies[1]) }
+  prove every i, before in old rigs { has_moved(vehicle, before, rigs[i], 2) }
+  if vehicle.bodies.size < 3 { return }
+  for edit rig in rigs { rig.tow(2, vehicle.bodies[2]) }
 }
 
 inline fn step(vehicle: Vehicle, edit rigs: [Rig]) {

@@ -4,16 +4,44 @@ part of motion
 proof fn correction_restores_a_unit(turned: FinePoint) {
   require is_fine_unit(turned, 2e-6)
 
-  corrected = turned * (1.5 - 0.5 * (turned.x * turned.x + turned.y * turned.y))
-  claim is_fine_unit(corrected, 5e-7)
-  claim (corrected.x - turned.x).abs() <= 3e-6 and (corrected.y - turned.y).abs() <= 3e-6
+  correction = dot(turned, turned).mul_add(-0.5, 1.5)
+  claim is_fine_unit(turned * correction, 5e-7) and (correction - 1.0).abs() <= 1.1e-6
+
+  FinePoint { x, y } = turned * correction
+  squared = turned.x * turned.x + turned.y * turned.y
+  prove (correction - (1.5 - 0.5 * squared)).abs() <= 1e-14
+  prove (correction - 1.0).abs() <= 1.1e-6
+  prove (x * x + y * y - squared * correction * correction).abs() <= 1e-14
+  newton_converges(squared, correction)
+}
+
+proof fn newton_converges(squared: F64, correction: F64) {
+  require (squared - 1.0).abs() <= 2e-6, (correction - 1.0).abs() <= 1.1e-6
+  require (correction - (1.5 - 0.5 * squared)).abs() <= 1e-14
+
+  claim (squared * correction * correction - 1.0).abs() <= 1e-7
+}
+
+proof fn correction_keeps_the_direction(turned: FinePoint, correction: F64, x: F64, y: F64) {
+  require turned.x.abs() <= 1.0001, turned.y.abs() <= 1.0001, x.abs() <= 3.0, y.abs() <= 3.0
+  require (correction - 1.0).abs() <= 1.1e-6,
+    (turned.x - x).abs() <= 1e-14,
+    (turned.y - y).abs() <= 1e-14
+
+  to = turned * correction
+  claim (to.x - x).abs() <= 3e-6
+    and (to.y - y).abs() <= 3e-6
+    and (to.x * y - to.y * x).abs() <= 1e-12
+
+  prove (to.x * turned.y - to.y * turned.x).abs() <= 1e-14
+  prove (to.x * (turned.y - y)).abs() <= 2e-14 and (to.y * (turned.x - x)).abs() <= 2e-14
 }
 
 proof fn turn_keeps_a_unit(heading: FinePoint, c: F64, s: F64) {
   require is_fine_unit(heading, 5e-7), is_fine_unit(FinePoint { x: c, y: s }, 5e-7)
 
   (hx, hy) = (heading.x, heading.y)
-  (x, y) = (hx * c - hy * s, hy * c + hx * s)
+  (x, y) = ((-hy).mul_add(s, hx * c), hx.mul_add(s, hy * c))
   claim is_fine_unit(FinePoint { x, y }, 2e-6)
 
   prove (x * x + y * y - (c * c + s * s) * (hx * hx + hy * hy)).abs() <= 1e-12
@@ -24,7 +52,7 @@ proof fn axle_is_on_the_hitch(heading: F64, wheelbase: F64, tower: F64, towards:
   require tower.abs() <= 2200.0, 1.0 <= wheelbase <= 20.0, hitch.abs() <= 10.0
   require heading.abs() <= 1.001, towards.abs() <= 1.001
 
-  axle = tower - towards * hitch - heading * wheelbase
+  axle = heading.mul_add(-wheelbase, towards.mul_add(-hitch, tower))
   claim (axle + heading * wheelbase - (tower - towards * hitch)).abs() <= 1e-9
 }
 
@@ -34,35 +62,34 @@ proof fn aim_is_long(heading: FinePoint, pull: FinePoint, length: F64) {
   require is_fine_unit(heading, 5e-7), 1.0 <= length <= 20.0
   require (pull.x - hx * length).abs() <= 0.201, (pull.y - hy * length).abs() <= 0.201
 
-  travel = pull.x * hx + pull.y * hy - length
-  aim = pull - heading * (0.5 * travel)
+  half_travel = dot(pull, heading).mul_add(0.5, -0.5 * length)
+  aim = plus(pull, heading, -half_travel)
   claim aim.x.abs() <= 30.0 and aim.y.abs() <= 30.0 and (aim.x.abs() >= 0.25 or aim.y.abs() >= 0.25)
 
   prove pull.x.abs() <= 20.3 and pull.y.abs() <= 20.3
   prove ((pull.x - hx * length) * hx).abs() <= 0.202
     and ((pull.y - hy * length) * hy).abs() <= 0.202
   prove ((hx * hx + hy * hy - 1.0) * length).abs() <= 3e-5
-  prove travel.abs() <= 0.41
-  prove (hx * (0.5 * travel)).abs() <= 0.21 and (hy * (0.5 * travel)).abs() <= 0.21
+  prove half_travel.abs() <= 0.205
   prove hx.abs() >= 0.7 or hy.abs() >= 0.7
-  stays_long(hx, length, pull.x, hx * (0.5 * travel))
-  stays_long(hy, length, pull.y, hy * (0.5 * travel))
+  stays_long(hx, length, pull.x, half_travel)
+  stays_long(hy, length, pull.y, half_travel)
 }
 
 proof fn stays_long(part: F64, length: F64, pull: F64, back: F64) {
   require part.abs() <= 1.001, 1.0 <= length <= 20.0, pull.abs() <= 20.3, back.abs() <= 0.21
   require (pull - part * length).abs() <= 0.201
 
-  claim (pull - back).abs() <= 30.0
-  claim if part.abs() >= 0.7 { (pull - back).abs() >= 0.25 }
+  claim part.mul_add(-back, pull).abs() <= 30.0
+  claim if part.abs() >= 0.7 { part.mul_add(-back, pull).abs() >= 0.25 }
 }
 
 proof fn scaling_makes_a_unit(aim: FinePoint) {
   require aim.x.abs() <= 30.0, aim.y.abs() <= 30.0, aim.x.abs() >= 0.25 or aim.y.abs() >= 0.25
 
-  claim is_fine_unit(aim * F64((1.0 / F32(aim.x * aim.x + aim.y * aim.y)).sqrt()), 5e-7)
+  claim is_fine_unit(aim * F64((1.0 / F32(dot(aim, aim))).sqrt()), 5e-7)
 
-  prove aim.x * aim.x + aim.y * aim.y >= 0.06
+  prove dot(aim, aim) >= 0.06
 }
 
 proof fn pull_is_near(
@@ -80,7 +107,7 @@ proof fn pull_is_near(
   require 1.0 <= wheelbase <= 20.0, hitch.abs() <= 10.0
   require (axle + heading * wheelbase - (tower - towards * hitch)).abs() <= 0.2001
 
-  claim (tower - towards * hitch - axle - heading * wheelbase).abs() <= 0.201
+  claim (towards.mul_add(-hitch, tower) - axle - heading * wheelbase).abs() <= 0.201
 }
 
 proof fn reach_is_the_span(hose: Hose, frame: Frame, target: Point) {
