@@ -1,9 +1,11 @@
 # Notes
 
 ## Open questions about the spec
-Should a post's new position have two decimals? With one, plain rounding can put the post back inside
-the margin, as in "at 5.0,-1.4, by 0.03 m, to 5.0,-1.4", and that breaks rule 7. So in just those
-cases, it's given the nearest position with one decimal that leaves the margin.
+Should clearance be measured between steps too? The 1 cm of rule 9 is taken to be at the steps, as the
+spec's other rules are. Between two, a corner that passes within about 6 cm can come over 1 cm closer.
+
+If only part of a long, thin fence lacks the margin, should its move be for the whole fence? It's for
+the listed stretch, moved as one, since a whole edge or a long fence could be sent any distance.
 
 ## Rules that must always hold
 1. A path that's said to pass never touches anything, with any part of the tanker, at any step.
@@ -15,9 +17,12 @@ cases, it's given the nearest position with one decimal that leaves the margin.
 5. The obstacle that's blamed for a failed path is the one that a plain version strikes first, also
    when the path drove on past a place where the hose was blocked.
 6. When no path is found, or no way out, I'm never told that none exists.
-7. If I move an obstacle back as far as I'm told, the path that's drawn has its margin there, both
-   ways. That goes for a post's new position too, as it's printed.
+7. If I do what the widening list says, the path that's drawn has its margin, both ways. That goes
+   for a post's new position too, as it's printed.
 8. Every listed post that has its name to itself is given a new position, and nothing else is.
+9. A passing plan, driven as printed, has the clearance, stop and exit that I'm told, to within 1 cm,
+   however long it is.
+10. A post's new position is never over 0.15 m further away than its listed distance.
 
 ## Other rules
 - The hose is one straight line. A building that it touches or is inside blocks it, apart from its
@@ -53,9 +58,12 @@ cases, it's given the nearest position with one decimal that leaves the margin.
 - The widening is for the path that's shown. Another path might need less, or need it elsewhere.
 - A place's widening is the shortest move, in any direction, that leaves the whole swept path its
   margin. Inside a tight turn that can be more than the margin less the clearance.
-- A post's new position is where the listed move takes its centre, with one decimal, unless that
-  would break rule 7. It takes no account of other obstacles, and may be off the track.
-- A post that shares its name only with an exit still has it to itself.
+- With a margin under 0.25 m, a fence, wall or edge may be listed by up to 3 cm more than that, to keep
+  it out of the notches that a corner leaves between steps.
+- Sides are opposite if they'd be cut back towards each other, in directions over 120 degrees apart. So
+  the walls of a bay around the tanker are one place. Posts that share a name can have sides too.
+- A post's position is chosen from where its move ends once that's rounded up, as it's listed.
+- A distance along the path has two decimals where one would round it, as in 59.15 m.
 - Clearances are rounded down to a centimetre, and widening up.
 - A failed path is counted once, for the first obstacle that it strikes. If it strikes two in one
   step, the one that was named first in the drawing is blamed. The five most struck are listed.
@@ -64,6 +72,8 @@ cases, it's given the nearest position with one decimal that leaves the margin.
 - A dimension that no road vehicle could have is refused, with the range that's allowed. The lock is
   rounded down to a tenth of a degree.
 - The same files and options always give the same report.
-- In the sketch, H moves over by a character if another mark has its place. The SVG takes in at least
-  the nearest part of every exit.
+- Both pictures take in all of every listed place. The SVG also takes in at least the nearest part of
+  every exit, and has each number wholly on its map, even if numbers then overlap.
+- In the sketch, a number moves to the nearest free character if another number has its place, and so
+  does H for any mark. Places after the ninth are marked with a !.
 - `--svg` never replaces one of the input files.
