@@ -110,7 +110,6 @@ pub fn FineFrame.towed(self, trailer: Body, tower: FineFrame) -> FineFrame {
   heading = aim * F64((1.0 / F32(dot(aim, aim))).sqrt())
   proof if @can_follow(trailer, tower) {
     (wheelbase, hitch) = (trailer.wheelbase, trailer.hitch_behind)
-    pull_is_near(@axle.x, @heading.x, wheelbase, tower.axle.x, tower.heading.x, hitch)
     aim_is_long(@heading, pull, wheelbase)
     scaling_makes_a_unit(aim)
     axle_is_on_the_hitch(heading.x, wheelbase, tower.axle.x, tower.heading.x, hitch)

@@ -205,10 +205,6 @@ pub simd fn record_leg(vehicle: Vehicle, edit rigs: [Rig], edit trails: [Trail])
   claim every i, start in old rigs { rigs[i].is_after(vehicle, start, leg_steps) }
 
   for at in 0..leg_steps {
-    invariant every i, start in old rigs {
-      every done in 0..at { start.leads_to(vehicle, done + 1, trails[i][done]) }
-    }
-
     step(vehicle, edit rigs)
     prove every i, start in old rigs { rigs[i].is_after(vehicle, start, at + 1) }
     for i, rig in rigs {

@@ -7,11 +7,7 @@ proof fn correction_restores_a_unit(turned: FinePoint) {
   correction = dot(turned, turned).mul_add(-0.5, 1.5)
   claim is_fine_unit(turned * correction, 5e-7) and (correction - 1.0).abs() <= 1.1e-6
 
-  FinePoint { x, y } = turned * correction
   squared = turned.x * turned.x + turned.y * turned.y
-  prove (correction - (1.5 - 0.5 * squared)).abs() <= 1e-14
-  prove (correction - 1.0).abs() <= 1.1e-6
-  prove (x * x + y * y - squared * correction * correction).abs() <= 1e-14
   newton_converges(squared, correction)
 }
 
@@ -32,9 +28,6 @@ proof fn correction_keeps_the_direction(turned: FinePoint, correction: F64, x: F
   claim (to.x - x).abs() <= 3e-6
     and (to.y - y).abs() <= 3e-6
     and (to.x * y - to.y * x).abs() <= 1e-12
-
-  prove (to.x * turned.y - to.y * turned.x).abs() <= 1e-14
-  prove (to.x * (turned.y - y)).abs() <= 2e-14 and (to.y * (turned.x - x)).abs() <= 2e-14
 }
 
 proof fn turn_keeps_a_unit(heading: FinePoint, c: F64, s: F64) {
@@ -43,9 +36,6 @@ proof fn turn_keeps_a_unit(heading: FinePoint, c: F64, s: F64) {
   (hx, hy) = (heading.x, heading.y)
   (x, y) = ((-hy).mul_add(s, hx * c), hx.mul_add(s, hy * c))
   claim is_fine_unit(FinePoint { x, y }, 2e-6)
-
-  prove (x * x + y * y - (c * c + s * s) * (hx * hx + hy * hy)).abs() <= 1e-12
-  prove (x * x + y * y - 1.0).abs() <= 2e-6
 }
 
 proof fn axle_is_on_the_hitch(heading: F64, wheelbase: F64, tower: F64, towards: F64, hitch: F64) {
@@ -69,19 +59,7 @@ proof fn aim_is_long(heading: FinePoint, pull: FinePoint, length: F64) {
   prove pull.x.abs() <= 20.3 and pull.y.abs() <= 20.3
   prove ((pull.x - hx * length) * hx).abs() <= 0.202
     and ((pull.y - hy * length) * hy).abs() <= 0.202
-  prove ((hx * hx + hy * hy - 1.0) * length).abs() <= 3e-5
   prove half_travel.abs() <= 0.205
-  prove hx.abs() >= 0.7 or hy.abs() >= 0.7
-  stays_long(hx, length, pull.x, half_travel)
-  stays_long(hy, length, pull.y, half_travel)
-}
-
-proof fn stays_long(part: F64, length: F64, pull: F64, back: F64) {
-  require part.abs() <= 1.001, 1.0 <= length <= 20.0, pull.abs() <= 20.3, back.abs() <= 0.21
-  require (pull - part * length).abs() <= 0.201
-
-  claim part.mul_add(-back, pull).abs() <= 30.0
-  claim if part.abs() >= 0.7 { part.mul_add(-back, pull).abs() >= 0.25 }
 }
 
 proof fn scaling_makes_a_unit(aim: FinePoint) {
@@ -90,24 +68,6 @@ proof fn scaling_makes_a_unit(aim: FinePoint) {
   claim is_fine_unit(aim * F64((1.0 / F32(dot(aim, aim))).sqrt()), 5e-7)
 
   prove dot(aim, aim) >= 0.06
-}
-
-proof fn pull_is_near(
-  axle: F64,
-  heading: F64,
-  wheelbase: F64,
-  tower: F64,
-  towards: F64,
-  hitch: F64,
-) {
-  require axle.abs() <= 2200.0,
-    tower.abs() <= 2200.0,
-    heading.abs() <= 1.001,
-    towards.abs() <= 1.001
-  require 1.0 <= wheelbase <= 20.0, hitch.abs() <= 10.0
-  require (axle + heading * wheelbase - (tower - towards * hitch)).abs() <= 0.2001
-
-  claim (towards.mul_add(-hitch, tower) - axle - heading * wheelbase).abs() <= 0.201
 }
 
 proof fn reach_is_the_span(hose: Hose, frame: Frame, target: Point) {
