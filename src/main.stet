@@ -6,6 +6,7 @@ import io
 import system
 import ./course { Course }
 import ./farm
+import ./places { Pinch }
 import ./posts
 import ./report
 import ./search { Effort, Findings, Settings }
@@ -13,7 +14,7 @@ import ./sketch
 import ./statements { Mistake }
 import ./svg
 import ./vehicle
-import ./widening { Pinch }
+import ./widening
 
 // The search stops looking for more room once it has this many metres, unless the margin is larger.
 const ample_clearance = 1.0

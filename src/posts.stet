@@ -3,11 +3,12 @@ import parallel
 import ./course { Course }
 import ./farm { Barrier, Farm, Shape, rounding }
 import ./geometry { Point, Segment, point }
+import ./margins { is_too_close, room_after_move }
 import ./motion { Pose }
+import ./places { Pinch, Position, is_listed, worst_first }
 import ./route { Route, are_rows_of, gap_between, rows_of, tightest_to }
 import ./rows { Poses }
 import ./sweep { Grid, Sweep }
-import ./widening { Pinch, Position, is_listed, is_too_close, room_after_move, worst_first }
 
 // Places that are written with one decimal are this many metres apart.
 const grid_spacing = 0.1

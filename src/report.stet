@@ -2,9 +2,10 @@
 import ./course { Course, leg_steps }
 import ./geometry { centimetres_down }
 import ./motion { hose_is_long_enough, hose_outlet, step_length }
+import ./places { Pinch }
 import ./plans { Tally }
 import ./route { Route, Verdict }
-import ./widening { Pinch, Ways }
+import ./spots { Ways }
 
 const most_struck_count = 5
 

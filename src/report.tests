@@ -1,7 +1,8 @@
 import ./geometry { point }
 import ./posts { with_positions }
 import ./samples { exit_from, field }
-import ./widening { Spot, pinches }
+import ./spots { Spot }
+import ./widening { pinches }
 
 test room {
   0.259  => "0.25 m"

@@ -1,8 +1,8 @@
 // Tells apart the sides of a place to widen. Cutting back one side of a pillar does nothing for the
 // other, so each is a place of its own, unless the pillar is too thin to be cut back at all.
 import ./geometry { Point, Segment, relative_to }
+import ./spots { Spot, square_index }
 import ./sweep { Move, Sweep }
-import ./widening { Spot, square_index }
 
 // Directions are opposite if they're over 120 degrees apart.
 const opposite_cosine = -0.53

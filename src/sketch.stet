@@ -4,8 +4,8 @@ import ./farm { Barrier }
 import ./geometry { Point, Rectangle, offset, point }
 import ./motion { hose_outlet, outline }
 import ./nearby { Bounds }
+import ./places { Pinch }
 import ./route { Route }
-import ./widening { Pinch }
 
 const max_columns = 78
 const max_rows = 40

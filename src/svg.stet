@@ -6,9 +6,9 @@ import ./farm { Farm, Shape }
 import ./geometry { Point, point }
 import ./motion { Pose, hose_outlet, outline }
 import ./nearby { Bounds }
+import ./places { Pinch }
 import ./route { Route }
 import ./sketch
-import ./widening { Pinch }
 
 // Sizes are in pixels.
 const page_width = 1000.0

@@ -1,5 +1,6 @@
 import random
-import ./geometry { offset, point }
+import ./geometry { clearance, contact, offset, point }
+import ./motion { outline }
 import ./route { Plan }
 import ./samples { divided_lane, exit_from, field }
 import ./textbook { Place }

@@ -1,0 +1,93 @@
+// Joins neighbouring spots into the places that are listed for widening.
+import ./farm { Decimals, Obstacle }
+import ./geometry { Point, centimetres_down }
+import ./nearby { Bounds }
+import ./spots { Spot, Spots, Square }
+
+// Where a post should go, once that's printed with this many decimals.
+pub data Position { place: Point, decimals: Decimals }
+
+// A stretch of one obstacle that's too close. `posts.with_positions` fills in `position`.
+pub data Pinch { obstacle: Obstacle, worst: Spot, spots: List<Point>, position: Position? = none }
+
+// The obstacle is listed, with a gap as small as this one.
+pub spec fn is_listed(found: [Pinch], obstacle: Obstacle, gap: F32) -> Bool {
+  any pinch in found { pinch.obstacle == obstacle and pinch.worst.gap <= gap }
+}
+
+// `after` is what's left of `before`, and each spot that has gone is part of this place.
+spec fn Pinch.covers(self, before: Spots, after: Spots) -> Bool {
+  (every square, _ in after { before.has(square) }) and every square, spot in before {
+    (after.get(square) is some(same) and same.gap == spot.gap)
+      or (square.obstacle == @obstacle and @worst.gap <= spot.gap)
+  }
+}
+
+// The distance from one end of the stretch to the other, roughly.
+pub fn Pinch.length(self) -> F32 {
+  var bounds = Bounds { low: @worst.at, high: @worst.at }
+  for spot in @spots { bounds = bounds.joined(Bounds { low: spot, high: spot }) }
+  (bounds.high - bounds.low).length()
+}
+
+// The move that's listed. It's rounded up, and past a mere touch.
+pub fn Pinch.centimetres_to_move(self, margin: F32) -> Int {
+  // In F32, the difference could round down past a whole centimetre.
+  centimetres_down(F64(margin) - F64(@worst.gap)) + 1
+}
+
+// Raises the listed move, if that gap needs a longer one.
+pub fn Pinch.no_better_than(self, gap: F32) -> Pinch {
+  Pinch { ..self, worst: Spot { ..@worst, gap: min(@worst.gap, gap) } }
+}
+
+// Removes the spot in this square, and all that are joined to it.
+fn take_pinch(edit spots: Spots, first: Square) -> Pinch? {
+  claim not spots.has(first)
+  claim if result is some(pinch) {
+    pinch.covers(old spots, spots)
+  } else {
+    identical(spots, old spots)
+  }
+
+  var pinch = Pinch { obstacle: first.obstacle, worst: try spots.get(first), spots: [] }
+  var pending: List<Square> = [first]
+  while not pending.is_empty() {
+    invariant pinch.covers(old spots, spots) and (pending == [first] or not spots.has(first))
+    invariant every square in pending { square.obstacle == pinch.obstacle }
+
+    square = pending.remove(pending.size - 1)
+    spot = spots.swap_remove(square) else continue
+    pinch.spots.push(spot.at)
+    pinch.worst = pinch.worst.merged(spot)
+    pending.extend(square.neighbours())
+  }
+
+  pinch
+}
+
+// Joins the spots into places.
+pub fn joined(take spots: Spots) -> List<Pinch> {
+  claim every square, spot in old spots { is_listed(result, square.obstacle, spot.gap) }
+
+  var found = List<Pinch>()
+  squares = spots.keys()
+  for square in squares {
+    invariant every key, spot in old spots {
+      (spots.get(key) is some(same) and same.gap == spot.gap)
+        or is_listed(found, key.obstacle, spot.gap)
+    }
+
+    if take_pinch(edit spots, square) is some(pinch) { found.push(pinch) }
+  }
+
+  found
+}
+
+pub fn worst_first(found: [Pinch]) -> List<Pinch> {
+  claim is_permutation(result, found)
+  claim every pinch in found { is_listed(result, pinch.obstacle, pinch.worst.gap) }
+  claim every i in 1..result.size { result[i - 1].worst.gap <= result[i].worst.gap }
+
+  found.sorted_by(pinch => pinch.worst.gap)
+}
