@@ -1,8 +1,13 @@
 // Tells apart the sides of a place to widen. Cutting back one side of a pillar does nothing for the
 // other, so each is a place of its own, unless the pillar is too thin to be cut back at all.
+import parallel
+import ./farm { Obstacle }
 import ./geometry { Point, Segment, relative_to }
-import ./spots { Spot, square_index }
-import ./sweep { Move, Sweep }
+import ./margins { room_after_move }
+import ./places { Pinch, is_listed, joined, worst_first }
+import ./probes { Probe, Sweeps, probe_at }
+import ./spots { Spots, Square, mark, square_index }
+import ./sweep { Sweep }
 
 // Directions are opposite if they're over 120 degrees apart.
 const opposite_cosine = -0.53
@@ -20,29 +25,26 @@ const narrowest_body = 1.0
 // A move's room is measured at this many points along it.
 const checks_per_move = 8
 
-// A spot, with the piece of its barrier that it stands for, and the shortest move that frees it.
-pub data Probe { spot: Spot, piece: Segment, move: Move }
+fn landing(probe: Probe) -> Point { probe.spot.at + probe.move.direction * probe.move.metres }
 
-fn Probe.landing(self) -> Point { @spot.at + @move.direction * @move.metres }
-
-fn Probe.opposes(self, other: Probe) -> Bool {
-  @move.direction.dot(other.move.direction) < opposite_cosine
+fn opposes(probe: Probe, other: Probe) -> Bool {
+  probe.move.direction.dot(other.move.direction) < opposite_cosine
 }
 
 // The two verges of a lane move in opposite directions too, but away from each other.
-fn Probe.backs_onto(self, other: Probe) -> Bool {
-  to_other = relative_to(@move.direction, other.spot.at - @spot.at)
-  @opposes(other) and to_other.x > -slack and to_other.y.abs() < most_stagger
+fn backs_onto(probe: Probe, other: Probe) -> Bool {
+  to_other = relative_to(probe.move.direction, other.spot.at - probe.spot.at)
+  opposes(probe, other) and to_other.x > -slack and to_other.y.abs() < most_stagger
 }
 
-// Says whether its move crosses the path, or runs along between two passes, and doesn't just back
-// away from them.
-fn Probe.is_hemmed_in(self, swept: Sweep, room: F32) -> Bool {
-  gap = swept.gap_to(Segment.post(@spot.at, @piece.radius), room)
-  if @move.metres < room - gap + slack { return false }
+// Says whether a probe's move crosses the path, or runs along between two passes, and doesn't just
+// back away from them.
+fn is_hemmed_in(probe: Probe, swept: Sweep, room: F32) -> Bool {
+  gap = swept.gap_to(Segment.post(probe.spot.at, probe.piece.radius), room)
+  if probe.move.metres < room - gap + slack { return false }
   for i in 1..=checks_per_move {
-    metres = @move.metres * F32(i) / checks_per_move
-    moved = Segment.post(@spot.at + @move.direction * metres, @piece.radius)
+    metres = probe.move.metres * F32(i) / checks_per_move
+    moved = Segment.post(probe.spot.at + probe.move.direction * metres, probe.piece.radius)
     if swept.gap_to(moved, room) < gap + metres / 2.0 - slack { return true }
   }
 
@@ -50,28 +52,29 @@ fn Probe.is_hemmed_in(self, swept: Sweep, room: F32) -> Bool {
 }
 
 // Says whether cutting the stretch back as far as this probe needs would leave nothing of it.
-fn Probe.outruns(self, stretch: [Probe]) -> Bool {
+fn outruns(probe: Probe, stretch: [Probe]) -> Bool {
   stretch.all(other => {
     Segment { middle, direction, half_length, .. } = other.piece
-    (middle - @landing()).dot(@move.direction) + half_length * direction.dot(@move.direction).abs()
+    (middle - landing(probe)).dot(probe.move.direction)
+        + half_length * direction.dot(probe.move.direction).abs()
       < 0.0
   })
 }
 
 // Says whether the next point along a barrier leaves the swept ground by its other side.
-fn Probe.parts_from(self, next: Probe) -> Bool {
-  (next.spot.at - @spot.at).length() <= @piece.half_length + next.piece.half_length
-    and @opposes(next)
-    and (next.landing() - @landing()).length() > narrowest_body
+fn parts_from(probe: Probe, next: Probe) -> Bool {
+  (next.spot.at - probe.spot.at).length() <= probe.piece.half_length + next.piece.half_length
+    and opposes(probe, next)
+    and (landing(next) - landing(probe)).length() > narrowest_body
 }
 
 // Says whether a stretch has to move as one. Its probes are in order along each barrier.
-pub fn is_too_thin(stretch: [Probe], swept: Sweep, room: F32) -> Bool {
+fn is_too_thin(stretch: [Probe], swept: Sweep, room: F32) -> Bool {
   for i in 1..stretch.size {
-    if stretch[i - 1].parts_from(stretch[i]) { return true }
+    if parts_from(stretch[i - 1], stretch[i]) { return true }
   }
 
-  stretch.any(probe => probe.is_hemmed_in(swept, room) and probe.outruns(stretch))
+  stretch.any(probe => is_hemmed_in(probe, swept, room) and outruns(probe, stretch))
 }
 
 fn halves(vector: Point) -> (Int, Int) { (square_index(vector.x), square_index(vector.y)) }
@@ -82,9 +85,61 @@ fn sparse(stretch: [Probe]) -> List<Probe> {
 }
 
 // Sorts a stretch's probes into groups, none of which has two opposite sides.
-pub fn split(stretch: [Probe]) -> List<List<Probe>> {
+fn split(stretch: [Probe]) -> List<List<Probe>> {
   few = sparse(stretch).sorted_by(probe => probe.spot.gap)
-  worst = few.first_where(probe => few.any(other => probe.backs_onto(other))) else return [stretch]
-  split(stretch.filter(probe => not worst.opposes(probe)))
-    + split(stretch.filter(probe => worst.opposes(probe)))
+  worst = few.first_where(probe => few.any(other => backs_onto(probe, other))) else return [stretch]
+  split(stretch.filter(probe => not opposes(worst, probe)))
+    + split(stretch.filter(probe => opposes(worst, probe)))
+}
+
+// Lists each side of a place by itself, or else gives it the move that clears all of it at once.
+fn by_side(pinch: Pinch, take probes: List<Probe>, swept: Sweeps, margin: F32) -> List<Pinch> {
+  claim is_listed(result, pinch.obstacle, pinch.worst.gap)
+
+  // A side may be too close only between the points that were probed.
+  probed = Set.of(probes.map(probe => (probe.spot.at.x.bits(), probe.spot.at.y.bits())))
+  for at in pinch.spots {
+    if probed.has((at.x.bits(), at.y.bits())) { continue }
+    probes.push(probe_at(at, Segment.post(at, 0.0), swept, margin) else continue)
+  }
+
+  if probes.size < 2 { return [pinch] }
+  room = room_after_move(margin)
+  if is_too_thin(probes, swept.whole, room) {
+    move = swept.whole.move_clear(probes.map(probe => probe.piece), room)
+    return [pinch.no_better_than(room - move.metres)]
+  }
+
+  groups = split(probes)
+  if groups.size == 1 { return [pinch] }
+  parts = worst_first(groups.flat_map(side => {
+    var spots = Spots()
+    for probe in side { mark(edit spots, pinch.obstacle, probe.spot) }
+    joined(spots)
+  }))
+
+  // A barrier can be deeper in a body than any one of its points is.
+  worst = Pinch { ..parts[0], obstacle: pinch.obstacle }.no_better_than(pinch.worst.gap)
+  [worst] + parts[1..]
+}
+
+// Hands each place the probes that lie in it, and lists it by its sides.
+pub fn all_by_side(
+  whole: [Pinch],
+  probes: [(Obstacle, Probe)],
+  swept: Sweeps,
+  margin: F32,
+) -> List<Pinch> {
+  claim every pinch in whole { is_listed(result, pinch.obstacle, pinch.worst.gap) }
+
+  var owners = Map<Square, Size>(), owned = List.filled(whole.size, List<Probe>())
+  for i, pinch in whole {
+    for at in pinch.spots { owners[Square.of(pinch.obstacle, at)] = i }
+  }
+
+  for (obstacle, probe) in probes {
+    owned[owners.get(Square.of(obstacle, probe.spot.at)) else panic("it was marked")].push(probe)
+  }
+
+  parallel.filled_by(whole.size, i => by_side(whole[i], owned[i], swept, margin)).flatten()
 }

@@ -1,8 +1,10 @@
 import random
-import ./geometry { clearance, contact, offset, point }
+import ./geometry { Segment, clearance, contact, offset, point }
 import ./motion { outline }
 import ./route { Plan }
 import ./samples { divided_lane, exit_from, field }
+import ./spots { Ways }
+import ./sweep { Sweep }
 import ./textbook { Place }
 
 // The truck is 2.5 m wide, and its front goes straight from 0,0 to 20,0.
