@@ -7,7 +7,6 @@ import system
 import ./course { Course }
 import ./farm
 import ./places { Pinch }
-import ./posts
 import ./report
 import ./search { Effort, Findings, Settings }
 import ./sketch
@@ -77,7 +76,6 @@ fn run(options: Options) -> Bool {
   var findings = report.summary(course, best, has_way_in), pinches = List<Pinch>()
   if best.verdict is not :falls_short {
     pinches = widening.pinches(course, best, options.margin)
-    pinches = posts.with_positions(course, best, pinches, options.margin)
     findings += "\n" + report.where_to_widen(course, pinches, options.margin)
   }
 

@@ -7,7 +7,8 @@ import ./spots { Spot, Spots, Square }
 // Where a post should go, once that's printed with this many decimals.
 pub data Position { place: Point, decimals: Decimals }
 
-// A stretch of one obstacle that's too close. `posts.with_positions` fills in `position`.
+// A stretch of one obstacle that's too close. Only a post that has its name to itself gets a
+// position.
 pub data Pinch { obstacle: Obstacle, worst: Spot, spots: List<Point>, position: Position? = none }
 
 // The obstacle is listed, with a gap as small as this one.

@@ -97,7 +97,7 @@ fn moved_centre(swept: Sweep, post: Shape, pinch: Pinch, margin: F32) -> Point {
 
 // It has a position just if it's a post with its own name. A post that's put just where the report
 // says leaves the whole route its margin.
-spec fn is_placed(course: Course, poses: [Pose], pinch: Pinch, margin: F32) -> Bool {
+pub spec fn is_placed(course: Course, poses: [Pose], pinch: Pinch, margin: F32) -> Bool {
   (pinch.position is not none) == course.farm.is_lone_post(pinch.obstacle)
     and if pinch.position is some(position) {
       course.farm.lone_post(pinch.obstacle) is some(post)

@@ -6,10 +6,6 @@ import ./samples { divided_lane, exit_from, field }
 import ./widening { pinches }
 import ./textbook
 
-fn listed_on(course: Course, route: Route, margin: F32) -> List<Pinch> {
-  with_positions(course, route, pinches(course, route, margin), margin)
-}
-
 fn printed(course: Course, pinch: Pinch) -> Text {
   pinch.position.map(to => course.farm.describe(to.place, to.decimals)) else "none"
 }
@@ -21,7 +17,7 @@ fn new_centre(course: Course, pinch: Pinch) -> Point {
 
 fn positions_on(plan: Plan, drawing: Str, margin: F32) -> List<Text> {
   course = field(:rigid, "collect: -40,0\n{drawing}")
-  listed_on(course, Route.drive(course, plan), margin).map(pinch => printed(course, pinch))
+  pinches(course, Route.drive(course, plan), margin).map(pinch => printed(course, pinch))
 }
 
 // The truck is 2.5 m wide, and its front goes straight from 0,0 to 6,0.
@@ -62,7 +58,7 @@ test "a position has two decimals if none with one is near enough" {
 test "if none with two is either, the listed move is raised to reach it, and the list stays in order" {
   course = field(:rigid, "collect: -40,0\npost: -5,4.55 radius 3.265\npost: -5,12 radius 0.1")
   [tank, other] =
-    listed_on(course, Route.drive(course, circle()), 0.25) else panic("expected two places")
+    pinches(course, Route.drive(course, circle()), 0.25) else panic("expected two places")
   expect tank.obstacle == 0 and tank.position?.decimals == 2 and other.position?.decimals == 1
   centre = new_centre(course, tank)
   expect (centre - point(-5.0, 4.767)).length().is_near(7.823 + 3.265 + 0.25, 0.02)
@@ -89,7 +85,7 @@ test "a post that's redrawn as printed leaves the margin, and has moved about as
 
   course = field(kind, "{visit}\npost: {centre.x},{centre.y} radius {radius}")
   route = Route.drive(course, plan)
-  found = listed_on(course, route, margin)
+  found = pinches(course, route, margin)
   if found.is_empty() { return }
 
   mended = field(kind, "{visit}\npost: {printed(course, found[0])} radius {radius}")
@@ -139,7 +135,7 @@ test "in any sliver, a position is never over 0.15 m further than listed" (seed:
   start = lane.farm.start + textbook.Place { x: rng.float(), y: rng.float() }
   course = Course.new(lane.vehicle, Farm { ..lane.farm, start }, 1.0)
   moved = Route.drive(course, route.plan)
-  [pinch] = listed_on(course, moved, margin) else return
+  [pinch] = pinches(course, moved, margin) else return
   metres = (new_centre(course, pinch) - pinch.worst.at).length()
   expect metres <= F32(pinch.centimetres_to_move(margin) + 15) / 100.0 + 1e-5
 }

@@ -1,5 +1,4 @@
 import ./geometry { point }
-import ./posts { with_positions }
 import ./samples { exit_from, field }
 import ./spots { Spot }
 import ./widening { pinches }
@@ -103,8 +102,7 @@ test "a building is said to block the hose only where the hose is long enough" {
 }
 
 fn listing(course: Course, route: Route) -> Text {
-  found = pinches(course, route, 0.25)
-  where_to_widen(course, with_positions(course, route, found, 0.25), 0.25)
+  where_to_widen(course, pinches(course, route, 0.25), 0.25)
 }
 
 test "each place to widen has an amount, which is rounded up" {

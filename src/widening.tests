@@ -7,10 +7,13 @@ import ./spots { Ways }
 import ./sweep { Sweep }
 import ./textbook { Place }
 
+// These tests stop at `find_places`, since a post's position may raise its move past the shortest.
+// posts.tests covers the rest of `pinches`.
+
 // The truck is 2.5 m wide, and its front goes straight from 0,0 to 20,0.
 fn along_straight(drawing: Str, margin: F32) -> List<Pinch> {
   course = field(:rigid, "collect: 22.98,0\n{drawing}")
-  pinches(course, Route.drive(course, List.filled_by(10, _ => 0)), margin)
+  find_places(course, Route.drive(course, List.filled_by(10, _ => 0)), margin)
 }
 
 test "places under the margin are listed, worst first" {
@@ -58,7 +61,7 @@ test "every close shave is in a listed place, and every place is too close" (
     field(kind, "collect: -40,0\nfence: {verge.join(" ")}\npost: 6,-1.6 radius 0.{rng.below(4)}")
   route = Route.drive(course, List.filled_by(6, _ => rng.between(-40, 40)))
   margin = F32(rng.below(8)) / 10.0
-  found = pinches(course, route, margin)
+  found = find_places(course, route, margin)
   expect found.all(pinch => pinch.worst.gap <= 0.0 or pinch.worst.gap < margin)
   for pose in route.poses {
     for i, body in course.vehicle.bodies {
@@ -113,7 +116,7 @@ fn check_widening(kind: samples.Kind, seed: u32) {
 }
 
 fn check_first_obstacle(course: Course, route: Route, margin: F32, edit rng: random.Rng) {
-  found = pinches(course, route, margin)
+  found = find_places(course, route, margin)
 
   // The report rounds it up, past a mere touch.
   lacking = found.first().map(pinch => F64(margin - pinch.worst.gap)) else 0.0
@@ -149,14 +152,14 @@ test "a fence that reaches past the middle of the swept ground is moved far enou
 test "a post in the middle of a turning circle isn't struck, but may have to leave it" {
   // The truck sweeps the ground from 3.517 m to 7.823 m around this post.
   course = field(:rigid, "collect: -40,0\npost: -5,4.767 radius 0")
-  [pinch] = pinches(course, Route.drive(course, List.filled_by(16, _ => 400)), 4.0)
+  [pinch] = find_places(course, Route.drive(course, List.filled_by(16, _ => 400)), 4.0)
     else panic("expected one place")
   expect not pinch.worst.is_struck and pinch.worst.gap.is_near(-7.823, 0.002)
 }
 
 test "a place covers all of a wall that's too close, and not just its nearest point" {
   course = field(:rigid, "collect: 1,0\nfence wall: -20,1.35 20,1.35")
-  [pinch] = pinches(course, Route.drive(course, []), 0.25) else panic("expected one place")
+  [pinch] = find_places(course, Route.drive(course, []), 0.25) else panic("expected one place")
   expect pinch.length().is_near(6.4, 0.5)
 }
 
@@ -164,7 +167,8 @@ test "the stop belongs to the way in, and the step after it to the way out" {
   // The truck stops with its tail at -1,0. Each post is 0.2 m from its side.
   (east, ways) = each((-1.12, Ways.way_in), (-1.08, :both), (5.12, :both), (5.18, :way_out))
   course = field(:rigid, "collect: 7.98,0\npost: {east},1.45 radius 0\n{exit_from(2.98)}")
-  expect pinches(course, Route.drive(course, [0, 0, 0, 0, 0]), 0.25).map(pinch => pinch.worst.ways)
+  expect find_places(course, Route.drive(course, [0, 0, 0, 0, 0]), 0.25)
+      .map(pinch => pinch.worst.ways)
     == [ways]
 }
 
@@ -194,7 +198,7 @@ test "a place that's passed twice is listed once, with the ways that lack the ma
     poses.any(pose => is_too_close(gap_between(course, pose, 0, course.farm.barriers[0]), margin))
   })
 
-  found = pinches(course, route, margin).map(pinch => pinch.worst.ways)
+  found = find_places(course, route, margin).map(pinch => pinch.worst.ways)
   expect found.any(ways => ways is not :way_out) == is_close[0]
   expect found.any(ways => ways is not :way_in) == is_close[1]
   expect found.size <= 1 or course.farm.shapes[0].kind is :fence
@@ -213,14 +217,14 @@ test "a post between the two ways can't just be moved from one towards the other
   course = field(:rigid, "collect: 32.98,0\npost: 14,4.75 radius 0\n{exit_from(45.0)}")
   plan: Plan =
     List.filled_by(15, _ => 0) + List.filled_by(7, _ => 400) + [221] + List.filled_by(15, _ => 0)
-  [pinch] = pinches(course, Route.drive(course, plan), 3.7) else panic("expected one place")
+  [pinch] = find_places(course, Route.drive(course, plan), 3.7) else panic("expected one place")
   expect pinch.worst.ways == :both and (3.7 - pinch.worst.gap).is_near(4.75 + 1.25 + 3.7, 0.02)
 }
 
 // Returns each place's way and its listed centimetres, from south to north.
 fn in_strip(strip: F64, drawing: Str, margin: F32) -> List<(Ways, Int)> {
   (course, route) = divided_lane(strip, drawing)
-  pinches(course, route, margin)
+  find_places(course, route, margin)
     .sorted_by(pinch => pinch.worst.at.y)
     .map(pinch => (pinch.worst.ways, pinch.centimetres_to_move(margin)))
 }
@@ -292,7 +296,7 @@ test "at any margin, no shorter move than a post's listed one leaves that margin
   strip = 2.0 * F64(margin + radius) + 0.2 * (rng.float() - 0.75)
   drawn = point(F32(6.0 + 3.0 * rng.float()), F32(0.4 * (rng.float() - 0.5)))
   (course, route) = divided_lane(strip, "post: {drawn.x},{drawn.y} radius {radius}", rng.below(5))
-  [pinch] = pinches(course, route, margin) else return
+  [pinch] = find_places(course, route, margin) else return
 
   // The outlines that rule out one place are likely to rule out the next.
   var outlines = route.poses.map(pose => outline(course.vehicle.bodies[0], pose[0]))
@@ -315,7 +319,7 @@ fn check_every_point(seed: u32) {
   course = field(:rigid, "collect: 14.98,0\nfence: {corners.join(" ")}\n{exit_from(40.0)}")
   (route, margin) =
     (Route.drive(course, looping_plan(edit rng)), F32([0.1, 0.25, 1.0][rng.below(3)]))
-  (found, swept) = (pinches(course, route, margin), Sweep.new(course.vehicle, route.poses))
+  (found, swept) = (find_places(course, route, margin), Sweep.new(course.vehicle, route.poses))
   for barrier in course.farm.barriers[..corners.size - 1] {
     for i in -100..=100 {
       at = barrier.segment.middle
