@@ -11,16 +11,24 @@ pub data Position { place: Point, decimals: Decimals }
 // position.
 pub data Pinch { obstacle: Obstacle, worst: Spot, spots: List<Point>, position: Position? = none }
 
-// The obstacle is listed, with a gap as small as this one.
-pub spec fn is_listed(found: [Pinch], obstacle: Obstacle, gap: F32) -> Bool {
-  any pinch in found { pinch.obstacle == obstacle and pinch.worst.gap <= gap }
+// The obstacle is listed, with a move that's at least this long.
+pub spec fn is_listed(found: [Pinch], obstacle: Obstacle, metres: F64) -> Bool {
+  any pinch in found {
+    pinch.obstacle == obstacle and pinch.worst.metres_to_move >= metres
+  }
+}
+
+pub spec fn is_worst_first(found: [Pinch]) -> Bool {
+  every i in 1..found.size {
+    found[i - 1].worst.metres_to_move >= found[i].worst.metres_to_move
+  }
 }
 
 // `after` is what's left of `before`, and each spot that has gone is part of this place.
 spec fn Pinch.covers(self, before: Spots, after: Spots) -> Bool {
   (every square, _ in after { before.has(square) }) and every square, spot in before {
-    (after.get(square) is some(same) and same.gap == spot.gap)
-      or (square.obstacle == @obstacle and @worst.gap <= spot.gap)
+    (after.get(square) is some(same) and same.metres_to_move == spot.metres_to_move)
+      or (square.obstacle == @obstacle and @worst.metres_to_move >= spot.metres_to_move)
   }
 }
 
@@ -32,14 +40,11 @@ pub fn Pinch.length(self) -> F32 {
 }
 
 // The move that's listed. It's rounded up, and past a mere touch.
-pub fn Pinch.centimetres_to_move(self, margin: F32) -> Int {
-  // In F32, the difference could round down past a whole centimetre.
-  centimetres_down(F64(margin) - F64(@worst.gap)) + 1
-}
+pub fn Pinch.centimetres_to_move(self) -> Int { centimetres_down(@worst.metres_to_move) + 1 }
 
-// Raises the listed move, if that gap needs a longer one.
-pub fn Pinch.no_better_than(self, gap: F32) -> Pinch {
-  Pinch { ..self, worst: Spot { ..@worst, gap: min(@worst.gap, gap) } }
+// Raises the listed move, if it's shorter than this.
+pub fn Pinch.moved_at_least(self, metres: F64) -> Pinch {
+  Pinch { ..self, worst: Spot { ..@worst, metres_to_move: max(@worst.metres_to_move, metres) } }
 }
 
 // Removes the spot in this square, and all that are joined to it.
@@ -69,14 +74,14 @@ fn take_pinch(edit spots: Spots, first: Square) -> Pinch? {
 
 // Joins the spots into places.
 pub fn joined(take spots: Spots) -> List<Pinch> {
-  claim every square, spot in old spots { is_listed(result, square.obstacle, spot.gap) }
+  claim every square, spot in old spots { is_listed(result, square.obstacle, spot.metres_to_move) }
 
   var found = List<Pinch>()
   squares = spots.keys()
   for square in squares {
     invariant every key, spot in old spots {
-      (spots.get(key) is some(same) and same.gap == spot.gap)
-        or is_listed(found, key.obstacle, spot.gap)
+      (spots.get(key) is some(same) and same.metres_to_move == spot.metres_to_move)
+        or is_listed(found, key.obstacle, spot.metres_to_move)
     }
 
     if take_pinch(edit spots, square) is some(pinch) { found.push(pinch) }
@@ -87,8 +92,11 @@ pub fn joined(take spots: Spots) -> List<Pinch> {
 
 pub fn worst_first(found: [Pinch]) -> List<Pinch> {
   claim is_permutation(result, found)
-  claim every pinch in found { is_listed(result, pinch.obstacle, pinch.worst.gap) }
-  claim every i in 1..result.size { result[i - 1].worst.gap <= result[i].worst.gap }
+  claim every pinch in found {
+    is_listed(result, pinch.obstacle, pinch.worst.metres_to_move)
+  }
 
-  found.sorted_by(pinch => pinch.worst.gap)
+  claim is_worst_first(result)
+
+  found.sorted_by(pinch => -pinch.worst.metres_to_move)
 }

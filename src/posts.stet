@@ -3,9 +3,9 @@ import parallel
 import ./course { Course }
 import ./farm { Barrier, Farm, Shape, rounding }
 import ./geometry { Point, Segment, point }
-import ./margins { is_too_close, room_after_move }
+import ./margins { is_too_close, metres_to_reach, room_after_move }
 import ./motion { Pose }
-import ./places { Pinch, Position, is_listed, worst_first }
+import ./places { Pinch, Position, is_listed, is_worst_first, worst_first }
 import ./route { Route, are_rows_of, gap_between, rows_of, tightest_to }
 import ./rows { Poses }
 import ./sweep { Grid, Sweep }
@@ -92,7 +92,7 @@ fn Steps.printable_near(self, course: Course, post: Shape, target: Point, margin
 fn moved_centre(swept: Sweep, post: Shape, pinch: Pinch, margin: F32) -> Point {
   centre = post.points[0]
   move = swept.move_clear([Segment.post(centre, post.radius)], room_after_move(margin))
-  centre + move.direction * (F32(pinch.centimetres_to_move(margin)) / 100.0)
+  centre + move.direction * (F32(pinch.centimetres_to_move()) / 100.0)
 }
 
 // It has a position just if it's a post with its own name. A post that's put just where the report
@@ -107,7 +107,8 @@ pub spec fn is_placed(course: Course, poses: [Pose], pinch: Pinch, margin: F32) 
 
 fn Steps.with_position(self, course: Course, pinch: Pinch, margin: F32) -> Pinch {
   claim is_placed(course, @poses, result, margin)
-  claim result.obstacle == pinch.obstacle and result.worst.gap <= pinch.worst.gap
+  claim result.obstacle == pinch.obstacle
+    and result.worst.metres_to_move >= pinch.worst.metres_to_move
 
   post = course.farm.lone_post(pinch.obstacle) else return Pinch { ..pinch, position: none }
   target = moved_centre(@swept, post, pinch, margin)
@@ -115,16 +116,17 @@ fn Steps.with_position(self, course: Course, pinch: Pinch, margin: F32) -> Pinch
   placed = Pinch { ..pinch, position }
   centre = course.farm.as_described(position.place, position.decimals)
   if (centre - target).length() <= near_enough { return placed }
-
-  // A whole number of centimetres isn't to be rounded up any further.
-  placed.no_better_than(margin - (centre - post.points[0]).length() + rounding)
+  placed.moved_at_least(metres_to_reach((centre - post.points[0]).length(), margin))
 }
 
 // Gives a new position to each post that has its own name. That may raise its listed move.
 pub fn with_positions(course: Course, route: Route, pinches: [Pinch], margin: F32) -> List<Pinch> {
   claim result.size == pinches.size
-  claim every pinch in pinches { is_listed(result, pinch.obstacle, pinch.worst.gap) }
-  claim every i in 1..result.size { result[i - 1].worst.gap <= result[i].worst.gap }
+  claim every pinch in pinches {
+    is_listed(result, pinch.obstacle, pinch.worst.metres_to_move)
+  }
+
+  claim is_worst_first(result)
   claim every pinch in result { is_placed(course, route.poses, pinch, margin) }
 
   if pinches.is_empty() { return [] }

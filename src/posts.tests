@@ -62,7 +62,7 @@ test "if none with two is either, the listed move is raised to reach it, and the
   expect tank.obstacle == 0 and tank.position?.decimals == 2 and other.position?.decimals == 1
   centre = new_centre(course, tank)
   expect (centre - point(-5.0, 4.767)).length().is_near(7.823 + 3.265 + 0.25, 0.02)
-  expect F32(tank.centimetres_to_move(0.25))
+  expect F32(tank.centimetres_to_move())
     .is_near((centre - tank.worst.at).length() * 100.0 + 0.45, 0.5)
 }
 
@@ -92,7 +92,7 @@ test "a post that's redrawn as printed leaves the margin, and has moved about as
   expect pinches(mended, Route.drive(mended, plan), margin).is_empty()
 
   typed = mended.farm.shapes[0].points[0].to_f64()
-  listed = F64(found[0].centimetres_to_move(margin)) / 100.0
+  listed = F64(found[0].centimetres_to_move()) / 100.0
   expect (typed - centre.to_f64()).length().is_near(listed, 0.142)  // a grid square's diagonal
   for pose in route.poses {
     for i, body in course.vehicle.bodies {
@@ -137,5 +137,5 @@ test "in any sliver, a position is never over 0.15 m further than listed" (seed:
   moved = Route.drive(course, route.plan)
   [pinch] = pinches(course, moved, margin) else return
   metres = (new_centre(course, pinch) - pinch.worst.at).length()
-  expect metres <= F32(pinch.centimetres_to_move(margin) + 15) / 100.0 + 1e-5
+  expect metres <= F32(pinch.centimetres_to_move() + 15) / 100.0 + 1e-5
 }

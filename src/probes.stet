@@ -3,7 +3,7 @@
 import parallel
 import ./farm { Obstacle }
 import ./geometry { Point, Segment }
-import ./margins { is_too_close, room_after_move }
+import ./margins { is_too_close, metres_of_move, room_after_move }
 import ./route { Route }
 import ./spots { Spot, Ways, square_size }
 import ./sweep { Move, Sweep }
@@ -60,7 +60,13 @@ pub fn probe_at(at: Point, piece: Segment, swept: Sweeps, margin: F32) -> Probe?
     swept.whole.move_clear([post], room)
   }
 
-  spot = Spot { at, gap: room - move.metres, is_struck: min(gap_in, gap_out) <= 0.0, ways }
+  spot = Spot {
+    at,
+    metres_to_move: metres_of_move(move, margin),
+    is_struck: min(gap_in, gap_out) <= 0.0,
+    ways,
+  }
+
   Probe { spot, piece, move }
 }
 
@@ -74,12 +80,12 @@ fn probes_on(segment: Segment, swept: Sweeps, margin: F32) -> List<Probe> {
     probe_at(at, Segment { ..piece, radius: segment.radius }, swept, margin)
   })
 
-  var worst = probes.min_by(probe => probe.spot.gap) else return []
+  var worst = probes.max_by(probe => probe.spot.metres_to_move) else return []
   while stride.length() > finest_stride {
     stride = stride / 2.0
     for near in [worst.spot.at - stride, worst.spot.at + stride] {
       probe = probe_at(segment.nearest_to(near), worst.piece, swept, margin) else continue
-      if probe.spot.gap < worst.spot.gap { worst = probe }
+      if probe.spot.metres_to_move > worst.spot.metres_to_move { worst = probe }
     }
   }
 

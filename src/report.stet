@@ -121,21 +121,20 @@ pub fn summary(course: Course, route: Route, has_way_in: Bool = false) -> Text {
 }
 
 // How far a place has to move back.
-pub fn widening(pinch: Pinch, margin: F32) -> Text {
-  spec lacking = F64(margin) - F64(pinch.worst.gap)
+pub fn widening(pinch: Pinch) -> Text {
+  spec lacking = pinch.worst.metres_to_move
   claim any printed: Int {
     result == in_metres(printed) and F64(printed - 1) <= lacking * 100.0 <= F64(printed)
   }
 
-  in_metres(pinch.centimetres_to_move(margin))
+  in_metres(pinch.centimetres_to_move())
 }
 
-fn advice(course: Course, pinch: Pinch, margin: F32) -> Text {
-  claim result.starts_with(course.farm.names[pinch.obstacle])
-    and result.ends_with(widening(pinch, margin))
+fn advice(course: Course, pinch: Pinch) -> Text {
+  claim result.starts_with(course.farm.names[pinch.obstacle]) and result.ends_with(widening(pinch))
 
   place = course.farm.describe(pinch.worst.at)
-  "{course.farm.names[pinch.obstacle]} at {place}, by {widening(pinch, margin)}"
+  "{course.farm.names[pinch.obstacle]} at {place}, by {widening(pinch)}"
 }
 
 table when(ways: Ways) -> Str {
@@ -148,28 +147,28 @@ fn destination(course: Course, pinch: Pinch) -> Text {
   if pinch.position is some(to) { ", to {course.farm.describe(to.place, to.decimals)}" } else { "" }
 }
 
-fn widening_line(course: Course, number: Int, pinch: Pinch, margin: F32) -> Text {
-  claim result.contains(advice(course, pinch, margin) + destination(course, pinch))
+fn widening_line(course: Course, number: Int, pinch: Pinch) -> Text {
+  claim result.contains(advice(course, pinch) + destination(course, pinch))
 
   stretch = if pinch.length() < 1.0 { "" } else { ", along about {pinch.length().to_fixed(0)} m" }
   struck = if pinch.worst.is_struck { " (struck)" } else { "" }
   ways = if course.farm.exits.is_empty() { "" } else { when(pinch.worst.ways) }
-  "{"{number}".pad_start(4)}. {advice(course, pinch, margin)}{destination(course, pinch)}{stretch}{struck}{ways}\n"
+  "{"{number}".pad_start(4)}. {advice(course, pinch)}{destination(course, pinch)}{stretch}{struck}{ways}\n"
 }
 
 pub fn where_to_widen(course: Course, pinches: [Pinch], margin: F32) -> Text {
   claim result.starts_with("This path has") == pinches.is_empty()
-  claim every i, pinch in pinches { result.contains(widening_line(course, i + 1, pinch, margin)) }
+  claim every i, pinch in pinches { result.contains(widening_line(course, i + 1, pinch)) }
 
   if pinches.is_empty() { return "This path has {margin} m to spare everywhere.\n" }
 
   var text = "To give this path {margin} m to spare, move these back:\n"
   for i, pinch in pinches {
     invariant every done in 0..i {
-      text.contains(widening_line(course, done + 1, pinches[done], margin))
+      text.contains(widening_line(course, done + 1, pinches[done]))
     }
 
-    text += widening_line(course, i + 1, pinch, margin)
+    text += widening_line(course, i + 1, pinch)
   }
 
   text

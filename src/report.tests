@@ -1,4 +1,5 @@
 import ./geometry { point }
+import ./margins { shortfall }
 import ./samples { exit_from, field }
 import ./spots { Spot }
 import ./widening { pinches }
@@ -18,8 +19,14 @@ test in_metres {
 }
 
 fn widening_for(gap: F32, margin: F32) -> Text {
-  worst = Spot { at: point(0.0, 0.0), gap, is_struck: gap <= 0.0, ways: :way_in }
-  widening(Pinch { obstacle: 0, worst, spots: [] }, margin)
+  worst = Spot {
+    at: point(0.0, 0.0),
+    metres_to_move: shortfall(gap, margin),
+    is_struck: gap <= 0.0,
+    ways: :way_in,
+  }
+
+  widening(Pinch { obstacle: 0, worst, spots: [] })
 }
 
 test widening_for {
@@ -135,7 +142,7 @@ test "a post on the outside of a turn has to move back past the truck's corner" 
   // The truck turns about -5,6.928. Its corner is 9.585 m from there, and the post's face 8.74 m.
   course = field(:rigid, "collect: -40,0\npost gatepost: 3.89,6.928 radius 0.15")
   route = Route.drive(course, List.filled_by(7, _ => 300))
-  expect pinches(course, route, 0.25).map(pinch => widening(pinch, 0.25)) == ["1.10 m"]
+  expect pinches(course, route, 0.25).map(pinch => widening(pinch)) == ["1.10 m"]
 }
 
 test "the five obstacles that were struck most are listed, most first" {

@@ -3,7 +3,7 @@
 import parallel
 import ./farm { Obstacle }
 import ./geometry { Point, Segment, relative_to }
-import ./margins { room_after_move }
+import ./margins { metres_of_move, room_after_move }
 import ./places { Pinch, is_listed, joined, worst_first }
 import ./probes { Probe, Sweeps, probe_at }
 import ./spots { Spots, Square, mark, square_index }
@@ -86,7 +86,7 @@ fn sparse(stretch: [Probe]) -> List<Probe> {
 
 // Sorts a stretch's probes into groups, none of which has two opposite sides.
 fn split(stretch: [Probe]) -> List<List<Probe>> {
-  few = sparse(stretch).sorted_by(probe => probe.spot.gap)
+  few = sparse(stretch).sorted_by(probe => -probe.spot.metres_to_move)
   worst = few.first_where(probe => few.any(other => backs_onto(probe, other))) else return [stretch]
   split(stretch.filter(probe => not opposes(worst, probe)))
     + split(stretch.filter(probe => opposes(worst, probe)))
@@ -94,7 +94,7 @@ fn split(stretch: [Probe]) -> List<List<Probe>> {
 
 // Lists each side of a place by itself, or else gives it the move that clears all of it at once.
 fn by_side(pinch: Pinch, take probes: List<Probe>, swept: Sweeps, margin: F32) -> List<Pinch> {
-  claim is_listed(result, pinch.obstacle, pinch.worst.gap)
+  claim is_listed(result, pinch.obstacle, pinch.worst.metres_to_move)
 
   // A side may be too close only between the points that were probed.
   probed = Set.of(probes.map(probe => (probe.spot.at.x.bits(), probe.spot.at.y.bits())))
@@ -107,7 +107,7 @@ fn by_side(pinch: Pinch, take probes: List<Probe>, swept: Sweeps, margin: F32) -
   room = room_after_move(margin)
   if is_too_thin(probes, swept.whole, room) {
     move = swept.whole.move_clear(probes.map(probe => probe.piece), room)
-    return [pinch.no_better_than(room - move.metres)]
+    return [pinch.moved_at_least(metres_of_move(move, margin))]
   }
 
   groups = split(probes)
@@ -119,7 +119,7 @@ fn by_side(pinch: Pinch, take probes: List<Probe>, swept: Sweeps, margin: F32) -
   }))
 
   // A barrier can be deeper in a body than any one of its points is.
-  worst = Pinch { ..parts[0], obstacle: pinch.obstacle }.no_better_than(pinch.worst.gap)
+  worst = Pinch { ..parts[0], obstacle: pinch.obstacle }.moved_at_least(pinch.worst.metres_to_move)
   [worst] + parts[1..]
 }
 
@@ -130,7 +130,9 @@ pub fn all_by_side(
   swept: Sweeps,
   margin: F32,
 ) -> List<Pinch> {
-  claim every pinch in whole { is_listed(result, pinch.obstacle, pinch.worst.gap) }
+  claim every pinch in whole {
+    is_listed(result, pinch.obstacle, pinch.worst.metres_to_move)
+  }
 
   var owners = Map<Square, Size>(), owned = List.filled(whole.size, List<Probe>())
   for i, pinch in whole {

@@ -3,7 +3,7 @@ import parallel
 import ./course { Course }
 import ./farm { Barrier, Obstacle }
 import ./geometry { Point, Rectangle, Segment, clearance, contact, relative_to }
-import ./margins { is_too_close }
+import ./margins { is_too_close, shortfall }
 import ./motion { outline }
 import ./nearby { Bounds }
 import ./route { Route }
@@ -16,21 +16,24 @@ const steps_per_job = 256
 // When a route is too close to a place. The stop belongs to the way in.
 pub type Ways = way_in | way_out | both
 
-// A point on an obstacle, and the room that the route leaves there. The obstacle has to move back
-// by as much as `gap` is under the margin.
-pub data Spot { at: Point, gap: F32, is_struck: Bool, ways: Ways } where not gap.is_nan()
+// A point on an obstacle, and how far it has to move back for the route to have its margin.
+pub data Spot { at: Point, metres_to_move: F64, is_struck: Bool, ways: Ways }
+  where not metres_to_move.is_nan()
 
 pub data Square { obstacle: Obstacle, column: Int, row: Int }
 
 pub type Spots = Map<Square, Spot>
 
-pub spec fn is_marked(spots: Spots, obstacle: Obstacle, gap: F32) -> Bool {
-  any square, spot in spots { square.obstacle == obstacle and spot.gap <= gap }
+// The obstacle has a spot with a move that's at least this long.
+pub spec fn is_marked(spots: Spots, obstacle: Obstacle, metres: F64) -> Bool {
+  any square, spot in spots {
+    square.obstacle == obstacle and spot.metres_to_move >= metres
+  }
 }
 
 // Returns the worse of the two, which counts as struck if either is, and has the ways of both.
 pub fn Spot.merged(self, other: Spot) -> Spot {
-  worse = if other.gap < @gap { other } else { self }
+  worse = if other.metres_to_move > @metres_to_move { other } else { self }
   Spot {
     ..worse,
     is_struck: @is_struck or other.is_struck,
@@ -56,9 +59,9 @@ pub fn Square.neighbours(self) -> List<Square> {
 }
 
 pub fn mark(edit spots: Spots, obstacle: Obstacle, spot: Spot) {
-  claim is_marked(spots, obstacle, spot.gap)
+  claim is_marked(spots, obstacle, spot.metres_to_move)
   claim every square, before in old spots {
-    spots.get(square) is some(after) and after.gap <= before.gap
+    spots.get(square) is some(after) and after.metres_to_move >= before.metres_to_move
   }
 
   square = Square.of(obstacle, spot.at)
@@ -98,7 +101,7 @@ fn depth_in(body: Rectangle, barriers: [Barrier]) -> F32 {
 
 // A corner may be further over a curve than over any one of the short segments that draw it. But
 // once it has swept past a fence's end, that end needs only to be drawn out of the body.
-fn mark_corners(edit spots: Spots, body: Rectangle, struck: [Barrier], ways: Ways) {
+fn mark_corners(edit spots: Spots, body: Rectangle, struck: [Barrier], margin: F32, ways: Ways) {
   for corner in body.corners() {
     crossed = struck.first_where(barrier => cuts_off(body, corner, barrier.segment)) else continue
     own = struck.filter(barrier => barrier.obstacle == crossed.obstacle)
@@ -107,7 +110,8 @@ fn mark_corners(edit spots: Spots, body: Rectangle, struck: [Barrier], ways: Way
         .min_by(place => (place - corner).length())
       else panic("the crossed barrier is among them")
     gap = -min((nearest - corner).length(), depth_in(body, own))
-    mark(edit spots, crossed.obstacle, Spot { at: nearest, gap, is_struck: true, ways })
+    metres_to_move = shortfall(gap, margin)
+    mark(edit spots, crossed.obstacle, Spot { at: nearest, metres_to_move, is_struck: true, ways })
   }
 }
 
@@ -117,12 +121,12 @@ fn mark_body(edit spots: Spots, course: Course, body: Rectangle, margin: F32, wa
     gap = clearance(body, barrier.segment)
     if gap <= 0.0 { struck.push(barrier) }
     if is_too_close(gap, margin) {
-      at = contact(body, barrier.segment)
-      mark(edit spots, barrier.obstacle, Spot { at, gap, is_struck: gap <= 0.0, ways })
+      (at, metres_to_move) = (contact(body, barrier.segment), shortfall(gap, margin))
+      mark(edit spots, barrier.obstacle, Spot { at, metres_to_move, is_struck: gap <= 0.0, ways })
     }
   })
 
-  mark_corners(edit spots, body, struck, ways)
+  mark_corners(edit spots, body, struck, margin, ways)
 }
 
 // Looks at one job's steps, from `first` on.
@@ -160,18 +164,22 @@ pub fn spots_on(course: Course, route: Route, margin: F32) -> Spots {
 // list's claims don't rest on the index.
 pub fn mark_tightest(edit spots: Spots, course: Course, route: Route, margin: F32) {
   claim every gap in route.gaps {
-    if is_too_close(gap.metres, margin) { is_marked(spots, gap.barrier.obstacle, gap.metres) }
+    if is_too_close(gap.metres, margin) {
+      is_marked(spots, gap.barrier.obstacle, shortfall(gap.metres, margin))
+    }
   }
 
   for i, gap in route.gaps {
     invariant every done in route.gaps[..i] {
-      if is_too_close(done.metres, margin) { is_marked(spots, done.barrier.obstacle, done.metres) }
+      if is_too_close(done.metres, margin) {
+        is_marked(spots, done.barrier.obstacle, shortfall(done.metres, margin))
+      }
     }
 
     if not is_too_close(gap.metres, margin) { continue }
     mark(edit spots, gap.barrier.obstacle, Spot {
       at: route.place_of(course, gap),
-      gap: gap.metres,
+      metres_to_move: shortfall(gap.metres, margin),
       is_struck: gap.metres <= 0.0,
       ways: way_at(route, gap.step),
     })

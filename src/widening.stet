@@ -1,24 +1,14 @@
 // Finds the places along a route that leave less than a margin to spare.
+part specs/widening
+
 import ./course { Course }
-import ./margins { is_too_close }
-import ./places { Pinch, is_listed, joined, worst_first }
+import ./margins { is_too_close, shortfall }
+import ./places { Pinch, is_listed, is_worst_first, joined, worst_first }
 import ./posts { is_placed, with_positions }
 import ./probes { Sweeps, probe_all }
 import ./route { Route, gap_between }
 import ./sides { all_by_side }
 import ./spots { mark, mark_tightest, spots_on }
-
-// An obstacle that's too close at any step is listed, and its gap isn't overstated.
-spec fn misses_nothing(found: [Pinch], course: Course, route: Route, margin: F32) -> Bool {
-  every pose in route.poses {
-    every body in 0..course.vehicle.bodies.size {
-      every barrier in course.farm.barriers {
-        gap = gap_between(course, pose, body, barrier)
-        if gap <= 0.0 or gap < margin { is_listed(found, barrier.obstacle, gap) }
-      }
-    }
-  }
-}
 
 // Finds each place and its shortest move, before any post is given a position.
 fn find_places(course: Course, route: Route, margin: F32) -> List<Pinch> {
@@ -33,12 +23,9 @@ fn find_places(course: Course, route: Route, margin: F32) -> List<Pinch> {
   probes = probe_all(route, swept, margin)
   for (obstacle, probe) in probes { mark(edit spots, obstacle, probe.spot) }
   mark_tightest(edit spots, course, route, margin)
-  found = all_by_side(joined(spots), probes, swept, margin)
-  prove every gap in route.gaps {
-    if is_too_close(gap.metres, margin) { is_listed(found, gap.barrier.obstacle, gap.metres) }
-  }
-
-  worst_first(found)
+  found = worst_first(all_by_side(joined(spots), probes, swept, margin))
+  proof tightest_gaps_are_enough(found, course, route, margin)
+  found
 }
 
 // Returns every place that the route touches, or passes closer than the margin, worst first. Each
@@ -48,7 +35,7 @@ pub fn pinches(course: Course, route: Route, margin: F32) -> List<Pinch> {
 
   claim misses_nothing(result, course, route, margin)
   claim result.is_empty() == (route.tightest.metres > 0.0 and not (route.tightest.metres < margin))
-  claim every i in 1..result.size { result[i - 1].worst.gap <= result[i].worst.gap }
+  claim is_worst_first(result)
   claim every pinch in result { is_placed(course, route.poses, pinch, margin) }
 
   with_positions(course, route, find_places(course, route, margin), margin)

@@ -23,7 +23,8 @@ test "places under the margin are listed, worst first" {
   )
   expect found.map(pinch => (pinch.obstacle, pinch.worst.at))
     == [(1, point(8.0, -1.15)), (0, point(4.0, 1.45))]
-  expect found[0].worst.gap.is_near(-0.2, 1e-4) and found[1].worst.gap.is_near(0.1, 1e-4)
+  expect found[0].worst.metres_to_move.is_near(0.45, 1e-4)
+    and found[1].worst.metres_to_move.is_near(0.15, 1e-4)
 }
 
 test "with no margin, a touch is still listed" {
@@ -35,8 +36,8 @@ test "with no margin, a touch is still listed" {
 test "one obstacle can pinch in several places, each with its own length" {
   found = along_straight("fence: 2,3 2,1.35 8,1.35 8,3 15,3 16,1.15 17,3", 0.25)
   expect found.size == 2
-  expect found[0].worst.gap.is_near(-0.1, 1e-4) and found[0].length() < 0.5
-  expect found[1].worst.gap.is_near(0.1, 1e-4) and found[1].length().is_near(6.0, 0.5)
+  expect found[0].worst.metres_to_move.is_near(0.35, 1e-4) and found[0].length() < 0.5
+  expect found[1].worst.metres_to_move.is_near(0.15, 1e-4) and found[1].length().is_near(6.0, 0.5)
 }
 
 test "an overlap is as deep whether its fence is drawn in one piece or many" {
@@ -47,7 +48,8 @@ test "an overlap is as deep whether its fence is drawn in one piece or many" {
     "{18.0 + along},{2.25 - along}"
   })
 
-  expect along_straight("fence: {points.join(" ")}", 0.0)[0].worst.gap.is_near(-0.707, 0.001)
+  expect along_straight("fence: {points.join(" ")}", 0.0)[0].worst.metres_to_move
+    .is_near(0.707, 0.001)
 }
 
 // The claims say which obstacles are listed. This says where on them.
@@ -62,7 +64,9 @@ test "every close shave is in a listed place, and every place is too close" (
   route = Route.drive(course, List.filled_by(6, _ => rng.between(-40, 40)))
   margin = F32(rng.below(8)) / 10.0
   found = find_places(course, route, margin)
-  expect found.all(pinch => pinch.worst.gap <= 0.0 or pinch.worst.gap < margin)
+  expect found.all(
+    pinch => pinch.worst.metres_to_move >= F64(margin) or pinch.worst.metres_to_move > 0.0
+  )
   for pose in route.poses {
     for i, body in course.vehicle.bodies {
       rectangle = outline(body, pose[i])
@@ -72,7 +76,7 @@ test "every close shave is in a listed place, and every place is too close" (
         place = contact(rectangle, barrier.segment)
         expect found.any(pinch => {
           pinch.obstacle == barrier.obstacle
-            and pinch.worst.gap <= gap
+            and pinch.worst.metres_to_move >= F64(margin) - F64(gap)
             and pinch.spots.any(spot => (spot - place).length() < 0.71)
         })
       }
@@ -119,7 +123,7 @@ fn check_first_obstacle(course: Course, route: Route, margin: F32, edit rng: ran
   found = find_places(course, route, margin)
 
   // The report rounds it up, past a mere touch.
-  lacking = found.first().map(pinch => F64(margin - pinch.worst.gap)) else 0.0
+  lacking = found.first().map(pinch => pinch.worst.metres_to_move) else 0.0
   printed = ((lacking * 100.0).floor() + 1.0) / 100.0
   var swept = List<List<Place>>()
   for i, body in course.vehicle.bodies {
@@ -154,7 +158,7 @@ test "a post in the middle of a turning circle isn't struck, but may have to lea
   course = field(:rigid, "collect: -40,0\npost: -5,4.767 radius 0")
   [pinch] = find_places(course, Route.drive(course, List.filled_by(16, _ => 400)), 4.0)
     else panic("expected one place")
-  expect not pinch.worst.is_struck and pinch.worst.gap.is_near(-7.823, 0.002)
+  expect not pinch.worst.is_struck and pinch.worst.metres_to_move.is_near(7.823 + 4.0, 0.002)
 }
 
 test "a place covers all of a wall that's too close, and not just its nearest point" {
@@ -218,7 +222,7 @@ test "a post between the two ways can't just be moved from one towards the other
   plan: Plan =
     List.filled_by(15, _ => 0) + List.filled_by(7, _ => 400) + [221] + List.filled_by(15, _ => 0)
   [pinch] = find_places(course, Route.drive(course, plan), 3.7) else panic("expected one place")
-  expect pinch.worst.ways == :both and (3.7 - pinch.worst.gap).is_near(4.75 + 1.25 + 3.7, 0.02)
+  expect pinch.worst.ways == :both and pinch.worst.metres_to_move.is_near(4.75 + 1.25 + 3.7, 0.02)
 }
 
 // Returns each place's way and its listed centimetres, from south to north.
@@ -226,7 +230,7 @@ fn in_strip(strip: F64, drawing: Str, margin: F32) -> List<(Ways, Int)> {
   (course, route) = divided_lane(strip, drawing)
   find_places(course, route, margin)
     .sorted_by(pinch => pinch.worst.at.y)
-    .map(pinch => (pinch.worst.ways, pinch.centimetres_to_move(margin)))
+    .map(pinch => (pinch.worst.ways, pinch.centimetres_to_move()))
 }
 
 test "an obstacle that lacks the margin on two opposite sides is listed for each" {
@@ -300,7 +304,7 @@ test "at any margin, no shorter move than a post's listed one leaves that margin
 
   // The outlines that rule out one place are likely to rule out the next.
   var outlines = route.poses.map(pose => outline(course.vehicle.bodies[0], pose[0]))
-  shorter = pinch.centimetres_to_move(margin) - 2
+  shorter = pinch.centimetres_to_move() - 2
   for north in -shorter..=shorter {
     for east in -shorter..=shorter by 5 {
       if east * east + north * north > shorter * shorter { continue }
@@ -326,7 +330,7 @@ fn check_every_point(seed: u32) {
         + barrier.segment.direction * (barrier.segment.half_length * F32(i) / 100.0)
       needed = swept.move_clear([Segment.post(at, 0.0)], margin).metres
       expect needed == 0.0 or found.any(pinch => {
-        F32(pinch.centimetres_to_move(margin)) / 100.0 > needed - 0.005
+        F32(pinch.centimetres_to_move()) / 100.0 > needed - 0.005
           and pinch.spots.any(spot => (spot - at).length() < 1.0)
       })
     }
