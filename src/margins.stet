@@ -5,6 +5,8 @@ import ./sweep { Move }
 // A touch is too close even with no margin.
 pub fn is_too_close(gap: F32, margin: F32) -> Bool { gap <= 0.0 or gap < margin }
 
+// A move only has to leave this much room, and no more. With no margin, it's still a little above
+// 0, or a move could end with the obstacle touching.
 pub fn room_after_move(margin: F32) -> F32 { max(margin, F32.epsilon()) }
 
 // Returns the metres that a gap is short of the margin. In F32, the difference could round down

@@ -51,7 +51,7 @@ pub fn Pinch.moved_at_least(self, metres: F64) -> Pinch {
 fn take_pinch(edit spots: Spots, first: Square) -> Pinch? {
   claim not spots.has(first)
   claim if result is some(pinch) {
-    pinch.covers(old spots, spots)
+    pinch.obstacle == first.obstacle and pinch.covers(old spots, spots)
   } else {
     identical(spots, old spots)
   }
@@ -75,6 +75,9 @@ fn take_pinch(edit spots: Spots, first: Square) -> Pinch? {
 // Joins the spots into places.
 pub fn joined(take spots: Spots) -> List<Pinch> {
   claim every square, spot in old spots { is_listed(result, square.obstacle, spot.metres_to_move) }
+  claim every pinch in result {
+    any square, _ in old spots { square.obstacle == pinch.obstacle }
+  }
 
   var found = List<Pinch>()
   squares = spots.keys()
@@ -82,6 +85,10 @@ pub fn joined(take spots: Spots) -> List<Pinch> {
     invariant every key, spot in old spots {
       (spots.get(key) is some(same) and same.metres_to_move == spot.metres_to_move)
         or is_listed(found, key.obstacle, spot.metres_to_move)
+    }
+
+    invariant every pinch in found {
+      any key, _ in old spots { key.obstacle == pinch.obstacle }
     }
 
     if take_pinch(edit spots, square) is some(pinch) { found.push(pinch) }

@@ -6,10 +6,10 @@ import ./geometry { Point, Segment, relative_to }
 import ./margins { metres_of_move, room_after_move }
 import ./places { Pinch, is_listed, joined, worst_first }
 import ./probes { Probe, Sweeps, probe_at }
-import ./spots { Spots, Square, mark, square_index }
+import ./spots { Spots, Square, mark, square_of }
 import ./sweep { Sweep }
 
-// Directions are opposite if they're over 120 degrees apart.
+// Directions are opposite if they're over 122 degrees apart.
 const opposite_cosine = -0.53
 
 // Two points are on opposite sides only if each is within this many metres of being straight behind
@@ -77,11 +77,18 @@ fn is_too_thin(stretch: [Probe], swept: Sweep, room: F32) -> Bool {
   stretch.any(probe => is_hemmed_in(probe, swept, room) and outruns(probe, stretch))
 }
 
-fn halves(vector: Point) -> (Int, Int) { (square_index(vector.x), square_index(vector.y)) }
+// Cuts the compass into twelve sectors of 30 degrees, by where each part of a unit vector passes a
+// multiple of a half.
+fn sector_of(direction: Point) -> (Int, Int) {
+  halves = (direction * 2.0).map(part => part.floor())
+  (halves.x.to_int() else panic("it's finite"), halves.y.to_int() else panic("it's finite"))
+}
 
-// Keeps a probe or two for every half metre, so that a finely drawn stretch has few pairs to try.
+// Keeps one probe for each square and sector, so that a finely drawn stretch has few pairs to try.
 fn sparse(stretch: [Probe]) -> List<Probe> {
-  Map.of(stretch, probe => ((halves(probe.spot.at), halves(probe.move.direction)), probe)).values()
+  Map
+    .of(stretch, probe => ((square_of(probe.spot.at), sector_of(probe.move.direction)), probe))
+    .values()
 }
 
 // Sorts a stretch's probes into groups, none of which has two opposite sides.
@@ -92,17 +99,32 @@ fn split(stretch: [Probe]) -> List<List<Probe>> {
     + split(stretch.filter(probe => opposes(worst, probe)))
 }
 
+// A float can't be in a Set, but its bits can. They match exactly, since a spot that came from a
+// probe has a copy of that probe's point.
+fn key_of(at: Point) -> (u32, u32) { (at.x.bits(), at.y.bits()) }
+
+// Probes a place's other spots, since a side may be too close only between the points so far.
+fn probe_the_rest(pinch: Pinch, probes: [Probe], swept: Sweeps, margin: F32) -> List<Probe> {
+  probed = Set.of(probes.map(probe => key_of(probe.spot.at)))
+  pinch.spots
+    .filter(at => not probed.has(key_of(at)))
+    .filter_map(at => probe_at(at, Segment.post(at, 0.0), swept, margin))
+}
+
+// Joins one side's probes into places.
+fn places_of(side: [Probe], obstacle: Obstacle) -> List<Pinch> {
+  claim every pinch in result { pinch.obstacle == obstacle }
+
+  var spots = Spots()
+  for probe in side { mark(edit spots, obstacle, probe.spot) }
+  joined(spots)
+}
+
 // Lists each side of a place by itself, or else gives it the move that clears all of it at once.
 fn by_side(pinch: Pinch, take probes: List<Probe>, swept: Sweeps, margin: F32) -> List<Pinch> {
   claim is_listed(result, pinch.obstacle, pinch.worst.metres_to_move)
 
-  // A side may be too close only between the points that were probed.
-  probed = Set.of(probes.map(probe => (probe.spot.at.x.bits(), probe.spot.at.y.bits())))
-  for at in pinch.spots {
-    if probed.has((at.x.bits(), at.y.bits())) { continue }
-    probes.push(probe_at(at, Segment.post(at, 0.0), swept, margin) else continue)
-  }
-
+  probes.append(probe_the_rest(pinch, probes, swept, margin))
   if probes.size < 2 { return [pinch] }
   room = room_after_move(margin)
   if is_too_thin(probes, swept.whole, room) {
@@ -112,15 +134,10 @@ fn by_side(pinch: Pinch, take probes: List<Probe>, swept: Sweeps, margin: F32) -
 
   groups = split(probes)
   if groups.size == 1 { return [pinch] }
-  parts = worst_first(groups.flat_map(side => {
-    var spots = Spots()
-    for probe in side { mark(edit spots, pinch.obstacle, probe.spot) }
-    joined(spots)
-  }))
+  parts = worst_first(groups.flat_map(side => places_of(side, pinch.obstacle)))
 
   // A barrier can be deeper in a body than any one of its points is.
-  worst = Pinch { ..parts[0], obstacle: pinch.obstacle }.moved_at_least(pinch.worst.metres_to_move)
-  [worst] + parts[1..]
+  [parts[0].moved_at_least(pinch.worst.metres_to_move)] + parts[1..]
 }
 
 // Hands each place the probes that lie in it, and lists it by its sides.

@@ -45,12 +45,16 @@ fn way_at(route: Route, step: Size) -> Ways {
   if step < route.way_in().size { :way_in } else { :way_out }
 }
 
-pub fn square_index(metres: F32) -> Int {
+fn square_index(metres: F32) -> Int {
   (metres / square_size).floor().to_int() else panic("a point is always finite")
 }
 
+// Returns the column and row of the square that a point is in.
+pub fn square_of(at: Point) -> (Int, Int) { (square_index(at.x), square_index(at.y)) }
+
 pub fn Square.of(obstacle: Obstacle, at: Point) -> Square {
-  Square { obstacle, column: square_index(at.x), row: square_index(at.y) }
+  (column, row) = square_of(at)
+  Square { obstacle, column, row }
 }
 
 // The nine squares that it's in the middle of.

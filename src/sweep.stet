@@ -8,8 +8,11 @@ import ./vehicle { Vehicle }
 
 const steps_per_run = 128
 
-// The best of this many directions is within 0.1% of the shortest way to a straight edge.
 const direction_count = 72
+
+// The best direction is within 2.5 degrees of straight out from an edge. So the shortest move is at
+// least this share of that direction's, which is the angle's cosine, unless it ends in a sliver.
+const least_share = 0.999
 
 const directions = List.filled_by(direction_count, i => {
   angle = tau * F64(i) / direction_count
@@ -181,7 +184,9 @@ pub fn Sweep.shortest_on(
 pub fn Sweep.move_clear(self, take pieces: List<Segment>, room: F32) -> Move {
   clash = @clash_after(still, edit pieces, room) else return Move { direction: still, metres: 0.0 }
   move = @move_along_directions(clash, edit pieces, room)
-  limit = 0.999 * move.metres - pocket_spacing
+
+  // The grid is searched only for a move that's shorter by more than either search's coarseness.
+  limit = least_share * move.metres - pocket_spacing
   if limit <= room - clash.gap_after(still) { return move }
 
   // Where two passes part, the clear ground begins as a sliver that every direction may miss.
