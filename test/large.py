@@ -4,23 +4,17 @@
 An argument sets the metres between the winding track's points, which is 5 by default.
 """
 import math
-import os
-import subprocess
 import sys
 import time
-from pathlib import Path
 
-VEHICLE = Path(__file__).resolve().parent.parent / "examples" / "drawbar.vehicle"
+from tool import DRAWBAR, run
 
 
-def run(title, drawing, exit_code, vehicle=VEHICLE):
-    Path("farm").write_text("start: 0,0 bearing 90\n" + drawing)
+def timed(title, drawing, exit_code, vehicle=DRAWBAR):
     began = time.monotonic()
-    command = [os.environ["PROGRAM"], vehicle, "farm", "--svg", "farm.svg"]
-    ran = subprocess.run(command, capture_output=True, text=True)
-    assert ran.returncode == exit_code, ran.stdout + ran.stderr
+    report = run("start: 0,0 bearing 90\n" + drawing, "--svg", "farm.svg", vehicle=vehicle, exit_code=exit_code)
     print(f"{title}: {time.monotonic() - began:.0f} s")
-    return ran.stdout
+    return report
 
 
 def winding_track(spacing):
@@ -41,14 +35,14 @@ def winding_track(spacing):
 
 
 spacing = float(sys.argv[1]) if len(sys.argv) > 1 else 5
-assert "0.25 m to spare everywhere" in run("a winding track", winding_track(spacing), 0)
+assert "0.25 m to spare everywhere" in timed("a winding track", winding_track(spacing), 0)
 
 # It stops at the start, so the whole track is the way out.
 way_out = "collect: 0,0\nexit: 1900,-99 1990,-99 1990,99 1900,99\n" + winding_track(spacing).split("\n", 2)[2]
-assert "and gets out" in run("a winding way out", way_out, 0)
+assert "and gets out" in timed("a winding way out", way_out, 0)
 
 # The search has to give up by itself, long before it has covered the field.
-report = run("a fenced point in a huge field", """
+report = timed("a fenced point in a huge field", """
     collect: 1000,1000
     edge: -1400,-1400 1400,-1400 1400,1400 -1400,1400 -1400,-1400
     fence: 980,980 1020,980 1020,1020 980,1020 980,980
@@ -58,7 +52,7 @@ assert "isn't proof that none exists" in report
 # So it does on the way out, here with a finely drawn exit that lies all round the field, just outside it.
 ring = [(1990, i) for i in range(601)] + [(1985, i) for i in range(600, -1, -1)]
 ring = [f"{radius * math.cos(i * math.tau / 600):.3f},{radius * math.sin(i * math.tau / 600):.3f}" for radius, i in ring]
-report = run("an exit beyond a huge field", f"""
+report = timed("an exit beyond a huge field", f"""
     collect: 1000,1000
     edge: -1400,-1400 1400,-1400 1400,1400 -1400,1400 -1400,-1400
     exit: {" ".join(ring)}
@@ -66,10 +60,9 @@ report = run("an exit beyond a huge field", f"""
 assert "isn't proof that none exists" in report and "No plan got out." in report
 
 # The longest hose is long enough almost from the start, and blocked until the tanker is round the shed.
-Path("vehicle").write_text(VEHICLE.read_text().replace("length 6", "length 100"))
 wall = [f"{80 + 20 * math.cos(i * math.tau / 600):.3f},{20 * math.sin(i * math.tau / 600):.3f}" for i in range(600)]
-run("a long hose behind a finely drawn shed", f"""
+timed("a long hose behind a finely drawn shed", f"""
     collect: 100,0
     edge: -30,-30 130,-30 130,30 -30,30 -30,-30
     building: {" ".join(wall)}
-    """, 0, "vehicle")
+    """, 0, DRAWBAR.replace("length 6", "length 100"))

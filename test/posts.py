@@ -1,11 +1,10 @@
 #!/usr/bin/env python3
 """Checks the new positions that the built program gives. test/replay.py checks that they're clear."""
-import os
 import re
-import subprocess
 from pathlib import Path
 
-SEMI = Path(__file__).resolve().parent.parent / "examples" / "semi.vehicle"
+from tool import run
+
 ROADSIDE = """
     start: 14,-3 bearing 90
     collect: 0,0.5
@@ -17,11 +16,8 @@ POLE = "post pole: 5,-1.5 radius 0.15\n"
 
 def listed(drawing, *options, exit_code=0):
     """Returns the lines of widening, which have to be the same in the report and the picture."""
-    Path("farm").write_text(drawing)
-    command = [os.environ["PROGRAM"], SEMI, "farm", "--svg", "farm.svg", *options]
-    ran = subprocess.run(command, capture_output=True, text=True)
-    assert ran.returncode == exit_code, ran.stdout + ran.stderr
-    lines = re.findall(r"^ +\d+\. (.*)$", ran.stdout, re.MULTILINE)
+    report = run(drawing, "--svg", "farm.svg", *options, exit_code=exit_code)
+    lines = re.findall(r"^ +\d+\. (.*)$", report, re.MULTILINE)
     assert lines == re.findall(r"> +\d+\. (.*)</text>", Path("farm.svg").read_text())
     return lines
 

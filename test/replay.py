@@ -6,12 +6,10 @@ clearance is measured from corners and sides.
 """
 import cmath
 import math
-import os
 import re
-import subprocess
-from pathlib import Path
 
-EXAMPLES = Path(__file__).resolve().parent.parent / "examples"
+from tool import DRAWBAR, SEMI, example, run
+
 STEP = 0.05
 MARGIN = 0.25
 SUBSTEPS = 20
@@ -130,21 +128,18 @@ def is_blocked(outlet, target, buildings):
         for walls in buildings)
 
 
-def check(vehicle_name, farm_text, should_pass, north_of=-math.inf):
+def check(vehicle, farm_text, should_pass, north_of=-math.inf):
     """Runs the program, checks its report, and returns the report."""
-    vehicle = EXAMPLES / f"{vehicle_name}.vehicle"
-    Path("farm").write_text(farm_text)
-    ran = subprocess.run([os.environ["PROGRAM"], vehicle, "farm", "--plan"], capture_output=True, text=True)
-    assert ran.returncode == (0 if should_pass else 1), ran.stdout + ran.stderr
+    report = run(farm_text, "--plan", vehicle=vehicle, exit_code=0 if should_pass else 1)
 
-    bodies, hose = read_vehicle(vehicle.read_text())
+    bodies, hose = read_vehicle(vehicle)
     start, angle, target, lines, buildings, exits = read_farm(farm_text)
-    plan = [float(degrees) for degrees in re.findall(r" m to +\S+ m +(\S+)\n", ran.stdout)]
+    plan = [float(degrees) for degrees in re.findall(r" m to +\S+ m +(\S+)\n", report)]
     assert max(map(abs, plan)) <= bodies[0]["lock"]
 
     # Each post's new position has to leave the margin at every step.
     moved = []
-    for places in re.findall(r" at (\S+), by \S+ m, to ([-\d.]+,[-\d.]+)", ran.stdout):
+    for places in re.findall(r" at (\S+), by \S+ m, to ([-\d.]+,[-\d.]+)", report):
         old, new = (complex(*map(float, place.split(","))) for place in places)
         moved.append((new, min((abs(a - old), radius) for a, b, radius in lines if a == b)[1]))
 
@@ -168,18 +163,18 @@ def check(vehicle_name, farm_text, should_pass, north_of=-math.inf):
             break
     else:
         raise AssertionError("it never gets out" if stops else "the hose never reaches")
-    assert abs(steps * STEP - float(re.search(r"(\S+) m long", ran.stdout)[1])) <= 0.2
+    assert abs(steps * STEP - float(re.search(r"(\S+) m long", report)[1])) <= 0.2
     if exits:
         # A path may only graze the hose's reach, so that several steps are too close to call.
-        way_in, way_out = map(float, re.search(r"stops after (\S+) m, .* after (\S+) m more", ran.stdout).groups())
+        way_in, way_out = map(float, re.search(r"stops after (\S+) m, .* after (\S+) m more", report).groups())
         assert any(abs(stop - way_in) <= 0.051 for stop in stops) and abs(way_in + way_out - steps * STEP) <= 0.2
 
     if should_pass:
-        reported = float(re.search(r"Tightest clearance: (\S+) m", ran.stdout)[1])
+        reported = float(re.search(r"Tightest clearance: (\S+) m", report)[1])
         assert tightest > 0 and reported - TOLERANCE <= tightest < reported + 0.01 + TOLERANCE, tightest
     else:
-        assert tightest <= 0 and "isn't proof that none exists" in ran.stdout
-    return ran.stdout
+        assert tightest <= 0 and "isn't proof that none exists" in report
+    return report
 
 
 def with_posts_moved(farm_text, report):
@@ -194,9 +189,9 @@ def is_within(body, frame, place, spare):
     return -body["rear"] - spare < local.real < body["nose"] + spare and abs(local.imag) < body["width"] / 2 + spare
 
 
-def corridor(vehicle_name, plan, spare):
+def corridor(vehicle, plan, spare):
     """Draws posts as close as `spare` to where a known plan goes, so that a path has to exist."""
-    bodies, hose = read_vehicle((EXAMPLES / f"{vehicle_name}.vehicle").read_text())
+    bodies, hose = read_vehicle(vehicle)
     poses = list(drive(bodies, 0j, 0, [s for s in plan for _ in range(40)]))
     drawing = ["start: 0,0 bearing 90", "edge: -60,-90 90,-90 90,90 -60,90 -60,-90"]
     for left in (1j, -1j):
@@ -211,21 +206,21 @@ def corridor(vehicle_name, plan, spare):
     return "\n".join(drawing + [f"collect: {target.real},{target.imag}"])
 
 
-hillside = (EXAMPLES / "hillside.farm").read_text()
-old_gate = (EXAMPLES / "old-gate.farm").read_text()
-check("semi", hillside, should_pass=True)
-check("drawbar", hillside, should_pass=True)
+hillside = example("hillside.farm")
+old_gate = example("old-gate.farm")
+check(SEMI, hillside, should_pass=True)
+check(DRAWBAR, hillside, should_pass=True)
 
 # Moving the gateposts back as the report says lets each tanker through.
-for name in ("semi", "drawbar"):
-    report = check(name, old_gate, should_pass=False)
+for vehicle in (SEMI, DRAWBAR):
+    report = check(vehicle, old_gate, should_pass=False)
     by = {post: float(metres) for post, metres in re.findall(r"(\w+) gatepost at \S+ by (\S+) m", report)}
     widened = old_gate.replace("-1.75,4", f"{-1.75 - by['west']},4").replace(" 1.75,4", f" {1.75 + by['east']},4")
-    check(name, widened, should_pass=True)
+    check(vehicle, widened, should_pass=True)
 
 # The search finds its way along an S-bend that has only about 6 cm to spare on each side.
-for name in ("semi", "drawbar"):
-    check(name, corridor(name, [0, 0] + [28] * 5 + [0] * 3 + [-33] * 5 + [0] * 7, 0.06), should_pass=True)
+for vehicle in (SEMI, DRAWBAR):
+    check(vehicle, corridor(vehicle, [0, 0] + [28] * 5 + [0] * 3 + [-33] * 5 + [0] * 7, 0.06), should_pass=True)
 
 # The hatch is on the dairy's far side, so the tanker has to drive past it and round into the yard.
 far_hatch = """
@@ -235,32 +230,32 @@ far_hatch = """
     edge yard: 45,0 45,25 -20,25 -20,0.5 20,0.5 20,0
     building dairy: -8,0.5 8,0.5 8,3.5 -8,3.5
     """
-for name in ("semi", "drawbar"):
-    check(name, far_hatch, should_pass=True, north_of=3.5)
+for vehicle in (SEMI, DRAWBAR):
+    check(vehicle, far_hatch, should_pass=True, north_of=3.5)
 
 # A gap that's too narrow on that way is listed for widening.
 rails = "fence north rail: 16,0 16,-1.9\nfence south rail: 16,-4.1 16,-6"
-report = check("semi", far_hatch + rails, should_pass=False, north_of=3.5)
+report = check(SEMI, far_hatch + rails, should_pass=False, north_of=3.5)
 assert sorted(re.findall(r"\d\. (\w+) rail at .* \(struck\)", report)) == ["north", "south"]
 
 # With an exit, the whole visit is checked: round a loop, and round in a yard and back down a lane.
-dairy_loop = (EXAMPLES / "dairy-loop.farm").read_text()
-check("semi", dairy_loop, should_pass=True)
-check("semi", hillside + "exit: -41,1 -41,-7 -16,-7 -16,1", should_pass=True)
-check("drawbar", far_hatch.replace("45,25 -20,25", "45,35 -20,35") + "exit: -51,1 -51,-7 -25,-7 -25,1", should_pass=True, north_of=3.5)
+dairy_loop = example("dairy-loop.farm")
+check(SEMI, dairy_loop, should_pass=True)
+check(SEMI, hillside + "exit: -41,1 -41,-7 -16,-7 -16,1", should_pass=True)
+check(DRAWBAR, far_hatch.replace("45,25 -20,25", "45,35 -20,35") + "exit: -51,1 -51,-7 -25,-7 -25,1", should_pass=True, north_of=3.5)
 
 # A gate that's passed twice is listed once, and moving it as the report says lets the tanker in and out.
 narrow = dairy_loop.replace("-9,-1.2", "-9,-1.7").replace("-9,-4.4", "-9,-4.3")
-report = check("semi", narrow, should_pass=False)
+report = check(SEMI, narrow, should_pass=False)
 moves = re.findall(r"(\w+) gatepost at \S+ by (\S+) m, to \S+ \(struck\), both ways\n", report)
 assert sorted(post for post, _ in moves) == ["north", "south"] and "A way in" not in report
 by = {post: float(metres) for post, metres in moves}
 widened = narrow.replace("-9,-1.7", f"-9,{-1.7 + by['north']}").replace("-9,-4.3", f"-9,{-4.3 - by['south']}")
-check("semi", widened, should_pass=True)
-check("semi", with_posts_moved(narrow, report), should_pass=True)
+check(SEMI, widened, should_pass=True)
+check(SEMI, with_posts_moved(narrow, report), should_pass=True)
 
 # A lane that's 1.9 km long has a narrow gate at its far end, where any drift would have built up.
-check("semi", """
+check(SEMI, """
     start: 0,0 bearing 25
     collect: 800.26,1723.25
     edge lane: -10.26,-17.28 809.61,1740.96 813.24,1739.27 -6.64,-18.97 -10.26,-17.28

@@ -1,18 +1,9 @@
 #!/usr/bin/env python3
 """Checks the built program's widening between the way in and the way out, and its numbers on the maps."""
-import os
 import re
-import subprocess
 from pathlib import Path
 
-SEMI = Path(__file__).resolve().parent.parent / "examples" / "semi.vehicle"
-
-
-def run(drawing, *options, exit_code=0):
-    Path("farm").write_text(drawing)
-    ran = subprocess.run([os.environ["PROGRAM"], SEMI, "farm", *options], capture_output=True, text=True)
-    assert ran.returncode == exit_code, ran.stdout + ran.stderr
-    return ran.stdout
+from tool import run
 
 
 def in_divided_lane(obstacle, *options, verge=-7.6, rail=-4, exit_side=-8):
