@@ -1,6 +1,6 @@
 import random
 import ./motion { rounded }
-import ./samples { field, tanker }
+import ./samples { big_field, course_of, field, tanker }
 
 test "the tanker has to start clear of everything" {
   expect field(:semi, "collect: 9,9\npost stump: -12,1.4 radius 0.1") succeeds
@@ -16,8 +16,8 @@ test "the tanker has to start on the track" {
     ..,
   }
 
-  elsewhere = farm.parse("start: 0,0 bearing 0\ncollect: 9,9\nedge: 5,5 9,5 9,9 5,5")
-  expect Course.new(tanker(:rigid), elsewhere, 1.0) fails Mistake { .. }
+  elsewhere = "start: 0,0 bearing 0\ncollect: 9,9\nedge: 5,5 9,5 9,9 5,5"
+  expect course_of(tanker(:rigid), elsewhere) fails Mistake { .. }
 }
 
 // The semi's bodies run from -14.3,0 to 0,0, and the trailer is the wider, at 2.55 m.
@@ -56,8 +56,7 @@ test "an exit never blocks the hose" {
 test "the quick look never misses an exit that a leg ends in" (seed: u32) {
   var rng = random.new(seed)
   vehicle = samples.any_tanker(edit rng)
-  drawing = "start: 0,0 bearing 90\ncollect: 0,0\nedge: -99,-99 99,-99 99,99 -99,99 -99,-99"
-  open = Course.new(vehicle, farm.parse(drawing), 1.0)
+  open = big_field(vehicle, "collect: 0,0")
   arc = open.arc(rng.between(-vehicle.lock, vehicle.lock))
   var pose = open.start, points = List<Text>()
   for _ in 0..leg_steps { pose = motion.advance(vehicle, pose, arc) }
@@ -69,7 +68,7 @@ test "the quick look never misses an exit that a leg ends in" (seed: u32) {
     }
   }
 
-  course = Course.new(vehicle, farm.parse("{drawing}\nexit: {points.join(" ")}"), 1.0)
+  course = big_field(vehicle, "collect: 0,0\nexit: {points.join(" ")}")
   expect course.could_end_near(rounded(course.start))
   expect not course.could_end_near(rounded(lined_up(vehicle, point(-99.0, 0.0), point(1.0, 0.0))))
 }

@@ -1,9 +1,8 @@
 import random
 import ./course { Ending }
-import ./farm
 import ./motion { lined_up }
 import ./plain
-import ./samples { Kind, behind_a_shed, field, tanker }
+import ./samples { Kind, behind_a_shed, big_field, course_of, field, tanker, with_vehicle }
 
 fn any_place(edit rng: random.Rng) -> Text {
   "{F64(rng.between(5, 140)) / 10.0},{F64(rng.between(-80, 80)) / 10.0}"
@@ -98,7 +97,7 @@ test "lanes match among buildings, which they may drive through" (kind: Kind, se
 
   // The collection point may be deep in a building, which the program refuses.
   course = field(kind, drawing) catch _ { return }
-  _ = compare(Course.new(vehicle, course.farm, 1.0), 6, () => rng.between(5, 9))
+  _ = compare(with_vehicle(course, vehicle), 6, () => rng.between(5, 9))
 }
 
 // The exits may be concave, or overlap.
@@ -155,8 +154,7 @@ test "lanes match as they graze a finely drawn curve 2 km from the start" (kind:
   })
 
   drawing = "edge: -30,-9 9,-9 9,9 -30,9 -30,-9\nfence a: {curve[..26].join(" ")}\nfence b: {curve[25..].join(" ")}"
-  course =
-    Course.new(tanker(kind), farm.parse("start: 0,0 bearing 90\ncollect: 0,0\n{drawing}"), 1.0)
+  course = course_of(tanker(kind), "start: 0,0 bearing 90\ncollect: 0,0\n{drawing}")
 
   var driver = Driver.new(), steerings = spread(course.vehicle.lock)
   for edit steering in steerings { steering = rng.between(-15, 15) }
@@ -169,11 +167,9 @@ test "lanes match as they graze a finely drawn curve 2 km from the start" (kind:
 test "lanes match for any vehicle, when each has its own start and ceiling" (seed: u32) {
   var rng = random.new(seed)
   vehicle = samples.any_tanker(edit rng)
-  drawing =
-    "start: 0,0 bearing 90\nedge: -99,-99 99,-99 99,99 -99,99 -99,-99\n{any_drawing(edit rng)}"
 
   // A trailer that's hitched far ahead may start on an obstacle, which the program refuses.
-  course = Course.new(vehicle, farm.parse(drawing), 1.0) catch _ { return }
+  course = big_field(vehicle, any_drawing(edit rng)) catch _ { return }
 
   // Each trial goes on from an earlier one, and the last rig is part full.
   var trials = List<Trial>(), expected = List<Leg>()
@@ -200,9 +196,7 @@ test "lanes match for any vehicle, when each has its own start and ceiling" (see
 test "the bounds hold for any vehicle on a cluttered farm" (seed: u32) {
   var rng = random.new(seed), driver = Driver.new()
   vehicle = samples.any_tanker(edit rng)
-  drawing =
-    "start: 0,0 bearing 90\nedge: -99,-99 99,-99 99,99 -99,99 -99,-99\n{any_drawing(edit rng)}"
-  course = Course.new(vehicle, farm.parse(drawing), 1.0) catch _ { return }
+  course = big_field(vehicle, any_drawing(edit rng)) catch _ { return }
   var pose = course.start
   for _ in 0..3 {
     pose = drive_legs(course, Outset { pose }, spread(vehicle.lock), edit driver)[rng.below(

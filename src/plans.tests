@@ -1,5 +1,5 @@
 import ./route { Route }
-import ./samples { field }
+import ./samples { field, with_vehicle }
 
 fn straight_on(branch: Branch) -> Fork { Fork { branch, steerings: [0; lane_count] } }
 
@@ -48,7 +48,7 @@ test "no plan is driven on through a fence" {
 test "nor is a truck that's shorter than it's wide" {
   stubby =
     vehicle.parse("truck: wheelbase 1 front 0 rear 0 width 5 lock 9\nhose: length 1 back 0 left 0")
-  course = Course.new(stubby, field(:rigid, "collect: 40,0\nfence: 0.5,-9 0.5,9").farm, 1.0)
+  course = with_vehicle(field(:rigid, "collect: 40,0\nfence: 0.5,-9 0.5,9"), stubby)
   var tree = Tree.new(course, false)
   expect children(edit tree, course, [straight_on(Branch.root(course))]).is_empty()
 }

@@ -133,7 +133,7 @@ test "in any sliver, a position is never over 0.15 m further than listed" (seed:
 
   // The grid of printed positions may lie any way on the strip.
   start = lane.farm.start + textbook.Place { x: rng.float(), y: rng.float() }
-  course = Course.new(lane.vehicle, Farm { ..lane.farm, start }, 1.0)
+  course = samples.course_on(lane.vehicle, Farm { ..lane.farm, start })
   moved = Route.drive(course, route.plan)
   [pinch] = pinches(course, moved, margin) else return
   metres = (new_centre(course, pinch) - pinch.worst.at).length()

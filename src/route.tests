@@ -1,8 +1,7 @@
 import random
 import ./course { Outset }
-import ./farm
 import ./plain
-import ./samples { behind_a_shed, exit_from, field }
+import ./samples { behind_a_shed, course_of, exit_from, field, stiff_semi, with_vehicle }
 import ./textbook { Link, Place, Train }
 import ./vehicle
 
@@ -42,9 +41,7 @@ test "a plan that jackknifes doesn't pass, though it's clear and the hose reache
   course = field(:semi, "collect: 3,3")
   plan: Plan = [400] + straight(9)
   expect Route.drive(course, plan).verdict == :passes
-
-  stiff = vehicle.parse(samples.semi_text.replace("fold 80", "fold 10"))
-  expect Route.drive(Course.new(stiff, course.farm, 1.0), plan).verdict == :falls_short
+  expect Route.drive(with_vehicle(course, stiff_semi(10)), plan).verdict == :falls_short
 }
 
 // The truck is 6 m long. Its hose reaches after 5 m, and it's out after 9 m.
@@ -71,11 +68,10 @@ test "a touch on the way out stops a pass, even at the last step" {
 }
 
 test "so does a jackknife on the way out" {
-  stiff = vehicle.parse(samples.semi_text.replace("fold 80", "fold 10"))
   course = field(:semi, "collect: -10,0\n{exit_from(-8.0)}")
   plan: Plan = [400] + straight(9)
   expect Route.drive(course, plan).verdict == :passes
-  expect Route.drive(Course.new(stiff, course.farm, 1.0), plan).verdict == :falls_short
+  expect Route.drive(with_vehicle(course, stiff_semi(10)), plan).verdict == :falls_short
 }
 
 test "being in an exit before the stop counts for nothing" {
@@ -146,7 +142,7 @@ test "a real route is within the range that the gap's proof covers" (
 
 fn in_the_open(tanker: vehicle.Vehicle, bearing: Int) -> Course {
   drawing = "start: 0,0 bearing {bearing}\ncollect: 0,2000\nedge: -150,-150 150,-150 150,150 -150,150 -150,-150"
-  Course.new(tanker, farm.parse(drawing), 1.0)
+  course_of(tanker, drawing)
 }
 
 // Returns the furthest that any corner of the route is from where exact driving puts it, up to the

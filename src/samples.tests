@@ -2,7 +2,7 @@
 import math { pi }
 import random
 import ./course { Course }
-import ./farm
+import ./farm { Farm }
 import ./route { Route }
 import ./textbook { Place }
 import ./vehicle { Vehicle }
@@ -24,10 +24,33 @@ pub fn tanker(kind: Kind) -> Vehicle {
   })
 }
 
+// A semi-trailer that jackknifes at this many degrees.
+pub fn stiff_semi(fold: Int) -> Vehicle {
+  vehicle.parse(semi_text.replace("fold 80", "fold {fold}"))
+}
+
+// In every test, as in the program, a clearance of 1 m is ample.
+pub fn course_on(take vehicle: Vehicle, take site: Farm) -> Course {
+  Course.new(vehicle, site, 1.0)
+}
+
+pub fn course_of(take vehicle: Vehicle, text: Str) -> Course {
+  course_on(vehicle, farm.parse(text))
+}
+
+pub fn with_vehicle(course: Course, take vehicle: Vehicle) -> Course {
+  course_on(vehicle, course.farm)
+}
+
 // The tanker starts at the origin, facing east, in the middle of a field that's 100 m square.
 pub fn field(kind: Kind, drawing: Str) -> Course {
   text = "start: 0,0 bearing 90\n{drawing}\nedge hedge: -50,-50 50,-50 50,50 -50,50 -50,-50"
-  Course.new(tanker(kind), farm.parse(text), 1.0)
+  course_of(tanker(kind), text)
+}
+
+// The same in a field that's 198 m square, which holds any vehicle that's allowed.
+pub fn big_field(take vehicle: Vehicle, drawing: Str) -> Course {
+  course_of(vehicle, "start: 0,0 bearing 90\nedge: -99,-99 99,-99 99,99 -99,99 -99,-99\n{drawing}")
 }
 
 // A lane that's 3.4 m wide runs east, past whatever the drawing adds, until the hose reaches 8 m
@@ -42,9 +65,7 @@ pub fn lane_text(drawing: Str) -> Text {
     """
 }
 
-pub fn lane(drawing: Str) -> Course {
-  Course.new(tanker(:rigid), farm.parse(lane_text(drawing)), 1.0)
-}
+pub fn lane(drawing: Str) -> Course { course_of(tanker(:rigid), lane_text(drawing)) }
 
 // A road that's 6 m wide runs east, just south of whatever the drawing adds.
 pub fn roadside_text(start: Str, collect: Str, drawing: Str) -> Text {
@@ -83,7 +104,7 @@ pub fn divided_lane(strip: F64, drawing: Str, splay: Int = 0) -> (Course, Route)
     edge hedge: -50,-50 50,-50 50,50 -50,50 -50,-50
     {exit_from(-60.0, -10.0)}
     """
-  course = Course.new(truck, farm.parse(text), 1.0)
+  course = course_of(truck, text)
   (
     course,
     Route.drive(course, List.filled_by(26, leg => if 11 <= leg < 14 { 450 - splay } else { 0 })),
@@ -117,7 +138,7 @@ pub fn any_avenue(edit rng: random.Rng) -> (Course, Route) {
     }
   }
 
-  course = Course.new(tanker(:rigid), farm.parse(drawing), 1.0)
+  course = course_of(tanker(:rigid), drawing)
   (course, Route.drive(course, List.filled_by(legs, _ => 0)))
 }
 
@@ -154,9 +175,10 @@ fn any_size(edit rng: random.Rng, low: Int, high: Int) -> F64 {
   F64((rng.between(12 * low - 2 * high, 12 * high - 2 * low)).clamp(10 * low, 10 * high)) / 10.0
 }
 
-// Rough verges, which close in on the tanker from 1 m ahead of it, and may pinch it.
+// Rough verges for `big_field`, which close in on the tanker from 1 m ahead of it, and may pinch
+// it.
 pub fn any_lane(vehicle: Vehicle, edit rng: random.Rng) -> Text {
-  var drawing = "start: 0,0 bearing 90\nedge: -99,-99 99,-99 99,99 -99,99 -99,-99\n"
+  var drawing = ""
   for side in [1.0, -1.0] {
     aside = F64(vehicle.bodies[0].half_width) + F64(rng.between(-1, 12)) / 10.0
     points = List.filled_by(7, i => "{i + 1},{side * (aside + F64(rng.below(4)) / 30.0)}")

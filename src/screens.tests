@@ -1,8 +1,7 @@
 import random
-import ./farm
 import ./plans { Spread }
 import ./ranking { Ranking }
-import ./samples { any_lane, any_tanker }
+import ./samples { any_lane, any_tanker, big_field }
 
 // This is the very condition that the proof of `Screen.run` rests on.
 test "the floors hold for any vehicle in a rough lane" (seed: u32) {
@@ -10,7 +9,7 @@ test "the floors hold for any vehicle in a rough lane" (seed: u32) {
   vehicle = any_tanker(edit rng)
 
   // A trailer that's hitched far ahead may start on a verge, which the program refuses.
-  course = Course.new(vehicle, farm.parse(any_lane(vehicle, edit rng)), 1.0) catch _ { return }
+  course = big_field(vehicle, any_lane(vehicle, edit rng)) catch _ { return }
   leeway = max(vehicle.lock >> rng.below(6), 1)
   ranking = Ranking { strain_per_metre: 1000.0, enough: 1.0 }
   branches = [Branch.root(course)]

@@ -1,5 +1,5 @@
 import ./motion { hose_outlet }
-import ./samples { field, gate, lane }
+import ./samples { course_of, field, gate, lane, tanker }
 
 const quick = Settings { budget: 200, cells: 2 }
 
@@ -41,7 +41,7 @@ test "a path that strikes goes on past a blocked hose too, as the plain version 
   set_time_limit(120s)
   drawing = "building shed: -3,1.8 3,1.8 3,2 -3,2\n{gate(2.4).replace(": 4,", ": 2,")}"
   text = samples.lane_text(drawing).replace("collect: 11,0", "collect: 2.7,2.7")
-  course = Course.new(samples.tanker(:rigid), farm.parse(text), 1.0)
+  course = course_of(tanker(:rigid), text)
   best = search(course, Settings { ..quick, is_cross_checked: true }).best
   expect best.verdict == :strikes and best.plan.size == 2
 
@@ -61,7 +61,7 @@ fn two_gateways(ahead: F64, left: F64) -> Course {
     fence: 12,{ahead / 2.0} 12,{4.0 - left / 2.0}
     fence: 12,{4.0 + left / 2.0} 12,7
     """
-  Course.new(samples.tanker(:rigid), farm.parse(drawing), 1.0)
+  course_of(tanker(:rigid), drawing)
 }
 
 test "a gateway that's just too narrow doesn't hide one that's wide enough" {
@@ -85,7 +85,7 @@ test "a large margin gets a path with more room, and both searches are counted" 
 fn dead_end(drawing: Str) -> Course {
   text =
     samples.roadside_text("0,-3", "7.98,-3", "exit west road: -60,1 -60,-7 1,-7 1,1\n{drawing}")
-  Course.new(samples.tanker(:rigid), farm.parse(text), 1.0)
+  course_of(tanker(:rigid), text)
 }
 
 test "a dead end doesn't pass, and shows the path that it gets without its exits" {
@@ -102,10 +102,7 @@ test "a gate on the way out has its spare room split evenly too, and its strikes
   width = each(2.7, 2.3)
   text = samples.lane_text("{gate(width)}\n{samples.exit_from(5.0)}")
     .replace("collect: 11,0", "collect: 4,0")
-  found = search(Course.new(samples.tanker(:rigid), farm.parse(text), 1.0), Settings {
-    ..quick,
-    is_cross_checked: true,
-  })
+  found = search(course_of(tanker(:rigid), text), Settings { ..quick, is_cross_checked: true })
 
   expect found.has_way_in and found.best.exit == 0 and found.tally.first_strikes[0] > 0
   expect found.best.verdict == if width > 2.5 { :passes } else { :strikes }

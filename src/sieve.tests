@@ -1,11 +1,10 @@
 import random
 import ./course { leg_steps }
-import ./farm
 import ./layers { Cells }
 import ./motion { advance, rounded }
 import ./plans { Spread }
 import ./ranking { Ranking }
-import ./samples { Kind, any_lane, any_tanker, tanker }
+import ./samples { Kind, any_lane, any_tanker, big_field, stiff_semi, tanker, with_vehicle }
 import ./vehicle { Vehicle }
 
 // Goes along a band, and grows each layer both ways. Returns how many the sieve could be used for.
@@ -53,7 +52,7 @@ fn compare(
 
 fn compare_in_any_lane(vehicle: Vehicle, edit rng: random.Rng) {
   // A trailer that's hitched far ahead may start on a verge, which the program refuses.
-  course = Course.new(vehicle, farm.parse(any_lane(vehicle, edit rng)), 1.0) catch _ { return }
+  course = big_field(vehicle, any_lane(vehicle, edit rng)) catch _ { return }
   winner = Standing { tightest: F32(rng.between(-4, 6)) / 10.0, strain: F32(rng.below(9).pow(2)) }
   _ = compare(course, 2.0 / F32(1 << rng.below(8)), winner, edit rng)
 }
@@ -84,8 +83,7 @@ test "it keeps the cells in order when children only just beat the winner" {
 
 test "it drops the children that jackknife" {
   var rng = random.new(each(1, 2, 3))
-  stiff = vehicle.parse(samples.semi_text.replace("fold 80", "fold 2"))
-  course = Course.new(stiff, samples.field(:semi, "collect: 40,0").farm, 1.0)
+  course = with_vehicle(samples.field(:semi, "collect: 40,0"), stiff_semi(2))
   expect compare(course, 0.5, Standing { tightest: 0.1, strain: 99.0 }, edit rng, cells: 2) == 3
 }
 
@@ -108,6 +106,6 @@ test "it keeps what the plain version does on the way out" (kind: Kind, seed: u3
   exit = samples.exit_from(F64(rng.between(-15, 9)))
   drawing =
     any_lane(tanker(kind), edit rng).replace("collect: 90,0", "collect: {rng.between(-9, 0)},0")
-  course = Course.new(tanker(kind), farm.parse("{drawing}\n{exit}"), 1.0) catch _ { return }
+  course = big_field(tanker(kind), "{drawing}\n{exit}") catch _ { return }
   _ = compare(course, 0.5, Standing { tightest: -0.4, strain: 99.0 }, edit rng)
 }
