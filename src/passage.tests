@@ -8,50 +8,65 @@ import ./motion {
 }
 import ./rigs { record_leg }
 import ./samples { any_tanker, field }
-import ./rows { FineFrames, Trail }
+import ./rows { FineFrames, Trail, has_lane, pose_in }
+import ./vehicle { Steering }
 
 fn any_offset(edit rng: random.Rng, reach: F32) -> Point {
   (x, y) = rng.float32_pair()
   point(x - 0.5, y - 0.5) * (2.0 * reach)
 }
 
-// Drives any vehicle from a bent pose, often far from the start, where rounding is at its worst.
+// Returns a pose after some steps at one angle. It's often far from the start, where rounding is at
+// its worst.
+fn any_bent_pose(
+  vehicle: Vehicle,
+  steering: Steering,
+  steps: Int,
+  edit rng: random.Rng,
+) -> FinePose {
+  heading = any_offset(edit rng, 1.0).normalize() else point(1.0, 0.0)
+  var pose =
+    lined_up(vehicle, any_offset(edit rng, if rng.chance(0.5) { 1400.0 } else { 9.0 }), heading)
+  arc = Arc.of(vehicle, steering)
+  for _ in 0..steps { pose = advance(vehicle, pose, arc) }
+  pose
+}
+
+type Drive { vehicle: Vehicle, passages: Passages, trail: Trail }
+
+// Drives one leg in every lane, all from the same pose.
+fn drive_lanes(vehicle: Vehicle, start: FinePose, steering_in: fn(Lane) -> Steering) -> Drive {
+  var rigs = [Rig.new()], trails = [[[blank_frames; max_bodies]; leg_steps]], finder = Finder.new()
+  rigs[0].place_all(start)
+  for k in 0..lane_count { rigs[0].steer(k, Arc.of(vehicle, steering_in(k))) }
+  record_leg(vehicle, edit rigs, edit trails)
+  finder.trace(vehicle, rigs[0], trails[0])
+  Drive { vehicle, passages: finder.whole, trail: trails[0] }
+}
+
 test "no step of a leg breaks its passage's bounds" (seed: u32) {
   var rng = random.new(seed)
   vehicle = any_tanker(edit rng)
-  heading = any_offset(edit rng, 1.0).normalize() else point(1.0, 0.0)
-  var start =
-    lined_up(vehicle, any_offset(edit rng, if rng.chance(0.5) { 1400.0 } else { 9.0 }), heading)
-  bend = Arc.of(vehicle, rng.between(-vehicle.lock, vehicle.lock))
-  for _ in 0..rng.below(60) { start = advance(vehicle, start, bend) }
-
-  var rigs = [Rig.new()], trails = [[[blank_frames; max_bodies]; leg_steps]]
-  rigs[0].place_all(start)
-  for k in 0..lane_count {
-    rigs[0].steer(k, Arc.of(vehicle, vehicle.lock * (k - 8).pow(3) / 512))
-  }
-
-  record_leg(vehicle, edit rigs, edit trails)
-
-  var finder = Finder.new()
-  finder.trace(vehicle, rigs[0], trails[0])
+  (bend, steps) = (rng.between(-vehicle.lock, vehicle.lock), rng.below(60))
+  start = any_bent_pose(vehicle, bend, steps, edit rng)
+  drive = drive_lanes(vehicle, start, k => vehicle.lock * (k - 8).pow(3) / 512)
   target =
     motion.hose_outlet(vehicle, rounded(start)) + any_offset(edit rng, vehicle.hose.length + 2.0)
   (folding, arriving) =
-    (could_fold(vehicle, finder.whole), could_arrive(vehicle, finder.whole, target))
+    (could_fold(vehicle, drive.passages), could_arrive(vehicle, drive.passages, target))
   for i, body in vehicle.bodies {
     corner = outline(body, start[i].rounded()).corners()[rng.below(4)] + any_offset(edit rng, 2.0)
     segment = Segment.between(
       corner,
       corner + any_offset(edit rng, if rng.chance(0.3) { 50.0 } else { 1.0 }),
     )
-    for k, bound in finder.whole[i].bounds(body, segment) {
-      for poses in trails[0] {
-        pose: Pose = [poses[0].lane(k), poses[1].lane(k), poses[2].lane(k)]
+    for k, bound in drive.passages[i].bounds(body, segment) {
+      for poses in drive.trail {
+        pose = pose_in(poses, k)
         expect bound < -min(body.half_width, body.half_length)
           or bound <= geometry.clearance(outline(body, pose[i]), segment)
-        expect (folding >> k) & 1 == 1 or not is_jackknifed(vehicle, pose)
-        expect (arriving >> k) & 1 == 1 or not hose_is_long_enough(vehicle, pose, target)
+        expect has_lane(folding, k) or not is_jackknifed(vehicle, pose)
+        expect has_lane(arriving, k) or not hose_is_long_enough(vehicle, pose, target)
       }
     }
   }
@@ -59,28 +74,14 @@ test "no step of a leg breaks its passage's bounds" (seed: u32) {
 
 // The tests from here on put each obstacle just where one part of a bound is all that finds it.
 
-type Drive { vehicle: Vehicle, passages: Passages, trail: Trail }
-
 // Any vehicle from a bent pose. The lanes fan out widely, or hardly at all.
 fn any_drive(edit rng: random.Rng) -> Drive {
   vehicle = if rng.chance(0.5) { any_tanker(edit rng) } else { samples.tanker(:drawbar) }
-  heading = any_offset(edit rng, 1.0).normalize() else point(1.0, 0.0)
-  var start =
-    lined_up(vehicle, any_offset(edit rng, if rng.chance(0.5) { 1400.0 } else { 9.0 }), heading)
-  bend = Arc.of(vehicle, rng.between(-vehicle.lock, vehicle.lock) * rng.below(3) / 2)
-  for _ in 0..rng.below(100) { start = advance(vehicle, start, bend) }
-
-  var rigs = [Rig.new()], trails = [[[blank_frames; max_bodies]; leg_steps]], finder = Finder.new()
+  (bend, steps) = (rng.between(-vehicle.lock, vehicle.lock) * rng.below(3) / 2, rng.below(100))
+  start = any_bent_pose(vehicle, bend, steps, edit rng)
   width = vehicle.lock >> rng.below(8)
   middle = rng.between(width - vehicle.lock, vehicle.lock - width) * rng.below(3) / 2
-  rigs[0].place_all(start)
-  for k in 0..lane_count {
-    rigs[0].steer(k, Arc.of(vehicle, middle + width * (k - 8) / 8))
-  }
-
-  record_leg(vehicle, edit rigs, edit trails)
-  finder.trace(vehicle, rigs[0], trails[0])
-  Drive { vehicle, passages: finder.whole, trail: trails[0] }
+  drive_lanes(vehicle, start, k => middle + width * (k - 8) / 8)
 }
 
 // Where a point of a rectangle is, in F64. The frame's axle is the rectangle's centre.
@@ -191,14 +192,14 @@ test "a fold or an arrival that only just happens is allowed for" (seed: u32) {
   var rng = random.new(seed)
   drive = any_drive(edit rng)
   for k in 0..lane_count {
-    poses: List<Pose> = drive.trail.map(row => [row[0].lane(k), row[1].lane(k), row[2].lane(k)])
+    poses: List<Pose> = drive.trail.map(row => pose_in(row, k))
     for i in 1..drive.vehicle.bodies.size {
       var stiff = copy drive.vehicle
       for edit body in stiff.bodies { body.fold_cosine = -2.0 }
       sharpest = poses.map(pose => pose[i - 1].heading.dot(pose[i].heading)).min()
         else panic("a leg has steps")
       stiff.bodies[i].fold_cosine = sharpest + 1e-7
-      expect rows.has_lane(could_fold(stiff, drive.passages), k)
+      expect has_lane(could_fold(stiff, drive.passages), k)
     }
 
     // The target is abreast of the outlet's track, on either side.
@@ -214,7 +215,7 @@ test "a fold or an arrival that only just happens is allowed for" (seed: u32) {
         side * drive.vehicle.hose.length,
       )
       if not poses.any(pose => hose_is_long_enough(drive.vehicle, pose, target)) { continue }
-      expect rows.has_lane(could_arrive(drive.vehicle, drive.passages, target), k)
+      expect has_lane(could_arrive(drive.vehicle, drive.passages, target), k)
     }
   }
 }
@@ -299,12 +300,8 @@ test "passages that share their ends have the bounds that each has alone" (seed:
 
 // Returns the first body's passage and trail, when each lane steers a little more than the last.
 fn fan(course: Course, start: FinePose, steering: Int) -> (Passage, Trail) {
-  var rigs = [Rig.new()], trails = [[[blank_frames; max_bodies]; leg_steps]], finder = Finder.new()
-  rigs[0].place_all(start)
-  for k in 0..lane_count { rigs[0].steer(k, course.arc(steering + 4 * k)) }
-  record_leg(course.vehicle, edit rigs, edit trails)
-  finder.trace(course.vehicle, rigs[0], trails[0])
-  (finder.whole[0], trails[0])
+  drive = drive_lanes(course.vehicle, start, k => steering + 4 * k)
+  (drive.passages[0], drive.trail)
 }
 
 test "a corridor only clears lanes that keep their distance" (seed: u32) {
