@@ -32,12 +32,12 @@ test "a tanker is inside an exit only if every corner of every body is" {
   expect exit_at_the_start("exit a: {west},-2 {east},-2 {east},{north} {west},{north}") is none
 }
 
-test "only the corners count, so a notch may come between them" {
+test "only the corners have to be inside an exit, so a notch may come between them" {
   expect exit_at_the_start("exit a: -15,-2 1,-2 1,2 -8,2 -9,-1 -10,2 -15,2") == "a"
   expect exit_at_the_start("exit a: -15,-2 1,-2 1,2 -13,2 -14.3,1 -15,2") is none
 }
 
-test "two outlines don't add up to one, even if they share a name" {
+test "two exits' outlines don't add up to one, even if they share a name" {
   expect exit_at_the_start("exit a: -15,-2 -2,-2 -2,2 -15,2\nexit a: -7,-2 1,-2 1,2 -7,2") is none
 }
 

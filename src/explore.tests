@@ -7,9 +7,9 @@ fn explored(course: Course, budget: Int = 200) -> Route {
   Route.drive(course, tree.plan(found))
 }
 
-test "it finds a way through a gate" { expect explored(lane(gate(3.0))).verdict == :passes }
+test "exploring finds a way through a gate" { expect explored(lane(gate(3.0))).verdict == :passes }
 
-test "it steers round a post in the open, and keeps well clear" {
+test "exploring steers round a post in the open, and keeps well clear" {
   route = explored(field(:rigid, "collect: 14,0\npost: 7,0 radius 0.2"), 2000)
   expect route.verdict == :passes and route.tightest.metres >= 1.0
 }

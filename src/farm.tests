@@ -6,7 +6,7 @@ const hillside: Str = embed "../examples/hillside.farm"
 const markers = "start: 0,0 bearing 90\ncollect: 5,0\n"
 const square = "edge: -9,-9 9,-9 9,9 -9,9 -9,-9\n"
 
-test "a drawing with every kind of shape" {
+test "a drawing with every kind of shape is read" {
   farm = parse(hillside)
   expect farm.names.size == 12 and farm.barriers.size == 36
   expect farm.collection_point == point(65.0, 55.0)

@@ -45,7 +45,7 @@ test "no plan is driven on through a fence" {
   expect children(edit tree, course, [straight_on(nosed_in[0])]).is_empty()
 }
 
-test "nor is a truck that's shorter than it's wide" {
+test "a truck that's shorter than it's wide isn't driven on through a fence" {
   stubby =
     vehicle.parse("truck: wheelbase 1 front 0 rear 0 width 5 lock 9\nhose: length 1 back 0 left 0")
   course = with_vehicle(field(:rigid, "collect: 40,0\nfence: 0.5,-9 0.5,9"), stubby)
@@ -59,7 +59,7 @@ test "the lanes' angles stay in their range" (seed: u32, a: Steering, b: Steerin
   expect steerings[0] == a and steerings.all(steering => min(a, b) <= steering <= max(a, b))
 }
 
-test "pruning keeps one plan, and can be grown from" {
+test "a pruned tree keeps one plan, and can be grown from" {
   course = field(:rigid, "collect: 40,0")
   var tree = Tree.new(course, false), branch = Branch.root(course), plan = Plan()
   for steering in [30, -20, 10].first_items(each(0, 1, 3)) {

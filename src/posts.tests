@@ -55,7 +55,7 @@ test "a position has two decimals if none with one is near enough" {
   expect positions_on(circle(), "post: -5,4.55 radius 3.25", 0.25) == ["-5.00,4.76"]
 }
 
-test "if none with two is either, the listed move is raised to reach it, and the list stays in order" {
+test "if no position is near enough, the listed move is raised, and the list stays in order" {
   course = field(:rigid, "collect: -40,0\npost: -5,4.55 radius 3.265\npost: -5,12 radius 0.1")
   [tank, other] =
     pinches(course, Route.drive(course, circle()), 0.25) else panic("expected two places")

@@ -36,7 +36,7 @@ test widening_for {
   -0.1, 0.25  => "0.36 m"  // As an F32, this gap is a hair deeper than 0.1 m.
 }
 
-test "a passing path's summary" {
+test "a passing path's summary gives its length, steering, stop and clearance" {
   course = field(:rigid, "collect: 7.98,0\npost stump: 2,2 radius 0.245")
   expect summary(course, Route.drive(course, [0, 0, 0])) == """
     PASS: this path keeps clear all the way, and stops within hose reach.
@@ -61,7 +61,7 @@ test "a path that strikes or falls short is never called a pass, or a proof" {
   expect short.contains("came nearest is 2.0 m long.\nIt steers up to 1.5 degrees")
 }
 
-test "a whole visit's summary, with the outlet's distance at the stop" {
+test "a whole visit's summary gives both ways, and the outlet's distance at the stop" {
   // At the exit the hose is long enough again, but the shed blocks it.
   shed = "building shed: 7.5,1.505 7.9,1.6 7.9,1.7 7.5,1.7"
   course = field(:rigid, "collect: 7.22,2.5\n{shed}\n{exit_from(2.98)}")
@@ -183,6 +183,6 @@ test "a printed length reads back as the same length" (centimetres: Centimetres)
   expect in_metres(centimetres).strip_suffix(" m")?.to_float() == F64(centimetres) / 100.0
 }
 
-test "so does a distance along the path" (steps: u16) {
+test "a printed distance along the path reads back as the same distance" (steps: u16) {
   expect driven(steps).strip_suffix(" m")?.to_float() == F64(steps) / 20.0
 }

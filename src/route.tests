@@ -49,7 +49,7 @@ fn with_a_way_out(drawing: Str) -> Course {
   field(:rigid, "collect: 7.98,0\n{exit_from(2.98)}\n{drawing}")
 }
 
-test "with an exit, it drives on from the stop to the first step where it's out" {
+test "with an exit, a route drives on from the stop to the first step where it's out" {
   route = Route.drive(with_a_way_out(""), straight(9))
   expect route.verdict == :passes and route.stop == 100 and route.exit == 0
   expect route.way_in().size == 101 and route.way_out().size == 80
@@ -67,7 +67,7 @@ test "a touch on the way out stops a pass, even at the last step" {
   expect route.verdict == :strikes and route.tightest.step == 180
 }
 
-test "so does a jackknife on the way out" {
+test "a jackknife on the way out stops a pass" {
   course = field(:semi, "collect: -10,0\n{exit_from(-8.0)}")
   plan: Plan = [400] + straight(9)
   expect Route.drive(course, plan).verdict == :passes
@@ -212,13 +212,15 @@ fn wild_plan(tanker: vehicle.Vehicle, edit rng: random.Rng) -> Plan {
   plan
 }
 
-test "so is every corner of any vehicle" (seed: u32) {
+test "every corner of any vehicle is within 1 mm of where a hard-steered plan really takes it" (
+  seed: u32,
+) {
   var rng = random.new(seed)
   tanker = samples.any_tanker(edit rng)
   expect drift(tanker, rng.below(360), wild_plan(tanker, edit rng)) < 0.001
 }
 
-test "and of the oddest" {
+test "with dimensions at the ends of their ranges, every corner is within 1 mm of exact driving" {
   var rng = random.new(each(0..5))
   rest = "front 20 rear 20 width 5"
   tanker = vehicle.parse("""

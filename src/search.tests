@@ -116,7 +116,7 @@ test "no way in is claimed where there's only one that strikes, or none" {
   expect found.best.verdict == verdict and not found.has_way_in
 }
 
-test "it turns round in an open field, and leaves the way that it came" {
+test "the best path turns round in an open field, and leaves the way that it came" {
   set_time_limit(120s)
   course = field(:rigid, "collect: 12,0\n{samples.exit_from(-60.0, 1.0)}")
   best = search(course, Settings { budget: 20_000, cells: 1 }).best

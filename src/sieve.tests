@@ -62,12 +62,12 @@ test "the sieve keeps what the plain version does, in a rough lane" (kind: Kind,
   compare_in_any_lane(tanker(kind), edit rng)
 }
 
-test "it does so for any vehicle" (seed: u32) {
+test "the sieve keeps what the plain version does, for any vehicle" (seed: u32) {
   var rng = random.new(seed)
   compare_in_any_lane(any_tanker(edit rng), edit rng)
 }
 
-test "it's used for each layer until a child could arrive" {
+test "the sieve is used for each layer until a child could arrive" {
   (target, layers) = each((40, 3), (8, 2), (4, 0))
   var rng = random.new(1)
   course = samples.field(:rigid, "collect: {target},0\nfence: -9,1.9 19,1.9")
@@ -75,33 +75,33 @@ test "it's used for each layer until a child could arrive" {
 }
 
 // The bounds leave many children's fitness in doubt, so each cell's first has to be measured.
-test "it keeps the cells in order when children only just beat the winner" {
+test "the sieve keeps the cells in order when children only just beat the winner" {
   var rng = random.new(each(1, 2, 3))
   course = samples.field(:semi, "collect: 40,0\nfence: -1,1.8 9,1.8\nfence: -1,-1.8 9,-1.8")
   expect compare(course, 0.25, Standing { tightest: 0.4, strain: 20.0 }, edit rng, cells: 2) == 3
 }
 
-test "it drops the children that jackknife" {
+test "the sieve drops the children that jackknife" {
   var rng = random.new(each(1, 2, 3))
   course = with_vehicle(samples.field(:semi, "collect: 40,0"), stiff_semi(2))
   expect compare(course, 0.5, Standing { tightest: 0.1, strain: 99.0 }, edit rng, cells: 2) == 3
 }
 
-test "after the stop, it's used until a child could get out" {
+test "after the stop, the sieve is used until a child could get out" {
   (west, layers) = each((40.0, 3), (1.0, 2), (-2.0, 0))
   var rng = random.new(1)
   course = samples.field(:rigid, "collect: 1,0\nfence: -9,1.9 19,1.9\n{samples.exit_from(west)}")
   expect compare(course, 0.25, Standing { tightest: -0.5, strain: 999.0 }, edit rng) == layers
 }
 
-test "it isn't used while only some of the plans have stopped" {
+test "the sieve isn't used while only some of the plans have stopped" {
   // The hose reaches just those that steer left in the first leg.
   var rng = random.new(1)
   course = samples.field(:rigid, "collect: 0.2,3.01\n{samples.exit_from(40.0)}")
   expect compare(course, 2.0, Standing { tightest: -0.5, strain: 999.0 }, edit rng, cells: 2) == 0
 }
 
-test "it keeps what the plain version does on the way out" (kind: Kind, seed: u32) {
+test "the sieve keeps what the plain version does on the way out" (kind: Kind, seed: u32) {
   var rng = random.new(seed)
   exit = samples.exit_from(F64(rng.between(-15, 9)))
   drawing =

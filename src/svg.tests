@@ -20,7 +20,7 @@ test "a name can't put markup in the picture" {
   expect picture.contains("&lt;script&gt; &amp; co") and not picture.contains("<script>")
 }
 
-test "it shows the exits, the tanker at the stop, and the way out in its own colour" {
+test "the picture shows the exits, the tanker at the stop, and the way out in its own colour" {
   // The far exit makes the view 40 m wide, from 11 m west of the start, so a metre is 25 pixels.
   exits = "exit near: 2.98,-4 12,-4 12,4 2.98,4\nexit far: 24,-4 90,-4 90,4 24,4"
   course = field(:rigid, "collect: 7.98,0\n{exits}")

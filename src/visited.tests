@@ -1,6 +1,6 @@
 import random
 
-test "it agrees with a Map, as it grows" (seed: u32) {
+test "the table of grades agrees with a Map, as it grows" (seed: u32) {
   var rng = random.new(seed), grades = Grades.new(), model = Map<u64, Int>()
   for _ in 0..3000 {
     (cell, grade) = (u64(rng.below(64)) << rng.below(54), rng.below(31))

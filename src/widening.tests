@@ -208,7 +208,7 @@ test "a place that's passed twice is listed once, with the ways that lack the ma
   expect found.size <= 1 or course.farm.shapes[0].kind is :fence
 }
 
-test "moving it as listed leaves the margin both ways" (seed: u32) {
+test "moving a place that's passed twice as listed leaves the margin both ways" (seed: u32) {
   set_time_limit(120s)
   var rng = random.new(seed)
   course = passed_twice(edit rng)
@@ -243,7 +243,7 @@ test "an obstacle that lacks the margin on two opposite sides is listed for each
   expect in_strip(0.69, pillar, 0.25) == [(:way_in, 16), (:way_out, 11)]
 }
 
-test "one that's too thin to cut back is moved clear of the whole path" {
+test "an obstacle that's too thin to cut back is moved clear of the whole path" {
   // The far side of the way out is at y = 3.475.
   expect in_strip(0.69, "building: 0,-0.2 0.6,-0.2 0.6,0.25 0,0.25", 0.4) == [(:both, 408)]
 }
@@ -282,13 +282,19 @@ test "between two ways, each side is cut back just enough, or else it all moves 
   check_between_ways(seed, [0.0, 0.05, 0.1, 0.25, 0.4, 1.0])
 }
 
-test "cases that it has drawn before" {
-  check_between_ways(2421351792)  // A fence slants gently from one way to the other.
-  check_between_ways(3145751)     // Part of a wall lacks only a hair.
-  check_between_ways(5664)        // A corner sweeps past the tip that it strikes.
+test "a fence that slants gently from one way to the other gets the right moves" {
+  check_between_ways(2421351792)
 }
 
-test "a small margin needs only a small move" {
+test "a wall between two ways gets the right moves when part of it lacks only a hair" {
+  check_between_ways(3145751)
+}
+
+test "a tip between two ways gets the right move when a corner strikes it and sweeps past" {
+  check_between_ways(5664)
+}
+
+test "with a small margin, a post between two ways needs only a small move" {
   expect in_strip(0.51, "post: 0,-0.05 radius 0.15", 0.1) == [(:way_in, 5)]
   expect in_strip(0.31, "post: 0,-0.05 radius 0.15", 0.0) == [(:way_in, 5)]
 }
