@@ -43,21 +43,17 @@ pub type Course {
 // that was named first in the drawing. Steps count from 1.
 pub data Strike { step: Int, obstacle: Obstacle }
 
-pub type Ending = drives_on | finished | jackknifed
+// How a leg ends, and where. Only one that drives on needs a fine pose. The vector code couldn't
+// give one for the others, since it keeps just the rounded poses from part way through a leg.
+pub type Ending = drives_on(FinePose) | finished(Pose) | jackknifed(Pose)
 
 // Where a leg begins, and whether the hose has reached by then.
 pub data Outset { pose: FinePose, has_stopped: Bool = false }
 
 // A leg goes on through a strike, so that we can learn how much room was missing. It ends early
 // when the visit is finished or a trailer jackknifes. With an exit, the stop may come part way
-// through it. Unless it drives on, its end pose has been rounded.
-pub data Leg {
-  end_pose: FinePose,
-  has_stopped: Bool,
-  ending: Ending,
-  tightest: F32,
-  strike: Strike?,
-}
+// through it.
+pub data Leg { ending: Ending, has_stopped: Bool, tightest: F32, strike: Strike? }
 
 // Fails unless the whole tanker starts on the track, and clear of everything.
 pub fn Course.new(take vehicle: Vehicle, take farm: Farm, ample_clearance: F32) -> Course {

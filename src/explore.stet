@@ -154,7 +154,7 @@ inline fn Frontier.sight(self, course: Course, branch: Branch) -> Sighting? {
     },
   }
 
-  is_wanted = branch.ending is :finished
+  is_wanted = branch.is_finished
     or sighting.clean_distance < @nearest_distance
     or @best_grades.get(sighting.cell) < sighting.grade
   if is_wanted { sighting } else { none }
@@ -194,7 +194,7 @@ fn Frontier.add(edit self, course: Course, sighting: Sighting) {
   claim @is_within_lock(course)
 
   Sighting { branch, cell, grade, clean_distance } = sighting
-  if branch.ending is :finished {
+  if branch.is_finished {
     if @finisher is some(best)
         and (best.grade, best.branch.standing.tightest) >= (grade, branch.standing.tightest) {
       return

@@ -9,7 +9,7 @@ import ./course { Course, Leg, Outset, Strike, leg_steps }
 import ./farm { Obstacle }
 import ./geometry { Point, point }
 import ./hose { Hint, is_blocked }
-import ./motion { Arc, FinePose, after_steps, fine_after, is_jackknifed, rounded, widened }
+import ./motion { Arc, FinePose, after_steps, fine_after, is_jackknifed, rounded }
 import ./passage { could_arrive, could_fold }
 import ./rigs { Rig, record_leg }
 import ./rows {
@@ -231,16 +231,14 @@ inline fn Outcomes.leg(
   }
 
   var leg = Leg {
-    end_pose: onward,
+    ending: :drives_on(onward),
     has_stopped: @stop_step[k] <= @last_step[k],
-    ending: :drives_on,
     tightest: @contacts.tightest[k],
     strike: none,
   }
 
-  if @finish_step[k] == @last_step[k] { leg.ending = :finished }
-  if @fold_step[k] == @last_step[k] { leg.ending = :jackknifed }
-  if leg.ending is not :drives_on {
+  has_folded = @fold_step[k] == @last_step[k]
+  if has_folded or @finish_step[k] == @last_step[k] {
     var end = rounded(onward)
     for i in 0..course.vehicle.bodies.size { end[i] = trail[@last_step[k]][i].lane(k) }
     prove every ceilings: Row {
@@ -257,7 +255,7 @@ inline fn Outcomes.leg(
       }
     }
 
-    leg.end_pose = widened(end)
+    leg.ending = if has_folded { :jackknifed(end) } else { :finished(end) }
   }
 
   if @contacts.strike_step[k] != never_step {

@@ -1,8 +1,7 @@
 import random
-import ./course { Ending }
 import ./motion { lined_up }
 import ./plain
-import ./samples { Kind, behind_a_shed, big_field, course_of, field, tanker, with_vehicle }
+import ./samples { Kind, behind_a_shed, big_field, course_of, end_of, field, tanker, with_vehicle }
 
 fn any_place(edit rng: random.Rng) -> Text {
   "{F64(rng.between(5, 140)) / 10.0},{F64(rng.between(-80, 80)) / 10.0}"
@@ -47,7 +46,7 @@ fn drive_legs(
 
 // With no exit, a finished leg is driven on as if it hadn't stopped.
 fn after(course: Course, leg: Leg) -> Outset {
-  Outset { pose: leg.end_pose, has_stopped: leg.has_stopped and not course.farm.exits.is_empty() }
+  Outset { pose: end_of(leg), has_stopped: leg.has_stopped and not course.farm.exits.is_empty() }
 }
 
 // Compares every lane with the plain version, leg after leg, going on from the lane that `choose`
@@ -76,13 +75,15 @@ test "lanes match through strikes, arrivals and jackknifes" {
     "collect: 7,0\npost a: 1,2 radius 0.2\nfence b: 2,-9 2,-2\npost c: -6,3 radius 0",
   )
   legs = compare(course, 12, () => 14) + compare(course, 9, () => 7)  // full lock, and straight
-  for ending in Ending.all { expect legs.any(leg => leg.ending == ending) }
+  expect legs.any(leg => leg.ending is :drives_on(_))
+  expect legs.any(leg => leg.ending is :finished(_))
+  expect legs.any(leg => leg.ending is :jackknifed(_))
   expect legs.any(leg => leg.strike is none) and legs.any(leg => leg.strike is not none)
 }
 
 test "lanes match when they strike something while the hose is blocked" {
   legs = compare(field(:rigid, "{behind_a_shed}\npost stump: 0.52,0 radius 0"), 1, () => 7)
-  expect legs[7].ending == :finished and legs[7].strike == Strike { step: 11, obstacle: 1 }
+  expect legs[7].ending is :finished(_) and legs[7].strike == Strike { step: 11, obstacle: 1 }
 }
 
 // The hose is long, so that it's blocked for many legs, and often only just reaches a building.
@@ -117,7 +118,7 @@ test "lanes match on the way out, with some in each rig yet to stop" (kind: Kind
   course = field(kind, any_visit(edit rng))
   legs = compare(course, 6, () => rng.between(5, 9))
   trials = rng.sample(legs, lane_count + 5).map(leg => Trial {
-    from: Outset { pose: leg.end_pose, has_stopped: rng.chance(0.5) },
+    from: Outset { pose: end_of(leg), has_stopped: rng.chance(0.5) },
     steering: rng.between(-400, 400),
     ceiling: 1.0,
   })
@@ -130,8 +131,8 @@ test "lanes match on the way out, with some in each rig yet to stop" (kind: Kind
 test "lanes match when they stop, strike and get out in one leg" {
   drawing = "collect: 3.48,0\npost: 1.02,0 radius 0\n{samples.exit_from(-4.52)}"
   leg = compare(field(:rigid, drawing), 1, () => 7)[7]
-  expect leg.ending == :finished and leg.strike == Strike { step: 21, obstacle: 0 }
-  expect leg.end_pose[0].axle.x.is_near(-3.5, 1e-4)
+  expect leg.ending is :finished(_) and leg.strike == Strike { step: 21, obstacle: 0 }
+  expect end_of(leg)[0].axle.x.is_near(-3.5, 1e-4)
 }
 
 test "a tie goes to the first obstacle in the drawing, whichever is looked at first" {
@@ -199,9 +200,8 @@ test "the bounds hold for any vehicle on a cluttered farm" (seed: u32) {
   course = big_field(vehicle, any_drawing(edit rng)) catch _ { return }
   var pose = course.start
   for _ in 0..3 {
-    pose = drive_legs(course, Outset { pose }, spread(vehicle.lock), edit driver)[rng.below(
-      lane_count
-    )].end_pose
+    legs = drive_legs(course, Outset { pose }, spread(vehicle.lock), edit driver)
+    pose = end_of(legs[rng.below(lane_count)])
     claim driver.bounds_hold(course, 0)
   }
 }

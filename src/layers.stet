@@ -89,7 +89,7 @@ pub fn Layer.grow(self, course: Course, edit winner: Branch, edit tree: Tree) ->
 
     for child in batch {
       if not @ranking.prefers(child.standing, winner.standing) { continue }
-      if child.ending is :finished {
+      if child.is_finished {
         winner = child
       } else if @cell_of(course, rounded(child.pose)) is some(cell) {
         edit holder = kept.get_or_insert((child.has_stopped, cell), child)

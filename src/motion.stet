@@ -28,11 +28,12 @@ pub fn FineFrame.rounded(self) -> Frame {
 
 pub fn rounded(pose: FinePose) -> Pose { [pose[0].rounded(), pose[1].rounded(), pose[2].rounded()] }
 
-pub fn Frame.widened(self) -> FineFrame {
+// It only changes the type, and doesn't bring back what was rounded off.
+pub fn Frame.to_fine(self) -> FineFrame {
   FineFrame { axle: @axle.to_f64(), heading: @heading.to_f64() }
 }
 
-pub fn widened(pose: Pose) -> FinePose { [pose[0].widened(), pose[1].widened(), pose[2].widened()] }
+pub fn to_fine(pose: Pose) -> FinePose { [pose[0].to_fine(), pose[1].to_fine(), pose[2].to_fine()] }
 
 // One substep of the truck along a circle, as seen from its own frame.
 pub data Arc { ahead: F64, left: F64, turn_cosine: F64, turn_sine: F64 }

@@ -261,7 +261,7 @@ test "an envelope and a corridor hold a lane that shifts as the first one turns"
   }
 }
 
-fn in_all_lanes(frame: Frame) -> Frames { FineFrames.all(frame.widened()).rounded() }
+fn in_all_lanes(frame: Frame) -> Frames { FineFrames.all(frame.to_fine()).rounded() }
 
 test "a corridor's room has to cover a lane's sag" {
   course = field(:rigid, "collect: 40,0\nfence: -9,1.75 9,1.75")

@@ -3,7 +3,7 @@
 import ./course { Course, Leg, Outset, Strike, leg_steps }
 import ./farm { Obstacle }
 import ./geometry { clearance }
-import ./motion { Pose, advance, fine_after, is_jackknifed, outline, rounded, widened }
+import ./motion { Pose, advance, fine_after, is_jackknifed, outline, rounded }
 import ./strikes {
   ends_rightly, has_stopped_by, hits, must_end, is_first_strike, is_touching, takes_step, touches,
 }
@@ -42,47 +42,41 @@ pub fn drive_leg(course: Course, from: Outset, steering: Steering) -> Leg {
   claim ends_rightly(course, from, course.arc(steering), result)
 
   (vehicle, arc) = (course.vehicle, course.arc(steering))
-  var leg = Leg {
-    end_pose: from.pose,
-    has_stopped: from.has_stopped,
-    ending: :drives_on,
-    tightest: course.ample_clearance,
-    strike: none,
-  }
-
+  var fine = from.pose, has_stopped = from.has_stopped
+  var tightest = course.ample_clearance, strike: Strike? = none
   for step in 1..leg_steps + 1 {
-    invariant identical(leg.end_pose, fine_after(vehicle, from.pose, arc, step - 1))
+    invariant identical(fine, fine_after(vehicle, from.pose, arc, step - 1))
     invariant takes_step(course, from, arc, min(step, leg_steps))
-    invariant leg.ending is :drives_on and (step == 1 or not must_end(course, from, arc, step - 1))
-    invariant leg.has_stopped == has_stopped_by(course, from, arc, step - 1)
-    invariant if leg.strike is some(first) {
+    invariant step == 1 or not must_end(course, from, arc, step - 1)
+    invariant has_stopped == has_stopped_by(course, from, arc, step - 1)
+    invariant if strike is some(first) {
       first.step < step and is_first_strike(course, from, arc, first)
     }
 
-    invariant if leg.strike is none {
+    invariant if strike is none {
       every earlier in 1..step {
         every other: Obstacle { not hits(course, from, arc, earlier, other) }
       }
     }
 
-    leg.end_pose = advance(vehicle, leg.end_pose, arc)
-    prove identical(leg.end_pose, fine_after(vehicle, from.pose, arc, step))
-    pose = rounded(leg.end_pose)
-    touched = measure(course, pose, edit leg.tightest)
-    if leg.strike is none and touched.min() is some(obstacle) {
-      leg.strike = Strike { step, obstacle }
-      prove is_first_strike(course, from, arc, leg.strike)
+    fine = advance(vehicle, fine, arc)
+    prove identical(fine, fine_after(vehicle, from.pose, arc, step))
+    pose = rounded(fine)
+    touched = measure(course, pose, edit tightest)
+    if strike is none and touched.min() is some(obstacle) {
+      strike = Strike { step, obstacle }
+      prove is_first_strike(course, from, arc, strike)
     }
 
-    if course.hose_reaches(pose) { leg.has_stopped = true }
+    if course.hose_reaches(pose) { has_stopped = true }
     if is_jackknifed(vehicle, pose) {
-      return Leg { ..leg, end_pose: widened(pose), ending: :jackknifed }
+      return Leg { ending: :jackknifed(pose), has_stopped, tightest, strike }
     }
 
-    if leg.has_stopped and course.can_end_at(pose) {
-      return Leg { ..leg, end_pose: widened(pose), ending: :finished }
+    if has_stopped and course.can_end_at(pose) {
+      return Leg { ending: :finished(pose), has_stopped, tightest, strike }
     }
   }
 
-  leg
+  Leg { ending: :drives_on(fine), has_stopped, tightest, strike }
 }

@@ -1,4 +1,4 @@
-import ./samples { behind_a_shed, exit_from, field }
+import ./samples { behind_a_shed, end_of, exit_from, field }
 
 fn first_leg(drawing: Str, has_stopped: Bool = false) -> Leg {
   course = field(:rigid, drawing)
@@ -7,8 +7,8 @@ fn first_leg(drawing: Str, has_stopped: Bool = false) -> Leg {
 
 test "a clear leg goes 2 m, and reports its tightest clearance up to an ample one" {
   leg = first_leg("collect: 40,0\npost: 1,1.75 radius 0.1")
-  expect leg.ending == :drives_on and leg.strike is none
-  expect leg.end_pose[0].axle.x.is_near(-3.0, 1e-4) and leg.tightest.is_near(0.4, 1e-4)
+  expect leg.ending is :drives_on(_) and leg.strike is none
+  expect end_of(leg)[0].axle.x.is_near(-3.0, 1e-4) and leg.tightest.is_near(0.4, 1e-4)
   expect first_leg("collect: 40,0").tightest == 1.0
 }
 
@@ -25,31 +25,31 @@ test "of two obstacles that are struck in one step, the first in the drawing is 
 
 test "a leg stops as soon as the hose reaches, short of what lies beyond" {
   leg = first_leg("collect: 3.98,0\nfence: 1.5,-5 1.5,5")
-  expect leg.ending == :finished and leg.strike is none and leg.tightest.is_near(0.5, 1e-4)
+  expect leg.ending is :finished(_) and leg.strike is none and leg.tightest.is_near(0.5, 1e-4)
 }
 
 test "a leg drives on while the hose is blocked, and is blamed for what it strikes then" {
   leg = first_leg("{behind_a_shed}\npost stump: 0.52,0 radius 0")
-  expect leg.ending == :finished and leg.end_pose[0].axle.x.is_near(-3.95, 1e-4)
+  expect leg.ending is :finished(_) and end_of(leg)[0].axle.x.is_near(-3.95, 1e-4)
   expect leg.strike == Strike { step: 11, obstacle: 1 }
 }
 
 test "with an exit, a leg drives on through the stop, and is blamed for what it strikes then" {
   leg = first_leg("collect: 3.98,0\nfence: 1.52,-5 1.52,5\n{exit_from(9.0)}")
-  expect leg.ending == :drives_on
+  expect leg.ending is :drives_on(_)
     and leg.has_stopped
     and leg.strike == Strike { step: 31, obstacle: 0 }
 }
 
 test "a leg ends in an exit only at the stop or after it" {
   exit = exit_from(-5.52)  // The truck is inside it after 0.5 m.
-  expect first_leg("collect: 40,0\n{exit}").ending == :drives_on
+  expect first_leg("collect: 40,0\n{exit}").ending is :drives_on(_)
   (leg, metres) = each(
     (first_leg("collect: 40,0\n{exit}", true), 0.5),
     (first_leg("collect: 3.18,0\n{exit}"), 0.5),
     (first_leg("collect: 3.98,0\n{exit}"), 1.0),
   )
-  expect leg.ending == :finished and F64(leg.end_pose[0].axle.x).is_near(metres - 5.0, 1e-4)
+  expect leg.ending is :finished(_) and F64(end_of(leg)[0].axle.x).is_near(metres - 5.0, 1e-4)
 }
 
 test "the trailer flattens a post that the truck has cleared" {
@@ -58,7 +58,7 @@ test "the trailer flattens a post that the truck has cleared" {
     var pose = course.start, strikes = 0
     for _ in 0..12 {
       leg = drive_leg(course, Outset { pose }, 250)
-      pose = leg.end_pose
+      pose = end_of(leg)
       if leg.strike is not none { strikes += 1 }
     }
 

@@ -5,11 +5,11 @@ part specs/plans
 import masks
 import parallel
 import random
-import ./course { Course, Ending, Leg, Outset }
+import ./course { Course, Leg, Outset }
 import ./farm { Obstacle }
 import ./ranking { Standing }
 import ./lanes { Driver, Trial }
-import ./motion { FinePose, rounded }
+import ./motion { FinePose, rounded, to_fine }
 import ./plain
 import ./route { Plan, tightest_in }
 import ./rows { Lane, Lanes, lane_count }
@@ -27,7 +27,7 @@ pub data Branch {
   parent: u32 = 0,    // its plan before its last leg, in the tree's links
   steering: i16 = 0,  // in that leg
   has_stopped: Bool = false,
-  ending: Ending = :drives_on,
+  is_finished: Bool = false,  // If so, it's never driven on, and its pose has been rounded.
 }
 
 // The first lane's angle, and the range that the others are spread over.
@@ -98,7 +98,7 @@ pub fn Branch.root(course: Course) -> Branch {
   Branch {
     pose: course.start,
     has_stopped,
-    ending: if has_stopped and course.can_end_at(start) { :finished } else { :drives_on },
+    is_finished: has_stopped and course.can_end_at(start),
     standing: Standing { tightest },
     leg_clearance: tightest,
   }
@@ -121,20 +121,27 @@ pub inline fn Branch.extended(
   }
 
   claim if result is some(child) {
-    identical(child.pose, leg.end_pose)
+    (if leg.ending is :drives_on(end) { identical(child.pose, end) })
+      and (if leg.ending is :finished(end) { identical(child.pose, to_fine(end)) })
       and child.has_stopped == leg.has_stopped
       and child.steering == steering
   }
 
-  if leg.ending is :jackknifed or leg.tightest < -course.deepest_overlap { return none }
+  if leg.tightest < -course.deepest_overlap { return none }
+  pose = match leg.ending {
+    :drives_on(end) => end
+    :finished(end) => to_fine(end)
+    :jackknifed(_) => return none
+  }
+
   Branch {
-    pose: leg.end_pose,
+    pose,
     standing: @standing.after(course, leg.tightest, F32(steering - @steering)),
     legs: @legs + 1,
     parent,
     steering: i16(steering),
     has_stopped: leg.has_stopped,
-    ending: leg.ending,
+    is_finished: leg.ending is :finished(_),
     leg_clearance: leg.tightest,
   }
 }
@@ -356,7 +363,7 @@ pub fn Tree.prune(edit self, branch: Branch) -> Branch {
   proved require -@lock <= branch.steering <= @lock
 
   claim -@lock <= result.steering <= @lock
-  claim result.ending == branch.ending and identical(result.standing, branch.standing)
+  claim result.is_finished == branch.is_finished and identical(result.standing, branch.standing)
 
   plan = @plan(branch)
   @links.clear()

@@ -135,11 +135,11 @@ pub fn refine(
   edit tree: Tree,
   edit rng: random.Rng,
 ) -> Branch {
-  require found.ending is :finished
+  require found.is_finished
   proved require tree.is_for(course) and found.is_within_lock(course)
 
   claim result.is_within_lock(course)
-  claim result.ending is :finished
+  claim result.is_finished
 
   // A plan that passes is never traded for one that doesn't.
   claim if found.standing.is_clean() { result.standing.is_clean() }

@@ -1,7 +1,7 @@
 import random
 import ./course { Outset }
 import ./plain
-import ./samples { behind_a_shed, course_of, exit_from, field, stiff_semi, with_vehicle }
+import ./samples { behind_a_shed, course_of, end_of, exit_from, field, stiff_semi, with_vehicle }
 import ./textbook { Link, Place, Train }
 import ./vehicle
 
@@ -204,9 +204,9 @@ fn wild_plan(tanker: vehicle.Vehicle, edit rng: random.Rng) -> Plan {
       tanker.lock,
     )
     leg = plain.drive_leg(course, from, steering)
-    if leg.ending is :jackknifed { continue }
+    if leg.ending is :jackknifed(_) { continue }
     plan.push(steering)
-    from.pose = leg.end_pose
+    from.pose = end_of(leg)
   }
 
   plan

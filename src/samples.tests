@@ -1,8 +1,9 @@
 // Vehicles and farms that several modules' tests use.
 import math { pi }
 import random
-import ./course { Course }
+import ./course { Course, Leg }
 import ./farm { Farm }
+import ./motion { FinePose, to_fine }
 import ./route { Route }
 import ./textbook { Place }
 import ./vehicle { Vehicle }
@@ -80,6 +81,14 @@ pub fn roadside_text(start: Str, collect: Str, drawing: Str) -> Text {
 // The rigid tanker's hose is long enough from the start, but the shed blocks it for the first 1.02
 // m.
 pub const behind_a_shed = "collect: 1.02,2.7\nbuilding shed: -3,1.8 1.02,1.8 1.02,2 -3,2"
+
+// Where a leg ends. Some tests drive on from there even if it has finished or jackknifed.
+pub fn end_of(leg: Leg) -> FinePose {
+  match leg.ending {
+    :drives_on(pose) => pose
+    :finished(pose) | :jackknifed(pose) => to_fine(pose)
+  }
+}
 
 // An exit across the whole field, between two eastings.
 pub fn exit_from(west: F64, east: F64 = 60.0, name: Str = "east road") -> Text {

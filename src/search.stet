@@ -26,7 +26,7 @@ pub data Settings {
 pub data Findings { best: Route, tally: Tally, has_way_in: Bool }
 
 fn is_preferred(course: Course, a: Branch, b: Branch) -> Bool {
-  match (a.ending is :finished, b.ending is :finished) {
+  match (a.is_finished, b.is_finished) {
     (true, true) => is_better(course, a, b)
     (false, false) => distance_left(course, a) < distance_left(course, b)
     (has_finished, _) => has_finished
@@ -43,7 +43,7 @@ fn attempt(course: Course, way_in: Plan, settings: Settings, number: Int) -> Att
   var tree = Tree.new(course, settings.is_cross_checked), rng = random.new(number)
   var found =
     explore(course, way_in, F32(number).cbrt(), settings.budget * number, edit tree, edit rng)
-  if found.ending is :finished {
+  if found.is_finished {
     found = refine(course, found, settings.cells + number / 2, edit tree, edit rng)
   }
 

@@ -2,7 +2,7 @@
 import ./course { Course, Leg, Outset, Strike, leg_steps }
 import ./farm { Barrier, Obstacle }
 import ./geometry { clearance }
-import ./motion { Arc, Pose, after_steps, fine_after, is_jackknifed, outline, widened }
+import ./motion { Arc, Pose, after_steps, fine_after, is_jackknifed, outline }
 import ./vehicle { Steering }
 
 pub spec fn is_touching(course: Course, pose: Pose, body: Size, barrier: Barrier) -> Bool {
@@ -66,19 +66,16 @@ pub spec fn blames(course: Course, from: Outset, steering: Steering, obstacle: O
 pub spec fn ends_rightly(course: Course, from: Outset, arc: Arc, leg: Leg) -> Bool {
   any step in 1..=leg_steps {
     takes_step(course, from, arc, step)
-      and identical(
-        leg.end_pose,
-        if leg.ending is :drives_on {
-          fine_after(course.vehicle, from.pose, arc, step)
-        } else {
-          widened(after_steps(course.vehicle, from.pose, arc, step))
-        },
-      )
-      and (leg.ending is :jackknifed)
+      and match leg.ending {
+        :drives_on(pose) => identical(pose, fine_after(course.vehicle, from.pose, arc, step))
+        :finished(pose) | :jackknifed(pose) =>
+          identical(pose, after_steps(course.vehicle, from.pose, arc, step))
+      }
+      and (leg.ending is :jackknifed(_))
         == is_jackknifed(course.vehicle, after_steps(course.vehicle, from.pose, arc, step))
       and leg.has_stopped == has_stopped_by(course, from, arc, step)
-      and (leg.ending is not :drives_on) == must_end(course, from, arc, step)
-      and (step == leg_steps or leg.ending is not :drives_on)
+      and (leg.ending is not :drives_on(_)) == must_end(course, from, arc, step)
+      and (step == leg_steps or leg.ending is not :drives_on(_))
   }
 }
 

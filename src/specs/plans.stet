@@ -66,6 +66,5 @@ pub spec fn are_chosen<T: Plain>(course: Course, answers: [T], choose: fn(Branch
 
 // It has finished if the other has, and it's clean if the other is.
 pub spec fn Branch.is_no_worse(self, other: Branch) -> Bool {
-  (if other.ending is :finished { @ending is :finished })
-    and if other.standing.is_clean() { @standing.is_clean() }
+  (if other.is_finished { @is_finished }) and if other.standing.is_clean() { @standing.is_clean() }
 }
