@@ -93,6 +93,9 @@ pub fn Course.with_ample_clearance(self, ample_clearance: F32) -> Course {
   Course { ..self, ample_clearance }
 }
 
+// With an exit, a visit goes on from the stop until it's out. With none, it ends at the stop.
+pub fn Course.needs_way_out(self) -> Bool { not @farm.exits.is_empty() }
+
 pub fn Course.without_exits(self) -> Course { Course { ..self, farm: Farm { ..@farm, exits: [] } } }
 
 pub fn Course.arc(self, steering: Steering) -> Arc {
@@ -140,9 +143,9 @@ pub fn Course.exit_around(self, pose: Pose) -> Size? {
   @farm.exits.find_where(exit => exit.holds(@vehicle, pose))
 }
 
-// Says whether a path ends here, once it has stopped. With no exit, it ends at the stop.
+// Says whether a path ends here, once it has stopped.
 pub fn Course.can_end_at(self, pose: Pose) -> Bool {
-  @farm.exits.is_empty() or @exit_around(pose) is not none
+  not @needs_way_out() or @exit_around(pose) is not none
 }
 
 // A quick look, which is false only if the path can't end within a leg of this pose.
@@ -152,7 +155,7 @@ pub fn Course.could_end_near(self, pose: Pose) -> Bool {
   truck = @vehicle.bodies[0]
   to_corner = point(truck.half_length - truck.centre_ahead, truck.half_width).length()
   reach = (leg_steps + 1) * step_length + to_corner
-  @farm.exits.is_empty() or @farm.exits.any(exit => exit.is_within(reach, pose[0].axle))
+  not @needs_way_out() or @farm.exits.any(exit => exit.is_within(reach, pose[0].axle))
 }
 
 fn deepest_overlap(vehicle: Vehicle) -> F32 {

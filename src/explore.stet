@@ -85,15 +85,16 @@ pub proof fn clean_plans_go_first(course: Course, clean: F32, struck: F32) {
   claim grade_of(course, clean) > grade_of(course, struck)
 }
 
-// The distance to the collection point, which is 0 once the tanker has stopped.
-pub fn distance_left(course: Course, branch: Branch) -> F32 {
+// The straight line from the outlet to the collection point. It's 0 once the tanker has stopped.
+pub fn distance_to_collect(course: Course, branch: Branch) -> F32 {
   if branch.has_stopped { return 0.0 }
   (hose_outlet(course.vehicle, rounded(branch.pose)) - course.farm.collection_point).length()
 }
 
-// How far the visit still has to go, roughly.
-fn Frontier.way_left(self, course: Course, branch: Branch) -> F32 {
-  chart = @chart else return distance_left(course, branch)
+// Guesses how many metres the whole visit still has to go. If it ends at the stop, there's no
+// chart, and the guess is the straight line.
+fn Frontier.guess_to_finish(self, course: Course, branch: Branch) -> F32 {
+  chart = @chart else return distance_to_collect(course, branch)
   if branch.has_stopped {
     chart.way_out(course, branch.pose[course.vehicle.bodies.size - 1].rounded().axle)
   } else {
@@ -131,7 +132,7 @@ inline fn with_slot(cell: u64, value: F32, bits: Int) -> u64 {
 fn Frontier.enqueue(edit self, course: Course, slot: Slot) {
   branch = @plans[slot]
   driven = F32(Int(branch.legs) * leg_steps) * step_length
-  priority = driven + eagerness * @way_left(course, branch)
+  priority = driven + eagerness * @guess_to_finish(course, branch)
   edit queue = if branch.has_stopped { @outbound } else { @inbound }
   queue.push(Waiting { priority, slot }, is_sooner)
 }
@@ -148,7 +149,7 @@ inline fn Frontier.sight(self, course: Course, branch: Branch) -> Sighting? {
     cell: cell_of(course, branch, @fineness),
     grade: u8(min(grade_of(course, branch.leg_clearance), @grade)),
     clean_distance: if branch.standing.is_clean() {
-      distance_left(course, branch)
+      distance_to_collect(course, branch)
     } else {
       F32.infinity()
     },
@@ -319,12 +320,12 @@ pub fn explore(
   claim result.is_within_lock(course)
 
   root = Branch.root(course)
-  chart = if course.farm.exits.is_empty() { none } else { Chart.new(course) }
+  chart = if course.needs_way_out() { Chart.new(course) } else { none }
   var frontier = Frontier {
     fineness,
     chart,
     nearest: root,
-    nearest_distance: distance_left(course, root),
+    nearest_distance: distance_to_collect(course, root),
   }
 
   var sightings = List<List<Sighting>>()

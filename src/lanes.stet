@@ -156,7 +156,7 @@ inline fn arrival_steps(course: Course, trail: Trail) -> StepRow {
   arrived
 }
 
-// Few lanes get near an exit, so they too are looked at one at a time.
+// Few lanes have stopped and are near where they can end, so they too are looked at one at a time.
 fn first_finish(course: Course, trail: Trail, k: Lane, stop: u32) -> u32 {
   claim if is_end_foreseen(course, trail, k) { is_first_finish(course, trail, k, stop, result) }
 
@@ -177,7 +177,6 @@ inline fn finish_steps(course: Course, trail: Trail, stop_step: StepRow) -> Step
     }
   }
 
-  if course.farm.exits.is_empty() { return stop_step }
   var finished = [never_step; lane_count]
   for k in 0..lane_count {
     if stop_step[k] < never_step { finished[k] = first_finish(course, trail, k, stop_step[k]) }

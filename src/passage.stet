@@ -337,7 +337,8 @@ pub inline fn could_fold(vehicle: Vehicle, passages: Passages) -> Lanes {
   lanes
 }
 
-// Returns the lanes in which the hose could reach on the way.
+// Returns the lanes in which the hose could reach on the way. An arrival is always at the stop, and
+// never at an exit.
 pub inline fn could_arrive(vehicle: Vehicle, passages: Passages, target: Point) -> Lanes {
   hose = vehicle.hose
   passage = passages[hose.body]

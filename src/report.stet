@@ -107,7 +107,7 @@ pub fn summary(course: Course, route: Route, has_way_in: Bool = false) -> Text {
     "The best path found runs over obstacles, and is {length} long."
   }
 
-  has_exit = not course.farm.exits.is_empty()
+  has_exit = course.needs_way_out()
   none_out = if has_exit and route.exit is none { "No plan got out.\n" } else { "" }
   """
     {headline(route.verdict, has_exit, has_way_in)}
@@ -152,7 +152,7 @@ fn widening_line(course: Course, number: Int, pinch: Pinch) -> Text {
 
   stretch = if pinch.length() < 1.0 { "" } else { ", along about {pinch.length().to_fixed(0)} m" }
   struck = if pinch.worst.is_struck { " (struck)" } else { "" }
-  ways = if course.farm.exits.is_empty() { "" } else { when(pinch.worst.ways) }
+  ways = if course.needs_way_out() { when(pinch.worst.ways) } else { "" }
   "{"{number}".pad_start(4)}. {advice(course, pinch)}{destination(course, pinch)}{stretch}{struck}{ways}\n"
 }
 

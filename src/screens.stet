@@ -57,7 +57,7 @@ pub type Screen {
   pub readonly candidates: [List<Candidate>; judge_count],  // for each judge
   pub readonly struck: List<Obstacle> = [],  // by children that were clean till now
   pub readonly may_strike: List<Child> = [],  // such children whose strikes are in doubt
-  pub readonly may_arrive: Bool = false,  // at the stop or an exit. If so, the rest is incomplete.
+  pub readonly may_reach_goal: Bool = false,  // If some child could, the rest is incomplete.
 
   // Whether the bounds told the truth about each child. Only tests show that they always do.
   pub readonly bounds_held: ProofOnly<Bool> = proof_only(true),
@@ -302,7 +302,8 @@ inline fn Screen.list_strikes(
   }
 }
 
-// Says whether a child could get to the stop, or to an exit if its parent has stopped.
+// Says whether a child could get to its goal. That's the stop, or an exit if its parent has
+// stopped.
 inline fn could_reach_goal(course: Course, parent: Branch, passages: Passages) -> Bool {
   if parent.has_stopped { return course.could_end_near(rounded(parent.pose)) }
   could_arrive(course.vehicle, passages, course.farm.collection_point) != 0
@@ -319,13 +320,13 @@ inline fn Screen.sort(
 ) {
   proved require i < batch_size
     and are_children(course, brief.layer, parent, batch.firsts[i], batch.rigs[i].lasts)
-  proved require @may_arrive or @has_sorted(course, brief.layer, parent * lane_count)
+  proved require @may_reach_goal or @has_sorted(course, brief.layer, parent * lane_count)
 
-  claim @may_arrive or @has_sorted(course, brief.layer, (parent + 1) * lane_count)
+  claim @may_reach_goal or @has_sorted(course, brief.layer, (parent + 1) * lane_count)
 
   layer = brief.layer
-  if @may_arrive or could_reach_goal(course, layer.branches[parent], batch.passages) {
-    @may_arrive = true
+  if @may_reach_goal or could_reach_goal(course, layer.branches[parent], batch.passages) {
+    @may_reach_goal = true
     return
   }
 
@@ -421,19 +422,19 @@ pub simd fn Screen.run(edit self, course: Course, brief: Brief, from: Size, to: 
   proved require brief.layer.is_within_lock(course)
 
   claim @first_child == from * lane_count
-  claim @may_arrive or @has_sorted(course, brief.layer, to * lane_count)
+  claim @may_reach_goal or @has_sorted(course, brief.layer, to * lane_count)
 
   layer = brief.layer
   for edit list in @candidates { list.clear() }
   @struck.clear()
   @may_strike.clear()
-  @may_arrive = false
+  @may_reach_goal = false
   (@first_child, @bounds_held) = (proof_only(from * lane_count), proof_only(true))
   if from == to { return }
 
   var batch = Batch {}, first = from
-  while first < to and not @may_arrive {
-    invariant first <= to and (@may_arrive or @has_sorted(course, layer, first * lane_count))
+  while first < to and not @may_reach_goal {
+    invariant first <= to and (@may_reach_goal or @has_sorted(course, layer, first * lane_count))
 
     count = min(batch_size, to - first)
     batch.drive(course, layer, first, count)

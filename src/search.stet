@@ -2,7 +2,7 @@
 import parallel
 import random
 import ./course { Course }
-import ./explore { distance_left, explore }
+import ./explore { distance_to_collect, explore }
 import ./farm { Obstacle }
 import ./motion { rounded }
 import ./plans { Branch, Tally, Tree }
@@ -28,7 +28,7 @@ pub data Findings { best: Route, tally: Tally, has_way_in: Bool }
 fn is_preferred(course: Course, a: Branch, b: Branch) -> Bool {
   match (a.is_finished, b.is_finished) {
     (true, true) => is_better(course, a, b)
-    (false, false) => distance_left(course, a) < distance_left(course, b)
+    (false, false) => distance_to_collect(course, a) < distance_to_collect(course, b)
     (has_finished, _) => has_finished
   }
 }
@@ -115,7 +115,7 @@ pub fn search(course: Course, settings: Settings) -> Findings {
 
   inward_course = course.without_exits()
   (inward, inward_tally) = best_attempt(inward_course, [], settings)
-  if course.farm.exits.is_empty() {
+  if not course.needs_way_out() {
     return Findings { has_way_in: inward.verdict is :passes, best: inward, tally: inward_tally }
   }
 

@@ -111,7 +111,7 @@ fn screen_all(edit screens: [Screen], course: Course, brief: Brief) {
   proved require brief.layer.is_within_lock(course)
 
   claim every i, screen in screens {
-    screen.may_arrive or has_its_share(screen, course, brief.layer, i)
+    screen.may_reach_goal or has_its_share(screen, course, brief.layer, i)
   }
 
   count = brief.layer.branches.size
@@ -244,7 +244,7 @@ fn Sieve.sift(
   @scout.ride(course, layer)
   brief = Brief { layer, winner, scout: @scout, judge_of: @judge_of }
   screen_all(edit @screens, course, brief)
-  if @screens.any(screen => screen.may_arrive) { return false }
+  if @screens.any(screen => screen.may_reach_goal) { return false }
 
   tally.plans += layer.branches.size * lane_count
   count_sure(@screens, course, layer, edit tally, edit @may_strike)

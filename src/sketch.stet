@@ -2,7 +2,7 @@
 import ./course { Course }
 import ./farm { Barrier }
 import ./geometry { Point, Rectangle, offset, point }
-import ./motion { hose_outlet, outline }
+import ./motion { Pose, hose_outlet, outline }
 import ./nearby { Bounds }
 import ./places { Pinch }
 import ./route { Route }
@@ -36,6 +36,11 @@ pub fn view(course: Course, route: Route, pinches: [Pinch]) -> Bounds {
   }
 
   shown
+}
+
+// Returns the stop, if the pictures mark it. A path that needs no way out just ends there.
+pub fn marked_stop(course: Course, route: Route) -> Pose? {
+  if course.needs_way_out() and route.stop is not none { route.at_stop() } else { none }
 }
 
 fn Canvas.new(view: Bounds) -> Canvas {
@@ -133,8 +138,8 @@ pub fn draw(course: Course, route: Route, pinches: [Pinch]) -> Text {
   for i, pinch in pinches.first_items(9) { canvas.plot_number(pinch.worst.at, u8(Int('1') + i)) }
 
   var stop_key = ""
-  if not course.farm.exits.is_empty() and route.stop is not none {
-    canvas.plot_beside_marks(hose_outlet(course.vehicle, route.at_stop()), 'H')
+  if marked_stop(course, route) is some(stop) {
+    canvas.plot_beside_marks(hose_outlet(course.vehicle, stop), 'H')
     stop_key = "H the hose's outlet at the stop\n"
   }
 

@@ -120,8 +120,8 @@ fn Page.sweep(self, course: Course, route: Route) -> List<Html> {
   layers
 }
 
-fn Page.stop(self, course: Course, route: Route) -> Html {
-  "<g><title>the tanker at the stop</title><path d='{@tanker(course, route.at_stop())}' fill='white' fill-opacity='0.6' stroke='{hose_colour}' stroke-width='2.5'/></g>\n"
+fn Page.stop(self, course: Course, stop: Pose) -> Html {
+  "<g><title>the tanker at the stop</title><path d='{@tanker(course, stop)}' fill='white' fill-opacity='0.6' stroke='{hose_colour}' stroke-width='2.5'/></g>\n"
 }
 
 // The point of an exit that's nearest to the route's end is always in view, and has its name.
@@ -202,6 +202,12 @@ fn Page.scale_bar(self) -> Html {
     """
 }
 
+fn key(course: Course) -> Text {
+  way_in = "Blue is swept by the truck, and yellow by a trailer only. S is the start, and C the collection point. North is up."
+  way_out = "Pink is swept on the way out. Exits are dashed in green, and the tanker at the stop is outlined in purple."
+  if course.needs_way_out() { "{way_in}\n{way_out}" } else { way_in }
+}
+
 // The caption goes below the map, so that the picture can be passed on without the report.
 pub fn draw(course: Course, route: Route, pinches: [Pinch], caption: Str) -> Text {
   var view = sketch.view(course, route, pinches)
@@ -215,21 +221,15 @@ pub fn draw(course: Course, route: Route, pinches: [Pinch], caption: Str) -> Tex
     map.push(page.obstacle(shape, course.farm.names[shape.obstacle]))
   }
 
-  has_exit = not course.farm.exits.is_empty()
   for exit in course.farm.exits { map.push(page.exit(exit, route)) }
-  if has_exit and route.stop is not none { map.push(page.stop(course, route)) }
+  if sketch.marked_stop(course, route) is some(stop) { map.push(page.stop(course, stop)) }
   map.push(page.hose(course, route))
   map.push(page.badge(point(0.0, 0.0), "S", "#16324f"))
   map.append(page.pinches(pinches, route))
   map.push(page.scale_bar())
 
-  var key = "Blue is swept by the truck, and yellow by a trailer only. S is the start, and C the collection point. North is up."
-  if has_exit {
-    key += "\nPink is swept on the way out. Exits are dashed in green, and the tanker at the stop is outlined in purple."
-  }
-
   var words = List<Html>(), y = page.map_height + line_height / 2.0
-  for line in "{caption}\n{key}".lines() {
+  for line in "{caption}\n{key(course)}".lines() {
     y += if line.is_empty() { line_height / 2.0 } else { line_height }
     if not line.is_empty() {
       words.push("<text x='20' y='{y}' font-size='15'>{line}</text>\n")
