@@ -90,32 +90,56 @@ fn way_out_line(course: Course, route: Route) -> Text {
   "It stops after {driven(route.way_in().size - 1)}, and is out by {name} after {driven(route.way_out().size)} more.\n"
 }
 
-// Says which path is shown, and how well it does.
-pub fn summary(course: Course, route: Route, has_way_in: Bool = false) -> Text {
+// It's empty unless the path had to get out, and doesn't.
+fn no_way_out_line(course: Course, route: Route) -> Text {
+  if course.needs_way_out() and route.exit is none { "No plan got out.\n" } else { "" }
+}
+
+// Says why a path that falls short is shown. It's from the search without the exits, so the one for
+// a whole visit may still have found a way in.
+fn fell_short_line(course: Course, route: Route, has_way_in: Bool) -> Text {
+  if route.verdict is not :falls_short { return "" }
+  no_plan = if has_way_in { "Without the exits, no plan" } else { "No plan" }
+  "{no_plan} got there, even by running {room(course.deepest_overlap)} over obstacles.\n"
+}
+
+fn length_line(route: Route) -> Text {
+  length = driven(route.poses.size - 1)
+  if route.verdict is :falls_short {
+    "The clear path that came nearest is {length} long.\n"
+  } else if route.tightest.metres > 0.0 {
+    "The best path found is {length} long.\n"
+  } else {
+    "The best path found runs over obstacles, and is {length} long.\n"
+  }
+}
+
+fn steering_line(course: Course, route: Route) -> Text {
+  sharpest = route.plan.map(steering => steering.abs()).max() else 0
+  "It steers up to {degrees(sharpest)} degrees, of the {degrees(course.vehicle.lock)} allowed.\n"
+}
+
+fn outlet_line(course: Course, route: Route) -> Text {
+  to_go = (hose_outlet(course.vehicle, route.at_stop()) - course.farm.collection_point).length()
+  "It stops with the outlet {to_go.to_fixed(2)} m from the collection point, for a {course.vehicle.hose.length} m hose.\n"
+}
+
+// Says which path is shown, and how well it does. `has_way_in` is the search's finding.
+pub fn summary(course: Course, route: Route, has_way_in: Bool) -> Text {
   claim result.starts_with(headline(route.verdict, not course.farm.exits.is_empty(), has_way_in))
     and result.contains(tightest_line(course, route))
 
-  length = driven(route.poses.size - 1)
-  sharpest = degrees(route.plan.map(steering => steering.abs()).max() else 0)
-  to_go = (hose_outlet(course.vehicle, route.at_stop()) - course.farm.collection_point).length()
-  which = if route.verdict is :falls_short {
-    none_there = if has_way_in { "Without the exits, no plan" } else { "No plan" }
-    "{none_there} got there, even by running {room(course.deepest_overlap)} over obstacles.\nThe clear path that came nearest is {length} long."
-  } else if route.tightest.metres > 0.0 {
-    "The best path found is {length} long."
-  } else {
-    "The best path found runs over obstacles, and is {length} long."
-  }
-
-  has_exit = course.needs_way_out()
-  none_out = if has_exit and route.exit is none { "No plan got out.\n" } else { "" }
+  details = no_way_out_line(course, route)
+    + fell_short_line(course, route, has_way_in)
+    + length_line(route)
+    + steering_line(course, route)
+    + outlet_line(course, route)
+    + way_out_line(course, route)
+    + blocked_line(course, route)
   """
-    {headline(route.verdict, has_exit, has_way_in)}
+    {headline(route.verdict, course.needs_way_out(), has_way_in)}
 
-    {none_out}{which}
-    It steers up to {sharpest} degrees, of the {degrees(course.vehicle.lock)} allowed.
-    It stops with the outlet {to_go.to_fixed(2)} m from the collection point, for a {course.vehicle.hose.length} m hose.
-    {way_out_line(course, route)}{blocked_line(course, route)}{tightest_line(course, route)}
+    {details}{tightest_line(course, route)}
 
     """
 }

@@ -38,7 +38,7 @@ test widening_for {
 
 test "a passing path's summary gives its length, steering, stop and clearance" {
   course = field(:rigid, "collect: 7.98,0\npost stump: 2,2 radius 0.245")
-  expect summary(course, Route.drive(course, [0, 0, 0])) == """
+  expect summary(course, Route.drive(course, [0, 0, 0]), has_way_in: false) == """
     PASS: this path keeps clear all the way, and stops within hose reach.
 
     The best path found is 5.0 m long.
@@ -51,8 +51,8 @@ test "a passing path's summary gives its length, steering, stop and clearance" {
 
 test "a path that strikes or falls short is never called a pass, or a proof" {
   course = field(:rigid, "collect: 7.98,0\npost stump: 4.5,1 radius 0")
-  struck = summary(course, Route.drive(course, [0, 0, 0]))
-  short = summary(course, Route.drive(course, [-15]))
+  struck = summary(course, Route.drive(course, [0, 0, 0]), has_way_in: false)
+  short = summary(course, Route.drive(course, [-15]), has_way_in: false)
   for text in [struck, short] {
     expect text.starts_with("No passing path was found.\nThat isn't proof that none exists")
   }
@@ -67,7 +67,7 @@ test "a whole visit's summary gives both ways, and the outlet's distance at the 
   course = field(:rigid, "collect: 7.22,2.5\n{shed}\n{exit_from(2.98)}")
   route = Route.drive(course, [0, 0, 0, 0, 0])
   expect course.hose_blocker(route.end()) is not none
-  expect summary(course, route, true) == """
+  expect summary(course, route, has_way_in: true) == """
     PASS: this path keeps clear all the way, stops within hose reach, and gets out.
 
     The best path found is 9.0 m long.
@@ -82,30 +82,31 @@ test "a whole visit's summary gives both ways, and the outlet's distance at the 
 
 test "a way in with no clear way out is never called a pass, or a proof" {
   course = field(:rigid, "collect: 7.98,0\npost stump: 7,1 radius 0\n{exit_from(2.98)}")
-  struck = summary(course, Route.drive(course, [0, 0, 0, 0, 0]), true)
-  stuck = summary(course, Route.drive(course.without_exits(), [0, 0, 0]).as_way_in(), true)
+  struck = summary(course, Route.drive(course, [0, 0, 0, 0, 0]), has_way_in: true)
+  stuck =
+    summary(course, Route.drive(course.without_exits(), [0, 0, 0]).as_way_in(), has_way_in: true)
   warning = "No passing path was found.\n{caveat}\nA way in was found, but no clear way out.\n\n"
   expect struck.starts_with("{warning}The best path found runs over obstacles, and is 9.0 m long.")
   expect struck.contains("\nIt stops after 5.0 m, and is out by east road after 4.0 m more.\n")
   expect stuck.starts_with("{warning}No plan got out.\nThe best path found is 5.0 m long.")
   expect not stuck.contains("out by")
 
-  short = summary(course, Route.drive(course, [0]))
+  short = summary(course, Route.drive(course, [0]), has_way_in: false)
   expect short.contains("{caveat}\n\nNo plan got out.\nNo plan got there")
 
   // The search for a whole visit may find a way in that the one without exits missed.
-  expect summary(course, Route.drive(course, [0]), true)
+  expect summary(course, Route.drive(course, [0]), has_way_in: true)
     .contains("out.\nWithout the exits, no plan got there")
 }
 
 test "a building is said to block the hose only where the hose is long enough" {
   course = field(:rigid, samples.behind_a_shed)
-  expect summary(course, Route.drive(course, []))
+  expect summary(course, Route.drive(course, []), has_way_in: false)
     .contains("for a 3 m hose.\nThe hose is blocked by shed.\nTightest clearance")
-  expect not summary(course, Route.drive(course, [0])).contains("blocked")
+  expect not summary(course, Route.drive(course, [0]), has_way_in: false).contains("blocked")
 
   further = field(:rigid, samples.behind_a_shed.replace("2.7", "2.9"))
-  expect not summary(further, Route.drive(further, [])).contains("blocked")
+  expect not summary(further, Route.drive(further, []), has_way_in: false).contains("blocked")
 }
 
 fn listing(course: Course, route: Route) -> Text {
