@@ -57,19 +57,13 @@ pub inline fn Block.segment(self, k: Lane) -> Segment {
   }
 }
 
-fn bounds_of(barriers: [Barrier]) -> Bounds {
-  var bounds = Bounds.of_segment(barriers[0].segment)
-  for barrier in barriers { bounds = bounds.joined(Bounds.of_segment(barrier.segment)) }
-  bounds
-}
-
 // Puts a box round each run of `run_size` barriers.
 fn boxes_of(barriers: [Barrier], run_size: Size) -> List<Boxes> {
   barriers.chunks(run_size * lane_count).map(runs => {
     (above, below) = (row_of(F32.infinity()), row_of(-F32.infinity()))
     var boxes = Boxes { low_x: above, low_y: above, high_x: below, high_y: below }
     for k, run in runs.chunks(run_size).list() {
-      Bounds { low, high } = bounds_of(run)
+      Bounds { low, high } = Bounds.of_barriers(run)
       (boxes.low_x[k], boxes.low_y[k]) = (low.x, low.y)
       (boxes.high_x[k], boxes.high_y[k]) = (high.x, high.y)
     }
@@ -94,7 +88,7 @@ fn arrange(edit barriers: [Barrier]) {
 
   if barriers.size <= lane_count { return }
 
-  bounds = bounds_of(barriers)
+  bounds = Bounds.of_barriers(barriers)
   extent = bounds.high - bounds.low
   axis = if extent.x > extent.y { 0 } else { 1 }
   barriers.sort_by(barrier => barrier.segment.middle.component(axis))

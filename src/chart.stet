@@ -30,8 +30,7 @@ type Grid { corner: Point, width: F32, columns: Size, rows: Size }
 pub type Chart { grid: Grid, to_exit: List<F32?>, by_stop: List<F32?> }
 
 fn Grid.over(course: Course) -> Grid {
-  var bounds = Bounds.of_point(point(0.0, 0.0))
-  for barrier in course.farm.barriers { bounds = bounds.joined(Bounds.of_segment(barrier.segment)) }
+  bounds = Bounds.of_point(point(0.0, 0.0)).joined(Bounds.of_barriers(course.farm.barriers))
   size = bounds.high - bounds.low
   width = max((size.x * size.y / most_squares).sqrt(), 1.0)
   Grid {

@@ -17,15 +17,9 @@ pub type Exit {
   bounds: Bounds,
 }
 
-fn bounds_of(points: [Point]) -> Bounds {
-  var bounds = Bounds.of_point(points[0])
-  for place in points { bounds = bounds.joined(Bounds.of_point(place)) }
-  bounds
-}
-
 fn Stretch.new(points: [Point]) -> Stretch {
   sides = List.filled_by(points.size - 1, i => Segment.between(points[i], points[i + 1]))
-  Stretch { points, sides, bounds: bounds_of(points) }
+  Stretch { points, sides, bounds: Bounds.of_points(points) }
 }
 
 pub fn Exit.new(name: Str, corners: [Point]) -> Exit {
@@ -34,7 +28,7 @@ pub fn Exit.new(name: Str, corners: [Point]) -> Exit {
     Stretch.new(points[i * stretch_sides..].first_items(stretch_sides + 1))
   })
 
-  Exit { name, points, stretches, bounds: bounds_of(corners) }
+  Exit { name, points, stretches, bounds: Bounds.of_points(corners) }
 }
 
 pub fn Exit.is_around(self, place: Point) -> Bool {

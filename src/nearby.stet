@@ -24,6 +24,23 @@ pub fn Bounds.joined(self, other: Bounds) -> Bounds {
   Bounds { low: @low.min(other.low), high: @high.max(other.high) }
 }
 
+// Returns the smallest box that holds this many others.
+pub inline fn Bounds.around(count: Size, box_at: fn(Size) -> Bounds) -> Bounds {
+  require count > 0
+
+  var bounds = box_at(0)
+  for i in 1..count { bounds = bounds.joined(box_at(i)) }
+  bounds
+}
+
+pub fn Bounds.of_points(points: [Point]) -> Bounds {
+  Bounds.around(points.size, i => Bounds.of_point(points[i]))
+}
+
+pub fn Bounds.of_barriers(barriers: [Barrier]) -> Bounds {
+  Bounds.around(barriers.size, i => Bounds.of_segment(barriers[i].segment))
+}
+
 pub fn Bounds.grown(self, by: F32) -> Bounds {
   Bounds { low: @low - point(by, by), high: @high + point(by, by) }
 }
@@ -51,11 +68,7 @@ pub fn Index.new(take barriers: List<Barrier>) -> Index {
 
 // Splits the barriers in half along their longer extent, until few are left.
 fn Index.add_tree(edit self, first: Size, end: Size) {
-  var bounds = Bounds.of_segment(@barriers[first].segment)
-  for barrier in @barriers[first..end] {
-    bounds = bounds.joined(Bounds.of_segment(barrier.segment))
-  }
-
+  bounds = Bounds.of_barriers(@barriers[first..end])
   at = @nodes.size
   @nodes.push(Node { bounds, first, end, span: 1 })
   if end - first <= leaf_size { return }

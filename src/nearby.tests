@@ -47,3 +47,9 @@ test "most barriers of a large drawing aren't visited" {
   region = Bounds { low: point(0.0, 0.0), high: point(5.0, 5.0) }
   expect visits(any_barriers(edit rng, 2000), region).sum() < 200
 }
+
+test "the box round some points reaches just to the outermost" {
+  points = [point(1.0, 5.0), point(4.0, 3.0), point(2.0, -1.0)]
+  expect Bounds.of_points(points) == Bounds { low: point(1.0, -1.0), high: point(4.0, 5.0) }
+  expect Bounds.of_points(points[..1]) == Bounds.of_point(points[0])
+}

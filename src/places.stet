@@ -34,8 +34,7 @@ spec fn Pinch.covers(self, before: Spots, after: Spots) -> Bool {
 
 // The distance from one end of the stretch to the other, roughly.
 pub fn Pinch.length(self) -> F32 {
-  var bounds = Bounds { low: @worst.at, high: @worst.at }
-  for spot in @spots { bounds = bounds.joined(Bounds { low: spot, high: spot }) }
+  bounds = Bounds.of_points(@spots)
   (bounds.high - bounds.low).length()
 }
 

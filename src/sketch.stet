@@ -22,14 +22,12 @@ type Canvas { view: Bounds, column_width: F32, rows: List<List<u8>> }
 // The part of the farm that's worth drawing: the swept path, the collection point and every place
 // to widen.
 pub fn view(course: Course, route: Route, pinches: [Pinch]) -> Bounds {
-  var bounds = Bounds { low: course.farm.collection_point, high: course.farm.collection_point }
-  for pose in route.poses {
-    for i, body in course.vehicle.bodies {
-      bounds = bounds.joined(Bounds.of_rectangle(outline(body, pose[i])))
-    }
-  }
+  bodies = course.vehicle.bodies
+  swept = Bounds.around(route.poses.size, step => {
+    Bounds.around(bodies.size, i => Bounds.of_rectangle(outline(bodies[i], route.poses[step][i])))
+  })
 
-  around_path = bounds.grown(surround)
+  around_path = swept.joined(Bounds.of_point(course.farm.collection_point)).grown(surround)
   var shown = around_path
   for spot in pinches.flat_map(pinch => pinch.spots.map(at => Bounds.of_point(at))) {
     if not around_path.grown(-border).overlaps(spot) { shown = shown.joined(spot.grown(surround)) }

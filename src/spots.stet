@@ -97,8 +97,7 @@ fn depth_in(body: Rectangle, barriers: [Barrier]) -> F32 {
     )
   })
 
-  var bounds = Bounds.of_point(ends[0])
-  for end in ends { bounds = bounds.joined(Bounds.of_point(end)) }
+  bounds = Bounds.of_points(ends)
   reach = bounds.high.min(-bounds.low)
   min(body.half_length + reach.x, body.half_width + reach.y)
 }

@@ -37,8 +37,7 @@ pub type Sweep { runs: List<Run> }
 pub data Move { direction: Point, metres: F32 }
 
 fn Run.new(take outlines: List<Rectangle>) -> Run {
-  var bounds = Bounds.of_rectangle(outlines[0])
-  for body in outlines { bounds = bounds.joined(Bounds.of_rectangle(body)) }
+  bounds = Bounds.around(outlines.size, i => Bounds.of_rectangle(outlines[i]))
   Run { bounds, outlines }
 }
 
