@@ -146,12 +146,18 @@ pub inline fn Branch.extended(
   }
 }
 
-// A jitter is below the width, and shifts all the lanes but the first.
+// Spreads `count` angles evenly over a width, and returns how far along it angle `i` is. A jitter
+// is below the width, and shifts them all. It's in u32 so that sixteen lanes fit one vector.
+inline fn spread_offset(i: u32, count: u32, width: u32, jitter: u32) -> u32 {
+  (i * width + jitter) / count
+}
+
+// The jitter shifts all the lanes but the first.
 pub inline fn Spread.steering(self, jitter: u16, k: Lane) -> i32 {
   claim if jitter < @width { result == @first or @low <= result < @low + @width }
 
-  steps = (u32(max(k, 1) - 1) * u32(@width) + u32(jitter)) / (lane_count - 1)
-  if k == 0 { i32(@first) } else { i32(@low) + i32(steps) }
+  offset = spread_offset(u32(max(k, 1) - 1), lane_count - 1, u32(@width), u32(jitter))
+  if k == 0 { i32(@first) } else { i32(@low) + i32(offset) }
 }
 
 pub inline fn Spread.steerings(self, jitter: u16) -> [Steering; lane_count] {
@@ -186,7 +192,7 @@ pub fn spread(
   (count, width) = (lane_count - first.size, high - low + 1)
   jitter = rng.below(width)
   for k in 0..count {
-    steerings[first.size + k] = low + (k * width + jitter) / count
+    steerings[first.size + k] = low + spread_offset(u32(k), u32(count), u32(width), u32(jitter))
   }
 
   steerings

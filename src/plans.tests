@@ -85,7 +85,13 @@ test "a Spread has the angles that `spread` draws" (
   jitter = u16(twin.below(angles.width))
   steerings = spread(edit rng, [first], min(a, b), max(a, b))
   expect angles.steerings(jitter) == steerings
+
+  // The two share their formula, so here it's written out again.
+  for k in 1..lane_count {
+    expect steerings[k] == angles.low + ((k - 1) * angles.width + Int(jitter)) / 15
+  }
+
   for k, steering in steerings {
-    expect ((angles.repeats(jitter) >> k) & 1 == 1) == steerings[..k].has(steering)
+    expect rows.has_lane(angles.repeats(jitter), k) == steerings[..k].has(steering)
   }
 }
