@@ -186,6 +186,18 @@ inline fn lower_to_witnesses(
   }
 }
 
+// Returns upper bounds on each lane's clearance, from the leg's first and last poses.
+inline fn ceilings_of(course: Course, scout: Scout, firsts: Poses, lasts: Poses) -> Row {
+  claim every k in 0..lane_count {
+    if result[k] <= 0.0 { has_touch(course, firsts, k) or has_touch(course, lasts, k) }
+  }
+
+  var ceilings = row_of(course.ample_clearance)
+  lower_to_witnesses(edit ceilings, course, scout.first, firsts)
+  lower_to_witnesses(edit ceilings, course, scout.last, lasts)
+  ceilings
+}
+
 // Returns the lanes that end in the band, and their cells. The other lanes' cells mean nothing.
 inline fn cells_of(course: Course, layer: Layer, poses: Poses) -> (Lanes, [i32; lane_count]) {
   last = course.vehicle.bodies.size - 1
@@ -268,6 +280,90 @@ inline fn floors(course: Course, passages: Passages, corridors: [Corridor], limi
 // What every screen of a layer is told.
 pub data Brief { layer: read Layer, winner: Standing, scout: read Scout, judge_of: [u8] }
 
+// Returns the lanes whose children would beat the winner, if they had these clearances.
+inline fn winners_at(
+  course: Course,
+  brief: Brief,
+  parent: Standing,
+  gaps: Row,
+  turns: Row,
+) -> Lanes {
+  masks.bitmask_x16(k => {
+    (gaps[k] >= -course.deepest_overlap)
+      & brief.layer.ranking.prefers(parent.after(course, gaps[k], turns[k]), brief.winner)
+  })
+}
+
+// How one parent's children would do if their clearances were at their ceilings.
+type Prospects {
+  turns: Row,  // of the wheels, in tenths of a degree
+  scores: Row,
+  tightest: Row,
+  cells: [i32; lane_count],
+  hopeful: Lanes,  // those that end in the band, could beat the winner, and repeat no other
+}
+
+inline fn Prospects.of(
+  course: Course,
+  brief: Brief,
+  parent: Size,
+  ceilings: Row,
+  lasts: Poses,
+) -> Prospects {
+  layer = brief.layer
+  (standing, jitter) = (layer.branches[parent].standing, layer.jitters[parent])
+  old_steering = F32(layer.branches[parent].steering)
+  var turns = row_of(0.0), scores = row_of(0.0), tightest = row_of(0.0)
+  for k in 0..lane_count {
+    turns[k] = F32(layer.spread.steering(jitter, k)) - old_steering
+  }
+
+  for k in 0..lane_count {
+    best = standing.after(course, ceilings[k], turns[k])
+    (scores[k], tightest[k]) = (layer.on_the_way.score(best), best.tightest)
+  }
+
+  could_win = winners_at(course, brief, standing, ceilings, turns)
+  (in_band, cells) = cells_of(course, layer, lasts)
+  hopeful = in_band & could_win & ~layer.spread.repeats(jitter)
+  Prospects { turns, scores, tightest, cells, hopeful }
+}
+
+// Adds each hopeful child to the candidates of the judge who has its cell.
+inline fn Prospects.file(
+  self,
+  brief: Brief,
+  parent: Size,
+  ceilings: Row,
+  fit: Lanes,
+  edit candidates: [List<Candidate>; judge_count],
+) {
+  first_child = u32(parent * lane_count)
+  each_lane(@hopeful, k => {
+    candidates[brief.judge_of[@cells[k]]].push(Candidate {
+      child: first_child + u32(k),
+      ceiling: ceilings[k],
+      score: @scores[k],
+      cell: u16(@cells[k]),
+      is_clean: @tightest[k] > 0.0,
+      status: if has_lane(fit, k) { :surely_fit } else { :unsure },
+    })
+  })
+}
+
+// Returns how near a barrier has to be to matter in each lane. Unless a child is hopeful, all that
+// matters is whether it strikes.
+inline fn limits_for(course: Course, brief: Brief, parent: Standing, hopeful: Lanes) -> Row {
+  enough = enough_to_win(course, brief.layer, parent, brief.winner)
+  least = if parent.is_clean() { hair } else { -course.deepest_overlap }
+  var limits = row_of(0.0)
+  for k in 0..lane_count {
+    limits[k] = if has_lane(hopeful, k) { enough } else { least }
+  }
+
+  limits
+}
+
 // Lists each child of a clean parent that's sure to strike one obstacle first, and each that's in
 // doubt.
 inline fn Screen.list_strikes(
@@ -330,64 +426,20 @@ inline fn Screen.sort(
     return
   }
 
-  var ceilings = row_of(course.ample_clearance)
-  lower_to_witnesses(edit ceilings, course, brief.scout.first, batch.firsts[i])
-  lower_to_witnesses(edit ceilings, course, brief.scout.last, batch.rigs[i].lasts)
-
+  ceilings = ceilings_of(course, brief.scout, batch.firsts[i], batch.rigs[i].lasts)
   prove if not layer.was_clean(parent * lane_count) {
     @has_sorted(course, layer, (parent + 1) * lane_count)
   }
 
-  (standing, floor) = (layer.branches[parent].standing, -course.deepest_overlap)
-  (jitter, old_steering) = (layer.jitters[parent], F32(layer.branches[parent].steering))
-  var turns = row_of(0.0), scores = row_of(0.0), tightest = row_of(0.0)
-  for k in 0..lane_count {
-    turns[k] = F32(layer.spread.steering(jitter, k)) - old_steering
-  }
+  standing = layer.branches[parent].standing
+  prospects = Prospects.of(course, brief, parent, ceilings, batch.rigs[i].lasts)
+  if prospects.hopeful == 0 and not standing.is_clean() { return }
 
-  for k in 0..lane_count {
-    best = standing.after(course, ceilings[k], turns[k])
-    (scores[k], tightest[k]) = (layer.on_the_way.score(best), best.tightest)
-  }
-
-  could_win = masks.bitmask_x16(k => {
-    (ceilings[k] >= floor)
-      & layer.ranking.prefers(standing.after(course, ceilings[k], turns[k]), brief.winner)
-  })
-
-  (in_band, cells) = cells_of(course, layer, batch.rigs[i].lasts)
-  hopeful = in_band & could_win & ~layer.spread.repeats(jitter)
-  if hopeful == 0 and not standing.is_clean() { return }
-
-  // The others matter only if they strike.
-  (enough, least) = (
-    enough_to_win(course, layer, standing, brief.winner),
-    if standing.is_clean() { hair } else { floor },
-  )
-  var limits = row_of(0.0)
-  for k in 0..lane_count {
-    limits[k] = if (u32(hopeful) >> k) & 1 == 1 { enough } else { least }
-  }
-
+  limits = limits_for(course, brief, standing, prospects.hopeful)
   found = floors(course, batch.passages, brief.scout.corridors, limits)
   folding = could_fold(course.vehicle, batch.passages)
-  fit = ~folding & masks.bitmask_x16(k => {
-    (found.gap[k] >= floor)
-      & layer.ranking.prefers(standing.after(course, found.gap[k], turns[k]), brief.winner)
-  })
-
-  first_child = u32(parent * lane_count)
-  each_lane(hopeful, k => {
-    @candidates[brief.judge_of[cells[k]]].push(Candidate {
-      child: first_child + u32(k),
-      ceiling: ceilings[k],
-      score: scores[k],
-      cell: u16(cells[k]),
-      is_clean: tightest[k] > 0.0,
-      status: if (fit >> k) & 1 == 1 { :surely_fit } else { :unsure },
-    })
-  })
-
+  fit = ~folding & winners_at(course, brief, standing, found.gap, prospects.turns)
+  prospects.file(brief, parent, ceilings, fit, edit @candidates)
   if not standing.is_clean() { return }
   @bounds_held = proof_only(
     @bounds_held and every k in 0..lane_count {
