@@ -5,7 +5,7 @@
 part specs/lanes
 
 import ./contacts { Contacts, Finder, has_gaps, is_touch, same_barriers }
-import ./course { Course, Leg, Outset, Strike, leg_steps }
+import ./course { Course, Ending, Leg, Outset, Strike, leg_steps }
 import ./farm { Obstacle }
 import ./geometry { Point, point }
 import ./hose { Hint, is_blocked }
@@ -212,72 +212,30 @@ simd fn Driver.outcomes(edit self, course: Course, rig: Size, stopped: Stopped) 
   Outcomes { contacts, fold_step, stopped, stop_step, finish_step, last_step }
 }
 
-// `onward` is where the lane is after all its steps.
-inline fn Outcomes.leg(
-  self,
-  course: Course,
-  trail: Trail,
-  k: Lane,
-  trial: Trial,
-  onward: FinePose,
-) -> Leg {
-  claim every ceilings: Row {
-    if @are_right(course, trail, ceilings)
-        and trial.is_in(course, trail, ceilings, k, onward)
-        and @stopped[k] == trial.from.has_stopped {
-      trial.gives(course, result)
-    }
-  }
+inline fn Outcomes.drives_on(self, k: Lane) -> Bool {
+  @fold_step[k] != @last_step[k] and @finish_step[k] != @last_step[k]
+}
 
-  var leg = Leg {
-    ending: :drives_on(onward),
+// Says how and where a lane ends that doesn't drive on. `onward` is where it is after all its
+// steps, and gives the frames past the last body, which never change and aren't in the trail.
+inline fn Outcomes.halt(self, course: Course, trail: Trail, k: Lane, onward: FinePose) -> Ending {
+  var end = rounded(onward)
+  for i in 0..course.vehicle.bodies.size { end[i] = trail[@last_step[k]][i].lane(k) }
+  if @fold_step[k] == @last_step[k] { :jackknifed(end) } else { :finished(end) }
+}
+
+inline fn Outcomes.leg(self, k: Lane, ending: Ending) -> Leg {
+  step = @contacts.strike_step[k]
+  Leg {
+    ending,
     has_stopped: @stop_step[k] <= @last_step[k],
     tightest: @contacts.tightest[k],
-    strike: none,
+    strike: if step == never_step {
+      none
+    } else {
+      Strike { step: Int(step) + 1, obstacle: @contacts.obstacle[k] }
+    },
   }
-
-  has_folded = @fold_step[k] == @last_step[k]
-  if has_folded or @finish_step[k] == @last_step[k] {
-    var end = rounded(onward)
-    for i in 0..course.vehicle.bodies.size { end[i] = trail[@last_step[k]][i].lane(k) }
-    prove every ceilings: Row {
-      if trial.is_in(course, trail, ceilings, k, onward) {
-        identical(
-          end,
-          after_steps(
-            course.vehicle,
-            trial.from.pose,
-            course.arc(trial.steering),
-            @last_step[k] + 1,
-          ),
-        )
-      }
-    }
-
-    leg.ending = if has_folded { :jackknifed(end) } else { :finished(end) }
-  }
-
-  if @contacts.strike_step[k] != never_step {
-    leg.strike = Strike { step: Int(@contacts.strike_step[k]) + 1, obstacle: @contacts.obstacle[k] }
-  }
-
-  prove every ceilings: Row {
-    if @are_right(course, trail, ceilings)
-        and trial.is_in(course, trail, ceilings, k, onward)
-        and @stopped[k] == trial.from.has_stopped {
-      trial.gives(course, leg)
-    }
-  } by {
-    spec arc = course.arc(trial.steering)
-    spec last = @last_step[k]
-    strikes_the_same(course, self, trail, ceilings, k, trial.from, arc)
-    takes_the_same_steps(course, self, trail, ceilings, k, trial.from, arc)
-    same_step(course, trail, k, trial.from, arc, last)
-    stops_the_same(course, self, trail, ceilings, k, trial.from, arc, last + 1)
-    prove takes_step(course, trial.from, arc, last + 1)
-  }
-
-  leg
 }
 
 // Puts one of the first trials in each lane. Spare lanes repeat the last trial.
@@ -335,7 +293,24 @@ inline fn Driver.unload(edit self, course: Course, rig: Size, trials: [Trial]) {
     invariant @has_driven(course, trials) and @legs.size == first + k
 
     onward = fine_pose_in(@rigs[rig].poses, k)
-    @legs.push(outcomes.leg(course, @trails[rig], k, trials[first + k], onward))
+    proof if @bounds_held {
+      gives_the_right_leg(
+        course,
+        outcomes,
+        @trails[rig],
+        @ceilings[rig],
+        k,
+        trials[first + k],
+        onward,
+      )
+    }
+
+    // The two pushes are for speed. With one, every ending is copied once more on its way.
+    if outcomes.drives_on(k) {
+      @legs.push(outcomes.leg(k, :drives_on(onward)))
+    } else {
+      @legs.push(outcomes.leg(k, outcomes.halt(course, @trails[rig], k, onward)))
+    }
   }
 }
 

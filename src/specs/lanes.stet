@@ -240,6 +240,36 @@ spec fn Trial.is_in(
     and identical(onward, fine_after(course.vehicle, @from.pose, course.arc(@steering), leg_steps))
 }
 
+proof fn gives_the_right_leg(
+  course: Course,
+  outcomes: Outcomes,
+  trail: Trail,
+  ceilings: Row,
+  k: Lane,
+  trial: Trial,
+  onward: FinePose,
+) {
+  require outcomes.are_right(course, trail, ceilings),
+    trial.is_in(course, trail, ceilings, k, onward)
+  require outcomes.stopped[k] == trial.from.has_stopped
+
+  claim if outcomes.drives_on(k) {
+    trial.gives(course, outcomes.leg(k, :drives_on(onward)))
+  } else {
+    trial.gives(course, outcomes.leg(k, outcomes.halt(course, trail, k, onward)))
+  }
+
+  spec arc = course.arc(trial.steering)
+  spec last = outcomes.last_step[k]
+  prove outcomes.halt(course, trail, k, onward) is :finished(end) | :jackknifed(end)
+    and identical(end, after_steps(course.vehicle, trial.from.pose, arc, last + 1))
+  strikes_the_same(course, outcomes, trail, ceilings, k, trial.from, arc)
+  takes_the_same_steps(course, outcomes, trail, ceilings, k, trial.from, arc)
+  same_step(course, trail, k, trial.from, arc, last)
+  stops_the_same(course, outcomes, trail, ceilings, k, trial.from, arc, last + 1)
+  prove takes_step(course, trial.from, arc, last + 1)
+}
+
 spec fn Trial.is_set(self, course: Course, rig: Rig, ceilings: Row, k: Lane) -> Bool {
   course.vehicle.can_steer(@steering)
     and identical(ceilings[k], @ceiling)
