@@ -4,6 +4,7 @@
 // bit. Reordering a sum in only one of the two would break that.
 part specs/lanes
 
+import hint { no_inline }
 import ./contacts { Contacts, Finder, has_gaps, is_touch, same_barriers }
 import ./course { Course, Ending, Leg, Outset, Strike, leg_steps }
 import ./farm { Obstacle }
@@ -13,7 +14,8 @@ import ./motion { Arc, FinePose, after_steps, fine_after, is_jackknifed, rounded
 import ./passage { could_arrive, could_fold }
 import ./rigs { Rig, record_leg }
 import ./rows {
-  Lane, Poses, Row, StepRow, Trail, blank_frames, fine_pose_in, lane_count, never_step, pose_in,
+  FinePoses, Lane, Poses, Row, StepRow, Trail, blank_frames, fine_pose_in, lane_count, never_step,
+  pose_in,
 }
 import ./strikes {
   ends_rightly, hits, is_first_strike, is_touching, must_end, has_stopped_by, takes_step, touches,
@@ -216,10 +218,11 @@ inline fn Outcomes.drives_on(self, k: Lane) -> Bool {
   @fold_step[k] != @last_step[k] and @finish_step[k] != @last_step[k]
 }
 
-// Says how and where a lane ends that doesn't drive on. `onward` is where it is after all its
-// steps, and gives the frames past the last body, which never change and aren't in the trail.
-inline fn Outcomes.halt(self, course: Course, trail: Trail, k: Lane, onward: FinePose) -> Ending {
-  var end = rounded(onward)
+// Says how and where a lane ends that doesn't drive on. `onward` is where the lanes are after all
+// their steps, and gives the frames past the last body, which never change and aren't in the trail.
+fn Outcomes.halt(self, course: Course, trail: Trail, k: Lane, onward: FinePoses) -> Ending {
+  no_inline()  // Few lanes halt, and inlining this slows down the others.
+  var end = rounded(fine_pose_in(onward, k))
   for i in 0..course.vehicle.bodies.size { end[i] = trail[@last_step[k]][i].lane(k) }
   if @fold_step[k] == @last_step[k] { :jackknifed(end) } else { :finished(end) }
 }
@@ -292,7 +295,7 @@ inline fn Driver.unload(edit self, course: Course, rig: Size, trials: [Trial]) {
   for k in 0..min(lane_count, trials.size - first) {
     invariant @has_driven(course, trials) and @legs.size == first + k
 
-    onward = fine_pose_in(@rigs[rig].poses, k)
+    onward = @rigs[rig].poses
     proof if @bounds_held {
       gives_the_right_leg(
         course,
@@ -307,7 +310,7 @@ inline fn Driver.unload(edit self, course: Course, rig: Size, trials: [Trial]) {
 
     // The two pushes are for speed. With one, every ending is copied once more on its way.
     if outcomes.drives_on(k) {
-      @legs.push(outcomes.leg(k, :drives_on(onward)))
+      @legs.push(outcomes.leg(k, :drives_on(fine_pose_in(onward, k))))
     } else {
       @legs.push(outcomes.leg(k, outcomes.halt(course, @trails[rig], k, onward)))
     }

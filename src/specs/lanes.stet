@@ -247,14 +247,14 @@ proof fn gives_the_right_leg(
   ceilings: Row,
   k: Lane,
   trial: Trial,
-  onward: FinePose,
+  onward: FinePoses,
 ) {
   require outcomes.are_right(course, trail, ceilings),
-    trial.is_in(course, trail, ceilings, k, onward)
+    trial.is_in(course, trail, ceilings, k, fine_pose_in(onward, k))
   require outcomes.stopped[k] == trial.from.has_stopped
 
   claim if outcomes.drives_on(k) {
-    trial.gives(course, outcomes.leg(k, :drives_on(onward)))
+    trial.gives(course, outcomes.leg(k, :drives_on(fine_pose_in(onward, k))))
   } else {
     trial.gives(course, outcomes.leg(k, outcomes.halt(course, trail, k, onward)))
   }
