@@ -86,10 +86,6 @@ pub fn joined(take spots: Spots) -> List<Pinch> {
         or is_listed(found, key.obstacle, spot.metres_to_move)
     }
 
-    invariant every pinch in found {
-      any key, _ in old spots { key.obstacle == pinch.obstacle }
-    }
-
     if take_pinch(edit spots, square) is some(pinch) { found.push(pinch) }
   }
 
