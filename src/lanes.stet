@@ -4,7 +4,6 @@
 // bit. Reordering a sum in only one of the two would break that.
 part specs/lanes
 
-import hint { no_inline }
 import ./contacts { Contacts, Finder, has_gaps, is_touch, same_barriers }
 import ./course { Course, Ending, Leg, Outset, Strike, leg_steps }
 import ./farm { Obstacle }
@@ -220,8 +219,8 @@ inline fn Outcomes.drives_on(self, k: Lane) -> Bool {
 
 // Says how and where a lane ends that doesn't drive on. `onward` is where the lanes are after all
 // their steps, and gives the frames past the last body, which never change and aren't in the trail.
-fn Outcomes.halt(self, course: Course, trail: Trail, k: Lane, onward: FinePoses) -> Ending {
-  no_inline()  // Few lanes halt, and inlining this slows down the others.
+// Few lanes halt. As a `simd fn` it stays out of the loop that calls it, which is then quicker.
+simd fn Outcomes.halt(self, course: Course, trail: Trail, k: Lane, onward: FinePoses) -> Ending {
   var end = rounded(fine_pose_in(onward, k))
   for i in 0..course.vehicle.bodies.size { end[i] = trail[@last_step[k]][i].lane(k) }
   if @fold_step[k] == @last_step[k] { :jackknifed(end) } else { :finished(end) }
