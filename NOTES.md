@@ -40,7 +40,8 @@ Clearance is measured at the steps, and these rules cover the way out as well as
 - Any place's widening is the shortest move, in any direction, that leaves the whole swept path its
   margin. Inside a tight turn that can be more than the margin less the clearance. With a margin under
   0.25 m, a fence, wall or edge may be listed by up to 3 cm more, to keep it out of the notches that a
-  corner leaves between steps.
+  corner leaves between steps. Where a notch is deeper, as outside a turn near full lock with almost no
+  margin, it may be listed by up to that depth more.
 - A place is listed with the ways on which any part of it lacks the margin. After "No plan got out.",
   each is "on the way in".
 - Sides are opposite if they'd be cut back towards each other, in directions over 122 degrees apart. So

@@ -72,6 +72,24 @@ pub fn Sweep.gap_to(self, post: Segment, room: F32) -> F32 {
   clearance(@nearest(post, room) else return room, post)
 }
 
+// Returns the furthest that a corner travels in one step as it passes this place, or 0 if none
+// does.
+pub fn Sweep.corner_stride_at(self, place: Point, room: F32) -> F32 {
+  var longest: F32 = 0.0
+  for run in @runs {
+    if not run.bounds.overlaps(Bounds.of_point(place).grown(room)) { continue }
+    for i in 1..run.outlines.size {
+      before = run.outlines[i - 1].corners()
+      for k, corner in run.outlines[i].corners() {
+        stride = (corner - before[k]).length()
+        if (corner - place).length() <= stride + room { longest = max(longest, stride) }
+      }
+    }
+  }
+
+  longest
+}
+
 // An outline that leaves one piece of an obstacle too little room.
 type Clash { body: Rectangle, piece: Segment }
 

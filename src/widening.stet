@@ -5,7 +5,7 @@ import ./course { Course }
 import ./margins { is_too_close, shortfall }
 import ./places { Pinch, is_listed, is_worst_first, joined, worst_first }
 import ./posts { is_placed, with_positions }
-import ./probes { Sweeps, probe_all }
+import ./probes { Sweeps, past_deep_notches, probe_all }
 import ./route { Route, gap_between }
 import ./sides { all_by_side }
 import ./spots { mark, mark_tightest, spots_on }
@@ -23,7 +23,8 @@ fn find_places(course: Course, route: Route, margin: F32) -> List<Pinch> {
   probes = probe_all(route, swept, margin)
   for (obstacle, probe) in probes { mark(edit spots, obstacle, probe.spot) }
   mark_tightest(edit spots, course, route, margin)
-  found = worst_first(all_by_side(joined(spots), probes, swept, margin))
+  by_side = all_by_side(joined(spots), probes, swept, margin)
+  found = worst_first(past_deep_notches(by_side, probes, margin))
   proof tightest_gaps_are_enough(found, course, route, margin)
   found
 }

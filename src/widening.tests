@@ -208,12 +208,34 @@ test "a place that's passed twice is listed once, with the ways that lack the ma
   expect found.size <= 1 or course.farm.shapes[0].kind is :fence
 }
 
-test "moving a place that's passed twice as listed leaves the margin both ways" (seed: u32) {
-  set_time_limit(120s)
+fn check_passed_twice(seed: u32) {
   var rng = random.new(seed)
   course = passed_twice(edit rng)
   route = Route.drive(course, looping_plan(edit rng))
   check_first_obstacle(course, route, F32([0.0, 0.25, 1.0][rng.below(3)]), edit rng)
+}
+
+test "moving a place that's passed twice as listed leaves the margin both ways" (seed: u32) {
+  set_time_limit(120s)
+  check_passed_twice(seed)
+}
+
+test "with no margin, a fence outside a tight turn is moved past the corner's notches" {
+  check_passed_twice(4159371790)
+
+  // That seed's fence, moved south as a whole. Its end alone would fit in a notch after 1.46 m.
+  var rng = random.new(4159371790)
+  course = passed_twice(edit rng)
+  route = Route.drive(course, looping_plan(edit rng))
+  [pinch] = find_places(course, route, 0.0) else panic("expected one place")
+  shift = textbook.unit(F64(-86.0).to_radians()) * (F64(pinch.centimetres_to_move()) / 100.0)
+  ends = course.farm.shapes[0].points.map(end => end.to_f64() + shift)
+  for pose in route.poses {
+    corners = outline(course.vehicle.bodies[0], pose[0]).corners().map(at => at.to_f64())
+    expect textbook.distance(corners, ends[0], ends[1]) > 0.0
+  }
+
+  expect pinch.centimetres_to_move() == 150
 }
 
 test "a post between the two ways can't just be moved from one towards the other" {
