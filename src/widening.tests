@@ -85,9 +85,15 @@ test "every close shave is in a listed place, and every place is too close" (
 }
 
 // Says whether a point that's moved this far, in some direction, leaves every body this much room.
-fn can_move_clear(swept: [List<Place>], from: Place, metres: F64, room: F64) -> Bool {
-  for degrees in 0..360 {
-    angle = F64(degrees * 137).to_radians()  // This order finds a good one soon.
+fn can_move_clear(
+  swept: [List<Place>],
+  from: Place,
+  metres: F64,
+  room: F64,
+  per_degree: Int,
+) -> Bool {
+  for i in 0..360 * per_degree {
+    angle = (F64(i * 137) / F64(per_degree)).to_radians()  // This order finds a good one soon.
     to = from + Place { x: angle.cos(), y: angle.sin() } * metres
     if swept.all(corners => textbook.distance(corners, to, to) > room) { return true }
   }
@@ -134,9 +140,12 @@ fn check_first_obstacle(course: Course, route: Route, margin: F32, edit rng: ran
 
   rng.shuffle(edit swept)  // so that a bad direction is soon ruled out
   Segment { middle, direction, half_length, radius } = course.farm.barriers[0].segment
+
+  // With no room and no size, an obstacle may end in a notch that lies between two whole degrees.
+  per_degree = if half_length == 0.0 and margin + radius == 0.0 { 10 } else { 1 }
   for thirds in -3..=3 {
     place = middle + direction * (half_length * F32(thirds) / 3.0)
-    expect can_move_clear(swept, place.to_f64(), printed + 0.005, F64(margin + radius))
+    expect can_move_clear(swept, place.to_f64(), printed + 0.005, F64(margin + radius), per_degree)
   }
 }
 
@@ -219,6 +228,8 @@ test "moving a place that's passed twice as listed leaves the margin both ways" 
   set_time_limit(120s)
   check_passed_twice(seed)
 }
+
+test "with no margin, a mere point may be moved into a notch" { check_passed_twice(4239) }
 
 test "with no margin, a fence outside a tight turn is moved past the corner's notches" {
   check_passed_twice(4159371790)
